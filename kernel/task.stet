@@ -1,0 +1,45 @@
+// One task, as the kernel sees it.
+
+import ./calls { Call, Program, Reply }
+
+pub type Phase =
+  | resuming(Reply)  // The program is due this reply.
+  | calling(Call)    // The program has made this call, which hasn't been carried out yet.
+  | ended
+
+pub data State<P: Program> {
+  program: P?,  // An ended task gives up its memory.
+  phase: Phase,
+
+  // The task is busy until `ready_at`, and computes for the last `work_left` of that time.
+  ready_at: Duration = 0s,
+  work_left: Duration = 0s,
+  work_done: Duration = 0s,
+}
+
+pub data Task<P: Program> { state: State<P> }
+
+// Gives the program its reply, and keeps the call that it makes next.
+pub fn State.step(edit self) {
+  :resuming(reply) = @phase else panic("only a task that has a reply is stepped")
+  edit program = @program else panic("a task has its program until it ends")
+  @phase = :calling(program.step(reply))
+}
+
+// Counts the work that the task has got through by now.
+pub fn State.count_work(edit self, now: Duration) {
+  left = min(@work_left, max(@ready_at - now, 0s))
+  @work_done += @work_left - left
+  @work_left = left
+}
+
+// Hands over the call that's being carried out. The reply is `:done` unless it's replaced.
+pub fn State.take_call(edit self) -> Call {
+  :calling(call) = replace(edit @phase, :resuming(:done)) else panic("the task has made a call")
+  call
+}
+
+pub fn State.end(edit self) {
+  @program = none
+  @phase = :ended
+}
