@@ -20,6 +20,7 @@ pub type Reply = calls.Reply
 pub type Check = calls.Check
 pub type Span = calls.Span
 pub type TaskId = calls.TaskId
+pub type PipeId = calls.PipeId
 
 pub trait World = world.World
 pub type Answer = world.Answer

@@ -11,17 +11,21 @@ pub trait Program: Copy + Owned {
 // A length of simulated time.
 pub type Span = Duration where it >= 0s
 
-// A task's handle on the Machine that made it.
+// Handles work only with the Machine that they came from.
 pub type TaskId is Equal { internal index: Size }
+pub type PipeId is Equal { internal index: Size }
 
 // Asks the server whether a file is still at the version that the caller has.
 pub data Check { file: Text, version: Int }
 
 pub type Call =
-  | work(Span)    // Computes for that long.
+  | work(Span)  // Computes for that long.
   | check(Check)  // The reply is `:unchanged` or `:changed`.
-  | print(Text)   // Shows a line to the outside.
+  | print(Text)  // Shows a line to the outside.
   | submit(Text)  // Places an order, which can't be undone. The reply is `:receipt`.
+  | write(PipeId, Text)  // Waits for room. The reply is `:done`, or `:closed`.
+  | read(PipeId)  // Waits for a `:message`. The reply is `:closed` once there can be no more.
+  | close(PipeId)
   | exit(Int)
 
 pub type Reply =
@@ -30,3 +34,5 @@ pub type Reply =
   | unchanged
   | changed(Int)  // The file's version on the server.
   | receipt(Int)
+  | message(Text)
+  | closed

@@ -1,12 +1,14 @@
 // The kernel's state and its event loop. Each task has a processor to itself.
 
-part syscalls
+part syscalls, waiting
 
 import ./agenda { Agenda }
-import ./calls { Call, Check, Program, Reply, TaskId }
+import ./calls { Call, Check, PipeId, Program, Reply, TaskId }
+import ./layout { Layout }
+import ./pipe { Pipe }
 import ./report { Run }
 import ./settings { Settings }
-import ./task { State, Task }
+import ./task { State, Task, Wait }
 import ./world { World }
 
 type Event = wake(TaskId)
@@ -15,16 +17,25 @@ type Kernel<P: Program, W: World> {
   settings: Settings,
   world: W,
   tasks: List<Task<P>>,
+  pipes: List<Pipe>,
   agenda: Agenda<Event> = Agenda.new(),
   now: Duration = 0s,
   totals: Run = Run {},
+
+  // Pipes that the current event has changed, whose blocked tasks may now be able to go on.
+  changed_pipes: List<PipeId> = [],
 }
 
-// Runs the programs until they've all ended, or the time is up.
-pub fn run<P: Program, W: World>(settings: Settings, programs: [P], edit world: W) -> Run {
-  tasks = programs.map(program => Task { state: State { program, phase: :resuming(:started) } })
-  var kernel = Kernel { settings, world, tasks }
-  for index in 0..programs.size { kernel.schedule(TaskId { index }) }
+// Runs the programs until none can go on, or the time is up.
+pub fn run<P: Program, W: World>(settings: Settings, layout: Layout<P>, edit world: W) -> Run {
+  var kernel = Kernel {
+    settings,
+    world,
+    tasks: layout.programs.map(program => Task.new(program)),
+    pipes: layout.pipe_capacities.map(capacity => Pipe.new(capacity)),
+  }
+
+  for index in 0..layout.programs.size { kernel.schedule(TaskId { index }) }
 
   kernel.handle_events()
   kernel.close_totals()
@@ -44,7 +55,21 @@ fn Kernel.handle_events(edit self) {
     match entry.event {
       :wake(id) => @wake(id)
     }
+
+    @retry_waiters()
   }
+
+  stuck = @live_tasks()
+  if not stuck.is_empty() { @totals.outcome = :stuck(stuck) }
+}
+
+fn Kernel.live_tasks(self) -> List<TaskId> {
+  var live = List<TaskId>()
+  for index, task in @tasks {
+    if task.state.is_alive() { live.push(TaskId { index }) }
+  }
+
+  live
 }
 
 fn Kernel.close_totals(edit self) {
@@ -65,5 +90,5 @@ fn Kernel.wake(edit self, id: TaskId) {
   state.count_work(@now)
   state.step()
   @totals.calls += 1
-  @carry_out(id)
+  @attempt(id)
 }

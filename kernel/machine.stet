@@ -1,20 +1,30 @@
-import ./calls { Program, TaskId }
+import ./calls { PipeId, Program, TaskId }
 import ./kernel
+import ./layout { Layout }
 import ./report { Run }
 import ./settings { Settings }
 import ./world { World }
 
 // What a run starts with. Running a Machine doesn't change it, so it can be run again.
-pub type Machine<P: Program> { pub settings: Settings, programs: List<P> = [] }
+pub type Machine<P: Program> { pub settings: Settings, layout: Layout<P> = Layout {} }
 
 pub fn Machine.new(settings: Settings = Settings {}) -> Machine<P> { Machine { settings } }
 
 // Adds a task, which starts when the run does.
 pub fn Machine.spawn(edit self, take program: P) -> ignorable TaskId {
-  @programs.push(program)
-  TaskId { index: @programs.size - 1 }
+  @layout.programs.push(program)
+  TaskId { index: @layout.programs.size - 1 }
+}
+
+// Adds a pipe that holds up to `capacity` messages. Any task that has its handle can use either
+// end.
+pub fn Machine.add_pipe(edit self, capacity: Size) -> PipeId {
+  require capacity >= 1
+
+  @layout.pipe_capacities.push(capacity)
+  PipeId { index: @layout.pipe_capacities.size - 1 }
 }
 
 pub fn Machine.run<P: Program, W: World>(self, edit world: W) -> Run {
-  kernel.run(@settings, @programs, edit world)
+  kernel.run(@settings, @layout, edit world)
 }

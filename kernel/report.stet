@@ -1,7 +1,10 @@
 // What a run says about itself.
 
+import ./calls { TaskId }
+
 pub type Outcome =
-  | finished  // Every task ended.
+  | finished             // Every task ended.
+  | stuck(List<TaskId>)  // These tasks are waiting for something that will never happen.
   | out_of_time
 
 pub data Run {

@@ -22,8 +22,25 @@ fn Kernel.carry_out(edit self, id: TaskId) {
       answer = @world.submit(order, @now)
       @reply(id, :receipt(answer.value), answer.delay)
     }
+    :write(pipe, message) => {
+      was_open = @pipes[pipe.index].write(message)
+      @finish_pipe_call(id, pipe, if was_open { :done } else { :closed })
+    }
+    :read(pipe) => {
+      reply: Reply = if @pipes[pipe.index].read() is some(text) { :message(text) } else { :closed }
+      @finish_pipe_call(id, pipe, reply)
+    }
+    :close(pipe) => {
+      @pipes[pipe.index].close()
+      @finish_pipe_call(id, pipe, :done)
+    }
     :exit(_) => @tasks[id.index].state.end()
   }
+}
+
+fn Kernel.finish_pipe_call(edit self, id: TaskId, pipe: PipeId, take reply: Reply) {
+  @changed_pipes.push(pipe)
+  @reply(id, reply)
 }
 
 // Finishes a task's call. The task sees the reply after the call's own cost and `delay`.

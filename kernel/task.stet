@@ -1,6 +1,6 @@
 // One task, as the kernel sees it.
 
-import ./calls { Call, Program, Reply }
+import ./calls { Call, PipeId, Program, Reply }
 
 pub type Phase =
   | resuming(Reply)  // The program is due this reply.
@@ -17,7 +17,16 @@ pub data State<P: Program> {
   work_done: Duration = 0s,
 }
 
+// Why a call can't be carried out yet.
+pub type Wait = for_message(PipeId) | for_room(PipeId)
+
 pub data Task<P: Program> { state: State<P> }
+
+pub fn Task.new(take program: P) -> Task<P> {
+  Task { state: State { program, phase: :resuming(:started) } }
+}
+
+pub fn State.is_alive(self) -> Bool { @program is not none }
 
 // Gives the program its reply, and keeps the call that it makes next.
 pub fn State.step(edit self) {
@@ -31,6 +40,12 @@ pub fn State.count_work(edit self, now: Duration) {
   left = min(@work_left, max(@ready_at - now, 0s))
   @work_done += @work_left - left
   @work_left = left
+}
+
+// The call that the task is in the middle of.
+pub fn State.call(self) -> read Call {
+  :calling(call) = @phase else panic("the task has made a call")
+  call
 }
 
 // Hands over the call that's being carried out. The reply is `:done` unless it's replaced.

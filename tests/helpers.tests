@@ -1,6 +1,6 @@
 // A scripted program and a recording world, for the tests to share.
 
-import runahead { Answer, Call, Check, Machine, Program, Reply, Settings, World }
+import runahead { Answer, Call, Check, Machine, PipeId, Program, Reply, Settings, World }
 
 pub type Line =
   | call(Call)
@@ -28,6 +28,8 @@ fn describe(reply: Reply) -> Text {
     :unchanged => "unchanged"
     :changed(version) => "changed:{version}"
     :receipt(number) => "receipt:{number}"
+    :message(text) => text
+    :closed => "closed"
   }
 }
 
@@ -35,6 +37,9 @@ pub fn script(lines: [Line]) -> Script { Script { lines } }
 pub fn work(ms: Size) -> Line { :call(:work(ms * 1ms)) }
 pub fn print(line: Str) -> Line { :call(:print(line)) }
 pub fn submit(order: Str) -> Line { :call(:submit(order)) }
+pub fn write(pipe: PipeId, text: Str) -> Line { :call(:write(pipe, text)) }
+pub fn read_from(pipe: PipeId) -> Line { :call(:read(pipe)) }
+pub fn close(pipe: PipeId) -> Line { :call(:close(pipe)) }
 
 // The caller has version 1 of every file.
 pub fn check(file: Str) -> Line { :call(:check(Check { file, version: 1 })) }

@@ -1,0 +1,4 @@
+import ./calls { Program }
+
+// The tasks and pipes that a run starts with. A handle is a position in one of these lists.
+pub data Layout<P: Program> { programs: List<P> = [], pipe_capacities: List<Size> = [] }
