@@ -17,6 +17,7 @@ pub type Settings = settings.Settings
 pub trait Program = calls.Program
 pub type Call = calls.Call
 pub type Reply = calls.Reply
+pub type Ending = calls.Ending
 pub type Check = calls.Check
 pub type Span = calls.Span
 pub type TaskId = calls.TaskId

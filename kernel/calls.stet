@@ -6,6 +6,9 @@
 pub trait Program: Copy + Owned {
   // Takes the reply to the last call, or `:started`, and returns the next call.
   step(edit self, reply: Reply) -> Call uses nothing
+
+  // Handles a signal as soon as it's sent. The call that the task is in carries on afterward.
+  on_signal(edit self, number: Int) uses nothing {}
 }
 
 // A length of simulated time.
@@ -26,7 +29,14 @@ pub type Call =
   | write(PipeId, Text)  // Waits for room. The reply is `:done`, or `:closed`.
   | read(PipeId)  // Waits for a `:message`. The reply is `:closed` once there can be no more.
   | close(PipeId)
+  | fork  // Copies the task. The caller's reply is `:parent_of`, and the copy's is `:child_of`.
+  | join(TaskId)  // Waits for a task to end. The reply is `:ended`.
+  | signal(TaskId, Int)  // The reply is `:done`, or `:ended` if the task already has.
+  | pause  // Waits for the next signal.
+  | kill(TaskId)  // The reply is the same as a signal's.
   | exit(Int)
+
+pub type Ending = exited(Int) | killed
 
 pub type Reply =
   | started
@@ -36,3 +46,6 @@ pub type Reply =
   | receipt(Int)
   | message(Text)
   | closed
+  | parent_of(TaskId)
+  | child_of(TaskId)
+  | ended(Ending)

@@ -2,8 +2,8 @@
 
 part syscalls, waiting
 
-import ./agenda { Agenda }
-import ./calls { Call, Check, PipeId, Program, Reply, TaskId }
+import ./agenda { Agenda, Entry }
+import ./calls { Call, Check, Ending, PipeId, Program, Reply, TaskId }
 import ./layout { Layout }
 import ./pipe { Pipe }
 import ./report { Run }
@@ -22,7 +22,8 @@ type Kernel<P: Program, W: World> {
   now: Duration = 0s,
   totals: Run = Run {},
 
-  // Pipes that the current event has changed, whose blocked tasks may now be able to go on.
+  // The tasks that the current event may have unblocked, and the pipes that it has changed.
+  retries: Deque<TaskId> = Deque(),
   changed_pipes: List<PipeId> = [],
 }
 
@@ -45,6 +46,7 @@ pub fn run<P: Program, W: World>(settings: Settings, layout: Layout<P>, edit wor
 
 fn Kernel.handle_events(edit self) {
   while @agenda.pop() is some(entry) {
+    if @is_called_off(entry) { continue }
     if @settings.time_limit is some(limit) and entry.at > limit {
       @now = limit
       @totals.outcome = :out_of_time
@@ -61,6 +63,12 @@ fn Kernel.handle_events(edit self) {
 
   stuck = @live_tasks()
   if not stuck.is_empty() { @totals.outcome = :stuck(stuck) }
+}
+
+fn Kernel.is_called_off(self, entry: Entry<Event>) -> Bool {
+  match entry.event {
+    :wake(id) => @tasks[id.index].alarm != entry.ticket
+  }
 }
 
 fn Kernel.live_tasks(self) -> List<TaskId> {
@@ -82,7 +90,8 @@ fn Kernel.close_totals(edit self) {
 
 // Has a task go on when it's next ready.
 fn Kernel.schedule(edit self, id: TaskId) {
-  _ = @agenda.add(@tasks[id.index].state.ready_at, :wake(id))
+  edit task = @tasks[id.index]
+  task.alarm = @agenda.add(task.state.ready_at, :wake(id))
 }
 
 fn Kernel.wake(edit self, id: TaskId) {

@@ -34,8 +34,47 @@ fn Kernel.carry_out(edit self, id: TaskId) {
       @pipes[pipe.index].close()
       @finish_pipe_call(id, pipe, :done)
     }
-    :exit(_) => @tasks[id.index].state.end()
+    :fork => @fork(id)
+    :join(other) => {
+      ending = @tasks[other.index].state.ending() else panic("a join waits for the task to end")
+      @reply(id, :ended(ending))
+    }
+    :signal(target, number) => if @reply_to_sender(id, target) { @deliver_signal(target, number) }
+    :pause => panic("only a signal ends a pause")
+    :kill(target) => if @reply_to_sender(id, target) { @end_task(target, :killed) }
+    :exit(code) => @end_task(id, :exited(code))
   }
+}
+
+fn Kernel.fork(edit self, parent: TaskId) {
+  child = TaskId { index: @tasks.size }
+  state = State { ..@tasks[parent.index].state, work_done: 0s }
+  @tasks.push(Task { state })
+  @reply(parent, :parent_of(child))
+  @reply(child, :child_of(parent))
+}
+
+// Finishes a `:signal` or a `:kill`, and returns whether its target is alive to receive it.
+fn Kernel.reply_to_sender(edit self, sender: TaskId, target: TaskId) -> Bool {
+  ending = @tasks[target.index].state.ending()
+  @reply(sender, if ending is some(how) { :ended(how) } else { :done })
+  ending is none
+}
+
+fn Kernel.deliver_signal(edit self, target: TaskId, number: Int) {
+  @tasks[target.index].state.handle_signal(number)
+  if @tasks[target.index].state.phase is :calling(:pause) {
+    @unschedule(target)
+    @tasks[target.index].state.ready_at = @now + @settings.call_time
+    @reply(target, :done)
+  }
+}
+
+fn Kernel.end_task(edit self, id: TaskId, ending: Ending) {
+  @unschedule(id)
+  edit task = @tasks[id.index]
+  task.state.end(ending, @now)
+  while task.joiners.pop_front() is some(joiner) { @retries.push_back(joiner) }
 }
 
 fn Kernel.finish_pipe_call(edit self, id: TaskId, pipe: PipeId, take reply: Reply) {

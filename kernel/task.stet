@@ -1,11 +1,12 @@
 // One task, as the kernel sees it.
 
-import ./calls { Call, PipeId, Program, Reply }
+import ./agenda { Ticket }
+import ./calls { Call, Ending, PipeId, Program, Reply, TaskId }
 
 pub type Phase =
   | resuming(Reply)  // The program is due this reply.
   | calling(Call)    // The program has made this call, which hasn't been carried out yet.
-  | ended
+  | ended(Ending)
 
 pub data State<P: Program> {
   program: P?,  // An ended task gives up its memory.
@@ -18,15 +19,24 @@ pub data State<P: Program> {
 }
 
 // Why a call can't be carried out yet.
-pub type Wait = for_message(PipeId) | for_room(PipeId)
+pub type Wait = for_message(PipeId) | for_room(PipeId) | for_exit(TaskId) | for_signal
 
-pub data Task<P: Program> { state: State<P> }
+pub data Task<P: Program> {
+  state: State<P>,
+  wait: Wait? = none,
+  alarm: Ticket? = none,  // The event that will wake the task. Any earlier one has been called off.
+  joiners: Deque<TaskId> = Deque(),
+}
 
 pub fn Task.new(take program: P) -> Task<P> {
   Task { state: State { program, phase: :resuming(:started) } }
 }
 
 pub fn State.is_alive(self) -> Bool { @program is not none }
+
+pub fn State.ending(self) -> Ending? {
+  if @phase is :ended(ending) { ending } else { none }
+}
 
 // Gives the program its reply, and keeps the call that it makes next.
 pub fn State.step(edit self) {
@@ -54,7 +64,14 @@ pub fn State.take_call(edit self) -> Call {
   call
 }
 
-pub fn State.end(edit self) {
+pub fn State.handle_signal(edit self, number: Int) {
+  edit program = @program else panic("only a live task is signaled")
+  program.on_signal(number)
+}
+
+pub fn State.end(edit self, ending: Ending, now: Duration) {
+  @count_work(now)
+  @work_left = 0s
   @program = none
-  @phase = :ended
+  @phase = :ended(ending)
 }

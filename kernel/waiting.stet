@@ -12,25 +12,48 @@ fn Kernel.blocker(self, call: Call) -> Wait? {
   match call {
     :read(pipe) if @pipes[pipe.index].blocks_readers() => :for_message(pipe)
     :write(pipe, _) if @pipes[pipe.index].blocks_writers() => :for_room(pipe)
+    :join(other) if @tasks[other.index].state.is_alive() => :for_exit(other)
+    :pause => :for_signal
     else => none
   }
 }
 
 fn Kernel.start_waiting(edit self, id: TaskId, wait: Wait) {
+  @tasks[id.index].wait = wait
   match wait {
     :for_message(pipe) => @pipes[pipe.index].readers.push_back(id)
     :for_room(pipe) => @pipes[pipe.index].writers.push_back(id)
+    :for_exit(other) => @tasks[other.index].joiners.push_back(id)
+    :for_signal => {}
+  }
+}
+
+// Takes a task out of its queue, or calls off its alarm, so that nothing will wake it.
+fn Kernel.unschedule(edit self, id: TaskId) {
+  @tasks[id.index].alarm = none
+  wait = @tasks[id.index].wait.take() else return
+  match wait {
+    :for_message(pipe) => @pipes[pipe.index].readers.retain(waiter => waiter != id)
+    :for_room(pipe) => @pipes[pipe.index].writers.retain(waiter => waiter != id)
+    :for_exit(other) => @tasks[other.index].joiners.retain(waiter => waiter != id)
+    :for_signal => {}
   }
 }
 
 // Finishes the calls that the current event has unblocked. A pipe's waiters are served one at a
 // time, so a message costs the same however many tasks are waiting for it.
 fn Kernel.retry_waiters(edit self) {
-  while @changed_pipes.last() is some(pipe) {
-    if @pipes[pipe.index].next_unblocked() is some(id) {
-      @attempt(id)
-    } else {
-      @changed_pipes.pop()
-    }
+  while @next_retry() is some(id) {
+    // A task that was killed after it joined the retries is no longer waiting.
+    if @tasks[id.index].wait.take() is not none { @attempt(id) }
   }
+}
+
+fn Kernel.next_retry(edit self) -> TaskId? {
+  while @changed_pipes.last() is some(pipe) {
+    if @pipes[pipe.index].next_unblocked() is some(id) { return id }
+    @changed_pipes.pop()
+  }
+
+  @retries.pop_front()
 }

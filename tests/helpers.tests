@@ -1,25 +1,48 @@
 // A scripted program and a recording world, for the tests to share.
 
-import runahead { Answer, Call, Check, Machine, PipeId, Program, Reply, Settings, World }
+import runahead { Answer, Call, Check, Machine, PipeId, Program, Reply, Settings, TaskId, World }
 
 pub type Line =
   | call(Call)
-  | print_replies  // Prints each reply but `:done` that the task has had so far.
+  | fork(List<Line>)  // The child follows these lines, and the parent goes on with its own.
+  | join_relative     // A relative is the other task in the latest fork.
+  | signal_relative(Int)
+  | kill_relative
+  | print_replies  // Prints the replies and signals that the task has had, apart from `:done`.
 
 // Follows its lines, and then exits with 0.
-pub data Script { lines: List<Line>, next: Size = 0, replies: List<Text> = [] }
+pub data Script {
+  lines: List<Line>,
+  next: Size = 0,
+  replies: List<Text> = [],
+  relative: TaskId? = none,
+}
 
 pub Script is Program {
   fn step(edit self, reply: Reply) -> Call {
     if reply is not :started | :done { @replies.push(describe(reply)) }
+    if reply is :parent_of(other) | :child_of(other) { @relative = other }
+    if reply is :child_of(_) and @lines[@next - 1] is :fork(lines) {
+      @lines = copy lines
+      @next = 0
+    }
+
     line = @lines.get(@next) else return :exit(0)
     @next += 1
     match line {
       :call(call) => call
+      :fork(_) => :fork
+      :join_relative => :join(@latest_relative())
+      :signal_relative(number) => :signal(@latest_relative(), number)
+      :kill_relative => :kill(@latest_relative())
       :print_replies => :print(@replies.join(" "))
     }
   }
+
+  fn on_signal(edit self, number: Int) { @replies.push("signal:{number}") }
 }
+
+fn Script.latest_relative(self) -> TaskId { @relative else panic("the script has forked") }
 
 fn describe(reply: Reply) -> Text {
   match reply {
@@ -30,6 +53,10 @@ fn describe(reply: Reply) -> Text {
     :receipt(number) => "receipt:{number}"
     :message(text) => text
     :closed => "closed"
+    :parent_of(_) => "parent"
+    :child_of(_) => "child"
+    :ended(:exited(code)) => "exited:{code}"
+    :ended(:killed) => "killed"
   }
 }
 
@@ -40,6 +67,11 @@ pub fn submit(order: Str) -> Line { :call(:submit(order)) }
 pub fn write(pipe: PipeId, text: Str) -> Line { :call(:write(pipe, text)) }
 pub fn read_from(pipe: PipeId) -> Line { :call(:read(pipe)) }
 pub fn close(pipe: PipeId) -> Line { :call(:close(pipe)) }
+pub fn join(task: TaskId) -> Line { :call(:join(task)) }
+pub fn signal(task: TaskId, number: Int) -> Line { :call(:signal(task, number)) }
+pub fn pause() -> Line { :call(:pause) }
+pub fn kill(task: TaskId) -> Line { :call(:kill(task)) }
+pub fn exit(code: Int) -> Line { :call(:exit(code)) }
 
 // The caller has version 1 of every file.
 pub fn check(file: Str) -> Line { :call(:check(Check { file, version: 1 })) }
