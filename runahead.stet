@@ -28,3 +28,5 @@ pub type Answer = world.Answer
 
 pub type Run = report.Run
 pub type Outcome = report.Outcome
+pub type TraceEntry = report.TraceEntry
+pub type Activity = report.Activity

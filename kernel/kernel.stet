@@ -6,7 +6,7 @@ import ./agenda { Agenda, Entry }
 import ./calls { Call, Check, Ending, PipeId, Program, Reply, TaskId }
 import ./layout { Layout }
 import ./pipe { Pipe }
-import ./report { Run }
+import ./report { Activity, Run, TraceEntry }
 import ./settings { Settings }
 import ./task { State, Task, Wait }
 import ./world { World }
@@ -99,5 +99,11 @@ fn Kernel.wake(edit self, id: TaskId) {
   state.count_work(@now)
   state.step()
   @totals.calls += 1
+  if @settings.keeps_trace { @record(id, :called(@tasks[id.index].state.call())) }
   @attempt(id)
+}
+
+// A caller whose activity would copy text tests `keeps_trace` first, to save the copy.
+fn Kernel.record(edit self, task: TaskId, activity: Activity) {
+  if @settings.keeps_trace { @totals.trace.push(TraceEntry { at: @now, task, activity }) }
 }

@@ -16,6 +16,9 @@ pub fn Machine.spawn(edit self, take program: P) -> ignorable TaskId {
   TaskId { index: @layout.programs.size - 1 }
 }
 
+// The program that a task will start with. Edit it to give it handles that were made later.
+pub fn Machine.program(self, task: TaskId) -> edit P { @layout.programs[task.index] }
+
 // Adds a pipe that holds up to `capacity` messages. Any task that has its handle can use either
 // end.
 pub fn Machine.add_pipe(edit self, capacity: Size) -> PipeId {

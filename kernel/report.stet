@@ -1,6 +1,6 @@
 // What a run says about itself.
 
-import ./calls { TaskId }
+import ./calls { Call, Reply, TaskId }
 
 pub type Outcome =
   | finished             // Every task ended.
@@ -14,4 +14,14 @@ pub data Run {
 
   // The time that tasks spent in `:work`.
   work_done: Duration = 0s,
+
+  // All that happened inside the kernel, in order, if `Settings.keeps_trace` asked for it.
+  trace: List<TraceEntry> = [],
 }
+
+pub data TraceEntry { at: Duration, task: TaskId, activity: Activity }
+
+pub type Activity =
+  | called(Call)
+  | replied(Reply)  // The call took effect. The task sees the reply when it's next ready.
+  | exited

@@ -6,4 +6,6 @@ pub data Settings {
 
   // Stops a run whose tasks might never end.
   time_limit: Span? = none,
+
+  keeps_trace: Bool = false,
 } where call_time > 0s

@@ -42,7 +42,10 @@ fn Kernel.carry_out(edit self, id: TaskId) {
     :signal(target, number) => if @reply_to_sender(id, target) { @deliver_signal(target, number) }
     :pause => panic("only a signal ends a pause")
     :kill(target) => if @reply_to_sender(id, target) { @end_task(target, :killed) }
-    :exit(code) => @end_task(id, :exited(code))
+    :exit(code) => {
+      @record(id, :exited)
+      @end_task(id, :exited(code))
+    }
   }
 }
 
@@ -84,6 +87,7 @@ fn Kernel.finish_pipe_call(edit self, id: TaskId, pipe: PipeId, take reply: Repl
 
 // Finishes a task's call. The task sees the reply after the call's own cost and `delay`.
 fn Kernel.reply(edit self, id: TaskId, take reply: Reply, delay: Duration = 0s) {
+  if @settings.keeps_trace { @record(id, :replied(reply)) }
   edit state = @tasks[id.index].state
   state.phase = :resuming(reply)
   state.ready_at += delay

@@ -1,0 +1,116 @@
+// Random programs and a random world. A program mixes all that it's told into the number that
+// chooses its next call, so any slip in what it sees changes everything that it does afterward.
+
+import random
+import runahead { Answer, Call, Check, Machine, PipeId, Program, Reply, Settings, TaskId, World }
+
+pub data Wanderer { memory: u64, calls_left: Int, pipes: List<PipeId>, tasks: List<TaskId> = [] }
+
+pub Wanderer is Program {
+  fn step(edit self, reply: Reply) -> Call {
+    @remember(fingerprint(reply))
+    if reply is :parent_of(other) | :child_of(other) { @tasks.push(other) }
+    if reply is :child_of(_) { @calls_left /= 2 }
+    if @calls_left == 0 { return :exit(@pick(100)) }
+    @calls_left -= 1
+
+    pipe = @pipes[@pick(@pipes.size)]
+    task = @tasks[@pick(@tasks.size)]
+    match @pick(100) {
+      0..=24 => :check(Check { file: "f{@pick(1000)}", version: 1 })
+      25..=39 => :work(@pick(40) * 1us)
+      40..=54 => :print("{@memory}")
+      55..=58 => :submit("{@memory}")
+      59..=71 => :write(pipe, "{@pick(1000)}")
+      72..=82 => :read(pipe)
+      83 => :close(pipe)
+      84..=87 => :fork
+      88..=89 => :join(task)
+      90..=96 => :signal(task, @pick(1000))
+      97 => :pause
+      else => :kill(task)
+    }
+  }
+
+  fn on_signal(edit self, number: Int) { @remember(number) }
+}
+
+fn Wanderer.remember(edit self, number: Int) {
+  mixed = (@memory +% u64.wrap(number) +% 1) *% 0x9e37_79b9_7f4a_7c15
+  @memory = mixed ^ (mixed >> 29)
+}
+
+fn Wanderer.pick(edit self, choices: Int) -> Int {
+  @remember(choices)
+  Int(@memory >> 8) % choices
+}
+
+fn fingerprint(reply: Reply) -> Int {
+  match reply {
+    :started | :done => 1
+    :unchanged => 2
+    :closed => 3
+    :parent_of(_) => 4
+    :child_of(_) => 5
+    :ended(:killed) => 6
+    :ended(:exited(number)) | :changed(number) | :receipt(number) => 10 + number
+    :message(text) => 10 + (text.to_int() else panic("a Wanderer writes numbers"))
+  }
+}
+
+// Something that the outside was told. `value` and `due` are its answer, and when that arrives.
+pub data Contact { at: Duration, what: Text, value: Int = 0, due: Duration = 0s }
+
+// Answers take any time from none at all to a few dozen calls.
+pub data FickleWorld { rng: random.Rng, change_rate: F64, contacts: List<Contact> = [] }
+
+pub FickleWorld is World {
+  fn version_of(edit self, file: Str, now: Duration) -> Answer {
+    version = if @rng.chance(@change_rate) { 2 + @rng.below(9) } else { 1 }
+    @answer("ask {file}", version, now)
+  }
+
+  fn show(edit self, line: Str, now: Duration) {
+    @contacts.push(Contact { at: now, what: "show {line}" })
+  }
+
+  fn submit(edit self, order: Str, now: Duration) -> Answer {
+    @answer("submit {order}", @contacts.size, now)
+  }
+}
+
+fn FickleWorld.answer(edit self, what: Str, value: Int, now: Duration) -> Answer {
+  delay = @rng.below(20) * 10us
+  @contacts.push(Contact { at: now, what, value, due: now + delay })
+  Answer { value, delay }
+}
+
+pub data Setup {
+  machine: Machine<Wanderer>,
+  world: FickleWorld,
+  tasks: List<TaskId>,
+  capacities: Map<PipeId, Size>,
+}
+
+pub fn random_setup(seed: Int) -> Setup {
+  var rng = random.new(seed)
+  var machine = Machine<Wanderer>.new(random_settings(edit rng))
+  var capacities = Map<PipeId, Size>(), tasks = List<TaskId>()
+  for _ in 0..1 + rng.below(3) {
+    capacity = 1 + rng.below(4)
+    capacities[machine.add_pipe(capacity)] = capacity
+  }
+
+  for _ in 0..1 + rng.below(6) {
+    program = Wanderer { memory: rng.next(), calls_left: rng.below(40), pipes: capacities.keys() }
+    tasks.push(machine.spawn(program))
+  }
+
+  for task in tasks { machine.program(task).tasks = tasks }
+  change_rate = F64(rng.below(5)) / 8.0
+  Setup { machine, world: FickleWorld { rng, change_rate }, tasks, capacities }
+}
+
+fn random_settings(edit rng: random.Rng) -> Settings {
+  Settings { call_time: (1 + rng.below(3)) * 1us, keeps_trace: true }
+}
