@@ -1,6 +1,6 @@
 // What a task can ask of the kernel, and what it's told in return.
 
-// The code and memory of a task.
+// The code and memory of a task. A checkpoint is a copy of it.
 //
 // Its members can't use ports, so a task has no way to the outside except through its calls.
 pub trait Program: Copy + Owned {
@@ -18,7 +18,8 @@ pub type Span = Duration where it >= 0s
 pub type TaskId is Equal { internal index: Size }
 pub type PipeId is Equal { internal index: Size }
 
-// Asks the server whether a file is still at the version that the caller has.
+// Asks the server whether a file is still at the version that the caller has. The kernel guesses
+// that it is.
 pub data Check { file: Text, version: Int }
 
 pub type Call =

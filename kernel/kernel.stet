@@ -1,17 +1,21 @@
 // The kernel's state and its event loop. Each task has a processor to itself.
 
-part syscalls, waiting
+part dependence, guessing, syscalls, waiting
 
-import ./agenda { Agenda, Entry }
+import ./agenda { Agenda, Entry, Ticket }
 import ./calls { Call, Check, Ending, PipeId, Program, Reply, TaskId }
 import ./layout { Layout }
+import ./mask { Mask, Slot, no_guesses, slot_count }
+import ./outbox { Outbox, Output }
 import ./pipe { Pipe }
 import ./report { Activity, Run, TraceEntry }
 import ./settings { Settings }
 import ./task { State, Task, Wait }
 import ./world { World }
 
-type Event = wake(TaskId)
+type Event =
+  | wake(TaskId)
+  | answer(Slot, Int)  // The server's version of the file that a guess was about.
 
 type Kernel<P: Program, W: World> {
   settings: Settings,
@@ -21,6 +25,18 @@ type Kernel<P: Program, W: World> {
   agenda: Agenda<Event> = Agenda.new(),
   now: Duration = 0s,
   totals: Run = Run {},
+
+  // A slot has a Guess exactly when it's in `open_guesses`.
+  open_guesses: Mask = no_guesses,
+  guesses: List<Guess?> = List.filled(slot_count, none),
+
+  // Who has come to depend on each slot's guess. Some may have been rolled back since.
+  dependents: List<List<TaskId>> = List.filled(slot_count, List<TaskId>()),
+  checkpoint_count: Size = 0,
+  outbox: Outbox = Outbox.new(),
+
+  // The tasks that try their calls again whenever a guess is settled, longest waiting first.
+  stalled: List<TaskId> = [],
 
   // The tasks that the current event may have unblocked, and the pipes that it has changed.
   retries: Deque<TaskId> = Deque(),
@@ -56,6 +72,7 @@ fn Kernel.handle_events(edit self) {
     @now = entry.at
     match entry.event {
       :wake(id) => @wake(id)
+      :answer(slot, version) => @settle(slot, version)
     }
 
     @retry_waiters()
@@ -68,6 +85,7 @@ fn Kernel.handle_events(edit self) {
 fn Kernel.is_called_off(self, entry: Entry<Event>) -> Bool {
   match entry.event {
     :wake(id) => @tasks[id.index].alarm != entry.ticket
+    :answer(slot, _) => not (@guesses[slot] is some(guess) and guess.answer == entry.ticket)
   }
 }
 

@@ -45,6 +45,8 @@ pub fn Mask.without(self, slot: Slot) -> Mask {
 
 pub fn Mask.covers(self, other: Mask) -> Bool { other.minus(self).is_empty() }
 
+pub fn Mask.first(self) -> Slot? { Slot.of(@bits.trailing_zeros()) }
+
 pub fn Mask.first_free(self) -> Slot? {
   claim if result is some(slot) {
     not @has(slot)

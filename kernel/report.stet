@@ -12,8 +12,17 @@ pub data Run {
   elapsed: Duration = 0s,
   calls: Int = 0,
 
-  // The time that tasks spent in `:work`.
+  // The time that tasks spent in `:work`: what was kept, and what rollbacks threw away.
   work_done: Duration = 0s,
+  work_repeated: Duration = 0s,
+
+  // A guess that's neither right nor wrong was rolled back before its answer came.
+  guesses: Int = 0,
+  right_guesses: Int = 0,
+  wrong_guesses: Int = 0,
+
+  tasks_restored: Int = 0,
+  peak_space: Int = 0,  // The most of `Settings.checkpoint_space` that was in use at once.
 
   // All that happened inside the kernel, in order, if `Settings.keeps_trace` asked for it.
   trace: List<TraceEntry> = [],
@@ -25,3 +34,7 @@ pub type Activity =
   | called(Call)
   | replied(Reply)  // The call took effect. The task sees the reply when it's next ready.
   | exited
+  | guessed(Int)  // The number is the guess's bit, which is reused once it's settled.
+  | confirmed(Int)
+  | refuted(Int)
+  | rolled_back

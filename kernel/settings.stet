@@ -1,8 +1,16 @@
 import ./calls { Span }
 
 pub data Settings {
+  // How many checkpoints and pieces of held output the kernel has room for, in all.
+  checkpoint_space: Size = 1024,
+
+  // How many of its own guesses a task may have open. With 0, the kernel never guesses.
+  guesses_per_task: Size = 16,
+
   // What each call costs. It can't be zero, or a busy task would stop the clock.
   call_time: Duration = 1us,
+  checkpoint_time: Span = 20us,
+  rollback_time: Span = 50us,
 
   // Stops a run whose tasks might never end.
   time_limit: Span? = none,

@@ -10,18 +10,12 @@ fn Kernel.carry_out(edit self, id: TaskId) {
       @tasks[id.index].state.work_left = span
       @reply(id, :done, span)
     }
-    :check(check) => {
-      answer = @world.version_of(check.file, @now)
-      @reply(id, reply_to(check, answer.value), answer.delay)
-    }
+    :check(check) => if @can_guess(id) { @guess(id, check) } else { @ask_and_wait(id, check) }
     :print(line) => {
-      @world.show(line, @now)
+      @emit(:line(line), @mask_of(id))
       @reply(id, :done)
     }
-    :submit(order) => {
-      answer = @world.submit(order, @now)
-      @reply(id, :receipt(answer.value), answer.delay)
-    }
+    :submit(order) => @submit(id, order)
     :write(pipe, message) => {
       was_open = @pipes[pipe.index].write(message)
       @finish_pipe_call(id, pipe, if was_open { :done } else { :closed })
@@ -47,6 +41,21 @@ fn Kernel.carry_out(edit self, id: TaskId) {
       @end_task(id, :exited(code))
     }
   }
+}
+
+fn Kernel.ask_and_wait(edit self, id: TaskId, check: Check) {
+  require @mask_of(id).is_empty()
+
+  answer = @world.version_of(check.file, @now)
+  reply: Reply = if answer.value == check.version { :unchanged } else { :changed(answer.value) }
+  @reply(id, reply, answer.delay)
+}
+
+fn Kernel.submit(edit self, id: TaskId, order: Str) {
+  require @mask_of(id).is_empty()
+
+  answer = @world.submit(order, @now)
+  @reply(id, :receipt(answer.value), answer.delay)
 }
 
 fn Kernel.fork(edit self, parent: TaskId) {
@@ -92,8 +101,4 @@ fn Kernel.reply(edit self, id: TaskId, take reply: Reply, delay: Duration = 0s) 
   state.phase = :resuming(reply)
   state.ready_at += delay
   @schedule(id)
-}
-
-fn reply_to(check: Check, version: Int) -> Reply {
-  if version == check.version { :unchanged } else { :changed(version) }
 }

@@ -2,12 +2,15 @@
 
 import ./agenda { Ticket }
 import ./calls { Call, Ending, PipeId, Program, Reply, TaskId }
+import ./history { History }
+import ./mask { Slot }
 
 pub type Phase =
   | resuming(Reply)  // The program is due this reply.
   | calling(Call)    // The program has made this call, which hasn't been carried out yet.
   | ended(Ending)
 
+// All that a checkpoint saves.
 pub data State<P: Program> {
   program: P?,  // An ended task gives up its memory.
   phase: Phase,
@@ -19,10 +22,12 @@ pub data State<P: Program> {
 }
 
 // Why a call can't be carried out yet.
-pub type Wait = for_message(PipeId) | for_room(PipeId) | for_exit(TaskId) | for_signal
+pub type Wait = for_message(PipeId) | for_room(PipeId) | for_exit(TaskId) | for_signal | for_guesses
 
 pub data Task<P: Program> {
   state: State<P>,
+  history: History<State<P>> = History.new(),
+  own_guesses: Size = 0,
   wait: Wait? = none,
   alarm: Ticket? = none,  // The event that will wake the task. Any earlier one has been called off.
   joiners: Deque<TaskId> = Deque(),
@@ -30,6 +35,16 @@ pub data Task<P: Program> {
 
 pub fn Task.new(take program: P) -> Task<P> {
   Task { state: State { program, phase: :resuming(:started) } }
+}
+
+// Goes back to just before a wrong guess, and returns the work that's lost. Work that was under way
+// at the checkpoint starts again from that point, once `delay` has passed.
+pub fn Task.roll_back(edit self, slot: Slot, now: Duration, delay: Duration) -> Duration {
+  @state.count_work(now)
+  work_done = @state.work_done
+  @state = @history.roll_back(slot)
+  @state.ready_at = max(@state.ready_at, now + delay + @state.work_left)
+  work_done - @state.work_done
 }
 
 pub fn State.is_alive(self) -> Bool { @program is not none }

@@ -5,6 +5,7 @@ part of kernel
 // Carries out a task's call, or else has the task wait for what's in the way.
 fn Kernel.attempt(edit self, id: TaskId) {
   if @blocker(@tasks[id.index].state.call()) is some(wait) { return @start_waiting(id, wait) }
+  if @must_stall(id) { return @start_waiting(id, :for_guesses) }
   @carry_out(id)
 }
 
@@ -18,6 +19,18 @@ fn Kernel.blocker(self, call: Call) -> Wait? {
   }
 }
 
+// Whether a call that isn't blocked has to wait for guesses to be settled.
+fn Kernel.must_stall(self, id: TaskId) -> Bool {
+  is_certain = @mask_of(id).is_empty()
+  match @tasks[id.index].state.call() {
+    :work(_) => false
+    :print(_) => not (is_certain or @has_space(1))
+    :check(_) => not (is_certain or @can_guess(id))
+    :signal(target, _) | :kill(target) => not (is_certain and @mask_of(target).is_empty())
+    else => not is_certain
+  }
+}
+
 fn Kernel.start_waiting(edit self, id: TaskId, wait: Wait) {
   @tasks[id.index].wait = wait
   match wait {
@@ -25,6 +38,7 @@ fn Kernel.start_waiting(edit self, id: TaskId, wait: Wait) {
     :for_room(pipe) => @pipes[pipe.index].writers.push_back(id)
     :for_exit(other) => @tasks[other.index].joiners.push_back(id)
     :for_signal => {}
+    :for_guesses => @stalled.push(id)
   }
 }
 
@@ -36,15 +50,20 @@ fn Kernel.unschedule(edit self, id: TaskId) {
     :for_message(pipe) => @pipes[pipe.index].readers.retain(waiter => waiter != id)
     :for_room(pipe) => @pipes[pipe.index].writers.retain(waiter => waiter != id)
     :for_exit(other) => @tasks[other.index].joiners.retain(waiter => waiter != id)
-    :for_signal => {}
+    :for_signal | :for_guesses => {}  // A stalled task that's no longer waiting is passed over.
   }
+}
+
+fn Kernel.retry_stalled(edit self) {
+  for id in @stalled { @retries.push_back(id) }
+  @stalled.clear()
 }
 
 // Finishes the calls that the current event has unblocked. A pipe's waiters are served one at a
 // time, so a message costs the same however many tasks are waiting for it.
 fn Kernel.retry_waiters(edit self) {
   while @next_retry() is some(id) {
-    // A task that was killed after it joined the retries is no longer waiting.
+    // One that has been killed or rolled back in the meantime is no longer waiting.
     if @tasks[id.index].wait.take() is not none { @attempt(id) }
   }
 }

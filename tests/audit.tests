@@ -30,6 +30,7 @@ fn Audit.follow(edit self, entry: TraceEntry) {
       expect @plain.task(entry.task).status == :ready(:child_of(parent))
     :replied(reply) => @finish(entry.task, reply)
     :exited => @finish(entry.task, :done)
+    :guessed(_) | :confirmed(_) | :refuted(_) | :rolled_back => panic("guessing is off")
   }
 }
 

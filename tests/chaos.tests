@@ -112,5 +112,5 @@ pub fn random_setup(seed: Int) -> Setup {
 }
 
 fn random_settings(edit rng: random.Rng) -> Settings {
-  Settings { call_time: (1 + rng.below(3)) * 1us, keeps_trace: true }
+  Settings { guesses_per_task: 0, call_time: (1 + rng.below(3)) * 1us, keeps_trace: true }
 }

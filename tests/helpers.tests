@@ -1,6 +1,8 @@
 // A scripted program and a recording world, for the tests to share.
 
-import runahead { Answer, Call, Check, Machine, PipeId, Program, Reply, Settings, TaskId, World }
+import runahead {
+  Answer, Call, Check, Machine, PipeId, Program, Reply, Run, Settings, TaskId, World,
+}
 
 pub type Line =
   | call(Call)
@@ -99,6 +101,11 @@ pub Recorder is World {
 }
 
 pub fn new_machine(settings: Settings = Settings {}) -> Machine<Script> { Machine.new(settings) }
+
+pub fn run_of(machine: Machine<Script>) -> Run {
+  var world = Recorder {}
+  machine.run(edit world)
+}
 
 // Runs a machine, and returns what the outside saw.
 pub fn seen_outside(machine: Machine<Script>) -> List<Text> {

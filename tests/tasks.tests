@@ -1,8 +1,8 @@
 import runahead { Settings }
 import ./helpers { Recorder, check, new_machine, print, script, seen_outside, submit, work }
 
-test "a task waits for each answer from the outside" {
-  var machine = new_machine()
+test "with no guessing, a task waits for each answer from the outside" {
+  var machine = new_machine(Settings { guesses_per_task: 0 })
   machine.spawn(script([check("old"), work(5), check("new"), submit("buy"), :print_replies]))
   expect seen_outside(machine)
     == ["0 ask old", "105 ask new", "205 submit buy", "215 show unchanged changed:2 receipt:1"]
