@@ -1,13 +1,31 @@
 // Follows the trace of a random run on the plain kernel, and checks each thing that happened.
 
-import runahead { Reply, Run, TaskId, TraceEntry }
+import runahead { Call, Check, Reply, Run, Settings, TaskId, TraceEntry }
 import ./chaos { Contact, Setup, random_setup }
+import ./journal { Journal, Move, Thing }
 import ./plain { Plain, PlainPipe, PlainTask }
 
+data OpenGuess { owner: TaskId, bit: Int, version: Int, question: Contact? = none }
+
+// Something that the outside has to see when the last of its guesses is confirmed, and not before.
+data Owed { what: Text, guesses: Set<Int>, settles: Int? = none }
+
 type Audit {
-  plain: Plain,
+  settings: Settings,
+  journal: Journal,
   contacts: Deque<Contact>,  // What the outside saw, and the audit hasn't yet accounted for.
   now: Duration = 0s,
+  open: Map<Int, OpenGuess> = Map(),
+  owed: List<Owed> = [],
+  totals: Run = Run {},
+
+  // What the trace has to say next, after a guess or a wrong answer.
+  new_guess_bit: Int? = none,
+  to_roll_back: Set<TaskId> = Set(),
+  true_version: Int? = none,
+
+  // Tasks that have been rolled back, and haven't finished a call since.
+  recovering: Set<TaskId> = Set(),
 }
 
 fn Audit.new(setup: Setup) -> Audit {
@@ -17,35 +35,127 @@ fn Audit.new(setup: Setup) -> Audit {
   }
 
   for id, capacity in setup.capacities { plain.pipes[id] = PlainPipe { capacity } }
-  Audit { plain, contacts: Deque.of(setup.world.contacts) }
+  Audit {
+    settings: setup.machine.settings,
+    journal: Journal { start: plain, present: plain },
+    contacts: Deque.of(setup.world.contacts),
+  }
 }
 
 fn Audit.follow(edit self, entry: TraceEntry) {
   expect entry.at >= @now
   if entry.at > @now { @expect_no_needless_waits() }
   @now = entry.at
+  id = entry.task
+  expect @to_roll_back.is_empty() or entry.activity is :rolled_back
   match entry.activity {
-    :called(call) => @plain.step(entry.task, call)
+    :called(call) => @step(id, call)
     :replied(:child_of(parent)) =>
-      expect @plain.task(entry.task).status == :ready(:child_of(parent))
-    :replied(reply) => @finish(entry.task, reply)
-    :exited => @finish(entry.task, :done)
-    :guessed(_) | :confirmed(_) | :refuted(_) | :rolled_back => panic("guessing is off")
+      expect @journal.present.task(id).status == :ready(:child_of(parent))
+    :replied(reply) => @finish(id, reply)
+    :exited => @finish(id, :done)
+    :guessed(bit) => @new_guess_bit = bit
+    :confirmed(bit) => @confirm(@answered_guess(id, bit))
+    :refuted(bit) => @refute(@answered_guess(id, bit))
+    :rolled_back => {
+      expect @to_roll_back.has(id)
+      _ = @to_roll_back.swap_remove(id)
+    }
   }
+
+  @expect_owed_output()
+}
+
+fn Audit.step(edit self, id: TaskId, call: Call) {
+  expect @journal.moves.all(move => move.task != id or move.busy_until <= @now)
+  @totals.calls += 1
+  guesses = @journal.guesses_behind([:task(id)])
+  @journal.add(Move { task: id, action: :step(call), changed: [:task(id)], guesses })
 }
 
 fn Audit.finish(edit self, id: TaskId, reply: Reply) {
-  match @plain.call_of(id) else panic("a task got a reply without a call") {
-    :print(line) => _ = @contact("show {line}")
-    :submit(order) => expect reply == :receipt(@contact("submit {order}").value)
-    :check(check) => {
-      version = @contact("ask {check.file}").value
-      expect reply == if version == check.version { :unchanged } else { :changed(version) }
+  (changed, seen) = @journal.touched_by(id)
+  guesses = @journal.guesses_behind(changed + seen)
+  var move = Move { task: id, action: :finish(reply), changed, guesses }
+  if reply is :parent_of(child) { move.changed.push(:task(child)) }
+  match @journal.present.call_of(id) else panic("a task got a reply without a call") {
+    :work(span) => move.busy_until = @now + span
+    :print(line) => @owed.push(Owed { what: "show {line}", guesses })
+    :submit(order) => {
+      receipt = @contact("submit {order}")
+      expect guesses.is_empty() and reply == :receipt(receipt.value)
+      move.busy_until = receipt.due
     }
+    :check(check) => @finish_check(edit move, check, reply)
     else => {}
   }
 
-  @plain.finish(id, reply)
+  @journal.add(move)
+  _ = @recovering.swap_remove(id)
+  expect @space_in_use() <= @settings.checkpoint_space
+  @totals.peak_space = max(@totals.peak_space, @space_in_use())
+}
+
+fn Audit.finish_check(edit self, edit move: Move, check: Check, reply: Reply) {
+  if @true_version.take() is some(version) {
+    expect reply == :changed(version)
+  } else if @new_guess_bit.take() is some(bit) {
+    expect reply == :unchanged and @open.all((_, guess) => guess.bit != bit)
+    expect @open.count((_, guess) => guess.owner == move.task) < @settings.guesses_per_task
+    number = @totals.guesses
+    @totals.guesses += 1
+    @open[number] = OpenGuess { owner: move.task, bit, version: check.version }
+    @owed.push(Owed { what: "ask {check.file}", guesses: move.guesses, settles: number })
+    move.guesses.add(number)
+  } else {
+    answer = @contact("ask {check.file}")
+    expect move.guesses.is_empty()
+    expect reply == if answer.value == check.version { :unchanged } else { :changed(answer.value) }
+    move.busy_until = answer.due
+  }
+}
+
+data Verdict { guess: Int, expected: Int, actual: Int }
+
+// Closes a guess whose answer has to be arriving just now.
+fn Audit.answered_guess(edit self, owner: TaskId, bit: Int) -> Verdict {
+  number =
+    @open.keys().first_where(number => @open.get(number)?.bit == bit) else panic("no such guess")
+  guess = @open.swap_remove(number) else panic("it was just found")
+  answer = guess.question else panic("a guess was settled before its question was asked")
+  expect guess.owner == owner and answer.due == @now
+  Verdict { guess: number, expected: guess.version, actual: answer.value }
+}
+
+fn Audit.confirm(edit self, verdict: Verdict) {
+  expect verdict.actual == verdict.expected
+  @totals.right_guesses += 1
+  @journal.confirm(verdict.guess)
+  for edit owed in @owed { _ = owed.guesses.swap_remove(verdict.guess) }
+}
+
+fn Audit.refute(edit self, verdict: Verdict) {
+  expect verdict.actual != verdict.expected
+  @totals.wrong_guesses += 1
+  @true_version = verdict.actual
+  for thing in @journal.refute(verdict.guess) {
+    if thing is :task(id) { @to_roll_back.add(id) }
+  }
+
+  @totals.tasks_restored += @to_roll_back.size
+  @recovering.add_all(@to_roll_back)
+  @owed.retain(owed => not owed.guesses.has(verdict.guess))
+  @open.retain((number, _) => @journal.moves.any(move => move.guesses.has(number)))
+}
+
+fn Audit.expect_owed_output(edit self) {
+  while @owed.find_where(owed => owed.guesses.is_empty()) is some(at) {
+    owed = @owed.remove(at)
+    contact = @contact(owed.what)
+    if owed.settles is some(number) and edit @open.get(number) is some(guess) {
+      guess.question = contact
+    }
+  }
 }
 
 // The next thing that the outside saw has to be this, and at this moment.
@@ -55,19 +165,46 @@ fn Audit.contact(edit self, what: Str) -> Contact {
   contact
 }
 
+fn Audit.space_in_use(self) -> Int {
+  @journal.checkpoints_needed() + @owed.count(owed => not owed.guesses.is_empty())
+}
+
+// A call that could finish may be left waiting only on account of a guess that it involves.
 fn Audit.expect_no_needless_waits(self) {
-  for id, _ in @plain.tasks { expect not @plain.can_finish(id) }
+  for id, _ in @journal.present.tasks {
+    if not @journal.present.can_finish(id) or @recovering.has(id) { continue }
+    (changed, seen) = @journal.touched_by(id)
+    expect not @journal.guesses_behind(changed + seen).is_empty()
+  }
 }
 
 fn Audit.expect_end(self, run: Run) {
-  expect @contacts.is_empty() and run.elapsed == @now
-  live = @plain.tasks.keys().filter(id => @plain.ending_of(id) is none)
-  expect live.all(id => @plain.call_of(id) is not none and not @plain.can_finish(id))
+  plain = @journal.present
+  expect @contacts.is_empty() and @owed.is_empty() and @open.is_empty()
+  live = plain.tasks.keys().filter(id => plain.ending_of(id) is none)
+  expect live.all(id => plain.call_of(id) is not none and not plain.can_finish(id))
   match run.outcome {
     :finished => expect live.is_empty()
     :stuck(stuck) => expect not live.is_empty() and Set.of(stuck) == Set.of(live)
     :out_of_time => panic("there's no time limit")
   }
+}
+
+fn Audit.expect_totals(self, run: Run) {
+  expect run.calls == @totals.calls and run.guesses == @totals.guesses
+  expect run.right_guesses == @totals.right_guesses and run.wrong_guesses == @totals.wrong_guesses
+  expect run.tasks_restored == @totals.tasks_restored and run.peak_space == @totals.peak_space
+  expect run.elapsed == @now
+
+  // Only a kill cuts work short.
+  var work = 0s, has_kill = false
+  for move in @journal.moves {
+    if move.action is :step(:work(span)) { work += span }
+    if move.action is :step(:kill(_)) { has_kill = true }
+  }
+
+  expect run.work_done == work or has_kill and run.work_done < work
+  expect run.work_repeated >= 0s
 }
 
 fn audit(seed: Int) {
@@ -76,6 +213,7 @@ fn audit(seed: Int) {
   var auditor = Audit.new(setup)
   for entry in run.trace { auditor.follow(entry) }
   auditor.expect_end(run)
+  auditor.expect_totals(run)
 }
 
 test "a random run is one that the plain kernel could have made" (seed: Int) { audit(seed) }

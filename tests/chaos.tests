@@ -112,5 +112,12 @@ pub fn random_setup(seed: Int) -> Setup {
 }
 
 fn random_settings(edit rng: random.Rng) -> Settings {
-  Settings { guesses_per_task: 0, call_time: (1 + rng.below(3)) * 1us, keeps_trace: true }
+  Settings {
+    checkpoint_space: if rng.chance(0.5) { rng.below(8) } else { 1024 },
+    guesses_per_task: if rng.chance(0.5) { rng.below(4) } else { 64 },
+    call_time: (1 + rng.below(3)) * 1us,
+    checkpoint_time: rng.below(3) * 2us,
+    rollback_time: rng.below(3) * 10us,
+    keeps_trace: true,
+  }
 }
