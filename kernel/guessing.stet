@@ -25,7 +25,7 @@ fn Kernel.guess(edit self, id: TaskId, take check: Check) {
   @record(id, :guessed(slot))
 
   @emit(:question(slot), @mask_of(id))
-  @depend(id, Mask.only(slot))
+  @depend(:task(id), Mask.only(slot))
   @reply(id, :unchanged, @settings.checkpoint_time)
 }
 
@@ -81,9 +81,9 @@ fn Kernel.refute(edit self, slot: Slot, version: Int) {
 }
 
 // Takes out one of those that still depend on a guess.
-fn Kernel.next_dependent(edit self, slot: Slot) -> TaskId? {
+fn Kernel.next_dependent(edit self, slot: Slot) -> Object? {
   while @dependents[slot].pop() is some(dependent) {
-    if @mask_of(dependent).has(slot) { return dependent }
+    if @object_mask(dependent).has(slot) { return dependent }
   }
 
   none

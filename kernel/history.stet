@@ -25,6 +25,8 @@ pub fn History.new() -> History<S> { History { mask: no_guesses, checkpoints: De
 
 pub fn History.size(self) -> Size { @checkpoints.size }
 
+pub fn History.oldest(self) -> read S? { (try @checkpoints.first()).saved }
+
 // Saves the state from just before it comes to depend on `guesses`.
 pub fn History.depend(edit self, guesses: Mask, take saved: S) {
   require not @mask.covers(guesses)

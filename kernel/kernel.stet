@@ -31,7 +31,7 @@ type Kernel<P: Program, W: World> {
   guesses: List<Guess?> = List.filled(slot_count, none),
 
   // Who has come to depend on each slot's guess. Some may have been rolled back since.
-  dependents: List<List<TaskId>> = List.filled(slot_count, List<TaskId>()),
+  dependents: List<List<Object>> = List.filled(slot_count, List<Object>()),
   checkpoint_count: Size = 0,
   outbox: Outbox = Outbox.new(),
 
@@ -115,9 +115,14 @@ fn Kernel.schedule(edit self, id: TaskId) {
 fn Kernel.wake(edit self, id: TaskId) {
   edit state = @tasks[id.index].state
   state.count_work(@now)
-  state.step()
-  @totals.calls += 1
-  if @settings.keeps_trace { @record(id, :called(@tasks[id.index].state.call())) }
+
+  // A rollback can leave a task in the middle of a call, which it then makes again.
+  if state.phase is :resuming(_) {
+    state.step()
+    @totals.calls += 1
+    if @settings.keeps_trace { @record(id, :called(@tasks[id.index].state.call())) }
+  }
+
   @attempt(id)
 }
 

@@ -22,6 +22,7 @@ pub data Run {
   wrong_guesses: Int = 0,
 
   tasks_restored: Int = 0,
+  pipes_restored: Int = 0,
   peak_space: Int = 0,  // The most of `Settings.checkpoint_space` that was in use at once.
 
   // All that happened inside the kernel, in order, if `Settings.keeps_trace` asked for it.

@@ -3,9 +3,7 @@
 part of kernel
 
 fn Kernel.carry_out(edit self, id: TaskId) {
-  edit state = @tasks[id.index].state
-  state.ready_at = @now + @settings.call_time
-  match take state.take_call() {
+  match take @tasks[id.index].state.take_call() {
     :work(span) => {
       @tasks[id.index].state.work_left = span
       @reply(id, :done, span)

@@ -3,7 +3,7 @@
 import ./agenda { Ticket }
 import ./calls { Call, Ending, PipeId, Program, Reply, TaskId }
 import ./history { History }
-import ./mask { Slot }
+import ./mask { Mask, Slot }
 
 pub type Phase =
   | resuming(Reply)  // The program is due this reply.
@@ -35,6 +35,11 @@ pub data Task<P: Program> {
 
 pub fn Task.new(take program: P) -> Task<P> {
   Task { state: State { program, phase: :resuming(:started) } }
+}
+
+pub fn Task.depend(edit self, guesses: Mask, now: Duration) {
+  @state.count_work(now)
+  @history.depend(guesses, @state)
 }
 
 // Goes back to just before a wrong guess, and returns the work that's lost. Work that was under way

@@ -5,7 +5,10 @@ part of kernel
 // Carries out a task's call, or else has the task wait for what's in the way.
 fn Kernel.attempt(edit self, id: TaskId) {
   if @blocker(@tasks[id.index].state.call()) is some(wait) { return @start_waiting(id, wait) }
-  if @must_stall(id) { return @start_waiting(id, :for_guesses) }
+  footprint = @footprint(id)
+  if @must_stall(id, footprint) { return @start_waiting(id, :for_guesses) }
+  @tasks[id.index].state.ready_at = @now + @settings.call_time
+  @spread(id, footprint)
   @carry_out(id)
 }
 
@@ -20,11 +23,12 @@ fn Kernel.blocker(self, call: Call) -> Wait? {
 }
 
 // Whether a call that isn't blocked has to wait for guesses to be settled.
-fn Kernel.must_stall(self, id: TaskId) -> Bool {
+fn Kernel.must_stall(self, id: TaskId, footprint: Footprint) -> Bool {
   is_certain = @mask_of(id).is_empty()
   match @tasks[id.index].state.call() {
-    :work(_) => false
-    :print(_) => not (is_certain or @has_space(1))
+    :work(_) | :print(_) | :read(_) | :write(_, _) | :close(_) => {
+      not @has_space(@space_needed(id, footprint))
+    }
     :check(_) => not (is_certain or @can_guess(id))
     :signal(target, _) | :kill(target) => not (is_certain and @mask_of(target).is_empty())
     else => not is_certain

@@ -139,7 +139,10 @@ fn Audit.refute(edit self, verdict: Verdict) {
   @totals.wrong_guesses += 1
   @true_version = verdict.actual
   for thing in @journal.refute(verdict.guess) {
-    if thing is :task(id) { @to_roll_back.add(id) }
+    match thing {
+      :task(id) => @to_roll_back.add(id)
+      :pipe(_) => @totals.pipes_restored += 1
+    }
   }
 
   @totals.tasks_restored += @to_roll_back.size
@@ -194,7 +197,7 @@ fn Audit.expect_totals(self, run: Run) {
   expect run.calls == @totals.calls and run.guesses == @totals.guesses
   expect run.right_guesses == @totals.right_guesses and run.wrong_guesses == @totals.wrong_guesses
   expect run.tasks_restored == @totals.tasks_restored and run.peak_space == @totals.peak_space
-  expect run.elapsed == @now
+  expect run.pipes_restored == @totals.pipes_restored and run.elapsed == @now
 
   // Only a kill cuts work short.
   var work = 0s, has_kill = false

@@ -10,7 +10,8 @@ pub type Line =
   | join_relative     // A relative is the other task in the latest fork.
   | signal_relative(Int)
   | kill_relative
-  | print_replies  // Prints the replies and signals that the task has had, apart from `:done`.
+  | if_unchanged(Call)  // This call is skipped unless the task's latest check said so.
+  | print_replies       // Prints the replies and signals that the task has had, apart from `:done`.
 
 // Follows its lines, and then exits with 0.
 pub data Script {
@@ -18,6 +19,7 @@ pub data Script {
   next: Size = 0,
   replies: List<Text> = [],
   relative: TaskId? = none,
+  was_unchanged: Bool = false,
 }
 
 pub Script is Program {
@@ -29,10 +31,12 @@ pub Script is Program {
       @next = 0
     }
 
+    if reply is :unchanged | :changed(_) { @was_unchanged = reply is :unchanged }
+    while not @was_unchanged and @lines.get(@next) is some(:if_unchanged(_)) { @next += 1 }
     line = @lines.get(@next) else return :exit(0)
     @next += 1
     match line {
-      :call(call) => call
+      :call(call) | :if_unchanged(call) => call
       :fork(_) => :fork
       :join_relative => :join(@latest_relative())
       :signal_relative(number) => :signal(@latest_relative(), number)

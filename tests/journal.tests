@@ -46,6 +46,8 @@ pub fn Journal.guesses_behind(self, things: [Thing]) -> Set<Int> {
 pub fn Journal.touched_by(self, id: TaskId) -> (List<Thing>, List<Thing>) {
   caller = Thing.task(id)
   match @present.call_of(id) else panic("the task is in a call") {
+    :read(pipe) if @present.pipe(pipe).messages.is_empty() => ([caller], [:pipe(pipe)])
+    :write(pipe, _) | :close(pipe) if @present.pipe(pipe).is_closed => ([caller], [:pipe(pipe)])
     :read(pipe) | :write(pipe, _) | :close(pipe) => ([caller, :pipe(pipe)], [])
     :signal(other, _) | :kill(other) if @present.ending_of(other) is none => {
       ([caller, :task(other)], [])

@@ -13,7 +13,7 @@ pub fn Plain.task(self, id: TaskId) -> edit PlainTask {
   @tasks.get(id) else panic("a task that doesn't exist was used")
 }
 
-fn Plain.pipe(self, id: PipeId) -> edit PlainPipe { @pipes.get(id) else panic("no such pipe") }
+pub fn Plain.pipe(self, id: PipeId) -> edit PlainPipe { @pipes.get(id) else panic("no such pipe") }
 
 pub fn Plain.call_of(self, id: TaskId) -> Call? {
   match @task(id).status {
