@@ -14,7 +14,8 @@ pub trait Program: Copy + Owned {
 // A length of simulated time.
 pub type Span = Duration where it >= 0s
 
-// Handles work only with the Machine that they came from.
+// Handles work only with the Machine that they came from. Their numbers are hidden, since a fork
+// that was undone would otherwise show in the number that the next child gets.
 pub type TaskId is Equal { internal index: Size }
 pub type PipeId is Equal { internal index: Size }
 

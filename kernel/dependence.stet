@@ -8,11 +8,11 @@ part of kernel
 
 type Object = task(TaskId) | pipe(PipeId)
 
-// What a call would do to dependence.
+// What a call that isn't blocked would do to dependence.
 type Footprint {
   guesses: Mask,                    // All that the call depends on.
   changes: Object? = none,          // What it changes, apart from its caller.
-  needs_extra_space: Bool = false,  // Whether it makes something that has to be kept undoable.
+  needs_extra_space: Bool = false,  // For a line that's held, or a child's first checkpoint.
 }
 
 fn Kernel.footprint(self, id: TaskId) -> Footprint {
@@ -22,8 +22,11 @@ fn Kernel.footprint(self, id: TaskId) -> Footprint {
     :write(pipe, _) | :close(pipe) => {
       @touching(own, :pipe(pipe), is_changed: not @pipes[pipe.index].is_closed())
     }
-    :print(_) => Footprint { guesses: own, needs_extra_space: not own.is_empty() }
-    else => Footprint { guesses: own }
+    :signal(other, _) | :kill(other) | :join(other) => {
+      @touching(own, :task(other), is_changed: @tasks[other.index].state.is_alive())
+    }
+    :print(_) | :fork => Footprint { guesses: own, needs_extra_space: not own.is_empty() }
+    :work(_) | :check(_) | :submit(_) | :pause | :exit(_) => Footprint { guesses: own }
   }
 }
 
@@ -130,5 +133,5 @@ fn Kernel.restore_task(edit self, id: TaskId, slot: Slot) {
   @totals.work_repeated += @tasks[id.index].roll_back(slot, @now, @settings.rollback_time)
   @totals.tasks_restored += 1
   @record(id, :rolled_back)
-  @schedule(id)
+  if @tasks[id.index].state.is_alive() { @schedule(id) } else { @unborn.push(id) }
 }

@@ -21,6 +21,7 @@ type Kernel<P: Program, W: World> {
   settings: Settings,
   world: W,
   tasks: List<Task<P>>,
+  unborn: List<TaskId> = [],  // Places in `tasks` that undone forks have left free.
   pipes: List<Pipe>,
   agenda: Agenda<Event> = Agenda.new(),
   now: Duration = 0s,

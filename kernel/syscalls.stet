@@ -57,11 +57,16 @@ fn Kernel.submit(edit self, id: TaskId, order: Str) {
 }
 
 fn Kernel.fork(edit self, parent: TaskId) {
-  child = TaskId { index: @tasks.size }
-  state = State { ..@tasks[parent.index].state, work_done: 0s }
-  @tasks.push(Task { state })
-  @reply(parent, :parent_of(child))
-  @reply(child, :child_of(parent))
+  child = @unborn.pop() else @add_unborn_task()
+  delay = if @depend(:task(child), @mask_of(parent)) { @settings.checkpoint_time } else { 0s }
+  @tasks[child.index].state = State { ..@tasks[parent.index].state, work_done: 0s }
+  @reply(parent, :parent_of(child), delay)
+  @reply(child, :child_of(parent), delay)
+}
+
+fn Kernel.add_unborn_task(edit self) -> TaskId {
+  @tasks.push(Task.unborn())
+  TaskId { index: @tasks.size - 1 }
 }
 
 // Finishes a `:signal` or a `:kill`, and returns whether its target is alive to receive it.
@@ -75,7 +80,8 @@ fn Kernel.deliver_signal(edit self, target: TaskId, number: Int) {
   @tasks[target.index].state.handle_signal(number)
   if @tasks[target.index].state.phase is :calling(:pause) {
     @unschedule(target)
-    @tasks[target.index].state.ready_at = @now + @settings.call_time
+    edit state = @tasks[target.index].state
+    state.ready_at = max(state.ready_at, @now + @settings.call_time)
     @reply(target, :done)
   }
 }

@@ -6,6 +6,7 @@ import ./history { History }
 import ./mask { Mask, Slot }
 
 pub type Phase =
+  | unborn           // What a child goes back to if its fork is undone.
   | resuming(Reply)  // The program is due this reply.
   | calling(Call)    // The program has made this call, which hasn't been carried out yet.
   | ended(Ending)
@@ -36,6 +37,8 @@ pub data Task<P: Program> {
 pub fn Task.new(take program: P) -> Task<P> {
   Task { state: State { program, phase: :resuming(:started) } }
 }
+
+pub fn Task.unborn() -> Task<P> { Task { state: State { program: none, phase: :unborn } } }
 
 pub fn Task.depend(edit self, guesses: Mask, now: Duration) {
   @state.count_work(now)

@@ -24,15 +24,19 @@ fn Kernel.blocker(self, call: Call) -> Wait? {
 
 // Whether a call that isn't blocked has to wait for guesses to be settled.
 fn Kernel.must_stall(self, id: TaskId, footprint: Footprint) -> Bool {
-  is_certain = @mask_of(id).is_empty()
+  if footprint.guesses.is_empty() { return false }
   match @tasks[id.index].state.call() {
-    :work(_) | :print(_) | :read(_) | :write(_, _) | :close(_) => {
-      not @has_space(@space_needed(id, footprint))
-    }
-    :check(_) => not (is_certain or @can_guess(id))
-    :signal(target, _) | :kill(target) => not (is_certain and @mask_of(target).is_empty())
-    else => not is_certain
+    :submit(_) => true
+    :check(_) => not @can_guess(id)
+    else => not @has_space(@space_needed(id, footprint)) or @would_prolong_a_stall(footprint)
   }
+}
+
+// A stalled task is given no new guesses, or a stream of signals could keep it waiting forever.
+fn Kernel.would_prolong_a_stall(self, footprint: Footprint) -> Bool {
+  footprint.changes is some(:task(target))
+    and @tasks[target.index].wait == :for_guesses
+    and not @mask_of(target).covers(footprint.guesses)
 }
 
 fn Kernel.start_waiting(edit self, id: TaskId, wait: Wait) {

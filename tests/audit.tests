@@ -147,6 +147,7 @@ fn Audit.refute(edit self, verdict: Verdict) {
 
   @totals.tasks_restored += @to_roll_back.size
   @recovering.add_all(@to_roll_back)
+  @recovering.retain(id => @journal.present.tasks.has(id))
   @owed.retain(owed => not owed.guesses.has(verdict.guess))
   @open.retain((number, _) => @journal.moves.any(move => move.guesses.has(number)))
 }
@@ -178,6 +179,10 @@ fn Audit.expect_no_needless_waits(self) {
     if not @journal.present.can_finish(id) or @recovering.has(id) { continue }
     (changed, seen) = @journal.touched_by(id)
     expect not @journal.guesses_behind(changed + seen).is_empty()
+
+    // No call needs more than two places, and only these wait for anything but space.
+    expect @space_in_use() + 2 > @settings.checkpoint_space
+      or @journal.present.call_of(id) is some(:submit(_) | :check(_) | :signal(_, _) | :kill(_))
   }
 }
 

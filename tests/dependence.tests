@@ -1,5 +1,9 @@
 import runahead { Settings }
 import ./helpers {
+  check, close, exit, join, kill, new_machine, pause, print, read_from, run_of, script,
+  seen_outside, signal, submit, work, write,
+}
+import ./helpers {
   check, close, new_machine, print, read_from, run_of, script, seen_outside, work, write,
 }
 
@@ -65,4 +69,72 @@ test "a reader with no space for a checkpoint waits, and isn't rolled back" {
   machine.spawn(script([read_from(pipe), work(50), print("done")]))
   expect seen_outside(machine) == ["0 ask new", "150 show done"]
   expect run_of(machine).tasks_restored == 1
+}
+
+test "a child depends on its parent's guess" {
+  var machine = new_machine()
+  machine.spawn(script([check("old"), :fork([print("child"), submit("buy")])]))
+  expect seen_outside(machine) == ["0 ask old", "100 show child", "100 submit buy"]
+}
+
+test "a fork on a wrong guess never happened, and nor did its child's guesses" {
+  var machine = new_machine()
+  machine.spawn(script([check("new"), :fork([check("old"), work(10), :print_replies])]))
+  expect seen_outside(machine) == ["0 ask new", "100 ask old", "200 show changed:2 child unchanged"]
+
+  run = run_of(machine)
+  expect run.outcome == :finished and run.work_done == 10ms and run.work_repeated == 10ms
+}
+
+test "a signal on a wrong guess is taken back, and its target goes back to sleep" {
+  var machine = new_machine()
+  sleeper = machine.spawn(script([pause(), :print_replies]))
+  machine.spawn(script([
+    check("new"),
+    :if_unchanged(:signal(sleeper, 1)),
+    work(150),
+    signal(sleeper, 2),
+  ]))
+  expect seen_outside(machine) == ["0 ask new", "250 show signal:2"]
+}
+
+test "a task that was killed on a wrong guess comes back, and finishes its work" {
+  var machine = new_machine()
+  victim = machine.spawn(script([work(50), print("alive"), exit(3)]))
+  machine.spawn(script([join(victim), :print_replies]))
+  machine.spawn(script([work(20), check("new"), :if_unchanged(:kill(victim))]))
+  expect seen_outside(machine) == ["20 ask new", "150 show alive", "150 show exited:3"]
+  expect run_of(machine).work_done == 70ms and run_of(machine).work_repeated == 0s
+}
+
+test "a rollback doesn't place an order again, or hurry its receipt" {
+  var machine = new_machine()
+  trader = machine.spawn(script([work(95), submit("buy"), :print_replies]))
+  machine.spawn(script([check("new"), work(97), :if_unchanged(:kill(trader))]))
+  expect seen_outside(machine) == ["0 ask new", "95 submit buy", "105 show receipt:1"]
+}
+
+test "waiting for a task takes on its guesses, but gives it none" {
+  var machine = new_machine()
+  first = machine.spawn(script([check("old"), exit(1)]))
+  machine.spawn(script([check("new slow"), join(first)]))
+  machine.spawn(script([work(10), join(first), :print_replies]))
+  expect seen_outside(machine)[2..] == ["100 show exited:1"]
+  expect run_of(machine).tasks_restored == 1
+}
+
+test "a stream of signals from a guessing task can't hold an order back" {
+  var machine = new_machine()
+  trader = machine.spawn(script([work(5), submit("buy")]))
+  machine.spawn(
+    script(List.filled(20, 0).flat_map(_ => [check("old"), signal(trader, 1), work(10)].list()))
+  )
+  expect seen_outside(machine).has("100 submit buy")
+}
+
+test "killing a guessing task doesn't lose the output that it had earned" {
+  var machine = new_machine()
+  victim = machine.spawn(script([check("old"), print("earned"), work(500), print("never")]))
+  machine.spawn(script([work(10), kill(victim), print("killed it")]))
+  expect seen_outside(machine) == ["0 ask old", "100 show earned", "100 show killed it"]
 }
