@@ -7,9 +7,12 @@ pub module
 
 import ./kernel/calls
 import ./kernel/machine
+import ./kernel/predictor
 import ./kernel/report
 import ./kernel/settings
 import ./kernel/world
+
+pub type Tolerance = predictor.Tolerance
 
 pub type Machine<P: Program> = machine.Machine<P>
 pub type Settings = settings.Settings
@@ -22,11 +25,13 @@ pub type Check = calls.Check
 pub type Span = calls.Span
 pub type TaskId = calls.TaskId
 pub type PipeId = calls.PipeId
+pub type PredictorId = calls.PredictorId
 
 pub trait World = world.World
 pub type Answer = world.Answer
 
 pub type Run = report.Run
 pub type Outcome = report.Outcome
+pub type Predictor = predictor.Predictor
 pub type TraceEntry = report.TraceEntry
 pub type Activity = report.Activity

@@ -18,10 +18,11 @@ pub type Span = Duration where it >= 0s
 // that was undone would otherwise show in the number that the next child gets.
 pub type TaskId is Equal { internal index: Size }
 pub type PipeId is Equal { internal index: Size }
+pub type PredictorId is Equal { internal index: Size }
 
 // Asks the server whether a file is still at the version that the caller has. The kernel guesses
-// that it is.
-pub data Check { file: Text, version: Int }
+// that it is, for as long as the predictor's guesses are good.
+pub data Check { predictor: PredictorId, file: Text, version: Int }
 
 pub type Call =
   | work(Span)  // Computes for that long.

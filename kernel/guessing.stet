@@ -8,9 +8,10 @@ type Guess {
   answer: Ticket? = none,  // The event that will settle it. It's none while the question is held.
 }
 
-fn Kernel.can_guess(self, id: TaskId) -> Bool {
+fn Kernel.can_guess(self, id: TaskId, check: Check) -> Bool {
   held_questions = if @mask_of(id).is_empty() { 0 } else { 1 }
-  @tasks[id.index].own_guesses < @settings.guesses_per_task
+  @predictors[check.predictor.index].is_on
+    and @tasks[id.index].own_guesses < @settings.guesses_per_task
     and @open_guesses.size() < slot_count
     and @has_space(1 + held_questions)
 }
@@ -51,8 +52,21 @@ fn Kernel.send(edit self, output: Output) {
 }
 
 fn Kernel.settle(edit self, slot: Slot, version: Int) {
-  if version == @guess_in(slot).check.version { @confirm(slot) } else { @refute(slot, version) }
+  guess = @guess_in(slot)
+  was_right = version == guess.check.version
+  (owner, predictor) = (guess.owner, guess.check.predictor)
+  @score(owner, predictor, was_right)
+  if was_right { @confirm(slot) } else { @refute(slot, version) }
   @retry_stalled()
+}
+
+fn Kernel.score(edit self, asker: TaskId, id: PredictorId, was_hit: Bool) {
+  edit predictor = @predictors[id.index]
+  was_on = predictor.is_on
+  predictor.score(was_hit)
+  if predictor.is_on != was_on {
+    @record(asker, if was_on { :switched_off(id) } else { :switched_on(id) })
+  }
 }
 
 fn Kernel.confirm(edit self, slot: Slot) {

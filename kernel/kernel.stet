@@ -3,11 +3,12 @@
 part dependence, guessing, syscalls, waiting
 
 import ./agenda { Agenda, Entry, Ticket }
-import ./calls { Call, Check, Ending, PipeId, Program, Reply, TaskId }
+import ./calls { Call, Check, Ending, PipeId, PredictorId, Program, Reply, TaskId }
 import ./layout { Layout }
 import ./mask { Mask, Slot, no_guesses, slot_count }
 import ./outbox { Outbox, Output }
 import ./pipe { Pipe }
+import ./predictor { Predictor }
 import ./report { Activity, Run, TraceEntry }
 import ./settings { Settings }
 import ./task { State, Task, Wait }
@@ -16,6 +17,8 @@ import ./world { World }
 type Event =
   | wake(TaskId)
   | answer(Slot, Int)  // The server's version of the file that a guess was about.
+  // Whether a question that wasn't guessed at would have been a hit.
+  | score(TaskId, PredictorId, Bool)
 
 type Kernel<P: Program, W: World> {
   settings: Settings,
@@ -23,6 +26,7 @@ type Kernel<P: Program, W: World> {
   tasks: List<Task<P>>,
   unborn: List<TaskId> = [],  // Places in `tasks` that undone forks have left free.
   pipes: List<Pipe>,
+  predictors: List<Predictor>,
   agenda: Agenda<Event> = Agenda.new(),
   now: Duration = 0s,
   totals: Run = Run {},
@@ -51,6 +55,7 @@ pub fn run<P: Program, W: World>(settings: Settings, layout: Layout<P>, edit wor
     world,
     tasks: layout.programs.map(program => Task.new(program)),
     pipes: layout.pipe_capacities.map(capacity => Pipe.new(capacity)),
+    predictors: layout.predictor_names.map(name => Predictor.new(name, settings.tolerated_misses)),
   }
 
   for index in 0..layout.programs.size { kernel.schedule(TaskId { index }) }
@@ -74,6 +79,7 @@ fn Kernel.handle_events(edit self) {
     match entry.event {
       :wake(id) => @wake(id)
       :answer(slot, version) => @settle(slot, version)
+      :score(asker, predictor, was_hit) => @score(asker, predictor, was_hit)
     }
 
     @retry_waiters()
@@ -87,6 +93,9 @@ fn Kernel.is_called_off(self, entry: Entry<Event>) -> Bool {
   match entry.event {
     :wake(id) => @tasks[id.index].alarm != entry.ticket
     :answer(slot, _) => not (@guesses[slot] is some(guess) and guess.answer == entry.ticket)
+
+    // The answer to a task that has been killed mustn't make the run last longer.
+    :score(asker, _, _) => not @tasks[asker.index].state.is_alive()
   }
 }
 
@@ -101,6 +110,7 @@ fn Kernel.live_tasks(self) -> List<TaskId> {
 
 fn Kernel.close_totals(edit self) {
   @totals.elapsed = @now
+  @totals.predictors = @predictors
   for edit task in @tasks {
     task.state.count_work(@now)
     @totals.work_done += task.state.work_done

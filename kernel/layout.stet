@@ -1,4 +1,8 @@
 import ./calls { Program }
 
-// The tasks and pipes that a run starts with. A handle is a position in one of these lists.
-pub data Layout<P: Program> { programs: List<P> = [], pipe_capacities: List<Size> = [] }
+// What a run starts with. A handle is a position in one of these lists.
+pub data Layout<P: Program> {
+  programs: List<P> = [],
+  pipe_capacities: List<Size> = [],
+  predictor_names: List<Text> = [],
+}

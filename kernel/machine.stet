@@ -1,4 +1,4 @@
-import ./calls { PipeId, Program, TaskId }
+import ./calls { PipeId, PredictorId, Program, TaskId }
 import ./kernel
 import ./layout { Layout }
 import ./report { Run }
@@ -26,6 +26,13 @@ pub fn Machine.add_pipe(edit self, capacity: Size) -> PipeId {
 
   @layout.pipe_capacities.push(capacity)
   PipeId { index: @layout.pipe_capacities.size - 1 }
+}
+
+// Adds a predictor. Give one to each kind of file, so that a kind that often changes doesn't stop
+// the kernel from guessing about the others.
+pub fn Machine.add_predictor(edit self, name: Str) -> PredictorId {
+  @layout.predictor_names.push(name)
+  PredictorId { index: @layout.predictor_names.size - 1 }
 }
 
 pub fn Machine.run<P: Program, W: World>(self, edit world: W) -> Run {

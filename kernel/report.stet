@@ -1,6 +1,7 @@
 // What a run says about itself.
 
-import ./calls { Call, Reply, TaskId }
+import ./calls { Call, PredictorId, Reply, TaskId }
+import ./predictor { Predictor }
 
 pub type Outcome =
   | finished             // Every task ended.
@@ -25,6 +26,8 @@ pub data Run {
   pipes_restored: Int = 0,
   peak_space: Int = 0,  // The most of `Settings.checkpoint_space` that was in use at once.
 
+  predictors: List<Predictor> = [],  // As they ended up, in the order that they were added.
+
   // All that happened inside the kernel, in order, if `Settings.keeps_trace` asked for it.
   trace: List<TraceEntry> = [],
 }
@@ -39,3 +42,5 @@ pub type Activity =
   | confirmed(Int)
   | refuted(Int)
   | rolled_back
+  | switched_off(PredictorId)  // The task is the one whose answer tipped it.
+  | switched_on(PredictorId)

@@ -8,7 +8,11 @@ fn Kernel.carry_out(edit self, id: TaskId) {
       @tasks[id.index].state.work_left = span
       @reply(id, :done, span)
     }
-    :check(check) => if @can_guess(id) { @guess(id, check) } else { @ask_and_wait(id, check) }
+    :check(check) => if @can_guess(id, check) {
+      @guess(id, check)
+    } else {
+      @ask_and_wait(id, check)
+    }
     :print(line) => {
       @emit(:line(line), @mask_of(id))
       @reply(id, :done)
@@ -45,8 +49,9 @@ fn Kernel.ask_and_wait(edit self, id: TaskId, check: Check) {
   require @mask_of(id).is_empty()
 
   answer = @world.version_of(check.file, @now)
-  reply: Reply = if answer.value == check.version { :unchanged } else { :changed(answer.value) }
-  @reply(id, reply, answer.delay)
+  is_unchanged = answer.value == check.version
+  _ = @agenda.add(@now + answer.delay, :score(id, check.predictor, is_unchanged))
+  @reply(id, if is_unchanged { :unchanged } else { :changed(answer.value) }, answer.delay)
 }
 
 fn Kernel.submit(edit self, id: TaskId, order: Str) {

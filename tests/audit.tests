@@ -1,6 +1,6 @@
 // Follows the trace of a random run on the plain kernel, and checks each thing that happened.
 
-import runahead { Call, Check, Reply, Run, Settings, TaskId, TraceEntry }
+import runahead { Call, Check, PredictorId, Reply, Run, Settings, TaskId, TraceEntry }
 import ./chaos { Contact, Setup, random_setup }
 import ./journal { Journal, Move, Thing }
 import ./plain { Plain, PlainPipe, PlainTask }
@@ -17,6 +17,7 @@ type Audit {
   now: Duration = 0s,
   open: Map<Int, OpenGuess> = Map(),
   owed: List<Owed> = [],
+  switched_off: Set<PredictorId> = Set(),
   totals: Run = Run {},
 
   // What the trace has to say next, after a guess or a wrong answer.
@@ -57,6 +58,8 @@ fn Audit.follow(edit self, entry: TraceEntry) {
     :guessed(bit) => @new_guess_bit = bit
     :confirmed(bit) => @confirm(@answered_guess(id, bit))
     :refuted(bit) => @refute(@answered_guess(id, bit))
+    :switched_off(predictor) => @switched_off.add(predictor)
+    :switched_on(predictor) => _ = @switched_off.swap_remove(predictor)
     :rolled_back => {
       expect @to_roll_back.has(id)
       _ = @to_roll_back.swap_remove(id)
@@ -102,6 +105,7 @@ fn Audit.finish_check(edit self, edit move: Move, check: Check, reply: Reply) {
   } else if @new_guess_bit.take() is some(bit) {
     expect reply == :unchanged and @open.all((_, guess) => guess.bit != bit)
     expect @open.count((_, guess) => guess.owner == move.task) < @settings.guesses_per_task
+    expect not @switched_off.has(check.predictor)
     number = @totals.guesses
     @totals.guesses += 1
     @open[number] = OpenGuess { owner: move.task, bit, version: check.version }

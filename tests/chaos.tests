@@ -2,9 +2,17 @@
 // chooses its next call, so any slip in what it sees changes everything that it does afterward.
 
 import random
-import runahead { Answer, Call, Check, Machine, PipeId, Program, Reply, Settings, TaskId, World }
+import runahead {
+  Answer, Call, Check, Machine, PipeId, PredictorId, Program, Reply, Settings, TaskId, World,
+}
 
-pub data Wanderer { memory: u64, calls_left: Int, pipes: List<PipeId>, tasks: List<TaskId> = [] }
+pub data Wanderer {
+  memory: u64,
+  calls_left: Int,
+  predictors: List<PredictorId>,
+  pipes: List<PipeId>,
+  tasks: List<TaskId> = [],
+}
 
 pub Wanderer is Program {
   fn step(edit self, reply: Reply) -> Call {
@@ -14,10 +22,11 @@ pub Wanderer is Program {
     if @calls_left == 0 { return :exit(@pick(100)) }
     @calls_left -= 1
 
+    predictor = @predictors[@pick(@predictors.size)]
     pipe = @pipes[@pick(@pipes.size)]
     task = @tasks[@pick(@tasks.size)]
     match @pick(100) {
-      0..=24 => :check(Check { file: "f{@pick(1000)}", version: 1 })
+      0..=24 => :check(Check { predictor, file: "f{@pick(1000)}", version: 1 })
       25..=39 => :work(@pick(40) * 1us)
       40..=54 => :print("{@memory}")
       55..=58 => :submit("{@memory}")
@@ -101,8 +110,15 @@ pub fn random_setup(seed: Int) -> Setup {
     capacities[machine.add_pipe(capacity)] = capacity
   }
 
+  predictors = [machine.add_predictor("one"), machine.add_predictor("other")]
   for _ in 0..1 + rng.below(6) {
-    program = Wanderer { memory: rng.next(), calls_left: rng.below(40), pipes: capacities.keys() }
+    program = Wanderer {
+      memory: rng.next(),
+      calls_left: rng.below(40),
+      predictors,
+      pipes: capacities.keys(),
+    }
+
     tasks.push(machine.spawn(program))
   }
 
@@ -115,6 +131,7 @@ fn random_settings(edit rng: random.Rng) -> Settings {
   Settings {
     checkpoint_space: if rng.chance(0.5) { rng.below(8) } else { 1024 },
     guesses_per_task: if rng.chance(0.5) { rng.below(4) } else { 64 },
+    tolerated_misses: if rng.chance(0.5) { rng.below(6) } else { 16 },
     call_time: (1 + rng.below(3)) * 1us,
     checkpoint_time: rng.below(3) * 2us,
     rollback_time: rng.below(3) * 10us,

@@ -1,7 +1,7 @@
 // A scripted program and a recording world, for the tests to share.
 
 import runahead {
-  Answer, Call, Check, Machine, PipeId, Program, Reply, Run, Settings, TaskId, World,
+  Answer, Call, Check, Machine, PipeId, PredictorId, Program, Reply, Run, Settings, TaskId, World,
 }
 
 pub type Line =
@@ -80,7 +80,15 @@ pub fn kill(task: TaskId) -> Line { :call(:kill(task)) }
 pub fn exit(code: Int) -> Line { :call(:exit(code)) }
 
 // The caller has version 1 of every file.
-pub fn check(file: Str) -> Line { :call(:check(Check { file, version: 1 })) }
+pub fn check_with(predictor: PredictorId, file: Str) -> Line {
+  :call(:check(Check { predictor, file, version: 1 }))
+}
+
+// Uses the predictor that `new_machine` adds, which is the first on its machine.
+pub fn check(file: Str) -> Line {
+  var machine = Machine<Script>.new()
+  check_with(machine.add_predictor("files"), file)
+}
 
 // Files whose names start with "new" are at version 2, and the rest at 1. An answer takes 100 ms,
 // or 300 ms if the name ends with "slow". Everything is logged with its time in whole milliseconds.
@@ -104,7 +112,11 @@ pub Recorder is World {
   }
 }
 
-pub fn new_machine(settings: Settings = Settings {}) -> Machine<Script> { Machine.new(settings) }
+pub fn new_machine(settings: Settings = Settings {}) -> Machine<Script> {
+  var machine = Machine<Script>.new(settings)
+  _ = machine.add_predictor("files")
+  machine
+}
 
 pub fn run_of(machine: Machine<Script>) -> Run {
   var world = Recorder {}
