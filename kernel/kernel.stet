@@ -126,12 +126,12 @@ fn Kernel.schedule(edit self, id: TaskId) {
 fn Kernel.wake(edit self, id: TaskId) {
   edit state = @tasks[id.index].state
   state.count_work(@now)
-
-  // A rollback can leave a task in the middle of a call, which it then makes again.
   if state.phase is :resuming(_) {
     state.step()
     @totals.calls += 1
     if @settings.keeps_trace { @record(id, :called(@tasks[id.index].state.call())) }
+  } else {
+    @record(id, :retried)
   }
 
   @attempt(id)

@@ -42,5 +42,6 @@ pub type Activity =
   | confirmed(Int)
   | refuted(Int)
   | rolled_back
+  | retried  // The task has been rolled back to the middle of a call, and makes it again.
   | switched_off(PredictorId)  // The task is the one whose answer tipped it.
   | switched_on(PredictorId)

@@ -25,7 +25,7 @@ type Audit {
   to_roll_back: Set<TaskId> = Set(),
   true_version: Int? = none,
 
-  // Tasks that have been rolled back, and haven't finished a call since.
+  // Tasks that have been rolled back, and haven't been heard from since.
   recovering: Set<TaskId> = Set(),
 }
 
@@ -60,6 +60,10 @@ fn Audit.follow(edit self, entry: TraceEntry) {
     :refuted(bit) => @refute(@answered_guess(id, bit))
     :switched_off(predictor) => @switched_off.add(predictor)
     :switched_on(predictor) => _ = @switched_off.swap_remove(predictor)
+    :retried => {
+      expect @recovering.has(id) and @journal.present.call_of(id) is not none
+      _ = @recovering.swap_remove(id)
+    }
     :rolled_back => {
       expect @to_roll_back.has(id)
       _ = @to_roll_back.swap_remove(id)
@@ -71,6 +75,7 @@ fn Audit.follow(edit self, entry: TraceEntry) {
 
 fn Audit.step(edit self, id: TaskId, call: Call) {
   expect @journal.moves.all(move => move.task != id or move.busy_until <= @now)
+  _ = @recovering.swap_remove(id)
   @totals.calls += 1
   guesses = @journal.guesses_behind([:task(id)])
   @journal.add(Move { task: id, action: :step(call), changed: [:task(id)], guesses })
@@ -229,3 +234,9 @@ fn audit(seed: Int) {
 }
 
 test "a random run is one that the plain kernel could have made" (seed: Int) { audit(seed) }
+
+// Some states come up in only one run in thousands.
+test "so is each of many more" {
+  set_time_limit(120s)
+  for seed in 0..3000 { audit(seed) }
+}

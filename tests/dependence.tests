@@ -1,4 +1,4 @@
-import runahead { Settings }
+import runahead { Settings, TraceEntry }
 import ./helpers {
   check, close, exit, join, kill, new_machine, pause, print, read_from, run_of, script,
   seen_outside, signal, submit, work, write,
@@ -137,4 +137,14 @@ test "killing a guessing task doesn't lose the output that it had earned" {
   victim = machine.spawn(script([check("old"), print("earned"), work(500), print("never")]))
   machine.spawn(script([work(10), kill(victim), print("killed it")]))
   expect seen_outside(machine) == ["0 ask old", "100 show earned", "100 show killed it"]
+}
+
+test "the trace of a stuck run goes on to the last task that went back to waiting" {
+  var machine = new_machine(Settings { keeps_trace: true })
+  pipe = machine.add_pipe(1)
+  machine.spawn(script([check("new"), :if_unchanged(:write(pipe, "stale"))]))
+  reader = machine.spawn(script([read_from(pipe)]))
+  run = run_of(machine)
+  expect run.outcome == :stuck([reader]) and run.elapsed == 100ms + 50us
+  expect run.trace.has(TraceEntry { at: run.elapsed, task: reader, activity: :retried })
 }
