@@ -30,6 +30,7 @@ pub type PredictorId = calls.PredictorId
 pub trait World = world.World
 pub type Answer = world.Answer
 
+pub type Report = report.Report
 pub type Run = report.Run
 pub type Outcome = report.Outcome
 pub type Predictor = predictor.Predictor

@@ -1,7 +1,7 @@
 import ./calls { PipeId, PredictorId, Program, TaskId }
 import ./kernel
 import ./layout { Layout }
-import ./report { Run }
+import ./report { Report }
 import ./settings { Settings }
 import ./world { World }
 
@@ -35,6 +35,16 @@ pub fn Machine.add_predictor(edit self, name: Str) -> PredictorId {
   PredictorId { index: @layout.predictor_names.size - 1 }
 }
 
-pub fn Machine.run<P: Program, W: World>(self, edit world: W) -> Run {
-  kernel.run(@settings, @layout, edit world)
+// Runs the tasks in `world`. To find the time gained, it also runs them without guessing, in a copy
+// of the world that's then thrown away.
+pub fn Machine.run<P: Program, W: World>(self, edit world: W) -> Report {
+  var spare_world = copy world
+  Report {
+    without_guesses: kernel.run(
+      Settings { ..@settings, guesses_per_task: 0 },
+      @layout,
+      edit spare_world,
+    ),
+    with_guesses: kernel.run(@settings, @layout, edit world),
+  }
 }

@@ -3,6 +3,51 @@
 import ./calls { Call, PredictorId, Reply, TaskId }
 import ./predictor { Predictor }
 
+// The same machine in the same world, run twice.
+pub data Report { with_guesses: Run, without_guesses: Run }
+
+// It's negative if guessing lost time, and none unless both runs finished.
+pub fn Report.time_gained(self) -> Duration? {
+  if @with_guesses.outcome != :finished or @without_guesses.outcome != :finished { return none }
+  @without_guesses.elapsed - @with_guesses.elapsed
+}
+
+pub fn Report.work_repeated(self) -> Duration { @with_guesses.work_repeated }
+
+pub Report is Shown {
+  fn text(self) -> Text {
+    run = @with_guesses
+    gain = @time_gained().map(time => "{time}") else "unknown"
+    var lines: List<Text> = [
+      "without guesses: {@without_guesses.summary()}",
+      "with guesses:    {run.summary()}",
+      "time gained:     {gain}",
+      "work repeated:   {run.work_repeated}, beside {run.work_done} that was kept",
+      "guesses:         {run.guesses} made, {run.right_guesses} right, {run.wrong_guesses} wrong",
+      "restored:        {run.tasks_restored.with_noun("task", "tasks")}, "
+        + run.pipes_restored.with_noun("pipe", "pipes"),
+    ]
+
+    for predictor in run.predictors {
+      state = if predictor.is_on { "on" } else { "off" }
+      answers = predictor.hits + predictor.misses
+      lines.push(
+        "predictor:       {predictor.name} is {state}, {predictor.hits} of {answers} unchanged"
+      )
+    }
+
+    lines.join("\n")
+  }
+}
+
+fn Run.summary(self) -> Text {
+  match @outcome {
+    :finished => "finished in {@elapsed}"
+    :stuck(tasks) => "{tasks.size.with_noun("task", "tasks")} stuck after {@elapsed}"
+    :out_of_time => "out of time after {@elapsed}"
+  }
+}
+
 pub type Outcome =
   | finished             // Every task ended.
   | stuck(List<TaskId>)  // These tasks are waiting for something that will never happen.

@@ -226,7 +226,7 @@ fn Audit.expect_totals(self, run: Run) {
 
 fn audit(seed: Int) {
   var setup = random_setup(seed)
-  run = setup.machine.run(edit setup.world)
+  run = setup.machine.run(edit setup.world).with_guesses
   var auditor = Audit.new(setup)
   for entry in run.trace { auditor.follow(entry) }
   auditor.expect_end(run)

@@ -41,7 +41,7 @@ test "a killed task stops working, and those that wait for it are told" {
   victim = machine.spawn(script([work(100), print("never")]))
   machine.spawn(script([join(victim), :print_replies]))
   machine.spawn(script([work(10), kill(victim)]))
-  run = machine.run(edit world)
+  run = machine.run(edit world).with_guesses
   expect world.log == ["10 show killed"]
   expect run.elapsed.ms() == 10 and run.work_done == 20ms
 }

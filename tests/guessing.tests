@@ -66,6 +66,6 @@ test "the 65th guess waits for the real answer" {
 test "output that's still held when time runs out is never shown" {
   var machine = new_machine(Settings { time_limit: 50ms }), world = Recorder {}
   machine.spawn(script([check("old"), print("held")]))
-  expect machine.run(edit world).outcome == :out_of_time
+  expect machine.run(edit world).with_guesses.outcome == :out_of_time
   expect world.log == ["0 ask old"]
 }

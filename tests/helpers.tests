@@ -1,7 +1,8 @@
 // A scripted program and a recording world, for the tests to share.
 
 import runahead {
-  Answer, Call, Check, Machine, PipeId, PredictorId, Program, Reply, Run, Settings, TaskId, World,
+  Answer, Call, Check, Machine, PipeId, PredictorId, Program, Reply, Report, Run, Settings, TaskId,
+  World,
 }
 
 pub type Line =
@@ -118,10 +119,12 @@ pub fn new_machine(settings: Settings = Settings {}) -> Machine<Script> {
   machine
 }
 
-pub fn run_of(machine: Machine<Script>) -> Run {
+pub fn report_of(machine: Machine<Script>) -> Report {
   var world = Recorder {}
   machine.run(edit world)
 }
+
+pub fn run_of(machine: Machine<Script>) -> Run { report_of(machine).with_guesses }
 
 // Runs a machine, and returns what the outside saw.
 pub fn seen_outside(machine: Machine<Script>) -> List<Text> {

@@ -41,5 +41,5 @@ test "a run names the tasks that are stuck" {
   pipe = machine.add_pipe(1)
   machine.spawn(script([work(10)]))
   reader = machine.spawn(script([read_from(pipe)]))
-  expect machine.run(edit world).outcome == :stuck([reader])
+  expect machine.run(edit world).with_guesses.outcome == :stuck([reader])
 }

@@ -1,0 +1,51 @@
+import runahead { Settings }
+import ./helpers { Recorder, check, new_machine, pause, report_of, script, submit, work }
+
+test "a right guess gains the time that the work overlapped, less its checkpoint" {
+  var machine = new_machine()
+  machine.spawn(script([check("old"), work(150)]))
+  report = report_of(machine)
+  expect report.time_gained() == 100ms - 20us and report.work_repeated() == 0s
+}
+
+test "a wrong guess is reported as a loss" {
+  var machine = new_machine()
+  machine.spawn(script([check("new"), work(60)]))
+  report = report_of(machine)
+  expect report.time_gained() == -49us and report.work_repeated() == 60ms
+}
+
+test "a run isn't over until its last guess is confirmed" {
+  var machine = new_machine()
+  machine.spawn(script([check("old")]))
+  expect report_of(machine).with_guesses.elapsed == 100ms
+}
+
+test "the world sees only one of the two runs" {
+  var machine = new_machine(), world = Recorder {}
+  machine.spawn(script([submit("buy")]))
+  _ = machine.run(edit world)
+  expect world.orders == 1
+}
+
+test "no gain is claimed unless both runs finished" {
+  var machine = new_machine(Settings { time_limit: 200ms })
+  machine.spawn(script([check("old"), work(150)]))
+  report = report_of(machine)
+  expect report.with_guesses.outcome == :finished and report.time_gained() is none
+  expect "{report}".lines()[0] == "without guesses: out of time after 200ms"
+}
+
+test "a report reads as a summary" {
+  var machine = new_machine(Settings { tolerated_misses: 0 })
+  machine.spawn(script([check("new"), work(60), pause()]))
+  expect "{report_of(machine)}" == """
+    without guesses: 1 task stuck after 160.002ms
+    with guesses:    1 task stuck after 160.051ms
+    time gained:     unknown
+    work repeated:   60ms, beside 60ms that was kept
+    guesses:         1 made, 0 right, 1 wrong
+    restored:        1 task, 0 pipes
+    predictor:       files is off, 0 of 1 unchanged
+    """
+}
