@@ -47,6 +47,7 @@ fn Kernel.send(edit self, output: Output) {
       answer = @world.version_of(file, @now)
       ticket = @agenda.add(@now + answer.delay, :answer(slot, answer.value))
       @guess_in(slot).answer = ticket
+      @asked_guesses = @asked_guesses.union(Mask.only(slot))
     }
   }
 }
@@ -109,4 +110,5 @@ fn Kernel.close_guess(edit self, slot: Slot) {
   @guesses[slot] = none
   @dependents[slot].clear()
   @open_guesses = @open_guesses.without(slot)
+  @asked_guesses = @asked_guesses.without(slot)
 }

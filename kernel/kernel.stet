@@ -34,6 +34,7 @@ type Kernel<P: Program, W: World> {
   // A slot has a Guess exactly when it's in `open_guesses`.
   open_guesses: Mask = no_guesses,
   guesses: List<Guess?> = List.filled(slot_count, none),
+  asked_guesses: Mask = no_guesses,  // The open guesses whose questions have been sent.
 
   // Who has come to depend on each slot's guess. Some may have been rolled back since.
   dependents: List<List<Object>> = List.filled(slot_count, List<Object>()),

@@ -28,8 +28,19 @@ fn Kernel.must_stall(self, id: TaskId, footprint: Footprint) -> Bool {
   match @tasks[id.index].state.call() {
     :submit(_) => true
     :check(check) => not @can_guess(id, check)
-    else => not @has_space(@space_needed(id, footprint)) or @would_prolong_a_stall(footprint)
+    else => {
+      not @has_space(@space_needed(id, footprint))
+        or @would_spread_a_held_question(id, footprint)
+        or @would_prolong_a_stall(footprint)
+    }
   }
+}
+
+// Held questions go out one round trip after another. If their guesses spread, other tasks'
+// questions would join the same line, and tasks that share a pipe would be far slower than without
+// guessing.
+fn Kernel.would_spread_a_held_question(self, id: TaskId, footprint: Footprint) -> Bool {
+  footprint.changes is not none and not @asked_guesses.covers(@mask_of(id))
 }
 
 // A stalled task is given no new guesses, or a stream of signals could keep it waiting forever.

@@ -84,6 +84,7 @@ fn Audit.step(edit self, id: TaskId, call: Call) {
 fn Audit.finish(edit self, id: TaskId, reply: Reply) {
   (changed, seen) = @journal.touched_by(id)
   guesses = @journal.guesses_behind(changed + seen)
+  expect changed.size == 1 or not @awaits_a_held_question(id)
   var move = Move { task: id, action: :finish(reply), changed, guesses }
   if reply is :parent_of(child) { move.changed.push(:task(child)) }
   match @journal.present.call_of(id) else panic("a task got a reply without a call") {
@@ -190,9 +191,16 @@ fn Audit.expect_no_needless_waits(self) {
     expect not @journal.guesses_behind(changed + seen).is_empty()
 
     // No call needs more than two places, and only these wait for anything but space.
+    call = @journal.present.call_of(id) else panic("can_finish found a call")
     expect @space_in_use() + 2 > @settings.checkpoint_space
-      or @journal.present.call_of(id) is some(:submit(_) | :check(_) | :signal(_, _) | :kill(_))
+      or call is :submit(_) | :check(_) | :signal(_, _) | :kill(_)
+      or (call is :read(_) | :write(_, _) | :close(_) and @awaits_a_held_question(id))
   }
+}
+
+fn Audit.awaits_a_held_question(self, id: TaskId) -> Bool {
+  guesses = @journal.guesses_behind([:task(id)])
+  @open.any((number, guess) => guesses.has(number) and guess.question is none)
 }
 
 fn Audit.expect_end(self, run: Run) {

@@ -1,6 +1,6 @@
 import runahead { Settings, TraceEntry }
 import ./helpers {
-  check, close, exit, join, kill, new_machine, pause, print, read_from, run_of, script,
+  check, close, exit, join, kill, new_machine, pause, print, read_from, report_of, run_of, script,
   seen_outside, signal, submit, work, write,
 }
 import ./helpers {
@@ -147,4 +147,13 @@ test "the trace of a stuck run goes on to the last task that went back to waitin
   run = run_of(machine)
   expect run.outcome == :stuck([reader]) and run.elapsed == 100ms + 50us
   expect run.trace.has(TraceEntry { at: run.elapsed, task: reader, activity: :retried })
+}
+
+test "jobs that share a pipe don't queue up behind each other's held questions" {
+  var machine = new_machine()
+  pipe = machine.add_pipe(100)
+  job = List.filled(20, 0).flat_map(_ => [check("old"), work(10), write(pipe, "row")].list())
+  for late in 0..4 { machine.spawn(script([work(late * 150)].list() + job)) }
+  report = report_of(machine)
+  expect report.without_guesses.elapsed.ms() == 2650 and report.with_guesses.elapsed.ms() == 2450
 }
