@@ -3,7 +3,10 @@
 ## Open questions
 - **Is a question to the file server something that "reaches the outside"?** Which file a task asks
   about can depend on an earlier guess, so we take it that it is. The task still gets its guess at
-  once, but the question is held like any other output.
+  once, but the question is held like any other output. That leaves one round trip after
+  another, with only the work between them hidden. An owner who counts a read-only question as
+  harmless can set `questions_are_harmless`, which gains far more. It's off unless asked for, and is
+  the only exception to rule 1.
 
 ## Rules that must always hold
 1. Nothing that depends on an unconfirmed guess ever reaches the outside.

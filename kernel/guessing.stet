@@ -9,11 +9,16 @@ type Guess {
 }
 
 fn Kernel.can_guess(self, id: TaskId, check: Check) -> Bool {
-  held_questions = if @mask_of(id).is_empty() { 0 } else { 1 }
+  held_questions = if @question_awaits(id).is_empty() { 0 } else { 1 }
   @predictors[check.predictor.index].is_on
     and @tasks[id.index].own_guesses < @settings.guesses_per_task
     and @open_guesses.size() < slot_count
     and @has_space(1 + held_questions)
+}
+
+// The guesses that have to be confirmed before this task's question may be sent.
+fn Kernel.question_awaits(self, id: TaskId) -> Mask {
+  if @settings.questions_are_harmless { no_guesses } else { @mask_of(id) }
 }
 
 // Tells a task that its file is unchanged, without waiting to find out.
@@ -25,7 +30,7 @@ fn Kernel.guess(edit self, id: TaskId, take check: Check) {
   @totals.guesses += 1
   @record(id, :guessed(slot))
 
-  @emit(:question(slot), @mask_of(id))
+  @emit(:question(slot), @question_awaits(id))
   @depend(:task(id), Mask.only(slot))
   @reply(id, :unchanged, @settings.checkpoint_time)
 }

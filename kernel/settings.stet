@@ -8,6 +8,11 @@ pub data Settings {
   // How many of its own guesses a task may have open. With 0, the kernel never guesses.
   guesses_per_task: Size = 16,
 
+  // Set this only if it does no harm to ask the server something that a task wouldn't really have
+  // asked. Questions then go out at once, even if they depend on a guess, so their round trips
+  // overlap.
+  questions_are_harmless: Bool = false,
+
   // A predictor is switched off when more than this many of its last 16 answers were "changed", and
   // on again when at most half as many were.
   tolerated_misses: Tolerance = 4,

@@ -115,7 +115,8 @@ fn Audit.finish_check(edit self, edit move: Move, check: Check, reply: Reply) {
     number = @totals.guesses
     @totals.guesses += 1
     @open[number] = OpenGuess { owner: move.task, bit, version: check.version }
-    @owed.push(Owed { what: "ask {check.file}", guesses: move.guesses, settles: number })
+    guesses = if @settings.questions_are_harmless { Set<Int>() } else { move.guesses }
+    @owed.push(Owed { what: "ask {check.file}", guesses, settles: number })
     move.guesses.add(number)
   } else {
     answer = @contact("ask {check.file}")

@@ -131,6 +131,7 @@ fn random_settings(edit rng: random.Rng) -> Settings {
   Settings {
     checkpoint_space: if rng.chance(0.5) { rng.below(8) } else { 1024 },
     guesses_per_task: if rng.chance(0.5) { rng.below(4) } else { 64 },
+    questions_are_harmless: rng.chance(0.5),
     tolerated_misses: if rng.chance(0.5) { rng.below(6) } else { 16 },
     call_time: (1 + rng.below(3)) * 1us,
     checkpoint_time: rng.below(3) * 2us,

@@ -1,0 +1,53 @@
+import runahead { Call, Settings }
+import ./helpers { check, new_machine, print, run_of, script, seen_outside, submit }
+
+const harmless = Settings { questions_are_harmless: true }
+
+test "round trips overlap, but lines and orders still wait" {
+  var machine = new_machine(harmless)
+  machine.spawn(script([check("a"), check("b"), print("line"), submit("buy")]))
+  expect seen_outside(machine) == ["0 ask a", "0 ask b", "100 show line", "100 submit buy"]
+}
+
+test "a later guess that's confirmed first releases nothing" {
+  var machine = new_machine(harmless)
+  machine.spawn(script([check("new slow"), check("old"), :print_replies]))
+  expect seen_outside(machine)
+    == ["0 ask new slow", "0 ask old", "300 ask old", "400 show changed:2 unchanged"]
+}
+
+test "a later guess that's refuted first leaves the earlier one standing" {
+  var machine = new_machine(harmless)
+  machine.spawn(script([check("old slow"), check("new"), :print_replies]))
+  expect seen_outside(machine)[2..] == ["300 show unchanged changed:2"]
+}
+
+test "the answer to a question that was undone is ignored, though its slot is in use again" {
+  var machine = new_machine(harmless)
+  machine.spawn(script([
+    check("new"),
+    :if_unchanged(ask("new slow")),
+    check("a slow"),
+    check("b slow"),
+  ]))
+  run = run_of(machine)
+  expect run.wrong_guesses == 1 and run.right_guesses == 2 and run.elapsed.ms() == 400
+}
+
+test "a task keeps no more than its share of guesses open" {
+  var machine = new_machine(Settings { ..harmless, guesses_per_task: 2 })
+  machine.spawn(script([check("a"), check("b"), check("c")]))
+  expect seen_outside(machine) == ["0 ask a", "0 ask b", "100 ask c"]
+}
+
+test "one task can have all 64 guesses open, and go back through them" {
+  var machine = new_machine(Settings { ..harmless, guesses_per_task: 100 })
+  machine.spawn(script([check("new slow")].list() + List.filled(70, check("old slow"))))
+  run = run_of(machine)
+  expect run.peak_space == 64 and run.guesses == 64 + 70 and run.right_guesses == 70
+}
+
+fn ask(file: Str) -> Call {
+  :call(call) = check(file) else panic("a check is a plain call")
+  call
+}
