@@ -46,7 +46,7 @@ fn Kernel.carry_out(edit self, id: TaskId) {
 }
 
 fn Kernel.ask_and_wait(edit self, id: TaskId, check: Check) {
-  require @mask_of(id).is_empty()
+  require @question_awaits(id).is_empty()
 
   answer = @world.version_of(check.file, @now)
   is_unchanged = answer.value == check.version

@@ -57,6 +57,8 @@ pub fn Task.roll_back(edit self, slot: Slot, now: Duration, delay: Duration) -> 
 
 pub fn State.is_alive(self) -> Bool { @program is not none }
 
+pub fn State.is_busy_at(self, time: Duration) -> Bool { @is_alive() and @ready_at >= time }
+
 pub fn State.ending(self) -> Ending? {
   if @phase is :ended(ending) { ending } else { none }
 }

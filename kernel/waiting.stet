@@ -27,7 +27,7 @@ fn Kernel.must_stall(self, id: TaskId, footprint: Footprint) -> Bool {
   if footprint.guesses.is_empty() { return false }
   match @tasks[id.index].state.call() {
     :submit(_) => true
-    :check(check) => not @can_guess(id, check)
+    :check(check) => not @can_guess(id, check) and not @question_awaits(id).is_empty()
     else => {
       not @has_space(@space_needed(id, footprint))
         or @would_spread_a_held_question(id, footprint)

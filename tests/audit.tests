@@ -120,7 +120,7 @@ fn Audit.finish_check(edit self, edit move: Move, check: Check, reply: Reply) {
     move.guesses.add(number)
   } else {
     answer = @contact("ask {check.file}")
-    expect move.guesses.is_empty()
+    expect move.guesses.is_empty() or @settings.questions_are_harmless
     expect reply == if answer.value == check.version { :unchanged } else { :changed(answer.value) }
     move.busy_until = answer.due
   }

@@ -36,15 +36,23 @@ test "the answer to a question that was undone is ignored, though its slot is in
 
 test "a task keeps no more than its share of guesses open" {
   var machine = new_machine(Settings { ..harmless, guesses_per_task: 2 })
-  machine.spawn(script([check("a"), check("b"), check("c")]))
-  expect seen_outside(machine) == ["0 ask a", "0 ask b", "100 ask c"]
+  machine.spawn(script([check("a"), check("b"), check("c"), check("d")]))
+  expect seen_outside(machine) == ["0 ask a", "0 ask b", "0 ask c", "100 ask d"]
+  expect run_of(machine).guesses == 3 and run_of(machine).peak_space == 2
+}
+
+test "a run doesn't wait for the answer to a question that was undone" {
+  var machine = new_machine(Settings { ..harmless, guesses_per_task: 1 })
+  machine.spawn(script([check("new"), :if_unchanged(ask("old slow"))]))
+  expect seen_outside(machine) == ["0 ask new", "0 ask old slow"]
+  expect run_of(machine).elapsed.ms() == 100
 }
 
 test "one task can have all 64 guesses open, and go back through them" {
   var machine = new_machine(Settings { ..harmless, guesses_per_task: 100 })
   machine.spawn(script([check("new slow")].list() + List.filled(70, check("old slow"))))
   run = run_of(machine)
-  expect run.peak_space == 64 and run.guesses == 64 + 70 and run.right_guesses == 70
+  expect run.peak_space == 64 and run.guesses == 64 + 69 and run.right_guesses == 69
 }
 
 fn ask(file: Str) -> Call {
