@@ -1,8 +1,8 @@
 // How dependence on a guess spreads, and is then forgotten or undone.
 //
-// A call depends on the guesses of all that it touches, and passes them to all that it changes. So
-// the calls that depend on a guess are the latest ones made on each object, and restoring those
-// objects undoes those calls and no others.
+// A call depends on the guesses behind whatever decides its outcome, and passes them to all that it
+// changes. So when the calls that depend on a wrong guess are undone, the ones that are left still
+// make a run that could have happened.
 
 part of kernel
 
@@ -10,53 +10,47 @@ type Object = task(TaskId) | pipe(PipeId)
 
 // What a call that isn't blocked would do to dependence.
 type Footprint {
-  guesses: Mask,                    // All that the call depends on.
-  changes: Object? = none,          // What it changes, apart from its caller.
-  needs_extra_space: Bool = false,  // For a line that's held, or a child's first checkpoint.
+  guesses: Mask,              // All that the call depends on.
+  changes: Object? = none,    // What it changes, apart from its caller.
+  takes_space: Bool = false,  // Whether it needs a place, apart from one for its caller.
 }
 
 fn Kernel.footprint(self, id: TaskId) -> Footprint {
   own = @mask_of(id)
   match @tasks[id.index].state.call() {
-    :read(pipe) => @touching(own, :pipe(pipe), is_changed: @pipes[pipe.index].size() > 0)
-    :write(pipe, _) | :close(pipe) => {
-      @touching(own, :pipe(pipe), is_changed: not @pipes[pipe.index].is_closed())
+    :read(pipe) => {
+      guesses = own.union(@pipes[pipe.index].guesses_behind_read())
+      if @pipes[pipe.index].size() == 0 { return Footprint { guesses } }
+      takes_space = @pipes[pipe.index].read_needs_checkpoint(guesses)
+      Footprint { guesses, changes: :pipe(pipe), takes_space }
     }
+    :write(pipe, _) => @adding_to(pipe, own.union(@pipes[pipe.index].guesses_behind_write()))
+    :close(pipe) => @adding_to(pipe, own.union(@pipes[pipe.index].guesses_behind_close()))
     :signal(other, _) | :kill(other) | :join(other) => {
-      @touching(own, :task(other), is_changed: @tasks[other.index].state.is_alive())
+      guesses = own.union(@mask_of(other))
+      if not @tasks[other.index].state.is_alive() { return Footprint { guesses } }
+      Footprint { guesses, changes: :task(other), takes_space: guesses != @mask_of(other) }
     }
-    :print(_) | :fork => Footprint { guesses: own, needs_extra_space: not own.is_empty() }
+    :print(_) | :fork => Footprint { guesses: own, takes_space: not own.is_empty() }
     :work(_) | :check(_) | :submit(_) | :pause | :exit(_) => Footprint { guesses: own }
   }
 }
 
-fn Kernel.touching(self, own: Mask, other: Object, is_changed: Bool) -> Footprint {
-  Footprint {
-    guesses: own.union(@object_mask(other)),
-    changes: if is_changed { other } else { none },
-  }
+fn Kernel.adding_to(self, pipe: PipeId, guesses: Mask) -> Footprint {
+  if @pipes[pipe.index].is_closed() { return Footprint { guesses } }
+  Footprint { guesses, changes: :pipe(pipe), takes_space: not guesses.is_empty() }
 }
 
 fn Kernel.mask_of(self, id: TaskId) -> Mask { @tasks[id.index].history.mask }
 
-fn Kernel.object_mask(self, object: Object) -> Mask {
-  match object {
-    :task(id) => @mask_of(id)
-    :pipe(id) => @pipes[id.index].mask()
-  }
-}
-
-fn Kernel.checkpoints_of(self, object: Object) -> Size {
-  match object {
-    :task(id) => @tasks[id.index].history.size()
-    :pipe(id) => @pipes[id.index].checkpoint_count()
-  }
-}
-
-fn Kernel.space_in_use(self) -> Int { @checkpoint_count + @outbox.held.size }
+fn Kernel.space_in_use(self) -> Int { @space_in_objects + @outbox.held.size }
 
 fn Kernel.has_space(self, needed: Int) -> Bool {
   @space_in_use() + needed <= @settings.checkpoint_space
+}
+
+fn Kernel.space_needed(self, id: TaskId, footprint: Footprint) -> Int {
+  Int(footprint.guesses != @mask_of(id)) + Int(footprint.takes_space)
 }
 
 fn Kernel.note_space(edit self) {
@@ -67,55 +61,60 @@ fn Kernel.note_space(edit self) {
   @totals.peak_space = max(@totals.peak_space, @space_in_use())
 }
 
-fn Kernel.space_needed(self, id: TaskId, footprint: Footprint) -> Int {
-  other_gains =
-    footprint.changes is some(other) and not @object_mask(other).covers(footprint.guesses)
-  Int(not @mask_of(id).covers(footprint.guesses))
-    + Int(other_gains)
-    + Int(footprint.needs_extra_space)
-}
+// The guesses that an object depends on, and the space that it takes to be able to undo them.
+type Stake { guesses: Mask, space: Int }
 
-// Passes a call's guesses to what it's about to change. The caller pays for the checkpoints.
-fn Kernel.spread(edit self, id: TaskId, footprint: Footprint) {
-  var taken = Int(@depend(:task(id), footprint.guesses))
-  if footprint.changes is some(other) { taken += Int(@depend(other, footprint.guesses)) }
-  @tasks[id.index].state.ready_at += @settings.checkpoint_time * taken
-}
-
-// Makes an object depend on these guesses. If any is new to it, takes a checkpoint and returns
-// true.
-fn Kernel.depend(edit self, object: Object, guesses: Mask) -> ignorable Bool {
-  var gained = guesses.minus(@object_mask(object))
-  if gained.is_empty() { return false }
+fn Kernel.stake_of(self, object: Object) -> Stake {
   match object {
-    :task(id) => @tasks[id.index].depend(guesses, @now)
-    :pipe(id) => @pipes[id.index].depend(guesses)
+    :task(id) => Stake { guesses: @mask_of(id), space: @tasks[id.index].history.size() }
+    :pipe(id) => Stake { guesses: @pipes[id.index].mask(), space: @pipes[id.index].space_in_use() }
   }
+}
 
+// Brings the kernel's books up to date after a change to an object.
+fn Kernel.account_for(edit self, object: Object, before: Stake) {
+  after = @stake_of(object)
+  var gained = after.guesses.minus(before.guesses)
   while gained.first() is some(slot) {
     @dependents[slot].push(object)
     gained = gained.without(slot)
   }
 
-  @checkpoint_count += 1
+  @space_in_objects += after.space - before.space
   @note_space()
-  true
+}
+
+// Passes a call's guesses to the tasks that it's about to change. A pipe gets them from the caller.
+fn Kernel.spread(edit self, id: TaskId, footprint: Footprint) {
+  var cost = @depend(id, footprint.guesses)
+  if footprint.changes is some(:task(other)) { cost += @depend(other, footprint.guesses) }
+  @tasks[id.index].state.ready_at += cost
+}
+
+// Makes a task depend on these guesses. Returns the time that it took to checkpoint the task, which
+// is only needed if one of them is new to it.
+fn Kernel.depend(edit self, id: TaskId, guesses: Mask) -> Duration {
+  if @mask_of(id).covers(guesses) { return 0s }
+  before = @stake_of(:task(id))
+  @tasks[id.index].depend(guesses, @now)
+  @account_for(:task(id), before)
+  @settings.checkpoint_time
 }
 
 // Frees a dependent from a guess that was right.
 fn Kernel.release(edit self, object: Object, slot: Slot) {
-  @checkpoint_count -= @checkpoints_of(object)
+  before = @stake_of(object)
   match object {
     :task(id) => @tasks[id.index].history.confirm(slot)
     :pipe(id) => @pipes[id.index].confirm(slot)
   }
 
-  @checkpoint_count += @checkpoints_of(object)
+  @account_for(object, before)
 }
 
-// Puts a dependent back as it was before a guess that was wrong.
+// Undoes what a wrong guess did to a dependent.
 fn Kernel.restore(edit self, object: Object, slot: Slot) {
-  @checkpoint_count -= @checkpoints_of(object)
+  before = @stake_of(object)
   match object {
     :task(id) => @restore_task(id, slot)
     :pipe(id) => {
@@ -125,7 +124,7 @@ fn Kernel.restore(edit self, object: Object, slot: Slot) {
     }
   }
 
-  @checkpoint_count += @checkpoints_of(object)
+  @account_for(object, before)
 }
 
 fn Kernel.restore_task(edit self, id: TaskId, slot: Slot) {

@@ -31,8 +31,8 @@ fn Kernel.guess(edit self, id: TaskId, take check: Check) {
   @record(id, :guessed(slot))
 
   @emit(:question(slot), @question_awaits(id))
-  @depend(:task(id), Mask.only(slot))
-  @reply(id, :unchanged, @settings.checkpoint_time)
+  cost = @depend(id, Mask.only(slot))
+  @reply(id, :unchanged, cost)
 }
 
 fn Kernel.guess_in(self, slot: Slot) -> edit Guess {
@@ -103,7 +103,7 @@ fn Kernel.refute(edit self, slot: Slot, version: Int) {
 // Takes out one of those that still depend on a guess.
 fn Kernel.next_dependent(edit self, slot: Slot) -> Object? {
   while @dependents[slot].pop() is some(dependent) {
-    if @object_mask(dependent).has(slot) { return dependent }
+    if @stake_of(dependent).guesses.has(slot) { return dependent }
   }
 
   none

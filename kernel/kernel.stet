@@ -38,7 +38,7 @@ type Kernel<P: Program, W: World> {
 
   // Who has come to depend on each slot's guess. Some may have been rolled back since.
   dependents: List<List<Object>> = List.filled(slot_count, List<Object>()),
-  checkpoint_count: Size = 0,
+  space_in_objects: Size = 0,
   outbox: Outbox = Outbox.new(),
 
   // The tasks that try their calls again whenever a guess is settled, longest waiting first.

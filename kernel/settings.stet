@@ -2,7 +2,8 @@ import ./calls { Span }
 import ./predictor { Tolerance }
 
 pub data Settings {
-  // How many checkpoints and pieces of held output the kernel has room for, in all.
+  // How many things the kernel can keep undoable at once. A checkpoint takes one place, and so does
+  // each piece of held output, and each write or close that depends on a guess.
   checkpoint_space: Size = 1024,
 
   // How many of its own guesses a task may have open. With 0, the kernel never guesses.

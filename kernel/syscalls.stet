@@ -18,18 +18,9 @@ fn Kernel.carry_out(edit self, id: TaskId) {
       @reply(id, :done)
     }
     :submit(order) => @submit(id, order)
-    :write(pipe, message) => {
-      was_open = @pipes[pipe.index].write(message)
-      @finish_pipe_call(id, pipe, if was_open { :done } else { :closed })
-    }
-    :read(pipe) => {
-      reply: Reply = if @pipes[pipe.index].read() is some(text) { :message(text) } else { :closed }
-      @finish_pipe_call(id, pipe, reply)
-    }
-    :close(pipe) => {
-      @pipes[pipe.index].close()
-      @finish_pipe_call(id, pipe, :done)
-    }
+    :write(pipe, text) => @write(id, pipe, text)
+    :read(pipe) => @read(id, pipe)
+    :close(pipe) => @close(id, pipe)
     :fork => @fork(id)
     :join(other) => {
       ending = @tasks[other.index].state.ending() else panic("a join waits for the task to end")
@@ -61,12 +52,40 @@ fn Kernel.submit(edit self, id: TaskId, order: Str) {
   @reply(id, :receipt(answer.value), answer.delay)
 }
 
+fn Kernel.write(edit self, id: TaskId, pipe: PipeId, take text: Text) {
+  (before, guesses) = (@stake_of(:pipe(pipe)), @mask_of(id))
+  was_open = @pipes[pipe.index].write(text, guesses)
+  @note_pipe_change(pipe, before)
+  @reply(id, if was_open { :done } else { :closed })
+}
+
+fn Kernel.read(edit self, id: TaskId, pipe: PipeId) {
+  (before, guesses) = (@stake_of(:pipe(pipe)), @mask_of(id))
+  message = @pipes[pipe.index].read(guesses)
+  @note_pipe_change(pipe, before)
+  @reply(id, if take message is some(text) { :message(text) } else { :closed })
+}
+
+fn Kernel.close(edit self, id: TaskId, pipe: PipeId) {
+  // A stalled write to this pipe no longer needs room, so it may no longer depend on any guess.
+  if not @pipes[pipe.index].is_closed() { @retry_stalled() }
+  (before, guesses) = (@stake_of(:pipe(pipe)), @mask_of(id))
+  @pipes[pipe.index].close(guesses)
+  @note_pipe_change(pipe, before)
+  @reply(id, :done)
+}
+
+fn Kernel.note_pipe_change(edit self, pipe: PipeId, before: Stake) {
+  @account_for(:pipe(pipe), before)
+  @changed_pipes.push(pipe)
+}
+
 fn Kernel.fork(edit self, parent: TaskId) {
   child = @unborn.pop() else @add_unborn_task()
-  delay = if @depend(:task(child), @mask_of(parent)) { @settings.checkpoint_time } else { 0s }
+  cost = @depend(child, @mask_of(parent))
   @tasks[child.index].state = State { ..@tasks[parent.index].state, work_done: 0s }
-  @reply(parent, :parent_of(child), delay)
-  @reply(child, :child_of(parent), delay)
+  @reply(parent, :parent_of(child), cost)
+  @reply(child, :child_of(parent), cost)
 }
 
 fn Kernel.add_unborn_task(edit self) -> TaskId {
@@ -96,11 +115,6 @@ fn Kernel.end_task(edit self, id: TaskId, ending: Ending) {
   edit task = @tasks[id.index]
   task.state.end(ending, @now)
   while task.joiners.pop_front() is some(joiner) { @retries.push_back(joiner) }
-}
-
-fn Kernel.finish_pipe_call(edit self, id: TaskId, pipe: PipeId, take reply: Reply) {
-  @changed_pipes.push(pipe)
-  @reply(id, reply)
 }
 
 // Finishes a task's call. The task sees the reply after the call's own cost and `delay`.

@@ -1,6 +1,6 @@
 // Follows the trace of a random run on the plain kernel, and checks each thing that happened.
 
-import runahead { Call, Check, PredictorId, Reply, Run, Settings, TaskId, TraceEntry }
+import runahead { Call, Check, PipeId, PredictorId, Reply, Run, Settings, TaskId, TraceEntry }
 import ./chaos { Contact, Setup, random_setup }
 import ./journal { Journal, Move, Thing }
 import ./plain { Plain, PlainPipe, PlainTask }
@@ -149,13 +149,15 @@ fn Audit.refute(edit self, verdict: Verdict) {
   expect verdict.actual != verdict.expected
   @totals.wrong_guesses += 1
   @true_version = verdict.actual
+  var pipes = Set<PipeId>()
   for thing in @journal.refute(verdict.guess) {
     match thing {
       :task(id) => @to_roll_back.add(id)
-      :pipe(_) => @totals.pipes_restored += 1
+      :reading(pipe) | :closing(pipe) | :message(pipe, _) => pipes.add(pipe)
     }
   }
 
+  @totals.pipes_restored += pipes.size
   @totals.tasks_restored += @to_roll_back.size
   @recovering.add_all(@to_roll_back)
   @recovering.retain(id => @journal.present.tasks.has(id))

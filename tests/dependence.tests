@@ -54,6 +54,24 @@ test "a message that was written behind a wrong one isn't lost or doubled" {
   expect seen_outside(machine) == ["0 ask new", "200 show a closed"]
 }
 
+test "writers to one pipe don't depend on each other, or on its reader" {
+  var machine = new_machine()
+  pipe = machine.add_pipe(4)
+  machine.spawn(script([check("new"), :if_unchanged(:write(pipe, "stale"))]))
+  machine.spawn(script([work(10), write(pipe, "a"), submit("buy")]))
+  machine.spawn(script([read_from(pipe), :print_replies]))
+  expect seen_outside(machine) == ["0 ask new", "10 submit buy", "100 show a"]
+  expect run_of(machine).tasks_restored == 2
+}
+
+test "a writer does depend on a read that made room for it" {
+  var machine = new_machine()
+  pipe = machine.add_pipe(1)
+  machine.spawn(script([write(pipe, "a"), write(pipe, "b"), print("written")]))
+  machine.spawn(script([check("new"), :if_unchanged(:read(pipe)), work(50), read_from(pipe)]))
+  expect seen_outside(machine) == ["0 ask new", "150 show written"]
+}
+
 test "finding a pipe closed doesn't pass a guess to others who find it closed" {
   var machine = new_machine()
   pipe = machine.add_pipe(1)
@@ -156,4 +174,13 @@ test "jobs that share a pipe don't queue up behind each other's held questions" 
   for late in 0..4 { machine.spawn(script([work(late * 150)].list() + job)) }
   report = report_of(machine)
   expect report.without_guesses.elapsed.ms() == 2650 and report.with_guesses.elapsed.ms() == 2450
+}
+
+test "a writer that was waiting for space is told at once when its pipe closes" {
+  var machine = new_machine(Settings { checkpoint_space: 2 })
+  pipe = machine.add_pipe(1)
+  machine.spawn(script([write(pipe, "a"), write(pipe, "b"), :print_replies]))
+  machine.spawn(script([check("old"), read_from(pipe)]))
+  machine.spawn(script([work(10), close(pipe)]))
+  expect seen_outside(machine) == ["0 ask old", "10 show closed"]
 }

@@ -5,7 +5,12 @@
 import runahead { Call, PipeId, Reply, TaskId }
 import ./plain { Plain }
 
-pub type Thing = task(TaskId) | pipe(PipeId)
+pub type Thing =
+  | task(TaskId)
+  | reading(PipeId)  // How far the pipe has been read.
+  | closing(PipeId)
+  | message(PipeId, Int)  // The number tells it from every other message.
+
 pub type Action = step(Call) | finish(Reply)
 
 pub data Move {
@@ -16,11 +21,12 @@ pub data Move {
   busy_until: Duration = 0s,
 }
 
-pub data Journal { start: Plain, present: Plain, moves: List<Move> = [] }
+pub data Journal { start: Plain, present: Plain, moves: List<Move> = [], moves_ever_made: Int = 0 }
 
 pub fn Journal.add(edit self, take move: Move) {
   play(edit @present, move)
   @moves.push(move)
+  @moves_ever_made += 1
 }
 
 fn play(edit plain: Plain, move: Move) {
@@ -46,15 +52,40 @@ pub fn Journal.guesses_behind(self, things: [Thing]) -> Set<Int> {
 pub fn Journal.touched_by(self, id: TaskId) -> (List<Thing>, List<Thing>) {
   caller = Thing.task(id)
   match @present.call_of(id) else panic("the task is in a call") {
-    :read(pipe) if @present.pipe(pipe).messages.is_empty() => ([caller], [:pipe(pipe)])
-    :write(pipe, _) | :close(pipe) if @present.pipe(pipe).is_closed => ([caller], [:pipe(pipe)])
-    :read(pipe) | :write(pipe, _) | :close(pipe) => ([caller, :pipe(pipe)], [])
+    :read(pipe) => if @next_message(pipe) is some(message) {
+      ([caller, :reading(pipe)], [message])
+    } else {
+      ([caller], [:reading(pipe), :closing(pipe)])
+    }
+    :write(pipe, _) | :close(pipe) if @present.pipe(pipe).is_closed => ([caller], [:closing(pipe)])
+    :close(pipe) => ([caller, :closing(pipe)], [])
+    :write(pipe, _) => {
+      message = Thing.message(pipe, @moves_ever_made)
+      if @has_certain_room(pipe) {
+        ([caller, message], [])
+      } else {
+        ([caller, message], [:reading(pipe)])
+      }
+    }
     :signal(other, _) | :kill(other) if @present.ending_of(other) is none => {
       ([caller, :task(other)], [])
     }
     :signal(other, _) | :kill(other) | :join(other) => ([caller], [:task(other)])
     else => ([caller], [])
   }
+}
+
+fn Journal.messages_to(self, pipe: PipeId) -> List<Thing> {
+  @moves.flat_map(move => move.changed).filter(thing => thing is :message(to, _) and to == pipe)
+}
+
+fn Journal.next_message(self, pipe: PipeId) -> Thing? {
+  @messages_to(pipe).get(@moves.count(move => move.changed.has(:reading(pipe))))
+}
+
+fn Journal.has_certain_room(self, pipe: PipeId) -> Bool {
+  certain_reads = @moves.count(move => move.changed.has(:reading(pipe)) and move.guesses.is_empty())
+  @messages_to(pipe).size - certain_reads < @present.pipe(pipe).capacity
 }
 
 pub fn Journal.confirm(edit self, guess: Int) {
