@@ -43,6 +43,7 @@ type Kernel<P: Program, W: World> {
 
   // The tasks that try their calls again whenever a guess is settled, longest waiting first.
   stalled: List<TaskId> = [],
+  stalled_pipes: Set<PipeId> = Set(),  // Their queues weren't served in full, for lack of space.
 
   // The tasks that the current event may have unblocked, and the pipes that it has changed.
   retries: Deque<TaskId> = Deque(),

@@ -37,10 +37,13 @@ pub fn Pipe.is_closed(self) -> Bool { @closed_under is not none }
 pub fn Pipe.blocks_readers(self) -> Bool { @size() == 0 and not @is_closed() }
 pub fn Pipe.blocks_writers(self) -> Bool { @size() == @capacity and not @is_closed() }
 
-// Takes a task that could now go on out of its queue.
-pub fn Pipe.next_unblocked(edit self) -> TaskId? {
-  if not @blocks_readers() and @readers.pop_front() is some(reader) { return reader }
-  if @blocks_writers() { none } else { @writers.pop_front() }
+// Takes a task that could now go on out of its queue. With `only_if_certain`, it leaves those to
+// whom the pipe would pass a guess.
+pub fn Pipe.next_unblocked(edit self, only_if_certain: Bool) -> TaskId? {
+  can_read = not @blocks_readers() and (not only_if_certain or @guesses_behind_read().is_empty())
+  if can_read and @readers.pop_front() is some(reader) { return reader }
+  can_write = not @blocks_writers() and (not only_if_certain or @guesses_behind_write().is_empty())
+  if can_write { @writers.pop_front() } else { none }
 }
 
 // A read depends on the reads before it, and on the message or the closing that it finds.

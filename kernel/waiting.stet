@@ -76,6 +76,8 @@ fn Kernel.unschedule(edit self, id: TaskId) {
 fn Kernel.retry_stalled(edit self) {
   for id in @stalled { @retries.push_back(id) }
   @stalled.clear()
+  for pipe in @stalled_pipes { @changed_pipes.push(pipe) }
+  @stalled_pipes.clear()
 }
 
 // Finishes the calls that the current event has unblocked. A pipe's waiters are served one at a
@@ -89,7 +91,11 @@ fn Kernel.retry_waiters(edit self) {
 
 fn Kernel.next_retry(edit self) -> TaskId? {
   while @changed_pipes.last() is some(pipe) {
-    if @pipes[pipe.index].next_unblocked() is some(id) { return id }
+    // A call needs up to two places. Without them, a long queue would only stall task by task, and
+    // then be tried all over again for each guess that's settled.
+    is_space_short = not @has_space(2)
+    if @pipes[pipe.index].next_unblocked(is_space_short) is some(id) { return id }
+    if is_space_short { @stalled_pipes.add(pipe) }
     @changed_pipes.pop()
   }
 

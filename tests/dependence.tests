@@ -184,3 +184,11 @@ test "a writer that was waiting for space is told at once when its pipe closes" 
   machine.spawn(script([work(10), close(pipe)]))
   expect seen_outside(machine) == ["0 ask old", "10 show closed"]
 }
+
+test "a queue of readers is left in order while space is short, and served once there's some" {
+  var machine = new_machine(Settings { checkpoint_space: 4 })
+  pipe = machine.add_pipe(4)
+  for _ in 0..3 { machine.spawn(script([read_from(pipe), :print_replies])) }
+  machine.spawn(script([check("old"), write(pipe, "a"), write(pipe, "b"), write(pipe, "c")]))
+  expect seen_outside(machine) == ["0 ask old", "100 show a", "100 show b", "100 show c"]
+}
