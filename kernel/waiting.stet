@@ -66,10 +66,20 @@ fn Kernel.unschedule(edit self, id: TaskId) {
   @tasks[id.index].alarm = none
   wait = @tasks[id.index].wait.take() else return
   match wait {
-    :for_message(pipe) => @pipes[pipe.index].readers.retain(waiter => waiter != id)
-    :for_room(pipe) => @pipes[pipe.index].writers.retain(waiter => waiter != id)
-    :for_exit(other) => @tasks[other.index].joiners.retain(waiter => waiter != id)
+    :for_message(pipe) => leave(edit @pipes[pipe.index].readers, id)
+    :for_room(pipe) => leave(edit @pipes[pipe.index].writers, id)
+    :for_exit(other) => leave(edit @tasks[other.index].joiners, id)
     :for_signal | :for_guesses => {}  // A stalled task that's no longer waiting is passed over.
+  }
+}
+
+// It searches from the back, where a task that's being rolled back usually is.
+fn leave(edit queue: Deque<TaskId>, id: TaskId) {
+  for at in reverse 0..queue.size {
+    if queue[at] == id {
+      queue.remove(at)
+      return
+    }
   }
 }
 
