@@ -17,3 +17,26 @@
 5. Output that turns out to be right appears exactly once, and never before the output that led to it.
 6. A predictor that keeps being wrong is switched off.
 7. A report tells the truth about the time gained and the work repeated, even when guessing lost time.
+
+## Other rules
+- Each task has a processor to itself, so work on a guess never slows another task down.
+- The only guess is "unchanged". At most 64 are open at once.
+- A check that can't be guessed at waits for the real answer. That happens when its predictor is off,
+  or there's no space or free bit, or the task has its share of guesses open.
+- Checkpoint space is counted in places, and not in bytes. A large task takes one, as a small one does.
+- The time gained is against a second run with no guesses, in a copy of the world. If tasks race, or
+  the world's answers depend on the time, the two runs may do different things.
+- Work repeated is the `:work` time that rollbacks threw away, whether or not the task does the same
+  work again. A run isn't over until its last guess is settled.
+- Lines from tasks that don't affect each other may come out in another order than without guessing.
+  A wrong guess does show in the timing, and so in who wins a race.
+- A signal's handler runs at once, and ends a `:pause` but no other call. A signal that comes before
+  a `:pause` doesn't end it.
+- A task whose own question, or one that it depends on, is still held waits before it changes a pipe
+  or another task. A signal or a kill waits if it would give a new guess to a task that's already
+  waiting for its guesses.
+- A pipe stays open until someone closes it, even if all of its writers have ended.
+- Predictors aren't rolled back. They learn from every answer that arrives for a task, even when off.
+- A panic in a `Program` ends the whole run, even on a wrong guess.
+- Output that's still held at the time limit is never shown. With no limit, tasks that never end make
+  a run that never ends.

@@ -12,10 +12,9 @@ import ./kernel/report
 import ./kernel/settings
 import ./kernel/world
 
-pub type Tolerance = predictor.Tolerance
-
 pub type Machine<P: Program> = machine.Machine<P>
 pub type Settings = settings.Settings
+pub type Tolerance = predictor.Tolerance
 
 pub trait Program = calls.Program
 pub type Call = calls.Call

@@ -2,7 +2,8 @@
 
 // The code and memory of a task. A checkpoint is a copy of it.
 //
-// Its members can't use ports, so a task has no way to the outside except through its calls.
+// Its members can't use ports, so a task has no way to the outside except through its calls. They
+// have to return without panicking for any reply, since a guess may give one that reality wouldn't.
 pub trait Program: Copy + Owned {
   // Takes the reply to the last call, or `:started`, and returns the next call.
   step(edit self, reply: Reply) -> Call uses nothing

@@ -6,6 +6,7 @@ import ./calls { Span }
 pub data Answer { value: Int, delay: Span }
 
 // In each member, `now` is the time since the run began. It never goes back.
+// Members can't use ports, since a Machine also makes a trial run in a copy of the world.
 pub trait World: Copy + Owned {
   version_of(edit self, file: Str, now: Duration) -> Answer uses nothing
 

@@ -6,6 +6,7 @@ test "a right guess gains the time that the work overlapped, less its checkpoint
   machine.spawn(script([check("old"), work(150)]))
   report = report_of(machine)
   expect report.time_gained() == 100ms - 20us and report.work_repeated() == 0s
+  expect "{report}".lines()[2] == "time gained:     99.98ms"
 }
 
 test "a wrong guess is reported as a loss" {
