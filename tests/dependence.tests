@@ -142,7 +142,7 @@ test "waiting for a task takes on its guesses, but gives it none" {
 }
 
 test "a stream of signals from a guessing task can't hold an order back" {
-  var machine = new_machine()
+  var machine = new_machine(Settings { questions_are_harmless: each(false, true) })
   trader = machine.spawn(script([work(5), submit("buy")]))
   machine.spawn(
     script(List.filled(20, 0).flat_map(_ => [check("old"), signal(trader, 1), work(10)].list()))
