@@ -4,6 +4,7 @@ import runahead { Call, Check, PipeId, PredictorId, Reply, Run, Settings, TaskId
 import ./chaos { Contact, Setup, random_setup }
 import ./journal { Journal, Move, Thing }
 import ./plain { Plain, PlainPipe, PlainTask }
+import ./timetable { Booking, Timetable }
 
 data OpenGuess { owner: TaskId, bit: Int, version: Int, question: Contact? = none }
 
@@ -13,6 +14,7 @@ data Owed { what: Text, guesses: Set<Int>, settles: Int? = none }
 type Audit {
   settings: Settings,
   journal: Journal,
+  timetable: Timetable = Timetable {},
   contacts: Deque<Contact>,  // What the outside saw, and the audit hasn't yet accounted for.
   now: Duration = 0s,
   open: Map<Int, OpenGuess> = Map(),
@@ -45,8 +47,7 @@ fn Audit.new(setup: Setup) -> Audit {
 
 fn Audit.follow(edit self, entry: TraceEntry) {
   expect entry.at >= @now
-  if entry.at > @now { @expect_no_needless_waits() }
-  @now = entry.at
+  if entry.at > @now { @pass_time(entry.at) }
   id = entry.task
   expect @to_roll_back.is_empty() or entry.activity is :rolled_back
   match entry.activity {
@@ -62,23 +63,52 @@ fn Audit.follow(edit self, entry: TraceEntry) {
     :switched_on(predictor) => _ = @switched_off.swap_remove(predictor)
     :retried => {
       expect @recovering.has(id) and @journal.present.call_of(id) is not none
+      expect @timetable.ready_at(id) == @now
       _ = @recovering.swap_remove(id)
     }
     :rolled_back => {
       expect @to_roll_back.has(id)
       _ = @to_roll_back.swap_remove(id)
+      if @recovering.has(id) { @charge_for_rollback(id) }
     }
   }
 
   @expect_owed_output()
 }
 
+// Nothing happens from now until `time`, apart from work.
+fn Audit.pass_time(edit self, time: Duration) {
+  @expect_no_needless_waits()
+  expect @times_due().all(due => due >= time)
+  for id in @journal.present.live_tasks() {
+    work_done = @timetable.work_by(id, time)
+    if work_done > 0s {
+      @timetable.book(id, Booking { guesses: @guesses_of(id), work_done })
+    }
+  }
+
+  @now = time
+}
+
+// When each busy task will be ready, and when each answer to a guess will arrive.
+fn Audit.times_due(self) -> List<Duration> {
+  plain = @journal.present
+  busy = plain.live_tasks().filter(id => plain.call_of(id) is none or @recovering.has(id))
+  busy.map(id => @timetable.ready_at(id)) + @open.filter_map((_, guess) => guess.question?.due)
+}
+
+fn Audit.guesses_of(self, id: TaskId) -> Set<Int> { @journal.guesses_behind([:task(id)]) }
+
 fn Audit.step(edit self, id: TaskId, call: Call) {
-  expect @journal.moves.all(move => move.task != id or move.busy_until <= @now)
+  expect @timetable.ready_at(id) == @now and @timetable.work_left(id) == 0s
   _ = @recovering.swap_remove(id)
   @totals.calls += 1
-  guesses = @journal.guesses_behind([:task(id)])
-  @journal.add(Move { task: id, action: :step(call), changed: [:task(id)], guesses })
+  @journal.add(Move {
+    task: id,
+    action: :step(call),
+    changed: [:task(id)],
+    guesses: @guesses_of(id),
+  })
 }
 
 fn Audit.finish(edit self, id: TaskId, reply: Reply) {
@@ -87,25 +117,49 @@ fn Audit.finish(edit self, id: TaskId, reply: Reply) {
   expect changed.size == 1 or not @awaits_a_held_question(id)
   var move = Move { task: id, action: :finish(reply), changed, guesses }
   if reply is :parent_of(child) { move.changed.push(:task(child)) }
+  is_correction = @true_version is not none
+  var delay = 0s
   match @journal.present.call_of(id) else panic("a task got a reply without a call") {
-    :work(span) => move.busy_until = @now + span
+    :work(span) => {
+      @timetable.book(id, Booking { guesses, work_ordered: span })
+      delay = span
+    }
     :print(line) => @owed.push(Owed { what: "show {line}", guesses })
     :submit(order) => {
       receipt = @contact("submit {order}")
       expect guesses.is_empty() and reply == :receipt(receipt.value)
-      move.busy_until = receipt.due
+      delay = receipt.due - @now
     }
-    :check(check) => @finish_check(edit move, check, reply)
+    :check(check) => delay = @finish_check(edit move, check, reply)
     else => {}
   }
 
+  if not is_correction { @charge_for_call(move, delay) }
   @journal.add(move)
   _ = @recovering.swap_remove(id)
   expect @space_in_use() <= @settings.checkpoint_space
   @totals.peak_space = max(@totals.peak_space, @space_in_use())
 }
 
-fn Audit.finish_check(edit self, edit move: Move, check: Check, reply: Reply) {
+// A call costs its own time even if it's undone. Its caller also pays for a checkpoint of each task
+// that it gives a new guess to, and a child starts when its parent goes on.
+fn Audit.charge_for_call(edit self, move: Move, delay: Duration) {
+  var busy_until = @now + @settings.call_time
+  @timetable.book(move.task, Booking { guesses: @guesses_of(move.task), busy_until })
+  checkpoints = move.changed.count(thing => thing is :task(id) and @guesses_of(id) != move.guesses)
+  busy_until += @settings.checkpoint_time * checkpoints + delay
+  booking = Booking { guesses: move.guesses, busy_until }
+  @timetable.book(move.task, booking)
+  if move.action is :finish(:parent_of(child)) { @timetable.book(child, booking) }
+}
+
+fn Audit.charge_for_rollback(edit self, id: TaskId) {
+  busy_until = @now + @settings.rollback_time + @timetable.work_left(id)
+  @timetable.book(id, Booking { guesses: @guesses_of(id), busy_until })
+}
+
+// Returns how long the caller waits for the server.
+fn Audit.finish_check(edit self, edit move: Move, check: Check, reply: Reply) -> Duration {
   if @true_version.take() is some(version) {
     expect reply == :changed(version)
   } else if @new_guess_bit.take() is some(bit) {
@@ -122,8 +176,10 @@ fn Audit.finish_check(edit self, edit move: Move, check: Check, reply: Reply) {
     answer = @contact("ask {check.file}")
     expect move.guesses.is_empty() or @settings.questions_are_harmless
     expect reply == if answer.value == check.version { :unchanged } else { :changed(answer.value) }
-    move.busy_until = answer.due
+    return answer.due - @now
   }
+
+  0s
 }
 
 data Verdict { guess: Int, expected: Int, actual: Int }
@@ -142,6 +198,7 @@ fn Audit.confirm(edit self, verdict: Verdict) {
   expect verdict.actual == verdict.expected
   @totals.right_guesses += 1
   @journal.confirm(verdict.guess)
+  @timetable.confirm(verdict.guess)
   for edit owed in @owed { _ = owed.guesses.swap_remove(verdict.guess) }
 }
 
@@ -149,6 +206,7 @@ fn Audit.refute(edit self, verdict: Verdict) {
   expect verdict.actual != verdict.expected
   @totals.wrong_guesses += 1
   @true_version = verdict.actual
+  @timetable.refute(verdict.guess)
   var pipes = Set<PipeId>()
   for thing in @journal.refute(verdict.guess) {
     match thing {
@@ -202,14 +260,14 @@ fn Audit.expect_no_needless_waits(self) {
 }
 
 fn Audit.awaits_a_held_question(self, id: TaskId) -> Bool {
-  guesses = @journal.guesses_behind([:task(id)])
+  guesses = @guesses_of(id)
   @open.any((number, guess) => guesses.has(number) and guess.question is none)
 }
 
 fn Audit.expect_end(self, run: Run) {
   plain = @journal.present
   expect @contacts.is_empty() and @owed.is_empty() and @open.is_empty()
-  live = plain.tasks.keys().filter(id => plain.ending_of(id) is none)
+  live = plain.live_tasks()
   expect live.all(id => plain.call_of(id) is not none and not plain.can_finish(id))
   match run.outcome {
     :finished => expect live.is_empty()
@@ -223,16 +281,7 @@ fn Audit.expect_totals(self, run: Run) {
   expect run.right_guesses == @totals.right_guesses and run.wrong_guesses == @totals.wrong_guesses
   expect run.tasks_restored == @totals.tasks_restored and run.peak_space == @totals.peak_space
   expect run.pipes_restored == @totals.pipes_restored and run.elapsed == @now
-
-  // Only a kill cuts work short.
-  var work = 0s, has_kill = false
-  for move in @journal.moves {
-    if move.action is :step(:work(span)) { work += span }
-    if move.action is :step(:kill(_)) { has_kill = true }
-  }
-
-  expect run.work_done == work or has_kill and run.work_done < work
-  expect run.work_repeated >= 0s
+  expect run.work_done == @timetable.work_kept() and run.work_repeated == @timetable.work_lost
 }
 
 fn audit(seed: Int) {

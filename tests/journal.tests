@@ -13,13 +13,7 @@ pub type Thing =
 
 pub type Action = step(Call) | finish(Reply)
 
-pub data Move {
-  task: TaskId,
-  action: Action,
-  changed: List<Thing>,
-  guesses: Set<Int>,
-  busy_until: Duration = 0s,
-}
+pub data Move { task: TaskId, action: Action, changed: List<Thing>, guesses: Set<Int> }
 
 pub data Journal { start: Plain, present: Plain, moves: List<Move> = [], moves_ever_made: Int = 0 }
 

@@ -27,6 +27,8 @@ pub fn Plain.ending_of(self, id: TaskId) -> Ending? {
   if @task(id).status is :over(ending) { ending } else { none }
 }
 
+pub fn Plain.live_tasks(self) -> List<TaskId> { @tasks.keys().filter(id => @ending_of(id) is none) }
+
 pub fn Plain.can_finish(self, id: TaskId) -> Bool {
   call = @call_of(id) else return false
   match call {
