@@ -1,6 +1,8 @@
 // Follows the trace of a random run on the plain kernel, and checks each thing that happened.
 
-import runahead { Call, Check, PipeId, PredictorId, Reply, Run, Settings, TaskId, TraceEntry }
+import runahead {
+  Call, Check, PipeId, PredictorId, Reply, Report, Run, Settings, TaskId, TraceEntry,
+}
 import ./chaos { Contact, Setup, random_setup }
 import ./journal { Journal, Move, Thing }
 import ./plain { Plain, PlainPipe, PlainTask }
@@ -284,13 +286,31 @@ fn Audit.expect_totals(self, run: Run) {
   expect run.work_done == @timetable.work_kept() and run.work_repeated == @timetable.work_lost
 }
 
+// Audits a machine's run with guesses, and returns its report.
+fn audited_report(take setup: Setup) -> Report {
+  report = setup.machine.run(edit setup.world)
+  var auditor = Audit.new(setup)
+  for entry in report.with_guesses.trace { auditor.follow(entry) }
+  auditor.expect_end(report.with_guesses)
+  auditor.expect_totals(report.with_guesses)
+  report
+}
+
 fn audit(seed: Int) {
   var setup = random_setup(seed)
-  run = setup.machine.run(edit setup.world).with_guesses
-  var auditor = Audit.new(setup)
-  for entry in run.trace { auditor.follow(entry) }
-  auditor.expect_end(run)
-  auditor.expect_totals(run)
+  report = audited_report(setup)
+
+  // A report's second run is in a world that's thrown away, so it's made again in one that isn't.
+  setup.machine.settings.guesses_per_task = 0
+  (run, baseline) = (report.with_guesses, audited_report(setup).with_guesses)
+  expect report.without_guesses == baseline and baseline.guesses == 0
+  if run.outcome == :finished and baseline.outcome == :finished {
+    expect report.time_gained() == baseline.elapsed - run.elapsed
+  } else {
+    expect report.time_gained() is none
+  }
+
+  expect report.work_repeated() == run.work_repeated
 }
 
 test "a random run is one that the plain kernel could have made" (seed: Int) { audit(seed) }
