@@ -48,7 +48,7 @@ fn Audit.new(setup: Setup) -> Audit {
 }
 
 fn Audit.follow(edit self, entry: TraceEntry) {
-  expect entry.at >= @now
+  expect @now <= entry.at <= (@settings.time_limit else entry.at)
   if entry.at > @now { @pass_time(entry.at) }
   id = entry.task
   expect @to_roll_back.is_empty() or entry.activity is :rolled_back
@@ -266,16 +266,25 @@ fn Audit.awaits_a_held_question(self, id: TaskId) -> Bool {
   @open.any((number, guess) => guesses.has(number) and guess.question is none)
 }
 
-fn Audit.expect_end(self, run: Run) {
+fn Audit.expect_end(edit self, run: Run) {
+  expect @contacts.is_empty() and @to_roll_back.is_empty() and @true_version is none
+  if run.outcome == :out_of_time { return @expect_end_at_limit() }
   plain = @journal.present
-  expect @contacts.is_empty() and @owed.is_empty() and @open.is_empty()
+  expect @owed.is_empty() and @open.is_empty() and @times_due().is_empty()
   live = plain.live_tasks()
-  expect live.all(id => plain.call_of(id) is not none and not plain.can_finish(id))
-  match run.outcome {
-    :finished => expect live.is_empty()
-    :stuck(stuck) => expect not live.is_empty() and Set.of(stuck) == Set.of(live)
-    :out_of_time => panic("there's no time limit")
+  expect live.all(id => not plain.can_finish(id))
+  if run.outcome is :stuck(stuck) {
+    expect not live.is_empty() and Set.of(stuck) == Set.of(live)
+  } else {
+    expect live.is_empty()
   }
+}
+
+// All that was due by the limit has happened, and something else was still to come.
+fn Audit.expect_end_at_limit(edit self) {
+  limit = @settings.time_limit else panic("a run with no limit ran out of time")
+  expect not @times_due().is_empty() and @times_due().all(due => due > limit)
+  @pass_time(limit)
 }
 
 fn Audit.expect_totals(self, run: Run) {

@@ -136,6 +136,7 @@ fn random_settings(edit rng: random.Rng) -> Settings {
     call_time: (1 + rng.below(3)) * 1us,
     checkpoint_time: rng.below(3) * 2us,
     rollback_time: rng.below(3) * 10us,
+    time_limit: if rng.chance(0.25) { rng.below(100) * (1 + rng.below(10)) * 1us } else { none },
     keeps_trace: true,
   }
 }
