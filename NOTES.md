@@ -37,6 +37,7 @@
   waiting for its guesses.
 - A pipe stays open until someone closes it, even if all of its writers have ended.
 - Predictors aren't rolled back. They learn from every answer that arrives for a task, even when off.
+  An answer doesn't count if its question was undone, or if it wasn't guessed at and its asker is dead.
 - A panic in a `Program` ends the whole run, even on a wrong guess.
 - Output that's still held at the time limit is never shown. With no limit, tasks that never end make
   a run that never ends.

@@ -96,8 +96,8 @@ fn Kernel.is_called_off(self, entry: Entry<Event>) -> Bool {
     :wake(id) => @tasks[id.index].alarm != entry.ticket
     :answer(slot, _) => not (@guesses[slot] is some(guess) and guess.answer == entry.ticket)
 
-    // An answer that nobody's waiting for any more mustn't make the run last longer.
-    :score(asker, _, _) => not @tasks[asker.index].state.is_busy_at(entry.at)
+    // An answer that nobody's waiting for any more isn't scored, and doesn't prolong the run.
+    :score(asker, _, _) => not @tasks[asker.index].state.awaits(entry.ticket)
   }
 }
 

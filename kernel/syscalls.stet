@@ -41,7 +41,8 @@ fn Kernel.ask_and_wait(edit self, id: TaskId, check: Check) {
 
   answer = @world.version_of(check.file, @now)
   is_unchanged = answer.value == check.version
-  _ = @agenda.add(@now + answer.delay, :score(id, check.predictor, is_unchanged))
+  ticket = @agenda.add(@now + answer.delay, :score(id, check.predictor, is_unchanged))
+  @tasks[id.index].state.answer = ticket
   @reply(id, if is_unchanged { :unchanged } else { :changed(answer.value) }, answer.delay)
 }
 

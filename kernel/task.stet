@@ -20,6 +20,9 @@ pub data State<P: Program> {
   ready_at: Duration = 0s,
   work_left: Duration = 0s,
   work_done: Duration = 0s,
+
+  // The event that brings the answer to the task's latest check that wasn't guessed at.
+  answer: Ticket? = none,
 }
 
 // Why a call can't be carried out yet.
@@ -57,7 +60,7 @@ pub fn Task.roll_back(edit self, slot: Slot, now: Duration, delay: Duration) -> 
 
 pub fn State.is_alive(self) -> Bool { @program is not none }
 
-pub fn State.is_busy_at(self, time: Duration) -> Bool { @is_alive() and @ready_at >= time }
+pub fn State.awaits(self, answer: Ticket) -> Bool { @is_alive() and @answer == answer }
 
 pub fn State.ending(self) -> Ending? {
   if @phase is :ended(ending) { ending } else { none }

@@ -6,9 +6,15 @@ import runahead {
 import ./chaos { Contact, Setup, random_setup }
 import ./journal { Journal, Move, Thing }
 import ./plain { Plain, PlainPipe, PlainTask }
+import ./scoreboard { Record, Score, Scoreboard }
 import ./timetable { Booking, Timetable }
 
-data OpenGuess { owner: TaskId, bit: Int, version: Int, question: Contact? = none }
+// Of two things that are due at the same moment, the one that was arranged in an earlier entry of
+// the trace comes first. A `turn` is that entry's number.
+data OpenGuess { owner: TaskId, bit: Int, check: Check, question: Contact? = none, turn: Int = 0 }
+
+// The answer to a question that wasn't guessed at, which the trace doesn't mention when it arrives.
+data ComingAnswer { score: Score, turn: Int, guesses: Set<Int> }
 
 // Something that the outside has to see when the last of its guesses is confirmed, and not before.
 data Owed { what: Text, guesses: Set<Int>, settles: Int? = none }
@@ -21,7 +27,10 @@ type Audit {
   now: Duration = 0s,
   open: Map<Int, OpenGuess> = Map(),
   owed: List<Owed> = [],
-  switched_off: Set<PredictorId> = Set(),
+  scoreboard: Scoreboard,
+  coming_answers: List<ComingAnswer> = [],
+  turn: Int = 0,
+  turns: Map<TaskId, Int> = Map(),
   totals: Run = Run {},
 
   // What the trace has to say next, after a guess or a wrong answer.
@@ -44,6 +53,10 @@ fn Audit.new(setup: Setup) -> Audit {
     settings: setup.machine.settings,
     journal: Journal { start: plain, present: plain },
     contacts: Deque.of(setup.world.contacts),
+    scoreboard: Scoreboard {
+      tolerated_misses: setup.machine.settings.tolerated_misses,
+      records: Map.of(setup.predictors, id => (id, Record {})),
+    },
   }
 }
 
@@ -52,6 +65,9 @@ fn Audit.follow(edit self, entry: TraceEntry) {
   if entry.at > @now { @pass_time(entry.at) }
   id = entry.task
   expect @to_roll_back.is_empty() or entry.activity is :rolled_back
+  @turn += 1
+  if entry.activity is :replied(_) | :rolled_back { @turns[id] = @turn }
+  if entry.activity is :called(_) | :retried { @hear_answers(@now, @turns.get(id) else 0) }
   match entry.activity {
     :called(call) => @step(id, call)
     :replied(:child_of(parent)) =>
@@ -61,8 +77,7 @@ fn Audit.follow(edit self, entry: TraceEntry) {
     :guessed(bit) => @new_guess_bit = bit
     :confirmed(bit) => @confirm(@answered_guess(id, bit))
     :refuted(bit) => @refute(@answered_guess(id, bit))
-    :switched_off(predictor) => @switched_off.add(predictor)
-    :switched_on(predictor) => _ = @switched_off.swap_remove(predictor)
+    :switched_off(_) | :switched_on(_) => {}  // These are compared with the scoreboard at the end.
     :retried => {
       expect @recovering.has(id) and @journal.present.call_of(id) is not none
       expect @timetable.ready_at(id) == @now
@@ -78,8 +93,10 @@ fn Audit.follow(edit self, entry: TraceEntry) {
   @expect_owed_output()
 }
 
-// Nothing happens from now until `time`, apart from work.
+// Nothing happens from now until `time`, apart from work and the answers that tasks are waiting
+// for.
 fn Audit.pass_time(edit self, time: Duration) {
+  @hear_answers(time, 0)
   @expect_no_needless_waits()
   expect @times_due().all(due => due >= time)
   for id in @journal.present.live_tasks() {
@@ -90,6 +107,15 @@ fn Audit.pass_time(edit self, time: Duration) {
   }
 
   @now = time
+}
+
+// Scores the answers that arrive before this turn. One counts if its asker is there to receive it.
+fn Audit.hear_answers(edit self, time: Duration, turn: Int) {
+  while @coming_answers.find_min_by(answer => (answer.score.at, answer.turn)) is some(first) {
+    if (@coming_answers[first].score.at, @coming_answers[first].turn) >= (time, turn) { return }
+    score = @coming_answers.remove(first).score
+    if @journal.present.ending_of(score.asker) is none { @scoreboard.add(score) }
+  }
 }
 
 // When each busy task will be ready, and when each answer to a guess will arrive.
@@ -167,10 +193,10 @@ fn Audit.finish_check(edit self, edit move: Move, check: Check, reply: Reply) ->
   } else if @new_guess_bit.take() is some(bit) {
     expect reply == :unchanged and @open.all((_, guess) => guess.bit != bit)
     expect @open.count((_, guess) => guess.owner == move.task) < @settings.guesses_per_task
-    expect not @switched_off.has(check.predictor)
+    expect @scoreboard.record(check.predictor).is_on
     number = @totals.guesses
     @totals.guesses += 1
-    @open[number] = OpenGuess { owner: move.task, bit, version: check.version }
+    @open[number] = OpenGuess { owner: move.task, bit, check }
     guesses = if @settings.questions_are_harmless { Set<Int>() } else { move.guesses }
     @owed.push(Owed { what: "ask {check.file}", guesses, settles: number })
     move.guesses.add(number)
@@ -178,6 +204,9 @@ fn Audit.finish_check(edit self, edit move: Move, check: Check, reply: Reply) ->
     answer = @contact("ask {check.file}")
     expect move.guesses.is_empty() or @settings.questions_are_harmless
     expect reply == if answer.value == check.version { :unchanged } else { :changed(answer.value) }
+    was_hit = reply == :unchanged
+    score = Score { at: answer.due, asker: move.task, predictor: check.predictor, was_hit }
+    @coming_answers.push(ComingAnswer { score, turn: @turn, guesses: move.guesses })
     return answer.due - @now
   }
 
@@ -193,7 +222,10 @@ fn Audit.answered_guess(edit self, owner: TaskId, bit: Int) -> Verdict {
   guess = @open.swap_remove(number) else panic("it was just found")
   answer = guess.question else panic("a guess was settled before its question was asked")
   expect guess.owner == owner and answer.due == @now
-  Verdict { guess: number, expected: guess.version, actual: answer.value }
+  @hear_answers(@now, guess.turn)
+  was_hit = answer.value == guess.check.version
+  @scoreboard.add(Score { at: @now, asker: owner, predictor: guess.check.predictor, was_hit })
+  Verdict { guess: number, expected: guess.check.version, actual: answer.value }
 }
 
 fn Audit.confirm(edit self, verdict: Verdict) {
@@ -202,6 +234,7 @@ fn Audit.confirm(edit self, verdict: Verdict) {
   @journal.confirm(verdict.guess)
   @timetable.confirm(verdict.guess)
   for edit owed in @owed { _ = owed.guesses.swap_remove(verdict.guess) }
+  for edit answer in @coming_answers { _ = answer.guesses.swap_remove(verdict.guess) }
 }
 
 fn Audit.refute(edit self, verdict: Verdict) {
@@ -222,6 +255,7 @@ fn Audit.refute(edit self, verdict: Verdict) {
   @recovering.add_all(@to_roll_back)
   @recovering.retain(id => @journal.present.tasks.has(id))
   @owed.retain(owed => not owed.guesses.has(verdict.guess))
+  @coming_answers.retain(answer => not answer.guesses.has(verdict.guess))
   @open.retain((number, _) => @journal.moves.any(move => move.guesses.has(number)))
 }
 
@@ -231,6 +265,7 @@ fn Audit.expect_owed_output(edit self) {
     contact = @contact(owed.what)
     if owed.settles is some(number) and edit @open.get(number) is some(guess) {
       guess.question = contact
+      guess.turn = @turn
     }
   }
 }
@@ -285,6 +320,7 @@ fn Audit.expect_end_at_limit(edit self) {
   limit = @settings.time_limit else panic("a run with no limit ran out of time")
   expect not @times_due().is_empty() and @times_due().all(due => due > limit)
   @pass_time(limit)
+  @hear_answers(limit, @turn + 1)
 }
 
 fn Audit.expect_totals(self, run: Run) {
@@ -293,6 +329,9 @@ fn Audit.expect_totals(self, run: Run) {
   expect run.tasks_restored == @totals.tasks_restored and run.peak_space == @totals.peak_space
   expect run.pipes_restored == @totals.pipes_restored and run.elapsed == @now
   expect run.work_done == @timetable.work_kept() and run.work_repeated == @timetable.work_lost
+  @scoreboard.expect_reported(run.predictors)
+  expect run.trace.filter(entry => entry.activity is :switched_off(_) | :switched_on(_))
+    == @scoreboard.switches
 }
 
 // Audits a machine's run with guesses, and returns its report.

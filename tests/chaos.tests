@@ -99,6 +99,7 @@ pub data Setup {
   world: FickleWorld,
   tasks: List<TaskId>,
   capacities: Map<PipeId, Size>,
+  predictors: List<PredictorId>,
 }
 
 pub fn random_setup(seed: Int) -> Setup {
@@ -124,7 +125,7 @@ pub fn random_setup(seed: Int) -> Setup {
 
   for task in tasks { machine.program(task).tasks = tasks }
   change_rate = F64(rng.below(5)) / 8.0
-  Setup { machine, world: FickleWorld { rng, change_rate }, tasks, capacities }
+  Setup { machine, world: FickleWorld { rng, change_rate }, tasks, capacities, predictors }
 }
 
 fn random_settings(edit rng: random.Rng) -> Settings {

@@ -1,5 +1,5 @@
 import runahead { Call, Settings }
-import ./helpers { check, new_machine, print, run_of, script, seen_outside, submit }
+import ./helpers { check, new_machine, print, run_of, script, seen_outside, submit, work }
 
 const harmless = Settings { questions_are_harmless: true }
 
@@ -46,6 +46,13 @@ test "a run doesn't wait for the answer to a question that was undone" {
   machine.spawn(script([check("new"), :if_unchanged(ask("old slow"))]))
   expect seen_outside(machine) == ["0 ask new", "0 ask old slow"]
   expect run_of(machine).elapsed.ms() == 100
+}
+
+test "a predictor doesn't learn from a question that was undone, however busy its asker is" {
+  var machine = new_machine(Settings { ..harmless, guesses_per_task: 1 })
+  machine.spawn(script([check("new"), :if_unchanged(ask("old slow")), work(each(0, 500))]))
+  predictor = run_of(machine).predictors[0]
+  expect predictor.misses == 1 and predictor.hits == 0
 }
 
 test "one task can have all 64 guesses open, and go back through them" {
