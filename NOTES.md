@@ -13,7 +13,7 @@
 2. A wrong guess puts every task and pipe that depended on it back exactly as it was.
 3. A wrong guess leaves every other task and pipe alone.
 4. When checkpoint space runs out, or a call can't be undone, the task waits. It never fails, and it
-   goes on once the guesses are settled.
+   goes on as soon as its reason to wait has gone.
 5. Output that turns out to be right appears exactly once, and never before the output that led to it.
 6. A predictor that keeps being wrong is switched off.
 7. A report tells the truth about the time gained and the work repeated, even when guessing lost time.
@@ -34,7 +34,8 @@
   a `:pause` doesn't end it.
 - A task whose own question, or one that it depends on, is still held waits before it changes a pipe
   or another task. A signal or a kill waits if it would give a new guess to a task that's already
-  waiting for its guesses.
+  waiting for its guesses. So two tasks that signal each other can both wait until theirs are settled.
+- While fewer than two places are free, tasks stay in a pipe's queue if the pipe would pass them a guess.
 - A pipe stays open until someone closes it, even if all of its writers have ended.
 - Predictors aren't rolled back. They learn from every answer that arrives for a task, even when off.
   An answer doesn't count if its question was undone, or if it wasn't guessed at and its asker is dead.

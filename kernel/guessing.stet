@@ -70,9 +70,9 @@ fn Kernel.score(edit self, asker: TaskId, id: PredictorId, was_hit: Bool) {
   edit predictor = @predictors[id.index]
   was_on = predictor.is_on
   predictor.score(was_hit)
-  if predictor.is_on != was_on {
-    @record(asker, if was_on { :switched_off(id) } else { :switched_on(id) })
-  }
+  if predictor.is_on == was_on { return }
+  @record(asker, if was_on { :switched_off(id) } else { :switched_on(id) })
+  if not was_on { @retry_stalled() }
 }
 
 fn Kernel.confirm(edit self, slot: Slot) {

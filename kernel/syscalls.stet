@@ -57,6 +57,7 @@ fn Kernel.write(edit self, id: TaskId, pipe: PipeId, take text: Text) {
   (before, guesses) = (@stake_of(:pipe(pipe)), @mask_of(id))
   was_open = @pipes[pipe.index].write(text, guesses)
   @note_pipe_change(pipe, before)
+  if @pipes[pipe.index].blocks_writers() { @retry_stalled_after(:filled(pipe)) }
   @reply(id, if was_open { :done } else { :closed })
 }
 
@@ -64,6 +65,7 @@ fn Kernel.read(edit self, id: TaskId, pipe: PipeId) {
   (before, guesses) = (@stake_of(:pipe(pipe)), @mask_of(id))
   message = @pipes[pipe.index].read(guesses)
   @note_pipe_change(pipe, before)
+  if message is not none and @pipes[pipe.index].size() == 0 { @retry_stalled_after(:emptied(pipe)) }
   @reply(id, if take message is some(text) { :message(text) } else { :closed })
 }
 
@@ -116,6 +118,7 @@ fn Kernel.end_task(edit self, id: TaskId, ending: Ending) {
   edit task = @tasks[id.index]
   task.state.end(ending, @now)
   while task.joiners.pop_front() is some(joiner) { @retries.push_back(joiner) }
+  @retry_stalled_after(:freed(id))
 }
 
 // Finishes a task's call. The task sees the reply after the call's own cost and `delay`.

@@ -2,6 +2,15 @@
 
 part of kernel
 
+// What another task can do to end a stall. Any stall can also end when a guess is settled, a pipe
+// is closed or a predictor is switched on, and all of them are tried again then.
+type Change =
+  | emptied(PipeId)
+  | filled(PipeId)
+  | freed(TaskId)  // The task has ended, or has stopped waiting for guesses.
+
+type Stall { task: TaskId, may_end_with: Change? }
+
 // Carries out a task's call, or else has the task wait for what's in the way.
 fn Kernel.attempt(edit self, id: TaskId) {
   if @blocker(@tasks[id.index].state.call()) is some(wait) { return @start_waiting(id, wait) }
@@ -57,7 +66,22 @@ fn Kernel.start_waiting(edit self, id: TaskId, wait: Wait) {
     :for_room(pipe) => @pipes[pipe.index].writers.push_back(id)
     :for_exit(other) => @tasks[other.index].joiners.push_back(id)
     :for_signal => {}
-    :for_guesses => @stalled.push(id)
+    :for_guesses => {
+      may_end_with = change_that_bears_on(@tasks[id.index].state.call())
+      @stalled.push(Stall { task: id, may_end_with })
+      if may_end_with is some(change) { @awaited_changes.add(change) }
+    }
+  }
+}
+
+// Only a settled guess frees space, and a stalled task is given no new guesses. So a stall lasts
+// until the call has nothing left to change, or is blocked, or its target stops waiting.
+fn change_that_bears_on(call: Call) -> Change? {
+  match call {
+    :read(pipe) => :emptied(pipe)
+    :write(pipe, _) => :filled(pipe)
+    :signal(target, _) | :kill(target) => :freed(target)
+    else => none
   }
 }
 
@@ -84,10 +108,21 @@ fn leave(edit queue: Deque<TaskId>, id: TaskId) {
 }
 
 fn Kernel.retry_stalled(edit self) {
-  for id in @stalled { @retries.push_back(id) }
+  for stall in @stalled { @retries.push_back(stall.task) }
   @stalled.clear()
+  @awaited_changes.clear()
   for pipe in @stalled_pipes { @changed_pipes.push(pipe) }
   @stalled_pipes.clear()
+}
+
+fn Kernel.retry_stalled_after(edit self, change: Change) {
+  if not @awaited_changes.has(change) { return }
+  _ = @awaited_changes.swap_remove(change)
+  for stall in @stalled {
+    if stall.may_end_with == change { @retries.push_back(stall.task) }
+  }
+
+  @stalled.retain(stall => stall.may_end_with != change)
 }
 
 // Finishes the calls that the current event has unblocked. A pipe's waiters are served one at a
@@ -95,7 +130,11 @@ fn Kernel.retry_stalled(edit self) {
 fn Kernel.retry_waiters(edit self) {
   while @next_retry() is some(id) {
     // One that has been killed or rolled back in the meantime is no longer waiting.
-    if @tasks[id.index].wait.take() is not none { @attempt(id) }
+    wait = @tasks[id.index].wait.take() else continue
+    @attempt(id)
+    if wait == :for_guesses and @tasks[id.index].wait != :for_guesses {
+      @retry_stalled_after(:freed(id))
+    }
   }
 }
 

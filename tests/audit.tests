@@ -40,6 +40,9 @@ type Audit {
 
   // Tasks that have been rolled back, and haven't been heard from since.
   recovering: Set<TaskId> = Set(),
+
+  // Tasks that have been unable to finish their calls at some time since they made them.
+  were_blocked: Set<TaskId> = Set(),
 }
 
 fn Audit.new(setup: Setup) -> Audit {
@@ -67,7 +70,11 @@ fn Audit.follow(edit self, entry: TraceEntry) {
   expect @to_roll_back.is_empty() or entry.activity is :rolled_back
   @turn += 1
   if entry.activity is :replied(_) | :rolled_back { @turns[id] = @turn }
-  if entry.activity is :called(_) | :retried { @hear_answers(@now, @turns.get(id) else 0) }
+  if entry.activity is :called(_) | :retried {
+    @hear_answers(@now, @turns.get(id) else 0)
+    _ = @were_blocked.swap_remove(id)
+  }
+
   match entry.activity {
     :called(call) => @step(id, call)
     :replied(:child_of(parent)) =>
@@ -91,6 +98,9 @@ fn Audit.follow(edit self, entry: TraceEntry) {
   }
 
   @expect_owed_output()
+  for other, _ in @journal.present.tasks {
+    if not @journal.present.can_finish(other) { @were_blocked.add(other) }
+  }
 }
 
 // Nothing happens from now until `time`, apart from work and the answers that tasks are waiting
@@ -144,6 +154,7 @@ fn Audit.finish(edit self, id: TaskId, reply: Reply) {
   guesses = @journal.guesses_behind(changed + seen)
   expect changed.size == 1 or not @awaits_a_held_question(id)
   var move = Move { task: id, action: :finish(reply), changed, guesses }
+  @expect_no_stall_prolonged(move)
   if reply is :parent_of(child) { move.changed.push(:task(child)) }
   is_correction = @true_version is not none
   var delay = 0s
@@ -165,7 +176,7 @@ fn Audit.finish(edit self, id: TaskId, reply: Reply) {
   if not is_correction { @charge_for_call(move, delay) }
   @journal.add(move)
   _ = @recovering.swap_remove(id)
-  expect @space_in_use() <= @settings.checkpoint_space
+  expect @free_space() >= 0
   @totals.peak_space = max(@totals.peak_space, @space_in_use())
 }
 
@@ -192,8 +203,7 @@ fn Audit.finish_check(edit self, edit move: Move, check: Check, reply: Reply) ->
     expect reply == :changed(version)
   } else if @new_guess_bit.take() is some(bit) {
     expect reply == :unchanged and @open.all((_, guess) => guess.bit != bit)
-    expect @open.count((_, guess) => guess.owner == move.task) < @settings.guesses_per_task
-    expect @scoreboard.record(check.predictor).is_on
+    expect @may_guess(move.task, check)
     number = @totals.guesses
     @totals.guesses += 1
     @open[number] = OpenGuess { owner: move.task, bit, check }
@@ -201,6 +211,7 @@ fn Audit.finish_check(edit self, edit move: Move, check: Check, reply: Reply) ->
     @owed.push(Owed { what: "ask {check.file}", guesses, settles: number })
     move.guesses.add(number)
   } else {
+    expect not @may_guess(move.task, check)
     answer = @contact("ask {check.file}")
     expect move.guesses.is_empty() or @settings.questions_are_harmless
     expect reply == if answer.value == check.version { :unchanged } else { :changed(answer.value) }
@@ -281,18 +292,56 @@ fn Audit.space_in_use(self) -> Int {
   @journal.checkpoints_needed() + @owed.count(owed => not owed.guesses.is_empty())
 }
 
-// A call that could finish may be left waiting only on account of a guess that it involves.
+fn Audit.free_space(self) -> Int { @settings.checkpoint_space - @space_in_use() }
+
+// A call that could finish may be left waiting only for a reason that NOTES.md gives.
 fn Audit.expect_no_needless_waits(self) {
   for id, _ in @journal.present.tasks {
-    if not @journal.present.can_finish(id) or @recovering.has(id) { continue }
-    (changed, seen) = @journal.touched_by(id)
-    expect not @journal.guesses_behind(changed + seen).is_empty()
+    if @is_held_up(id) { expect @has_reason_to_wait(id) }
+  }
+}
 
-    // No call needs more than two places, and only these wait for anything but space.
-    call = @journal.present.call_of(id) else panic("can_finish found a call")
-    expect @space_in_use() + 2 > @settings.checkpoint_space
-      or call is :submit(_) | :check(_) | :signal(_, _) | :kill(_)
-      or (call is :read(_) | :write(_, _) | :close(_) and @awaits_a_held_question(id))
+fn Audit.is_held_up(self, id: TaskId) -> Bool {
+  @journal.present.can_finish(id) and not @recovering.has(id)
+}
+
+fn Audit.has_reason_to_wait(self, id: TaskId) -> Bool {
+  (changed, seen) = @journal.touched_by(id)
+  guesses = @journal.guesses_behind(changed + seen)
+  if guesses.is_empty() { return false }
+  call = @journal.present.call_of(id) else panic("the task is in a call")
+  if call is :submit(_) { return true }
+  if call is :check(check) {
+    return not @may_guess(id, check) and not @settings.questions_are_harmless
+  }
+
+  gainers = changed.filter(thing => @journal.guesses_behind([thing]) != guesses)
+  others = (changed + seen).filter(thing => thing != :task(id))
+  is_left_in_queue = call is :read(_) | :write(_, _)
+    and @were_blocked.has(id)
+    and not @journal.guesses_behind(others).is_empty()
+
+  gainers.size + Int(call is :print(_) | :fork) > @free_space()
+    or (is_left_in_queue and @free_space() < 2)
+    or (changed.size > 1 and @awaits_a_held_question(id))
+    or gainers.any(thing => thing is :task(target) and target != id and @is_held_up(target))
+}
+
+fn Audit.may_guess(self, id: TaskId, check: Check) -> Bool {
+  is_question_held = not @settings.questions_are_harmless and not @guesses_of(id).is_empty()
+  @scoreboard.record(check.predictor).is_on
+    and @open.count((_, guess) => guess.owner == id) < @settings.guesses_per_task
+    and @open.size < 64
+    and @free_space() >= 1 + Int(is_question_held)
+}
+
+// A task that's waiting for its guesses is given no new ones. One that has been blocked may be
+// waiting for something else.
+fn Audit.expect_no_stall_prolonged(self, move: Move) {
+  for thing in move.changed {
+    if thing is :task(target) and target != move.task and @guesses_of(target) != move.guesses {
+      expect not @is_held_up(target) or @were_blocked.has(target)
+    }
   }
 }
 
