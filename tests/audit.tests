@@ -3,7 +3,7 @@
 import runahead {
   Call, Check, PipeId, PredictorId, Reply, Report, Run, Settings, TaskId, TraceEntry,
 }
-import ./chaos { Contact, Setup, random_setup }
+import ./chaos { Contact, Kind, Setup, random_setup }
 import ./journal { Journal, Move, Thing }
 import ./plain { Plain, PlainPipe, PlainTask }
 import ./scoreboard { Record, Score, Scoreboard }
@@ -84,7 +84,7 @@ fn Audit.follow(edit self, entry: TraceEntry) {
     :guessed(bit) => @new_guess_bit = bit
     :confirmed(bit) => @confirm(@answered_guess(id, bit))
     :refuted(bit) => @refute(@answered_guess(id, bit))
-    :switched_off(_) | :switched_on(_) => {}  // These are compared with the scoreboard at the end.
+    :switched_off(_) | :switched_on(_) => @hear_answers_until_switch()
     :retried => {
       expect @recovering.has(id) and @journal.present.call_of(id) is not none
       expect @timetable.ready_at(id) == @now
@@ -119,13 +119,25 @@ fn Audit.pass_time(edit self, time: Duration) {
   @now = time
 }
 
-// Scores the answers that arrive before this turn. One counts if its asker is there to receive it.
 fn Audit.hear_answers(edit self, time: Duration, turn: Int) {
-  while @coming_answers.find_min_by(answer => (answer.score.at, answer.turn)) is some(first) {
-    if (@coming_answers[first].score.at, @coming_answers[first].turn) >= (time, turn) { return }
-    score = @coming_answers.remove(first).score
-    if @journal.present.ending_of(score.asker) is none { @scoreboard.add(score) }
-  }
+  while @hear_next_answer(time, turn) {}
+}
+
+// A stalled check may be guessed at right after a switch, before the next answer arrives. The trace
+// only says when to look, and its switches are compared with the scoreboard's at the end.
+fn Audit.hear_answers_until_switch(edit self) {
+  turns = @open.filter((_, guess) => guess.question?.due == @now).map((_, guess) => guess.turn)
+  switches = @scoreboard.switches.size
+  while @scoreboard.switches.size == switches and @hear_next_answer(@now, turns.min() else @turn) {}
+}
+
+// Returns false unless an answer arrives before this turn. It counts if its asker is there for it.
+fn Audit.hear_next_answer(edit self, time: Duration, turn: Int) -> Bool {
+  first = @coming_answers.find_min_by(answer => (answer.score.at, answer.turn)) else return false
+  if (@coming_answers[first].score.at, @coming_answers[first].turn) >= (time, turn) { return false }
+  score = @coming_answers.remove(first).score
+  if @journal.present.ending_of(score.asker) is none { @scoreboard.add(score) }
+  true
 }
 
 // When each busy task will be ready, and when each answer to a guess will arrive.
@@ -393,8 +405,8 @@ fn audited_report(take setup: Setup) -> Report {
   report
 }
 
-fn audit(seed: Int) {
-  var setup = random_setup(seed)
+fn audit(kind: Kind, seed: Int) {
+  var setup = random_setup(kind, seed)
   report = audited_report(setup)
 
   // A report's second run is in a world that's thrown away, so it's made again in one that isn't.
@@ -410,10 +422,22 @@ fn audit(seed: Int) {
   expect report.work_repeated() == run.work_repeated
 }
 
-test "a random run is one that the plain kernel could have made" (seed: Int) { audit(seed) }
+test "a random run is one that the plain kernel could have made" (seed: Int) {
+  audit(each(Kind.mixed, :narrow), seed)
+}
 
 // Some states come up in only one run in thousands.
 test "so is each of many more" {
   set_time_limit(120s)
-  for seed in 0..3000 { audit(seed) }
+  for seed in 0..3000 { audit(:mixed, seed) }
+}
+
+test "so is each of many that make only a few kinds of call" {
+  set_time_limit(120s)
+  for seed in 0..3000 { audit(:narrow, seed) }
+}
+
+test "so is each of many with a crowd of tasks" {
+  set_time_limit(120s)
+  for seed in 0..100 { audit(:crowded, seed) }
 }

@@ -6,9 +6,25 @@ import runahead {
   Answer, Call, Check, Machine, PipeId, PredictorId, Program, Reply, Settings, TaskId, World,
 }
 
+pub table Habit | usual_share: Size {
+  check         | 25
+  work          | 15
+  print         | 15
+  submit        | 4
+  write         | 13
+  read          | 11
+  close         | 1
+  fork          | 4
+  join          | 2
+  signal        | 7
+  pause         | 1
+  kill          | 2
+}
+
 pub data Wanderer {
   memory: u64,
   calls_left: Int,
+  habits: Frozen<List<Habit>>,  // Each call is drawn from these.
   predictors: List<PredictorId>,
   pipes: List<PipeId>,
   tasks: List<TaskId> = [],
@@ -25,19 +41,19 @@ pub Wanderer is Program {
     predictor = @predictors[@pick(@predictors.size)]
     pipe = @pipes[@pick(@pipes.size)]
     task = @tasks[@pick(@tasks.size)]
-    match @pick(100) {
-      0..=24 => :check(Check { predictor, file: "f{@pick(1000)}", version: 1 })
-      25..=39 => :work(@pick(40) * 1us)
-      40..=54 => :print("{@memory}")
-      55..=58 => :submit("{@memory}")
-      59..=71 => :write(pipe, "{@pick(1000)}")
-      72..=82 => :read(pipe)
-      83 => :close(pipe)
-      84..=87 => :fork
-      88..=89 => :join(task)
-      90..=96 => :signal(task, @pick(1000))
-      97 => :pause
-      else => :kill(task)
+    match @habits[@pick(@habits.size)] {
+      :check => :check(Check { predictor, file: "f{@pick(1000)}", version: 1 })
+      :work => :work(@pick(40) * 1us)
+      :print => :print("{@memory}")
+      :submit => :submit("{@memory}")
+      :write => :write(pipe, "{@pick(1000)}")
+      :read => :read(pipe)
+      :close => :close(pipe)
+      :fork => :fork
+      :join => :join(task)
+      :signal => :signal(task, @pick(1000))
+      :pause => :pause
+      :kill => :kill(task)
     }
   }
 
@@ -102,7 +118,13 @@ pub data Setup {
   predictors: List<PredictorId>,
 }
 
-pub fn random_setup(seed: Int) -> Setup {
+// Each kind of run reaches states that the others seldom do.
+pub type Kind =
+  | mixed    // Every kind of call.
+  | narrow   // Checks and a few other kinds of call, which then meet each other often.
+  | crowded  // Enough tasks and checks to use all 64 bits, and to switch predictors back on.
+
+pub fn random_setup(kind: Kind, seed: Int) -> Setup {
   var rng = random.new(seed)
   var machine = Machine<Wanderer>.new(random_settings(edit rng))
   var capacities = Map<PipeId, Size>(), tasks = List<TaskId>()
@@ -112,10 +134,13 @@ pub fn random_setup(seed: Int) -> Setup {
   }
 
   predictors = [machine.add_predictor("one"), machine.add_predictor("other")]
-  for _ in 0..1 + rng.below(6) {
+  habits = Frozen.of(random_habits(kind, edit rng))
+  is_crowded = kind == :crowded
+  for _ in 0..if is_crowded { 40 + rng.below(40) } else { 1 + rng.below(6) } {
     program = Wanderer {
       memory: rng.next(),
-      calls_left: rng.below(40),
+      calls_left: rng.below(if is_crowded { 6 } else { 40 }),
+      habits,
       predictors,
       pipes: capacities.keys(),
     }
@@ -126,6 +151,23 @@ pub fn random_setup(seed: Int) -> Setup {
   for task in tasks { machine.program(task).tasks = tasks }
   change_rate = F64(rng.below(5)) / 8.0
   Setup { machine, world: FickleWorld { rng, change_rate }, tasks, capacities, predictors }
+}
+
+fn random_habits(kind: Kind, edit rng: random.Rng) -> List<Habit> {
+  var habits = List<Habit>()
+  for habit in Habit.all {
+    share = match kind {
+      :mixed => habit.usual_share
+      :narrow if habit == :check => 25
+      :narrow if rng.chance(0.6) => 0
+      :narrow => habit.usual_share * (1 + rng.below(3))
+      :crowded => if habit == :check { 150 } else { habit.usual_share }
+    }
+
+    habits.grow_by(share, habit)
+  }
+
+  habits
 }
 
 fn random_settings(edit rng: random.Rng) -> Settings {
