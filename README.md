@@ -86,9 +86,9 @@ These are about the kernel's parts. That the kernel uses them rightly is only te
 - Combining two masks, or taking guesses out of one, affects just the guesses that it should.
 - The outbox lets output go exactly when the last of the guesses that it was given is confirmed,
   oldest first. A wrong guess drops the output that awaited it, and no other.
-- A rollback returns exactly the state that was saved for that guess, whichever other guesses were
-  added, confirmed or rolled back in between. That the checkpoint is still there is checked on each
-  rollback.
+- Each guess that a task or a pipe's reading depends on has one checkpoint. A rollback returns exactly
+  the state that was saved for it, whichever other guesses were added, confirmed or rolled back in
+  between, and leaves just the guesses that came before it.
 - A predictor is off if more of its last 16 answers were misses than it tolerates, and on if at most
   half that many were. A hit never switches it off, and a miss never switches it on.
 

@@ -7,25 +7,30 @@ type Checkpoint<S: Owned> { gained: Mask, saved: S }
 
 // The checkpoints are oldest first.
 pub type History<S: Owned> { pub readonly mask: Mask, checkpoints: Deque<Checkpoint<S>> }
-  // The mask has each guess that has a checkpoint, and no guess has two.
+  // Each guess in the mask has a checkpoint, and no other guess does.
   claim every slot in 0..slot_count {
-    every i in 0..@checkpoints.size {
-      if @checkpoints[i].gained.has(slot) { @mask.has(slot) }
-    }
+    @mask.has(slot) == (place_of(@checkpoints.items(), slot) < @checkpoints.size)
   }
-  claim every slot in 0..slot_count {
-    every i in 0..@checkpoints.size {
-      every j in 0..i {
-        not (@checkpoints[i].gained.has(slot) and @checkpoints[j].gained.has(slot))
-      }
-    }
-  }
+  claim are_tidy(@checkpoints.items())
 
-pub fn History.new() -> History<S> { History { mask: no_guesses, checkpoints: Deque() } }
+pub fn History.new() -> History<S> {
+  claim result.mask.is_empty()
+
+  History { mask: no_guesses, checkpoints: Deque() }
+}
 
 pub fn History.size(self) -> Size { @checkpoints.size }
 
-pub fn History.oldest(self) -> read S? { (try @checkpoints.first()).saved }
+pub fn History.oldest(self) -> read S? {
+  claim (result is none) == @mask.is_empty()
+  claim if result is some(state) {
+    any slot in 0..slot_count {
+      @is_among_oldest(slot) and identical(@saved_for(slot), some(state))
+    }
+  }
+
+  (try @checkpoints.first()).saved
+}
 
 // Saves the state from just before it comes to depend on `guesses`.
 pub fn History.depend(edit self, guesses: Mask, take saved: S) {
@@ -33,16 +38,29 @@ pub fn History.depend(edit self, guesses: Mask, take saved: S) {
   claim @mask == (old @mask).union(guesses)
   claim every slot in 0..slot_count {
     if (old @mask).has(slot) {
-      every state: S {
-        if (old self).returns_to(slot, state) { @returns_to(slot, state) }
-      }
+      identical(@saved_for(slot), (old self).saved_for(slot))
     } else if guesses.has(slot) {
-      @returns_to(slot, old saved)
+      identical(@saved_for(slot), some(old saved))
+    }
+  }
+
+  // The new guesses come after all of the others, and none of them comes before another.
+  claim every a in 0..slot_count {
+    every b in 0..slot_count {
+      if @mask.has(b) { @precedes(a, b) == (old self).precedes(a, b) }
     }
   }
 
   @checkpoints.push_back(Checkpoint { gained: guesses.minus(@mask), saved })
   @mask = @mask.union(guesses)
+  prove every slot in 0..slot_count {
+    place_of(@checkpoints.items(), slot)
+      == if @mask.has(slot) {
+        place_of((old @checkpoints).items(), slot)
+      } else {
+        @checkpoints.size
+      }
+  }
 }
 
 // Forgets a guess that was right, and drops its checkpoint unless another guess needs it.
@@ -50,44 +68,42 @@ pub fn History.confirm(edit self, slot: Slot) {
   require @mask.has(slot)
   claim @mask == (old @mask).without(slot)
   claim every other in 0..slot_count {
-    every state: S {
-      if other != slot and (old self).returns_to(other, state) { @returns_to(other, state) }
+    if other != slot { identical(@saved_for(other), (old self).saved_for(other)) }
+  }
+
+  claim every a in 0..slot_count {
+    every b in 0..slot_count {
+      if @mask.has(a) and @mask.has(b) { @precedes(a, b) == (old self).precedes(a, b) }
     }
   }
 
+  spec before = @checkpoints.items()
   at = @position_of(slot)
   @mask = @mask.without(slot)
-  edit checkpoint = @checkpoints[at]
-  checkpoint.gained = checkpoint.gained.without(slot)
-  if checkpoint.gained.is_empty() { @drop(at) }
-}
-
-fn History.drop(edit self, at: Size) {
-  require at < @checkpoints.size
-  claim @mask == old @mask
-  claim every slot in 0..slot_count {
-    every state: S {
-      if (old self).returns_to(slot, state) { @returns_to(slot, state) }
-    }
+  @checkpoints[at].gained = @checkpoints[at].gained.without(slot)
+  spec cleared = @checkpoints.items()
+  prove every other in 0..slot_count {
+    place_of(cleared, other) == if other == slot { before.size } else { place_of(before, other) }
   }
 
-  _ = @checkpoints.remove(at)
-  prove every i in 0..@checkpoints.size {
-    identical(@checkpoints[i], (old @checkpoints)[if i < at { i } else { i + 1 }])
+  if @checkpoints[at].gained.is_empty() {
+    _ = @checkpoints.remove(at)
+    proof closes_gap(cleared, at)
   }
 }
 
 // Returns the state from just before a wrong guess, and forgets all that was guessed since.
 pub fn History.roll_back(edit self, slot: Slot) -> S {
   require @mask.has(slot)
-  claim every state: S {
-    if (old self).returns_to(slot, state) { identical(result, state) }
+  claim identical(some(result), (old self).saved_for(slot))
+  claim every other in 0..slot_count { @mask.has(other) == (old self).precedes(other, slot) }
+  claim every other in 0..slot_count {
+    if @mask.has(other) { identical(@saved_for(other), (old self).saved_for(other)) }
   }
 
-  claim not @mask.has(slot)
-  claim every other in 0..slot_count {
-    every state: S {
-      if (old self).returns_to(other, state) { @returns_to(other, state) }
+  claim every a in 0..slot_count {
+    every b in 0..slot_count {
+      if @mask.has(a) and @mask.has(b) { @precedes(a, b) == (old self).precedes(a, b) }
     }
   }
 
@@ -99,17 +115,31 @@ pub fn History.roll_back(edit self, slot: Slot) -> S {
     _ = @pop()
   }
 
-  @pop()
+  saved = @pop()
+  prove @checkpoints.size == at
+    and every i in 0..at { identical(@checkpoints[i], (old @checkpoints)[i]) }
+  prove every other in 0..slot_count {
+    place_of(@checkpoints.items(), other) == min(place_of((old @checkpoints).items(), other), at)
+  }
+
+  saved
 }
 
 fn History.pop(edit self) -> S {
   checkpoint = @checkpoints.pop_back() else panic("there's a checkpoint left")
   @mask = @mask.minus(checkpoint.gained)
+  prove every slot in 0..slot_count {
+    place_of(@checkpoints.items(), slot)
+      == min(place_of((old @checkpoints).items(), slot), @checkpoints.size)
+  }
+
   take checkpoint.saved
 }
 
 fn History.position_of(self, slot: Slot) -> Size {
-  claim result < @checkpoints.size and @checkpoints[result].gained.has(slot)
+  proved require @mask.has(slot)
+  claim never panics
+  claim result == place_of(@checkpoints.items(), slot)
 
   for at, checkpoint in @checkpoints {
     if checkpoint.gained.has(slot) { return at }
@@ -118,9 +148,70 @@ fn History.position_of(self, slot: Slot) -> Size {
   panic("every guess in the mask has a checkpoint")
 }
 
-// Whether a rollback of the guess in `slot` could find nothing but `state`.
-pub spec fn History.returns_to(self, slot: Slot, state: S) -> Bool {
-  every i in 0..@checkpoints.size {
-    if @checkpoints[i].gained.has(slot) { identical(@checkpoints[i].saved, state) }
+// The state from just before this guess came to be depended on.
+pub spec fn History.saved_for(self, slot: Slot) -> S? {
+  claim (result is not none) == @mask.has(slot)
+
+  @checkpoints.get(place_of(@checkpoints.items(), slot))?.saved
+}
+
+// Whether `first` is depended on, and already was before `second` came to be, if it has.
+pub spec fn History.precedes(self, first: Slot, second: Slot) -> Bool {
+  place_of(@checkpoints.items(), first) < place_of(@checkpoints.items(), second)
+}
+
+pub spec fn History.is_among_oldest(self, slot: Slot) -> Bool {
+  every other in 0..slot_count { not @precedes(other, slot) }
+}
+
+// Where a guess's checkpoint is, or the end if it has none.
+spec fn place_of<S: Owned>(checkpoints: [Checkpoint<S>], slot: Slot) -> Int {
+  opaque
+
+  claim 0 <= result <= checkpoints.size
+  claim result == checkpoints.size or checkpoints[result].gained.has(slot)
+  claim every i in 0..result { not checkpoints[i].gained.has(slot) }
+
+  checkpoints.find_where(checkpoint => checkpoint.gained.has(slot)) else checkpoints.size
+}
+
+// No guess has two checkpoints, and each is kept for some guess.
+spec fn are_tidy<S: Owned>(checkpoints: [Checkpoint<S>]) -> Bool {
+  every i in 0..checkpoints.size {
+    checkpoints[i].gained != no_guesses and holds_its_own(checkpoints, i)
   }
+}
+
+spec fn holds_its_own<S: Owned>(checkpoints: [Checkpoint<S>], at: Int) -> Bool {
+  require 0 <= at < checkpoints.size
+
+  every slot in 0..slot_count {
+    if checkpoints[at].gained.has(slot) { place_of(checkpoints, slot) == at }
+  }
+}
+
+// Taking out a checkpoint that no guess needs moves the later ones up.
+proof fn closes_gap<S: Owned>(checkpoints: [Checkpoint<S>], at: Int) {
+  require 0 <= at < checkpoints.size, checkpoints[at].gained.is_empty()
+  require every i in 0..checkpoints.size {
+    i == at or (checkpoints[i].gained != no_guesses and holds_its_own(checkpoints, i))
+  }
+
+  claim every slot in 0..slot_count {
+    place_of(checkpoints.without(at), slot)
+      == place_of(checkpoints, slot) - Int(place_of(checkpoints, slot) > at)
+  } by {
+    moves_up(checkpoints, at, slot)
+  }
+
+  claim are_tidy(checkpoints.without(at))
+}
+
+proof fn moves_up<S: Owned>(checkpoints: [Checkpoint<S>], at: Int, slot: Slot) {
+  require 0 <= at < checkpoints.size, not checkpoints[at].gained.has(slot)
+  claim place_of(checkpoints.without(at), slot)
+    == place_of(checkpoints, slot) - Int(place_of(checkpoints, slot) > at)
+
+  was = place_of(checkpoints, slot)
+  if at < was < checkpoints.size { prove checkpoints.without(at)[was - 1].gained.has(slot) }
 }
