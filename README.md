@@ -89,6 +89,10 @@ These are about the kernel's parts. That the kernel uses them rightly is only te
 - Each guess that a task or a pipe's reading depends on has one checkpoint. A rollback returns exactly
   the state that was saved for it, whichever other guesses were added, confirmed or rolled back in
   between, and leaves just the guesses that came before it.
+- A pipe gives out its messages once each and in order, and never holds more than its capacity, even
+  after a rollback. A wrong guess takes out just the messages that were written on it, puts back
+  those that were read since the reading came to depend on it, and undoes a close that was made on
+  it. A right guess changes no message.
 - A predictor is off if more of its last 16 answers were misses than it tolerates, and on if at most
   half that many were. A hit never switches it off, and a miss never switches it on.
 

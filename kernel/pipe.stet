@@ -4,35 +4,56 @@
 // writers don't come to depend on each other. Reading is undone by a checkpoint of how far it had
 // got. The pipe keeps the messages that have been read for as long as a rollback could need them.
 
+part lemmas/pipe
+
+import ./backlog { Backlog, Message, is_confirmed, surviving }
 import ./calls { TaskId }
 import ./history { History }
-import ./mask { Mask, Slot, no_guesses }
-
-type Message { text: Text, guesses: Mask }
+import ./mask { Mask, Slot, no_guesses, slot_count }
 
 pub type Pipe {
   capacity: Size,
 
   // The first of these have been read on a guess. `first_kept` and `next_read` count from the first
   // message that was ever written.
-  kept: Deque<Message> = Deque(),
+  kept: Backlog = Backlog.new(),
   first_kept: Int = 0,
   next_read: Int = 0,
   reads: History<Int> = History.new(),
   closed_under: Mask? = none,
 
-  // How many messages depend on a guess, and all the guesses that they depend on.
-  tentative_count: Size = 0,
-  tentative_guesses: Mask = no_guesses,
-
   // The tasks that are blocked on this pipe, longest first.
   pub readers: Deque<TaskId> = Deque(),
   pub writers: Deque<TaskId> = Deque(),
 }
+  claim @first_kept <= @next_read <= @first_kept + @kept.messages.size
+  // A message that's been read is kept for just as long as a rollback could go back to it.
+  claim every slot in 0..slot_count {
+    if @reads.saved_for(slot) is some(point) {
+      @first_kept <= point < @next_read and (point == @first_kept) == @reads.is_among_oldest(slot)
+    }
+  }
+  claim if @reads.mask.is_empty() { @first_kept == @next_read }
+  claim every a in 0..slot_count {
+    every b in 0..slot_count {
+      if @reads.saved_for(a) is some(first) and @reads.saved_for(b) is some(second) {
+        @reads.precedes(a, b) == (first < second)
+      }
+    }
+  }
+  // If a message that's been read turns out to be wrong, its read is undone too.
+  claim can_be_unread(@kept.messages.items()[..@next_read - @first_kept], @first_kept, @reads)
+  // It's never overfull, and no rollback can make it so.
+  claim @first_kept + @kept.messages.size - @next_read <= @capacity
+  claim every slot in 0..slot_count {
+    if @reads.saved_for(slot) is some(point) {
+      all_depend_from(@kept.messages.items(), point - @first_kept + @capacity, slot)
+    }
+  }
 
 pub fn Pipe.new(capacity: Size) -> Pipe { Pipe { capacity } }
 
-pub fn Pipe.size(self) -> Int { @first_kept + @kept.size - @next_read }
+pub fn Pipe.size(self) -> Int { @first_kept + @kept.messages.size - @next_read }
 pub fn Pipe.is_closed(self) -> Bool { @closed_under is not none }
 pub fn Pipe.blocks_readers(self) -> Bool { @size() == 0 and not @is_closed() }
 pub fn Pipe.blocks_writers(self) -> Bool { @size() == @capacity and not @is_closed() }
@@ -48,12 +69,14 @@ pub fn Pipe.next_unblocked(edit self, only_if_certain: Bool) -> TaskId? {
 
 // A read depends on the reads before it, and on the message or the closing that it finds.
 pub fn Pipe.guesses_behind_read(self) -> Mask {
-  @reads.mask.union(@kept.get(@next_read - @first_kept)?.guesses else @guesses_behind_close())
+  @reads.mask.union(
+    @kept.messages.get(@next_read - @first_kept)?.guesses else @guesses_behind_close()
+  )
 }
 
 // A write depends on reads only if it would have no room without those that might be undone.
 pub fn Pipe.guesses_behind_write(self) -> Mask {
-  @closed_under else if @kept.size >= @capacity { @reads.mask } else { no_guesses }
+  @closed_under else if @kept.messages.size >= @capacity { @reads.mask } else { no_guesses }
 }
 
 pub fn Pipe.guesses_behind_close(self) -> Mask { @closed_under else no_guesses }
@@ -62,88 +85,179 @@ pub fn Pipe.read_needs_checkpoint(self, guesses: Mask) -> Bool { not @reads.mask
 
 // Every guess that any part of the pipe depends on.
 pub fn Pipe.mask(self) -> Mask {
-  @reads.mask.union(@tentative_guesses).union(@guesses_behind_close())
+  @reads.mask.union(@kept.tentative.guesses).union(@guesses_behind_close())
 }
 
 pub fn Pipe.space_in_use(self) -> Int {
-  @reads.size() + @tentative_count + Int(not @guesses_behind_close().is_empty())
+  @reads.size() + @kept.tentative.count + Int(not @guesses_behind_close().is_empty())
 }
 
 // Returns false if the pipe is closed.
 pub fn Pipe.write(edit self, take text: Text, guesses: Mask) -> Bool {
   require not @blocks_writers(), guesses.covers(@guesses_behind_write())
+  claim result == not (old self).is_closed()
+  claim if result {
+    @unread() == (old self).unread() + [Message { text: old text, guesses }]
+      and every slot in 0..slot_count {
+        @unread_since(slot) == (old self).unread_since(slot) + [Message { text: old text, guesses }]
+      }
+  } else {
+    identical(self, old self)
+  }
+
+  claim identical(self, Pipe { ..old self, kept: @kept })
 
   if @is_closed() { return false }
-  @kept.push_back(Message { text, guesses })
-  @count_if_tentative(guesses)
+  @kept.push(Message { text, guesses })
   true
 }
 
 pub fn Pipe.read(edit self, guesses: Mask) -> Text? {
   require guesses.covers(@guesses_behind_read())
+  claim if (old self).unread().first() is some(message) {
+    result == message.text
+      and guesses.covers(message.guesses)
+      and @unread() == (old self).unread()[1..]
+  } else {
+    result is none and identical(self, old self)
+  }
+
+  // It's undone by any of its own guesses, and by no other.
+  claim every slot in 0..slot_count {
+    if result is not none {
+      @unread_since(slot)
+        == if guesses.has(slot) { (old self).unread_since(slot) } else { @unread() }
+    }
+  }
+
+  claim @closed_under == old @closed_under
 
   if @size() == 0 { return none }
   if @read_needs_checkpoint(guesses) { @reads.depend(guesses, @next_read) }
   @next_read += 1
-  if not guesses.is_empty() { return @kept[@next_read - 1 - @first_kept].text }
-  message = @kept.pop_front() else panic("the pipe isn't empty")
+  if not guesses.is_empty() { return @kept.messages[@next_read - 1 - @first_kept].text }
   @first_kept += 1
-  take message.text
+  @kept.pop()
 }
 
 pub fn Pipe.close(edit self, guesses: Mask) {
+  claim identical(self, Pipe { ..old self, closed_under: old @closed_under else guesses })
+
   if not @is_closed() { @closed_under = guesses }
 }
 
 pub fn Pipe.confirm(edit self, slot: Slot) {
-  @closed_under = @closed_under.map(guesses => guesses.without(slot))
-  if @tentative_guesses.has(slot) {
-    for at in @uncount_tentative()..@kept.size {
-      guesses = @kept[at].guesses.without(slot)
-      @kept[at].guesses = guesses
-      @count_if_tentative(guesses)
+  claim is_confirmed((old self).unread(), @unread(), slot)
+  claim every other in 0..slot_count {
+    if other != slot {
+      is_confirmed((old self).unread_since(other), @unread_since(other), slot)
     }
   }
 
+  claim @closed_under == (old @closed_under).map(guesses => guesses.without(slot))
+  claim not @mask().has(slot)
+
+  @closed_under = @closed_under.map(guesses => guesses.without(slot))
+  @kept.confirm(slot)
   if @reads.mask.has(slot) { @reads.confirm(slot) }
   first_needed = @reads.oldest() else @next_read
-  for _ in @first_kept..first_needed { @kept.pop_front() }
+  prove every other in 0..slot_count {
+    @reads.saved_for(other) == if other == slot { none } else { (old @reads).saved_for(other) }
+  }
+
+  prove every other in 0..slot_count { first_needed <= (@reads.saved_for(other) else @next_read) }
+  prove @first_kept <= first_needed <= @next_read
+  spec already_read = @kept.messages.items()[..@next_read - @first_kept]
+  proof confirmed_can_be_unread(
+    (old @kept).messages.items()[..already_read.size],
+    already_read,
+    @first_kept,
+    old @reads,
+    @reads,
+    slot,
+  )
+  prove every i in 0..first_needed - @first_kept { already_read[i].guesses.is_empty() }
+  proof rest_can_be_unread(already_read, @first_kept, @reads, first_needed - @first_kept)
+  @kept.drop_first(first_needed - @first_kept)
+  prove identical(
+    @kept.messages.items()[..@next_read - first_needed],
+    already_read[first_needed - @first_kept..],
+  )
   @first_kept = first_needed
 }
 
 pub fn Pipe.roll_back(edit self, slot: Slot) {
+  claim @unread() == surviving((old self).unread_since(slot), slot)
+  claim @closed_under
+    == if (old self).guesses_behind_close().has(slot) { none } else { old @closed_under }
+  claim every other in 0..slot_count {
+    @unread_since(other)
+      == if (old @reads).precedes(other, slot) {
+        surviving((old self).unread_since(other), slot)
+      } else {
+        @unread()
+      }
+  }
+
+  claim not @mask().has(slot)
+  claim if not (old self).mask().has(slot) { identical(self, old self) }
+
   if @guesses_behind_close().has(slot) { @closed_under = none }
   if @reads.mask.has(slot) { @next_read = @reads.roll_back(slot) }
+  prove every other in 0..slot_count {
+    @reads.saved_for(other)
+      == if (old @reads).saved_for(other) is some(point) and point < @next_read {
+        point
+      } else {
+        none
+      }
+  }
+
+  prove every other in 0..slot_count {
+    if @reads.mask.has(other) {
+      @reads.is_among_oldest(other) == (old @reads).is_among_oldest(other)
+    }
+  }
 
   // Whoever read a wrong message depended on it, so by now all such messages are unread.
-  if @tentative_guesses.has(slot) {
-    start = @uncount_tentative()
-    var survivors = List<Message>()
-    while @kept.size > start and @kept.pop_back() is some(message) {
-      if not message.guesses.has(slot) { survivors.push(message) }
+  spec before = @kept.messages.items()
+  spec read_count = @next_read - @first_kept
+  prove every i in 0..read_count { not before[i].guesses.has(slot) }
+  @kept.discard(slot)
+  proof keeps_start(before, read_count, slot)
+  proof none_survive_from(before, read_count + @capacity, slot)
+  prove every other in 0..slot_count {
+    if @reads.saved_for(other) is some(point) {
+      all_depend_from(@kept.messages.items(), point - @first_kept + @capacity, other)
     }
+  } by {
+    survivors_depend_from(
+      before,
+      (@reads.saved_for(other) else @next_read) - @first_kept + @capacity,
+      other,
+      slot,
+    )
+  }
+}
 
-    while survivors.pop() is some(message) {
-      @count_if_tentative(message.guesses)
-      @kept.push_back(message)
+pub spec fn Pipe.unread(self) -> [Message] { @kept.messages.items()[@next_read - @first_kept..] }
+
+// The messages that would be unread if the reads that depend on this guess were undone.
+pub spec fn Pipe.unread_since(self, slot: Slot) -> [Message] {
+  @kept.messages.items()[(@reads.saved_for(slot) else @next_read) - @first_kept..]
+}
+
+// Whether a rollback of any guess of these messages, which start at `first`, goes back before it.
+spec fn can_be_unread(messages: [Message], first: Int, reads: History<Int>) -> Bool {
+  every i in 0..messages.size {
+    every slot in 0..slot_count {
+      if messages[i].guesses.has(slot) {
+        reads.saved_for(slot) is some(point) and point <= first + i
+      }
     }
   }
 }
 
-fn Pipe.count_if_tentative(edit self, guesses: Mask) {
-  @tentative_count += Int(not guesses.is_empty())
-  @tentative_guesses = @tentative_guesses.union(guesses)
-}
-
-// Returns where the tentative messages start in `kept`, and clears their totals for the caller to
-// count again. It searches from the end, so an older backlog costs nothing.
-fn Pipe.uncount_tentative(edit self) -> Size {
-  var start = @kept.size
-  while @tentative_count > 0 {
-    start -= 1
-    @tentative_count -= Int(not @kept[start].guesses.is_empty())
-  }
-
-  @tentative_guesses = no_guesses
-  start
+spec fn all_depend_from(messages: [Message], start: Int, slot: Slot) -> Bool {
+  every i in 0..messages.size { i < start or messages[i].guesses.has(slot) }
 }
