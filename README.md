@@ -82,7 +82,12 @@ On one core the simulator makes about 14 million calls a second with 8 busy task
 10,000 (test/large_runs.stet).
 
 ## What's proved
-These are about the kernel's parts. That the kernel uses them rightly is only tested.
+- The world hears a task's line, order or question at once only if the task depends on no guess (or,
+  for a question, if `questions_are_harmless` is set). Whatever is held awaits all of its task's
+  guesses, and the world hears it when the last of them proves right. If one is wrong or undone, it's
+  dropped. The kernel has no other way to the world.
+
+The rest are about the kernel's parts. That the kernel uses them rightly is only tested.
 - Combining two masks, or taking guesses out of one, affects just the guesses that it should.
 - The outbox lets output go exactly when the last of the guesses that it was given is confirmed,
   oldest first. A wrong guess drops the output that awaited it, and no other.

@@ -4,7 +4,8 @@ part of kernel
 
 type Guess {
   owner: TaskId,
-  check: Check,
+  predictor: PredictorId,
+  version: Int,
   answer: Ticket? = none,  // The event that will settle it. It's none while the question is held.
 }
 
@@ -25,12 +26,12 @@ fn Kernel.question_awaits(self, id: TaskId) -> Mask {
 fn Kernel.guess(edit self, id: TaskId, take check: Check) {
   slot = @open_guesses.first_free() else panic("can_guess found a free slot")
   @open_guesses = @open_guesses.union(Mask.only(slot))
-  @guesses[slot] = Guess { owner: id, check }
+  @guesses[slot] = Guess { owner: id, predictor: check.predictor, version: check.version }
   @tasks[id.index].own_guesses += 1
   @totals.guesses += 1
   @record(id, :guessed(slot))
 
-  @emit(:question(slot), @question_awaits(id))
+  @emit(:question(slot, take check.file), @question_awaits(id))
   cost = @depend(id, Mask.only(slot))
   @reply(id, :unchanged, cost)
 }
@@ -46,10 +47,9 @@ fn Kernel.emit(edit self, take output: Output, awaits: Mask) {
 
 fn Kernel.send(edit self, output: Output) {
   match output {
-    :line(line) => @world.show(line, @now)
-    :question(slot) => {
-      file = @guess_in(slot).check.file
-      answer = @world.version_of(file, @now)
+    :line(line) => @outside.show(line, @now)
+    :question(slot, file) => {
+      answer = @outside.ask(file, @now)
       ticket = @agenda.add(@now + answer.delay, :answer(slot, answer.value))
       @guess_in(slot).answer = ticket
       @asked_guesses = @asked_guesses.union(Mask.only(slot))
@@ -57,12 +57,48 @@ fn Kernel.send(edit self, output: Output) {
   }
 }
 
+fn Kernel.send_all(edit self, outputs: [Output]) {
+  claim @outside.told == old @outside.told + outputs.map(contact_for)
+
+  for sent, output in outputs {
+    invariant @outside.told == old @outside.told + outputs[..sent].map(contact_for)
+
+    @send(output)
+    prove outputs[..sent + 1].map(contact_for)
+      == outputs[..sent].map(contact_for) + [contact_for(output)]
+  }
+}
+
+spec fn contact_for(output: Output) -> Contact {
+  match output {
+    :line(line) => :shown(line)
+    :question(_, file) => :asked(file)
+  }
+}
+
 fn Kernel.settle(edit self, slot: Slot, version: Int) {
+  spec was_right = (old @guesses)[slot]?.version == version
+
+  // A right guess lets out just the output that awaited no other, oldest first.
+  claim @outside.told
+    == old @outside.told
+      + if was_right { (old @outbox).released_by(slot).map(contact_for) } else { [] }
+
+  // A guess is crossed off held output only if it was right. Output that awaits any other guess
+  // that ends here is dropped, so the next guess in that slot can't release it.
+  claim if was_right {
+    @outbox.held == (old @outbox).still_held_after(slot)
+      and @open_guesses == (old @open_guesses).without(slot)
+  } else {
+    @outbox.held
+      == (old @outbox).kept_despite((old @open_guesses).minus(@open_guesses).union(Mask.only(slot)))
+  }
+
   guess = @guess_in(slot)
-  was_right = version == guess.check.version
-  (owner, predictor) = (guess.owner, guess.check.predictor)
-  @score(owner, predictor, was_right)
-  if was_right { @confirm(slot) } else { @refute(slot, version) }
+  is_right = version == guess.version
+  (owner, predictor) = (guess.owner, guess.predictor)
+  @score(owner, predictor, is_right)
+  if is_right { @confirm(slot) } else { @refute(slot, version) }
   @retry_stalled()
 }
 
@@ -80,7 +116,7 @@ fn Kernel.confirm(edit self, slot: Slot) {
   @record(@guess_in(slot).owner, :confirmed(slot))
   while @next_dependent(slot) is some(dependent) { @release(dependent, slot) }
   @close_guess(slot)
-  for output in @outbox.confirm(slot) { @send(output) }
+  @send_all(@outbox.confirm(slot))
 }
 
 fn Kernel.refute(edit self, slot: Slot, version: Int) {
@@ -88,7 +124,8 @@ fn Kernel.refute(edit self, slot: Slot, version: Int) {
   @totals.wrong_guesses += 1
   @record(owner, :refuted(slot))
   while @next_dependent(slot) is some(dependent) { @restore(dependent, slot) }
-  @outbox.discard(slot)
+
+  was_open = @open_guesses
 
   // A guess whose owner has gone back to before it was never made. That includes this one.
   for other in 0..slot_count {
@@ -97,6 +134,7 @@ fn Kernel.refute(edit self, slot: Slot, version: Int) {
     }
   }
 
+  @outbox.discard(was_open.minus(@open_guesses).union(Mask.only(slot)))
   @reply(owner, :changed(version))
 }
 

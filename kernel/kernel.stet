@@ -6,7 +6,8 @@ import ./agenda { Agenda, Entry, Ticket }
 import ./calls { Call, Check, Ending, PipeId, PredictorId, Program, Reply, TaskId }
 import ./layout { Layout }
 import ./mask { Mask, Slot, no_guesses, slot_count }
-import ./outbox { Outbox, Output }
+import ./outbox { Held, Outbox, Output }
+import ./outside { Contact, Outside }
 import ./pipe { Pipe }
 import ./predictor { Predictor }
 import ./report { Activity, Run, TraceEntry }
@@ -22,7 +23,7 @@ type Event =
 
 type Kernel<P: Program, W: World> {
   settings: Settings,
-  world: W,
+  outside: Outside<W>,
   tasks: List<Task<P>>,
   unborn: List<TaskId> = [],  // Places in `tasks` that undone forks have left free.
   pipes: List<Pipe>,
@@ -53,9 +54,17 @@ type Kernel<P: Program, W: World> {
 
 // Runs the programs until none can go on, or the time is up.
 pub fn run<P: Program, W: World>(settings: Settings, layout: Layout<P>, edit world: W) -> Run {
+  // Only a call or an answer reaches the outside or the outbox, and each has claims about when.
+  claim never uses Outside.show except [Kernel.attempt, Kernel.settle]
+  claim never uses Outside.ask except [Kernel.attempt, Kernel.settle]
+  claim never uses Outside.submit except [Kernel.attempt]
+  claim never uses Outbox.pass except [Kernel.attempt]
+  claim never uses Outbox.confirm except [Kernel.settle]
+  claim never uses Outbox.discard except [Kernel.settle]
+
   var kernel = Kernel {
     settings,
-    world,
+    outside: Outside.new(world),
     tasks: layout.programs.map(program => Task.new(program)),
     pipes: layout.pipe_capacities.map(capacity => Pipe.new(capacity)),
     predictors: layout.predictor_names.map(name => Predictor.new(name, settings.tolerated_misses)),
@@ -65,7 +74,7 @@ pub fn run<P: Program, W: World>(settings: Settings, layout: Layout<P>, edit wor
 
   kernel.handle_events()
   kernel.close_totals()
-  world = take kernel.world
+  world = (take kernel.outside).into_world()
   take kernel.totals
 }
 

@@ -45,6 +45,12 @@ pub fn Mask.without(self, slot: Slot) -> Mask {
 
 pub fn Mask.covers(self, other: Mask) -> Bool { other.minus(self).is_empty() }
 
+pub fn Mask.overlaps(self, other: Mask) -> Bool {
+  claim result == any slot in 0..slot_count { @has(slot) and other.has(slot) }
+
+  @bits & other.bits != 0
+}
+
 pub fn Mask.first(self) -> Slot? { Slot.of(@bits.trailing_zeros()) }
 
 pub fn Mask.first_free(self) -> Slot? {

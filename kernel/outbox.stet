@@ -4,7 +4,7 @@ import ./mask { Mask, Slot, slot_count }
 
 pub type Output =
   | line(Text)
-  | question(Slot)  // The question that will settle the guess in this slot.
+  | question(Slot, Text)  // The file to ask about, to settle the guess in this slot.
 
 pub data Held { awaits: Mask, output: Output }
 
@@ -30,10 +30,8 @@ pub fn Outbox.pass(edit self, take output: Output, awaits: Mask) -> Output? {
 
 // Returns the output that was waiting for this guess alone, oldest first.
 pub fn Outbox.confirm(edit self, slot: Slot) -> List<Output> {
-  claim result == (old @held).filter(item => item.awaits_only(slot)).map(item => item.output)
-  claim @held == (old @held)
-    .filter(item => not item.awaits_only(slot))
-    .map(item => Held { awaits: item.awaits.without(slot), output: item.output })
+  claim result == (old self).released_by(slot)
+  claim @held == (old self).still_held_after(slot)
 
   var released = List<Output>(), kept = List<Held>()
   kept.reserve(@held.size)
@@ -50,13 +48,27 @@ pub fn Outbox.confirm(edit self, slot: Slot) -> List<Output> {
   released
 }
 
-// Drops the output that depends on a wrong guess.
-pub fn Outbox.discard(edit self, slot: Slot) {
-  claim @held == (old @held).filter(item => not item.awaits.has(slot))
+// Drops the output that depends on any of these guesses, which will never be confirmed.
+pub fn Outbox.discard(edit self, guesses: Mask) {
+  claim @held == (old self).kept_despite(guesses)
 
-  @held.retain(item => not item.awaits.has(slot))
+  @held.retain(item => not item.awaits.overlaps(guesses))
+}
+
+pub spec fn Outbox.still_held_after(self, slot: Slot) -> [Held] {
+  @held
+    .filter(item => not item.awaits_only(slot))
+    .map(item => Held { awaits: item.awaits.without(slot), output: item.output })
+}
+
+pub spec fn Outbox.kept_despite(self, guesses: Mask) -> [Held] {
+  @held.filter(item => not item.awaits.overlaps(guesses))
 }
 
 pub spec fn Held.awaits_only(self, slot: Slot) -> Bool {
   every other in 0..slot_count { other == slot or not @awaits.has(other) }
+}
+
+pub spec fn Outbox.released_by(self, slot: Slot) -> [Output] {
+  @held.filter(item => item.awaits_only(slot)).map(item => item.output)
 }

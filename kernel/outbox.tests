@@ -22,6 +22,6 @@ test "output is released by the last of its guesses, in order" {
 
 test "one wrong guess is enough to drop it" {
   var outbox = three_lines()
-  outbox.discard(1)
+  outbox.discard(Mask.only(1))
   expect outbox.confirm(2) == [:line("c")]
 }

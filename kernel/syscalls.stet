@@ -2,7 +2,7 @@
 
 part of kernel
 
-fn Kernel.carry_out(edit self, id: TaskId) {
+inline fn Kernel.carry_out(edit self, id: TaskId) {
   match take @tasks[id.index].state.take_call() {
     :work(span) => {
       @tasks[id.index].state.work_left = span
@@ -38,8 +38,9 @@ fn Kernel.carry_out(edit self, id: TaskId) {
 
 fn Kernel.ask_and_wait(edit self, id: TaskId, check: Check) {
   require @question_awaits(id).is_empty()
+  proved require @question_awaits(id).is_empty()
 
-  answer = @world.version_of(check.file, @now)
+  answer = @outside.ask(check.file, @now)
   is_unchanged = answer.value == check.version
   ticket = @agenda.add(@now + answer.delay, :score(id, check.predictor, is_unchanged))
   @tasks[id.index].state.answer = ticket
@@ -48,8 +49,9 @@ fn Kernel.ask_and_wait(edit self, id: TaskId, check: Check) {
 
 fn Kernel.submit(edit self, id: TaskId, order: Str) {
   require @mask_of(id).is_empty()
+  proved require @mask_of(id).is_empty()
 
-  answer = @world.submit(order, @now)
+  answer = @outside.submit(order, @now)
   @reply(id, :receipt(answer.value), answer.delay)
 }
 
