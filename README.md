@@ -86,6 +86,8 @@ On one core the simulator makes about 14 million calls a second with 8 busy task
   for a question, if `questions_are_harmless` is set). Whatever is held awaits all of its task's
   guesses, and the world hears it when the last of them proves right. If one is wrong or undone, it's
   dropped. The kernel has no other way to the world.
+- A wrong guess puts every task and pipe that depends on it back to its checkpoint, and changes no
+  other. A right guess changes none, apart from their dependence on it.
 
 The rest are about the kernel's parts. That the kernel uses them rightly is only tested.
 - Combining two masks, or taking guesses out of one, affects just the guesses that it should.
@@ -107,5 +109,5 @@ each one on a plain kernel that has no masks or checkpoints, and replays it from
 wrong guess. The two have to agree on every call and reply, on who's rolled back, on the space in use,
 and on what the outside sees and when. Time gained and work repeated are tested on worked examples.
 
-At run time, the kernel also checks that no order is placed on a guess, and that it never uses more
-than its checkpoint space.
+At run time, the kernel also checks that no order is placed on a guess, that it never uses more than
+its checkpoint space, and that nothing still depends on a guess when it's undone.

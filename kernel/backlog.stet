@@ -35,6 +35,7 @@ pub fn Backlog.drop_first(edit self, count: Size) {
   proved require count <= @messages.size
     and every i in 0..count { @messages[i].guesses == no_guesses }
   claim identical(@messages.items(), (old @messages).items()[count..])
+  claim @tentative == old @tentative
 
   for dropped in 0..count {
     invariant @messages.items() == (old @messages).items()[dropped..]
@@ -46,6 +47,7 @@ pub fn Backlog.drop_first(edit self, count: Size) {
 
 pub fn Backlog.confirm(edit self, slot: Slot) {
   claim is_confirmed((old @messages).items(), @messages.items(), slot)
+  claim (old @tentative).guesses.without(slot).covers(@tentative.guesses)
 
   if not @tentative.guesses.has(slot) { return }
   start = @tentative_start()

@@ -6,8 +6,6 @@
 
 part of kernel
 
-type Object = task(TaskId) | pipe(PipeId)
-
 // What a call that isn't blocked would do to dependence.
 type Footprint {
   guesses: Mask,              // All that the call depends on.
@@ -71,16 +69,9 @@ fn Kernel.stake_of(self, object: Object) -> Stake {
   }
 }
 
-// Brings the kernel's books up to date after a change to an object.
+// Counts the space that a change to an object has taken or freed.
 fn Kernel.account_for(edit self, object: Object, before: Stake) {
-  after = @stake_of(object)
-  var gained = after.guesses.minus(before.guesses)
-  while gained.first() is some(slot) {
-    @dependents[slot].push(object)
-    gained = gained.without(slot)
-  }
-
-  @space_in_objects += after.space - before.space
+  @space_in_objects += @stake_of(object).space - before.space
   @note_space()
 }
 
@@ -96,6 +87,7 @@ fn Kernel.spread(edit self, id: TaskId, footprint: Footprint) {
 fn Kernel.depend(edit self, id: TaskId, guesses: Mask) -> Duration {
   if @mask_of(id).covers(guesses) { return 0s }
   before = @stake_of(:task(id))
+  @dependents.add(:task(id), guesses.minus(before.guesses))
   @tasks[id.index].depend(guesses, @now)
   @account_for(:task(id), before)
   @settings.checkpoint_time
@@ -114,6 +106,23 @@ fn Kernel.release(edit self, object: Object, slot: Slot) {
 
 // Undoes what a wrong guess did to a dependent.
 fn Kernel.restore(edit self, object: Object, slot: Slot) {
+  claim @has_objects_of(old self)
+  claim every index, was in old @tasks {
+    if object == :task(TaskId { index }) {
+      @tasks[index].is_back_before(slot, was, none)
+    } else {
+      @tasks[index].is_untouched_since(was)
+    }
+  }
+
+  claim every index, was in old @pipes {
+    if object == :pipe(PipeId { index }) {
+      @pipes[index].is_back_before(slot, was)
+    } else {
+      @pipes[index].is_untouched_since(was)
+    }
+  }
+
   before = @stake_of(object)
   match object {
     :task(id) => @restore_task(id, slot)

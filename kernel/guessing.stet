@@ -69,36 +69,19 @@ fn Kernel.send_all(edit self, outputs: [Output]) {
   }
 }
 
-spec fn contact_for(output: Output) -> Contact {
-  match output {
-    :line(line) => :shown(line)
-    :question(_, file) => :asked(file)
-  }
-}
-
 fn Kernel.settle(edit self, slot: Slot, version: Int) {
-  spec was_right = (old @guesses)[slot]?.version == version
-
-  // A right guess lets out just the output that awaited no other, oldest first.
-  claim @outside.told
-    == old @outside.told
-      + if was_right { (old @outbox).released_by(slot).map(contact_for) } else { [] }
-
-  // A guess is crossed off held output only if it was right. Output that awaits any other guess
-  // that ends here is dropped, so the next guess in that slot can't release it.
-  claim if was_right {
-    @outbox.held == (old @outbox).still_held_after(slot)
-      and @open_guesses == (old @open_guesses).without(slot)
-  } else {
-    @outbox.held
-      == (old @outbox).kept_despite((old @open_guesses).minus(@open_guesses).union(Mask.only(slot)))
-  }
+  claim (old @guesses)[slot] is some(guess)
+    and if version == guess.version {
+      @has_confirmed(slot, old self)
+    } else {
+      @has_refuted(slot, guess.owner, version, old self)
+    }
 
   guess = @guess_in(slot)
-  is_right = version == guess.version
+  was_right = version == guess.version
   (owner, predictor) = (guess.owner, guess.predictor)
-  @score(owner, predictor, is_right)
-  if is_right { @confirm(slot) } else { @refute(slot, version) }
+  @score(owner, predictor, was_right)
+  if was_right { @confirm(slot) } else { @refute(slot, version) }
   @retry_stalled()
 }
 
@@ -112,23 +95,44 @@ fn Kernel.score(edit self, asker: TaskId, id: PredictorId, was_hit: Bool) {
 }
 
 fn Kernel.confirm(edit self, slot: Slot) {
+  claim @has_confirmed(slot, old self)
+
   @totals.right_guesses += 1
   @record(@guess_in(slot).owner, :confirmed(slot))
-  while @next_dependent(slot) is some(dependent) { @release(dependent, slot) }
+  while @next_dependent(slot) is some(dependent) {
+    invariant @has_objects_of(old self)
+    invariant every i, was in old @tasks {
+      @tasks[i].is_untouched_since(was)
+        or was.history.mask.has(slot) and @tasks[i].is_freed_from(slot, was)
+    }
+
+    invariant every i, was in old @pipes {
+      @pipes[i].is_untouched_since(was)
+        or was.mask().has(slot) and @pipes[i].is_freed_from(slot, was)
+    }
+
+    @release(dependent, slot)
+  }
+
   @close_guess(slot)
   @send_all(@outbox.confirm(slot))
 }
 
 fn Kernel.refute(edit self, slot: Slot, version: Int) {
+  claim (old @guesses)[slot] is some(guess) and @has_refuted(slot, guess.owner, version, old self)
+
   owner = @guess_in(slot).owner
   @totals.wrong_guesses += 1
   @record(owner, :refuted(slot))
-  while @next_dependent(slot) is some(dependent) { @restore(dependent, slot) }
+  @restore_dependents(slot)
 
+  spec restored = self
   was_open = @open_guesses
 
   // A guess whose owner has gone back to before it was never made. That includes this one.
   for other in 0..slot_count {
+    invariant @is_untouched_since(restored) and @has_forgotten_ended_guesses(old self)
+
     if @guesses[other] is some(guess) and not @mask_of(guess.owner).has(other) {
       @close_guess(other)
     }
@@ -138,10 +142,44 @@ fn Kernel.refute(edit self, slot: Slot, version: Int) {
   @reply(owner, :changed(version))
 }
 
-// Takes out one of those that still depend on a guess.
+fn Kernel.restore_dependents(edit self, slot: Slot) {
+  claim @is_back_before(slot, old self, none)
+
+  while @next_dependent(slot) is some(dependent) {
+    invariant @has_objects_of(old self)
+    invariant every i, was in old @tasks {
+      @tasks[i].is_untouched_since(was) or @tasks[i].is_back_before(slot, was, none)
+    }
+
+    invariant every i, was in old @pipes {
+      @pipes[i].is_untouched_since(was)
+        or was.mask().has(slot) and @pipes[i].is_back_before(slot, was)
+    }
+
+    spec before = self
+    @restore(dependent, slot)
+    prove every i, was in old @tasks {
+      @tasks[i].is_untouched_since(was) or @tasks[i].is_back_before(slot, was, none)
+    } by {
+      cases dependent == :task(TaskId { index: i }), before.tasks[i].is_untouched_since(was)
+    }
+
+    prove every i, was in old @pipes {
+      @pipes[i].is_untouched_since(was)
+        or was.mask().has(slot) and @pipes[i].is_back_before(slot, was)
+    } by {
+      cases dependent == :pipe(PipeId { index: i }), before.pipes[i].is_untouched_since(was)
+    }
+  }
+}
+
+// Finds one of those that still depend on a guess.
 fn Kernel.next_dependent(edit self, slot: Slot) -> Object? {
-  while @dependents[slot].pop() is some(dependent) {
+  claim if result is some(object) { @depends_on(object, slot) } else { @has_no_dependents(slot) }
+
+  while @dependents.last(slot) is some(dependent) {
     if @stake_of(dependent).guesses.has(slot) { return dependent }
+    @dependents.drop_last(slot)
   }
 
   none
@@ -151,7 +189,10 @@ fn Kernel.close_guess(edit self, slot: Slot) {
   owner = @guess_in(slot).owner
   @tasks[owner.index].own_guesses -= 1
   @guesses[slot] = none
-  @dependents[slot].clear()
+  if @next_dependent(slot) is not none {
+    panic("a guess is undone along with all that depends on it")
+  }
+
   @open_guesses = @open_guesses.without(slot)
   @asked_guesses = @asked_guesses.without(slot)
 }

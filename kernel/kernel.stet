@@ -1,9 +1,10 @@
 // The kernel's state and its event loop. Each task has a processor to itself.
 
-part dependence, guessing, syscalls, waiting
+part dependence, guessing, rules, syscalls, waiting
 
 import ./agenda { Agenda, Entry, Ticket }
 import ./calls { Call, Check, Ending, PipeId, PredictorId, Program, Reply, TaskId }
+import ./dependents { Dependents, Object }
 import ./layout { Layout }
 import ./mask { Mask, Slot, no_guesses, slot_count }
 import ./outbox { Held, Outbox, Output }
@@ -12,7 +13,7 @@ import ./pipe { Pipe }
 import ./predictor { Predictor }
 import ./report { Activity, Run, TraceEntry }
 import ./settings { Settings }
-import ./task { State, Task, Wait }
+import ./task { Phase, State, Task, Wait }
 import ./world { World }
 
 type Event =
@@ -37,8 +38,7 @@ type Kernel<P: Program, W: World> {
   guesses: List<Guess?> = List.filled(slot_count, none),
   asked_guesses: Mask = no_guesses,  // The open guesses whose questions have been sent.
 
-  // Who has come to depend on each slot's guess. Some may have been rolled back since.
-  dependents: List<List<Object>> = List.filled(slot_count, List<Object>()),
+  dependents: Dependents = Dependents.new(),
   space_in_objects: Size = 0,
   outbox: Outbox = Outbox.new(),
 
@@ -51,6 +51,17 @@ type Kernel<P: Program, W: World> {
   retries: Deque<TaskId> = Deque(),
   changed_pipes: List<PipeId> = [],
 }
+  // Whatever depends on a guess will be found when it's settled.
+  claim every index in 0..@tasks.size {
+    every slot in 0..slot_count {
+      if @tasks[index].history.mask.has(slot) { @dependents.has(slot, :task(TaskId { index })) }
+    }
+  }
+  claim every index in 0..@pipes.size {
+    every slot in 0..slot_count {
+      if @pipes[index].mask().has(slot) { @dependents.has(slot, :pipe(PipeId { index })) }
+    }
+  }
 
 // Runs the programs until none can go on, or the time is up.
 pub fn run<P: Program, W: World>(settings: Settings, layout: Layout<P>, edit world: W) -> Run {

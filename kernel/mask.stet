@@ -51,7 +51,11 @@ pub fn Mask.overlaps(self, other: Mask) -> Bool {
   @bits & other.bits != 0
 }
 
-pub fn Mask.first(self) -> Slot? { Slot.of(@bits.trailing_zeros()) }
+pub fn Mask.first(self) -> Slot? {
+  claim if result is some(slot) { @has(slot) } else { @is_empty() }
+
+  Slot.of(@bits.trailing_zeros())
+}
 
 pub fn Mask.first_free(self) -> Slot? {
   claim if result is some(slot) {

@@ -85,6 +85,13 @@ pub fn Pipe.read_needs_checkpoint(self, guesses: Mask) -> Bool { not @reads.mask
 
 // Every guess that any part of the pipe depends on.
 pub fn Pipe.mask(self) -> Mask {
+  claim every slot in 0..slot_count {
+    result.has(slot)
+      == (@reads.mask.has(slot)
+        or @kept.messages.items().any(message => message.guesses.has(slot))
+        or @closed_under is some(guesses) and guesses.has(slot))
+  }
+
   @reads.mask.union(@kept.tentative.guesses).union(@guesses_behind_close())
 }
 
@@ -147,15 +154,12 @@ pub fn Pipe.close(edit self, guesses: Mask) {
 }
 
 pub fn Pipe.confirm(edit self, slot: Slot) {
-  claim is_confirmed((old self).unread(), @unread(), slot)
+  claim @is_freed_from(slot, old self)
   claim every other in 0..slot_count {
     if other != slot {
       is_confirmed((old self).unread_since(other), @unread_since(other), slot)
     }
   }
-
-  claim @closed_under == (old @closed_under).map(guesses => guesses.without(slot))
-  claim not @mask().has(slot)
 
   @closed_under = @closed_under.map(guesses => guesses.without(slot))
   @kept.confirm(slot)
@@ -187,9 +191,8 @@ pub fn Pipe.confirm(edit self, slot: Slot) {
 }
 
 pub fn Pipe.roll_back(edit self, slot: Slot) {
-  claim @unread() == surviving((old self).unread_since(slot), slot)
-  claim @closed_under
-    == if (old self).guesses_behind_close().has(slot) { none } else { old @closed_under }
+  claim @is_back_before(slot, old self)
+  claim if not (old self).mask().has(slot) { identical(self, old self) }
   claim every other in 0..slot_count {
     @unread_since(other)
       == if (old @reads).precedes(other, slot) {
@@ -198,9 +201,6 @@ pub fn Pipe.roll_back(edit self, slot: Slot) {
         @unread()
       }
   }
-
-  claim not @mask().has(slot)
-  claim if not (old self).mask().has(slot) { identical(self, old self) }
 
   if @guesses_behind_close().has(slot) { @closed_under = none }
   if @reads.mask.has(slot) { @next_read = @reads.roll_back(slot) }
@@ -260,4 +260,24 @@ spec fn can_be_unread(messages: [Message], first: Int, reads: History<Int>) -> B
 
 spec fn all_depend_from(messages: [Message], start: Int, slot: Slot) -> Bool {
   every i in 0..messages.size { i < start or messages[i].guesses.has(slot) }
+}
+
+// Whether this is the pipe `was`, apart from who's waiting for it.
+pub spec fn Pipe.is_untouched_since(self, was: Pipe) -> Bool {
+  identical(self, Pipe { ..was, readers: @readers, writers: @writers })
+}
+
+// Whether this is the pipe `was`, which has lost nothing but its dependence on a guess.
+pub spec fn Pipe.is_freed_from(self, slot: Slot, was: Pipe) -> Bool {
+  is_confirmed(was.unread(), @unread(), slot)
+    and @closed_under == was.closed_under.map(guesses => guesses.without(slot))
+    and was.mask().without(slot).covers(@mask())
+}
+
+// Whether this is the pipe `was`, without the writes, reads and close that depended on a guess.
+pub spec fn Pipe.is_back_before(self, slot: Slot, was: Pipe) -> Bool {
+  @unread() == surviving(was.unread_since(slot), slot)
+    and @closed_under
+      == (if was.guesses_behind_close().has(slot) { none } else { was.closed_under })
+    and was.mask().without(slot).covers(@mask())
 }

@@ -3,7 +3,7 @@
 import ./agenda { Ticket }
 import ./calls { Call, Ending, PipeId, Program, Reply, TaskId }
 import ./history { History }
-import ./mask { Mask, Slot }
+import ./mask { Mask, Slot, slot_count }
 
 pub type Phase =
   | unborn           // What a child goes back to if its fork is undone.
@@ -102,4 +102,28 @@ pub fn State.end(edit self, ending: Ending, now: Duration) {
   @work_left = 0s
   @program = none
   @phase = :ended(ending)
+}
+
+// Whether this is the task `was`, with the same memory, and the same guesses and checkpoints.
+pub spec fn Task.is_untouched_since(self, was: Task<P>) -> Bool {
+  identical(@state, was.state) and identical(@history, was.history)
+}
+
+// Whether this is the task `was`, which has lost nothing but its dependence on a guess.
+pub spec fn Task.is_freed_from(self, slot: Slot, was: Task<P>) -> Bool {
+  identical(@state, was.state) and @history.mask == was.history.mask.without(slot)
+}
+
+// Whether this is the task `was`, as it was just before it came to depend on a guess. It goes on
+// later than it would have, and if it made the guess then it's given another reply.
+pub spec fn Task.is_back_before(self, slot: Slot, was: Task<P>, new_phase: Phase?) -> Bool {
+  was.history.saved_for(slot) is some(saved)
+    and identical(@state, State {
+      ..saved,
+      phase: new_phase else saved.phase,
+      ready_at: @state.ready_at,
+    })
+    and every other in 0..slot_count {
+      @history.mask.has(other) == was.history.precedes(other, slot)
+    }
 }

@@ -13,32 +13,10 @@ type Stall { task: TaskId, may_end_with: Change? }
 
 // Carries out a task's call, or else has the task wait for what's in the way.
 fn Kernel.attempt(edit self, id: TaskId) {
-  spec own = (old self).mask_of(id)
-  spec phase = (old @tasks)[id.index].state.phase
-
-  // The outside hears only the caller's own call, and only if the caller depends on no guess.
-  claim @outside.told == old @outside.told
-    or phase is :calling(call) and match call {
-      :print(line) => own.is_empty() and @outside.told == old @outside.told + [:shown(line)]
-      :submit(order) => own.is_empty() and @outside.told == old @outside.told + [:submitted(order)]
-      :check(check) => (own.is_empty() or @settings.questions_are_harmless)
-        and @outside.told == old @outside.told + [:asked(check.file)]
-      else => false
-    }
-
-  // Whatever is held awaits all of the caller's guesses.
-  claim @outbox.held == old @outbox.held
-    or @outbox.held.last() is some(item)
-      and item.awaits == own
-      and @outbox.held == old @outbox.held + [item]
-
-  // A line that's accepted is either shown or held, once.
-  claim if phase is :calling(:print(line)) and @tasks[id.index].state.phase != phase {
-    if own.is_empty() {
-      @outside.told == old @outside.told + [:shown(line)] and @outbox.held == old @outbox.held
-    } else {
-      @outbox.held == old @outbox.held + [Held { awaits: own, output: :line(line) }]
-    }
+  claim if @tasks[id.index].state.phase is :calling(_) {
+    @is_untouched_since(old self) and @is_silent_since(old self)
+  } else {
+    @has_guarded_output(id, old self)
   }
 
   if @blocker(@tasks[id.index].state.call()) is some(wait) { return @start_waiting(id, wait) }
@@ -115,6 +93,8 @@ fn change_that_bears_on(call: Call) -> Change? {
 
 // Takes a task out of its queue, or calls off its alarm, so that nothing will wake it.
 fn Kernel.unschedule(edit self, id: TaskId) {
+  claim @is_untouched_since(old self)
+
   @tasks[id.index].alarm = none
   wait = @tasks[id.index].wait.take() else return
   match wait {
