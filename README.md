@@ -86,6 +86,8 @@ On one core the simulator makes about 14 million calls a second with 8 busy task
   for a question, if `questions_are_harmless` is set). Whatever is held awaits all of its task's
   guesses, and the world hears it when the last of them proves right. If one is wrong or undone, it's
   dropped. The kernel has no other way to the world.
+- A call gives its caller the guesses behind what it finds, and passes the caller's on to the message,
+  task or child that it changes. A task that gains a guess is checkpointed as it was before the call.
 - A wrong guess puts every task and pipe that depends on it back to its checkpoint, and changes no
   other. A right guess changes none, apart from their dependence on it.
 

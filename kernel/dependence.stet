@@ -14,6 +14,16 @@ type Footprint {
 }
 
 fn Kernel.footprint(self, id: TaskId) -> Footprint {
+  claim result.guesses == @tasks[id.index].history.mask.union(@guesses_found_by(id))
+  claim if @target_of_call(id) is some(index) {
+    result.changes == :task(TaskId { index: Size(index) })
+  }
+
+  claim if result.changes is some(:task(other)) {
+    @target_of_call(id) == other.index
+      or @call_of(id) is some(:join(_)) and @tasks[other.index].state.is_alive()
+  }
+
   own = @mask_of(id)
   match @tasks[id.index].state.call() {
     :read(pipe) => {
@@ -77,6 +87,17 @@ fn Kernel.account_for(edit self, object: Object, before: Stake) {
 
 // Passes a call's guesses to the tasks that it's about to change. A pipe gets them from the caller.
 fn Kernel.spread(edit self, id: TaskId, footprint: Footprint) {
+  claim @tasks.size == old @tasks.size
+  claim every index, was in old @tasks {
+    if index == id.index or footprint.changes == :task(TaskId { index }) {
+      @tasks[index].history.mask == was.history.mask.union(footprint.guesses)
+        and @tasks[index].has_memory_of(was)
+        and @tasks[index].is_checkpointed_since(was, false)
+    } else {
+      identical(@tasks[index], was)
+    }
+  }
+
   var cost = @depend(id, footprint.guesses)
   if footprint.changes is some(:task(other)) { cost += @depend(other, footprint.guesses) }
   @tasks[id.index].state.ready_at += cost
@@ -85,6 +106,12 @@ fn Kernel.spread(edit self, id: TaskId, footprint: Footprint) {
 // Makes a task depend on these guesses. Returns the time that it took to checkpoint the task, which
 // is only needed if one of them is new to it.
 fn Kernel.depend(edit self, id: TaskId, guesses: Mask) -> Duration {
+  claim identical(@tasks, (old @tasks).with_item_at(id.index, @tasks[id.index]))
+  claim @tasks[id.index].history.mask == (old @tasks)[id.index].history.mask.union(guesses)
+  claim if (old @tasks)[id.index].history.mask.covers(guesses) { identical(@tasks, old @tasks) }
+  claim @tasks[id.index].has_memory_of((old @tasks)[id.index])
+  claim @tasks[id.index].is_checkpointed_since((old @tasks)[id.index], false)
+
   if @mask_of(id).covers(guesses) { return 0s }
   before = @stake_of(:task(id))
   @dependents.add(:task(id), guesses.minus(before.guesses))

@@ -24,6 +24,12 @@ fn Kernel.question_awaits(self, id: TaskId) -> Mask {
 
 // Tells a task that its file is unchanged, without waiting to find out.
 fn Kernel.guess(edit self, id: TaskId, take check: Check) {
+  claim @tasks.size == old @tasks.size and @tasks[id.index].state.phase is not :calling(_)
+  claim @tasks[id.index].history.mask
+    == (old @tasks)[id.index].history.mask.union(@guesses_made_since(old self))
+  claim @tasks[id.index].is_checkpointed_since((old @tasks)[id.index], true)
+  claim every i, task in old @tasks { i == id.index or @tasks[i].is_untouched_since(task) }
+
   slot = @open_guesses.first_free() else panic("can_guess found a free slot")
   @open_guesses = @open_guesses.union(Mask.only(slot))
   @guesses[slot] = Guess { owner: id, predictor: check.predictor, version: check.version }
@@ -42,6 +48,12 @@ fn Kernel.guess_in(self, slot: Slot) -> edit Guess {
 
 // Sends output to the outside, now if it awaits no guess, or else once they're all confirmed.
 fn Kernel.emit(edit self, take output: Output, awaits: Mask) {
+  claim if awaits.is_empty() {
+    @has_told(contact_for(old output), old self)
+  } else {
+    @has_held(Held { awaits, output: old output }, old self)
+  }
+
   if @outbox.pass(output, awaits) is some(certain) { @send(certain) } else { @note_space() }
 }
 

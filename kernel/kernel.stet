@@ -1,6 +1,6 @@
 // The kernel's state and its event loop. Each task has a processor to itself.
 
-part dependence, guessing, rules, syscalls, waiting
+part dependence, guessing, rules, syscalls, waiting, lemmas/kernel
 
 import ./agenda { Agenda, Entry, Ticket }
 import ./calls { Call, Check, Ending, PipeId, PredictorId, Program, Reply, TaskId }

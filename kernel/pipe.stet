@@ -103,16 +103,7 @@ pub fn Pipe.space_in_use(self) -> Int {
 pub fn Pipe.write(edit self, take text: Text, guesses: Mask) -> Bool {
   require not @blocks_writers(), guesses.covers(@guesses_behind_write())
   claim result == not (old self).is_closed()
-  claim if result {
-    @unread() == (old self).unread() + [Message { text: old text, guesses }]
-      and every slot in 0..slot_count {
-        @unread_since(slot) == (old self).unread_since(slot) + [Message { text: old text, guesses }]
-      }
-  } else {
-    identical(self, old self)
-  }
-
-  claim identical(self, Pipe { ..old self, kept: @kept })
+  claim @is_after_write(old text, guesses, old self)
 
   if @is_closed() { return false }
   @kept.push(Message { text, guesses })
@@ -121,23 +112,8 @@ pub fn Pipe.write(edit self, take text: Text, guesses: Mask) -> Bool {
 
 pub fn Pipe.read(edit self, guesses: Mask) -> Text? {
   require guesses.covers(@guesses_behind_read())
-  claim if (old self).unread().first() is some(message) {
-    result == message.text
-      and guesses.covers(message.guesses)
-      and @unread() == (old self).unread()[1..]
-  } else {
-    result is none and identical(self, old self)
-  }
-
-  // It's undone by any of its own guesses, and by no other.
-  claim every slot in 0..slot_count {
-    if result is not none {
-      @unread_since(slot)
-        == if guesses.has(slot) { (old self).unread_since(slot) } else { @unread() }
-    }
-  }
-
-  claim @closed_under == old @closed_under
+  claim result == (old self).unread().first()?.text
+  claim @is_after_read(guesses, old self)
 
   if @size() == 0 { return none }
   if @read_needs_checkpoint(guesses) { @reads.depend(guesses, @next_read) }
@@ -148,7 +124,7 @@ pub fn Pipe.read(edit self, guesses: Mask) -> Text? {
 }
 
 pub fn Pipe.close(edit self, guesses: Mask) {
-  claim identical(self, Pipe { ..old self, closed_under: old @closed_under else guesses })
+  claim @is_after_close(guesses, old self)
 
   if not @is_closed() { @closed_under = guesses }
 }
@@ -260,6 +236,32 @@ spec fn can_be_unread(messages: [Message], first: Int, reads: History<Int>) -> B
 
 spec fn all_depend_from(messages: [Message], start: Int, slot: Slot) -> Bool {
   every i in 0..messages.size { i < start or messages[i].guesses.has(slot) }
+}
+
+// A write adds its message at the end, whichever reads are undone, unless it finds the pipe closed.
+pub spec fn Pipe.is_after_write(self, text: Text, guesses: Mask, was: Pipe) -> Bool {
+  if was.closed_under is some(closers) { return guesses.covers(closers) and identical(self, was) }
+  message = Message { text, guesses }
+  @unread() == was.unread() + [message]
+    and identical(self, Pipe { ..was, kept: @kept })
+    and every slot in 0..slot_count { @unread_since(slot) == was.unread_since(slot) + [message] }
+}
+
+// A read depends on the message or the close that it finds. It's undone by any of its own guesses,
+// and by no other.
+pub spec fn Pipe.is_after_read(self, guesses: Mask, was: Pipe) -> Bool {
+  message = was.unread().first()
+    else return guesses.covers(was.closed_under else no_guesses) and identical(self, was)
+  guesses.covers(message.guesses)
+    and @unread() == was.unread()[1..]
+    and @closed_under == was.closed_under
+    and every slot in 0..slot_count {
+      @unread_since(slot) == if guesses.has(slot) { was.unread_since(slot) } else { @unread() }
+    }
+}
+
+pub spec fn Pipe.is_after_close(self, guesses: Mask, was: Pipe) -> Bool {
+  identical(self, Pipe { ..was, closed_under: was.closed_under else guesses })
 }
 
 // Whether this is the pipe `was`, apart from who's waiting for it.

@@ -1,34 +1,15 @@
-// The terms in which the kernel's claims compare it with how it `was`.
+// Rules 1 to 3 of NOTES.md, as they're claimed of `attempt` and `settle`. Each compares the kernel
+// after one call, or one answer, with how it `was` before.
 
 part of kernel
 
-// What a call sends out. The outside hears it at once if the caller depends on no guess. Otherwise
-// it's held, and awaits all of the caller's guesses.
-spec fn Kernel.has_guarded_output(self, id: TaskId, was: Kernel<P, W>) -> Bool {
-  caller = was.tasks.get(id.index) else return false
-  awaits = caller.history.mask
-  match caller.state.phase {
-    :calling(:print(line)) if awaits.is_empty() => @has_told(:shown(line), was)
-    :calling(:print(line)) => @has_held(Held { awaits, output: :line(line) }, was)
-    :calling(:submit(order)) => awaits.is_empty() and @has_told(:submitted(order), was)
-    :calling(:check(check)) if awaits.is_empty() or was.settings.questions_are_harmless =>
-      @has_told(:asked(check.file), was)
-    :calling(:check(check)) => was.open_guesses.first_free() is some(slot)
-      and @has_held(Held { awaits, output: :question(slot, check.file) }, was)
-    else => @is_silent_since(was)
-  }
-}
-
-spec fn Kernel.has_told(self, contact: Contact, was: Kernel<P, W>) -> Bool {
-  @outside.told == was.outside.told + [contact] and @outbox.held == was.outbox.held
-}
-
-spec fn Kernel.has_held(self, item: Held, was: Kernel<P, W>) -> Bool {
-  @outside.told == was.outside.told and @outbox.held == was.outbox.held + [item]
-}
-
-spec fn Kernel.is_silent_since(self, was: Kernel<P, W>) -> Bool {
-  @outside.told == was.outside.told and @outbox.held == was.outbox.held
+// What a call does, unless it has to wait.
+spec fn Kernel.has_made_call(self, id: TaskId, was: Kernel<P, W>) -> Bool {
+  @has_guarded_output(id, was)
+    and @has_passed_on_guesses(id, was)
+    and @has_checkpointed_tasks(id, was)
+    and @has_changed_only_involved(id, was)
+    and @has_marked_pipes(id, was)
 }
 
 // What a right guess does. It lets out just the output that awaited no other guess, oldest first.
@@ -56,26 +37,70 @@ spec fn Kernel.has_refuted(
     and @has_forgotten_ended_guesses(was)
 }
 
-spec fn Kernel.has_objects_of(self, was: Kernel<P, W>) -> Bool {
-  @tasks.size == was.tasks.size and @pipes.size == was.pipes.size
-}
-
-spec fn Kernel.depends_on(self, object: Object, slot: Slot) -> Bool {
-  match object {
-    :task(id) => id.index < @tasks.size and @tasks[id.index].history.mask.has(slot)
-    :pipe(id) => id.index < @pipes.size and @pipes[id.index].mask().has(slot)
+// What a call sends out. The outside hears it at once if the caller depends on no guess. Otherwise
+// it's held, and awaits all of the caller's guesses.
+spec fn Kernel.has_guarded_output(self, id: TaskId, was: Kernel<P, W>) -> Bool {
+  caller = was.tasks.get(id.index) else return false
+  awaits = caller.history.mask
+  match caller.state.phase {
+    :calling(:print(line)) if awaits.is_empty() => @has_told(:shown(line), was)
+    :calling(:print(line)) => @has_held(Held { awaits, output: :line(line) }, was)
+    :calling(:submit(order)) => awaits.is_empty() and @has_told(:submitted(order), was)
+    :calling(:check(check)) if awaits.is_empty() or was.settings.questions_are_harmless =>
+      @has_told(:asked(check.file), was)
+    :calling(:check(check)) => was.open_guesses.first_free() is some(slot)
+      and @has_held(Held { awaits, output: :question(slot, check.file) }, was)
+    else => @is_silent_since(was)
   }
 }
 
-spec fn Kernel.has_no_dependents(self, slot: Slot) -> Bool {
-  (every task in @tasks { not task.history.mask.has(slot) })
-    and every pipe in @pipes { not pipe.mask().has(slot) }
+// The caller comes to depend on just the guesses behind what it finds, and on any that it makes.
+// Each task that it changes comes to depend on all of the caller's.
+spec fn Kernel.has_passed_on_guesses(self, id: TaskId, was: Kernel<P, W>) -> Bool {
+  before = was.tasks.get(id.index) else return false
+  after = @tasks.get(id.index) else return false
+  guesses = after.history.mask
+  guesses == before.history.mask.union(was.guesses_found_by(id)).union(@guesses_made_since(was))
+    and every i, task in @tasks {
+      if was.target_of_call(id) == i or was.child_of_call(id) == i {
+        task.history.mask.covers(guesses)
+      }
+    }
 }
 
-spec fn Kernel.is_untouched_since(self, was: Kernel<P, W>) -> Bool {
-  @has_objects_of(was)
-    and (every i, task in was.tasks { @tasks[i].is_untouched_since(task) })
-    and every i, pipe in was.pipes { @pipes[i].is_untouched_since(pipe) }
+// A task that gains a guess can go back to how it was before the call.
+spec fn Kernel.has_checkpointed_tasks(self, id: TaskId, was: Kernel<P, W>) -> Bool {
+  every i, task in @tasks {
+    task.is_checkpointed_since(
+      was.tasks.get(i) else Task.unborn(),
+      i == id.index and was.call_of(id) is some(:check(_)),
+    )
+  }
+}
+
+// A call changes no task but its caller, its target and its child.
+spec fn Kernel.has_changed_only_involved(self, id: TaskId, was: Kernel<P, W>) -> Bool {
+  @tasks.size == max(was.tasks.size, (was.child_of_call(id) else 0) + 1)
+    and every i, task in was.tasks {
+      i == id.index
+        or was.target_of_call(id) == i
+        or was.child_of_call(id) == i
+        or @tasks[i].is_untouched_since(task)
+    }
+}
+
+// A call changes no pipe but its own, and does that on all of the caller's guesses.
+spec fn Kernel.has_marked_pipes(self, id: TaskId, was: Kernel<P, W>) -> Bool {
+  caller = @tasks.get(id.index) else return false
+  guesses = caller.history.mask
+  @pipes.size == was.pipes.size and every i, before in was.pipes {
+    match was.call_of(id) {
+      some(:write(pipe, text)) if pipe.index == i => @pipes[i].is_after_write(text, guesses, before)
+      some(:read(pipe)) if pipe.index == i => @pipes[i].is_after_read(guesses, before)
+      some(:close(pipe)) if pipe.index == i => @pipes[i].is_after_close(guesses, before)
+      else => @pipes[i].is_untouched_since(before)
+    }
+  }
 }
 
 // Whether no task or pipe has changed, except that none depends on this guess any more.
@@ -125,16 +150,31 @@ spec fn Kernel.has_forgotten_ended_guesses(self, was: Kernel<P, W>) -> Bool {
   }
 }
 
-// Whether a call that would go straight to the outside is free to.
-spec fn Kernel.may_reach_outside(self, id: TaskId) -> Bool {
-  require id.index < @tasks.size
+spec fn Kernel.has_no_dependents(self, slot: Slot) -> Bool {
+  (every task in @tasks { not task.history.mask.has(slot) })
+    and every pipe in @pipes { not pipe.mask().has(slot) }
+}
 
-  @mask_of(id).is_empty() or match @tasks[id.index].state.phase {
-    :calling(:submit(_)) => false
-    :calling(:check(check)) => @settings.questions_are_harmless
-      or check.predictor.index < @predictors.size and @can_guess(id, check)
-    else => true
-  }
+spec fn Kernel.is_untouched_since(self, was: Kernel<P, W>) -> Bool {
+  @has_objects_of(was)
+    and (every i, task in was.tasks { @tasks[i].is_untouched_since(task) })
+    and every i, pipe in was.pipes { @pipes[i].is_untouched_since(pipe) }
+}
+
+spec fn Kernel.has_objects_of(self, was: Kernel<P, W>) -> Bool {
+  @tasks.size == was.tasks.size and @pipes.size == was.pipes.size
+}
+
+spec fn Kernel.has_told(self, contact: Contact, was: Kernel<P, W>) -> Bool {
+  @outside.told == was.outside.told + [contact] and @outbox.held == was.outbox.held
+}
+
+spec fn Kernel.has_held(self, item: Held, was: Kernel<P, W>) -> Bool {
+  @outside.told == was.outside.told and @outbox.held == was.outbox.held + [item]
+}
+
+spec fn Kernel.is_silent_since(self, was: Kernel<P, W>) -> Bool {
+  @outside.told == was.outside.told and @outbox.held == was.outbox.held
 }
 
 spec fn contact_for(output: Output) -> Contact {
@@ -142,4 +182,41 @@ spec fn contact_for(output: Output) -> Contact {
     :line(line) => :shown(line)
     :question(_, file) => :asked(file)
   }
+}
+
+spec fn Kernel.call_of(self, id: TaskId) -> Call? {
+  if @tasks.get(id.index)?.state.phase is some(:calling(call)) { call } else { none }
+}
+
+// The position of the live task that this one is about to signal or kill.
+spec fn Kernel.target_of_call(self, id: TaskId) -> Int? {
+  if @call_of(id) is some(:signal(target, _) | :kill(target))
+      and @tasks.get(target.index) is some(task)
+      and task.state.is_alive() {
+    target.index
+  } else {
+    none
+  }
+}
+
+// The position of the child that this task is about to fork.
+spec fn Kernel.child_of_call(self, id: TaskId) -> Int? {
+  if @call_of(id) is some(:fork) { @unborn.last()?.index else @tasks.size } else { none }
+}
+
+spec fn Kernel.guesses_found_by(self, id: TaskId) -> Mask {
+  call = @call_of(id) else return no_guesses
+  found = match call {
+    :read(pipe) => @pipes.get(pipe.index)?.guesses_behind_read()
+    :write(pipe, _) => @pipes.get(pipe.index)?.guesses_behind_write()
+    :close(pipe) => @pipes.get(pipe.index)?.guesses_behind_close()
+    :signal(other, _) | :kill(other) | :join(other) => @tasks.get(other.index)?.history.mask
+    else => none
+  }
+
+  found else no_guesses
+}
+
+spec fn Kernel.guesses_made_since(self, was: Kernel<P, W>) -> Mask {
+  @open_guesses.minus(was.open_guesses)
 }

@@ -6,6 +6,10 @@ fn Kernel.carry_out(edit self, id: TaskId) {
   proved require id.index < @tasks.size and @may_reach_outside(id)
   claim @tasks[id.index].state.phase is not :calling(_)
   claim @has_guarded_output(id, old self)
+  claim @has_changed_only_involved(id, old self)
+  claim @has_checkpointed_tasks(id, old self)
+  claim @has_marked_pipes(id, old self)
+  claim @has_kept_guesses(id, old self)
 
   match take @tasks[id.index].state.take_call() {
     :work(span) => {
@@ -26,10 +30,7 @@ fn Kernel.carry_out(edit self, id: TaskId) {
     :read(pipe) => @read(id, pipe)
     :close(pipe) => @close(id, pipe)
     :fork => @fork(id)
-    :join(other) => {
-      ending = @tasks[other.index].state.ending() else panic("a join waits for the task to end")
-      @reply(id, :ended(ending))
-    }
+    :join(other) => @reply(id, :ended(@ending_of(other)))
     :signal(target, number) => if @reply_to_sender(id, target) { @deliver_signal(target, number) }
     :pause => panic("only a signal ends a pause")
     :kill(target) => if @reply_to_sender(id, target) { @end_task(target, :killed) }
@@ -43,6 +44,7 @@ fn Kernel.carry_out(edit self, id: TaskId) {
 fn Kernel.ask_and_wait(edit self, id: TaskId, check: Check) {
   require @question_awaits(id).is_empty()
   proved require @question_awaits(id).is_empty()
+  claim @has_moved_only(id, old self)
 
   answer = @outside.ask(check.file, @now)
   is_unchanged = answer.value == check.version
@@ -54,12 +56,21 @@ fn Kernel.ask_and_wait(edit self, id: TaskId, check: Check) {
 fn Kernel.submit(edit self, id: TaskId, order: Str) {
   require @mask_of(id).is_empty()
   proved require @mask_of(id).is_empty()
+  claim @has_moved_only(id, old self)
 
   answer = @outside.submit(order, @now)
   @reply(id, :receipt(answer.value), answer.delay)
 }
 
 fn Kernel.write(edit self, id: TaskId, pipe: PipeId, take text: Text) {
+  claim @has_moved_only(id, old self)
+  claim identical(@pipes, (old @pipes).with_item_at(pipe.index, @pipes[pipe.index]))
+  claim @pipes[pipe.index].is_after_write(
+    old text,
+    (old @tasks)[id.index].history.mask,
+    (old @pipes)[pipe.index],
+  )
+
   (before, guesses) = (@stake_of(:pipe(pipe)), @mask_of(id))
   was_open = @pipes[pipe.index].write(text, guesses)
   @dependents.add(:pipe(pipe), @pipes[pipe.index].mask().minus(before.guesses))
@@ -69,6 +80,13 @@ fn Kernel.write(edit self, id: TaskId, pipe: PipeId, take text: Text) {
 }
 
 fn Kernel.read(edit self, id: TaskId, pipe: PipeId) {
+  claim @has_moved_only(id, old self)
+  claim identical(@pipes, (old @pipes).with_item_at(pipe.index, @pipes[pipe.index]))
+  claim @pipes[pipe.index].is_after_read(
+    (old @tasks)[id.index].history.mask,
+    (old @pipes)[pipe.index],
+  )
+
   (before, guesses) = (@stake_of(:pipe(pipe)), @mask_of(id))
   message = @pipes[pipe.index].read(guesses)
   @dependents.add(:pipe(pipe), @pipes[pipe.index].mask().minus(before.guesses))
@@ -78,6 +96,13 @@ fn Kernel.read(edit self, id: TaskId, pipe: PipeId) {
 }
 
 fn Kernel.close(edit self, id: TaskId, pipe: PipeId) {
+  claim @has_moved_only(id, old self)
+  claim identical(@pipes, (old @pipes).with_item_at(pipe.index, @pipes[pipe.index]))
+  claim @pipes[pipe.index].is_after_close(
+    (old @tasks)[id.index].history.mask,
+    (old @pipes)[pipe.index],
+  )
+
   // A stalled write to this pipe no longer needs room, so it may no longer depend on any guess.
   if not @pipes[pipe.index].is_closed() { @retry_stalled() }
   (before, guesses) = (@stake_of(:pipe(pipe)), @mask_of(id))
@@ -93,6 +118,20 @@ fn Kernel.note_pipe_change(edit self, pipe: PipeId, before: Stake) {
 }
 
 fn Kernel.fork(edit self, parent: TaskId) {
+  spec newborn = (old @unborn).last()?.index else old @tasks.size
+  proved require parent.index < @tasks.size
+  claim @tasks.size == max(old @tasks.size, newborn + 1)
+  claim @tasks[parent.index].state.phase is not :calling(_)
+    and identical(@tasks[parent.index].history.mask, (old @tasks)[parent.index].history.mask)
+  claim @tasks[newborn].history.mask.covers(@tasks[parent.index].history.mask)
+  claim newborn == parent.index
+    or @tasks[newborn].is_checkpointed_since((old @tasks).get(newborn) else Task.unborn(), false)
+  claim every i, task in old @tasks {
+    (i == newborn and i != parent.index)
+      or (identical(@tasks[i].history, task.history)
+        and (i == parent.index or identical(@tasks[i].state, task.state)))
+  }
+
   child = @unborn.pop() else @add_unborn_task()
   cost = @depend(child, @mask_of(parent))
   @tasks[child.index].state = State { ..@tasks[parent.index].state, work_done: 0s }
@@ -107,12 +146,23 @@ fn Kernel.add_unborn_task(edit self) -> TaskId {
 
 // Finishes a `:signal` or a `:kill`, and returns whether its target is alive to receive it.
 fn Kernel.reply_to_sender(edit self, sender: TaskId, target: TaskId) -> Bool {
-  ending = @tasks[target.index].state.ending()
-  @reply(sender, if ending is some(how) { :ended(how) } else { :done })
-  ending is none
+  claim @has_moved_only(sender, old self)
+  claim result == (old @tasks)[target.index].state.is_alive()
+
+  is_alive = @tasks[target.index].state.is_alive()
+  @reply(sender, if is_alive { :done } else { :ended(@ending_of(target)) })
+  is_alive
+}
+
+fn Kernel.ending_of(self, id: TaskId) -> Ending {
+  @tasks[id.index].state.ending() else panic("a task that can be named is alive or has ended")
 }
 
 fn Kernel.deliver_signal(edit self, target: TaskId, number: Int) {
+  claim @has_changed_only_state_of(target, old self) and @has_pipes_of(old self)
+  claim (old @tasks)[target.index].state.phase is :calling(_)
+    or @tasks[target.index].state.phase is not :calling(_)
+
   @tasks[target.index].state.handle_signal(number)
   if @tasks[target.index].state.phase is :calling(:pause) {
     @unschedule(target)
@@ -123,6 +173,8 @@ fn Kernel.deliver_signal(edit self, target: TaskId, number: Int) {
 }
 
 fn Kernel.end_task(edit self, id: TaskId, ending: Ending) {
+  claim @has_moved_only(id, old self) and @has_pipes_of(old self)
+
   @unschedule(id)
   edit task = @tasks[id.index]
   task.state.end(ending, @now)
@@ -132,6 +184,8 @@ fn Kernel.end_task(edit self, id: TaskId, ending: Ending) {
 
 // Finishes a task's call. The task sees the reply after the call's own cost and `delay`.
 fn Kernel.reply(edit self, id: TaskId, take reply: Reply, delay: Duration = 0s) {
+  claim @has_moved_only(id, old self) and @tasks[id.index].state.phase == :resuming(old reply)
+
   if @settings.keeps_trace { @record(id, :replied(reply)) }
   edit state = @tasks[id.index].state
   state.phase = :resuming(reply)

@@ -109,6 +109,23 @@ pub spec fn Task.is_untouched_since(self, was: Task<P>) -> Bool {
   identical(@state, was.state) and identical(@history, was.history)
 }
 
+// Whether this task can go back to how it `was` for each guess that it has gained since, and can
+// still go back as far for the others. A guess's own checkpoint has no call, since it gets a reply.
+pub spec fn Task.is_checkpointed_since(self, was: Task<P>, is_guessing: Bool) -> Bool {
+  every slot in 0..slot_count {
+    if was.history.mask.has(slot) {
+      identical(@history.saved_for(slot), was.history.saved_for(slot))
+    } else if @history.saved_for(slot) is some(saved) {
+      identical(saved.program, was.state.program)
+        and (is_guessing or saved.phase == was.state.phase)
+    }
+  }
+}
+
+pub spec fn Task.has_memory_of(self, was: Task<P>) -> Bool {
+  identical(@state.program, was.state.program) and @state.phase == was.state.phase
+}
+
 // Whether this is the task `was`, which has lost nothing but its dependence on a guess.
 pub spec fn Task.is_freed_from(self, slot: Slot, was: Task<P>) -> Bool {
   identical(@state, was.state) and @history.mask == was.history.mask.without(slot)

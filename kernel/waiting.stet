@@ -16,15 +16,30 @@ fn Kernel.attempt(edit self, id: TaskId) {
   claim if @tasks[id.index].state.phase is :calling(_) {
     @is_untouched_since(old self) and @is_silent_since(old self)
   } else {
-    @has_guarded_output(id, old self)
+    @has_made_call(id, old self)
   }
 
   if @blocker(@tasks[id.index].state.call()) is some(wait) { return @start_waiting(id, wait) }
   footprint = @footprint(id)
   if @must_stall(id, footprint) { return @start_waiting(id, :for_guesses) }
+  prove if footprint.changes is some(:task(other)) { @target_of_call(id) == other.index }
   @tasks[id.index].state.ready_at = @now + @settings.call_time
   @spread(id, footprint)
+  prove @call_of(id) == (old self).call_of(id)
+  prove @target_of_call(id) == (old self).target_of_call(id)
+  prove @child_of_call(id) == (old self).child_of_call(id)
+  prove @tasks[id.index].history.mask == footprint.guesses
+  prove every i, was in old @tasks {
+    i == id.index or @target_of_call(id) == i or identical(@tasks[i], was)
+  }
+
   @carry_out(id)
+  prove @tasks[id.index].history.mask == footprint.guesses.union(@guesses_made_since(old self))
+  prove @has_guarded_output(id, old self)
+  prove @has_passed_on_guesses(id, old self)
+  prove @has_checkpointed_tasks(id, old self)
+  prove @has_changed_only_involved(id, old self)
+  prove @has_marked_pipes(id, old self)
 }
 
 fn Kernel.blocker(self, call: Call) -> Wait? {

@@ -1,0 +1,60 @@
+// Terms for the claims of the kernel's helpers, which are steps on the way to those in rules.stet.
+
+part of kernel
+
+// Whether a call that would go straight to the outside is free to.
+spec fn Kernel.may_reach_outside(self, id: TaskId) -> Bool {
+  require id.index < @tasks.size
+
+  @mask_of(id).is_empty() or match @tasks[id.index].state.phase {
+    :calling(:submit(_)) => false
+    :calling(:check(check)) => @settings.questions_are_harmless
+      or check.predictor.index < @predictors.size and @can_guess(id, check)
+    else => true
+  }
+}
+
+// Once guesses have spread to a call's tasks, only a new guess or a new child adds to them.
+spec fn Kernel.has_kept_guesses(self, id: TaskId, was: Kernel<P, W>) -> Bool {
+  caller = was.tasks.get(id.index) else return false
+  every i, task in @tasks {
+    if i == id.index {
+      task.history.mask
+        == if @open_guesses == was.open_guesses {
+          caller.history.mask
+        } else {
+          caller.history.mask.union(@guesses_made_since(was))
+        }
+    } else if was.child_of_call(id) == i {
+      task.history.mask.covers(caller.history.mask)
+    } else {
+      i < was.tasks.size and identical(task.history, was.tasks[i].history)
+    }
+  } and (was.call_of(id) is some(:check(_)) or @open_guesses == was.open_guesses)
+}
+
+// Whether this task has been given a reply or has ended, and no other task has changed.
+spec fn Kernel.has_moved_only(self, id: TaskId, was: Kernel<P, W>) -> Bool {
+  id.index < @tasks.size == was.tasks.size
+    and @tasks[id.index].state.phase is not :calling(_)
+    and @has_changed_only_state_of(id, was)
+}
+
+spec fn Kernel.has_changed_only_state_of(self, id: TaskId, was: Kernel<P, W>) -> Bool {
+  @tasks.size == was.tasks.size and every i, task in was.tasks {
+    identical(@tasks[i].history, task.history)
+      and (i == id.index or identical(@tasks[i].state, task.state))
+  }
+}
+
+spec fn Kernel.has_pipes_of(self, was: Kernel<P, W>) -> Bool {
+  @pipes.size == was.pipes.size
+    and every i, pipe in was.pipes { @pipes[i].is_untouched_since(pipe) }
+}
+
+spec fn Kernel.depends_on(self, object: Object, slot: Slot) -> Bool {
+  match object {
+    :task(id) => id.index < @tasks.size and @tasks[id.index].history.mask.has(slot)
+    :pipe(id) => id.index < @pipes.size and @pipes[id.index].mask().has(slot)
+  }
+}
