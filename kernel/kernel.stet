@@ -43,9 +43,9 @@ type Kernel<P: Program, W: World> {
   outbox: Outbox = Outbox.new(),
 
   // The tasks that try their calls again whenever a guess is settled, longest waiting first.
-  stalled: List<Stall> = [],
-  awaited_changes: Set<Change> = Set(),  // Has those in `stalled`, to save a search for any other.
-  stalled_pipes: Set<PipeId> = Set(),    // Their queues weren't served in full, for lack of space.
+  stalled: List<TaskId> = [],
+  may_be_awaited: List<Bool> = [],  // For each Change, whether it's worth searching those for it.
+  stalled_pipes: Set<PipeId> = Set(),  // Their queues weren't served in full, for lack of space.
 
   // The tasks that the current event may have unblocked, and the pipes that it has changed.
   retries: Deque<TaskId> = Deque(),

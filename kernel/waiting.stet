@@ -9,7 +9,14 @@ type Change =
   | filled(PipeId)
   | freed(TaskId)  // The task has ended, or has stopped waiting for guesses.
 
-type Stall { task: TaskId, may_end_with: Change? }
+// Each change has a flag of its own, since a hash for every stall would slow a busy run.
+fn Change.flag(self) -> Size {
+  match self {
+    :emptied(pipe) => 3 * pipe.index
+    :filled(pipe) => 3 * pipe.index + 1
+    :freed(task) => 3 * task.index + 2
+  }
+}
 
 // Carries out a task's call, or else has the task wait for what's in the way.
 fn Kernel.attempt(edit self, id: TaskId) {
@@ -88,20 +95,25 @@ fn Kernel.start_waiting(edit self, id: TaskId, wait: Wait) {
     :for_exit(other) => @tasks[other.index].joiners.push_back(id)
     :for_signal => {}
     :for_guesses => {
-      may_end_with = change_that_bears_on(@tasks[id.index].state.call())
-      @stalled.push(Stall { task: id, may_end_with })
-      if may_end_with is some(change) { @awaited_changes.add(change) }
+      @stalled.push(id)
+      if change_that_bears_on(@tasks[id.index].state) is some(change) {
+        if change.flag() >= @may_be_awaited.size {
+          @may_be_awaited.grow_to(change.flag() + 1, false)
+        }
+
+        @may_be_awaited[change.flag()] = true
+      }
     }
   }
 }
 
 // Only a settled guess frees space, and a stalled task is given no new guesses. So a stall lasts
 // until the call has nothing left to change, or is blocked, or its target stops waiting.
-fn change_that_bears_on(call: Call) -> Change? {
-  match call {
-    :read(pipe) => :emptied(pipe)
-    :write(pipe, _) => :filled(pipe)
-    :signal(target, _) | :kill(target) => :freed(target)
+fn change_that_bears_on<P: Program>(state: State<P>) -> Change? {
+  match state.phase {
+    :calling(:read(pipe)) => :emptied(pipe)
+    :calling(:write(pipe, _)) => :filled(pipe)
+    :calling(:signal(target, _) | :kill(target)) => :freed(target)
     else => none
   }
 }
@@ -131,21 +143,22 @@ fn leave(edit queue: Deque<TaskId>, id: TaskId) {
 }
 
 fn Kernel.retry_stalled(edit self) {
-  for stall in @stalled { @retries.push_back(stall.task) }
+  for id in @stalled { @retries.push_back(id) }
   @stalled.clear()
-  @awaited_changes.clear()
   for pipe in @stalled_pipes { @changed_pipes.push(pipe) }
   @stalled_pipes.clear()
 }
 
 fn Kernel.retry_stalled_after(edit self, change: Change) {
-  if not @awaited_changes.has(change) { return }
-  _ = @awaited_changes.swap_remove(change)
-  for stall in @stalled {
-    if stall.may_end_with == change { @retries.push_back(stall.task) }
+  if @may_be_awaited.get(change.flag()) != true { return }
+  @may_be_awaited[change.flag()] = false
+  for id in take @stalled.take() {
+    if change_that_bears_on(@tasks[id.index].state) == change {
+      @retries.push_back(id)
+    } else {
+      @stalled.push(id)
+    }
   }
-
-  @stalled.retain(stall => stall.may_end_with != change)
 }
 
 // Finishes the calls that the current event has unblocked. A pipe's waiters are served one at a
