@@ -36,6 +36,7 @@
   or another task. A signal or a kill waits if it would give a new guess to a task that's already
   waiting for its guesses. So two tasks that signal each other can both wait until theirs are settled.
 - While fewer than two places are free, tasks stay in a pipe's queue if the pipe would pass them a guess.
+- Of the tasks in one queue, the one that has waited longest goes first. A rollback loses a task its place.
 - A pipe stays open until someone closes it, even if all of its writers have ended.
 - Predictors aren't rolled back. They learn from every answer that arrives for a task, even when off.
   An answer doesn't count if its question was undone, or if it wasn't guessed at and its asker is dead.

@@ -107,3 +107,25 @@ test "a signal goes ahead when its target is left waiting for room, and not for 
   machine.spawn(script([work(10), check("old slow"), signal(target, 1), work(400), print("done")]))
   expect seen_outside(machine).last() == "450 show done"
 }
+
+test "two tasks that signal each other both wait until one of them is certain" {
+  var machine = new_machine()
+  first = machine.spawn(script([]))
+  second = machine.spawn(script([work(10), check("old slow"), signal(first, 1)]))
+  machine.program(first) =
+    script([check("old"), check("old"), work(5), signal(second, 2), work(400), print("done")])
+  expect seen_outside(machine).last() == "600 show done"
+}
+
+test "a reader stays in its queue while only one place is free, though it needs no more" {
+  space = each(4, 5)
+  var machine = new_machine(Settings { checkpoint_space: space })
+  pipe = machine.add_pipe(1)
+  machine.spawn(script([
+    check("old"),
+    :fork([read_from(pipe), work(400), print("done")]),
+    work(10),
+    write(pipe, "a"),
+  ]))
+  expect seen_outside(machine).last() == if space == 4 { "500 show done" } else { "410 show done" }
+}

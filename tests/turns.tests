@@ -1,0 +1,52 @@
+// Of several tasks that wait for the same thing, the one that has waited longest goes first. The
+// audit allows any order, but another one could leave a task waiting forever.
+
+import ./helpers {
+  Line, check, join, new_machine, print, read_from, script, seen_outside, signal, submit, work,
+  write,
+}
+
+// Three tasks that start these lines 1 ms apart, in the opposite order to their handles.
+fn rivals(lines: fn(Int) -> List<Line>) -> List<List<Line>> {
+  [3, 2, 1].map(turn => [work(turn)].list() + lines(turn))
+}
+
+test "writers get room in the order that they came" {
+  var machine = new_machine()
+  pipe = machine.add_pipe(1)
+  machine.spawn(
+    script([write(pipe, "0"), work(10)].list() + List.filled(4, read_from(pipe)) + [:print_replies])
+  )
+  for lines in rivals(turn => [write(pipe, "{turn}")]) { machine.spawn(script(lines)) }
+  expect seen_outside(machine) == ["10 show 0 1 2 3"]
+}
+
+test "joiners are told in the order that they came" {
+  var machine = new_machine()
+  target = machine.spawn(script([work(10)]))
+  for lines in rivals(turn => [join(target), print("{turn}")]) { machine.spawn(script(lines)) }
+  expect seen_outside(machine) == ["10 show 1", "10 show 2", "10 show 3"]
+}
+
+test "orders that wait for the same guess are placed in the order that they came" {
+  var machine = new_machine()
+  forks = rivals(turn => [submit("{turn}")]).map(lines => Line.fork(lines))
+  machine.spawn(script([check("old")].list() + forks))
+  expect seen_outside(machine) == ["0 ask old", "100 submit 1", "100 submit 2", "100 submit 3"]
+}
+
+test "signals that wait for the same target go ahead in the order that they came" {
+  var machine = new_machine()
+  target = machine.spawn(script([work(50)]))
+  for lines in rivals(turn => [
+    check("old"),
+    check("old"),
+    signal(target, 1),
+    work(400),
+    print("{turn}"),
+  ]) {
+    machine.spawn(script(lines))
+  }
+
+  expect seen_outside(machine).last_items(3) == ["450 show 1", "450 show 2", "450 show 3"]
+}
