@@ -102,7 +102,6 @@ fn Backlog.tentative_start(self) -> Size {
 
   var start = @messages.size, left = @tentative.count
   while left > 0 {
-    invariant 0 <= start <= @messages.size
     invariant left == @messages.items()[..start].count(message => message.guesses != no_guesses)
 
     start -= 1

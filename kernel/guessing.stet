@@ -76,8 +76,6 @@ fn Kernel.send_all(edit self, outputs: [Output]) {
     invariant @outside.told == old @outside.told + outputs[..sent].map(contact_for)
 
     @send(output)
-    prove outputs[..sent + 1].map(contact_for)
-      == outputs[..sent].map(contact_for) + [contact_for(output)]
   }
 }
 
@@ -112,7 +110,6 @@ fn Kernel.confirm(edit self, slot: Slot) {
   @totals.right_guesses += 1
   @record(@guess_in(slot).owner, :confirmed(slot))
   while @next_dependent(slot) is some(dependent) {
-    invariant @has_objects_of(old self)
     invariant every i, was in old @tasks {
       @tasks[i].is_untouched_since(was)
         or was.history.mask.has(slot) and @tasks[i].is_freed_from(slot, was)
@@ -158,7 +155,6 @@ fn Kernel.restore_dependents(edit self, slot: Slot) {
   claim @is_back_before(slot, old self, none)
 
   while @next_dependent(slot) is some(dependent) {
-    invariant @has_objects_of(old self)
     invariant every i, was in old @tasks {
       @tasks[i].is_untouched_since(was) or @tasks[i].is_back_before(slot, was, none)
     }
@@ -168,19 +164,11 @@ fn Kernel.restore_dependents(edit self, slot: Slot) {
         or was.mask().has(slot) and @pipes[i].is_back_before(slot, was)
     }
 
-    spec before = self
     @restore(dependent, slot)
-    prove every i, was in old @tasks {
-      @tasks[i].is_untouched_since(was) or @tasks[i].is_back_before(slot, was, none)
-    } by {
-      cases dependent == :task(TaskId { index: i }), before.tasks[i].is_untouched_since(was)
-    }
 
     prove every i, was in old @pipes {
       @pipes[i].is_untouched_since(was)
         or was.mask().has(slot) and @pipes[i].is_back_before(slot, was)
-    } by {
-      cases dependent == :pipe(PipeId { index: i }), before.pipes[i].is_untouched_since(was)
     }
   }
 }

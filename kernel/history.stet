@@ -53,14 +53,6 @@ pub fn History.depend(edit self, guesses: Mask, take saved: S) {
 
   @checkpoints.push_back(Checkpoint { gained: guesses.minus(@mask), saved })
   @mask = @mask.union(guesses)
-  prove every slot in 0..slot_count {
-    place_of(@checkpoints.items(), slot)
-      == if @mask.has(slot) {
-        place_of((old @checkpoints).items(), slot)
-      } else {
-        @checkpoints.size
-      }
-  }
 }
 
 // Forgets a guess that was right, and drops its checkpoint unless another guess needs it.
@@ -110,14 +102,11 @@ pub fn History.roll_back(edit self, slot: Slot) -> S {
   at = @position_of(slot)
   while @checkpoints.size > at + 1 {
     invariant at < @checkpoints.size <= old @checkpoints.size
-    invariant every i in 0..@checkpoints.size { identical(@checkpoints[i], (old @checkpoints)[i]) }
 
     _ = @pop()
   }
 
   saved = @pop()
-  prove @checkpoints.size == at
-    and every i in 0..at { identical(@checkpoints[i], (old @checkpoints)[i]) }
   prove every other in 0..slot_count {
     place_of(@checkpoints.items(), other) == min(place_of((old @checkpoints).items(), other), at)
   }
@@ -200,18 +189,7 @@ proof fn closes_gap<S: Owned>(checkpoints: [Checkpoint<S>], at: Int) {
   claim every slot in 0..slot_count {
     place_of(checkpoints.without(at), slot)
       == place_of(checkpoints, slot) - Int(place_of(checkpoints, slot) > at)
-  } by {
-    moves_up(checkpoints, at, slot)
   }
 
   claim are_tidy(checkpoints.without(at))
-}
-
-proof fn moves_up<S: Owned>(checkpoints: [Checkpoint<S>], at: Int, slot: Slot) {
-  require 0 <= at < checkpoints.size, not checkpoints[at].gained.has(slot)
-  claim place_of(checkpoints.without(at), slot)
-    == place_of(checkpoints, slot) - Int(place_of(checkpoints, slot) > at)
-
-  was = place_of(checkpoints, slot)
-  if at < was < checkpoints.size { prove checkpoints.without(at)[was - 1].gained.has(slot) }
 }

@@ -146,7 +146,6 @@ pub fn Pipe.confirm(edit self, slot: Slot) {
   }
 
   prove every other in 0..slot_count { first_needed <= (@reads.saved_for(other) else @next_read) }
-  prove @first_kept <= first_needed <= @next_read
   spec already_read = @kept.messages.items()[..@next_read - @first_kept]
   proof confirmed_can_be_unread(
     (old @kept).messages.items()[..already_read.size],
@@ -195,9 +194,10 @@ pub fn Pipe.roll_back(edit self, slot: Slot) {
     }
   }
 
-  // Whoever read a wrong message depended on it, so by now all such messages are unread.
   spec before = @kept.messages.items()
   spec read_count = @next_read - @first_kept
+
+  // Whoever read a wrong message depended on it, so by now all such messages are unread.
   prove every i in 0..read_count { not before[i].guesses.has(slot) }
   @kept.discard(slot)
   proof keeps_start(before, read_count, slot)

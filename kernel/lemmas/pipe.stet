@@ -31,10 +31,6 @@ proof fn confirmed_can_be_unread(
 proof fn none_survive_from(messages: [Message], start: Int, wrong: Slot) {
   require start >= 0
   claim if all_depend_from(messages, start, wrong) { surviving(messages, wrong).size <= start }
-
-  cut = min(start, messages.size)
-  prove surviving(messages, wrong)
-    == surviving(messages[..cut], wrong) + surviving(messages[cut..], wrong)
 }
 
 proof fn survivors_depend_from(messages: [Message], start: Int, slot: Slot, wrong: Slot) {
@@ -42,8 +38,4 @@ proof fn survivors_depend_from(messages: [Message], start: Int, slot: Slot, wron
   claim if all_depend_from(messages, start, slot) {
     all_depend_from(surviving(messages, wrong), start, slot)
   }
-
-  cut = min(start, messages.size)
-  prove surviving(messages, wrong)
-    == surviving(messages[..cut], wrong) + surviving(messages[cut..], wrong)
 }
