@@ -21,8 +21,9 @@
 ## Other rules
 - Each task has a processor to itself, so work on a guess never slows another task down.
 - The only guess is "unchanged". At most 64 are open at once.
-- A check that can't be guessed at waits for the real answer. That happens when its predictor is off,
-  or there's no space or free bit, or the task has its share of guesses open.
+- A check that can't be guessed at waits until its question may be sent, and then for the real answer.
+  That happens when its predictor is off, or there's no space or free bit, or the task has its share
+  of guesses open.
 - Checkpoint space is counted in places, and not in bytes. A large task takes one, as a small one does.
 - The time gained is against a second run with no guesses, in a copy of the world. If tasks race, or
   the world's answers depend on the time, the two runs may do different things.
@@ -34,12 +35,14 @@
   a `:pause` doesn't end it.
 - A task whose own question, or one that it depends on, is still held waits before it changes a pipe
   or another task. A signal or a kill waits if it would give a new guess to a task that's already
-  waiting for its guesses. So two tasks that signal each other can both wait until theirs are settled.
-- While fewer than two places are free, tasks stay in a pipe's queue if the pipe would pass them a guess.
-- Of the tasks in one queue, the one that has waited longest goes first. A rollback loses a task its place.
+  waiting for its guesses. So two tasks that signal each other can both wait until one is certain.
+- While fewer than two places are free, a task stays in a pipe's queue if the pipe would pass it a
+  guess, even if it needs less.
+- Of the tasks in one queue, the one that has waited longest goes first. A task that's rolled back
+  loses its place.
 - A pipe stays open until someone closes it, even if all of its writers have ended.
 - Predictors aren't rolled back. They learn from every answer that arrives for a task, even when off.
-  An answer doesn't count if its question was undone, or if it wasn't guessed at and its asker is dead.
+  An answer doesn't count if its question was undone, or if the task that was waiting for it is dead.
 - A panic in a `Program` ends the whole run, even on a wrong guess.
 - Output that's still held at the time limit is never shown. With no limit, tasks that never end make
   a run that never ends.

@@ -82,34 +82,61 @@ On one core the simulator makes about 14 million calls a second with 8 busy task
 10,000 (test/large_runs.stet).
 
 ## What's proved
-- The world hears a task's line, order or question at once only if the task depends on no guess (or,
-  for a question, if `questions_are_harmless` is set). Whatever is held awaits all of its task's
-  guesses, and the world hears it when the last of them proves right. If one is wrong or undone, it's
-  dropped. The kernel has no other way to the world.
-- A call gives its caller the guesses behind what it finds, and passes the caller's on to the message,
-  task or child that it changes. A task that gains a guess is checkpointed as it was before the call.
-- A wrong guess puts every task and pipe that depends on it back to its checkpoint, and changes no
-  other. A right guess changes none, apart from their dependence on it.
+These hold of each call and each answer, for any `Program` and `World`. kernel/rules.stet states the
+kernel's part.
 
-The rest are about the kernel's parts. That the kernel uses them rightly is only tested.
-- Combining two masks, or taking guesses out of one, affects just the guesses that it should.
-- The outbox lets output go exactly when the last of the guesses that it was given is confirmed,
-  oldest first. A wrong guess drops the output that awaited it, and no other.
-- Each guess that a task or a pipe's reading depends on has one checkpoint. A rollback returns exactly
-  the state that was saved for it, whichever other guesses were added, confirmed or rolled back in
-  between, and leaves just the guesses that came before it.
-- A pipe gives out its messages once each and in order, and never holds more than its capacity, even
-  after a rollback. A wrong guess takes out just the messages that were written on it, puts back
-  those that were read since the reading came to depend on it, and undoes a close that was made on
-  it. A right guess changes no message.
+**Output (rule 1 in NOTES.md)**
+- The world hears a line, an order or a question at once only if its task depends on no guess, or if
+  it's a question and `questions_are_harmless` is set. An order is never placed otherwise.
+- Any other line or question that's accepted is held once, and awaits all of its task's guesses. The
+  world hears it when the last of them proves right, oldest first. If one is wrong or undone, it's
+  dropped.
+- The kernel has no other way to the world.
+
+**Dependence and rollback (rules 2 and 3)**
+- A caller comes to depend on the guess that it's given, and on those of the message, the close or
+  the task that it finds. Whatever it changes comes to depend on all of the caller's: a message, a
+  pipe's reading or closing, a child, or the target of a signal or a kill. It changes nothing else.
+- A task has one checkpoint for each of its guesses, with its memory from just before it gained that
+  guess, whichever others were added, confirmed or rolled back since.
+- A wrong guess puts every task that depends on it back to that checkpoint, with just the guesses that
+  came before, and gives the task that made it the real answer. It changes no other task.
+- In each pipe, a wrong guess takes out just the messages that were written on it, puts back those
+  that were read since the reading came to depend on it, and undoes a close that was made on it.
+- A right guess changes no task or pipe, apart from their dependence on it.
+- A pipe gives out its messages in order, once each unless the read is undone. It never holds more
+  than its capacity, even after a rollback.
+
+**Predictors (rule 6)**
 - A predictor is off if more of its last 16 answers were misses than it tolerates, and on if at most
   half that many were. A hit never switches it off, and a miss never switches it on.
 
-## What's tested
-The rules in NOTES.md are tested as a whole on thousands of random runs. tests/audit.tests follows
-each one on a plain kernel that has no masks or checkpoints, and replays it from the start after each
-wrong guess. The two have to agree on every call and reply, on who's rolled back, on the space in use,
-and on what the outside sees and when. Time gained and work repeated are tested on worked examples.
+**Where the proofs stop.** They say nothing of a call that panics, or of time, work, or who's in which
+queue. These are only tested:
+- That the event loop changes a task only by running its program, and that the steps add up to a run
+  that could have happened without the wrong guesses.
+- That a task gets the right reply, that a child starts as a copy of its parent, and that a guess is
+  settled by the answer to its own question.
+- That a task waits only when it has to. A kernel that never let one go on would meet every claim.
+- That a write or a read takes on no more of a pipe's guesses than it needs, nor a child or a target
+  more than its caller's.
+- That each answer is scored, and that a predictor that's off isn't used.
 
-At run time, the kernel also checks that no order is placed on a guess, that it never uses more than
-its checkpoint space, and that nothing still depends on a guess when it's undone.
+The proofs know what the world has been told from a record that the three one-line calls in
+kernel/outside.stet keep, and take that record to be right.
+
+## What's checked at run time
+The kernel panics if it would use more than its checkpoint space, or if a task or a pipe still depends
+on a guess that was undone along with a wrong one. The claim that a freed bit is safe to use again
+rests on that second check.
+
+## What's tested
+All of the rules in NOTES.md are tested on thousands of random runs, some of which have a time limit
+or a crowd of tasks. tests/audit.tests follows each one on a plain kernel that has no masks or
+checkpoints, and replays it from the start after each wrong guess. The two have to agree on:
+- every call and reply, who's rolled back, the space in use, and what the outside sees and when;
+- the moment at which each task goes on, and that each wait has one of the reasons in NOTES.md;
+- when a guess is made, and when a predictor is switched off or on;
+- the work that's kept and repeated, and the time gained. The run without guesses is audited too.
+
+The order in which waiting tasks are served is tested on worked examples.

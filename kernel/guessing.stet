@@ -24,6 +24,7 @@ fn Kernel.question_awaits(self, id: TaskId) -> Mask {
 
 // Tells a task that its file is unchanged, without waiting to find out.
 fn Kernel.guess(edit self, id: TaskId, take check: Check) {
+  claim (old @open_guesses).first_free() is some(slot) and @tasks[id.index].history.mask.has(slot)
   claim @tasks.size == old @tasks.size and @tasks[id.index].state.phase is not :calling(_)
   claim @tasks[id.index].history.mask
     == (old @tasks)[id.index].history.mask.union(@guesses_made_since(old self))
