@@ -3,9 +3,6 @@ import ./helpers {
   check, close, exit, join, kill, new_machine, pause, print, read_from, report_of, run_of, script,
   seen_outside, signal, submit, work, write,
 }
-import ./helpers {
-  check, close, new_machine, print, read_from, run_of, script, seen_outside, work, write,
-}
 
 test "dependence passes down a pipeline, whose output waits for the guess" {
   var machine = new_machine()
@@ -70,6 +67,17 @@ test "a writer does depend on a read that made room for it" {
   machine.spawn(script([write(pipe, "a"), write(pipe, "b"), print("written")]))
   machine.spawn(script([check("new"), :if_unchanged(:read(pipe)), work(50), read_from(pipe)]))
   expect seen_outside(machine) == ["0 ask new", "150 show written"]
+}
+
+test "a writer doesn't depend on a later read than the one that made room for it" {
+  var machine = new_machine()
+  pipe = machine.add_pipe(2)
+  machine.spawn(script([write(pipe, "a"), write(pipe, "b")]))
+  machine.spawn(script([work(1), check("old"), read_from(pipe)]))
+  machine.spawn(script([work(2), check("new slow"), read_from(pipe)]))
+  machine.spawn(script([work(10), write(pipe, "c"), work(50), submit("buy")]))
+  expect seen_outside(machine).last() == "101 submit buy"
+  expect run_of(machine).tasks_restored == 1 and run_of(machine).work_repeated == 0s
 }
 
 test "finding a pipe closed doesn't pass a guess to others who find it closed" {
