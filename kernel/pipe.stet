@@ -76,6 +76,10 @@ pub fn Pipe.guesses_behind_read(self) -> Mask {
 
 // A write depends on reads only if it would have no room without those that might be undone.
 pub fn Pipe.guesses_behind_write(self) -> Mask {
+  claim if not @is_closed() and not @blocks_writers() {
+    every slot in 0..slot_count { result.has(slot) == (@unread_since(slot).size >= @capacity) }
+  }
+
   @closed_under else if @kept.messages.size >= @capacity { @reads.mask } else { no_guesses }
 }
 

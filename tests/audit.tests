@@ -269,7 +269,7 @@ fn Audit.refute(edit self, verdict: Verdict) {
   for thing in @journal.refute(verdict.guess) {
     match thing {
       :task(id) => @to_roll_back.add(id)
-      :reading(pipe) | :closing(pipe) | :message(pipe, _) => pipes.add(pipe)
+      :reading(pipe) | :read(pipe, _) | :closing(pipe) | :message(pipe, _) => pipes.add(pipe)
     }
   }
 

@@ -7,7 +7,8 @@ import ./plain { Plain }
 
 pub type Thing =
   | task(TaskId)
-  | reading(PipeId)  // How far the pipe has been read.
+  | reading(PipeId)    // How far the pipe has been read.
+  | read(PipeId, Int)  // One read, counting from 0. It's seen by the write that takes its room.
   | closing(PipeId)
   | message(PipeId, Int)  // The number tells it from every other message.
 
@@ -39,6 +40,10 @@ pub fn Journal.guesses_behind(self, things: [Thing]) -> Set<Int> {
     }
   }
 
+  for thing in things {
+    if thing is :read(pipe, number) { guesses.add_all(@reads_of(pipe)[number].guesses) }
+  }
+
   guesses
 }
 
@@ -55,11 +60,8 @@ pub fn Journal.touched_by(self, id: TaskId) -> (List<Thing>, List<Thing>) {
     :close(pipe) => ([caller, :closing(pipe)], [])
     :write(pipe, _) => {
       message = Thing.message(pipe, @moves_ever_made)
-      if @has_certain_room(pipe) {
-        ([caller, message], [])
-      } else {
-        ([caller, message], [:reading(pipe)])
-      }
+      reads_needed = @messages_to(pipe).size + 1 - @present.pipe(pipe).capacity
+      ([caller, message], if reads_needed > 0 { [:read(pipe, reads_needed - 1)] } else { [] })
     }
     :signal(other, _) | :kill(other) if @present.ending_of(other) is none => {
       ([caller, :task(other)], [])
@@ -73,13 +75,12 @@ fn Journal.messages_to(self, pipe: PipeId) -> List<Thing> {
   @moves.flat_map(move => move.changed).filter(thing => thing is :message(to, _) and to == pipe)
 }
 
-fn Journal.next_message(self, pipe: PipeId) -> Thing? {
-  @messages_to(pipe).get(@moves.count(move => move.changed.has(:reading(pipe))))
+fn Journal.reads_of(self, pipe: PipeId) -> List<Move> {
+  @moves.filter(move => move.changed.has(:reading(pipe)))
 }
 
-fn Journal.has_certain_room(self, pipe: PipeId) -> Bool {
-  certain_reads = @moves.count(move => move.changed.has(:reading(pipe)) and move.guesses.is_empty())
-  @messages_to(pipe).size - certain_reads < @present.pipe(pipe).capacity
+fn Journal.next_message(self, pipe: PipeId) -> Thing? {
+  @messages_to(pipe).get(@reads_of(pipe).size)
 }
 
 pub fn Journal.confirm(edit self, guess: Int) {
