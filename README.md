@@ -97,6 +97,7 @@ kernel's part.
 - A caller comes to depend on the guess that it's given, and on those of the message, the close or
   the task that it finds. Whatever it changes comes to depend on all of the caller's: a message, a
   pipe's reading or closing, a child, or the target of a signal or a kill. It changes nothing else.
+- A write to an open pipe takes on just those of its guesses whose rollback would leave it no room.
 - A task has one checkpoint for each of its guesses, with its memory from just before it gained that
   guess, whichever others were added, confirmed or rolled back since.
 - A wrong guess puts every task that depends on it back to that checkpoint, with just the guesses that
@@ -118,7 +119,7 @@ queue. These are only tested:
 - That a task gets the right reply, that a child starts as a copy of its parent, and that a guess is
   settled by the answer to its own question.
 - That a task waits only when it has to. A kernel that never let one go on would meet every claim.
-- That a write or a read takes on no more of a pipe's guesses than it needs, nor a child or a target
+- That a read takes on no more of a pipe's guesses than it needs, nor a child or a target
   more than its caller's.
 - That each answer is scored, and that a predictor that's off isn't used.
 

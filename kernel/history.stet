@@ -114,6 +114,27 @@ pub fn History.roll_back(edit self, slot: Slot) -> S {
   saved
 }
 
+// The guesses whose rollback would take a position back to `point`, or to before it.
+pub fn guesses_gained_by(history: History<Int>, point: Int) -> Mask {
+  claim every slot in 0..slot_count {
+    result.has(slot) == (history.saved_for(slot) is some(saved) and saved <= point)
+  }
+
+  var guesses = no_guesses
+  for at, checkpoint in history.checkpoints {
+    invariant every slot in 0..slot_count {
+      guesses.has(slot)
+        == (place_of(history.checkpoints.items(), slot) < at
+          and history.saved_for(slot) is some(saved)
+          and saved <= point)
+    }
+
+    if checkpoint.saved <= point { guesses = guesses.union(checkpoint.gained) }
+  }
+
+  guesses
+}
+
 fn History.pop(edit self) -> S {
   checkpoint = @checkpoints.pop_back() else panic("there's a checkpoint left")
   @mask = @mask.minus(checkpoint.gained)

@@ -8,7 +8,7 @@ part lemmas/pipe
 
 import ./backlog { Backlog, Message, is_confirmed, surviving }
 import ./calls { TaskId }
-import ./history { History }
+import ./history { History, guesses_gained_by }
 import ./mask { Mask, Slot, no_guesses, slot_count }
 
 pub type Pipe {
@@ -74,13 +74,13 @@ pub fn Pipe.guesses_behind_read(self) -> Mask {
   )
 }
 
-// A write depends on reads only if it would have no room without those that might be undone.
+// A write depends on the close that it finds, or else on the read that made room for it.
 pub fn Pipe.guesses_behind_write(self) -> Mask {
   claim if not @is_closed() and not @blocks_writers() {
     every slot in 0..slot_count { result.has(slot) == (@unread_since(slot).size >= @capacity) }
   }
 
-  @closed_under else if @kept.messages.size >= @capacity { @reads.mask } else { no_guesses }
+  @closed_under else guesses_gained_by(@reads, @first_kept + @kept.messages.size - @capacity)
 }
 
 pub fn Pipe.guesses_behind_close(self) -> Mask { @closed_under else no_guesses }
