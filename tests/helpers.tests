@@ -5,6 +5,9 @@ import runahead {
   World,
 }
 
+// The longest Duration, which is how a caller says "forever".
+pub const endless = Duration.from_seconds(Int.max_value())
+
 pub type Line =
   | call(Call)
   | fork(List<Line>)  // The child follows these lines, and the parent goes on with its own.

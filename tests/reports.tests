@@ -1,5 +1,8 @@
 import runahead { Settings }
-import ./helpers { Recorder, check, new_machine, pause, report_of, script, submit, work }
+import ./helpers {
+  Recorder, check, endless, new_machine, pause, print, report_of, script, seen_outside, submit,
+  work,
+}
 
 test "a right guess gains the time that the work overlapped, less its checkpoint" {
   var machine = new_machine()
@@ -49,4 +52,18 @@ test "a report reads as a summary" {
     restored:        1 task, 0 pipes
     predictor:       files is off, 0 of 1 unchanged
     """
+}
+
+test "work that would never end is counted only from when it began" {
+  var machine = new_machine()
+  machine.spawn(script([work(10_000), check("new"), :if_unchanged(:work(endless))]))
+  expect report_of(machine).work_repeated() == 100ms - 21us
+}
+
+test "a run that would never end doesn't claim to have finished" {
+  var machine = new_machine()
+  machine.spawn(script([check("old"), :call(:work(endless)), print("done")]))
+  report = report_of(machine)
+  expect report.with_guesses.outcome == :out_of_time and report.time_gained() is none
+  expect seen_outside(machine) == ["0 ask old"]
 }
