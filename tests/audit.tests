@@ -396,7 +396,7 @@ fn Audit.expect_totals(self, run: Run) {
 }
 
 // Audits a machine's run with guesses, and returns its report.
-fn audited_report(take setup: Setup) -> Report {
+pub fn audited_report(take setup: Setup) -> Report {
   report = setup.machine.run(edit setup.world)
   var auditor = Audit.new(setup)
   for entry in report.with_guesses.trace { auditor.follow(entry) }

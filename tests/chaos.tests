@@ -3,7 +3,7 @@
 
 import random
 import runahead {
-  Answer, Call, Check, Machine, PipeId, PredictorId, Program, Reply, Settings, TaskId, World,
+  Answer, Call, Check, Machine, PipeId, PredictorId, Program, Reply, Settings, Span, TaskId, World,
 }
 
 pub table Habit | usual_share: Size {
@@ -28,6 +28,7 @@ pub data Wanderer {
   predictors: List<PredictorId>,
   pipes: List<PipeId>,
   tasks: List<TaskId> = [],
+  longest_work: Span? = none,  // If it's given, one span in ten is this long.
 }
 
 pub Wanderer is Program {
@@ -43,7 +44,7 @@ pub Wanderer is Program {
     task = @tasks[@pick(@tasks.size)]
     match @habits[@pick(@habits.size)] {
       :check => :check(Check { predictor, file: "f{@pick(1000)}", version: 1 })
-      :work => :work(@pick(40) * 1us)
+      :work => :work(stretched(@pick(40), 1us, @longest_work))
       :print => :print("{@memory}")
       :submit => :submit("{@memory}")
       :write => :write(pipe, "{@pick(1000)}")
@@ -70,6 +71,10 @@ fn Wanderer.pick(edit self, choices: Int) -> Int {
   Int(@memory >> 8) % choices
 }
 
+fn stretched(count: Int, unit: Span, longest: Span?) -> Span {
+  if count % 10 == 9 and longest is some(span) { span } else { count * unit }
+}
+
 fn fingerprint(reply: Reply) -> Int {
   match reply {
     :started | :done => 1
@@ -87,7 +92,12 @@ fn fingerprint(reply: Reply) -> Int {
 pub data Contact { at: Duration, what: Text, value: Int = 0, due: Duration = 0s }
 
 // Answers take any time from none at all to a few dozen calls.
-pub data FickleWorld { rng: random.Rng, change_rate: F64, contacts: List<Contact> = [] }
+pub data FickleWorld {
+  rng: random.Rng,
+  change_rate: F64,
+  longest_delay: Span? = none,  // If it's given, one answer in ten takes this long.
+  contacts: List<Contact> = [],
+}
 
 pub FickleWorld is World {
   fn version_of(edit self, file: Str, now: Duration) -> Answer {
@@ -105,7 +115,7 @@ pub FickleWorld is World {
 }
 
 fn FickleWorld.answer(edit self, what: Str, value: Int, now: Duration) -> Answer {
-  delay = @rng.below(20) * 10us
+  delay = stretched(@rng.below(20), 10us, @longest_delay)
   @contacts.push(Contact { at: now, what, value, due: now + delay })
   Answer { value, delay }
 }
