@@ -46,3 +46,5 @@
 - A panic in a `Program` ends the whole run, even on a wrong guess.
 - Output that's still held at the time limit is never shown. With no limit, tasks that never end make
   a run that never ends.
+- The longest `Duration` means forever, as work or as an answer's delay. A run that's left waiting
+  for one is out of time, even with no limit.

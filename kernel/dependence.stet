@@ -100,7 +100,7 @@ fn Kernel.spread(edit self, id: TaskId, footprint: Footprint) {
 
   var cost = @depend(id, footprint.guesses)
   if footprint.changes is some(:task(other)) { cost += @depend(other, footprint.guesses) }
-  @tasks[id.index].state.ready_at += cost
+  @tasks[id.index].state.busy_until += cost
 }
 
 // Makes a task depend on these guesses. Returns the time that it took to checkpoint the task, which

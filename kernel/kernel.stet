@@ -16,6 +16,9 @@ import ./settings { Settings }
 import ./task { Phase, State, Task, Wait }
 import ./world { World }
 
+// Sums of times are clamped, so what's due after this moment is never really due.
+const last_moment = Duration.from_seconds(Int.max_value()) - 1us
+
 type Event =
   | wake(TaskId)
   | answer(Slot, Int)  // The server's version of the file that a guess was about.
@@ -90,9 +93,10 @@ pub fn run<P: Program, W: World>(settings: Settings, layout: Layout<P>, edit wor
 }
 
 fn Kernel.handle_events(edit self) {
+  limit = min(@settings.time_limit else last_moment, last_moment)
   while @agenda.pop() is some(entry) {
     if @is_called_off(entry) { continue }
-    if @settings.time_limit is some(limit) and entry.at > limit {
+    if entry.at > limit {
       @now = limit
       @totals.outcome = :out_of_time
       return
@@ -143,7 +147,7 @@ fn Kernel.close_totals(edit self) {
 // Has a task go on when it's next ready.
 fn Kernel.schedule(edit self, id: TaskId) {
   edit task = @tasks[id.index]
-  task.alarm = @agenda.add(task.state.ready_at, :wake(id))
+  task.alarm = @agenda.add(task.state.ready_at(), :wake(id))
 }
 
 fn Kernel.wake(edit self, id: TaskId) {

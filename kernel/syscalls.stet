@@ -14,7 +14,7 @@ fn Kernel.carry_out(edit self, id: TaskId) {
   match take @tasks[id.index].state.take_call() {
     :work(span) => {
       @tasks[id.index].state.work_left = span
-      @reply(id, :done, span)
+      @reply(id, :done)
     }
     :check(check) => if @can_guess(id, check) {
       @guess(id, check)
@@ -169,7 +169,7 @@ fn Kernel.deliver_signal(edit self, target: TaskId, number: Int) {
   if @tasks[target.index].state.phase is :calling(:pause) {
     @unschedule(target)
     edit state = @tasks[target.index].state
-    state.ready_at = max(state.ready_at, @now + @settings.call_time)
+    state.busy_until = max(state.busy_until, @now + @settings.call_time)
     @reply(target, :done)
   }
 }
@@ -191,6 +191,6 @@ fn Kernel.reply(edit self, id: TaskId, take reply: Reply, delay: Duration = 0s) 
   if @settings.keeps_trace { @record(id, :replied(reply)) }
   edit state = @tasks[id.index].state
   state.phase = :resuming(reply)
-  state.ready_at += delay
+  state.busy_until += delay
   @schedule(id)
 }

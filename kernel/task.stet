@@ -16,8 +16,9 @@ pub data State<P: Program> {
   program: P?,  // An ended task gives up its memory.
   phase: Phase,
 
-  // The task is busy until `ready_at`, and computes for the last `work_left` of that time.
-  ready_at: Duration = 0s,
+  // The task is held up until `busy_until`, and then computes for `work_left`. They're kept apart,
+  // since their sum is clamped if the work is endless.
+  busy_until: Duration = 0s,
   work_left: Duration = 0s,
   work_done: Duration = 0s,
 
@@ -54,11 +55,13 @@ pub fn Task.roll_back(edit self, slot: Slot, now: Duration, delay: Duration) -> 
   @state.count_work(now)
   work_done = @state.work_done
   @state = @history.roll_back(slot)
-  @state.ready_at = max(@state.ready_at, now + delay + @state.work_left)
+  @state.busy_until = max(@state.busy_until, now + delay)
   work_done - @state.work_done
 }
 
 pub fn State.is_alive(self) -> Bool { @program is not none }
+
+pub fn State.ready_at(self) -> Duration { @busy_until + @work_left }
 
 pub fn State.awaits(self, answer: Ticket) -> Bool { @is_alive() and @answer == answer }
 
@@ -75,9 +78,10 @@ pub fn State.step(edit self) {
 
 // Counts the work that the task has got through by now.
 pub fn State.count_work(edit self, now: Duration) {
-  left = min(@work_left, max(@ready_at - now, 0s))
-  @work_done += @work_left - left
-  @work_left = left
+  done = min(@work_left, max(now - @busy_until, 0s))
+  @work_done += done
+  @work_left -= done
+  @busy_until += done
 }
 
 // The call that the task is in the middle of.
@@ -138,7 +142,7 @@ pub spec fn Task.is_back_before(self, slot: Slot, was: Task<P>, new_phase: Phase
     and identical(@state, State {
       ..saved,
       phase: new_phase else saved.phase,
-      ready_at: @state.ready_at,
+      busy_until: @state.busy_until,
     })
     and every other in 0..slot_count {
       @history.mask.has(other) == was.history.precedes(other, slot)

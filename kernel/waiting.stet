@@ -30,7 +30,7 @@ fn Kernel.attempt(edit self, id: TaskId) {
   footprint = @footprint(id)
   if @must_stall(id, footprint) { return @start_waiting(id, :for_guesses) }
   prove if footprint.changes is some(:task(other)) { @target_of_call(id) == other.index }
-  @tasks[id.index].state.ready_at = @now + @settings.call_time
+  @tasks[id.index].state.busy_until = @now + @settings.call_time
   @spread(id, footprint)
   prove @call_of(id) == (old self).call_of(id)
   prove @target_of_call(id) == (old self).target_of_call(id)

@@ -57,7 +57,7 @@ test "a report reads as a summary" {
 test "work that would never end is counted only from when it began" {
   var machine = new_machine()
   machine.spawn(script([work(10_000), check("new"), :if_unchanged(:work(endless))]))
-  expect report_of(machine).work_repeated() == 100ms - 21us
+  expect report_of(machine).work_repeated() == 100ms - 22us
 }
 
 test "a run that would never end doesn't claim to have finished" {
