@@ -2,8 +2,8 @@
 // audit allows any order, but another one could leave a task waiting forever.
 
 import ./helpers {
-  Line, check, join, new_machine, print, read_from, script, seen_outside, signal, submit, work,
-  write,
+  Line, check, close, join, new_machine, print, read_from, script, seen_outside, signal, submit,
+  work, write,
 }
 
 // Three tasks that start these lines 1 ms apart, in the opposite order to their handles.
@@ -49,4 +49,13 @@ test "signals that wait for the same target go ahead in the order that they came
   }
 
   expect seen_outside(machine).last_items(3) == ["450 show 1", "450 show 2", "450 show 3"]
+}
+
+test "orders keep their turns when another waiting task closes a pipe" {
+  var machine = new_machine()
+  pipe = machine.add_pipe(1)
+  forks = [1, 3].map(turn => Line.fork([work(turn), submit("{turn}")]))
+  machine.spawn(script([check("old slow")].list() + forks))
+  machine.spawn(script([check("old"), check("old"), work(2), close(pipe)]))
+  expect seen_outside(machine).last_items(2) == ["300 submit 1", "300 submit 3"]
 }
