@@ -31,6 +31,7 @@ type Audit {
   coming_answers: List<ComingAnswer> = [],
   turn: Int = 0,
   turns: Map<TaskId, Int> = Map(),
+  call_turns: Map<TaskId, Int> = Map(),  // When each task made its latest call, or made it again.
   totals: Run = Run {},
 
   // What the trace has to say next, after a guess or a wrong answer.
@@ -72,6 +73,7 @@ fn Audit.follow(edit self, entry: TraceEntry) {
   if entry.activity is :replied(_) | :rolled_back { @turns[id] = @turn }
   if entry.activity is :called(_) | :retried {
     @hear_answers(@now, @turns.get(id) else 0)
+    @call_turns[id] = @turn
     _ = @were_blocked.swap_remove(id)
   }
 
@@ -164,6 +166,7 @@ fn Audit.step(edit self, id: TaskId, call: Call) {
 fn Audit.finish(edit self, id: TaskId, reply: Reply) {
   (changed, seen) = @journal.touched_by(id)
   guesses = @journal.guesses_behind(changed + seen)
+  if @true_version is none { @expect_its_turn(id) }
   expect changed.size == 1 or not @awaits_a_held_question(id)
   var move = Move { task: id, action: :finish(reply), changed, guesses }
   @expect_no_stall_prolonged(move)
@@ -310,6 +313,16 @@ fn Audit.free_space(self) -> Int { @settings.checkpoint_space - @space_in_use() 
 fn Audit.expect_no_needless_waits(self) {
   for id, _ in @journal.present.tasks {
     if @is_held_up(id) { expect @has_reason_to_wait(id) }
+  }
+}
+
+// Of the tasks that have waited only on account of guesses, none is passed by one that came later.
+fn Audit.expect_its_turn(self, id: TaskId) {
+  if @were_blocked.has(id) { return }
+  own_turn = @call_turns.get(id) else panic("the task has made a call")
+  for other, turn in @call_turns {
+    if turn >= own_turn or not @journal.present.tasks.has(other) { continue }
+    if @is_held_up(other) and not @were_blocked.has(other) { expect @has_reason_to_wait(other) }
   }
 }
 

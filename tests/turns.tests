@@ -1,5 +1,6 @@
 // Of several tasks that wait for the same thing, the one that has waited longest goes first. The
-// audit allows any order, but another one could leave a task waiting forever.
+// audit allows any order in a pipe's queue or among joiners, but another one could leave a task
+// waiting forever.
 
 import ./helpers {
   Line, check, close, join, new_machine, print, read_from, script, seen_outside, signal, submit,
