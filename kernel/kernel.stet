@@ -2,6 +2,7 @@
 
 part dependence, guessing, rules, syscalls, waiting, lemmas/kernel
 
+import sorted { SortedMap }
 import ./agenda { Agenda, Entry, Ticket }
 import ./calls { Call, Check, Ending, PipeId, PredictorId, Program, Reply, TaskId }
 import ./dependents { Dependents, Object }
@@ -13,7 +14,7 @@ import ./pipe { Pipe }
 import ./predictor { Predictor }
 import ./report { Activity, Run, TraceEntry }
 import ./settings { Settings }
-import ./task { Phase, State, Task, Wait }
+import ./task { Phase, State, Task, Turn, Wait }
 import ./world { World }
 
 // Sums of times are clamped, so what's due after this moment is never really due.
@@ -34,6 +35,7 @@ type Kernel<P: Program, W: World> {
   predictors: List<Predictor>,
   agenda: Agenda<Event> = Agenda.new(),
   now: Duration = 0s,
+  last_turn: Turn = 0,
   totals: Run = Run {},
 
   // A slot has a Guess exactly when it's in `open_guesses`.
@@ -45,13 +47,13 @@ type Kernel<P: Program, W: World> {
   space_in_objects: Size = 0,
   outbox: Outbox = Outbox.new(),
 
-  // The tasks that try their calls again whenever a guess is settled, longest waiting first.
+  // The tasks that try their calls again whenever a guess is settled.
   stalled: List<TaskId> = [],
   may_be_awaited: List<Bool> = [],  // For each Change, whether it's worth searching those for it.
   stalled_pipes: Set<PipeId> = Set(),  // Their queues weren't served in full, for lack of space.
 
   // The tasks that the current event may have unblocked, and the pipes that it has changed.
-  retries: Deque<TaskId> = Deque(),
+  retries: SortedMap<Turn, TaskId> = SortedMap(),
   changed_pipes: List<PipeId> = [],
 }
   // Whatever depends on a guess will be found when it's settled.
@@ -161,6 +163,7 @@ fn Kernel.wake(edit self, id: TaskId) {
     @record(id, :retried)
   }
 
+  @give_turn(id)
   @attempt(id)
 }
 

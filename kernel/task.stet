@@ -29,11 +29,15 @@ pub data State<P: Program> {
 // Why a call can't be carried out yet.
 pub type Wait = for_message(PipeId) | for_room(PipeId) | for_exit(TaskId) | for_signal | for_guesses
 
+// Counts up as tasks make their calls. Of those that are waiting, the lowest goes first.
+pub type Turn = Int
+
 pub data Task<P: Program> {
   state: State<P>,
   history: History<State<P>> = History.new(),
   own_guesses: Size = 0,
   wait: Wait? = none,
+  turn: Turn = 0,
   alarm: Ticket? = none,  // The event that will wake the task. Any earlier one has been called off.
   joiners: Deque<TaskId> = Deque(),
 }

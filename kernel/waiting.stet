@@ -87,6 +87,11 @@ fn Kernel.would_prolong_a_stall(self, footprint: Footprint) -> Bool {
     and not @mask_of(target).covers(footprint.guesses)
 }
 
+fn Kernel.give_turn(edit self, id: TaskId) {
+  @last_turn += 1
+  @tasks[id.index].turn = @last_turn
+}
+
 fn Kernel.start_waiting(edit self, id: TaskId, wait: Wait) {
   @tasks[id.index].wait = wait
   match wait {
@@ -142,9 +147,10 @@ fn leave(edit queue: Deque<TaskId>, id: TaskId) {
   }
 }
 
+fn Kernel.retry(edit self, id: TaskId) { _ = @retries.put(@tasks[id.index].turn, id) }
+
 fn Kernel.retry_stalled(edit self) {
-  for id in @stalled { @retries.push_back(id) }
-  @stalled.clear()
+  while @stalled.pop() is some(id) { @retry(id) }
   for pipe in @stalled_pipes { @changed_pipes.push(pipe) }
   @stalled_pipes.clear()
 }
@@ -154,7 +160,7 @@ fn Kernel.retry_stalled_after(edit self, change: Change) {
   @may_be_awaited[change.flag()] = false
   for id in take @stalled.take() {
     if change_that_bears_on(@tasks[id.index].state) == change {
-      @retries.push_back(id)
+      @retry(id)
     } else {
       @stalled.push(id)
     }
@@ -184,5 +190,5 @@ fn Kernel.next_retry(edit self) -> TaskId? {
     @changed_pipes.pop()
   }
 
-  @retries.pop_front()
+  @retries.pop_first()?.value
 }
