@@ -1,5 +1,6 @@
 // A crowd that's waiting for one slow answer mustn't slow the simulation of everything else. Each
-// crowd is timed beside some traffic, and that's compared with the two of them alone.
+// crowd is timed beside some traffic, and the cost of a call is compared with that in plain
+// traffic.
 
 import runahead {
   Answer, Call, Check, Machine, PipeId, PredictorId, Program, Reply, Settings, World,
@@ -8,7 +9,7 @@ import runahead {
 const size = 20_000
 
 // Work that grows with the square of `size` takes many times longer than this.
-const allowed_slowdown = 10
+const allowed_slowdown = 15
 
 // Makes its calls in order. A child makes those in `for_child` instead.
 type Caller { calls: Frozen<List<Call>>, for_child: Frozen<List<Call>>, next: Size = 0 }
@@ -51,11 +52,27 @@ fn check(predictor: PredictorId, file: Str) -> Call {
   :check(Check { predictor, file, version: 1 })
 }
 
-table Crowd      | space: Size {
-  lines          | 10 * size
-  messages       | 10 * size
-  orders         | 10 * size
-  short_of_space | 1024
+// What waits, or why. The three that are `held` have a question that hasn't been sent.
+type Crowd =
+  | lines
+  | messages
+  | orders
+  | poor_checks
+  | held_writes
+  | held_closes
+  | held_signals
+  | signals_to_a_stalled_task
+  | readers
+  | joiners
+  | short_of_space
+  | used_pipes  // Nobody waits for these, but they were used while space was short.
+
+fn Crowd.checkpoint_space(self) -> Size {
+  match self {
+    :short_of_space => 1024
+    :used_pipes => 1
+    else => 10 * size
+  }
 }
 
 // Adds a task that makes the `first` calls, and then forks a crowd of children.
@@ -65,23 +82,60 @@ fn Scene.add_family(edit self, first: [Call], for_child: Call) {
 
 fn Scene.add_crowd(edit self, crowd: Crowd) {
   slow = check(@predictor, "slow")
+  held = [slow, check(@predictor, "old")]
   match crowd {
     :lines => @add_family([slow], :print("line"))
     :messages => @add_family([slow], :write(@log, "message"))
     :orders => @add_family([slow], :submit("order"))
-    :short_of_space => @add_family([], :join(@machine.spawn(caller([slow]))))
+    :poor_checks => {
+      poor = @machine.add_predictor("poor")
+      @add_family(
+        List.filled(5, 0).flat_map(_ => [check(poor, "new"), :work(25ms)].list()) + [slow],
+        check(poor, "old"),
+      )
+    }
+    :held_writes => @add_family(held, :write(@log, "message"))
+    :held_closes => @add_family(held, :close(@log))
+    :held_signals => @add_family(held, :signal(@machine.spawn(caller([:work(9h)])), 1))
+    :signals_to_a_stalled_task => {
+      trader = @machine.spawn(caller([slow, :submit("order")]))
+      @add_family([slow], :signal(trader, 1))
+    }
+    :readers => {
+      pipe = @machine.add_pipe(1)
+      @machine.spawn(caller([:work(9h), :close(pipe)]))
+      @add_family([slow], :read(pipe))
+    }
+    :used_pipes =>
+      @machine.spawn(caller(List.filled_by(size, _ => Call.close(@machine.add_pipe(1)))))
+    :joiners | :short_of_space => @add_family([], :join(@machine.spawn(caller([slow]))))
   }
 }
 
-type Traffic = right_guesses | closes
+type Traffic = right_guesses | some_wrong_guesses | stalls | closes
 
 // It starts once the crowd is in place.
 fn Scene.add_traffic(edit self, traffic: Traffic) {
   var calls: List<Call> = [:work(10s)]
   output: List<Call> = [:print("line"), :write(@log, "message"), :work(25ms)]
-  for _ in 0..size {
+  (pipe, old_file) = (@machine.add_pipe(1), check(@predictor, "old"))
+  for round in 0..size {
     match traffic {
-      :right_guesses => calls.append([check(@predictor, "old")].list() + output)
+      :right_guesses => calls.append([old_file].list() + output)
+      :some_wrong_guesses => {
+        // The misses come in runs, which switch the predictor off and on.
+        calls.append(
+          [check(@predictor, if round % 32 < 5 { "new" } else { "old" })].list() + output
+        )
+      }
+      :stalls => calls.extend([
+        old_file,
+        old_file,
+        :write(pipe, "a"),
+        old_file,
+        :read(pipe),
+        :submit("order"),
+      ])
       :closes => calls.push(:close(@machine.add_pipe(1)))
     }
   }
@@ -91,43 +145,37 @@ fn Scene.add_traffic(edit self, traffic: Traffic) {
 
 type Failure = unfinished | too_slow(Int)
 
-fn Scene.time(self) -> Duration {
+fn Scene.nanos_per_call(self) -> Int {
   var server = Server {}
   start = Clock.monotonic()
-  if @machine.run(edit server).time_gained() is none { fail Failure.unfinished }
-  Clock.monotonic() - start
-}
-
-fn slowdown(crowd: Crowd, traffic: Traffic) -> Int {
-  var waiting = Scene.new(crowd.space), busy = Scene.new(crowd.space)
-  waiting.add_crowd(crowd)
-  busy.add_traffic(traffic)
-  apart = waiting.time() + busy.time()
-  waiting.add_traffic(traffic)
-  waiting.time() / apart
+  report = @machine.run(edit server)
+  took = Clock.monotonic() - start
+  if report.time_gained() is none { fail Failure.unfinished }
+  took.micros() * 1000 / (report.with_guesses.calls + report.without_guesses.calls)
 }
 
 // It tries again after a slow run, since the machine may have been busy.
-fn is_quick(name: Str, measure: fn() -> Int fails Failure) -> Bool {
-  var times = 0
+fn Scene.is_quick(self, name: Str) -> Bool {
+  var plain = Scene.new(1024), slowdown = 0
+  plain.add_traffic(:right_guesses)
   for _ in 0..3 {
-    times = measure()
-    if times < allowed_slowdown { return true }
+    slowdown = @nanos_per_call() / plain.nanos_per_call()
+    if slowdown < allowed_slowdown { return true }
   }
 
-  Console.print("{name}: {times} times as long")
+  Console.print("{name}: a call takes {slowdown} times as long")
   false
 }
 
 fn main() {
   var failures = 0
-  for (crowd, traffic) in [
-    (Crowd.lines, Traffic.right_guesses),
-    (:messages, :right_guesses),
-    (:orders, :right_guesses),
-    (:short_of_space, :closes),
-  ] {
-    failures += Int(not is_quick("{crowd} beside {traffic}", () => slowdown(crowd, traffic)))
+  for crowd in Crowd.all {
+    for traffic in Traffic.all {
+      var scene = Scene.new(crowd.checkpoint_space())
+      scene.add_crowd(crowd)
+      scene.add_traffic(traffic)
+      failures += Int(not scene.is_quick("{crowd} beside {traffic}"))
+    }
   }
 
   if failures > 0 { fail Failure.too_slow(failures) }
