@@ -7,8 +7,14 @@ pub data Message { text: Text, guesses: Mask }
 pub type Backlog {
   pub readonly messages: Deque<Message> = Deque(),
   pub readonly tentative: Tally = Tally {},
+
+  // For each message, the tally of those before it. With this, settling a guess needn't look at
+  // what was written before the guess was made.
+  earlier: Deque<Tally> = Deque(),
 }
   claim @tentative.is_of(@messages.items())
+  claim @earlier.size == @messages.size
+  claim every i in 0..@earlier.size { @earlier[i].is_of(@messages.items()[..i]) }
 
 // How many messages depend on a guess, and all the guesses that they depend on.
 pub data Tally { count: Size = 0, guesses: Mask = no_guesses }
@@ -18,6 +24,7 @@ pub fn Backlog.new() -> Backlog { Backlog {} }
 pub fn Backlog.push(edit self, take message: Message) {
   claim @messages.items() == (old @messages).items() + [old message]
 
+  @earlier.push_back(@tentative)
   @tentative.add(message.guesses)
   @messages.push_back(message)
 }
@@ -27,7 +34,12 @@ pub fn Backlog.pop(edit self) -> Text {
   proved require @messages.size > 0 and @messages[0].guesses == no_guesses
   claim result == (old @messages)[0].text and @messages.items() == (old @messages).items()[1..]
 
+  @earlier.pop_front()
   message = @messages.pop_front() else panic("there's a message")
+  prove every i in 0..@earlier.size { @earlier[i].is_of(@messages.items()[..i]) } by {
+    ignores_certain((old @earlier)[i + 1], (old @messages).items(), i)
+  }
+
   take message.text
 }
 
@@ -49,22 +61,15 @@ pub fn Backlog.confirm(edit self, slot: Slot) {
   claim is_confirmed((old @messages).items(), @messages.items(), slot)
   claim (old @tentative).guesses.without(slot).covers(@tentative.guesses)
 
-  if not @tentative.guesses.has(slot) { return }
-  start = @tentative_start()
-  @tentative = Tally {}
-  for at in start..@messages.size {
-    invariant @messages.size == old @messages.size
-    invariant every i in 0..@messages.size {
-      @messages[i] == if i < at { (old @messages)[i].confirmed(slot) } else { (old @messages)[i] }
-    }
+  spec before = @messages.items()
+  later = @take_from_first(slot)
+  spec start = @messages.size
+  prove every i in 0..start { before[i].confirmed(slot) == before[i] }
+  for at, message in take later {
+    invariant is_confirmed(before[..start + at], @messages.items(), slot)
 
-    invariant @tentative.is_of(@messages.items()[..at])
-
-    spec done = @messages.items()[..at]
-    guesses = @messages[at].guesses.without(slot)
-    @messages[at].guesses = guesses
-    prove @messages.items()[..at + 1] == done + [@messages[at]]
-    @tentative.add(guesses)
+    guesses = message.guesses.without(slot)
+    @push(Message { text: take message.text, guesses })
   }
 }
 
@@ -73,42 +78,41 @@ pub fn Backlog.discard(edit self, slot: Slot) {
   claim @messages.items() == surviving((old @messages).items(), slot)
   claim if not (old @tentative).guesses.has(slot) { identical(self, old self) }
 
-  if not @tentative.guesses.has(slot) { return }
   spec before = @messages.items()
-  start = @tentative_start()
-  var survivors = Deque<Message>()
-  while @messages.size > start {
-    invariant start <= @messages.size <= before.size
-      and @messages.items() == before[..@messages.size]
-    invariant survivors.items() == surviving(before[@messages.size..], slot)
+  later = @take_from_first(slot)
+  spec start = @messages.size
+  prove surviving(before[..start], slot) == before[..start]
+  for at, message in take later {
+    invariant @messages.items() == surviving(before[..start + at], slot)
+    invariant if not (old @tentative).guesses.has(slot) { identical(self, old self) }
 
-    message = @messages.pop_back() else panic("there's a message")
-    if not message.guesses.has(slot) { survivors.push_front(message) }
-  }
-
-  @tentative = Tally {}
-  while survivors.pop_front() is some(message) {
-    invariant @messages.items() + survivors.items() == surviving(before, slot)
-    invariant @tentative.is_of(@messages.items())
-
-    @push(message)
+    if not message.guesses.has(slot) { @push(message) }
   }
 }
 
-// Where the messages that depend on a guess start. It searches from the end, so an older backlog
-// costs nothing.
-fn Backlog.tentative_start(self) -> Size {
-  claim result <= @messages.size and every i in 0..result { @messages[i].guesses == no_guesses }
+// Takes out the first message that depends on a guess, and all that follow it.
+fn Backlog.take_from_first(edit self, slot: Slot) -> List<Message> {
+  claim @messages.items() + result == (old @messages).items() and not @tentative.guesses.has(slot)
+  claim if not (old @tentative).guesses.has(slot) { identical(self, old self) }
 
-  var start = @messages.size, left = @tentative.count
-  while left > 0 {
-    invariant left == @messages.items()[..start].count(message => message.guesses != no_guesses)
+  var taken = Deque<Message>()
+  while @tentative.guesses.has(slot) {
+    invariant @messages.items() + taken.items() == (old @messages).items()
+    invariant if not (old @tentative).guesses.has(slot) { identical(self, old self) }
 
-    start -= 1
-    left -= Int(@messages[start].guesses != no_guesses)
+    taken.push_front(@pop_newest())
   }
 
-  start
+  taken.into_list()
+}
+
+fn Backlog.pop_newest(edit self) -> Message {
+  claim @messages.items() + [result] == (old @messages).items()
+
+  @tentative = @earlier.pop_back() else panic("there's a tally for each message")
+  message = @messages.pop_back() else panic("there's a message")
+  prove every i in 0..=@messages.size { @messages.items()[..i] == (old @messages).items()[..i] }
+  message
 }
 
 fn Tally.add(edit self, guesses: Mask) {
@@ -121,6 +125,15 @@ spec fn Tally.is_of(self, messages: [Message]) -> Bool {
     and every slot in 0..slot_count {
       @guesses.has(slot) == messages.any(message => message.guesses.has(slot))
     }
+}
+
+// A first message that depends on no guess counts for nothing in a tally.
+proof fn ignores_certain(tally: Tally, messages: [Message], count: Int) {
+  require 0 <= count < messages.size, messages[0].guesses == no_guesses
+  require tally.is_of(messages[..count + 1])
+  claim tally.is_of(messages[1..][..count])
+
+  prove messages[..count + 1] == [messages[0]] + messages[1..][..count]
 }
 
 // Whether these are the same messages, which no longer depend on the guess in `slot`.

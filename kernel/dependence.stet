@@ -124,7 +124,10 @@ fn Kernel.depend(edit self, id: TaskId, guesses: Mask) -> Duration {
 fn Kernel.release(edit self, object: Object, slot: Slot) {
   before = @stake_of(object)
   match object {
-    :task(id) => @tasks[id.index].history.confirm(slot)
+    :task(id) => {
+      @tasks[id.index].history.confirm(slot)
+      @retry_if_stalled(id)
+    }
     :pipe(id) => @pipes[id.index].confirm(slot)
   }
 
@@ -155,7 +158,7 @@ fn Kernel.restore(edit self, object: Object, slot: Slot) {
     :task(id) => @restore_task(id, slot)
     :pipe(id) => {
       @pipes[id.index].roll_back(slot)
-      @changed_pipes.push(id)
+      @announce_pipe(id)
       @totals.pipes_restored += 1
     }
   }

@@ -12,9 +12,13 @@ type Guess {
 fn Kernel.can_guess(self, id: TaskId, check: Check) -> Bool {
   held_questions = if @question_awaits(id).is_empty() { 0 } else { 1 }
   @predictors[check.predictor.index].is_on
-    and @tasks[id.index].own_guesses < @settings.guesses_per_task
+    and not @has_its_share_of_guesses(id)
     and @open_guesses.size() < slot_count
     and @has_space(1 + held_questions)
+}
+
+fn Kernel.has_its_share_of_guesses(self, id: TaskId) -> Bool {
+  @tasks[id.index].own_guesses >= @settings.guesses_per_task
 }
 
 // The guesses that have to be confirmed before this task's question may be sent.
@@ -93,7 +97,7 @@ fn Kernel.settle(edit self, slot: Slot, version: Int) {
   (owner, predictor) = (guess.owner, guess.predictor)
   @score(owner, predictor, was_right)
   if was_right { @confirm(slot) } else { @refute(slot, version) }
-  @retry_stalled()
+  @announce_settled()
 }
 
 fn Kernel.score(edit self, asker: TaskId, id: PredictorId, was_hit: Bool) {
@@ -102,7 +106,7 @@ fn Kernel.score(edit self, asker: TaskId, id: PredictorId, was_hit: Bool) {
   predictor.score(was_hit)
   if predictor.is_on == was_on { return }
   @record(asker, if was_on { :switched_off(id) } else { :switched_on(id) })
-  if not was_on { @retry_stalled() }
+  if not was_on { @announce(:switched_on(id)) }
 }
 
 fn Kernel.confirm(edit self, slot: Slot) {

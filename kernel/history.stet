@@ -116,6 +116,14 @@ pub fn History.roll_back(edit self, slot: Slot) -> S {
 
 // The guesses whose rollback would take a position back to `point`, or to before it.
 pub fn guesses_gained_by(history: History<Int>, point: Int) -> Mask {
+  proved require every a in 0..slot_count {
+    every b in 0..slot_count {
+      if history.saved_for(a) is some(first) and history.saved_for(b) is some(second) {
+        history.precedes(a, b) == (first < second)
+      }
+    }
+  }
+
   claim every slot in 0..slot_count {
     result.has(slot) == (history.saved_for(slot) is some(saved) and saved <= point)
   }
@@ -129,7 +137,10 @@ pub fn guesses_gained_by(history: History<Int>, point: Int) -> Mask {
           and saved <= point)
     }
 
-    if checkpoint.saved <= point { guesses = guesses.union(checkpoint.gained) }
+    spec witness = checkpoint.gained.first() else 0
+    prove place_of(history.checkpoints.items(), witness) == at
+    if checkpoint.saved > point { break }
+    guesses = guesses.union(checkpoint.gained)
   }
 
   guesses

@@ -47,9 +47,9 @@ type Kernel<P: Program, W: World> {
   space_in_objects: Size = 0,
   outbox: Outbox = Outbox.new(),
 
-  // The tasks that try their calls again whenever a guess is settled.
-  stalled: List<TaskId> = [],
-  may_be_awaited: List<Bool> = [],  // For each Change, whether it's worth searching those for it.
+  // The tasks to try again after each change. Some may have gone on since, for another reason.
+  watchers: Map<Change, Set<TaskId>> = Map(),
+  short_of_space: List<TaskId> = [],   // Likewise, after any guess is settled.
   stalled_pipes: Set<PipeId> = Set(),  // Their queues weren't served in full, for lack of space.
 
   // The tasks that the current event may have unblocked, and the pipes that it has changed.

@@ -1,6 +1,6 @@
 // Output that's waiting for its guesses to be confirmed.
 
-import ./mask { Mask, Slot, slot_count }
+import ./mask { Mask, Slot, no_guesses, slot_count }
 
 pub type Output =
   | line(Text)
@@ -8,12 +8,21 @@ pub type Output =
 
 pub data Held { awaits: Mask, output: Output }
 
-// The held output is oldest first.
-pub type Outbox { pub readonly held: List<Held> }
+pub type Outbox {
+  pub readonly held: List<Held> = [],  // Oldest first.
+
+  // For each item, all that it and those before it await. With this, settling a guess needn't look
+  // at what was held before the guess was made.
+  awaited: List<Mask> = [],
+}
   // Nothing is held without a guess that will release or discard it.
   claim every item in @held { not item.awaits.is_empty() }
+  claim @awaited.size == @held.size
+  claim every i in 0..@held.size {
+    every j in 0..=i { @awaited[i].covers(@held[j].awaits) }
+  }
 
-pub fn Outbox.new() -> Outbox { Outbox { held: [] } }
+pub fn Outbox.new() -> Outbox { Outbox {} }
 
 // Returns the output if it depends on no guess, and otherwise holds it.
 pub fn Outbox.pass(edit self, take output: Output, awaits: Mask) -> Output? {
@@ -24,7 +33,7 @@ pub fn Outbox.pass(edit self, take output: Output, awaits: Mask) -> Output? {
   }
 
   if awaits.is_empty() { return output }
-  @held.push(Held { awaits, output })
+  @hold(Held { awaits, output })
   none
 }
 
@@ -33,18 +42,23 @@ pub fn Outbox.confirm(edit self, slot: Slot) -> List<Output> {
   claim result == (old self).released_by(slot)
   claim @held == (old self).still_held_after(slot)
 
-  var released = List<Output>(), kept = List<Held>()
-  kept.reserve(@held.size)
-  for item in take @held.take() {
+  var released = List<Output>()
+  later = @take_from_first(Mask.only(slot))
+  spec earlier = @held
+  spec taken = later
+  proof passes_over(earlier, taken, slot)
+  for at, item in take later {
+    invariant released == released_from(taken[..at], slot)
+    invariant @held == earlier + left_of(taken[..at], slot)
+
     awaits = item.awaits.without(slot)
     if awaits.is_empty() {
       released.push(item.output)
     } else {
-      kept.push(Held { awaits, output: item.output })
+      @hold(Held { awaits, output: item.output })
     }
   }
 
-  @held = kept
   released
 }
 
@@ -52,11 +66,32 @@ pub fn Outbox.confirm(edit self, slot: Slot) -> List<Output> {
 pub fn Outbox.discard(edit self, guesses: Mask) {
   claim @held == (old self).kept_despite(guesses)
 
-  @held.retain(item => not item.awaits.overlaps(guesses))
+  for item in take @take_from_first(guesses) {
+    if not item.awaits.overlaps(guesses) { @hold(item) }
+  }
 }
 
-pub spec fn Outbox.still_held_after(self, slot: Slot) -> [Held] {
-  @held
+fn Outbox.hold(edit self, take item: Held) {
+  proved require not item.awaits.is_empty()
+  claim @held == old @held + [old item]
+
+  @awaited.push(item.awaits.union(@awaited.last() else no_guesses))
+  @held.push(item)
+}
+
+// Takes out the first item that awaits any of these guesses, and all that follow it.
+fn Outbox.take_from_first(edit self, guesses: Mask) -> List<Held> {
+  claim @held + result == old @held
+  claim every item in @held { not item.awaits.overlaps(guesses) }
+
+  while @awaited.last() is some(awaited) and awaited.overlaps(guesses) { _ = @awaited.pop() }
+  @held.split_off(@awaited.size)
+}
+
+pub spec fn Outbox.still_held_after(self, slot: Slot) -> [Held] { left_of(@held, slot) }
+
+spec fn left_of(held: [Held], slot: Slot) -> [Held] {
+  held
     .filter(item => not item.awaits_only(slot))
     .map(item => Held { awaits: item.awaits.without(slot), output: item.output })
 }
@@ -69,6 +104,19 @@ pub spec fn Held.awaits_only(self, slot: Slot) -> Bool {
   every other in 0..slot_count { other == slot or not @awaits.has(other) }
 }
 
-pub spec fn Outbox.released_by(self, slot: Slot) -> [Output] {
-  @held.filter(item => item.awaits_only(slot)).map(item => item.output)
+pub spec fn Outbox.released_by(self, slot: Slot) -> [Output] { released_from(@held, slot) }
+
+spec fn released_from(held: [Held], slot: Slot) -> [Output] {
+  held.filter(item => item.awaits_only(slot)).map(item => item.output)
+}
+
+// A right guess does nothing to the items that come before the first that awaits it.
+proof fn passes_over(earlier: [Held], later: [Held], slot: Slot) {
+  require every item in earlier { not item.awaits.is_empty() and not item.awaits.has(slot) }
+  claim released_from(earlier + later, slot) == released_from(later, slot)
+  claim left_of(earlier + later, slot) == earlier + left_of(later, slot)
+
+  prove earlier.filter(item => not item.awaits_only(slot)) == earlier
+  prove every item in earlier { item.awaits.without(slot) == item.awaits }
+  prove left_of(earlier, slot) == earlier
 }

@@ -58,6 +58,11 @@ pub fn Pipe.is_closed(self) -> Bool { @closed_under is not none }
 pub fn Pipe.blocks_readers(self) -> Bool { @size() == 0 and not @is_closed() }
 pub fn Pipe.blocks_writers(self) -> Bool { @size() == @capacity and not @is_closed() }
 
+pub fn Pipe.has_unblocked_waiter(self) -> Bool {
+  (not @readers.is_empty() and not @blocks_readers())
+    or (not @writers.is_empty() and not @blocks_writers())
+}
+
 // Takes a task that could now go on out of its queue. With `only_if_certain`, it leaves those to
 // whom the pipe would pass a guess.
 pub fn Pipe.next_unblocked(edit self, only_if_certain: Bool) -> TaskId? {

@@ -77,7 +77,6 @@ fn Kernel.write(edit self, id: TaskId, pipe: PipeId, take text: Text) {
   was_open = @pipes[pipe.index].write(text, guesses)
   @dependents.add(:pipe(pipe), @pipes[pipe.index].mask().minus(before.guesses))
   @note_pipe_change(pipe, before)
-  if @pipes[pipe.index].blocks_writers() { @retry_stalled_after(:filled(pipe)) }
   @reply(id, if was_open { :done } else { :closed })
 }
 
@@ -93,7 +92,6 @@ fn Kernel.read(edit self, id: TaskId, pipe: PipeId) {
   message = @pipes[pipe.index].read(guesses)
   @dependents.add(:pipe(pipe), @pipes[pipe.index].mask().minus(before.guesses))
   @note_pipe_change(pipe, before)
-  if message is not none and @pipes[pipe.index].size() == 0 { @retry_stalled_after(:emptied(pipe)) }
   @reply(id, if take message is some(text) { :message(text) } else { :closed })
 }
 
@@ -105,8 +103,6 @@ fn Kernel.close(edit self, id: TaskId, pipe: PipeId) {
     (old @pipes)[pipe.index],
   )
 
-  // A stalled write to this pipe no longer needs room, so it may no longer depend on any guess.
-  if not @pipes[pipe.index].is_closed() { @retry_stalled() }
   (before, guesses) = (@stake_of(:pipe(pipe)), @mask_of(id))
   @pipes[pipe.index].close(guesses)
   @dependents.add(:pipe(pipe), @pipes[pipe.index].mask().minus(before.guesses))
@@ -116,7 +112,7 @@ fn Kernel.close(edit self, id: TaskId, pipe: PipeId) {
 
 fn Kernel.note_pipe_change(edit self, pipe: PipeId, before: Stake) {
   @account_for(:pipe(pipe), before)
-  @changed_pipes.push(pipe)
+  @announce_pipe(pipe)
 }
 
 fn Kernel.fork(edit self, parent: TaskId) {
@@ -180,7 +176,7 @@ fn Kernel.end_task(edit self, id: TaskId, ending: Ending) {
   @unschedule(id)
   @tasks[id.index].state.end(ending, @now)
   while @tasks[id.index].joiners.pop_front() is some(joiner) { @retry(joiner) }
-  @retry_stalled_after(:freed(id))
+  @announce(:ended(id))
 }
 
 // Finishes a task's call. The task sees the reply after the call's own cost and `delay`.

@@ -2,21 +2,21 @@
 
 part of kernel
 
-// What another task can do to end a stall. Any stall can also end when a guess is settled, a pipe
-// is closed or a predictor is switched on, and all of them are tried again then.
+// Something that may end a stall. A stalled task is also tried again whenever one of its own
+// guesses is confirmed.
 type Change =
+  | switched_on(PredictorId)
   | emptied(PipeId)
-  | filled(PipeId)
-  | freed(TaskId)  // The task has ended, or has stopped waiting for guesses.
+  | filled_or_closed(PipeId)
+  | closed(PipeId)
+  | ended(TaskId)
+  | went_on(TaskId)  // The task is no longer stalled.
 
-// Each change has a flag of its own, since a hash for every stall would slow a busy run.
-fn Change.flag(self) -> Size {
-  match self {
-    :emptied(pipe) => 3 * pipe.index
-    :filled(pipe) => 3 * pipe.index + 1
-    :freed(task) => 3 * task.index + 2
-  }
-}
+// How long a call has to wait on account of guesses.
+type Stall =
+  | for_own_guesses
+  | for_space  // Or for a bit. Any guess may free some when it's settled, and nothing else does.
+  | until(Change)
 
 // Carries out a task's call, or else has the task wait for what's in the way.
 fn Kernel.attempt(edit self, id: TaskId) {
@@ -28,7 +28,7 @@ fn Kernel.attempt(edit self, id: TaskId) {
 
   if @blocker(@tasks[id.index].state.call()) is some(wait) { return @start_waiting(id, wait) }
   footprint = @footprint(id)
-  if @must_stall(id, footprint) { return @start_waiting(id, :for_guesses) }
+  if @stall_for(id, footprint) is some(stall) { return @start_stall(id, stall, footprint) }
   prove if footprint.changes is some(:task(other)) { @target_of_call(id) == other.index }
   @tasks[id.index].state.busy_until = @now + @settings.call_time
   @spread(id, footprint)
@@ -59,17 +59,21 @@ fn Kernel.blocker(self, call: Call) -> Wait? {
   }
 }
 
-// Whether a call that isn't blocked has to wait for guesses to be settled.
-fn Kernel.must_stall(self, id: TaskId, footprint: Footprint) -> Bool {
-  if footprint.guesses.is_empty() { return false }
+// Says why a call that isn't blocked has to wait, if it does. Of several reasons, any one will do.
+fn Kernel.stall_for(self, id: TaskId, footprint: Footprint) -> Stall? {
+  if footprint.guesses.is_empty() { return none }
   match @tasks[id.index].state.call() {
-    :submit(_) => true
-    :check(check) => not @can_guess(id, check) and not @question_awaits(id).is_empty()
-    else => {
-      not @has_space(@space_needed(id, footprint))
-        or @would_spread_a_held_question(id, footprint)
-        or @would_prolong_a_stall(footprint)
-    }
+    :submit(_) => :for_own_guesses
+    :check(check) if @can_guess(id, check) or @question_awaits(id).is_empty() => none
+    :check(check) if not @predictors[check.predictor.index].is_on =>
+      :until(:switched_on(check.predictor))
+    :check(_) if @has_its_share_of_guesses(id) => :for_own_guesses
+    :check(_) => :for_space
+    _ if @would_spread_a_held_question(id, footprint) => :for_own_guesses
+    :signal(target, _) | :kill(target) if @would_prolong_a_stall(target, footprint) =>
+      :until(:went_on(target))
+    _ if not @has_space(@space_needed(id, footprint)) => :for_space
+    else => none
   }
 }
 
@@ -81,10 +85,8 @@ fn Kernel.would_spread_a_held_question(self, id: TaskId, footprint: Footprint) -
 }
 
 // A stalled task is given no new guesses, or a stream of signals could keep it waiting forever.
-fn Kernel.would_prolong_a_stall(self, footprint: Footprint) -> Bool {
-  footprint.changes is some(:task(target))
-    and @tasks[target.index].wait == :for_guesses
-    and not @mask_of(target).covers(footprint.guesses)
+fn Kernel.would_prolong_a_stall(self, target: TaskId, footprint: Footprint) -> Bool {
+  @tasks[target.index].wait == :for_guesses and not @mask_of(target).covers(footprint.guesses)
 }
 
 fn Kernel.give_turn(edit self, id: TaskId) {
@@ -98,29 +100,36 @@ fn Kernel.start_waiting(edit self, id: TaskId, wait: Wait) {
     :for_message(pipe) => @pipes[pipe.index].readers.push_back(id)
     :for_room(pipe) => @pipes[pipe.index].writers.push_back(id)
     :for_exit(other) => @tasks[other.index].joiners.push_back(id)
-    :for_signal => {}
-    :for_guesses => {
-      @stalled.push(id)
-      if change_that_bears_on(@tasks[id.index].state) is some(change) {
-        if change.flag() >= @may_be_awaited.size {
-          @may_be_awaited.grow_to(change.flag() + 1, false)
-        }
-
-        @may_be_awaited[change.flag()] = true
-      }
-    }
+    :for_signal | :for_guesses => {}
   }
 }
 
-// Only a settled guess frees space, and a stalled task is given no new guesses. So a stall lasts
-// until the call has nothing left to change, or is blocked, or its target stops waiting.
-fn change_that_bears_on<P: Program>(state: State<P>) -> Change? {
-  match state.phase {
-    :calling(:read(pipe)) => :emptied(pipe)
-    :calling(:write(pipe, _)) => :filled(pipe)
-    :calling(:signal(target, _) | :kill(target)) => :freed(target)
-    else => none
+fn Kernel.start_stall(edit self, id: TaskId, stall: Stall, footprint: Footprint) {
+  @start_waiting(id, :for_guesses)
+  match stall {
+    :for_own_guesses => {}
+    :for_space => @short_of_space.push(id)
+    :until(change) => @watch(change, id)
   }
+
+  // Whatever its reason, a stall is over once the call is blocked or has nothing left to change.
+  if footprint.changes is not none {
+    @watch(change_that_forestalls(@tasks[id.index].state.call()), id)
+  }
+}
+
+fn change_that_forestalls(call: Call) -> Change {
+  match call {
+    :read(pipe) => :emptied(pipe)
+    :write(pipe, _) => :filled_or_closed(pipe)
+    :close(pipe) => :closed(pipe)
+    :signal(target, _) | :kill(target) => :ended(target)
+    else => panic("no other call changes a pipe or a task that's already there")
+  }
+}
+
+fn Kernel.watch(edit self, change: Change, id: TaskId) {
+  @watchers.get_or_insert_by(change, () => Set()).add(id)
 }
 
 // Takes a task out of its queue, or calls off its alarm, so that nothing will wake it.
@@ -133,7 +142,8 @@ fn Kernel.unschedule(edit self, id: TaskId) {
     :for_message(pipe) => leave(edit @pipes[pipe.index].readers, id)
     :for_room(pipe) => leave(edit @pipes[pipe.index].writers, id)
     :for_exit(other) => leave(edit @tasks[other.index].joiners, id)
-    :for_signal | :for_guesses => {}  // A stalled task that's no longer waiting is passed over.
+    :for_signal => {}
+    :for_guesses => @announce(:went_on(id))
   }
 }
 
@@ -149,22 +159,28 @@ fn leave(edit queue: Deque<TaskId>, id: TaskId) {
 
 fn Kernel.retry(edit self, id: TaskId) { _ = @retries.put(@tasks[id.index].turn, id) }
 
-fn Kernel.retry_stalled(edit self) {
-  while @stalled.pop() is some(id) { @retry(id) }
-  for pipe in @stalled_pipes { @changed_pipes.push(pipe) }
-  @stalled_pipes.clear()
+fn Kernel.retry_if_stalled(edit self, id: TaskId) {
+  if @tasks[id.index].wait == :for_guesses { @retry(id) }
 }
 
-fn Kernel.retry_stalled_after(edit self, change: Change) {
-  if @may_be_awaited.get(change.flag()) != true { return }
-  @may_be_awaited[change.flag()] = false
-  for id in take @stalled.take() {
-    if change_that_bears_on(@tasks[id.index].state) == change {
-      @retry(id)
-    } else {
-      @stalled.push(id)
-    }
+fn Kernel.announce(edit self, change: Change) {
+  for id in take (@watchers.swap_remove(change) else return) { @retry_if_stalled(id) }
+}
+
+// Has a pipe's queues served, and tells the tasks that are stalled on it what's become of it.
+fn Kernel.announce_pipe(edit self, id: PipeId) {
+  @changed_pipes.push(id)
+  if @pipes[id.index].size() == 0 { @announce(:emptied(id)) }
+  if @pipes[id.index].is_closed() { @announce(:closed(id)) }
+  if @pipes[id.index].is_closed() or @pipes[id.index].blocks_writers() {
+    @announce(:filled_or_closed(id))
   }
+}
+
+fn Kernel.announce_settled(edit self) {
+  for id in take @short_of_space.take() { @retry_if_stalled(id) }
+  for pipe in @stalled_pipes { @changed_pipes.push(pipe) }
+  @stalled_pipes.clear()
 }
 
 // Finishes the calls that the current event has unblocked. A pipe's waiters are served one at a
@@ -174,9 +190,7 @@ fn Kernel.retry_waiters(edit self) {
     // One that has been killed or rolled back in the meantime is no longer waiting.
     wait = @tasks[id.index].wait.take() else continue
     @attempt(id)
-    if wait == :for_guesses and @tasks[id.index].wait != :for_guesses {
-      @retry_stalled_after(:freed(id))
-    }
+    if wait == :for_guesses and @tasks[id.index].wait != :for_guesses { @announce(:went_on(id)) }
   }
 }
 
@@ -186,7 +200,7 @@ fn Kernel.next_retry(edit self) -> TaskId? {
     // then be tried all over again for each guess that's settled.
     is_space_short = not @has_space(2)
     if @pipes[pipe.index].next_unblocked(is_space_short) is some(id) { return id }
-    if is_space_short { @stalled_pipes.add(pipe) }
+    if @pipes[pipe.index].has_unblocked_waiter() { @stalled_pipes.add(pipe) }
     @changed_pipes.pop()
   }
 
