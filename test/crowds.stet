@@ -143,6 +143,13 @@ fn Scene.add_traffic(edit self, traffic: Traffic) {
   @machine.spawn(caller(calls))
 }
 
+// Adds a pool of tasks that wait for a message, and one that kills them, oldest first.
+fn Scene.add_purge(edit self) {
+  pipe = @machine.add_pipe(1)
+  pool = List.filled_by(5 * size, _ => @machine.spawn(caller([:read(pipe)])))
+  @machine.spawn(caller([Call.work(1s)].list() + pool.map(task => Call.kill(task))))
+}
+
 type Failure = unfinished | too_slow(Int)
 
 fn Scene.nanos_per_call(self) -> Int {
@@ -178,5 +185,8 @@ fn main() {
     }
   }
 
+  var scene = Scene.new(1024)
+  scene.add_purge()
+  failures += Int(not scene.is_quick("killing a pool"))
   if failures > 0 { fail Failure.too_slow(failures) }
 }
