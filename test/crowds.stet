@@ -2,6 +2,7 @@
 // crowd is timed beside some traffic, and the cost of a call is compared with that in plain
 // traffic.
 
+import random
 import runahead {
   Answer, Call, Check, Machine, PipeId, PredictorId, Program, Reply, Settings, World,
 }
@@ -31,8 +32,8 @@ type Server {}
 Server is World {
   fn version_of(edit self, file: Str, _now: Duration) -> Answer {
     Answer {
-      value: if file == "new" { 2 } else { 1 },
-      delay: if file == "slow" { 9h } else { 20ms },
+      value: if file.starts_with("new") { 2 } else { 1 },
+      delay: if file.ends_with("slow") { 9h } else { 20ms },
     }
   }
 
@@ -143,11 +144,28 @@ fn Scene.add_traffic(edit self, traffic: Traffic) {
   @machine.spawn(caller(calls))
 }
 
-// Adds a pool of tasks that wait for a message, and one that kills them, oldest first.
-fn Scene.add_purge(edit self) {
-  pipe = @machine.add_pipe(1)
-  pool = List.filled_by(5 * size, _ => @machine.spawn(caller([:read(pipe)])))
-  @machine.spawn(caller([Call.work(1s)].list() + pool.map(task => Call.kill(task))))
+type Awaited = message | room | exit
+type Order = oldest_first | newest_first | shuffled
+
+// Adds a pool of tasks that wait in one queue, and a task that takes them out of it in some order,
+// first by signaling them on a wrong guess, and then by killing them.
+fn Scene.add_purge(edit self, awaited: Awaited, order: Order) {
+  (empty, full) = (@machine.add_pipe(1), @machine.add_pipe(1))
+  filler = @machine.spawn(caller([:write(full, "message"), :work(99h)]))
+  call: Call = match awaited {
+    :message => :read(empty)
+    :room => :write(full, "message")
+    :exit => :join(filler)
+  }
+
+  var pool = List.filled_by(3 * size, _ => @machine.spawn(caller([call]))), rng = random.new(1)
+  if order == :newest_first { pool.reverse() }
+  if order == :shuffled { rng.shuffle(edit pool) }
+  var calls: List<Call> = [check(@predictor, "new slow")]
+  calls.append(pool.map(task => Call.signal(task, 1)))
+  calls.push(:work(10h))
+  calls.append(pool.map(task => Call.kill(task)))
+  @machine.spawn(caller(calls))
 }
 
 type Failure = unfinished | too_slow(Int)
@@ -185,8 +203,13 @@ fn main() {
     }
   }
 
-  var scene = Scene.new(1024)
-  scene.add_purge()
-  failures += Int(not scene.is_quick("killing a pool"))
+  for awaited in Awaited.all {
+    for order in Order.all {
+      var scene = Scene.new(10 * size)
+      scene.add_purge(awaited, order)
+      failures += Int(not scene.is_quick("leaving a queue for {awaited}, {order}"))
+    }
+  }
+
   if failures > 0 { fail Failure.too_slow(failures) }
 }
