@@ -2,7 +2,6 @@
 
 part dependence, guessing, rules, syscalls, waiting, lemmas/kernel
 
-import sorted { SortedMap }
 import ./agenda { Agenda, Entry, Ticket }
 import ./calls { Call, Check, Ending, PipeId, PredictorId, Program, Reply, TaskId }
 import ./dependents { Dependents, Object }
@@ -12,9 +11,10 @@ import ./outbox { Held, Outbox, Output }
 import ./outside { Contact, Outside }
 import ./pipe { Pipe }
 import ./predictor { Predictor }
+import ./queue { Queue, Turn }
 import ./report { Activity, Run, TraceEntry }
 import ./settings { Settings }
-import ./task { Phase, State, Task, Turn, Wait }
+import ./task { Phase, State, Task, Wait }
 import ./world { World }
 
 // Sums of times are clamped, so what's due after this moment is never really due.
@@ -53,7 +53,7 @@ type Kernel<P: Program, W: World> {
   stalled_pipes: Set<PipeId> = Set(),  // Their queues weren't served in full, for lack of space.
 
   // The tasks that the current event may have unblocked, and the pipes that it has changed.
-  retries: SortedMap<Turn, TaskId> = SortedMap(),
+  retries: Queue = Queue.new(),
   changed_pipes: List<PipeId> = [],
 }
   // Whatever depends on a guess will be found when it's settled.

@@ -10,6 +10,7 @@ import ./backlog { Backlog, Message, is_confirmed, surviving }
 import ./calls { TaskId }
 import ./history { History, guesses_gained_by }
 import ./mask { Mask, Slot, no_guesses, slot_count }
+import ./queue { Queue }
 
 pub type Pipe {
   capacity: Size,
@@ -22,9 +23,9 @@ pub type Pipe {
   reads: History<Int> = History.new(),
   closed_under: Mask? = none,
 
-  // The tasks that are blocked on this pipe, longest first.
-  pub readers: Deque<TaskId> = Deque(),
-  pub writers: Deque<TaskId> = Deque(),
+  // The tasks that are blocked on this pipe.
+  pub readers: Queue = Queue.new(),
+  pub writers: Queue = Queue.new(),
 }
   claim @first_kept <= @next_read <= @first_kept + @kept.messages.size
   // A message that's been read is kept for just as long as a rollback could go back to it.
@@ -67,9 +68,9 @@ pub fn Pipe.has_unblocked_waiter(self) -> Bool {
 // whom the pipe would pass a guess.
 pub fn Pipe.next_unblocked(edit self, only_if_certain: Bool) -> TaskId? {
   can_read = not @blocks_readers() and (not only_if_certain or @guesses_behind_read().is_empty())
-  if can_read and @readers.pop_front() is some(reader) { return reader }
+  if can_read and @readers.pop() is some(reader) { return reader }
   can_write = not @blocks_writers() and (not only_if_certain or @guesses_behind_write().is_empty())
-  if can_write { @writers.pop_front() } else { none }
+  if can_write { @writers.pop() } else { none }
 }
 
 // A read depends on the reads before it, and on the message or the closing that it finds.

@@ -175,7 +175,7 @@ fn Kernel.end_task(edit self, id: TaskId, ending: Ending) {
 
   @unschedule(id)
   @tasks[id.index].state.end(ending, @now)
-  while @tasks[id.index].joiners.pop_front() is some(joiner) { @retry(joiner) }
+  while @tasks[id.index].joiners.pop() is some(joiner) { @retry(joiner) }
   @announce(:ended(id))
 }
 

@@ -4,6 +4,7 @@ import ./agenda { Ticket }
 import ./calls { Call, Ending, PipeId, Program, Reply, TaskId }
 import ./history { History }
 import ./mask { Mask, Slot, slot_count }
+import ./queue { Queue, Turn }
 
 pub type Phase =
   | unborn           // What a child goes back to if its fork is undone.
@@ -29,9 +30,6 @@ pub data State<P: Program> {
 // Why a call can't be carried out yet.
 pub type Wait = for_message(PipeId) | for_room(PipeId) | for_exit(TaskId) | for_signal | for_guesses
 
-// Counts up as tasks make their calls. Of those that are waiting, the lowest goes first.
-pub type Turn = Int
-
 pub data Task<P: Program> {
   state: State<P>,
   history: History<State<P>> = History.new(),
@@ -39,7 +37,7 @@ pub data Task<P: Program> {
   wait: Wait? = none,
   turn: Turn = 0,
   alarm: Ticket? = none,  // The event that will wake the task. Any earlier one has been called off.
-  joiners: Deque<TaskId> = Deque(),
+  joiners: Queue = Queue.new(),
 }
 
 pub fn Task.new(take program: P) -> Task<P> {

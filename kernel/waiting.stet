@@ -94,18 +94,22 @@ fn Kernel.give_turn(edit self, id: TaskId) {
   @tasks[id.index].turn = @last_turn
 }
 
+// A task goes to the back of its queue, even if it was there before it stalled.
 fn Kernel.start_waiting(edit self, id: TaskId, wait: Wait) {
+  @give_turn(id)
   @tasks[id.index].wait = wait
+  turn = @tasks[id.index].turn
   match wait {
-    :for_message(pipe) => @pipes[pipe.index].readers.push_back(id)
-    :for_room(pipe) => @pipes[pipe.index].writers.push_back(id)
-    :for_exit(other) => @tasks[other.index].joiners.push_back(id)
-    :for_signal | :for_guesses => {}
+    :for_message(pipe) => @pipes[pipe.index].readers.join(turn, id)
+    :for_room(pipe) => @pipes[pipe.index].writers.join(turn, id)
+    :for_exit(other) => @tasks[other.index].joiners.join(turn, id)
+    :for_signal => {}
+    :for_guesses => panic("a stall has its own way to start, and keeps its turn")
   }
 }
 
 fn Kernel.start_stall(edit self, id: TaskId, stall: Stall, footprint: Footprint) {
-  @start_waiting(id, :for_guesses)
+  @tasks[id.index].wait = :for_guesses
   match stall {
     :for_own_guesses => {}
     :for_space => @short_of_space.push(id)
@@ -138,26 +142,17 @@ fn Kernel.unschedule(edit self, id: TaskId) {
 
   @tasks[id.index].alarm = none
   wait = @tasks[id.index].wait.take() else return
+  turn = @tasks[id.index].turn
   match wait {
-    :for_message(pipe) => leave(edit @pipes[pipe.index].readers, id)
-    :for_room(pipe) => leave(edit @pipes[pipe.index].writers, id)
-    :for_exit(other) => leave(edit @tasks[other.index].joiners, id)
+    :for_message(pipe) => @pipes[pipe.index].readers.leave(turn)
+    :for_room(pipe) => @pipes[pipe.index].writers.leave(turn)
+    :for_exit(other) => @tasks[other.index].joiners.leave(turn)
     :for_signal => {}
     :for_guesses => @announce(:went_on(id))
   }
 }
 
-// It searches from the back, where a task that's being rolled back usually is.
-fn leave(edit queue: Deque<TaskId>, id: TaskId) {
-  for at in reverse 0..queue.size {
-    if queue[at] == id {
-      queue.remove(at)
-      return
-    }
-  }
-}
-
-fn Kernel.retry(edit self, id: TaskId) { _ = @retries.put(@tasks[id.index].turn, id) }
+fn Kernel.retry(edit self, id: TaskId) { @retries.join(@tasks[id.index].turn, id) }
 
 fn Kernel.retry_if_stalled(edit self, id: TaskId) {
   if @tasks[id.index].wait == :for_guesses { @retry(id) }
@@ -204,5 +199,5 @@ fn Kernel.next_retry(edit self) -> TaskId? {
     @changed_pipes.pop()
   }
 
-  @retries.pop_first()?.value
+  @retries.pop()
 }
