@@ -134,7 +134,18 @@ pub spec fn Task.has_memory_of(self, was: Task<P>) -> Bool {
 
 // Whether this is the task `was`, which has lost nothing but its dependence on a guess.
 pub spec fn Task.is_freed_from(self, slot: Slot, was: Task<P>) -> Bool {
-  identical(@state, was.state) and @history.mask == was.history.mask.without(slot)
+  identical(@state, was.state)
+    and @history.mask == was.history.mask.without(slot)
+    and @has_kept_checkpoints_of(was)
+}
+
+// Whether each guess that this task still depends on would take it back to where it would have.
+spec fn Task.has_kept_checkpoints_of(self, was: Task<P>) -> Bool {
+  every slot in 0..slot_count {
+    if @history.mask.has(slot) {
+      identical(@history.saved_for(slot), was.history.saved_for(slot))
+    }
+  }
 }
 
 // Whether this is the task `was`, as it was just before it came to depend on a guess. It goes on
@@ -146,6 +157,7 @@ pub spec fn Task.is_back_before(self, slot: Slot, was: Task<P>, new_phase: Phase
       phase: new_phase else saved.phase,
       busy_until: @state.busy_until,
     })
+    and @has_kept_checkpoints_of(was)
     and every other in 0..slot_count {
       @history.mask.has(other) == was.history.precedes(other, slot)
     }
