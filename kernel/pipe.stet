@@ -141,11 +141,6 @@ pub fn Pipe.close(edit self, guesses: Mask) {
 
 pub fn Pipe.confirm(edit self, slot: Slot) {
   claim @is_freed_from(slot, old self)
-  claim every other in 0..slot_count {
-    if other != slot {
-      is_confirmed((old self).unread_since(other), @unread_since(other), slot)
-    }
-  }
 
   @closed_under = @closed_under.map(guesses => guesses.without(slot))
   @kept.confirm(slot)
@@ -178,14 +173,6 @@ pub fn Pipe.confirm(edit self, slot: Slot) {
 pub fn Pipe.roll_back(edit self, slot: Slot) {
   claim @is_back_before(slot, old self)
   claim if not (old self).mask().has(slot) { identical(self, old self) }
-  claim every other in 0..slot_count {
-    @unread_since(other)
-      == if (old @reads).precedes(other, slot) {
-        surviving((old self).unread_since(other), slot)
-      } else {
-        @unread()
-      }
-  }
 
   if @guesses_behind_close().has(slot) { @closed_under = none }
   if @reads.mask.has(slot) { @next_read = @reads.roll_back(slot) }
@@ -210,6 +197,10 @@ pub fn Pipe.roll_back(edit self, slot: Slot) {
   // Whoever read a wrong message depended on it, so by now all such messages are unread.
   prove every i in 0..read_count { not before[i].guesses.has(slot) }
   @kept.discard(slot)
+  prove every message in @kept.messages.items() {
+    before.has(message) and not message.guesses.has(slot)
+  }
+
   proof keeps_start(before, read_count, slot)
   proof none_survive_from(before, read_count + @capacity, slot)
   prove every other in 0..slot_count {
@@ -284,6 +275,11 @@ pub spec fn Pipe.is_freed_from(self, slot: Slot, was: Pipe) -> Bool {
   is_confirmed(was.unread(), @unread(), slot)
     and @closed_under == was.closed_under.map(guesses => guesses.without(slot))
     and was.mask().without(slot).covers(@mask())
+    and every other in 0..slot_count {
+      if other != slot {
+        is_confirmed(was.unread_since(other), @unread_since(other), slot)
+      }
+    }
 }
 
 // Whether this is the pipe `was`, without the writes, reads and close that depended on a guess.
@@ -292,4 +288,12 @@ pub spec fn Pipe.is_back_before(self, slot: Slot, was: Pipe) -> Bool {
     and @closed_under
       == (if was.guesses_behind_close().has(slot) { none } else { was.closed_under })
     and was.mask().without(slot).covers(@mask())
+    and every other in 0..slot_count {
+      @unread_since(other)
+        == if was.reads.precedes(other, slot) {
+          surviving(was.unread_since(other), slot)
+        } else {
+          @unread()
+        }
+    }
 }
