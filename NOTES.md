@@ -7,6 +7,20 @@
   another, with only the work between them hidden. An owner who counts a read-only question as
   harmless can set `questions_are_harmless`, which gains far more. It's off unless asked for, and is
   the only exception to rule 1.
+- **May a harmless question pass a held line?** With that setting it does, which is the only exception
+  to rule 5. If showing a line can change a file, a task is then told that a file it has just changed
+  is unchanged. Holding the question instead would cost a job that prints most of its gain.
+- **Should a panic on a wrong guess be undone?** A panic in a `Program` ends the whole run, even if a
+  guess caused it, as when a job that has no copy of a file is told that it's unchanged. Undoing it
+  would mean running each step on a guess in isolation, on a copy of the task.
+- **Should a signal wait for the next `:pause`?** It doesn't, so a rollback that delays the sleeper
+  can leave a run stuck that would finish without guesses. A task that notes its signals in
+  `on_signal`, and looks before it pauses, is safe.
+- **Should a pipe be fair while space is short?** A newcomer that has the space it needs passes a
+  queued task that hasn't, and can do so for as long as it keeps coming. Queuing every newcomer would
+  be fair, but would stop tasks that could go on.
+- **Should a handle from another machine be refused?** It's taken for whatever has the same number
+  here, and panics if there's none. To tell machines apart, each would need a name from its maker.
 
 ## Rules that must always hold
 1. Nothing that depends on an unconfirmed guess ever reaches the outside.
@@ -38,12 +52,11 @@
   waiting for its guesses. So two tasks that signal each other can both wait until one is certain.
 - While fewer than two places are free, a task stays in a pipe's queue if the pipe would pass it a
   guess, even if it needs less.
-- Of the tasks in one queue, the one that has waited longest goes first. A task that's rolled back
-  loses its place.
+- Of the tasks in one queue, the one that has waited longest goes first. A task loses its place if
+  it's rolled back, or if its turn at a pipe goes to another while it waits on account of a guess.
 - A pipe stays open until someone closes it, even if all of its writers have ended.
 - Predictors aren't rolled back. They learn from every answer that arrives for a task, even when off.
   An answer doesn't count if its question was undone, or if the task that was waiting for it is dead.
-- A panic in a `Program` ends the whole run, even on a wrong guess.
 - Output that's still held at the time limit is never shown. With no limit, tasks that never end make
   a run that never ends.
 - The longest `Duration` means forever, as work or as an answer's delay. A run that's left waiting

@@ -78,8 +78,10 @@ no harm to ask the server something needlessly, `questions_are_harmless: true` o
 trips too. The demo's night takes 9.1 s without guesses, 6.2 s with them, and 3.3 s that way.
 Guessing can also lose time, and then `report.time_gained()` is negative.
 
-On one core the simulator makes about 14 million calls a second with 8 busy tasks, and 6 million with
-10,000 (test/large_runs.stet).
+On one core the simulator makes about 13 million calls a second with 8 busy tasks, and 3 million with
+10,000 (test/large_runs.stet). Tasks and output that wait for a slow answer don't slow the rest
+(test/crowds.stet). The exception is tasks that wait for space, which are all tried again whenever a
+guess is settled. If there are thousands of those, give them more space.
 
 ## What's proved
 These hold of each call and each answer, for any `Program` and `World`. kernel/rules.stet states the
@@ -91,13 +93,13 @@ kernel's part.
 - Any other line or question that's accepted is held once, and awaits all of its task's guesses. The
   world hears it when the last of them proves right, oldest first. If one is wrong or undone, it's
   dropped.
-- The kernel has no other way to the world.
+- The event loop has no other way to the world.
 
 **Dependence and rollback (rules 2 and 3)**
 - A caller comes to depend on the guess that it's given, and on those of the message, the close or
   the task that it finds. Whatever it changes comes to depend on all of the caller's: a message, a
   pipe's reading or closing, a child, or the target of a signal or a kill. It changes nothing else.
-- A write to an open pipe takes on just those of its guesses whose rollback would leave it no room.
+- A write to an open pipe takes on a guess just if it needs the room from a read that was made on it.
 - A task has one checkpoint for each of its guesses, with its memory from just before it gained that
   guess, whichever others were added, confirmed or rolled back since.
 - A wrong guess puts every task that depends on it back to that checkpoint, with just the guesses that
@@ -121,6 +123,7 @@ queue. These are only tested:
 - That a task waits only when it has to. A kernel that never let one go on would meet every claim.
 - That a read takes on no more of a pipe's guesses than it needs, nor a child or a target
   more than its caller's.
+- That the world hears nothing of the run without guesses, or before or after the event loop.
 - That each answer is scored, and that a predictor that's off isn't used.
 
 The proofs know what the world has been told from a record that the three one-line calls in
@@ -137,7 +140,8 @@ or a crowd of tasks. tests/audit.tests follows each one on a plain kernel that h
 checkpoints, and replays it from the start after each wrong guess. The two have to agree on:
 - every call and reply, who's rolled back, the space in use, and what the outside sees and when;
 - the moment at which each task goes on, and that each wait has one of the reasons in NOTES.md;
+- that tasks which wait only on account of guesses go on in the order of their calls;
 - when a guess is made, and when a predictor is switched off or on;
 - the work that's kept and repeated, and the time gained. The run without guesses is audited too.
 
-The order in which waiting tasks are served is tested on worked examples.
+The order of a pipe's queues, and of joiners, is tested on worked examples.

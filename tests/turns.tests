@@ -2,6 +2,7 @@
 // audit allows any order in a pipe's queue or among joiners, but another one could leave a task
 // waiting forever.
 
+import runahead { Settings }
 import ./helpers {
   Line, check, close, join, new_machine, print, read_from, script, seen_outside, signal, submit,
   work, write,
@@ -59,4 +60,35 @@ test "orders keep their turns when another waiting task closes a pipe" {
   machine.spawn(script([check("old slow")].list() + forks))
   machine.spawn(script([check("old"), check("old"), work(2), close(pipe)]))
   expect seen_outside(machine).last_items(2) == ["300 submit 1", "300 submit 3"]
+}
+
+test "a reader that can't take its turn, since its question is held, goes to the back" {
+  var machine = new_machine()
+  pipe = machine.add_pipe(1)
+  machine.spawn(script([check("old"), check("old"), read_from(pipe), print("1")]))
+  for turn in [2, 3] {
+    machine.spawn(script([work(turn), read_from(pipe), print("{turn}")]))
+  }
+
+  machine.spawn(script([
+    work(10),
+    write(pipe, "a"),
+    work(400),
+    write(pipe, "b"),
+    work(10),
+    write(pipe, "c"),
+  ]))
+  expect seen_outside(machine).filter(line => line.contains("show"))
+    == ["10 show 2", "410 show 3", "420 show 1"]
+}
+
+// NOTES.md asks the owner about this.
+test "while space is short, a queued reader is passed by each newcomer that needs less" {
+  space = each(4, 5)
+  var machine = new_machine(Settings { checkpoint_space: space })
+  pipe = machine.add_pipe(1)
+  round = [check("old"), :fork([write(pipe, "a")]), work(1), read_from(pipe), work(100)]
+  machine.spawn(script([read_from(pipe), print("served")]))
+  machine.spawn(script(List.filled(50, 0).flat_map(_ => round.list()) + [write(pipe, "last")]))
+  expect seen_outside(machine).has(if space == 4 { "5052 show served" } else { "100 show served" })
 }
