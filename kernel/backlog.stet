@@ -84,7 +84,6 @@ pub fn Backlog.discard(edit self, slot: Slot) {
   prove surviving(before[..start], slot) == before[..start]
   for at, message in take later {
     invariant @messages.items() == surviving(before[..start + at], slot)
-    invariant if not (old @tentative).guesses.has(slot) { identical(self, old self) }
 
     if not message.guesses.has(slot) { @push(message) }
   }
@@ -98,7 +97,6 @@ fn Backlog.take_from_first(edit self, slot: Slot) -> List<Message> {
   var taken = Deque<Message>()
   while @tentative.guesses.has(slot) {
     invariant @messages.items() + taken.items() == (old @messages).items()
-    invariant if not (old @tentative).guesses.has(slot) { identical(self, old self) }
 
     taken.push_front(@pop_newest())
   }
@@ -132,8 +130,6 @@ proof fn ignores_certain(tally: Tally, messages: [Message], count: Int) {
   require 0 <= count < messages.size, messages[0].guesses == no_guesses
   require tally.is_of(messages[..count + 1])
   claim tally.is_of(messages[1..][..count])
-
-  prove messages[..count + 1] == [messages[0]] + messages[1..][..count]
 }
 
 // Whether these are the same messages, which no longer depend on the guess in `slot`.

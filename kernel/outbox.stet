@@ -118,5 +118,4 @@ proof fn passes_over(earlier: [Held], later: [Held], slot: Slot) {
 
   prove earlier.filter(item => not item.awaits_only(slot)) == earlier
   prove every item in earlier { item.awaits.without(slot) == item.awaits }
-  prove left_of(earlier, slot) == earlier
 }
