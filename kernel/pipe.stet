@@ -197,10 +197,14 @@ pub fn Pipe.roll_back(edit self, slot: Slot) {
   // Whoever read a wrong message depended on it, so by now all such messages are unread.
   prove every i in 0..read_count { not before[i].guesses.has(slot) }
   @kept.discard(slot)
+
+  // No part of the pipe has gained a guess, or still has this one.
   prove every message in @kept.messages.items() {
     before.has(message) and not message.guesses.has(slot)
   }
 
+  prove (old @kept).tentative.guesses.without(slot).covers(@kept.tentative.guesses)
+  prove (old @reads).mask.without(slot).covers(@reads.mask)
   proof keeps_start(before, read_count, slot)
   proof none_survive_from(before, read_count + @capacity, slot)
   prove every other in 0..slot_count {
