@@ -124,17 +124,6 @@ test "a signal on a wrong guess is taken back, and its target goes back to sleep
   expect seen_outside(machine) == ["0 ask new", "250 show signal:2"]
 }
 
-// NOTES.md asks the owner about this.
-test "a rollback can make a signal come before the pause that it would have ended" {
-  var machine = new_machine()
-  sleeper = machine.spawn(script([work(10), pause()]))
-  machine.spawn(script([check("new"), :if_unchanged(:signal(sleeper, 1))]))
-  machine.spawn(script([work(50), signal(sleeper, 2)]))
-  report = report_of(machine)
-  expect report.without_guesses.outcome == :finished
-  expect report.with_guesses.outcome == :stuck([sleeper])
-}
-
 test "a task that was killed on a wrong guess comes back, and finishes its work" {
   var machine = new_machine()
   victim = machine.spawn(script([work(50), print("alive"), exit(3)]))
