@@ -4,8 +4,15 @@
 import runahead { Call, Ending, PipeId, Program, Reply, TaskId }
 import ./chaos { Wanderer }
 
-pub type Status = ready(Reply) | in_call(Call) | signaled_in_pause | over(Ending)
-pub data PlainTask { program: Wanderer, status: Status = :ready(:started) }
+pub type Status = ready(Reply) | in_call(Call) | over(Ending)
+
+pub data PlainTask {
+  program: Wanderer,
+  status: Status = :ready(:started),
+  signals_received: Int = 0,
+  pauses_ended: Int = 0,
+}
+
 pub data PlainPipe { capacity: Size, messages: List<Text> = [], is_closed: Bool = false }
 pub data Plain { tasks: Map<TaskId, PlainTask>, pipes: Map<PipeId, PlainPipe> }
 
@@ -16,11 +23,7 @@ pub fn Plain.task(self, id: TaskId) -> edit PlainTask {
 pub fn Plain.pipe(self, id: PipeId) -> edit PlainPipe { @pipes.get(id) else panic("no such pipe") }
 
 pub fn Plain.call_of(self, id: TaskId) -> Call? {
-  match @task(id).status {
-    :in_call(call) => call
-    :signaled_in_pause => :pause
-    :ready(_) | :over(_) => none
-  }
+  if @task(id).status is :in_call(call) { call } else { none }
 }
 
 pub fn Plain.ending_of(self, id: TaskId) -> Ending? {
@@ -35,7 +38,7 @@ pub fn Plain.can_finish(self, id: TaskId) -> Bool {
     :read(pipe) => @pipe(pipe).is_closed or @pipe(pipe).messages.size > 0
     :write(pipe, _) => @pipe(pipe).is_closed or @pipe(pipe).messages.size < @pipe(pipe).capacity
     :join(other) => @ending_of(other) is not none
-    :pause => @task(id).status is :signaled_in_pause
+    :pause => @task(id).signals_received > @task(id).pauses_ended
     else => true
   }
 }
@@ -55,7 +58,11 @@ pub fn Plain.finish(edit self, id: TaskId, reply: Reply) {
   @task(id).status = :ready(reply)
   match call {
     :check(_) | :submit(_) => {}
-    :work(_) | :print(_) | :pause => expect reply == :done
+    :work(_) | :print(_) => expect reply == :done
+    :pause => {
+      expect reply == :done
+      @task(id).pauses_ended += 1
+    }
     :write(pipe, text) => {
       expect reply == if @pipe(pipe).is_closed { :closed } else { :done }
       if reply == :done { @pipe(pipe).messages.push(text) }
@@ -76,7 +83,7 @@ pub fn Plain.finish(edit self, id: TaskId, reply: Reply) {
       expect reply == :done
       edit target = @task(other)
       target.program.on_signal(number)
-      if target.status is :in_call(:pause) { target.status = :signaled_in_pause }
+      target.signals_received += 1
     }
     :kill(other) => {
       expect reply == :done
