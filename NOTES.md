@@ -13,9 +13,6 @@
 - **Should a panic on a wrong guess be undone?** A panic in a `Program` ends the whole run, even if a
   guess caused it, as when a job that has no copy of a file is told that it's unchanged. Undoing it
   would mean running each step on a guess in isolation, on a copy of the task.
-- **Should a signal wait for the next `:pause`?** It doesn't, so a rollback that delays the sleeper
-  can leave a run stuck that would finish without guesses. A task that notes its signals in
-  `on_signal`, and looks before it pauses, is safe.
 - **Should a pipe be fair while space is short?** A newcomer that has the space it needs passes a
   queued task that hasn't, and can do so for as long as it keeps coming. Queuing every newcomer would
   be fair, but would stop tasks that could go on.
@@ -31,6 +28,7 @@
 5. Output that turns out to be right appears exactly once, and never before the output that led to it.
 6. A predictor that keeps being wrong is switched off.
 7. A report tells the truth about the time gained and the work repeated, even when guessing lost time.
+8. No signal is lost or used twice, however guesses and rollbacks move it.
 
 ## Other rules
 - Each task has a processor to itself, so work on a guess never slows another task down.
@@ -45,8 +43,9 @@
   work again. A run isn't over until its last guess is settled.
 - Lines from tasks that don't affect each other may come out in another order than without guessing.
   A wrong guess does show in the timing, and so in who wins a race.
-- A signal's handler runs at once, and ends a `:pause` but no other call. A signal that comes before
-  a `:pause` doesn't end it.
+- A signal's handler runs when the signal is sent, and only then. Each signal ends one `:pause`, and
+  no other call: the one under way, or else a later one, which gets `:done` at once. A child starts
+  with no signals saved. A wrong guess takes back both the saving and the using of one.
 - A task whose own question, or one that it depends on, is still held waits before it changes a pipe
   or another task. A signal or a kill waits if it would give a new guess to a task that's already
   waiting for its guesses. So two tasks that signal each other can both wait until one is certain.

@@ -69,7 +69,7 @@ program, with forks, signals and a pipe: `stet build demo/main.stet -o tmp/demo 
 | `:read(pipe)` | `:message(text)` or `:closed` | So do later readers, and writers that need the room |
 | `:fork` | `:parent_of(child)` or `:child_of(parent)` | So does the child |
 | `:signal(task, number)`, `:kill(task)` | `:done`, or `:ended(how)` | Sender and target take on each other's guesses |
-| `:pause`, `:join(task)` | `:done` after a signal, `:ended(how)` | It goes ahead |
+| `:pause`, `:join(task)` | `:done` for each signal, even an earlier one; `:ended(how)` | It goes ahead |
 | `:exit(code)` | | Whoever joins it depends on the guess |
 
 `Machine.new` takes `Settings` (kernel/settings.stet), which has the checkpoint space, the costs, a

@@ -36,7 +36,7 @@ pub type Call =
   | fork  // Copies the task. The caller's reply is `:parent_of`, and the copy's is `:child_of`.
   | join(TaskId)  // Waits for a task to end. The reply is `:ended`.
   | signal(TaskId, Int)  // The reply is `:done`, or `:ended` if the task already has.
-  | pause  // Waits for the next signal. To miss none, note them in `on_signal`, and look first.
+  | pause  // Waits for a signal, unless one came earlier and hasn't yet ended a pause.
   | kill(TaskId)  // The reply is the same as a signal's.
   | exit(Int)
 

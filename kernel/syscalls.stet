@@ -32,7 +32,10 @@ fn Kernel.carry_out(edit self, id: TaskId) {
     :fork => @fork(id)
     :join(other) => @reply(id, :ended(@ending_of(other)))
     :signal(target, number) => if @reply_to_sender(id, target) { @deliver_signal(target, number) }
-    :pause => panic("only a signal ends a pause")
+    :pause => {
+      @tasks[id.index].state.saved_signals -= 1
+      @reply(id, :done)
+    }
     :kill(target) => if @reply_to_sender(id, target) { @end_task(target, :killed) }
     :exit(code) => {
       @record(id, :exited)
@@ -132,7 +135,12 @@ fn Kernel.fork(edit self, parent: TaskId) {
 
   child = @unborn.pop() else @add_unborn_task()
   cost = @depend(child, @mask_of(parent))
-  @tasks[child.index].state = State { ..@tasks[parent.index].state, work_done: 0s }
+  @tasks[child.index].state = State {
+    ..@tasks[parent.index].state,
+    saved_signals: 0,
+    work_done: 0s,
+  }
+
   @reply(parent, :parent_of(child), cost)
   @reply(child, :child_of(parent), cost)
 }
@@ -167,6 +175,8 @@ fn Kernel.deliver_signal(edit self, target: TaskId, number: Int) {
     edit state = @tasks[target.index].state
     state.busy_until = max(state.busy_until, @now + @settings.call_time)
     @reply(target, :done)
+  } else {
+    @tasks[target.index].state.saved_signals += 1
   }
 }
 

@@ -16,6 +16,7 @@ pub type Phase =
 pub data State<P: Program> {
   program: P?,  // An ended task gives up its memory.
   phase: Phase,
+  saved_signals: Size = 0,  // Each found no pause, and will end a later one.
 
   // The task is held up until `busy_until`, and then computes for `work_left`. They're kept apart,
   // since their sum is clamped if the work is endless.

@@ -26,7 +26,7 @@ fn Kernel.attempt(edit self, id: TaskId) {
     @has_made_call(id, old self)
   }
 
-  if @blocker(@tasks[id.index].state.call()) is some(wait) { return @start_waiting(id, wait) }
+  if @blocker(id) is some(wait) { return @start_waiting(id, wait) }
   footprint = @footprint(id)
   if @stall_for(id, footprint) is some(stall) { return @start_stall(id, stall, footprint) }
   prove if footprint.changes is some(:task(other)) { @target_of_call(id) == other.index }
@@ -49,12 +49,12 @@ fn Kernel.attempt(edit self, id: TaskId) {
   prove @has_marked_pipes(id, old self)
 }
 
-fn Kernel.blocker(self, call: Call) -> Wait? {
-  match call {
+fn Kernel.blocker(self, id: TaskId) -> Wait? {
+  match @tasks[id.index].state.call() {
     :read(pipe) if @pipes[pipe.index].blocks_readers() => :for_message(pipe)
     :write(pipe, _) if @pipes[pipe.index].blocks_writers() => :for_room(pipe)
     :join(other) if @tasks[other.index].state.is_alive() => :for_exit(other)
-    :pause => :for_signal
+    :pause if @tasks[id.index].state.saved_signals == 0 => :for_signal
     else => none
   }
 }
