@@ -24,11 +24,12 @@ pub data Script {
   replies: List<Text> = [],
   relative: TaskId? = none,
   was_unchanged: Bool = false,
+  fatal: List<Text> = [],  // It panics on hearing these replies and signals in a row.
 }
 
 pub Script is Program {
   fn step(edit self, reply: Reply) -> Call {
-    if reply is not :started | :done { @replies.push(describe(reply)) }
+    if reply is not :started | :done { @hear(describe(reply)) }
     if reply is :parent_of(other) | :child_of(other) { @relative = other }
     if reply is :child_of(_) and @lines[@next - 1] is :fork(lines) {
       @lines = copy lines
@@ -49,7 +50,14 @@ pub Script is Program {
     }
   }
 
-  fn on_signal(edit self, number: Int) { @replies.push("signal:{number}") }
+  fn on_signal(edit self, number: Int) { @hear("signal:{number}") }
+}
+
+fn Script.hear(edit self, take news: Text) {
+  @replies.push(news)
+  if not @fatal.is_empty() and @replies.last_items(@fatal.size) == @fatal {
+    panic("the script heard something fatal")
+  }
 }
 
 fn Script.latest_relative(self) -> TaskId { @relative else panic("the script has forked") }
@@ -71,6 +79,7 @@ fn describe(reply: Reply) -> Text {
 }
 
 pub fn script(lines: [Line]) -> Script { Script { lines } }
+pub fn fragile(fatal: [Text], lines: [Line]) -> Script { Script { lines, fatal } }
 pub fn work(ms: Size) -> Line { :call(:work(ms * 1ms)) }
 pub fn print(line: Str) -> Line { :call(:print(line)) }
 pub fn submit(order: Str) -> Line { :call(:submit(order)) }
@@ -94,15 +103,16 @@ pub fn check(file: Str) -> Line {
   check_with(machine.add_predictor("files"), file)
 }
 
-// Files whose names start with "new" are at version 2, and the rest at 1. An answer takes 100 ms,
-// or 300 ms if the name ends with "slow". Everything is logged with its time in whole milliseconds.
+// Files whose names start with "new" are at version 2, "blank" is at 0, and the rest are at 1. An
+// answer takes 100 ms, or 300 ms if the name ends with "slow". Everything is logged with its time in
+// whole milliseconds.
 pub data Recorder { log: List<Text> = [], orders: Int = 0 }
 
 pub Recorder is World {
   fn version_of(edit self, file: Str, now: Duration) -> Answer {
     @log.push("{now.ms()} ask {file}")
     Answer {
-      value: if file.starts_with("new") { 2 } else { 1 },
+      value: if file.starts_with("new") { 2 } else if file == "blank" { 0 } else { 1 },
       delay: if file.ends_with("slow") { 300ms } else { 100ms },
     }
   }
