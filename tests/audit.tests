@@ -3,6 +3,7 @@
 import runahead {
   Call, Check, PipeId, PredictorId, Reply, Report, Run, Settings, TaskId, TraceEntry,
 }
+import sim
 import ./chaos { Contact, Kind, Setup, random_setup }
 import ./journal { Journal, Move, Thing }
 import ./plain { Plain, PlainPipe, PlainTask }
@@ -18,6 +19,10 @@ data ComingAnswer { score: Score, turn: Int, guesses: Set<Int> }
 
 // Something that the outside has to see when the last of its guesses is confirmed, and not before.
 data Owed { what: Text, guesses: Set<Int>, settles: Int? = none }
+
+// A signal that may have been tried and taken back, and the guesses that are left of those behind
+// it.
+data FailedSignal { sender: TaskId, guesses: Set<Int> }
 
 type Audit {
   settings: Settings,
@@ -44,6 +49,10 @@ type Audit {
 
   // Tasks that have been unable to finish their calls at some time since they made them.
   were_blocked: Set<TaskId> = Set(),
+
+  // A panic leaves nothing in the trace, so these are all that may have happened.
+  failed_steps: Set<TaskId> = Set(),
+  failed_signals: List<FailedSignal> = [],
 }
 
 fn Audit.new(setup: Setup) -> Audit {
@@ -75,6 +84,7 @@ fn Audit.follow(edit self, entry: TraceEntry) {
     @hear_answers(@now, @turns.get(id) else 0)
     @call_turns[id] = @turn
     _ = @were_blocked.swap_remove(id)
+    @failed_signals.retain(signal => signal.sender != id)
   }
 
   match entry.activity {
@@ -95,6 +105,7 @@ fn Audit.follow(edit self, entry: TraceEntry) {
     :rolled_back => {
       expect @to_roll_back.has(id)
       _ = @to_roll_back.swap_remove(id)
+      _ = @failed_steps.swap_remove(id)
       if @recovering.has(id) { @charge_for_rollback(id) }
     }
   }
@@ -103,6 +114,27 @@ fn Audit.follow(edit self, entry: TraceEntry) {
   for other, _ in @journal.present.tasks {
     if not @journal.present.can_finish(other) { @were_blocked.add(other) }
   }
+
+  @note_panics(@now)
+}
+
+// Notes the panics that may happen from now until `time`, if nothing else does.
+fn Audit.note_panics(edit self, time: Duration) {
+  for id, _ in @journal.present.tasks {
+    if @journal.present.step_would_panic(id) and @now <= @timetable.ready_at(id) <= time {
+      @failed_steps.add(id)
+    }
+
+    if @journal.present.handler_would_panic(id) {
+      guesses = @journal.guesses_behind(@journal.touched_by(id).0)
+      @failed_signals.push_unique(FailedSignal { sender: id, guesses })
+    }
+  }
+}
+
+// A step that has panicked waits for just as long as its task depends on a guess.
+fn Audit.is_step_held(self, id: TaskId) -> Bool {
+  @failed_steps.has(id) and not @guesses_of(id).is_empty()
 }
 
 // Nothing happens from now until `time`, apart from work and the answers that tasks are waiting
@@ -110,6 +142,7 @@ fn Audit.follow(edit self, entry: TraceEntry) {
 fn Audit.pass_time(edit self, time: Duration) {
   @hear_answers(time, 0)
   @expect_no_needless_waits()
+  @note_panics(time)
   expect @times_due().all(due => due >= time)
   for id in @journal.present.live_tasks() {
     work_done = @timetable.work_by(id, time)
@@ -146,13 +179,18 @@ fn Audit.hear_next_answer(edit self, time: Duration, turn: Int) -> Bool {
 fn Audit.times_due(self) -> List<Duration> {
   plain = @journal.present
   busy = plain.live_tasks().filter(id => plain.call_of(id) is none or @recovering.has(id))
-  busy.map(id => @timetable.ready_at(id)) + @open.filter_map((_, guess) => guess.question?.due)
+  busy.filter(id => not @is_step_held(id)).map(id => @timetable.ready_at(id))
+    + @open.filter_map((_, guess) => guess.question?.due)
 }
 
 fn Audit.guesses_of(self, id: TaskId) -> Set<Int> { @journal.guesses_behind([:task(id)]) }
 
 fn Audit.step(edit self, id: TaskId, call: Call) {
-  expect @timetable.ready_at(id) == @now and @timetable.work_left(id) == 0s
+  expect @timetable.ready_at(id) == @now or (@failed_steps.has(id) and not @is_step_held(id))
+  expect @timetable.work_left(id) == 0s
+
+  // A step that's tried again has its turn from when it panicked, which the trace doesn't show.
+  if @failed_steps.swap_remove(id) { _ = @call_turns.swap_remove(id) }
   _ = @recovering.swap_remove(id)
   @totals.calls += 1
   @journal.add(Move {
@@ -261,6 +299,7 @@ fn Audit.confirm(edit self, verdict: Verdict) {
   @timetable.confirm(verdict.guess)
   for edit owed in @owed { _ = owed.guesses.swap_remove(verdict.guess) }
   for edit answer in @coming_answers { _ = answer.guesses.swap_remove(verdict.guess) }
+  for edit signal in @failed_signals { _ = signal.guesses.swap_remove(verdict.guess) }
 }
 
 fn Audit.refute(edit self, verdict: Verdict) {
@@ -282,6 +321,7 @@ fn Audit.refute(edit self, verdict: Verdict) {
   @recovering.retain(id => @journal.present.tasks.has(id))
   @owed.retain(owed => not owed.guesses.has(verdict.guess))
   @coming_answers.retain(answer => not answer.guesses.has(verdict.guess))
+  @failed_signals.retain(signal => not signal.guesses.has(verdict.guess))
   @open.retain((number, _) => @journal.moves.any(move => move.guesses.has(number)))
 }
 
@@ -319,7 +359,7 @@ fn Audit.expect_no_needless_waits(self) {
 // Of the tasks that have waited only on account of guesses, none is passed by one that came later.
 fn Audit.expect_its_turn(self, id: TaskId) {
   if @were_blocked.has(id) { return }
-  own_turn = @call_turns.get(id) else panic("the task has made a call")
+  own_turn = @call_turns.get(id) else return
   for other, turn in @call_turns {
     if turn >= own_turn or not @journal.present.tasks.has(other) { continue }
     if @is_held_up(other) and not @were_blocked.has(other) { expect @has_reason_to_wait(other) }
@@ -349,7 +389,11 @@ fn Audit.has_reason_to_wait(self, id: TaskId) -> Bool {
   gainers.size + Int(call is :print(_) | :fork) > @free_space()
     or (is_left_in_queue and @free_space() < 2)
     or (changed.size > 1 and @awaits_a_held_question(id))
-    or gainers.any(thing => thing is :task(target) and target != id and @is_held_up(target))
+    or gainers.any(thing => {
+      thing is :task(target) and target != id and (@is_held_up(target) or @is_step_held(target))
+    })
+    or (changed.size > 1
+      and @failed_signals.any(signal => signal.sender == id and not signal.guesses.is_empty()))
 }
 
 fn Audit.may_guess(self, id: TaskId, check: Check) -> Bool {
@@ -366,6 +410,7 @@ fn Audit.expect_no_stall_prolonged(self, move: Move) {
   for thing in move.changed {
     if thing is :task(target) and target != move.task and @guesses_of(target) != move.guesses {
       expect not @is_held_up(target) or @were_blocked.has(target)
+      expect not @failed_steps.has(target) or @timetable.ready_at(target) == @now
     }
   }
 }
@@ -392,6 +437,7 @@ fn Audit.expect_end(edit self, run: Run) {
 // All that was due by the limit has happened, and something else was still to come.
 fn Audit.expect_end_at_limit(edit self) {
   limit = @settings.time_limit else panic("a run with no limit ran out of time")
+  @note_panics(limit)
   expect not @times_due().is_empty() and @times_due().all(due => due > limit)
   @pass_time(limit)
   @hear_answers(limit, @turn + 1)
@@ -453,4 +499,12 @@ test "so is each of many that make only a few kinds of call" {
 test "so is each of many with a crowd of tasks" {
   set_time_limit(120s)
   for seed in 0..100 { audit(:crowded, seed) }
+}
+
+test "so is each of many whose programs panic on wrong guesses" {
+  set_time_limit(120s)
+  for seed in 0..2000 {
+    sim.allow_panics(1000)
+    audit(:fragile, seed)
+  }
 }

@@ -29,11 +29,18 @@ pub data Wanderer {
   pipes: List<PipeId>,
   tasks: List<TaskId> = [],
   longest_work: Span? = none,  // If it's given, one span in ten is this long.
+
+  // A fragile one also checks files that always change. If it's told that one hasn't, it's misled,
+  // and misleads others with negative numbers. Only then may it panic, so no panic is ever real.
+  is_fragile: Bool = false,
+  expects_change: Bool = false,
+  is_misled: Bool = false,
 }
 
 pub Wanderer is Program {
   fn step(edit self, reply: Reply) -> Call {
-    @remember(fingerprint(reply))
+    @hear(reply)
+    if @is_broken() { panic("a wrong guess broke a step") }
     if reply is :parent_of(other) | :child_of(other) { @tasks.push(other) }
     if reply is :child_of(_) { @calls_left /= 2 }
     if @calls_left == 0 { return :exit(@pick(100)) }
@@ -43,22 +50,55 @@ pub Wanderer is Program {
     pipe = @pipes[@pick(@pipes.size)]
     task = @tasks[@pick(@tasks.size)]
     match @habits[@pick(@habits.size)] {
-      :check => :check(Check { predictor, file: "f{@pick(1000)}", version: 1 })
+      :check => {
+        @expects_change = @is_fragile and @pick(4) == 0
+        file = if @expects_change { "new" } else { "f{@pick(1000)}" }
+        :check(Check { predictor, file, version: 1 })
+      }
       :work => :work(stretched(@pick(40), 1us, @longest_work))
       :print => :print("{@memory}")
       :submit => :submit("{@memory}")
-      :write => :write(pipe, "{@pick(1000)}")
+      :write => :write(pipe, "{@pick_news()}")
       :read => :read(pipe)
       :close => :close(pipe)
       :fork => :fork
       :join => :join(task)
-      :signal => :signal(task, @pick(1000))
+      :signal => :signal(task, @pick_news())
       :pause => :pause
       :kill => :kill(task)
     }
   }
 
-  fn on_signal(edit self, number: Int) { @remember(number) }
+  fn on_signal(edit self, number: Int) {
+    @hear_number(number)
+    if @is_broken() { panic("a wrong guess broke a handler") }
+  }
+}
+
+pub fn Wanderer.panics_at_reply(take self, reply: Reply) -> Bool {
+  @hear(reply)
+  @is_broken()
+}
+
+pub fn Wanderer.panics_at_signal(take self, number: Int) -> Bool {
+  @hear_number(number)
+  @is_broken()
+}
+
+fn Wanderer.is_broken(self) -> Bool { @is_misled and @memory % 4 == 0 }
+
+fn Wanderer.hear(edit self, reply: Reply) {
+  if reply is :unchanged and @expects_change { @is_misled = true }
+  @hear_number(fingerprint(reply))
+}
+
+fn Wanderer.hear_number(edit self, number: Int) {
+  if number < 0 { @is_misled = true }
+  @remember(number)
+}
+
+fn Wanderer.pick_news(edit self) -> Int {
+  @pick(1000) - if @is_misled { 2000 } else { 0 }
 }
 
 fn Wanderer.remember(edit self, number: Int) {
@@ -101,7 +141,7 @@ pub data FickleWorld {
 
 pub FickleWorld is World {
   fn version_of(edit self, file: Str, now: Duration) -> Answer {
-    version = if @rng.chance(@change_rate) { 2 + @rng.below(9) } else { 1 }
+    version = if file == "new" or @rng.chance(@change_rate) { 2 + @rng.below(9) } else { 1 }
     @answer("ask {file}", version, now)
   }
 
@@ -133,6 +173,7 @@ pub type Kind =
   | mixed    // Every kind of call.
   | narrow   // Checks and a few other kinds of call, which then meet each other often.
   | crowded  // Enough tasks and checks to use all 64 bits, and to switch predictors back on.
+  | fragile  // Programs that may panic on a wrong guess, and often signal each other.
 
 pub fn random_setup(kind: Kind, seed: Int) -> Setup {
   var rng = random.new(seed)
@@ -153,6 +194,7 @@ pub fn random_setup(kind: Kind, seed: Int) -> Setup {
       habits,
       predictors,
       pipes: capacities.keys(),
+      is_fragile: kind == :fragile,
     }
 
     tasks.push(machine.spawn(program))
@@ -172,6 +214,7 @@ fn random_habits(kind: Kind, edit rng: random.Rng) -> List<Habit> {
       :narrow if rng.chance(0.6) => 0
       :narrow => habit.usual_share * (1 + rng.below(3))
       :crowded => if habit == :check { 150 } else { habit.usual_share }
+      :fragile => if habit == :signal { 25 } else { habit.usual_share }
     }
 
     habits.grow_by(share, habit)

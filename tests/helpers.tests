@@ -104,8 +104,8 @@ pub fn check(file: Str) -> Line {
 }
 
 // Files whose names start with "new" are at version 2, "blank" is at 0, and the rest are at 1. An
-// answer takes 100 ms, or 300 ms if the name ends with "slow". Everything is logged with its time in
-// whole milliseconds.
+// answer takes 100 ms, or 300 ms if the name ends with "slow". Everything is logged with its time
+// in whole milliseconds.
 pub data Recorder { log: List<Text> = [], orders: Int = 0 }
 
 pub Recorder is World {

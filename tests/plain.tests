@@ -43,6 +43,16 @@ pub fn Plain.can_finish(self, id: TaskId) -> Bool {
   }
 }
 
+pub fn Plain.step_would_panic(self, id: TaskId) -> Bool {
+  @task(id).status is :ready(reply) and @task(id).program.panics_at_reply(reply)
+}
+
+pub fn Plain.handler_would_panic(self, sender: TaskId) -> Bool {
+  @task(sender).status is :in_call(:signal(target, number))
+    and @ending_of(target) is none
+    and @task(target).program.panics_at_signal(number)
+}
+
 // Runs a task's program, which has to make this call.
 pub fn Plain.step(edit self, id: TaskId, call: Call) {
   edit task = @task(id)
