@@ -10,9 +10,6 @@
 - **May a harmless question pass a held line?** With that setting it does, which is the only exception
   to rule 5. If showing a line can change a file, a task is then told that a file it has just changed
   is unchanged. Holding the question instead would cost a job that prints most of its gain.
-- **Should a panic on a wrong guess be undone?** A panic in a `Program` ends the whole run, even if a
-  guess caused it, as when a job that has no copy of a file is told that it's unchanged. Undoing it
-  would mean running each step on a guess in isolation, on a copy of the task.
 - **Should a pipe be fair while space is short?** A newcomer that has the space it needs passes a
   queued task that hasn't, and can do so for as long as it keeps coming. Queuing every newcomer would
   be fair, but would stop tasks that could go on.
@@ -29,6 +26,8 @@
 6. A predictor that keeps being wrong is switched off.
 7. A report tells the truth about the time gained and the work repeated, even when guessing lost time.
 8. No signal is lost or used twice, however guesses and rollbacks move it.
+9. A panic that a wrong guess caused never ends the run, and leaves no mark on any task, any pipe or
+   the world.
 
 ## Other rules
 - Each task has a processor to itself, so work on a guess never slows another task down.
@@ -46,6 +45,13 @@
 - A signal's handler runs when the signal is sent, and only then. Each signal ends one `:pause`, and
   no other call: the one under way, or else a later one, which gets `:done` at once. A child starts
   with no signals saved. A wrong guess takes back both the saving and the using of one.
+- A step that panics on a guess is taken back, and its task waits as for an order: until it's rolled
+  back, or depends on no guess.
+- So is a signal whose handler panics while the sender or the target depends on a guess. The sender
+  waits, without taking on the target's guesses. It's tried again when the target ends, and at the
+  latest when one of those guesses has proved wrong or all have proved right.
+- A panic that depends on no guess ends the run, even if it took a race that guessing won to get
+  there. One that's taken back isn't in the trace or the count of calls.
 - A task whose own question, or one that it depends on, is still held waits before it changes a pipe
   or another task. A signal or a kill waits if it would give a new guess to a task that's already
   waiting for its guesses. So two tasks that signal each other can both wait until one is certain.

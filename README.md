@@ -7,8 +7,9 @@ held until it's confirmed. A wrong guess rolls back whatever depended on it. Pre
 missing are switched off, and each run reports the time gained and the work repeated.
 
 ## Using it
-Add the package with `stet add DIR local/runahead`. A task is a `Program`, which turns each reply
-into its next call. The outside is a `World`. Both are plain values, and all time is simulated.
+Add the package with `stet add DIR local/runahead`, and grant it `may use tasks`, which it needs to
+catch a panic. A task is a `Program`, which turns each reply into its next call. The outside is a
+`World`. Both are plain values, and all time is simulated.
 
 ```stet
 import local/runahead {
@@ -77,6 +78,13 @@ time limit and a trace. With held questions, guessing hides the work between rou
 no harm to ask the server something needlessly, `questions_are_harmless: true` overlaps the round
 trips too. The demo's night takes 9.1 s without guesses, 6.2 s with them, and 3.3 s that way.
 Guessing can also lose time, and then `report.time_gained()` is negative.
+
+A step or a signal's handler that panics on a guess is taken back, and waits to be tried again. That
+has these costs, besides the grant:
+- Each step or signal on a guess runs in `tasks.isolated`, and copies its task twice. Keep a task's
+  large, fixed data in a `Frozen`. Steps and signals that depend on no guess pay nothing.
+- The runtime's own note of a caught panic may still reach standard error. A test in which one is
+  caught has to call `sim.allow_panics`.
 
 On one core the simulator makes about 13 million calls a second with 8 busy tasks, and 3 million with
 10,000 (test/large_runs.stet). Tasks and output that wait for a slow answer don't slow the rest

@@ -61,7 +61,7 @@ pub fn Machine.add_predictor(edit self, name: Str) -> PredictorId { @layout.add_
 
 // Runs the tasks in `world`. To find the time gained, it also runs them without guessing, in a copy
 // of the world that's then thrown away.
-pub fn Machine.run<P: Program, W: World>(self, edit world: W) -> Report {
+pub fn Machine.run<P: Program, W: World>(self, edit world: W) -> Report uses tasks {
   var spare_world = copy world
   Report {
     without_guesses: kernel.run(

@@ -2,8 +2,9 @@
 
 // The code and memory of a task. A checkpoint is a copy of it.
 //
-// Its members can't use ports, so a task has no way to the outside except through its calls. They
-// have to return without panicking for any reply, since a guess may give one that reality wouldn't.
+// Its members can't use ports, so a task has no way to the outside except through its calls. A
+// guess may give a reply that reality wouldn't, so a panic on one is taken back, and tried again
+// later. Any other panic ends the run.
 pub trait Program: Copy + Owned {
   // Takes the reply to the last call, or `:started`, and returns the next call.
   step(edit self, reply: Reply) -> Call uses nothing

@@ -97,7 +97,7 @@ fn Kernel.settle(edit self, slot: Slot, version: Int) {
   (owner, predictor) = (guess.owner, guess.predictor)
   @score(owner, predictor, was_right)
   if was_right { @confirm(slot) } else { @refute(slot, version) }
-  @announce_settled()
+  @announce_settled(slot, was_right)
 }
 
 fn Kernel.score(edit self, asker: TaskId, id: PredictorId, was_hit: Bool) {

@@ -15,6 +15,7 @@ import ./queue { Queue, Turn }
 import ./report { Activity, Run, TraceEntry }
 import ./settings { Settings }
 import ./task { Phase, State, Task, Wait }
+import ./trial
 import ./world { World }
 
 // Sums of times are clamped, so what's due after this moment is never really due.
@@ -153,17 +154,23 @@ fn Kernel.schedule(edit self, id: TaskId) {
 }
 
 fn Kernel.wake(edit self, id: TaskId) {
-  edit state = @tasks[id.index].state
-  state.count_work(@now)
-  if state.phase is :resuming(_) {
-    state.step()
-    @totals.calls += 1
-    if @settings.keeps_trace { @record(id, :called(@tasks[id.index].state.call())) }
-  } else {
-    @record(id, :retried)
+  @tasks[id.index].state.count_work(@now)
+  @give_turn(id)
+  if @tasks[id.index].state.phase is :resuming(_) { return @step(id) }
+  @record(id, :retried)
+  @attempt(id)
+}
+
+// Runs a task's program up to its next call, and attempts that. If it panics on a guess, the task
+// is stalled with its reply still due.
+fn Kernel.step(edit self, id: TaskId) {
+  if not @tasks[id.index].step() {
+    @tasks[id.index].wait = :for_guesses
+    return
   }
 
-  @give_turn(id)
+  @totals.calls += 1
+  if @settings.keeps_trace { @record(id, :called(@tasks[id.index].state.call())) }
   @attempt(id)
 }
 

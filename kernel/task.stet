@@ -3,8 +3,9 @@
 import ./agenda { Ticket }
 import ./calls { Call, Ending, PipeId, Program, Reply, TaskId }
 import ./history { History }
-import ./mask { Mask, Slot, slot_count }
+import ./mask { Mask, Slot, no_guesses, slot_count }
 import ./queue { Queue, Turn }
+import ./trial
 
 pub type Phase =
   | unborn           // What a child goes back to if its fork is undone.
@@ -39,6 +40,9 @@ pub data Task<P: Program> {
   turn: Turn = 0,
   alarm: Ticket? = none,  // The event that will wake the task. Any earlier one has been called off.
   joiners: Queue = Queue.new(),
+
+  // If a handler panicked at this task's signal, the guesses behind that which are still open.
+  panicked_on: Mask = no_guesses,
 }
 
 pub fn Task.new(take program: P) -> Task<P> {
@@ -46,6 +50,22 @@ pub fn Task.new(take program: P) -> Task<P> {
 }
 
 pub fn Task.unborn() -> Task<P> { Task { state: State { program: none, phase: :unborn } } }
+
+// Gives the program its reply, and keeps the call that it makes next. Returns false if it panics on
+// a guess.
+pub fn Task.step(edit self) -> Bool {
+  :resuming(reply) = @state.phase else panic("only a task that has a reply is stepped")
+  if @history.mask.is_empty() {
+    edit program = @state.program else panic("a task has its program until it ends")
+    @state.phase = :calling(program.step(reply))
+  } else {
+    (program, call) = trial.step(@state.live_program(), reply) else return false
+    @state.program = program
+    @state.phase = :calling(call)
+  }
+
+  true
+}
 
 pub fn Task.depend(edit self, guesses: Mask, now: Duration) {
   @state.count_work(now)
@@ -72,13 +92,6 @@ pub fn State.ending(self) -> Ending? {
   if @phase is :ended(ending) { ending } else { none }
 }
 
-// Gives the program its reply, and keeps the call that it makes next.
-pub fn State.step(edit self) {
-  :resuming(reply) = @phase else panic("only a task that has a reply is stepped")
-  edit program = @program else panic("a task has its program until it ends")
-  @phase = :calling(program.step(reply))
-}
-
 // Counts the work that the task has got through by now.
 pub fn State.count_work(edit self, now: Duration) {
   done = min(@work_left, max(now - @busy_until, 0s))
@@ -99,9 +112,8 @@ pub fn State.take_call(edit self) -> Call {
   call
 }
 
-pub fn State.handle_signal(edit self, number: Int) {
-  edit program = @program else panic("only a live task is signaled")
-  program.on_signal(number)
+pub fn State.live_program(self) -> edit P {
+  @program else panic("only a live task is stepped or signaled")
 }
 
 pub fn State.end(edit self, ending: Ending, now: Duration) {

@@ -11,12 +11,14 @@ type Change =
   | closed(PipeId)
   | ended(TaskId)
   | went_on(TaskId)  // The task is no longer stalled.
+  | settled(Slot)
 
 // How long a call has to wait on account of guesses.
 type Stall =
   | for_own_guesses
   | for_space  // Or for a bit. Any guess may free some when it's settled, and nothing else does.
   | until(Change)
+  | after_panic  // Until one of the call's guesses proves wrong, or all of them prove right.
 
 // Carries out a task's call, or else has the task wait for what's in the way.
 fn Kernel.attempt(edit self, id: TaskId) {
@@ -29,6 +31,16 @@ fn Kernel.attempt(edit self, id: TaskId) {
   if @blocker(id) is some(wait) { return @start_waiting(id, wait) }
   footprint = @footprint(id)
   if @stall_for(id, footprint) is some(stall) { return @start_stall(id, stall, footprint) }
+
+  // On a guess, a handler is tried before anything changes, so that a panic leaves no mark.
+  var handled: P? = none
+  if @tasks[id.index].state.call() is :signal(target, number)
+      and footprint.changes is not none
+      and not footprint.guesses.is_empty() {
+    handled = trial.on_signal(@tasks[target.index].state.live_program(), number)
+    if handled is none { return @start_stall(id, :after_panic, footprint) }
+  }
+
   prove if footprint.changes is some(:task(other)) { @target_of_call(id) == other.index }
   @tasks[id.index].state.busy_until = @now + @settings.call_time
   @spread(id, footprint)
@@ -40,7 +52,7 @@ fn Kernel.attempt(edit self, id: TaskId) {
     i == id.index or @target_of_call(id) == i or identical(@tasks[i], was)
   }
 
-  @carry_out(id)
+  @carry_out(id, handled)
   prove @tasks[id.index].history.mask == footprint.guesses.union(@guesses_made_since(old self))
   prove @has_guarded_output(id, old self)
   prove @has_passed_on_guesses(id, old self)
@@ -114,6 +126,12 @@ fn Kernel.start_stall(edit self, id: TaskId, stall: Stall, footprint: Footprint)
     :for_own_guesses => {}
     :for_space => @short_of_space.push(id)
     :until(change) => @watch(change, id)
+    :after_panic => {
+      @tasks[id.index].panicked_on = footprint.guesses
+      for slot in 0..slot_count {
+        if footprint.guesses.has(slot) { @watch(:settled(slot), id) }
+      }
+    }
   }
 
   // Whatever its reason, a stall is over once the call is blocked or has nothing left to change.
@@ -172,19 +190,28 @@ fn Kernel.announce_pipe(edit self, id: PipeId) {
   }
 }
 
-fn Kernel.announce_settled(edit self) {
+fn Kernel.announce_settled(edit self, slot: Slot, was_right: Bool) {
   for id in take @short_of_space.take() { @retry_if_stalled(id) }
   for pipe in @stalled_pipes { @changed_pipes.push(pipe) }
   @stalled_pipes.clear()
+  for id in take (@watchers.swap_remove(:settled(slot)) else return) {
+    edit guesses = @tasks[id.index].panicked_on
+    guesses = if was_right { guesses.without(slot) } else { no_guesses }
+    if guesses.is_empty() { @retry_if_stalled(id) }
+  }
 }
 
 // Finishes the calls that the current event has unblocked. A pipe's waiters are served one at a
 // time, so a message costs the same however many tasks are waiting for it.
 fn Kernel.retry_waiters(edit self) {
   while @next_retry() is some(id) {
+    // A step that panicked isn't tried again on a guess.
+    is_step_due = @tasks[id.index].state.phase is :resuming(_)
+    if is_step_due and not @mask_of(id).is_empty() { continue }
+
     // One that has been killed or rolled back in the meantime is no longer waiting.
     wait = @tasks[id.index].wait.take() else continue
-    @attempt(id)
+    if is_step_due { @step(id) } else { @attempt(id) }
     if wait == :for_guesses and @tasks[id.index].wait != :for_guesses { @announce(:went_on(id)) }
   }
 }

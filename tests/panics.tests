@@ -106,6 +106,25 @@ test "a task whose step panicked is given no new guess while it waits" {
   expect seen_outside(machine).last() == "500 show sent"
 }
 
+test "a signal isn't tried again for each guess that its target makes later" {
+  sim.allow_panics(1)
+  var machine = new_machine()
+  rounds = List.filled(5, 0).flat_map(_ => [check("old"), work(110)].list())
+  target = machine.spawn(fragile(["signal:1"], rounds))
+  machine.spawn(script([check("new slow"), :if_unchanged(:signal(target, 1))]))
+  expect report_of(machine).with_guesses.outcome == :finished
+}
+
+test "a caller that's past its deadline gets the same run" {
+  sim.allow_panics(2)
+  late = tasks.limit_waits(1ms, () => {
+    _ = tasks.sleep(1s)
+    report_of(first_night("old"))
+  })
+
+  expect late == report_of(first_night("old"))
+}
+
 // In these two, running ahead wins a race that's lost without guesses.
 test "a step that still panics once its guess is right ends the run" {
   sim.allow_panics(2)

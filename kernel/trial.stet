@@ -1,0 +1,29 @@
+// Runs a program on a guess, which may have told it something that reality never would. It works on
+// a copy, so a panic changes nothing, and then the result is none.
+//
+// Running out of memory counts as a panic here, since a wrong guess can cause that too.
+
+import tasks { StopReport }
+import ./calls { Call, Program, Reply }
+
+// Returns the program as it is after a step, and the call that it makes.
+pub fn step<P: Program>(program: P, reply: Reply) -> (P, Call)? {
+  tasks.isolated(() => {
+    var draft = copy program
+    call = draft.step(reply)
+    (draft, call)
+  }) catch StopReport(_) {
+    none
+  }
+}
+
+// Returns the program as it is after it has handled a signal.
+pub fn on_signal<P: Program>(program: P, number: Int) -> P? {
+  tasks.isolated(() => {
+    var draft = copy program
+    draft.on_signal(number)
+    draft
+  }) catch StopReport(_) {
+    none
+  }
+}
