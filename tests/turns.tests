@@ -4,8 +4,8 @@
 
 import runahead { Settings }
 import ./helpers {
-  Line, check, close, join, new_machine, print, read_from, script, seen_outside, signal, submit,
-  work, write,
+  Line, check, close, join, new_machine, print, read_from, report_of, script, seen_outside, signal,
+  submit, work, write,
 }
 
 // Three tasks that start these lines 1 ms apart, in the opposite order to their handles.
@@ -82,13 +82,25 @@ test "a reader that can't take its turn, since its question is held, goes to the
     == ["10 show 2", "410 show 3", "420 show 1"]
 }
 
-// NOTES.md asks the owner about this.
-test "while space is short, a queued reader is passed by each newcomer that needs less" {
-  space = each(4, 5)
-  var machine = new_machine(Settings { checkpoint_space: space })
+test "a queued reader isn't passed by newcomers that need less space" {
+  var machine = new_machine(Settings { checkpoint_space: each(3, 4, 5) })
   pipe = machine.add_pipe(1)
   round = [check("old"), :fork([write(pipe, "a")]), work(1), read_from(pipe), work(100)]
   machine.spawn(script([read_from(pipe), print("served")]))
-  machine.spawn(script(List.filled(50, 0).flat_map(_ => round.list()) + [write(pipe, "last")]))
-  expect seen_outside(machine).has(if space == 4 { "5052 show served" } else { "100 show served" })
+  newcomer =
+    machine.spawn(script(List.filled(50, 0).flat_map(_ => round.list()) + [write(pipe, "last")]))
+  expect seen_outside(machine) == ["0 ask old", "100 show served"]
+
+  report = report_of(machine)
+  expect report.with_guesses.outcome == :stuck([newcomer])
+  expect report.without_guesses.outcome == :stuck([newcomer])
+}
+
+test "nor is a queued writer" {
+  var machine = new_machine(Settings { checkpoint_space: each(2, 3, 4) })
+  pipe = machine.add_pipe(1)
+  machine.spawn(script([write(pipe, "first"), write(pipe, "queued")]))
+  machine.spawn(script([work(1), check("old"), read_from(pipe), write(pipe, "newcomer")]))
+  machine.spawn(script([work(200), read_from(pipe), read_from(pipe), :print_replies]))
+  expect seen_outside(machine).last() == "200 show queued newcomer"
 }
