@@ -47,8 +47,12 @@ type Audit {
   // Tasks that have been rolled back, and haven't been heard from since.
   recovering: Set<TaskId> = Set(),
 
-  // Tasks that have been unable to finish their calls at some time since they made them.
+  // Tasks that have been unable to finish their calls at some time since they made them, or have
+  // had such a task at their end of a pipe. Only these may be in a queue.
   were_blocked: Set<TaskId> = Set(),
+
+  // Those that are surely in a pipe's queue, and for each the tasks that came after it.
+  queued: Map<TaskId, Set<TaskId>> = Map(),
 
   // A panic leaves nothing in the trace, so these are all that may have happened.
   failed_steps: Set<TaskId> = Set(),
@@ -111,11 +115,51 @@ fn Audit.follow(edit self, entry: TraceEntry) {
   }
 
   @expect_owed_output()
-  for other, _ in @journal.present.tasks {
-    if not @journal.present.can_finish(other) { @were_blocked.add(other) }
+  if entry.activity is :called(_) | :retried { @note_arrival(id) }
+  @note_queues()
+  @note_panics(@now)
+}
+
+// A new call comes after all of those that are in the queue at its end of the pipe.
+fn Audit.note_arrival(edit self, id: TaskId) {
+  var is_queued = not @journal.present.can_finish(id)
+  for other, edit followers in @queued {
+    if @journal.present.are_at_same_end(id, other) {
+      followers.add(id)
+      is_queued = true
+    }
   }
 
-  @note_panics(@now)
+  if is_queued { @note_queued(id) }
+}
+
+fn Audit.note_queued(edit self, id: TaskId) {
+  if @journal.present.call_of(id) is some(:read(_) | :write(_, _)) and not @queued.has(id) {
+    @queued[id] = Set()
+  }
+}
+
+fn Audit.note_queues(edit self) {
+  plain = @journal.present
+  for id, _ in plain.tasks {
+    if not plain.can_finish(id) { @were_blocked.add(id) }
+  }
+
+  at_pipes = plain.tasks.keys().filter(id => plain.call_of(id) is some(:read(_) | :write(_, _)))
+  for id in at_pipes {
+    if at_pipes.any(other => @were_blocked.has(other) and plain.are_at_same_end(id, other)) {
+      @were_blocked.add(id)
+    }
+  }
+
+  // A task whose turn has come leaves the queue, if it has to wait on account of a guess.
+  for id in @queued.keys() {
+    if not at_pipes.has(id)
+        or @recovering.has(id)
+        or (plain.can_finish(id) and not @is_left_in_queue(id) and @has_reason_to_stall(id)) {
+      _ = @queued.swap_remove(id)
+    }
+  }
 }
 
 // Notes the panics that may happen from now until `time`, if nothing else does.
@@ -143,6 +187,10 @@ fn Audit.pass_time(edit self, time: Duration) {
   @hear_answers(time, 0)
   @expect_no_needless_waits()
   @note_panics(time)
+  for id in @journal.present.live_tasks() {
+    if not @journal.present.can_finish(id) and not @recovering.has(id) { @note_queued(id) }
+  }
+
   expect @times_due().all(due => due >= time)
   for id in @journal.present.live_tasks() {
     work_done = @timetable.work_by(id, time)
@@ -205,6 +253,7 @@ fn Audit.finish(edit self, id: TaskId, reply: Reply) {
   (changed, seen) = @journal.touched_by(id)
   guesses = @journal.guesses_behind(changed + seen)
   if @true_version is none { @expect_its_turn(id) }
+  @expect_no_queue_jumped(id)
   expect changed.size == 1 or not @awaits_a_held_question(id)
   var move = Move { task: id, action: :finish(reply), changed, guesses }
   @expect_no_stall_prolonged(move)
@@ -366,11 +415,30 @@ fn Audit.expect_its_turn(self, id: TaskId) {
   }
 }
 
+// No read or write passes a task that was in the queue at its end of the pipe when it came.
+fn Audit.expect_no_queue_jumped(self, id: TaskId) {
+  for other, followers in @queued {
+    expect not (followers.has(id) and @journal.present.are_at_same_end(id, other))
+  }
+}
+
 fn Audit.is_held_up(self, id: TaskId) -> Bool {
   @journal.present.can_finish(id) and not @recovering.has(id)
 }
 
 fn Audit.has_reason_to_wait(self, id: TaskId) -> Bool {
+  (@were_blocked.has(id) and @is_left_in_queue(id)) or @has_reason_to_stall(id)
+}
+
+// Whether a task would have to stay in its pipe's queue, though it could finish its call.
+fn Audit.is_left_in_queue(self, id: TaskId) -> Bool {
+  (changed, seen) = @journal.touched_by(id)
+  @journal.present.call_of(id) is some(:read(_) | :write(_, _))
+    and not @journal.guesses_behind((changed + seen).filter(thing => thing != :task(id))).is_empty()
+    and @free_space() < 2
+}
+
+fn Audit.has_reason_to_stall(self, id: TaskId) -> Bool {
   (changed, seen) = @journal.touched_by(id)
   guesses = @journal.guesses_behind(changed + seen)
   if guesses.is_empty() { return false }
@@ -381,13 +449,7 @@ fn Audit.has_reason_to_wait(self, id: TaskId) -> Bool {
   }
 
   gainers = changed.filter(thing => @journal.guesses_behind([thing]) != guesses)
-  others = (changed + seen).filter(thing => thing != :task(id))
-  is_left_in_queue = call is :read(_) | :write(_, _)
-    and @were_blocked.has(id)
-    and not @journal.guesses_behind(others).is_empty()
-
   gainers.size + Int(call is :print(_) | :fork) > @free_space()
-    or (is_left_in_queue and @free_space() < 2)
     or (changed.size > 1 and @awaits_a_held_question(id))
     or gainers.any(thing => {
       thing is :task(target) and target != id and (@is_held_up(target) or @is_step_held(target))

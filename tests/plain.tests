@@ -43,6 +43,13 @@ pub fn Plain.can_finish(self, id: TaskId) -> Bool {
   }
 }
 
+pub fn Plain.are_at_same_end(self, one: TaskId, other: TaskId) -> Bool {
+  match (@call_of(one), @call_of(other)) {
+    (some(:read(a)), some(:read(b))) | (some(:write(a, _)), some(:write(b, _))) => a == b
+    else => false
+  }
+}
+
 pub fn Plain.step_would_panic(self, id: TaskId) -> Bool {
   @task(id).status is :ready(reply) and @task(id).program.panics_at_reply(reply)
 }

@@ -1,6 +1,5 @@
-// Of several tasks that wait for the same thing, the one that has waited longest goes first. The
-// audit allows any order in a pipe's queue or among joiners, but another one could leave a task
-// waiting forever.
+// Of several tasks that wait for the same thing, the one that has waited longest goes first. Any
+// other order could leave a task waiting forever, and the audit doesn't check the joiners'.
 
 import runahead { Settings }
 import ./helpers {
