@@ -10,9 +10,6 @@
 - **May a harmless question pass a held line?** With that setting it does, which is the only exception
   to rule 5. If showing a line can change a file, a task is then told that a file it has just changed
   is unchanged. Holding the question instead would cost a job that prints most of its gain.
-- **Should a pipe be fair while space is short?** A newcomer that has the space it needs passes a
-  queued task that hasn't, and can do so for as long as it keeps coming. Queuing every newcomer would
-  be fair, but would stop tasks that could go on.
 - **Should a handle from another machine be refused?** It's taken for whatever has the same number
   here, and panics if there's none. To tell machines apart, each would need a name from its maker.
 
@@ -28,6 +25,7 @@
 8. No signal is lost or used twice, however guesses and rollbacks move it.
 9. A panic that a wrong guess caused never ends the run, and leaves no mark on any task, any pipe or
    the world.
+10. No new read or write passes a task in the queue at its end of the pipe.
 
 ## Other rules
 - Each task has a processor to itself, so work on a guess never slows another task down.
@@ -57,8 +55,11 @@
   waiting for its guesses. So two tasks that signal each other can both wait until one is certain.
 - While fewer than two places are free, a task stays in a pipe's queue if the pipe would pass it a
   guess, even if it needs less.
+- A read that finds readers in the pipe's queue joins the back of it, and so does a write that finds
+  writers. That's a reason to wait under rule 4, even for a newcomer that has the space it needs.
 - Of the tasks in one queue, the one that has waited longest goes first. A task loses its place if
   it's rolled back, or if its turn at a pipe goes to another while it waits on account of a guess.
+  One whose turn has come, and that waits for space or for its question, is no longer in the queue.
 - A pipe stays open until someone closes it, even if all of its writers have ended.
 - Predictors aren't rolled back. They learn from every answer that arrives for a task, even when off.
   An answer doesn't count if its question was undone, or if the task that was waiting for it is dead.

@@ -21,7 +21,7 @@ type Stall =
   | after_panic  // Until one of the call's guesses proves wrong, or all of them prove right.
 
 // Carries out a task's call, or else has the task wait for what's in the way.
-fn Kernel.attempt(edit self, id: TaskId) {
+fn Kernel.attempt(edit self, id: TaskId, is_first_in_queue: Bool = false) {
   claim if @tasks[id.index].state.phase is :calling(_) {
     @is_untouched_since(old self) and @is_silent_since(old self)
   } else {
@@ -29,6 +29,7 @@ fn Kernel.attempt(edit self, id: TaskId) {
   }
 
   if @blocker(id) is some(wait) { return @start_waiting(id, wait) }
+  if not is_first_in_queue and @queue_ahead_of(id) is some(wait) { return @start_waiting(id, wait) }
   footprint = @footprint(id)
   if @stall_for(id, footprint) is some(stall) { return @start_stall(id, stall, footprint) }
 
@@ -67,6 +68,15 @@ fn Kernel.blocker(self, id: TaskId) -> Wait? {
     :write(pipe, _) if @pipes[pipe.index].blocks_writers() => :for_room(pipe)
     :join(other) if @tasks[other.index].state.is_alive() => :for_exit(other)
     :pause if @tasks[id.index].state.saved_signals == 0 => :for_signal
+    else => none
+  }
+}
+
+// While space is short, a pipe may have a queue though it isn't blocked.
+fn Kernel.queue_ahead_of(self, id: TaskId) -> Wait? {
+  match @tasks[id.index].state.call() {
+    :read(pipe) if not @pipes[pipe.index].readers.is_empty() => :for_message(pipe)
+    :write(pipe, _) if not @pipes[pipe.index].writers.is_empty() => :for_room(pipe)
     else => none
   }
 }
@@ -211,7 +221,8 @@ fn Kernel.retry_waiters(edit self) {
 
     // One that has been killed or rolled back in the meantime is no longer waiting.
     wait = @tasks[id.index].wait.take() else continue
-    if is_step_due { @step(id) } else { @attempt(id) }
+    is_first_in_queue = wait is :for_message(_) | :for_room(_)
+    if is_step_due { @step(id) } else { @attempt(id, is_first_in_queue) }
     if wait == :for_guesses and @tasks[id.index].wait != :for_guesses { @announce(:went_on(id)) }
   }
 }
