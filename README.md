@@ -73,10 +73,15 @@ program, with forks, signals and a pipe: `stet build demo/main.stet -o tmp/demo 
 | `:pause`, `:join(task)` | `:done` for each signal, even an earlier one; `:ended(how)` | It goes ahead |
 | `:exit(code)` | | Whoever joins it depends on the guess |
 
+A handle for a task, a pipe or a predictor belongs to the machine that made it. Using it with another
+is the caller's mistake, and isn't detected: it's taken for whatever has the same number there, and
+panics if there's none.
+
 `Machine.new` takes `Settings` (kernel/settings.stet), which has the checkpoint space, the costs, a
 time limit and a trace. With held questions, guessing hides the work between round trips. If it does
 no harm to ask the server something needlessly, `questions_are_harmless: true` overlaps the round
-trips too. The demo's night takes 9.1 s without guesses, 6.2 s with them, and 3.3 s that way.
+trips too, and lets a question pass a held line.
+The demo's night takes 9.1 s without guesses, 6.2 s with them, and 3.3 s that way.
 Guessing can also lose time, and then `report.time_gained()` is negative.
 
 A step or a signal's handler that panics on a guess is taken back, and waits to be tried again. That

@@ -9,7 +9,6 @@ test "round trips overlap, but lines and orders still wait" {
   expect seen_outside(machine) == ["0 ask a", "0 ask b", "100 show line", "100 submit buy"]
 }
 
-// NOTES.md asks the owner about this.
 test "a question goes out ahead of a held line that was printed before it" {
   var machine = new_machine(harmless)
   machine.spawn(script([check("a"), print("publish b"), check("b")]))
