@@ -28,18 +28,11 @@ fn Kernel.attempt(edit self, id: TaskId, is_first_in_queue: Bool = false) {
     @has_made_call(id, old self)
   }
 
-  if @blocker(id) is some(wait) { return @start_waiting(id, wait) }
-  if not is_first_in_queue and @queue_ahead_of(id) is some(wait) { return @start_waiting(id, wait) }
+  if @blocker(id, is_first_in_queue) is some(wait) { return @start_waiting(id, wait) }
   footprint = @footprint(id)
   if @stall_for(id, footprint) is some(stall) { return @start_stall(id, stall, footprint) }
-
-  // On a guess, a handler is tried before anything changes, so that a panic leaves no mark.
-  var handled: P? = none
-  if @tasks[id.index].state.call() is :signal(target, number)
-      and footprint.changes is not none
-      and not footprint.guesses.is_empty() {
-    handled = trial.on_signal(@tasks[target.index].state.live_program(), number)
-    if handled is none { return @start_stall(id, :after_panic, footprint) }
+  handled = @try_handler(id, footprint) catch Panicked(_) {
+    return @start_stall(id, :after_panic, footprint)
   }
 
   prove if footprint.changes is some(:task(other)) { @target_of_call(id) == other.index }
@@ -62,21 +55,17 @@ fn Kernel.attempt(edit self, id: TaskId, is_first_in_queue: Bool = false) {
   prove @has_marked_pipes(id, old self)
 }
 
-fn Kernel.blocker(self, id: TaskId) -> Wait? {
+// While space is short, a pipe may have a queue though it has a message, or room for one.
+fn Kernel.blocker(self, id: TaskId, is_first_in_queue: Bool) -> Wait? {
   match @tasks[id.index].state.call() {
     :read(pipe) if @pipes[pipe.index].blocks_readers() => :for_message(pipe)
+    :read(pipe) if not is_first_in_queue and not @pipes[pipe.index].readers.is_empty() =>
+      :for_message(pipe)
     :write(pipe, _) if @pipes[pipe.index].blocks_writers() => :for_room(pipe)
+    :write(pipe, _) if not is_first_in_queue and not @pipes[pipe.index].writers.is_empty() =>
+      :for_room(pipe)
     :join(other) if @tasks[other.index].state.is_alive() => :for_exit(other)
     :pause if @tasks[id.index].state.saved_signals == 0 => :for_signal
-    else => none
-  }
-}
-
-// While space is short, a pipe may have a queue though it isn't blocked.
-fn Kernel.queue_ahead_of(self, id: TaskId) -> Wait? {
-  match @tasks[id.index].state.call() {
-    :read(pipe) if not @pipes[pipe.index].readers.is_empty() => :for_message(pipe)
-    :write(pipe, _) if not @pipes[pipe.index].writers.is_empty() => :for_room(pipe)
     else => none
   }
 }
@@ -109,6 +98,18 @@ fn Kernel.would_spread_a_held_question(self, id: TaskId, footprint: Footprint) -
 // A stalled task is given no new guesses, or a stream of signals could keep it waiting forever.
 fn Kernel.would_prolong_a_stall(self, target: TaskId, footprint: Footprint) -> Bool {
   @tasks[target.index].wait == :for_guesses and not @mask_of(target).covers(footprint.guesses)
+}
+
+type Panicked {}
+
+// For a signal on a guess, returns the target's program as its handler leaves it. That's worked out
+// before anything changes, so that a panic leaves no mark.
+fn Kernel.try_handler(self, id: TaskId, footprint: Footprint) -> P? {
+  :signal(target, number) = @tasks[id.index].state.call() else return none
+  if footprint.guesses.is_empty() { return none }
+  program = try @tasks[target.index].state.program
+  handled = trial.on_signal(program, number) else fail Panicked {}
+  handled
 }
 
 fn Kernel.give_turn(edit self, id: TaskId) {
