@@ -33,6 +33,7 @@ fn Kernel.guess(edit self, id: TaskId, take check: Check) {
   claim @tasks[id.index].history.mask
     == (old @tasks)[id.index].history.mask.union(@guesses_made_since(old self))
   claim @tasks[id.index].is_checkpointed_since((old @tasks)[id.index], true)
+  claim @tasks[id.index].state.saved_signals == (old @tasks)[id.index].state.saved_signals
   claim every i, task in old @tasks { i == id.index or @tasks[i].is_untouched_since(task) }
 
   slot = @open_guesses.first_free() else panic("can_guess found a free slot")

@@ -1,5 +1,5 @@
-// Rules 1 to 3 of NOTES.md, as they're claimed of `attempt` and `settle`. Each compares the kernel
-// after one call, or one answer, with how it `was` before.
+// Rules 1 to 3, 8 and 10 of NOTES.md, as they're claimed of `attempt` and `settle`. Most compare
+// the kernel after one call, or one answer, with how it `was` before.
 
 part of kernel
 
@@ -10,6 +10,7 @@ spec fn Kernel.has_made_call(self, id: TaskId, was: Kernel<P, W>) -> Bool {
     and @has_checkpointed_tasks(id, was)
     and @has_changed_only_involved(id, was)
     and @has_marked_pipes(id, was)
+    and @has_counted_signals(id, was)
 }
 
 // What a right guess does. It lets out just the output that awaited no other guess, oldest first.
@@ -100,6 +101,36 @@ spec fn Kernel.has_marked_pipes(self, id: TaskId, was: Kernel<P, W>) -> Bool {
       some(:close(pipe)) if pipe.index == i => @pipes[i].is_after_close(guesses, before)
       else => @pipes[i].is_untouched_since(before)
     }
+  }
+}
+
+// A signal ends its target's pause, or else is saved. Any other pause that ends uses up a saved
+// one. A child starts with none, and nothing else changes how many a task has.
+spec fn Kernel.has_counted_signals(self, id: TaskId, was: Kernel<P, W>) -> Bool {
+  every i, task in @tasks {
+    saved = was.tasks.get(i)?.state.saved_signals else 0
+    if was.child_of_call(id) == i {
+      task.state.saved_signals == 0
+    } else if was.call_of(id) is some(:signal(_, _)) and was.target_of_call(id) == i {
+      if was.tasks.get(i)?.state.phase is some(:calling(:pause)) {
+        task.state.saved_signals == saved and task.state.phase == :resuming(:done)
+      } else {
+        task.state.saved_signals == saved + 1
+      }
+    } else if was.call_of(id) is some(:pause) and i == id.index {
+      task.state.saved_signals == saved - 1 and task.state.phase == :resuming(:done)
+    } else {
+      task.state.saved_signals == saved
+    }
+  }
+}
+
+// Whether this task is reading or writing, and the queue at that end of the pipe has a task in it.
+spec fn Kernel.finds_a_queue(self, id: TaskId) -> Bool {
+  match @call_of(id) {
+    some(:read(pipe)) => @pipes.get(pipe.index)?.readers.is_empty() == false
+    some(:write(pipe, _)) => @pipes.get(pipe.index)?.writers.is_empty() == false
+    else => false
   }
 }
 

@@ -54,6 +54,9 @@ pub fn Task.unborn() -> Task<P> { Task { state: State { program: none, phase: :u
 // Gives the program its reply, and keeps the call that it makes next. Returns false if it panics on
 // a guess.
 pub fn Task.step(edit self) -> Bool {
+  claim result or (identical(self, old self) and not @history.mask.is_empty())
+  claim @state.saved_signals == old @state.saved_signals
+
   :resuming(reply) = @state.phase else panic("only a task that has a reply is stepped")
   if @history.mask.is_empty() {
     edit program = @state.program else panic("a task has its program until it ends")
@@ -136,13 +139,16 @@ pub spec fn Task.is_checkpointed_since(self, was: Task<P>, is_guessing: Bool) ->
       identical(@history.saved_for(slot), was.history.saved_for(slot))
     } else if @history.saved_for(slot) is some(saved) {
       identical(saved.program, was.state.program)
+        and saved.saved_signals == was.state.saved_signals
         and (is_guessing or saved.phase == was.state.phase)
     }
   }
 }
 
 pub spec fn Task.has_memory_of(self, was: Task<P>) -> Bool {
-  identical(@state.program, was.state.program) and @state.phase == was.state.phase
+  identical(@state.program, was.state.program)
+    and @state.phase == was.state.phase
+    and @state.saved_signals == was.state.saved_signals
 }
 
 // Whether this is the task `was`, which has lost nothing but its dependence on a guess.

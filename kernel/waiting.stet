@@ -28,6 +28,10 @@ fn Kernel.attempt(edit self, id: TaskId, is_first_in_queue: Bool = false) {
     @has_made_call(id, old self)
   }
 
+  claim if (old self).finds_a_queue(id) and not is_first_in_queue {
+    @tasks[id.index].state.phase is :calling(_)
+  }
+
   if @blocker(id, is_first_in_queue) is some(wait) { return @start_waiting(id, wait) }
   footprint = @footprint(id)
   if @stall_for(id, footprint) is some(stall) { return @start_stall(id, stall, footprint) }
@@ -53,6 +57,7 @@ fn Kernel.attempt(edit self, id: TaskId, is_first_in_queue: Bool = false) {
   prove @has_checkpointed_tasks(id, old self)
   prove @has_changed_only_involved(id, old self)
   prove @has_marked_pipes(id, old self)
+  prove @has_counted_signals(id, old self)
 }
 
 // While space is short, a pipe may have a queue though it has a message, or room for one.

@@ -37,6 +37,7 @@ spec fn Kernel.has_kept_guesses(self, id: TaskId, was: Kernel<P, W>) -> Bool {
 spec fn Kernel.has_moved_only(self, id: TaskId, was: Kernel<P, W>) -> Bool {
   id.index < @tasks.size == was.tasks.size
     and @tasks[id.index].state.phase is not :calling(_)
+    and @tasks[id.index].state.saved_signals == was.tasks[id.index].state.saved_signals
     and @has_changed_only_state_of(id, was)
 }
 
