@@ -14,6 +14,15 @@ spec fn Kernel.may_reach_outside(self, id: TaskId) -> Bool {
   }
 }
 
+// Whether a call that would run a signal's handler is free to, with nothing to catch a panic.
+spec fn Kernel.may_run_handler(self, id: TaskId) -> Bool {
+  if @call_of(id) is some(:signal(target, _)) and @tasks.get(target.index) is some(task) {
+    not task.state.is_alive() or task.history.mask.is_empty()
+  } else {
+    true
+  }
+}
+
 // Once guesses have spread to a call's tasks, only a new guess or a new child adds to them.
 spec fn Kernel.has_kept_guesses(self, id: TaskId, was: Kernel<P, W>) -> Bool {
   caller = was.tasks.get(id.index) else return false
