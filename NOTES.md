@@ -38,7 +38,8 @@
   waits, without taking on the target's guesses. It's tried again when the target ends, and at the
   latest when one of those guesses has proved wrong or all have proved right.
 - A panic that depends on no guess ends the run, even if it took a race that guessing won to get
-  there. One that's taken back isn't in the trace or the count of calls.
+  there. One that's taken back isn't in the trace or the count of calls. A panic in the `World` is
+  never taken back, even at a harmless question. Nor is a step that never returns.
 - A task whose own question, or one that it depends on, is still held waits before it changes a pipe
   or another task. A signal or a kill waits if it would give a new guess to a task that's already
   waiting for its guesses. So two tasks that signal each other can both wait until one is certain.

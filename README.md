@@ -80,19 +80,21 @@ panics if there's none.
 `Machine.new` takes `Settings` (kernel/settings.stet), which has the checkpoint space, the costs, a
 time limit and a trace. With held questions, guessing hides the work between round trips. If it does
 no harm to ask the server something needlessly, `questions_are_harmless: true` overlaps the round
-trips too, and lets a question pass a held line.
-The demo's night takes 9.1 s without guesses, 6.2 s with them, and 3.3 s that way.
-Guessing can also lose time, and then `report.time_gained()` is negative.
+trips too, and lets a question pass a held line. The demo's night takes 9.1 s without guesses, 6.2 s
+with them, and 3.3 s that way. Guessing can also lose time, and then `report.time_gained()` is
+negative.
 
 A step or a signal's handler that panics on a guess is taken back, and waits to be tried again. That
 has these costs, besides the grant:
-- Each step or signal on a guess runs in `tasks.isolated`, and copies its task twice. Keep a task's
-  large, fixed data in a `Frozen`. Steps and signals that depend on no guess pay nothing.
+- Each step or signal on a guess runs in `tasks.isolated`, and copies its task twice. That's about
+  0.3 us for a small task, and more for a large one, so keep large data that seldom changes in a
+  `Frozen`. Steps and signals that depend on no guess pay nothing.
 - The runtime's own note of a caught panic may still reach standard error. A test in which one is
   caught has to call `sim.allow_panics`.
 
-On one core the simulator makes about 13 million calls a second with 8 busy tasks, and 3 million with
-10,000 (test/large_runs.stet). Tasks and output that wait for a slow answer don't slow the rest
+On one core the simulator makes about 13 million calls a second if nothing is guessed at. If nearly
+everything is, it makes about 3.5 million with 8 busy tasks, and 2 million with 10,000
+(test/large_runs.stet). Tasks and output that wait for a slow answer don't slow the rest
 (test/crowds.stet). The exception is tasks that wait for space, which are all tried again whenever a
 guess is settled. If there are thousands of those, give them more space.
 
@@ -127,8 +129,26 @@ kernel's part.
 - A predictor is off if more of its last 16 answers were misses than it tolerates, and on if at most
   half that many were. A hit never switches it off, and a miss never switches it on.
 
-**Where the proofs stop.** They say nothing of a call that panics, or of time, work, or who's in which
-queue. These are only tested:
+**Signals (rule 8)**
+- A signal to a live task ends its pause, or else is saved. Any other pause that ends uses up one saved
+  signal. A child starts with none, and no other call or step changes how many a task has.
+- A checkpoint has that count, so a wrong guess takes back both the saving and the using.
+
+**Panics (rule 9)**
+- A step is taken back only if its task depends on a guess, and then it has changed nothing in the task.
+- A signal that has to wait, as when its handler panics, changes no task or pipe, and tells the world
+  nothing. A signal that depends on a guess is delivered only after its handler has been tried on a
+  copy.
+
+**Queues (rule 10)**
+- A read or a write that finds a task in the queue at its end of the pipe waits, unless the event loop
+  says that it has just been taken from the front of that queue.
+
+**Where the proofs stop.** They say nothing of a panic that ends the run, or of time, work, or who's in
+which queue. These are only tested:
+- That a panic on a guess is caught, and when the step or the signal is tried again.
+- That a task which waits for a pipe joins the back of its queue, and that only the one at the front is
+  taken from it.
 - That the event loop changes a task only by running its program, and that the steps add up to a run
   that could have happened without the wrong guesses.
 - That a task gets the right reply, that a child starts as a copy of its parent, and that a guess is
@@ -148,13 +168,15 @@ on a guess that was undone along with a wrong one. The claim that a freed bit is
 rests on that second check.
 
 ## What's tested
-All of the rules in NOTES.md are tested on thousands of random runs, some of which have a time limit
-or a crowd of tasks. tests/audit.tests follows each one on a plain kernel that has no masks or
-checkpoints, and replays it from the start after each wrong guess. The two have to agree on:
+All of the rules in NOTES.md are tested on thousands of random runs, some of which have a time
+limit, a crowd of tasks, or programs that panic on wrong guesses. tests/audit.tests follows each one
+on a plain kernel that has no masks or checkpoints, and replays it from the start after each wrong
+guess. The two have to agree on:
 - every call and reply, who's rolled back, the space in use, and what the outside sees and when;
 - the moment at which each task goes on, and that each wait has one of the reasons in NOTES.md;
 - that tasks which wait only on account of guesses go on in the order of their calls;
+- that no read or write passes a task that was in its pipe's queue when it came;
 - when a guess is made, and when a predictor is switched off or on;
 - the work that's kept and repeated, and the time gained. The run without guesses is audited too.
 
-The order of a pipe's queues, and of joiners, is tested on worked examples.
+The order of joiners, and panics on guesses that prove right, are tested on worked examples.
