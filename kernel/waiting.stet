@@ -50,6 +50,11 @@ fn Kernel.attempt(edit self, id: TaskId, is_first_in_queue: Bool = false) {
     i == id.index or @target_of_call(id) == i or identical(@tasks[i], was)
   }
 
+  prove if @target_of_call(id) is some(index) {
+    footprint.guesses.covers(@tasks[index].history.mask)
+  }
+
+  prove handled is not none or @may_run_handler(id)
   @carry_out(id, handled)
   prove @tasks[id.index].history.mask == footprint.guesses.union(@guesses_made_since(old self))
   prove @has_guarded_output(id, old self)
@@ -110,6 +115,10 @@ type Panicked {}
 // For a signal on a guess, returns the target's program as its handler leaves it. That's worked out
 // before anything changes, so that a panic leaves no mark.
 fn Kernel.try_handler(self, id: TaskId, footprint: Footprint) -> P? {
+  claim if succeeds and result is none and @call_of(id) is some(:signal(_, _)) {
+    footprint.guesses.is_empty() or @target_of_call(id) is none
+  }
+
   :signal(target, number) = @tasks[id.index].state.call() else return none
   if footprint.guesses.is_empty() { return none }
   program = try @tasks[target.index].state.program
