@@ -137,8 +137,7 @@ kernel's part.
 **Panics (rule 9)**
 - A step is taken back only if its task depends on a guess, and then it has changed nothing in the task.
 - A signal that has to wait, as when its handler panics, changes no task or pipe, and tells the world
-  nothing. A signal that depends on a guess is delivered only after its handler has been tried on a
-  copy.
+  nothing.
 
 **Queues (rule 10)**
 - A read or a write that finds a task in the queue at its end of the pipe waits, unless the event loop
@@ -146,7 +145,8 @@ kernel's part.
 
 **Where the proofs stop.** They say nothing of a panic that ends the run, or of time, work, or who's in
 which queue. These are only tested:
-- That a panic on a guess is caught, and when the step or the signal is tried again.
+- That a step or a handler on a guess runs on a copy, that its panic is caught, and when it's tried
+  again.
 - That a task which waits for a pipe joins the back of its queue, and that only the one at the front is
   taken from it.
 - That the event loop changes a task only by running its program, and that the steps add up to a run
