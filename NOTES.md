@@ -2,19 +2,23 @@
 
 ## Rules that must always hold
 1. Nothing that depends on an unconfirmed guess ever reaches the outside. That includes a question to
-   the file server, which is held unless the user sets `questions_are_harmless`.
+   the file server, or a list of them, which is held unless the user sets `questions_are_harmless`.
 2. A wrong guess puts every task and pipe that depended on it back exactly as it was.
 3. A wrong guess leaves every other task and pipe alone.
 4. When checkpoint space runs out, or a call can't be undone, the task waits. It never fails, and it
    goes on as soon as its reason to wait has gone.
 5. Output that turns out to be right appears exactly once, and never before the output that led to it.
-   The one exception is that with `questions_are_harmless`, a question may pass a held line.
+   The one exception is that with `questions_are_harmless`, a question or a list may pass a held
+   line.
 6. A predictor that keeps being wrong is switched off.
 7. A report tells the truth about the time gained and the work repeated, even when guessing lost time.
 8. No signal is lost or used twice, however guesses and rollbacks move it.
 9. A panic that a wrong guess caused never ends the run, and leaves no mark on any task, any pipe or
    the world.
 10. No new read or write passes a task in the queue at its end of the pipe.
+11. The server hears each file of a list that's kept exactly once for that list, and its answer serves
+    at most one check that's kept, however guesses and rollbacks fall.
+12. A check is only ever answered about its own file, and never from a list already taken back.
 
 ## Other rules
 - Each task has a processor to itself, so work on a guess never slows another task down.
@@ -51,9 +55,37 @@
   it's rolled back, or if its turn at a pipe goes to another while it waits on account of a guess.
   One whose turn has come, and that waits for space or for its question, is no longer in the queue.
 - A pipe stays open until someone closes it, even if all of its writers have ended.
-- Predictors aren't rolled back. They learn from every answer that arrives for a task, even when off.
-  An answer doesn't count if its question was undone, or if the task that was waiting for it is dead.
+- Predictors aren't rolled back. They learn from every answer that arrives for a check, even when off.
+  An answer doesn't count if its check was undone, or if the task that was waiting for it is dead.
 - Output that's still held at the time limit is never shown. With no limit, tasks that never end make
   a run that never ends.
 - The longest `Duration` means forever, as work or as an answer's delay. A run that's left waiting
   for one is out of time, even with no limit.
+
+### Asking ahead
+- A list's files are asked about in order, at one moment, and a repeated name only where it first
+  comes. Answers that are due together arrive in the order asked. An empty list does nothing, and
+  never waits.
+- A task's next check of a listed file sends no question, and uses up that answer. It gets the true
+  reply if the answer has arrived, and is otherwise guessed at within the usual limits. A further
+  check asks afresh.
+- If that check can't be guessed at, it waits until its list is sent, and then for that answer alone.
+  It may still be guessed at until the list is sent, or at that moment, but not afterward.
+- A later list asks again, and replaces an unused answer, even while that list is held.
+- Answers belong to the task that asked, and a child starts with none. They take no space, and unused
+  ones never prolong a run.
+- A held list keeps its order among held lines. It takes one place, and the task waits if there's
+  none. It's sent when its guesses are confirmed, even if its task has ended.
+- A guess about a file in a held list counts as a held question until the list is sent: it takes a
+  place besides its checkpoint, and its task waits before it changes a pipe or another task. A held
+  list alone doesn't make it wait for that, and nor does a guess about a file in a sent list.
+- A wrong guess takes back the listing, the replacing and the using that depended on it. Answers from
+  an earlier list are there to use again, and the server isn't asked again.
+- A listed answer is scored once at most, by the predictor of the first check that it answers or whose
+  guess it settles, even if that check is undone later.
+- Both runs ask ahead. Each counts the questions that the server heard from lists, and those of them
+  that no kept check used up. A check has used its answer even if its task is killed, or time runs
+  out, before that arrives. The printed line is about the run with guesses, and is left out if that
+  had none.
+- Checks, checkpoints and rollbacks don't get slower with a list's length. Taking a list back costs
+  about what making it did, once.
