@@ -29,6 +29,7 @@ pub data Check { predictor: PredictorId, file: Text, version: Int }
 pub type Call =
   | work(Span)  // Computes for that long.
   | check(Check)  // The reply is `:unchanged` or `:changed`.
+  | ask_ahead(List<Text>)  // Asks about these files now, for the task's next check of each.
   | print(Text)  // Shows a line to the outside.
   | submit(Text)  // Places an order, which can't be undone. The reply is `:receipt`.
   | write(PipeId, Text)  // Waits for room. The reply is `:done`, or `:closed`.

@@ -40,6 +40,10 @@ fn Kernel.footprint(self, id: TaskId) -> Footprint {
       Footprint { guesses, changes: :task(other), takes_space: guesses != @mask_of(other) }
     }
     :print(_) | :fork => Footprint { guesses: own, takes_space: not own.is_empty() }
+    :ask_ahead(files) => Footprint {
+      guesses: own,
+      takes_space: not files.is_empty() and not @question_awaits(id).is_empty(),
+    }
     :work(_) | :check(_) | :submit(_) | :pause | :exit(_) => Footprint { guesses: own }
   }
 }

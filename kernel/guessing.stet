@@ -10,8 +10,9 @@ type Guess {
 }
 
 fn Kernel.can_guess(self, id: TaskId, check: Check) -> Bool {
-  held_questions = if @question_awaits(id).is_empty() { 0 } else { 1 }
-  @predictors[check.predictor.index].is_on
+  held_questions = if @is_question_held(id, check) { 1 } else { 0 }
+  @tasks[id.index].listings.unused_answer(check.file) is none
+    and @predictors[check.predictor.index].is_on
     and not @has_its_share_of_guesses(id)
     and @open_guesses.size() < slot_count
     and @has_space(1 + held_questions)
@@ -55,7 +56,7 @@ fn Kernel.guess_in(self, slot: Slot) -> edit Guess {
 // Sends output to the outside, now if it awaits no guess, or else once they're all confirmed.
 fn Kernel.emit(edit self, take output: Output, awaits: Mask) {
   claim if awaits.is_empty() {
-    @has_told(contact_for(old output), old self)
+    @has_told(contacts_for(old output), old self)
   } else {
     @has_held(Held { awaits, output: old output }, old self)
   }
@@ -72,14 +73,15 @@ fn Kernel.send(edit self, output: Output) {
       @guess_in(slot).answer = ticket
       @asked_guesses = @asked_guesses.union(Mask.only(slot))
     }
+    :list(asker, first, files) => @send_list(asker, first, files)
   }
 }
 
 fn Kernel.send_all(edit self, outputs: [Output]) {
-  claim @outside.told == old @outside.told + outputs.map(contact_for)
+  claim @outside.told == old @outside.told + outputs.flat_map(contacts_for)
 
   for sent, output in outputs {
-    invariant @outside.told == old @outside.told + outputs[..sent].map(contact_for)
+    invariant @outside.told == old @outside.told + outputs[..sent].flat_map(contacts_for)
 
     @send(output)
   }

@@ -1,11 +1,12 @@
 // The kernel's state and its event loop. Each task has a processor to itself.
 
-part dependence, guessing, rules, syscalls, waiting, lemmas/kernel
+part ahead, dependence, guessing, rules, syscalls, waiting, lemmas/kernel
 
 import ./agenda { Agenda, Entry, Ticket }
 import ./calls { Call, Check, Ending, PipeId, PredictorId, Program, Reply, TaskId }
 import ./dependents { Dependents, Object }
 import ./layout { Layout }
+import ./listings { AnswerId, Arrival }
 import ./mask { Mask, Slot, no_guesses, slot_count }
 import ./outbox { Held, Outbox, Output }
 import ./outside { Contact, Outside }
@@ -14,7 +15,7 @@ import ./predictor { Predictor }
 import ./queue { Queue, Turn }
 import ./report { Activity, Run, TraceEntry }
 import ./settings { Settings }
-import ./task { Phase, State, Task, Wait }
+import ./task { ListedScore, Phase, State, Task, Wait }
 import ./trial
 import ./world { World }
 
@@ -26,6 +27,7 @@ type Event =
   | answer(Slot, Int)  // The server's version of the file that a guess was about.
   // Whether a question that wasn't guessed at would have been a hit.
   | score(TaskId, PredictorId, Bool)
+  | listed_score(TaskId)  // The same, for a listed answer that this task is waiting for.
 
 type Kernel<P: Program, W: World> {
   settings: Settings,
@@ -110,6 +112,9 @@ fn Kernel.handle_events(edit self) {
       :wake(id) => @wake(id)
       :answer(slot, version) => @settle(slot, version)
       :score(asker, predictor, was_hit) => @score(asker, predictor, was_hit)
+      :listed_score(asker) => if @tasks[asker.index].coming_score.take() is some(score) {
+        @score_listed(asker, score)
+      }
     }
 
     @retry_waiters()
@@ -125,7 +130,7 @@ fn Kernel.is_called_off(self, entry: Entry<Event>) -> Bool {
     :answer(slot, _) => not (@guesses[slot] is some(guess) and guess.answer == entry.ticket)
 
     // An answer that nobody's waiting for any more isn't scored, and doesn't prolong the run.
-    :score(asker, _, _) => not @tasks[asker.index].state.awaits(entry.ticket)
+    :score(asker, _, _) | :listed_score(asker) => not @tasks[asker.index].state.awaits(entry.ticket)
   }
 }
 

@@ -36,10 +36,16 @@ pub fn Listings.new() -> Listings { Listings {} }
 pub fn Listings.mark(self) -> Mark { @oldest_mark + @changes.size }
 
 // The answer that the next check of this file would use up.
-pub fn Listings.unused_for(self, file: Str) -> AnswerId? { @unused.get(file) }
+pub fn Listings.unused_answer(self, file: Str) -> Listed? { @answers[try @unused.get(file)] }
 
-// It's none once the answer has been used or replaced for good.
-pub fn Listings.answer(self, id: AnswerId) -> edit Listed? { @answers.get(id) }
+pub fn Listings.note_sent(edit self, id: AnswerId, arrival: Arrival) {
+  @answers[id].arrival = arrival
+}
+
+// An answer that has been used for good is no longer kept, and nothing could score it again.
+pub fn Listings.note_scored(edit self, id: AnswerId) {
+  if edit @answers.get(id) is some(listed) { listed.is_scored = true }
+}
 
 // Lists a file, which replaces any unused answer about it.
 pub fn Listings.add(edit self, file: Str) {
@@ -48,11 +54,11 @@ pub fn Listings.add(edit self, file: Str) {
   @changes.push_back(Change { file, had: @unused.put(file, id), is_use: false })
 }
 
-pub fn Listings.use_up(edit self, file: Str) -> AnswerId {
+pub fn Listings.use_up(edit self, file: Str) -> (AnswerId, Listed) {
   id = @unused.swap_remove(file) else panic("the file has an unused answer")
   @changes.push_back(Change { file, had: id, is_use: true })
   @uses += 1
-  id
+  (id, @answers[id])
 }
 
 // Takes back the changes that were made since `mark`.

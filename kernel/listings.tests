@@ -16,7 +16,7 @@ test "the log agrees with a whole copy for each mark, and keeps nothing more" (s
         snapshots.push(next)
       }
       :use(file) => if next.unused.swap_remove(file.name) is some(id) {
-        expect listings.use_up(file.name) == id
+        expect listings.use_up(file.name).0 == id
         next.uses += 1
         snapshots.push(next)
       }

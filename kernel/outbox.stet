@@ -1,10 +1,13 @@
 // Output that's waiting for its guesses to be confirmed.
 
+import ./calls { TaskId }
+import ./listings { AnswerId }
 import ./mask { Mask, Slot, no_guesses, slot_count }
 
 pub type Output =
   | line(Text)
-  | question(Slot, Text)  // The file to ask about, to settle the guess in this slot.
+  | question(Slot, Text)                // The file to ask about, to settle the guess in this slot.
+  | list(TaskId, AnswerId, List<Text>)  // Who asked, the first file's answer, and the files.
 
 pub data Held { awaits: Mask, output: Output }
 

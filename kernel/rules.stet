@@ -15,7 +15,7 @@ spec fn Kernel.has_made_call(self, id: TaskId, was: Kernel<P, W>) -> Bool {
 
 // What a right guess does. It lets out just the output that awaited no other guess, oldest first.
 spec fn Kernel.has_confirmed(self, slot: Slot, was: Kernel<P, W>) -> Bool {
-  @outside.told == was.outside.told + was.outbox.released_by(slot).map(contact_for)
+  @outside.told == was.outside.told + was.outbox.released_by(slot).flat_map(contacts_for)
     and @outbox.held == was.outbox.still_held_after(slot)
     and @open_guesses == was.open_guesses.without(slot)
     and @is_freed_from(slot, was)
@@ -44,11 +44,11 @@ spec fn Kernel.has_guarded_output(self, id: TaskId, was: Kernel<P, W>) -> Bool {
   caller = was.tasks.get(id.index) else return false
   awaits = caller.history.mask
   match caller.state.phase {
-    :calling(:print(line)) if awaits.is_empty() => @has_told(:shown(line), was)
+    :calling(:print(line)) if awaits.is_empty() => @has_told([:shown(line)], was)
     :calling(:print(line)) => @has_held(Held { awaits, output: :line(line) }, was)
-    :calling(:submit(order)) => awaits.is_empty() and @has_told(:submitted(order), was)
+    :calling(:submit(order)) => awaits.is_empty() and @has_told([:submitted(order)], was)
     :calling(:check(check)) if awaits.is_empty() or was.settings.questions_are_harmless =>
-      @has_told(:asked(check.file), was)
+      @has_told([:asked(check.file)], was)
     :calling(:check(check)) => was.open_guesses.first_free() is some(slot)
       and @has_held(Held { awaits, output: :question(slot, check.file) }, was)
     else => @is_silent_since(was)
@@ -196,8 +196,8 @@ spec fn Kernel.has_objects_of(self, was: Kernel<P, W>) -> Bool {
   @tasks.size == was.tasks.size and @pipes.size == was.pipes.size
 }
 
-spec fn Kernel.has_told(self, contact: Contact, was: Kernel<P, W>) -> Bool {
-  @outside.told == was.outside.told + [contact] and @outbox.held == was.outbox.held
+spec fn Kernel.has_told(self, contacts: [Contact], was: Kernel<P, W>) -> Bool {
+  @outside.told == was.outside.told + contacts and @outbox.held == was.outbox.held
 }
 
 spec fn Kernel.has_held(self, item: Held, was: Kernel<P, W>) -> Bool {
@@ -208,10 +208,11 @@ spec fn Kernel.is_silent_since(self, was: Kernel<P, W>) -> Bool {
   @outside.told == was.outside.told and @outbox.held == was.outbox.held
 }
 
-spec fn contact_for(output: Output) -> Contact {
+spec fn contacts_for(output: Output) -> [Contact] {
   match output {
-    :line(line) => :shown(line)
-    :question(_, file) => :asked(file)
+    :line(line) => [:shown(line)]
+    :question(_, file) => [:asked(file)]
+    :list(_, _, files) => files.map(file => Contact.asked(file))
   }
 }
 

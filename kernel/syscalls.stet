@@ -19,11 +19,14 @@ fn Kernel.carry_out(edit self, id: TaskId, take handled: P?) {
       @tasks[id.index].state.work_left = span
       @reply(id, :done)
     }
-    :check(check) => if @can_guess(id, check) {
+    :check(check) => if @tasks[id.index].listings.unused_answer(check.file) is not none {
+      @check_listed(id, check)
+    } else if @can_guess(id, check) {
       @guess(id, check)
     } else {
       @ask_and_wait(id, check)
     }
+    :ask_ahead(files) => @ask_ahead(id, files)
     :print(line) => {
       @emit(:line(line), @mask_of(id))
       @reply(id, :done)

@@ -1,8 +1,9 @@
 // One task, as the kernel sees it.
 
 import ./agenda { Ticket }
-import ./calls { Call, Ending, PipeId, Program, Reply, TaskId }
+import ./calls { Call, Ending, PipeId, PredictorId, Program, Reply, TaskId }
 import ./history { History }
+import ./listings { AnswerId, Listed, Listings, Mark }
 import ./mask { Mask, Slot, no_guesses, slot_count }
 import ./queue { Queue, Turn }
 import ./trial
@@ -27,7 +28,13 @@ pub data State<P: Program> {
 
   // The event that brings the answer to the task's latest check that wasn't guessed at.
   answer: Ticket? = none,
+
+  // How far the task's listings had got. It's brought up to date just before each checkpoint.
+  listings_mark: Mark = 0,
 }
+
+// What a predictor learns from a listed answer.
+pub data ListedScore { answer: AnswerId, predictor: PredictorId, was_hit: Bool }
 
 // Why a call can't be carried out yet.
 pub type Wait = for_message(PipeId) | for_room(PipeId) | for_exit(TaskId) | for_signal | for_guesses
@@ -35,6 +42,7 @@ pub type Wait = for_message(PipeId) | for_room(PipeId) | for_exit(TaskId) | for_
 pub data Task<P: Program> {
   state: State<P>,
   history: History<State<P>> = History.new(),
+  listings: Listings = Listings.new(),
   own_guesses: Size = 0,
   wait: Wait? = none,
   turn: Turn = 0,
@@ -43,6 +51,10 @@ pub data Task<P: Program> {
 
   // If a handler panicked at this task's signal, the guesses behind that which are still open.
   panicked_on: Mask = no_guesses,
+
+  // For the latest check that waited for a listed answer. It's not in the event, since a check that
+  // was undone may have left one with the same ticket.
+  coming_score: ListedScore? = none,
 }
 
 pub fn Task.new(take program: P) -> Task<P> {
@@ -72,6 +84,7 @@ pub fn Task.step(edit self) -> Bool {
 
 pub fn Task.depend(edit self, guesses: Mask, now: Duration) {
   @state.count_work(now)
+  @state.listings_mark = @listings.mark()
   @history.depend(guesses, @state)
 }
 
@@ -81,8 +94,27 @@ pub fn Task.roll_back(edit self, slot: Slot, now: Duration, delay: Duration) -> 
   @state.count_work(now)
   work_done = @state.work_done
   @state = @history.roll_back(slot)
+  @listings.roll_back(@state.listings_mark)
   @state.busy_until = max(@state.busy_until, now + delay)
   work_done - @state.work_done
+}
+
+// Lists these files, and returns the first one's answer. The others' follow it in order.
+pub fn Task.list(edit self, files: [Text]) -> AnswerId {
+  first = @listings.mark()
+  for file in files { @listings.add(file) }
+  @forget_certain_listings()
+  first
+}
+
+pub fn Task.use_answer(edit self, file: Str) -> (AnswerId, Listed) {
+  used = @listings.use_up(file)
+  @forget_certain_listings()
+  used
+}
+
+fn Task.forget_certain_listings(edit self) {
+  @listings.forget_before(@history.oldest()?.listings_mark else @listings.mark())
 }
 
 pub fn State.is_alive(self) -> Bool { @program is not none }

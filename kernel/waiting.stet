@@ -85,7 +85,7 @@ fn Kernel.stall_for(self, id: TaskId, footprint: Footprint) -> Stall? {
   if footprint.guesses.is_empty() { return none }
   match @tasks[id.index].state.call() {
     :submit(_) => :for_own_guesses
-    :check(check) if @can_guess(id, check) or @question_awaits(id).is_empty() => none
+    :check(check) if @can_guess(id, check) or not @is_question_held(id, check) => none
     :check(check) if not @predictors[check.predictor.index].is_on =>
       :until(:switched_on(check.predictor))
     :check(_) if @has_its_share_of_guesses(id) => :for_own_guesses

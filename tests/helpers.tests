@@ -81,6 +81,7 @@ fn describe(reply: Reply) -> Text {
 pub fn script(lines: [Line]) -> Script { Script { lines } }
 pub fn fragile(fatal: [Text], lines: [Line]) -> Script { Script { lines, fatal } }
 pub fn work(ms: Size) -> Line { :call(:work(ms * 1ms)) }
+pub fn ask_ahead(files: [Text]) -> Line { :call(:ask_ahead(copy files)) }
 pub fn print(line: Str) -> Line { :call(:print(line)) }
 pub fn submit(order: Str) -> Line { :call(:submit(order)) }
 pub fn write(pipe: PipeId, text: Str) -> Line { :call(:write(pipe, text)) }

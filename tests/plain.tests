@@ -75,7 +75,7 @@ pub fn Plain.finish(edit self, id: TaskId, reply: Reply) {
   @task(id).status = :ready(reply)
   match call {
     :check(_) | :submit(_) => {}
-    :work(_) | :print(_) => expect reply == :done
+    :work(_) | :print(_) | :ask_ahead(_) => expect reply == :done
     :pause => {
       expect reply == :done
       @task(id).pauses_ended += 1

@@ -1,0 +1,53 @@
+// Asking ahead, and the checks that use up the answers.
+
+part of kernel
+
+fn Kernel.ask_ahead(edit self, id: TaskId, files: [Text]) {
+  if not files.is_empty() {
+    distinct = Set.of(files).keys()
+    first = @tasks[id.index].list(distinct)
+    @emit(:list(id, first, distinct), @question_awaits(id))
+  }
+
+  @reply(id, :done)
+}
+
+// An answer gets no event until a check needs it, so an unused one never prolongs the run.
+fn Kernel.send_list(edit self, asker: TaskId, first: AnswerId, files: [Text]) {
+  for at, file in files {
+    answer = @outside.ask(file, @now)
+    due = @agenda.reserve(@now + answer.delay)
+    @tasks[asker.index].listings.note_sent(first + at, Arrival { version: answer.value, due })
+  }
+}
+
+// Whether the server can't be asked yet about the file that this task is checking.
+fn Kernel.is_question_held(self, id: TaskId, check: Check) -> Bool {
+  if @tasks[id.index].listings.unused_answer(check.file) is some(listed) {
+    listed.arrival is none
+  } else {
+    not @question_awaits(id).is_empty()
+  }
+}
+
+fn Kernel.check_listed(edit self, id: TaskId, check: Check) {
+  (answer, listed) = @tasks[id.index].use_answer(check.file)
+  arrival = listed.arrival else panic("a check waits until its list is sent")
+  was_hit = arrival.version == check.version
+  reply: Reply = if was_hit { :unchanged } else { :changed(arrival.version) }
+  score = ListedScore { answer, predictor: check.predictor, was_hit }
+  if @agenda.has_reached(arrival.due) {
+    @reply(id, reply)
+    if not listed.is_scored { @score_listed(id, score) }
+  } else {
+    @agenda.add_reserved(arrival.due, :listed_score(id))
+    @tasks[id.index].state.answer = arrival.due.ticket
+    @tasks[id.index].coming_score = score
+    @reply(id, reply, arrival.due.at - @now)
+  }
+}
+
+fn Kernel.score_listed(edit self, asker: TaskId, score: ListedScore) {
+  @tasks[asker.index].listings.note_scored(score.answer)
+  @score(asker, score.predictor, score.was_hit)
+}

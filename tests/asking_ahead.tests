@@ -1,0 +1,105 @@
+// The cases of the ticket that added `:ask_ahead`, in its order.
+
+import runahead { Answer, Machine, Report, Run, Settings, World }
+import ./helpers { Line, Script, ask_ahead, check, new_machine, print, script, work }
+
+// A file is at version 1 until the time that it changes, and an answer takes 100 ms unless it's
+// given another delay. Everything is logged with its time in whole milliseconds.
+data Server {
+  changes: Map<Text, Duration> = Map(),
+  delays: Map<Text, Duration> = Map(),
+  log: List<Text> = [],
+}
+
+Server is World {
+  fn version_of(edit self, file: Str, now: Duration) -> Answer {
+    @log.push("{now.ms()} ask {file}")
+    has_changed = @changes.get(file) is some(time) and time <= now
+    Answer { value: 1 + Int(has_changed), delay: max(@delays.get(file) else 100ms, 0s) }
+  }
+
+  fn show(edit self, line: Str, now: Duration) { @log.push("{now.ms()} show {line}") }
+  fn submit(edit self, _order: Str, _now: Duration) -> Answer { panic("nobody places an order") }
+}
+
+fn with_changed(file: Str, time: Duration = 0s) -> Server {
+  var server = Server {}
+  server.changes[file] = time
+  server
+}
+
+data Night { log: List<Text>, report: Report, run: Run }
+
+fn night_of(machine: Machine<Script>, take server: Server = Server {}) -> Night {
+  report = machine.run(edit server)
+  Night { log: server.log, run: report.with_guesses, report }
+}
+
+fn job(lines: [Line], settings: Settings = Settings {}) -> Machine<Script> {
+  var machine = new_machine(settings)
+  machine.spawn(script(lines))
+  machine
+}
+
+fn Night.hits_and_misses(self) -> (Int, Int) {
+  (@run.predictors[0].hits, @run.predictors[0].misses)
+}
+
+fn three_files(settings: Settings = Settings {}) -> Machine<Script> {
+  job(
+    [
+      ask_ahead(["a", "b", "c"]),
+      check("a"),
+      work(10),
+      check("b"),
+      work(10),
+      check("c"),
+      work(10),
+      print("end"),
+    ],
+    settings,
+  )
+}
+
+test "1: with no checkpoint space, a job waits for one round trip and not three" {
+  night = night_of(three_files(Settings { checkpoint_space: 0 }))
+  expect night.log == ["0 ask a", "0 ask b", "0 ask c", "130 show end"] and night.run.guesses == 0
+  expect night.report.without_guesses.elapsed.ms() == 130 and night.hits_and_misses() == (3, 0)
+}
+
+test "4: an answer that was used on a wrong guess is there again, and isn't scored again" {
+  var server = with_changed("x")
+  server.delays["a"] = 10ms
+  night = night_of(job([ask_ahead(["a"]), check("x"), work(20), check("a"), print("end")]), server)
+  expect night.log == ["0 ask a", "0 ask x", "120 show end"]
+  expect night.run.guesses == 1 and night.hits_and_misses() == (1, 1)
+}
+
+fn check_twice_after(lines: [Line]) -> Night {
+  twice: List<Line> = [check("a"), :print_replies, check("a"), :print_replies]
+  night_of(job(lines + twice), with_changed("a", 50ms))
+}
+
+test "5: an answer is as old as its question, and serves one check" {
+  night = check_twice_after([ask_ahead(["a", "a"]), work(200)])
+  expect night.log == ["0 ask a", "200 show unchanged", "200 ask a", "300 show unchanged changed:2"]
+}
+
+test "5: a later list replaces an unused answer" {
+  night = check_twice_after([ask_ahead(["a", "a"]), work(60), ask_ahead(["a"]), work(140)])
+  expect night.log
+    == ["0 ask a", "60 ask a", "200 show changed:2", "200 ask a", "300 show changed:2 changed:2"]
+}
+
+test "6: a child has none of its parent's answers, and an unused one doesn't prolong the run" {
+  var server = Server {}
+  server.delays["b"] = 500ms
+  night = night_of(
+    job([ask_ahead(["a", "b"]), :fork([check("a"), print("end")]), check("a"), print("end")]),
+    server,
+  )
+
+  expect night.log == ["0 ask a", "0 ask b", "0 ask a", "100 show end", "100 show end"]
+  expect night.run.outcome == :finished and night.run.elapsed.ms() == 100
+  expect night.hits_and_misses() == (2, 0)
+}
