@@ -15,10 +15,24 @@ fn Kernel.ask_ahead(edit self, id: TaskId, files: [Text]) {
 // An answer gets no event until a check needs it, so an unused one never prolongs the run.
 fn Kernel.send_list(edit self, asker: TaskId, first: AnswerId, files: [Text]) {
   for at, file in files {
-    answer = @outside.ask(file, @now)
-    due = @agenda.reserve(@now + answer.delay)
-    @tasks[asker.index].listings.note_sent(first + at, Arrival { version: answer.value, due })
+    arrival = @arrival_of(@outside.ask(file, @now))
+    @tasks[asker.index].listings.note_sent(first + at, arrival)
   }
+
+  var left = @guesses_on_held_lists
+  while left.first() is some(slot) {
+    @await_listed(slot)
+    left = left.without(slot)
+  }
+}
+
+fn Kernel.is_listed(self, id: TaskId, check: Check) -> Bool {
+  @tasks[id.index].listings.unused_answer(check.file) is not none
+}
+
+fn Kernel.has_answer_arrived(self, id: TaskId, check: Check) -> Bool {
+  @tasks[id.index].listings.unused_answer(check.file)?.arrival is some(arrival)
+    and @agenda.has_reached(arrival.due)
 }
 
 // Whether the server can't be asked yet about the file that this task is checking.
@@ -30,6 +44,26 @@ fn Kernel.is_question_held(self, id: TaskId, check: Check) -> Bool {
   }
 }
 
+fn Kernel.guess_at_listed(edit self, id: TaskId, slot: Slot, file: Str) {
+  (answer, listed) = @tasks[id.index].use_answer(file)
+  @guess_in(slot).listed = answer
+  if listed.arrival is some(arrival) {
+    @await_answer(slot, arrival)
+  } else {
+    @guesses_on_held_lists = @guesses_on_held_lists.union(Mask.only(slot))
+  }
+}
+
+// Has a guess on a held list await its answer, if that list has just been sent.
+fn Kernel.await_listed(edit self, slot: Slot) {
+  guess = @guess_in(slot)
+  answer = guess.listed else panic("a guess on a list has used one of its answers")
+  if @tasks[guess.owner.index].listings.arrival_of(answer) is some(arrival) {
+    @await_answer(slot, arrival)
+  }
+}
+
+// Gives the true reply to a check of a listed file, once the answer has arrived.
 fn Kernel.check_listed(edit self, id: TaskId, check: Check) {
   (answer, listed) = @tasks[id.index].use_answer(check.file)
   arrival = listed.arrival else panic("a check waits until its list is sent")

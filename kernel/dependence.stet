@@ -55,7 +55,9 @@ fn Kernel.adding_to(self, pipe: PipeId, guesses: Mask) -> Footprint {
 
 fn Kernel.mask_of(self, id: TaskId) -> Mask { @tasks[id.index].history.mask }
 
-fn Kernel.space_in_use(self) -> Int { @space_in_objects + @outbox.held.size }
+fn Kernel.space_in_use(self) -> Int {
+  @space_in_objects + @outbox.held.size + @guesses_on_held_lists.size()
+}
 
 fn Kernel.has_space(self, needed: Int) -> Bool {
   @space_in_use() + needed <= @settings.checkpoint_space

@@ -6,16 +6,17 @@ type Guess {
   owner: TaskId,
   predictor: PredictorId,
   version: Int,
-  answer: Ticket? = none,  // The event that will settle it. It's none while the question is held.
+  listed: AnswerId? = none,  // The listed answer that its check used up, in place of asking.
+  answer: Ticket? = none,    // The event that will settle it. It's none while the question is held.
 }
 
 fn Kernel.can_guess(self, id: TaskId, check: Check) -> Bool {
   held_questions = if @is_question_held(id, check) { 1 } else { 0 }
-  @tasks[id.index].listings.unused_answer(check.file) is none
-    and @predictors[check.predictor.index].is_on
+  @predictors[check.predictor.index].is_on
     and not @has_its_share_of_guesses(id)
     and @open_guesses.size() < slot_count
     and @has_space(1 + held_questions)
+    and not @has_answer_arrived(id, check)
 }
 
 fn Kernel.has_its_share_of_guesses(self, id: TaskId) -> Bool {
@@ -44,7 +45,13 @@ fn Kernel.guess(edit self, id: TaskId, take check: Check) {
   @totals.guesses += 1
   @record(id, :guessed(slot))
 
-  @emit(:question(slot, take check.file), @question_awaits(id))
+  // An answer is used up before the checkpoint, since the check is kept even if its guess is wrong.
+  if @is_listed(id, check) {
+    @guess_at_listed(id, slot, check.file)
+  } else {
+    @emit(:question(slot, take check.file), @question_awaits(id))
+  }
+
   cost = @depend(id, Mask.only(slot))
   @reply(id, :unchanged, cost)
 }
@@ -69,12 +76,22 @@ fn Kernel.send(edit self, output: Output) {
     :line(line) => @outside.show(line, @now)
     :question(slot, file) => {
       answer = @outside.ask(file, @now)
-      ticket = @agenda.add(@now + answer.delay, :answer(slot, answer.value))
-      @guess_in(slot).answer = ticket
-      @asked_guesses = @asked_guesses.union(Mask.only(slot))
+      @await_answer(slot, @arrival_of(answer))
     }
     :list(asker, first, files) => @send_list(asker, first, files)
   }
+}
+
+fn Kernel.arrival_of(edit self, answer: Answer) -> Arrival {
+  Arrival { version: answer.value, due: @agenda.reserve(@now + answer.delay) }
+}
+
+// Has a guess settled when the answer to its question, which has been sent, arrives.
+fn Kernel.await_answer(edit self, slot: Slot, arrival: Arrival) {
+  @agenda.add_reserved(arrival.due, :answer(slot, arrival.version))
+  @guess_in(slot).answer = arrival.due.ticket
+  @asked_guesses = @asked_guesses.union(Mask.only(slot))
+  @guesses_on_held_lists = @guesses_on_held_lists.without(slot)
 }
 
 fn Kernel.send_all(edit self, outputs: [Output]) {
@@ -97,7 +114,8 @@ fn Kernel.settle(edit self, slot: Slot, version: Int) {
 
   guess = @guess_in(slot)
   was_right = version == guess.version
-  (owner, predictor) = (guess.owner, guess.predictor)
+  (owner, predictor, listed) = (guess.owner, guess.predictor, guess.listed)
+  if listed is some(answer) { @tasks[owner.index].listings.note_scored(answer) }
   @score(owner, predictor, was_right)
   if was_right { @confirm(slot) } else { @refute(slot, version) }
   @announce_settled(slot, was_right)
@@ -203,4 +221,5 @@ fn Kernel.close_guess(edit self, slot: Slot) {
 
   @open_guesses = @open_guesses.without(slot)
   @asked_guesses = @asked_guesses.without(slot)
+  @guesses_on_held_lists = @guesses_on_held_lists.without(slot)
 }

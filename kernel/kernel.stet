@@ -17,7 +17,7 @@ import ./report { Activity, Run, TraceEntry }
 import ./settings { Settings }
 import ./task { ListedScore, Phase, State, Task, Wait }
 import ./trial
-import ./world { World }
+import ./world { Answer, World }
 
 // Sums of times are clamped, so what's due after this moment is never really due.
 const last_moment = Duration.from_seconds(Int.max_value()) - 1us
@@ -44,7 +44,8 @@ type Kernel<P: Program, W: World> {
   // A slot has a Guess exactly when it's in `open_guesses`.
   open_guesses: Mask = no_guesses,
   guesses: List<Guess?> = List.filled(slot_count, none),
-  asked_guesses: Mask = no_guesses,  // The open guesses whose questions have been sent.
+  asked_guesses: Mask = no_guesses,          // The open guesses whose questions have been sent.
+  guesses_on_held_lists: Mask = no_guesses,  // Each takes a place, as a held question does.
 
   dependents: Dependents = Dependents.new(),
   space_in_objects: Size = 0,

@@ -38,6 +38,8 @@ pub fn Listings.mark(self) -> Mark { @oldest_mark + @changes.size }
 // The answer that the next check of this file would use up.
 pub fn Listings.unused_answer(self, file: Str) -> Listed? { @answers[try @unused.get(file)] }
 
+pub fn Listings.arrival_of(self, id: AnswerId) -> Arrival? { @answers[id].arrival }
+
 pub fn Listings.note_sent(edit self, id: AnswerId, arrival: Arrival) {
   @answers[id].arrival = arrival
 }

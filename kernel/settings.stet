@@ -3,15 +3,15 @@ import ./predictor { Tolerance }
 
 pub data Settings {
   // How many things the kernel can keep undoable at once. A checkpoint takes one place, and so does
-  // each piece of held output, and each write or close that depends on a guess.
+  // each held line, question or list, and each write or close that depends on a guess.
   checkpoint_space: Size = 1024,
 
   // How many of its own guesses a task may have open. With 0, the kernel never guesses.
   guesses_per_task: Size = 16,
 
   // Set this only if it does no harm to ask the server something that a task wouldn't really have
-  // asked. Questions then go out at once, even if they depend on a guess, so their round trips
-  // overlap. They also pass any held lines, so a line mustn't affect the server's answers.
+  // asked. Questions and lists then go out at once, even if they depend on a guess, so their round
+  // trips overlap. They also pass any held lines, so a line mustn't affect the server's answers.
   questions_are_harmless: Bool = false,
 
   // A predictor is switched off when more than this many of its last 16 answers were "changed", and

@@ -1,7 +1,7 @@
 // The cases of the ticket that added `:ask_ahead`, in its order.
 
 import runahead { Answer, Machine, Report, Run, Settings, World }
-import ./helpers { Line, Script, ask_ahead, check, new_machine, print, script, work }
+import ./helpers { Line, Script, ask_ahead, check, new_machine, print, read_from, script, work }
 
 // A file is at version 1 until the time that it changes, and an answer takes 100 ms unless it's
 // given another delay. Everything is logged with its time in whole milliseconds.
@@ -61,10 +61,49 @@ fn three_files(settings: Settings = Settings {}) -> Machine<Script> {
   )
 }
 
+test "1: a job works while its list is answered" {
+  night = night_of(three_files())
+  expect night.log == ["0 ask a", "0 ask b", "0 ask c", "100 show end"]
+  expect night.run.guesses == 3 and night.run.right_guesses == 3
+  expect night.report.without_guesses.elapsed.ms() == 130
+}
+
 test "1: with no checkpoint space, a job waits for one round trip and not three" {
   night = night_of(three_files(Settings { checkpoint_space: 0 }))
   expect night.log == ["0 ask a", "0 ask b", "0 ask c", "130 show end"] and night.run.guesses == 0
   expect night.report.without_guesses.elapsed.ms() == 130 and night.hits_and_misses() == (3, 0)
+}
+
+test "2: a wrong guess about a listed file asks nothing again" {
+  night = night_of(three_files(), with_changed("b"))
+  expect night.log == ["0 ask a", "0 ask b", "0 ask c", "120 show end"]
+  expect night.run.work_repeated == 20ms and night.hits_and_misses() == (2, 1)
+  expect night.run.guesses == 3 and night.run.wrong_guesses == 1
+}
+
+fn indexed_job(settings: Settings = Settings {}) -> Machine<Script> {
+  job(
+    [
+      check("index"),
+      :if_changed([ask_ahead(["c"]), check("c"), print("end")]),
+      ask_ahead(["a", "b"]),
+      check("a"),
+      check("b"),
+      print("end"),
+    ],
+    settings,
+  )
+}
+
+test "3: a list on a guess is held, and dropped if the guess is wrong" {
+  expect night_of(indexed_job()).log == ["0 ask index", "100 ask a", "100 ask b", "200 show end"]
+  expect night_of(indexed_job(), with_changed("index")).log
+    == ["0 ask index", "100 ask c", "200 show end"]
+}
+
+test "3: if questions are harmless, it's sent at once" {
+  night = night_of(indexed_job(Settings { questions_are_harmless: true }), with_changed("index"))
+  expect night.log == ["0 ask index", "0 ask a", "0 ask b", "100 ask c", "200 show end"]
 }
 
 test "4: an answer that was used on a wrong guess is there again, and isn't scored again" {
@@ -102,4 +141,31 @@ test "6: a child has none of its parent's answers, and an unused one doesn't pro
   expect night.log == ["0 ask a", "0 ask b", "0 ask a", "100 show end", "100 show end"]
   expect night.run.outcome == :finished and night.run.elapsed.ms() == 100
   expect night.hits_and_misses() == (2, 0)
+}
+
+fn job_and_ledger() -> Machine<Script> {
+  var machine = new_machine()
+  pipe = machine.add_pipe(2)
+  machine.spawn(script([
+    ask_ahead(["a", "b"]),
+    check("a"),
+    :write_reply(pipe),
+    check("b"),
+    :write_reply(pipe),
+  ]))
+
+  machine.spawn(script([read_from(pipe), read_from(pipe), work(50), :print_replies]))
+  machine
+}
+
+test "7: guesses about a sent list spread through a pipe" {
+  night = night_of(job_and_ledger())
+  expect night.log == ["0 ask a", "0 ask b", "100 show unchanged unchanged"]
+  expect night.report.without_guesses.elapsed.ms() == 150
+}
+
+test "7: and are taken back from it" {
+  night = night_of(job_and_ledger(), with_changed("b"))
+  expect night.log == ["0 ask a", "0 ask b", "150 show unchanged changed:2"]
+  expect night.run.work_repeated == 50ms
 }

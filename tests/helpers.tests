@@ -15,7 +15,9 @@ pub type Line =
   | signal_relative(Int)
   | kill_relative
   | if_unchanged(Call)  // This call is skipped unless the task's latest check said so.
-  | print_replies       // Prints the replies and signals that the task has had, apart from `:done`.
+  | if_changed(List<Line>)  // If that said "changed", these lines take the place of the rest.
+  | write_reply(PipeId)  // Writes the latest reply, apart from `:done`.
+  | print_replies  // Prints the replies and signals that the task has had, apart from `:done`.
 
 // Follows its lines, and then exits with 0.
 pub data Script {
@@ -42,6 +44,11 @@ pub Script is Program {
     @next += 1
     match line {
       :call(call) | :if_unchanged(call) => call
+      :if_changed(lines) => {
+        if not @was_unchanged { (@lines, @next) = (copy lines, 0) }
+        @step(:done)
+      }
+      :write_reply(pipe) => :write(pipe, @replies.last() else panic("the script has had a reply"))
       :fork(_) => :fork
       :join_relative => :join(@latest_relative())
       :signal_relative(number) => :signal(@latest_relative(), number)

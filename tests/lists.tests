@@ -1,7 +1,10 @@
 // The rules of asking ahead that its ticket's cases don't reach.
 
 import runahead { Settings }
-import ./helpers { ask_ahead, check, new_machine, print, run_of, script, seen_outside, work }
+import ./helpers {
+  ask_ahead, check, check_with, new_machine, print, read_from, run_of, script, seen_outside, work,
+  write,
+}
 
 test "a repeated name is asked about where it first comes, and the trace shows the whole call" {
   var machine = new_machine(Settings { keeps_trace: true })
@@ -47,4 +50,57 @@ test "a check that can't be guessed at waits for its answer, and not for its tas
   var machine = new_machine(Settings { guesses_per_task: 1 })
   machine.spawn(script([ask_ahead(["a"]), check("slow"), check("a"), work(250), print("end")]))
   expect seen_outside(machine) == ["0 ask a", "0 ask slow", "350 show end"]
+}
+
+test "a check of a file in a held list that can't be guessed at waits for the list too" {
+  var machine = new_machine(Settings { checkpoint_space: 2 })
+  machine.spawn(script([check("old"), ask_ahead(["a"]), check("a"), work(150), print("end")]))
+
+  // There's space for the guess once the list is sent.
+  expect seen_outside(machine) == ["0 ask old", "100 ask a", "250 show end"]
+}
+
+test "a guess about a file takes a place for its question only while its list is held" {
+  var machine = new_machine()
+  machine.spawn(script([ask_ahead(["a", "b"]), check("a"), check("b")]))
+  expect run_of(machine).peak_space == 2
+
+  machine = new_machine()
+  machine.spawn(script([check("old"), ask_ahead(["a", "b"]), check("a"), check("b")]))
+  expect run_of(machine).peak_space == 6
+}
+
+test "a guess about a file in a held list doesn't spread until the list is sent" {
+  var machine = new_machine()
+  pipe = machine.add_pipe(2)
+  machine.spawn(script([
+    check("old"),
+    ask_ahead(["a"]),
+    write(pipe, "1"),
+    check("a"),
+    write(pipe, "2"),
+  ]))
+  machine.spawn(script([read_from(pipe), work(110), print("1"), read_from(pipe), print("2")]))
+  machine.spawn(script([work(50), read_from(pipe), work(150), print("other")]))
+  expect seen_outside(machine)[..4] == ["0 ask old", "100 ask a", "110 show 1", "250 show other"]
+}
+
+test "answers that are due together settle guesses in the order asked, and not the order checked" {
+  var machine = new_machine()
+  machine.spawn(script([ask_ahead(["a", "new"]), check("new"), check("a")]))
+  run = run_of(machine)
+  expect run.right_guesses == 1 and run.wrong_guesses == 1 and run.predictors[0].hits == 1
+}
+
+test "an answer is scored by the check that it answers, and not by one that was undone first" {
+  var machine = new_machine(Settings { guesses_per_task: each(1, 16) })
+  other = machine.add_predictor("other")
+  machine.spawn(script([
+    ask_ahead(["slow"]),
+    check("new"),
+    :if_changed([check_with(other, "slow")]),
+    check("slow"),
+  ]))
+
+  expect run_of(machine).predictors.map(predictor => predictor.hits) == [0, 1]
 }
