@@ -14,6 +14,7 @@ fn Kernel.ask_ahead(edit self, id: TaskId, files: [Text]) {
 
 // An answer gets no event until a check needs it, so an unused one never prolongs the run.
 fn Kernel.send_list(edit self, asker: TaskId, first: AnswerId, files: [Text]) {
+  @totals.asked_ahead += files.size
   for at, file in files {
     arrival = @arrival_of(@outside.ask(file, @now))
     @tasks[asker.index].listings.note_sent(first + at, arrival)

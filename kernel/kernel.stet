@@ -147,7 +147,11 @@ fn Kernel.live_tasks(self) -> List<TaskId> {
 fn Kernel.close_totals(edit self) {
   @totals.elapsed = @now
   @totals.predictors = @predictors
+
+  // A guess on a list that's still held has used an answer that the server was never asked for.
+  @totals.unused_answers = @totals.asked_ahead + @guesses_on_held_lists.size()
   for edit task in @tasks {
+    @totals.unused_answers -= task.listings.uses
     task.state.count_work(@now)
     @totals.work_done += task.state.work_done
   }

@@ -28,6 +28,11 @@ pub Report is Shown {
         + run.pipes_restored.with_noun("pipe", "pipes"),
     ]
 
+    if run.asked_ahead > 0 {
+      questions = run.asked_ahead.with_noun("question", "questions")
+      lines.push("asked ahead:     {questions}, {run.unused_answers} unused")
+    }
+
     for predictor in run.predictors {
       state = if predictor.is_on { "on" } else { "off" }
       answers = predictor.hits + predictor.misses
@@ -66,6 +71,10 @@ pub data Run {
   guesses: Int = 0,
   right_guesses: Int = 0,
   wrong_guesses: Int = 0,
+
+  // The questions that the server heard from lists, and those that no check that was kept used up.
+  asked_ahead: Int = 0,
+  unused_answers: Int = 0,
 
   tasks_restored: Int = 0,
   pipes_restored: Int = 0,

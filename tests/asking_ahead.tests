@@ -45,6 +45,8 @@ fn Night.hits_and_misses(self) -> (Int, Int) {
   (@run.predictors[0].hits, @run.predictors[0].misses)
 }
 
+fn Night.asked_and_unused(self) -> (Int, Int) { (@run.asked_ahead, @run.unused_answers) }
+
 fn three_files(settings: Settings = Settings {}) -> Machine<Script> {
   job(
     [
@@ -65,6 +67,7 @@ test "1: a job works while its list is answered" {
   night = night_of(three_files())
   expect night.log == ["0 ask a", "0 ask b", "0 ask c", "100 show end"]
   expect night.run.guesses == 3 and night.run.right_guesses == 3
+  expect night.asked_and_unused() == (3, 0)
   expect night.report.without_guesses.elapsed.ms() == 130
 }
 
@@ -104,6 +107,9 @@ test "3: a list on a guess is held, and dropped if the guess is wrong" {
 test "3: if questions are harmless, it's sent at once" {
   night = night_of(indexed_job(Settings { questions_are_harmless: true }), with_changed("index"))
   expect night.log == ["0 ask index", "0 ask a", "0 ask b", "100 ask c", "200 show end"]
+  expect night.asked_and_unused() == (3, 2)
+  expect night.report.without_guesses.asked_ahead == 1
+  expect night.report.without_guesses.unused_answers == 0
 }
 
 test "4: an answer that was used on a wrong guess is there again, and isn't scored again" {
@@ -112,6 +118,7 @@ test "4: an answer that was used on a wrong guess is there again, and isn't scor
   night = night_of(job([ask_ahead(["a"]), check("x"), work(20), check("a"), print("end")]), server)
   expect night.log == ["0 ask a", "0 ask x", "120 show end"]
   expect night.run.guesses == 1 and night.hits_and_misses() == (1, 1)
+  expect night.asked_and_unused() == (1, 0)
 }
 
 fn check_twice_after(lines: [Line]) -> Night {
@@ -128,6 +135,7 @@ test "5: a later list replaces an unused answer" {
   night = check_twice_after([ask_ahead(["a", "a"]), work(60), ask_ahead(["a"]), work(140)])
   expect night.log
     == ["0 ask a", "60 ask a", "200 show changed:2", "200 ask a", "300 show changed:2 changed:2"]
+  expect night.asked_and_unused() == (2, 1)
 }
 
 test "6: a child has none of its parent's answers, and an unused one doesn't prolong the run" {
@@ -140,7 +148,7 @@ test "6: a child has none of its parent's answers, and an unused one doesn't pro
 
   expect night.log == ["0 ask a", "0 ask b", "0 ask a", "100 show end", "100 show end"]
   expect night.run.outcome == :finished and night.run.elapsed.ms() == 100
-  expect night.hits_and_misses() == (2, 0)
+  expect night.hits_and_misses() == (2, 0) and night.asked_and_unused() == (2, 1)
 }
 
 fn job_and_ledger() -> Machine<Script> {

@@ -1,7 +1,7 @@
 import runahead { Settings }
 import ./helpers {
-  Recorder, check, endless, new_machine, pause, print, report_of, script, seen_outside, submit,
-  work,
+  Recorder, ask_ahead, check, endless, new_machine, pause, print, report_of, script, seen_outside,
+  submit, work,
 }
 
 test "a right guess gains the time that the work overlapped, less its checkpoint" {
@@ -66,4 +66,17 @@ test "a run that would never end doesn't claim to have finished" {
   report = report_of(machine)
   expect report.with_guesses.outcome == :out_of_time and report.time_gained() is none
   expect seen_outside(machine) == ["0 ask old"]
+}
+
+test "a report has a line for what was asked ahead" {
+  var machine = new_machine()
+  machine.spawn(script([ask_ahead(["a", "b", "c"]), check("b")]))
+  expect "{report_of(machine)}".lines()[6] == "asked ahead:     3 questions, 2 unused"
+}
+
+test "a list that's still held when time runs out isn't counted, and nor is a check that used it" {
+  var machine = new_machine(Settings { time_limit: 50ms })
+  machine.spawn(script([ask_ahead(["a"]), check("old"), ask_ahead(["b"]), check("b")]))
+  run = report_of(machine).with_guesses
+  expect run.guesses == 2 and run.asked_ahead == 1 and run.unused_answers == 1
 }
