@@ -7,18 +7,32 @@ import sim
 import ./chaos { Contact, Kind, Setup, random_setup }
 import ./journal { Journal, Move, Thing }
 import ./plain { Plain, PlainPipe, PlainTask }
+import ./register { ListedAnswer, Register }
 import ./scoreboard { Record, Score, Scoreboard }
 import ./timetable { Booking, Timetable }
 
-// Of two things that are due at the same moment, the one that was arranged in an earlier entry of
-// the trace comes first. A `turn` is that entry's number.
-data OpenGuess { owner: TaskId, bit: Int, check: Check, question: Contact? = none, turn: Int = 0 }
+// Of two things that are due at the same moment, the one that was arranged first comes first. A
+// `turn` counts up as they're arranged. `listed` is the answer in the register that a check used.
+data OpenGuess {
+  owner: TaskId,
+  bit: Int,
+  check: Check,
+  listed: Int?,
+  question: Contact? = none,
+  turn: Int = 0,
+}
 
 // The answer to a question that wasn't guessed at, which the trace doesn't mention when it arrives.
-data ComingAnswer { score: Score, turn: Int, guesses: Set<Int> }
+data ComingAnswer { score: Score, turn: Int, guesses: Set<Int>, listed: Int? = none }
 
 // Something that the outside has to see when the last of its guesses is confirmed, and not before.
-data Owed { what: Text, guesses: Set<Int>, settles: Int? = none }
+data Owed {
+  what: Text,
+  guesses: Set<Int>,
+  settles: Int? = none,
+  listed: Int? = none,
+  takes_place: Bool = true,  // Of the files in a list, only the first does.
+}
 
 // A signal that may have been tried and taken back, and the guesses that are left of those behind
 // it.
@@ -33,8 +47,11 @@ type Audit {
   open: Map<Int, OpenGuess> = Map(),
   owed: List<Owed> = [],
   scoreboard: Scoreboard,
+  register: Register = Register.new(),
   coming_answers: List<ComingAnswer> = [],
   turn: Int = 0,
+  reached: (Duration, Int) = (0s, 0),  // The time and the turn of the latest thing that was due.
+  switches_traced: Int = 0,
   turns: Map<TaskId, Int> = Map(),
   call_turns: Map<TaskId, Int> = Map(),  // When each task made its latest call, or made it again.
   totals: Run = Run {},
@@ -83,9 +100,9 @@ fn Audit.follow(edit self, entry: TraceEntry) {
   id = entry.task
   expect @to_roll_back.is_empty() or entry.activity is :rolled_back
   @turn += 1
-  if entry.activity is :replied(_) | :rolled_back { @turns[id] = @turn }
   if entry.activity is :called(_) | :retried {
     @hear_answers(@now, @turns.get(id) else 0)
+    @reach(@timetable.ready_at(id), @turns.get(id) else 0)
     @call_turns[id] = @turn
     _ = @were_blocked.swap_remove(id)
     @failed_signals.retain(signal => signal.sender != id)
@@ -115,9 +132,19 @@ fn Audit.follow(edit self, entry: TraceEntry) {
   }
 
   @expect_owed_output()
+  if entry.activity is :replied(_) | :rolled_back { @turns[id] = @next_turn() }
   if entry.activity is :called(_) | :retried { @note_arrival(id) }
   @note_queues()
   @note_panics(@now)
+}
+
+fn Audit.next_turn(edit self) -> Int {
+  @turn += 1
+  @turn
+}
+
+fn Audit.reach(edit self, time: Duration, turn: Int) {
+  if (time, turn) > @reached { @reached = (time, turn) }
 }
 
 // A new call comes after all of those that are in the queue at its end of the pipe.
@@ -210,17 +237,24 @@ fn Audit.hear_answers(edit self, time: Duration, turn: Int) {
 // only says when to look, and its switches are compared with the scoreboard's at the end.
 fn Audit.hear_answers_until_switch(edit self) {
   turns = @open.filter((_, guess) => guess.question?.due == @now).map((_, guess) => guess.turn)
-  switches = @scoreboard.switches.size
-  while @scoreboard.switches.size == switches and @hear_next_answer(@now, turns.min() else @turn) {}
+  @switches_traced += 1
+  while @scoreboard.switches.size < @switches_traced
+    and @hear_next_answer(@now, turns.min() else @turn) {}
 }
 
 // Returns false unless an answer arrives before this turn. It counts if its asker is there for it.
 fn Audit.hear_next_answer(edit self, time: Duration, turn: Int) -> Bool {
   first = @coming_answers.find_min_by(answer => (answer.score.at, answer.turn)) else return false
   if (@coming_answers[first].score.at, @coming_answers[first].turn) >= (time, turn) { return false }
-  score = @coming_answers.remove(first).score
-  if @journal.present.ending_of(score.asker) is none { @scoreboard.add(score) }
+  answer = @coming_answers.remove(first)
+  @reach(answer.score.at, answer.turn)
+  if @journal.present.ending_of(answer.score.asker) is none { @score(answer.score, answer.listed) }
   true
+}
+
+fn Audit.score(edit self, score: Score, listed: Int?) {
+  if listed is some(number) and replace(edit @register.answers[number].is_scored, true) { return }
+  @scoreboard.add(score)
 }
 
 // When each busy task will be ready, and when each answer to a guess will arrive.
@@ -271,6 +305,7 @@ fn Audit.finish(edit self, id: TaskId, reply: Reply) {
       expect guesses.is_empty() and reply == :receipt(receipt.value)
       delay = receipt.due - @now
     }
+    :ask_ahead(files) => @finish_list(move, files)
     :check(check) => delay = @finish_check(edit move, check, reply)
     else => {}
   }
@@ -299,8 +334,19 @@ fn Audit.charge_for_rollback(edit self, id: TaskId) {
   @timetable.book(id, Booking { guesses: @guesses_of(id), busy_until })
 }
 
+fn Audit.finish_list(edit self, move: Move, files: [Text]) {
+  guesses = if @settings.questions_are_harmless { Set<Int>() } else { move.guesses }
+  for at, file in files {
+    if files[..at].has(file) { continue }
+    listed = @register.list(move.task, file, move.guesses)
+    @owed.push(Owed { what: "ask {file}", guesses, listed, takes_place: at == 0 })
+  }
+}
+
 // Returns how long the caller waits for the server.
 fn Audit.finish_check(edit self, edit move: Move, check: Check, reply: Reply) -> Duration {
+  listed = @register.unused_for(move.task, check.file)
+  var delay = 0s
   if @true_version.take() is some(version) {
     expect reply == :changed(version)
   } else if @new_guess_bit.take() is some(bit) {
@@ -308,22 +354,60 @@ fn Audit.finish_check(edit self, edit move: Move, check: Check, reply: Reply) ->
     expect @may_guess(move.task, check)
     number = @totals.guesses
     @totals.guesses += 1
-    @open[number] = OpenGuess { owner: move.task, bit, check }
-    guesses = if @settings.questions_are_harmless { Set<Int>() } else { move.guesses }
-    @owed.push(Owed { what: "ask {check.file}", guesses, settles: number })
+    @open[number] = OpenGuess { owner: move.task, bit, check, listed }
+    if listed is none {
+      guesses = if @settings.questions_are_harmless { Set<Int>() } else { move.guesses }
+      @owed.push(Owed { what: "ask {check.file}", guesses, settles: number })
+    }
+
     move.guesses.add(number)
   } else {
-    expect not @may_guess(move.task, check)
-    answer = @contact("ask {check.file}")
-    expect move.guesses.is_empty() or @settings.questions_are_harmless
-    expect reply == if answer.value == check.version { :unchanged } else { :changed(answer.value) }
-    was_hit = reply == :unchanged
-    score = Score { at: answer.due, asker: move.task, predictor: check.predictor, was_hit }
-    @coming_answers.push(ComingAnswer { score, turn: @turn, guesses: move.guesses })
-    return answer.due - @now
+    delay = @finish_unguessed(move, check, reply, listed)
   }
 
-  0s
+  if listed is not none { @register.use_up(move.task, check.file, move.guesses) }
+  delay
+}
+
+fn Audit.finish_unguessed(
+  edit self,
+  move: Move,
+  check: Check,
+  reply: Reply,
+  listed: Int?,
+) -> Duration {
+  expect not @may_guess(move.task, check) and not @is_question_held(move.task, check)
+  (answer, turn) = if listed is some(number) {
+    from_list = @register.answers[number]
+    (from_list.question else panic("its list isn't held"), from_list.turn)
+  } else {
+    (@contact("ask {check.file}"), @turn)
+  }
+
+  expect answer.what == "ask {check.file}"
+  expect reply == if answer.value == check.version { :unchanged } else { :changed(answer.value) }
+  at = max(answer.due, @now)
+  score = Score { at, asker: move.task, predictor: check.predictor, was_hit: reply == :unchanged }
+  if @has_answer_arrived(move.task, check) {
+    @score(score, listed)
+  } else {
+    @coming_answers.push(ComingAnswer { score, turn, guesses: move.guesses, listed })
+  }
+
+  at - @now
+}
+
+fn Audit.has_answer_arrived(self, id: TaskId, check: Check) -> Bool {
+  answer = @register.answers[@register.unused_for(id, check.file) else return false]
+  answer.question is some(question) and (question.due, answer.turn) <= @reached
+}
+
+fn Audit.is_question_held(self, id: TaskId, check: Check) -> Bool {
+  if @register.unused_for(id, check.file) is some(number) {
+    @register.answers[number].question is none
+  } else {
+    not @settings.questions_are_harmless and not @guesses_of(id).is_empty()
+  }
 }
 
 data Verdict { guess: Int, expected: Int, actual: Int }
@@ -335,9 +419,12 @@ fn Audit.answered_guess(edit self, owner: TaskId, bit: Int) -> Verdict {
   guess = @open.swap_remove(number) else panic("it was just found")
   answer = guess.question else panic("a guess was settled before its question was asked")
   expect guess.owner == owner and answer.due == @now
+  expect answer.what == "ask {guess.check.file}"
+  expect not @open.any((_, other) => other.question?.due == @now and other.turn < guess.turn)
   @hear_answers(@now, guess.turn)
+  @reach(@now, guess.turn)
   was_hit = answer.value == guess.check.version
-  @scoreboard.add(Score { at: @now, asker: owner, predictor: guess.check.predictor, was_hit })
+  @score(Score { at: @now, asker: owner, predictor: guess.check.predictor, was_hit }, guess.listed)
   Verdict { guess: number, expected: guess.check.version, actual: answer.value }
 }
 
@@ -346,6 +433,7 @@ fn Audit.confirm(edit self, verdict: Verdict) {
   @totals.right_guesses += 1
   @journal.confirm(verdict.guess)
   @timetable.confirm(verdict.guess)
+  @register.confirm(verdict.guess)
   for edit owed in @owed { _ = owed.guesses.swap_remove(verdict.guess) }
   for edit answer in @coming_answers { _ = answer.guesses.swap_remove(verdict.guess) }
   for edit signal in @failed_signals { _ = signal.guesses.swap_remove(verdict.guess) }
@@ -356,6 +444,7 @@ fn Audit.refute(edit self, verdict: Verdict) {
   @totals.wrong_guesses += 1
   @true_version = verdict.actual
   @timetable.refute(verdict.guess)
+  @register.refute(verdict.guess)
   var pipes = Set<PipeId>()
   for thing in @journal.refute(verdict.guess) {
     match thing {
@@ -377,10 +466,21 @@ fn Audit.refute(edit self, verdict: Verdict) {
 fn Audit.expect_owed_output(edit self) {
   while @owed.find_where(owed => owed.guesses.is_empty()) is some(at) {
     owed = @owed.remove(at)
-    contact = @contact(owed.what)
+    (contact, turn) = (@contact(owed.what), @next_turn())
     if owed.settles is some(number) and edit @open.get(number) is some(guess) {
       guess.question = contact
-      guess.turn = @turn
+      guess.turn = turn
+    }
+
+    if owed.listed is some(number) {
+      @register.answers[number] = ListedAnswer { question: contact, turn }
+    }
+  }
+
+  for _, edit guess in @open {
+    if guess.listed is some(number) {
+      guess.question = @register.answers[number].question
+      guess.turn = @register.answers[number].turn
     }
   }
 }
@@ -393,7 +493,11 @@ fn Audit.contact(edit self, what: Str) -> Contact {
 }
 
 fn Audit.space_in_use(self) -> Int {
-  @journal.checkpoints_needed() + @owed.count(owed => not owed.guesses.is_empty())
+  @journal.checkpoints_needed()
+    + @owed.count(owed => owed.takes_place and not owed.guesses.is_empty())
+    + @open.count(
+      (_, guess) => guess.listed is some(number) and @register.answers[number].question is none
+    )
 }
 
 fn Audit.free_space(self) -> Int { @settings.checkpoint_space - @space_in_use() }
@@ -445,7 +549,11 @@ fn Audit.has_reason_to_stall(self, id: TaskId) -> Bool {
   call = @journal.present.call_of(id) else panic("the task is in a call")
   if call is :submit(_) { return true }
   if call is :check(check) {
-    return not @may_guess(id, check) and not @settings.questions_are_harmless
+    return not @may_guess(id, check) and @is_question_held(id, check)
+  }
+
+  if call is :ask_ahead(files) {
+    return not files.is_empty() and not @settings.questions_are_harmless and @free_space() < 1
   }
 
   gainers = changed.filter(thing => @journal.guesses_behind([thing]) != guesses)
@@ -459,11 +567,11 @@ fn Audit.has_reason_to_stall(self, id: TaskId) -> Bool {
 }
 
 fn Audit.may_guess(self, id: TaskId, check: Check) -> Bool {
-  is_question_held = not @settings.questions_are_harmless and not @guesses_of(id).is_empty()
   @scoreboard.record(check.predictor).is_on
     and @open.count((_, guess) => guess.owner == id) < @settings.guesses_per_task
     and @open.size < 64
-    and @free_space() >= 1 + Int(is_question_held)
+    and @free_space() >= 1 + Int(@is_question_held(id, check))
+    and not @has_answer_arrived(id, check)
 }
 
 // A task that's waiting for its guesses is given no new ones. One that has been blocked may be
@@ -511,6 +619,7 @@ fn Audit.expect_totals(self, run: Run) {
   expect run.tasks_restored == @totals.tasks_restored and run.peak_space == @totals.peak_space
   expect run.pipes_restored == @totals.pipes_restored and run.elapsed == @now
   expect run.work_done == @timetable.work_kept() and run.work_repeated == @timetable.work_lost
+  @register.expect_reported(run.asked_ahead, run.unused_answers)
   @scoreboard.expect_reported(run.predictors)
   expect run.trace.filter(entry => entry.activity is :switched_off(_) | :switched_on(_))
     == @scoreboard.switches
@@ -526,8 +635,8 @@ pub fn audited_report(take setup: Setup) -> Report {
   report
 }
 
-fn audit(kind: Kind, seed: Int) {
-  var setup = random_setup(kind, seed)
+fn audit(kind: Kind, seed: Int, asks_ahead: Bool = false) {
+  var setup = random_setup(kind, seed, asks_ahead)
   report = audited_report(setup)
 
   // A report's second run is in a world that's thrown away, so it's made again in one that isn't.
@@ -544,7 +653,7 @@ fn audit(kind: Kind, seed: Int) {
 }
 
 test "a random run is one that the plain kernel could have made" (seed: Int) {
-  audit(each(Kind.mixed, :narrow), seed)
+  audit(each(Kind.mixed, :narrow), seed, each(false, true))
 }
 
 // Some states come up in only one run in thousands.
@@ -568,5 +677,28 @@ test "so is each of many whose programs panic on wrong guesses" {
   for seed in 0..2000 {
     sim.allow_panics(1000)
     audit(:fragile, seed)
+  }
+}
+
+test "so is each of many that ask ahead" {
+  set_time_limit(120s)
+  for seed in 0..2000 { audit(:mixed, seed, asks_ahead: true) }
+}
+
+test "so is each of many that ask ahead, and make only a few other kinds of call" {
+  set_time_limit(120s)
+  for seed in 0..2000 { audit(:narrow, seed, asks_ahead: true) }
+}
+
+test "so is each of many with a crowd of tasks that ask ahead" {
+  set_time_limit(120s)
+  for seed in 0..60 { audit(:crowded, seed, asks_ahead: true) }
+}
+
+test "so is each of many whose programs ask ahead, and panic on wrong guesses" {
+  set_time_limit(120s)
+  for seed in 0..1000 {
+    sim.allow_panics(1000)
+    audit(:fragile, seed, asks_ahead: true)
   }
 }

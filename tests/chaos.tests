@@ -19,6 +19,7 @@ pub table Habit | usual_share: Size {
   signal        | 7
   pause         | 1
   kill          | 2
+  ask_ahead     | 15
 }
 
 pub data Wanderer {
@@ -29,6 +30,9 @@ pub data Wanderer {
   pipes: List<PipeId>,
   tasks: List<TaskId> = [],
   longest_work: Span? = none,  // If it's given, one span in ten is this long.
+
+  // One that asks ahead has few files, so its lists and its checks often meet.
+  asks_ahead: Bool = false,
 
   // A fragile one also checks files that always change. If it's told that one hasn't, it's misled,
   // and misleads others with negative numbers. Only then may it panic, so no panic is ever real.
@@ -52,8 +56,17 @@ pub Wanderer is Program {
     match @habits[@pick(@habits.size)] {
       :check => {
         @expects_change = @is_fragile and @pick(4) == 0
-        file = if @expects_change { "new" } else { "f{@pick(1000)}" }
-        :check(Check { predictor, file, version: 1 })
+        file = if @expects_change { "new" } else { @pick_file() }
+        is_odd = @asks_ahead and not @expects_change and @pick(10) == 0
+        :check(Check { predictor, file, version: if is_odd { 2 } else { 1 } })
+      }
+      :ask_ahead => {
+        var files = List<Text>()
+        for _ in 0..@pick(7) {
+          files.push(if @is_fragile and @pick(4) == 0 { "new" } else { @pick_file() })
+        }
+
+        :ask_ahead(files)
       }
       :work => :work(stretched(@pick(40), 1us, @longest_work))
       :print => :print("{@memory}")
@@ -96,6 +109,8 @@ fn Wanderer.hear_number(edit self, number: Int) {
   if number < 0 { @is_misled = true }
   @remember(number)
 }
+
+fn Wanderer.pick_file(edit self) -> Text { "f{@pick(if @asks_ahead { 4 } else { 1000 })}" }
 
 fn Wanderer.pick_news(edit self) -> Int {
   @pick(1000) - if @is_misled { 2000 } else { 0 }
@@ -175,7 +190,7 @@ pub type Kind =
   | crowded  // Enough tasks and checks to use all 64 bits, and to switch predictors back on.
   | fragile  // Programs that may panic on a wrong guess, and often signal each other.
 
-pub fn random_setup(kind: Kind, seed: Int) -> Setup {
+pub fn random_setup(kind: Kind, seed: Int, asks_ahead: Bool = false) -> Setup {
   var rng = random.new(seed)
   var machine = Machine<Wanderer>.new(random_settings(edit rng))
   var capacities = Map<PipeId, Size>(), tasks = List<TaskId>()
@@ -185,7 +200,7 @@ pub fn random_setup(kind: Kind, seed: Int) -> Setup {
   }
 
   predictors = [machine.add_predictor("one"), machine.add_predictor("other")]
-  habits = Frozen.of(random_habits(kind, edit rng))
+  habits = Frozen.of(random_habits(kind, asks_ahead, edit rng))
   is_crowded = kind == :crowded
   for _ in 0..if is_crowded { 40 + rng.below(40) } else { 1 + rng.below(6) } {
     program = Wanderer {
@@ -194,6 +209,7 @@ pub fn random_setup(kind: Kind, seed: Int) -> Setup {
       habits,
       predictors,
       pipes: capacities.keys(),
+      asks_ahead,
       is_fragile: kind == :fragile,
     }
 
@@ -205,15 +221,16 @@ pub fn random_setup(kind: Kind, seed: Int) -> Setup {
   Setup { machine, world: FickleWorld { rng, change_rate }, tasks, capacities, predictors }
 }
 
-fn random_habits(kind: Kind, edit rng: random.Rng) -> List<Habit> {
+fn random_habits(kind: Kind, asks_ahead: Bool, edit rng: random.Rng) -> List<Habit> {
   var habits = List<Habit>()
   for habit in Habit.all {
     share = match kind {
+      _ if habit == :ask_ahead and not asks_ahead => 0
       :mixed => habit.usual_share
-      :narrow if habit == :check => 25
+      :narrow if habit is :check | :ask_ahead => habit.usual_share
       :narrow if rng.chance(0.6) => 0
       :narrow => habit.usual_share * (1 + rng.below(3))
-      :crowded => if habit == :check { 150 } else { habit.usual_share }
+      :crowded => habit.usual_share * if habit is :check | :ask_ahead { 6 } else { 1 }
       :fragile => if habit == :signal { 25 } else { habit.usual_share }
     }
 
