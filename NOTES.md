@@ -1,5 +1,13 @@
 # Notes
 
+## Open questions
+- Should a later call be able to pass a waiting signal in this one tie? When an answer frees several
+  tasks at once, a signal's target counts as waiting for its guesses until its own turn, even if the
+  message that it wanted has just gone to another reader. So the signal waits for that turn, and a
+  later call goes first, even one that kills the sender (the last test in tests/turns.tests). The
+  audit objects to it, about once in 50,000 random runs. It has nothing to do with asking ahead, and
+  it's left because that ticket says that other programs keep their results.
+
 ## Rules that must always hold
 1. Nothing that depends on an unconfirmed guess ever reaches the outside. That includes a question to
    the file server, or a list of them, which is held unless the user sets `questions_are_harmless`.

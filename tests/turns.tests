@@ -3,8 +3,8 @@
 
 import runahead { Settings }
 import ./helpers {
-  Line, check, close, join, new_machine, print, read_from, report_of, script, seen_outside, signal,
-  submit, work, write,
+  Line, check, close, join, kill, new_machine, print, read_from, report_of, script, seen_outside,
+  signal, submit, work, write,
 }
 
 // Three tasks that start these lines 1 ms apart, in the opposite order to their handles.
@@ -102,4 +102,15 @@ test "nor is a queued writer" {
   machine.spawn(script([work(1), check("old"), read_from(pipe), write(pipe, "newcomer")]))
   machine.spawn(script([work(200), read_from(pipe), read_from(pipe), :print_replies]))
   expect seen_outside(machine).last() == "200 show queued newcomer"
+}
+
+// This is the open question in NOTES.md. The audit finds it in `audit(:mixed, 23_186, true)`.
+test "a signal that waits for its target's turn is passed by a later kill of its sender" {
+  var machine = new_machine(Settings { checkpoint_space: 3 })
+  pipe = machine.add_pipe(1)
+  machine.spawn(script([work(1), read_from(pipe), close(pipe)]))
+  target = machine.spawn(script([work(30), read_from(pipe), :print_replies]))
+  sender = machine.spawn(script([check("slow"), work(10), signal(target, 1)]))
+  machine.spawn(script([check("old"), write(pipe, "message"), work(20), kill(sender)]))
+  expect seen_outside(machine)[2..] == ["100 show closed"]
 }
