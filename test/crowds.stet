@@ -122,7 +122,7 @@ fn Scene.add_traffic(edit self, traffic: Traffic) {
   (pipe, old_file) = (@machine.add_pipe(1), check(@predictor, "old"))
   for round in 0..size {
     match traffic {
-      :right_guesses => calls.append([old_file].list() + output)
+      :right_guesses => calls.append([copy old_file].list() + output)
       :some_wrong_guesses => {
         // The misses come in runs, which switch the predictor off and on.
         calls.append(
@@ -130,10 +130,10 @@ fn Scene.add_traffic(edit self, traffic: Traffic) {
         )
       }
       :stalls => calls.extend([
-        old_file,
-        old_file,
+        copy old_file,
+        copy old_file,
         :write(pipe, "a"),
-        old_file,
+        copy old_file,
         :read(pipe),
         :submit("order"),
       ])
