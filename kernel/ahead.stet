@@ -17,7 +17,7 @@ fn Kernel.send_list(edit self, asker: TaskId, first: AnswerId, files: [Text]) {
   @totals.asked_ahead += files.size
   for at, file in files {
     arrival = @arrival_of(@outside.ask(file, @now))
-    @tasks[asker.index].listings.note_sent(first + at, arrival)
+    @tasks[asker.index].made_listings().note_sent(first + at, arrival)
   }
 
   var left = @guesses_on_held_lists
@@ -28,17 +28,17 @@ fn Kernel.send_list(edit self, asker: TaskId, first: AnswerId, files: [Text]) {
 }
 
 fn Kernel.is_listed(self, id: TaskId, check: Check) -> Bool {
-  @tasks[id.index].listings.unused_answer(check.file) is not none
+  @tasks[id.index].unused_answer(check.file) is not none
 }
 
 fn Kernel.has_answer_arrived(self, id: TaskId, check: Check) -> Bool {
-  @tasks[id.index].listings.unused_answer(check.file)?.arrival is some(arrival)
+  @tasks[id.index].unused_answer(check.file)?.arrival is some(arrival)
     and @agenda.has_reached(arrival.due)
 }
 
 // Whether the server can't be asked yet about the file that this task is checking.
 fn Kernel.is_question_held(self, id: TaskId, check: Check) -> Bool {
-  if @tasks[id.index].listings.unused_answer(check.file) is some(listed) {
+  if @tasks[id.index].unused_answer(check.file) is some(listed) {
     listed.arrival is none
   } else {
     not @question_awaits(id).is_empty()
@@ -59,7 +59,7 @@ fn Kernel.guess_at_listed(edit self, id: TaskId, slot: Slot, file: Str) {
 fn Kernel.await_listed(edit self, slot: Slot) {
   guess = @guess_in(slot)
   answer = guess.listed else panic("a guess on a list has used one of its answers")
-  if @tasks[guess.owner.index].listings.arrival_of(answer) is some(arrival) {
+  if @tasks[guess.owner.index].made_listings().arrival_of(answer) is some(arrival) {
     @await_answer(slot, arrival)
   }
 }
@@ -77,12 +77,18 @@ fn Kernel.check_listed(edit self, id: TaskId, check: Check) {
   } else {
     @agenda.add_reserved(arrival.due, :listed_score(id))
     @tasks[id.index].state.answer = arrival.due.ticket
-    @tasks[id.index].coming_score = score
+    @tasks[id.index].made_listings().coming_score = score
     @reply(id, reply, arrival.due.at - @now)
   }
 }
 
+fn Kernel.score_awaited(edit self, asker: TaskId) {
+  if @tasks[asker.index].made_listings().coming_score.take() is some(score) {
+    @score_listed(asker, score)
+  }
+}
+
 fn Kernel.score_listed(edit self, asker: TaskId, score: ListedScore) {
-  @tasks[asker.index].listings.note_scored(score.answer)
+  @tasks[asker.index].made_listings().note_scored(score.answer)
   @score(asker, score.predictor, score.was_hit)
 }

@@ -115,7 +115,7 @@ fn Kernel.settle(edit self, slot: Slot, version: Int) {
   guess = @guess_in(slot)
   was_right = version == guess.version
   (owner, predictor, listed) = (guess.owner, guess.predictor, guess.listed)
-  if listed is some(answer) { @tasks[owner.index].listings.note_scored(answer) }
+  if listed is some(answer) { @tasks[owner.index].made_listings().note_scored(answer) }
   @score(owner, predictor, was_right)
   if was_right { @confirm(slot) } else { @refute(slot, version) }
   @announce_settled(slot, was_right)

@@ -6,7 +6,7 @@ import ./agenda { Agenda, Entry, Ticket }
 import ./calls { Call, Check, Ending, PipeId, PredictorId, Program, Reply, TaskId }
 import ./dependents { Dependents, Object }
 import ./layout { Layout }
-import ./listings { AnswerId, Arrival }
+import ./listings { AnswerId, Arrival, ListedScore }
 import ./mask { Mask, Slot, no_guesses, slot_count }
 import ./outbox { Held, Outbox, Output }
 import ./outside { Contact, Outside }
@@ -15,7 +15,7 @@ import ./predictor { Predictor }
 import ./queue { Queue, Turn }
 import ./report { Activity, Run, TraceEntry }
 import ./settings { Settings }
-import ./task { ListedScore, Phase, State, Task, Wait }
+import ./task { Phase, State, Task, Wait }
 import ./trial
 import ./world { Answer, World }
 
@@ -113,9 +113,7 @@ fn Kernel.handle_events(edit self) {
       :wake(id) => @wake(id)
       :answer(slot, version) => @settle(slot, version)
       :score(asker, predictor, was_hit) => @score(asker, predictor, was_hit)
-      :listed_score(asker) => if @tasks[asker.index].coming_score.take() is some(score) {
-        @score_listed(asker, score)
-      }
+      :listed_score(asker) => @score_awaited(asker)
     }
 
     @retry_waiters()
@@ -151,7 +149,7 @@ fn Kernel.close_totals(edit self) {
   // A guess on a list that's still held has used an answer that the server was never asked for.
   @totals.unused_answers = @totals.asked_ahead + @guesses_on_held_lists.size()
   for edit task in @tasks {
-    @totals.unused_answers -= task.listings.uses
+    @totals.unused_answers -= task.listings?.uses else 0
     task.state.count_work(@now)
     @totals.work_done += task.state.work_done
   }

@@ -4,6 +4,7 @@
 // only how far the log had got.
 
 import ./agenda { Due }
+import ./calls { PredictorId }
 
 // How many changes had been made at some point, not counting those that were taken back.
 pub type Mark = Size
@@ -20,6 +21,9 @@ pub data Listed {
   is_scored: Bool = false,
 }
 
+// What a predictor learns from a listed answer.
+pub data ListedScore { answer: AnswerId, predictor: PredictorId, was_hit: Bool }
+
 // A file was listed, or its answer was used. Either way, it no longer has the answer that it `had`.
 type Change { file: Text, had: AnswerId?, is_use: Bool }
 
@@ -29,6 +33,10 @@ pub type Listings {
   changes: Deque<Change> = Deque(),        // Those since `oldest_mark`, oldest first.
   pub readonly oldest_mark: Mark = 0,
   pub readonly uses: Int = 0,
+
+  // For the latest check that waited for its answer. It's not in that answer's event, since a check
+  // that was undone may have left one with the same ticket.
+  pub coming_score: ListedScore? = none,
 }
 
 pub fn Listings.new() -> Listings { Listings {} }

@@ -1,7 +1,7 @@
 // One task, as the kernel sees it.
 
 import ./agenda { Ticket }
-import ./calls { Call, Ending, PipeId, PredictorId, Program, Reply, TaskId }
+import ./calls { Call, Ending, PipeId, Program, Reply, TaskId }
 import ./history { History }
 import ./listings { AnswerId, Listed, Listings, Mark }
 import ./mask { Mask, Slot, no_guesses, slot_count }
@@ -33,16 +33,13 @@ pub data State<P: Program> {
   listings_mark: Mark = 0,
 }
 
-// What a predictor learns from a listed answer.
-pub data ListedScore { answer: AnswerId, predictor: PredictorId, was_hit: Bool }
-
 // Why a call can't be carried out yet.
 pub type Wait = for_message(PipeId) | for_room(PipeId) | for_exit(TaskId) | for_signal | for_guesses
 
 pub data Task<P: Program> {
   state: State<P>,
   history: History<State<P>> = History.new(),
-  listings: Listings = Listings.new(),
+  listings: Box<Listings>? = none,  // A task that never asks ahead doesn't pay for them.
   own_guesses: Size = 0,
   wait: Wait? = none,
   turn: Turn = 0,
@@ -51,10 +48,6 @@ pub data Task<P: Program> {
 
   // If a handler panicked at this task's signal, the guesses behind that which are still open.
   panicked_on: Mask = no_guesses,
-
-  // For the latest check that waited for a listed answer. It's not in the event, since a check that
-  // was undone may have left one with the same ticket.
-  coming_score: ListedScore? = none,
 }
 
 pub fn Task.new(take program: P) -> Task<P> {
@@ -84,7 +77,7 @@ pub fn Task.step(edit self) -> Bool {
 
 pub fn Task.depend(edit self, guesses: Mask, now: Duration) {
   @state.count_work(now)
-  @state.listings_mark = @listings.mark()
+  @state.listings_mark = @listings?.mark() else 0
   @history.depend(guesses, @state)
 }
 
@@ -94,27 +87,36 @@ pub fn Task.roll_back(edit self, slot: Slot, now: Duration, delay: Duration) -> 
   @state.count_work(now)
   work_done = @state.work_done
   @state = @history.roll_back(slot)
-  @listings.roll_back(@state.listings_mark)
+  if edit @listings is some(listings) { listings.roll_back(@state.listings_mark) }
   @state.busy_until = max(@state.busy_until, now + delay)
   work_done - @state.work_done
 }
 
 // Lists these files, and returns the first one's answer. The others' follow it in order.
 pub fn Task.list(edit self, files: [Text]) -> AnswerId {
-  first = @listings.mark()
-  for file in files { @listings.add(file) }
+  if @listings is none { @listings = Box.of(Listings.new()) }
+  edit listings = @made_listings()
+  first = listings.mark()
+  for file in files { listings.add(file) }
   @forget_certain_listings()
   first
 }
 
+pub fn Task.made_listings(self) -> edit Listings {
+  (@listings else panic("the task has asked ahead")).value
+}
+
+pub fn Task.unused_answer(self, file: Str) -> Listed? { (try @listings).unused_answer(file) }
+
 pub fn Task.use_answer(edit self, file: Str) -> (AnswerId, Listed) {
-  used = @listings.use_up(file)
+  used = @made_listings().use_up(file)
   @forget_certain_listings()
   used
 }
 
 fn Task.forget_certain_listings(edit self) {
-  @listings.forget_before(@history.oldest()?.listings_mark else @listings.mark())
+  mark = @history.oldest()?.listings_mark else @made_listings().mark()
+  @made_listings().forget_before(mark)
 }
 
 pub fn State.is_alive(self) -> Bool { @program is not none }
