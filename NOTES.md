@@ -74,12 +74,9 @@
 - A list's files are asked about in order, at one moment, and a repeated name only where it first
   comes. Answers that are due together arrive in the order asked. An empty list does nothing, and
   never waits.
-- A task's next check of a listed file sends no question, and uses up that answer. It gets the true
-  reply if the answer has arrived, and is otherwise guessed at within the usual limits. A further
-  check asks afresh.
-- If that check can't be guessed at, it waits until its list is sent, and then for that answer alone.
-  It may still be guessed at until the list is sent, or at that moment, but not afterward.
-- A later list asks again, and replaces an unused answer, even while that list is held.
+- A check of a listed file that can't be guessed at waits until its list is sent, and then for that
+  answer alone. It may still be guessed at up to the moment that the list is sent, but not afterward.
+- A later list replaces an unused answer at once, even if that list is held.
 - Answers belong to the task that asked, and a child starts with none. They take no space, and unused
   ones never prolong a run.
 - A held list keeps its order among held lines. It takes one place, and the task waits if there's
@@ -91,9 +88,5 @@
   an earlier list are there to use again, and the server isn't asked again.
 - A listed answer is scored once at most, by the predictor of the first check that it answers or whose
   guess it settles, even if that check is undone later.
-- Both runs ask ahead. Each counts the questions that the server heard from lists, and those of them
-  that no kept check used up. A check has used its answer even if its task is killed, or time runs
-  out, before that arrives. The printed line is about the run with guesses, and is left out if that
-  had none.
-- Checks, checkpoints and rollbacks don't get slower with a list's length. Taking a list back costs
-  about what making it did, once.
+- A check has used its answer even if its task is killed, or time runs out, before that arrives. The
+  report's "asked ahead" line is about the run with guesses, and is left out if that had none.

@@ -64,6 +64,7 @@ program, with forks, signals and a pipe: `stet build demo/main.stet -o tmp/demo 
 |-|-|-|
 | `:work(time)` | `:done` | It goes ahead |
 | `:check(Check { … })` | `:unchanged` or `:changed(version)` | It's guessed at too, and the question is held |
+| `:ask_ahead(files)` | `:done` | The list is held |
 | `:print(line)` | `:done` | The line is held |
 | `:submit(order)` | `:receipt(number)` | It can't be undone, so the task waits |
 | `:write(pipe, text)`, `:close(pipe)` | `:done`, or `:closed` for a write | Whoever finds it depends on the guess |
@@ -84,6 +85,35 @@ trips too, and lets a question pass a held line. The demo's night takes 9.1 s wi
 with them, and 3.3 s that way. Guessing can also lose time, and then `report.time_gained()` is
 negative.
 
+### Asking ahead
+A job that's mostly asking gains little from guesses, since held questions go out one round trip
+after another. If it knows its files, it can list them first:
+
+```stet
+match reply {
+  :started => :ask_ahead(["bonds.csv", "equities.csv", "currencies.csv"])
+  :done => :check(Check { predictor: @prices, file: "bonds.csv", version: @version })
+  …
+}
+```
+
+The server is asked about them all at once, and the task doesn't wait. Its next check of each file
+sends no question, and uses up that answer. It gets the true reply if the answer has arrived, and is
+otherwise guessed at as usual. A further check of the file asks afresh.
+
+**An answer is the file's version when the server was asked, however old it gets.** A check may say
+`:unchanged` of a file that has changed since it was listed. If that matters, list the file again
+nearer the time, which replaces the unused answer.
+
+The run without guesses asks ahead too, so the time gained is still what guessing gained. The demo's
+night takes 3.15 s that way without guesses, and 3.12 s with them. A `Run` has `asked_ahead`, the
+questions that the server heard from lists, and `unused_answers`, those that no kept check used up.
+
+Checks, checkpoints and rollbacks don't get slower with a list's length, and 100,000 files are listed
+and checked in about 0.2 s (test/long_lists.stet). Taking a list back costs about what making it did.
+If your program keeps a long list of its own, put that in a `Frozen`, or each checkpoint will copy it.
+
+### Panics and speed
 A step or a signal's handler that panics on a guess is taken back, and waits to be tried again. That
 has these costs, besides the grant:
 - Each step or signal on a guess runs in `tasks.isolated`, and copies its task twice. That's about
@@ -169,14 +199,15 @@ rests on that second check.
 
 ## What's tested
 All of the rules in NOTES.md are tested on thousands of random runs, some of which have a time
-limit, a crowd of tasks, or programs that panic on wrong guesses. tests/audit.tests follows each one
-on a plain kernel that has no masks or checkpoints, and replays it from the start after each wrong
-guess. The two have to agree on:
+limit, a crowd of tasks, or programs that ask ahead or panic on wrong guesses. tests/audit.tests
+follows each one on a plain kernel that has no masks or checkpoints, and replays it from the start
+after each wrong guess. The two have to agree on:
 - every call and reply, who's rolled back, the space in use, and what the outside sees and when;
 - the moment at which each task goes on, and that each wait has one of the reasons in NOTES.md;
 - that tasks which wait only on account of guesses go on in the order of their calls;
 - that no read or write passes a task that was in its pipe's queue when it came;
 - when a guess is made, and when a predictor is switched off or on;
+- which listed answer each check uses, when it's scored, and how many go unused;
 - the work that's kept and repeated, and the time gained. The run without guesses is audited too.
 
 The order of joiners, and panics on guesses that prove right, are tested on worked examples.

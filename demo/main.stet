@@ -1,5 +1,6 @@
 // A brokerage's night. A supervisor forks a job for each book of positions. Each job checks its
-// price files with a remote server, and pipes their values to a ledger, which settles the total.
+// price files with a remote server, and pipes their values to a ledger, which settles the total. A
+// job knows its files from the start, so it can also ask ahead about them.
 
 import random
 import runahead {
@@ -14,6 +15,9 @@ table Book   | files: Int | change_rate: F64 {
   equities   | 200        | 0.05
   currencies | 30         | 0.7
 }
+
+fn Book.file_name(self, number: Int) -> Text { "{self}/{number}" }
+fn Book.file_names(self) -> List<Text> { List.filled_by(Size(@files), at => @file_name(at + 1)) }
 
 // A Machine runs one type of program, so several kinds of task make a variant.
 type Job = supervisor(Supervisor) | pricer(Pricer) | ledger(Ledger)
@@ -39,6 +43,7 @@ Job is Program {
 type Supervisor {
   values: PipeId,
   predictors: List<PredictorId>,  // One for each book.
+  asks_ahead: Bool,
   children: List<TaskId> = [],
   changed_files: Int = 0,
   steps: Int = 0,
@@ -58,7 +63,15 @@ fn Supervisor.step(edit self, reply: Reply) -> Call {
 
 fn Supervisor.pricer_for_child(self, supervisor: TaskId) -> Pricer {
   at = @children.size
-  Pricer { book: Book.all[at], predictor: @predictors[at], values: @values, supervisor }
+  var pricer = Pricer {
+    book: Book.all[at],
+    predictor: @predictors[at],
+    values: @values,
+    supervisor,
+  }
+
+  if @asks_ahead { pricer.to_do.push(:ask_ahead(pricer.book.file_names())) }
+  pricer
 }
 
 type Pricer {
@@ -67,7 +80,7 @@ type Pricer {
   values: PipeId,
   supervisor: TaskId,
   files_done: Int = 0,
-  to_do: List<Call> = [],  // The calls that are left for this file, last first.
+  to_do: List<Call> = [],  // The calls that come before its next check, last first.
 }
 
 fn Pricer.step(edit self, reply: Reply) -> Call {
@@ -82,7 +95,11 @@ fn Pricer.step(edit self, reply: Reply) -> Call {
   if @to_do.pop() is some(call) { return call }
   if @files_done == @book.files { return :exit(0) }
   @files_done += 1
-  :check(Check { predictor: @predictor, file: "{@book}/{@files_done}", version: cached_version })
+  :check(Check {
+    predictor: @predictor,
+    file: @book.file_name(@files_done),
+    version: cached_version,
+  })
 }
 
 type Ledger { values: PipeId, total: Int = 0 }
@@ -106,8 +123,8 @@ type Brokerage { versions: Map<Text, Int>, log: List<Text> = [] }
 fn Brokerage.new(seed: Int) -> Brokerage {
   var rng = random.new(seed), versions = Map<Text, Int>()
   for book in Book.all {
-    for number in 1..=book.files {
-      versions["{book}/{number}"] = cached_version + Int(rng.chance(book.change_rate))
+    for file in book.file_names() {
+      versions[file] = cached_version + Int(rng.chance(book.change_rate))
     }
   }
 
@@ -127,18 +144,18 @@ Brokerage is World {
   }
 }
 
-fn run_night(settings: Settings, edit brokerage: Brokerage) -> Report {
+fn run_night(settings: Settings, asks_ahead: Bool, edit brokerage: Brokerage) -> Report {
   var machine = Machine<Job>.new(settings)
   values = machine.add_pipe(64)
   predictors = Book.all.map(book => machine.add_predictor(book.name))
-  machine.spawn(:supervisor(Supervisor { values, predictors }))
+  machine.spawn(:supervisor(Supervisor { values, predictors, asks_ahead }))
   machine.spawn(:ledger(Ledger { values }))
   machine.run(edit brokerage)
 }
 
-fn show_night(title: Str, settings: Settings) {
+fn show_night(title: Str, settings: Settings, asks_ahead: Bool = false) {
   var brokerage = Brokerage.new(2027)
-  report = run_night(settings, edit brokerage)
+  report = run_night(settings, asks_ahead, edit brokerage)
   Console.print("== {title}")
   for line in brokerage.log { Console.print("> {line}") }
   Console.print("{report}\n")
@@ -147,4 +164,5 @@ fn show_night(title: Str, settings: Settings) {
 fn main() {
   show_night("Nothing leaves on a guess", Settings {})
   show_night("Questions may leave on a guess", Settings { questions_are_harmless: true })
+  show_night("Jobs ask ahead, and nothing leaves on a guess", Settings {}, asks_ahead: true)
 }
