@@ -38,6 +38,16 @@ pub type Listings {
   // that was undone may have left one with the same ticket.
   pub coming_score: ListedScore? = none,
 }
+  // A file's answer is from a listing of that file which hasn't been taken back. So is each answer
+  // that a rollback would restore.
+  claim every file, id in @unused {
+    id < @oldest_mark + @changes.size and may_list(@changes.items(), id - @oldest_mark, file)
+  }
+  claim every i in 0..@changes.size {
+    if @changes[i].had is some(id) {
+      id < @oldest_mark + i and may_list(@changes.items(), id - @oldest_mark, @changes[i].file)
+    }
+  }
 
 pub fn Listings.new() -> Listings { Listings {} }
 
@@ -59,12 +69,17 @@ pub fn Listings.note_scored(edit self, id: AnswerId) {
 
 // Lists a file, which replaces any unused answer about it.
 pub fn Listings.add(edit self, file: Str) {
+  claim @log().is_after_change(file, (old self).mark(), (old self).log())
+
   id = @mark()
   @answers[id] = Listed {}
   @changes.push_back(Change { file, had: @unused.put(file, id), is_use: false })
 }
 
 pub fn Listings.use_up(edit self, file: Str) -> (AnswerId, Listed) {
+  claim (old self).log().answer_for(file) == result.0
+  claim @log().is_after_change(file, none, (old self).log())
+
   id = @unused.swap_remove(file) else panic("the file has an unused answer")
   @changes.push_back(Change { file, had: id, is_use: true })
   @uses += 1
@@ -74,25 +89,99 @@ pub fn Listings.use_up(edit self, file: Str) -> (AnswerId, Listed) {
 // Takes back the changes that were made since `mark`.
 pub fn Listings.roll_back(edit self, mark: Mark) {
   require @oldest_mark <= mark <= @mark()
+  claim @log().is_back_at(mark, (old self).log())
 
   while @mark() > mark {
-    change = @changes.pop_back() else panic("there's a change for each mark")
-    if change.is_use { @uses -= 1 } else { @answers.swap_remove(@mark()) }
-    if change.had is some(id) {
-      @unused[change.file] = id
-    } else {
-      @unused.swap_remove(change.file)
-    }
+    invariant @oldest_mark <= mark <= @mark()
+      and @log().has_past_of((old self).log(), @oldest_mark, mark)
+
+    @undo_change()
   }
+}
+
+fn Listings.undo_change(edit self) {
+  claim @oldest_mark == old @oldest_mark and @mark() == (old self).mark() - 1
+  claim @log().has_past_of((old self).log(), @oldest_mark, @mark())
+
+  mark = @mark()
+  change = @changes.pop_back() else panic("there's a change for each mark")
+  if change.is_use { @uses -= 1 } else { @answers.swap_remove(mark - 1) }
+  if change.had is some(id) { @unused[change.file] = id } else { @unused.swap_remove(change.file) }
 }
 
 // Frees what only a rollback to before `mark` would need.
 pub fn Listings.forget_before(edit self, mark: Mark) {
   require @oldest_mark <= mark <= @mark()
+  claim identical(@unused, old @unused) and @mark() == (old self).mark()
+  claim @log().has_past_of((old self).log(), mark, @mark())
 
   while @oldest_mark < mark {
-    change = @changes.pop_front() else panic("there's a change for each mark")
-    @oldest_mark += 1
-    if change.had is some(id) { @answers.swap_remove(id) }
+    invariant old @oldest_mark <= @oldest_mark <= mark <= @mark()
+    invariant @changes.items() == (old @changes).items()[@oldest_mark - old @oldest_mark..]
+
+    @forget_change()
   }
+}
+
+fn Listings.forget_change(edit self) {
+  claim @oldest_mark == old @oldest_mark + 1 and @changes.items() == (old @changes).items()[1..]
+
+  change = @changes.pop_front() else panic("there's a change for each mark")
+  @oldest_mark += 1
+  prove every i in 0..@changes.size { @changes[i] == (old @changes)[i + 1] }
+  if change.had is some(id) { @answers.swap_remove(id) }
+}
+
+// Whether the change at this position lists this file, unless it's been forgotten.
+spec fn may_list(changes: [Change], at: Int, file: Str) -> Bool {
+  at < 0 or at < changes.size and changes[at].file == file and not changes[at].is_use
+}
+
+// The part of a task's listings that a rollback changes.
+pub spec data Log { unused: Map<Text, AnswerId>, changes: [Change], oldest_mark: Int }
+
+pub spec fn Listings.log(self) -> Log {
+  Log { unused: @unused, changes: @changes.items(), oldest_mark: @oldest_mark }
+}
+
+pub spec fn Log.mark(self) -> Int { @oldest_mark + @changes.size }
+
+pub spec fn Log.answer_for(self, file: Str) -> AnswerId? { @unused.get(file) }
+
+// The answer that a file would have after a rollback to `mark`.
+spec fn Log.answer_at(self, mark: Int, file: Str) -> AnswerId? {
+  answer_before(@changes[(mark - @oldest_mark).clamp(0, @changes.size)..], file, @answer_for(file))
+}
+
+spec fn answer_before(changes: [Change], file: Str, answer: AnswerId?) -> AnswerId? {
+  last = changes.last() else return answer
+  answer_before(
+    changes[..changes.size - 1],
+    file,
+    if last.file == file { last.had } else { answer },
+  )
+}
+
+// Whether a rollback to any mark from `first` to `last` would give the answers that it would have.
+spec fn Log.has_past_of(self, was: Log, first: Int, last: Int) -> Bool {
+  every mark in first..=last {
+    every file: Text { @answer_at(mark, file) == was.answer_at(mark, file) }
+  }
+}
+
+// Whether this file now has this answer, no other has changed, and the change can be taken back.
+spec fn Log.is_after_change(self, file: Str, answer: AnswerId?, was: Log) -> Bool {
+  @mark() == was.mark() + 1
+    and @answer_for(file) == answer
+    and (every other: Text { other == file or @answer_for(other) == was.answer_for(other) })
+    and @has_past_of(was, was.oldest_mark, was.mark())
+}
+
+// Whether each file has the answer that it had at `mark`, and can still go back as far.
+pub spec fn Log.is_back_at(self, mark: Int, was: Log) -> Bool {
+  opaque
+
+  @mark() == mark
+    and (every file: Text { @answer_for(file) == was.answer_at(mark, file) })
+    and @has_past_of(was, was.oldest_mark, mark)
 }
