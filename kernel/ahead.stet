@@ -3,8 +3,15 @@
 part of kernel
 
 fn Kernel.ask_ahead(edit self, id: TaskId, files: [Text]) {
+  claim @has_replied_only(id, old self) and @has_guarded_list(id, files, old self)
+  claim if files.is_empty() {
+    @tasks[id.index].has_log_of((old @tasks)[id.index])
+  } else {
+    @tasks[id.index].log().is_after_list(once_each(files), (old @tasks)[id.index].log())
+  }
+
   if not files.is_empty() {
-    distinct = Set.of(files).keys()
+    distinct = without_repeats(files)
     first = @tasks[id.index].list(distinct)
     @emit(:list(id, first, distinct), @question_awaits(id))
   }
@@ -12,10 +19,30 @@ fn Kernel.ask_ahead(edit self, id: TaskId, files: [Text]) {
   @reply(id, :done)
 }
 
+fn without_repeats(files: [Text]) -> List<Text> {
+  claim result == once_each(files)
+
+  var seen = Set<Text>(), distinct = List<Text>()
+  for at, file in files {
+    invariant distinct == once_each(files[..at])
+    invariant every name: Text { seen.has(name) == files[..at].has(name) }
+
+    if seen.add(file) { distinct.push(file) }
+  }
+
+  distinct
+}
+
 // An answer gets no event until a check needs it, so an unused one never prolongs the run.
 fn Kernel.send_list(edit self, asker: TaskId, first: AnswerId, files: [Text]) {
+  claim @outside.told == old @outside.told + questions_about(files)
+  claim @is_untouched_since(old self)
+
   @totals.asked_ahead += files.size
   for at, file in files {
+    invariant @outside.told == old @outside.told + questions_about(files[..at])
+    invariant @is_untouched_since(old self)
+
     arrival = @arrival_of(@outside.ask(file, @now))
     @tasks[asker.index].made_listings().note_sent(first + at, arrival)
   }
@@ -28,6 +55,8 @@ fn Kernel.send_list(edit self, asker: TaskId, first: AnswerId, files: [Text]) {
 }
 
 fn Kernel.is_listed(self, id: TaskId, check: Check) -> Bool {
+  claim result == @has_listed(id, check.file)
+
   @tasks[id.index].unused_answer(check.file) is not none
 }
 
@@ -66,6 +95,9 @@ fn Kernel.await_listed(edit self, slot: Slot) {
 
 // Gives the true reply to a check of a listed file, once the answer has arrived.
 fn Kernel.check_listed(edit self, id: TaskId, check: Check) {
+  claim @has_replied_only(id, old self)
+  claim @tasks[id.index].log().is_after_use(check.file, (old @tasks)[id.index].log())
+
   (answer, listed) = @tasks[id.index].use_answer(check.file)
   arrival = listed.arrival else panic("a check waits until its list is sent")
   was_hit = arrival.version == check.version
@@ -89,6 +121,12 @@ fn Kernel.score_awaited(edit self, asker: TaskId) {
 }
 
 fn Kernel.score_listed(edit self, asker: TaskId, score: ListedScore) {
-  @tasks[asker.index].made_listings().note_scored(score.answer)
+  @note_scored(asker, score.answer)
   @score(asker, score.predictor, score.was_hit)
+}
+
+fn Kernel.note_scored(edit self, asker: TaskId, answer: AnswerId) {
+  claim @is_untouched_since(old self)
+
+  @tasks[asker.index].made_listings().note_scored(answer)
 }

@@ -94,6 +94,10 @@ fn Kernel.account_for(edit self, object: Object, before: Stake) {
 // Passes a call's guesses to the tasks that it's about to change. A pipe gets them from the caller.
 fn Kernel.spread(edit self, id: TaskId, footprint: Footprint) {
   claim @tasks.size == old @tasks.size
+  claim if footprint.changes is none and (old self).mask_of(id).covers(footprint.guesses) {
+    identical(@tasks[id.index].history, (old @tasks)[id.index].history)
+  }
+
   claim every index, was in old @tasks {
     if index == id.index or footprint.changes == :task(TaskId { index }) {
       @tasks[index].history.mask == was.history.mask.union(footprint.guesses)

@@ -37,6 +37,12 @@ fn Kernel.guess(edit self, id: TaskId, take check: Check) {
   claim @tasks[id.index].is_checkpointed_since((old @tasks)[id.index], true)
   claim @tasks[id.index].state.saved_signals == (old @tasks)[id.index].state.saved_signals
   claim every i, task in old @tasks { i == id.index or @tasks[i].is_untouched_since(task) }
+  claim if (old self).has_listed(id, old check.file) {
+    @is_silent_since(old self)
+      and @tasks[id.index].log().is_after_use(old check.file, (old @tasks)[id.index].log())
+  } else {
+    @tasks[id.index].has_log_of((old @tasks)[id.index])
+  }
 
   slot = @open_guesses.first_free() else panic("can_guess found a free slot")
   @open_guesses = @open_guesses.union(Mask.only(slot))
@@ -62,6 +68,7 @@ fn Kernel.guess_in(self, slot: Slot) -> edit Guess {
 
 // Sends output to the outside, now if it awaits no guess, or else once they're all confirmed.
 fn Kernel.emit(edit self, take output: Output, awaits: Mask) {
+  claim @is_untouched_since(old self)
   claim if awaits.is_empty() {
     @has_told(contacts_for(old output), old self)
   } else {
@@ -72,6 +79,8 @@ fn Kernel.emit(edit self, take output: Output, awaits: Mask) {
 }
 
 fn Kernel.send(edit self, output: Output) {
+  claim @outside.told == old @outside.told + contacts_for(output) and @is_untouched_since(old self)
+
   match output {
     :line(line) => @outside.show(line, @now)
     :question(slot, file) => {
@@ -96,9 +105,11 @@ fn Kernel.await_answer(edit self, slot: Slot, arrival: Arrival) {
 
 fn Kernel.send_all(edit self, outputs: [Output]) {
   claim @outside.told == old @outside.told + outputs.flat_map(contacts_for)
+  claim @is_untouched_since(old self)
 
   for sent, output in outputs {
     invariant @outside.told == old @outside.told + outputs[..sent].flat_map(contacts_for)
+    invariant @is_untouched_since(old self)
 
     @send(output)
   }
@@ -115,9 +126,18 @@ fn Kernel.settle(edit self, slot: Slot, version: Int) {
   guess = @guess_in(slot)
   was_right = version == guess.version
   (owner, predictor, listed) = (guess.owner, guess.predictor, guess.listed)
-  if listed is some(answer) { @tasks[owner.index].made_listings().note_scored(answer) }
+  if listed is some(answer) { @note_scored(owner, answer) }
   @score(owner, predictor, was_right)
-  if was_right { @confirm(slot) } else { @refute(slot, version) }
+  prove @is_untouched_since(old self)
+  if was_right {
+    @confirm(slot)
+    prove @has_confirmed(slot, old self)
+  } else {
+    @refute(slot, version)
+    prove @is_back_before(slot, old self, owner)
+    prove @has_refuted(slot, owner, version, old self)
+  }
+
   @announce_settled(slot, was_right)
 }
 

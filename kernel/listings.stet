@@ -67,8 +67,20 @@ pub fn Listings.note_scored(edit self, id: AnswerId) {
   if edit @answers.get(id) is some(listed) { listed.is_scored = true }
 }
 
-// Lists a file, which replaces any unused answer about it.
-pub fn Listings.add(edit self, file: Str) {
+// Each file's answer replaces any unused one. They take the marks from this one on, in order.
+pub fn Listings.add_all(edit self, files: [Text]) {
+  claim @log().is_after_list(files, (old self).log())
+  claim @oldest_mark == old @oldest_mark and @mark() == (old self).mark() + files.size
+
+  for at, file in files {
+    invariant @oldest_mark == old @oldest_mark and @mark() == (old self).mark() + at
+    invariant @log().is_after_list(files[..at], (old self).log())
+
+    @add(file)
+  }
+}
+
+fn Listings.add(edit self, file: Str) {
   claim @log().is_after_change(file, (old self).mark(), (old self).log())
 
   id = @mark()
@@ -89,7 +101,7 @@ pub fn Listings.use_up(edit self, file: Str) -> (AnswerId, Listed) {
 // Takes back the changes that were made since `mark`.
 pub fn Listings.roll_back(edit self, mark: Mark) {
   require @oldest_mark <= mark <= @mark()
-  claim @log().is_back_at(mark, (old self).log())
+  claim @mark() == mark and @log().is_back_at(mark, (old self).log())
 
   while @mark() > mark {
     invariant @oldest_mark <= mark <= @mark()
@@ -112,7 +124,7 @@ fn Listings.undo_change(edit self) {
 // Frees what only a rollback to before `mark` would need.
 pub fn Listings.forget_before(edit self, mark: Mark) {
   require @oldest_mark <= mark <= @mark()
-  claim identical(@unused, old @unused) and @mark() == (old self).mark()
+  claim identical(@unused, old @unused) and @mark() == (old self).mark() and @oldest_mark == mark
   claim @log().has_past_of((old self).log(), mark, @mark())
 
   while @oldest_mark < mark {
@@ -143,6 +155,8 @@ pub spec data Log { unused: Map<Text, AnswerId>, changes: [Change], oldest_mark:
 pub spec fn Listings.log(self) -> Log {
   Log { unused: @unused, changes: @changes.items(), oldest_mark: @oldest_mark }
 }
+
+pub spec fn empty_log() -> Log { Log { unused: Map(), changes: [], oldest_mark: 0 } }
 
 pub spec fn Log.mark(self) -> Int { @oldest_mark + @changes.size }
 
@@ -177,11 +191,32 @@ spec fn Log.is_after_change(self, file: Str, answer: AnswerId?, was: Log) -> Boo
     and @has_past_of(was, was.oldest_mark, was.mark())
 }
 
+// Whether these files have new answers, no other has changed, and that can be taken back.
+pub spec fn Log.is_after_list(self, files: [Text], was: Log) -> Bool {
+  opaque
+
+  (every file: Text {
+    if files.has(file) {
+      @answer_for(file) is some(id) and id >= was.mark()
+    } else {
+      @answer_for(file) == was.answer_for(file)
+    }
+  }) and @has_past_of(was, @oldest_mark, was.mark())
+}
+
+// Whether this file's answer is gone, no other has changed, and that can be taken back.
+pub spec fn Log.is_after_use(self, file: Str, was: Log) -> Bool {
+  opaque
+
+  @answer_for(file) is none
+    and (every other: Text { other == file or @answer_for(other) == was.answer_for(other) })
+    and @has_past_of(was, @oldest_mark, was.mark())
+}
+
 // Whether each file has the answer that it had at `mark`, and can still go back as far.
 pub spec fn Log.is_back_at(self, mark: Int, was: Log) -> Bool {
   opaque
 
-  @mark() == mark
-    and (every file: Text { @answer_for(file) == was.answer_at(mark, file) })
+  (every file: Text { @answer_for(file) == was.answer_at(mark, file) })
     and @has_past_of(was, was.oldest_mark, mark)
 }

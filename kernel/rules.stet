@@ -1,5 +1,5 @@
-// Rules 1 to 3, 8 and 10 of NOTES.md, as they're claimed of `attempt` and `settle`. Most compare
-// the kernel after one call, or one answer, with how it `was` before.
+// Rules 1 to 3, 8 and 10 to 12 of NOTES.md, as they're claimed of `attempt` and `settle`. Most
+// compare the kernel after one call, or one answer, with how it `was` before.
 
 part of kernel
 
@@ -11,6 +11,7 @@ spec fn Kernel.has_made_call(self, id: TaskId, was: Kernel<P, W>) -> Bool {
     and @has_changed_only_involved(id, was)
     and @has_marked_pipes(id, was)
     and @has_counted_signals(id, was)
+    and @has_tracked_answers(id, was)
 }
 
 // What a right guess does. It lets out just the output that awaited no other guess, oldest first.
@@ -47,11 +48,53 @@ spec fn Kernel.has_guarded_output(self, id: TaskId, was: Kernel<P, W>) -> Bool {
     :calling(:print(line)) if awaits.is_empty() => @has_told([:shown(line)], was)
     :calling(:print(line)) => @has_held(Held { awaits, output: :line(line) }, was)
     :calling(:submit(order)) => awaits.is_empty() and @has_told([:submitted(order)], was)
+    :calling(:ask_ahead(files)) => @has_guarded_list(id, files, was)
+    :calling(:check(check)) if was.has_listed(id, check.file) => @is_silent_since(was)
     :calling(:check(check)) if awaits.is_empty() or was.settings.questions_are_harmless =>
       @has_told([:asked(check.file)], was)
     :calling(:check(check)) => was.open_guesses.first_free() is some(slot)
       and @has_held(Held { awaits, output: :question(slot, check.file) }, was)
     else => @is_silent_since(was)
+  }
+}
+
+// A list is sent or held as a question is, with each of its files once.
+spec fn Kernel.has_guarded_list(self, id: TaskId, files: [Text], was: Kernel<P, W>) -> Bool {
+  caller = was.tasks.get(id.index) else return false
+  awaits = caller.history.mask
+  if files.is_empty() { return @is_silent_since(was) }
+  if awaits.is_empty() or was.settings.questions_are_harmless {
+    return @has_told(questions_about(once_each(files)), was)
+  }
+
+  @outbox.held.last() is some(item)
+    and @has_held(item, was)
+    and item.awaits == awaits
+    and item.output is :list(asker, _, listed)
+    and asker == id
+    and listed == once_each(files)
+}
+
+// The files in order, without their repeats.
+spec fn once_each(files: [Text]) -> [Text] {
+  claim every file: Text { result.count(other => other == file) == Int(files.has(file)) }
+
+  last = files.last() else return []
+  earlier = files[..files.size - 1]
+  if earlier.has(last) { once_each(earlier) } else { once_each(earlier) + [last] }
+}
+
+// A list gives its task a new answer for each of its files, and a check of one uses that up. No
+// other call changes which answers a task has.
+spec fn Kernel.has_tracked_answers(self, id: TaskId, was: Kernel<P, W>) -> Bool {
+  every i, task in was.tasks {
+    i < @tasks.size and match was.call_of(id) {
+      some(:ask_ahead(files)) if i == id.index and not files.is_empty() =>
+        @tasks[i].log().is_after_list(once_each(files), task.log())
+      some(:check(check)) if i == id.index and was.has_listed(id, check.file) =>
+        @tasks[i].log().is_after_use(check.file, task.log())
+      else => @tasks[i].has_log_of(task)
+    }
   }
 }
 
@@ -212,8 +255,14 @@ spec fn contacts_for(output: Output) -> [Contact] {
   match output {
     :line(line) => [:shown(line)]
     :question(_, file) => [:asked(file)]
-    :list(_, _, files) => files.map(file => Contact.asked(file))
+    :list(_, _, files) => questions_about(files)
   }
+}
+
+spec fn questions_about(files: [Text]) -> [Contact] { files.map(file => Contact.asked(file)) }
+
+spec fn Kernel.has_listed(self, id: TaskId, file: Str) -> Bool {
+  @tasks.get(id.index) is some(task) and task.log().answer_for(file) is not none
 }
 
 spec fn Kernel.call_of(self, id: TaskId) -> Call? {

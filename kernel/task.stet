@@ -3,7 +3,7 @@
 import ./agenda { Ticket }
 import ./calls { Call, Ending, PipeId, Program, Reply, TaskId }
 import ./history { History }
-import ./listings { AnswerId, Listed, Listings, Mark }
+import ./listings { AnswerId, Listed, Listings, Log, Mark, empty_log }
 import ./mask { Mask, Slot, no_guesses, slot_count }
 import ./queue { Queue, Turn }
 import ./trial
@@ -84,6 +84,8 @@ pub fn Task.depend(edit self, guesses: Mask, now: Duration) {
 // Goes back to just before a wrong guess, and returns the work that's lost. Work that was under way
 // at the checkpoint starts again from that point, once `delay` has passed.
 pub fn Task.roll_back(edit self, slot: Slot, now: Duration, delay: Duration) -> Duration {
+  claim @log().is_back_at(@state.listings_mark, (old self).log())
+
   @state.count_work(now)
   work_done = @state.work_done
   @state = @history.roll_back(slot)
@@ -94,10 +96,12 @@ pub fn Task.roll_back(edit self, slot: Slot, now: Duration, delay: Duration) -> 
 
 // Lists these files, and returns the first one's answer. The others' follow it in order.
 pub fn Task.list(edit self, files: [Text]) -> AnswerId {
+  claim @log().is_after_list(files, (old self).log())
+
   if @listings is none { @listings = Box.of(Listings.new()) }
   edit listings = @made_listings()
   first = listings.mark()
-  for file in files { listings.add(file) }
+  listings.add_all(files)
   @forget_certain_listings()
   first
 }
@@ -109,6 +113,8 @@ pub fn Task.made_listings(self) -> edit Listings {
 pub fn Task.unused_answer(self, file: Str) -> Listed? { (try @listings).unused_answer(file) }
 
 pub fn Task.use_answer(edit self, file: Str) -> (AnswerId, Listed) {
+  claim @log().is_after_use(file, (old self).log())
+
   used = @made_listings().use_up(file)
   @forget_certain_listings()
   used
@@ -160,13 +166,18 @@ pub fn State.end(edit self, ending: Ending, now: Duration) {
   @phase = :ended(ending)
 }
 
-// Whether this is the task `was`, with the same memory, and the same guesses and checkpoints.
+pub spec fn Task.log(self) -> Log { @listings?.log() else empty_log() }
+
+pub spec fn Task.has_log_of(self, was: Task<P>) -> Bool { identical(@log(), was.log()) }
+
+// Whether this is the task `was`, with the same memory, guesses, checkpoints and listed answers.
 pub spec fn Task.is_untouched_since(self, was: Task<P>) -> Bool {
-  identical(@state, was.state) and identical(@history, was.history)
+  identical(@state, was.state) and identical(@history, was.history) and @has_log_of(was)
 }
 
 // Whether this task can go back to how it `was` for each guess that it has gained since, and can
-// still go back as far for the others. A guess's own checkpoint has no call, since it gets a reply.
+// still go back as far for the others. A guess's own checkpoint has no call, since it gets a reply,
+// and has used up any listed answer.
 pub spec fn Task.is_checkpointed_since(self, was: Task<P>, is_guessing: Bool) -> Bool {
   every slot in 0..slot_count {
     if was.history.mask.has(slot) {
@@ -175,6 +186,7 @@ pub spec fn Task.is_checkpointed_since(self, was: Task<P>, is_guessing: Bool) ->
       identical(saved.program, was.state.program)
         and saved.saved_signals == was.state.saved_signals
         and (is_guessing or saved.phase == was.state.phase)
+        and saved.listings_mark == if is_guessing { @log().mark() } else { was.log().mark() }
     }
   }
 }
@@ -183,11 +195,13 @@ pub spec fn Task.has_memory_of(self, was: Task<P>) -> Bool {
   identical(@state.program, was.state.program)
     and @state.phase == was.state.phase
     and @state.saved_signals == was.state.saved_signals
+    and @has_log_of(was)
 }
 
 // Whether this is the task `was`, which has lost nothing but its dependence on a guess.
 pub spec fn Task.is_freed_from(self, slot: Slot, was: Task<P>) -> Bool {
   identical(@state, was.state)
+    and @has_log_of(was)
     and @history.mask == was.history.mask.without(slot)
     and @has_kept_checkpoints_of(was)
 }
@@ -210,6 +224,7 @@ pub spec fn Task.is_back_before(self, slot: Slot, was: Task<P>, new_phase: Phase
       phase: new_phase else saved.phase,
       busy_until: @state.busy_until,
     })
+    and @log().is_back_at(saved.listings_mark, was.log())
     and @has_kept_checkpoints_of(was)
     and every other in 0..slot_count {
       @history.mask.has(other) == was.history.precedes(other, slot)

@@ -55,6 +55,16 @@ fn Kernel.attempt(edit self, id: TaskId, is_first_in_queue: Bool = false) {
   }
 
   prove handled is not none or @may_run_handler(id)
+  prove @open_guesses == old @open_guesses
+  prove if @call_of(id) is some(:check(_)) {
+    identical(@tasks[id.index].history, (old @tasks)[id.index].history)
+  }
+
+  prove @is_silent_since(old self) and @tasks[id.index].has_log_of((old @tasks)[id.index])
+  prove if @call_of(id) is some(:check(_) | :ask_ahead(_) | :print(_) | :submit(_)) {
+    @tasks[id.index].history.mask == (old @tasks)[id.index].history.mask
+  }
+
   @carry_out(id, handled)
   prove @tasks[id.index].history.mask == footprint.guesses.union(@guesses_made_since(old self))
   prove @has_guarded_output(id, old self)
@@ -63,6 +73,7 @@ fn Kernel.attempt(edit self, id: TaskId, is_first_in_queue: Bool = false) {
   prove @has_changed_only_involved(id, old self)
   prove @has_marked_pipes(id, old self)
   prove @has_counted_signals(id, old self)
+  prove @has_tracked_answers(id, old self)
 }
 
 // While space is short, a pipe may have a queue though it has a message, or room for one.

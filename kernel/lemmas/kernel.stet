@@ -9,6 +9,7 @@ spec fn Kernel.may_reach_outside(self, id: TaskId) -> Bool {
   @mask_of(id).is_empty() or match @tasks[id.index].state.phase {
     :calling(:submit(_)) => false
     :calling(:check(check)) => @settings.questions_are_harmless
+      or @has_listed(id, check.file)
       or check.predictor.index < @predictors.size and @can_guess(id, check)
     else => true
   }
@@ -50,9 +51,19 @@ spec fn Kernel.has_moved_only(self, id: TaskId, was: Kernel<P, W>) -> Bool {
     and @has_changed_only_state_of(id, was)
 }
 
+// The same, except that this task's listed answers may have changed.
+spec fn Kernel.has_replied_only(self, id: TaskId, was: Kernel<P, W>) -> Bool {
+  id.index < @tasks.size == was.tasks.size
+    and @tasks[id.index].state.phase is not :calling(_)
+    and @tasks[id.index].state.saved_signals == was.tasks[id.index].state.saved_signals
+    and identical(@tasks[id.index].history, was.tasks[id.index].history)
+    and every i, task in was.tasks { i == id.index or @tasks[i].is_untouched_since(task) }
+}
+
 spec fn Kernel.has_changed_only_state_of(self, id: TaskId, was: Kernel<P, W>) -> Bool {
   @tasks.size == was.tasks.size and every i, task in was.tasks {
     identical(@tasks[i].history, task.history)
+      and @tasks[i].has_log_of(task)
       and (i == id.index or identical(@tasks[i].state, task.state))
   }
 }
