@@ -133,10 +133,11 @@ These hold of each call and each answer, for any `Program` and `World`. kernel/r
 kernel's part.
 
 **Output (rule 1 in NOTES.md)**
-- The world hears a line, an order or a question at once only if its task depends on no guess, or if
-  it's a question and `questions_are_harmless` is set. An order is never placed otherwise.
-- Any other line or question that's accepted is held once, and awaits all of its task's guesses. The
-  world hears it when the last of them proves right, oldest first. If one is wrong or undone, it's
+- The world hears a line, an order, a question or a list at once only if its task depends on no guess,
+  or if it's a question or a list and `questions_are_harmless` is set. An order is never placed
+  otherwise.
+- Any other line, question or list that's accepted is held once, and awaits all of its task's guesses.
+  The world hears it when the last of them proves right, oldest first. If one is wrong or undone, it's
   dropped.
 - The event loop has no other way to the world.
 
@@ -173,6 +174,15 @@ kernel's part.
 - A read or a write that finds a task in the queue at its end of the pipe waits, unless the event loop
   says that it has just been taken from the front of that queue.
 
+**Asking ahead (rules 11 and 12)**
+- When a list is sent, the server hears each of its files once, in order. A check of a file that has
+  an unused answer tells the world nothing.
+- A list gives its task a new answer for each of its files, and a check of one uses that up. No other
+  call changes which answers a task has, and nor does a right guess.
+- A file's unused answer is always from a listing of that file which hasn't been taken back.
+- A wrong guess gives each file the answer that it had at the checkpoint, if any. The check that was
+  guessed at has still used its own.
+
 **Where the proofs stop.** They say nothing of a panic that ends the run, or of time, work, or who's in
 which queue. These are only tested:
 - That a step or a handler on a guess runs on a copy, that its panic is caught, and when it's tried
@@ -183,11 +193,14 @@ which queue. These are only tested:
   that could have happened without the wrong guesses.
 - That a task gets the right reply, that a child starts as a copy of its parent, and that a guess is
   settled by the answer to its own question.
+- That what the server says about a listed file is kept as that listing's answer, and that a child
+  starts with no answers.
 - That a task waits only when it has to. A kernel that never let one go on would meet every claim.
 - That a read takes on no more of a pipe's guesses than it needs, nor a child or a target
   more than its caller's.
 - That the world hears nothing of the run without guesses, or before or after the event loop.
-- That each answer is scored, and that a predictor that's off isn't used.
+- That each answer is scored when it should be, and that a predictor that's off isn't used.
+- The counts in a report.
 
 The proofs know what the world has been told from a record that the three one-line calls in
 kernel/outside.stet keep, and take that record to be right.
@@ -195,7 +208,8 @@ kernel/outside.stet keep, and take that record to be right.
 ## What's checked at run time
 The kernel panics if it would use more than its checkpoint space, or if a task or a pipe still depends
 on a guess that was undone along with a wrong one. The claim that a freed bit is safe to use again
-rests on that second check.
+rests on that second check. It also panics if a rollback needs a listed answer that it has freed, and
+the claim that a wrong guess restores the answers rests on that.
 
 ## What's tested
 All of the rules in NOTES.md are tested on thousands of random runs, some of which have a time
@@ -210,4 +224,5 @@ after each wrong guess. The two have to agree on:
 - which listed answer each check uses, when it's scored, and how many go unused;
 - the work that's kept and repeated, and the time gained. The run without guesses is audited too.
 
+One rare tie in the order of waiting calls fails that audit, and is the open question in NOTES.md.
 The order of joiners, and panics on guesses that prove right, are tested on worked examples.

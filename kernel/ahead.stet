@@ -75,6 +75,11 @@ fn Kernel.is_question_held(self, id: TaskId, check: Check) -> Bool {
 }
 
 fn Kernel.guess_at_listed(edit self, id: TaskId, slot: Slot, file: Str) {
+  claim identical(@tasks, (old @tasks).with_item_at(id.index, @tasks[id.index]))
+  claim identical(@tasks[id.index].state, (old @tasks)[id.index].state)
+  claim identical(@tasks[id.index].history, (old @tasks)[id.index].history)
+  claim @tasks[id.index].log().is_after_use(file, (old @tasks)[id.index].log())
+
   (answer, listed) = @tasks[id.index].use_answer(file)
   @guess_in(slot).listed = answer
   if listed.arrival is some(arrival) {

@@ -58,6 +58,9 @@ fn Kernel.guess(edit self, id: TaskId, take check: Check) {
     @emit(:question(slot, take check.file), @question_awaits(id))
   }
 
+  prove @guesses_made_since(old self) == Mask.only(slot)
+  prove identical(@tasks[id.index].history, (old @tasks)[id.index].history)
+  prove every i, task in old @tasks { i == id.index or @tasks[i].is_untouched_since(task) }
   cost = @depend(id, Mask.only(slot))
   @reply(id, :unchanged, cost)
 }

@@ -227,6 +227,8 @@ fn Kernel.announce_pipe(edit self, id: PipeId) {
 }
 
 fn Kernel.announce_settled(edit self, slot: Slot, was_right: Bool) {
+  claim @is_untouched_since(old self)
+
   for id in take @short_of_space.take() { @retry_if_stalled(id) }
   for pipe in @stalled_pipes { @changed_pipes.push(pipe) }
   @stalled_pipes.clear()
