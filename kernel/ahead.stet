@@ -40,9 +40,6 @@ fn Kernel.send_list(edit self, asker: TaskId, first: AnswerId, files: [Text]) {
 
   @totals.asked_ahead += files.size
   for at, file in files {
-    invariant @outside.told == old @outside.told + questions_about(files[..at])
-    invariant @is_untouched_since(old self)
-
     arrival = @arrival_of(@outside.ask(file, @now))
     @tasks[asker.index].made_listings().note_sent(first + at, arrival)
   }

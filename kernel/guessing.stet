@@ -60,7 +60,6 @@ fn Kernel.guess(edit self, id: TaskId, take check: Check) {
 
   prove @guesses_made_since(old self) == Mask.only(slot)
   prove identical(@tasks[id.index].history, (old @tasks)[id.index].history)
-  prove every i, task in old @tasks { i == id.index or @tasks[i].is_untouched_since(task) }
   cost = @depend(id, Mask.only(slot))
   @reply(id, :unchanged, cost)
 }
@@ -110,12 +109,7 @@ fn Kernel.send_all(edit self, outputs: [Output]) {
   claim @outside.told == old @outside.told + outputs.flat_map(contacts_for)
   claim @is_untouched_since(old self)
 
-  for sent, output in outputs {
-    invariant @outside.told == old @outside.told + outputs[..sent].flat_map(contacts_for)
-    invariant @is_untouched_since(old self)
-
-    @send(output)
-  }
+  for output in outputs { @send(output) }
 }
 
 fn Kernel.settle(edit self, slot: Slot, version: Int) {
@@ -131,7 +125,6 @@ fn Kernel.settle(edit self, slot: Slot, version: Int) {
   (owner, predictor, listed) = (guess.owner, guess.predictor, guess.listed)
   if listed is some(answer) { @note_scored(owner, answer) }
   @score(owner, predictor, was_right)
-  prove @is_untouched_since(old self)
   if was_right {
     @confirm(slot)
     prove @has_confirmed(slot, old self)

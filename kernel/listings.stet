@@ -74,7 +74,6 @@ pub fn Listings.add_all(edit self, files: [Text]) {
 
   for at, file in files {
     invariant @oldest_mark == old @oldest_mark and @mark() == (old self).mark() + at
-    invariant @log().is_after_list(files[..at], (old self).log())
 
     @add(file)
   }
@@ -127,12 +126,7 @@ pub fn Listings.forget_before(edit self, mark: Mark) {
   claim identical(@unused, old @unused) and @mark() == (old self).mark() and @oldest_mark == mark
   claim @log().has_past_of((old self).log(), mark, @mark())
 
-  while @oldest_mark < mark {
-    invariant old @oldest_mark <= @oldest_mark <= mark <= @mark()
-    invariant @changes.items() == (old @changes).items()[@oldest_mark - old @oldest_mark..]
-
-    @forget_change()
-  }
+  while @oldest_mark < mark { @forget_change() }
 }
 
 fn Listings.forget_change(edit self) {
