@@ -189,8 +189,8 @@ which queue. These are only tested:
   again.
 - That a task which waits for a pipe joins the back of its queue, and that only the one at the front is
   taken from it.
-- That the event loop changes a task only by running its program, and that the steps add up to a run
-  that could have happened without the wrong guesses.
+- That the event loop changes a task only by running its program, or by freeing its answers once it has
+  ended for good, and that the steps add up to a run that could have happened without the wrong guesses.
 - That a task gets the right reply, that a child starts as a copy of its parent, and that a guess is
   settled by the answer to its own question.
 - That what the server says about a listed file is kept as that listing's answer, and that a child

@@ -137,6 +137,7 @@ fn Kernel.release(edit self, object: Object, slot: Slot) {
     :task(id) => {
       @tasks[id.index].history.confirm(slot)
       @retry_if_stalled(id)
+      @note_if_finished(id)
     }
     :pipe(id) => @pipes[id.index].confirm(slot)
   }

@@ -59,6 +59,9 @@ type Kernel<P: Program, W: World> {
   // The tasks that the current event may have unblocked, and the pipes that it has changed.
   retries: Queue = Queue.new(),
   changed_pipes: List<PipeId> = [],
+
+  // Tasks that asked ahead, and that the current event has ended for good.
+  finished_askers: List<TaskId> = [],
 }
   // Whatever depends on a guess will be found when it's settled.
   claim every index in 0..@tasks.size {
@@ -117,6 +120,7 @@ fn Kernel.handle_events(edit self) {
     }
 
     @retry_waiters()
+    while @finished_askers.pop() is some(id) { @close_listings(id) }
   }
 
   stuck = @live_tasks()
@@ -147,9 +151,9 @@ fn Kernel.close_totals(edit self) {
   @totals.predictors = @predictors
 
   // A guess on a list that's still held has used an answer that the server was never asked for.
-  @totals.unused_answers = @totals.asked_ahead + @guesses_on_held_lists.size()
+  @totals.unused_answers += @totals.asked_ahead + @guesses_on_held_lists.size()
+  for index in 0..@tasks.size { @close_listings(TaskId { index }) }
   for edit task in @tasks {
-    @totals.unused_answers -= task.listings?.uses else 0
     task.state.count_work(@now)
     @totals.work_done += task.state.work_done
   }
