@@ -1,12 +1,10 @@
 # Notes
 
 ## Open questions
-- Should a later call be able to pass a waiting signal in this one tie? When an answer frees several
-  tasks at once, a signal's target counts as waiting for its guesses until its own turn, even if the
-  message that it wanted has just gone to another reader. So the signal waits for that turn, and a
-  later call goes first, even one that kills the sender (the last test in tests/turns.tests). The
-  audit objects to it, about once in 50,000 random runs. It has nothing to do with asking ahead, and
-  it's left because that ticket says that other programs keep their results.
+- Is it also a race when a later call passes a waiting kill? A kill waits for its target just as a
+  signal does, so it can be passed in the same way (the tie under "Other rules"). The ruling named
+  only a signal, and said to accept no other tie, so the audit still objects to this one, about once
+  in 250,000 random runs. The kernel is unchanged, and the last test in tests/turns.tests pins it.
 
 ## Rules that must always hold
 1. Nothing that depends on an unconfirmed guess ever reaches the outside. That includes a question to
@@ -23,10 +21,14 @@
 8. No signal is lost or used twice, however guesses and rollbacks move it.
 9. A panic that a wrong guess caused never ends the run, and leaves no mark on any task, any pipe or
    the world.
-10. No new read or write passes a task in the queue at its end of the pipe.
+10. No new read or write passes a task in the queue at its end of the pipe, and no try takes a message
+    ahead of one.
 11. The server hears each file of a list that's kept exactly once for that list, and its answer serves
     at most one check that's kept, however guesses and rollbacks fall.
 12. A check is only ever answered about its own file, and never from a list already taken back.
+13. However reads and tries are mixed, a pipe's messages come out in order, and none is lost or given
+    out twice.
+14. A try never waits for a message to be written. It only ever waits on account of a guess.
 
 ## Other rules
 - Each task has a processor to itself, so work on a guess never slows another task down.
@@ -62,6 +64,9 @@
 - Of the tasks in one queue, the one that has waited longest goes first. A task loses its place if
   it's rolled back, or if its turn at a pipe goes to another while it waits on account of a guess.
   One whose turn has come, and that waits for space or for its question, is no longer in the queue.
+- One tie is a race. A signal's target counts as waiting for its guesses until its own turn, even if
+  the message or the room that it wanted has gone at that same moment. So the signal waits for that
+  turn, and a later call whose turn comes before the target's passes it, even one that kills the sender.
 - A pipe stays open until someone closes it, even if all of its writers have ended.
 - Predictors aren't rolled back. They learn from every answer that arrives for a check, even when off.
   An answer doesn't count if its check was undone, or if the task that was waiting for it is dead.
@@ -90,3 +95,13 @@
   guess it settles, even if that check is undone later.
 - A check has used its answer even if its task is killed, or time runs out, before that arrives. The
   report's "asked ahead" line is about the run with guesses, and is left out if that had none.
+
+### Trying a pipe
+- A try that finds a message is a read in every way. It takes on the same guesses, and waits for space
+  or for a held question as a read would.
+- `:empty` depends on the guesses behind the pipe's earlier reads, since a wrong one could put a
+  message back. So it may cost a checkpoint, and waits if there's no space for one (rules 1 and 4). It
+  passes none of the caller's guesses to the pipe, and a held question doesn't make it wait.
+- While space is short, a pipe can have both a message and a queue of readers. A try then waits behind
+  them (rule 10). It leaves the queue as soon as the pipe is empty, before a waiting writer refills it.
+- A try that has waited, or that a rollback makes again, finds the pipe as it is by then.
