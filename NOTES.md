@@ -3,8 +3,8 @@
 ## Open questions
 - Is it also a race when a later call passes a waiting kill? A kill waits for its target just as a
   signal does, so it can be passed in the same way (the tie under "Other rules"). The ruling named
-  only a signal, and said to accept no other tie, so the audit still objects to this one, about once
-  in 250,000 random runs. The kernel is unchanged, and the last test in tests/turns.tests pins it.
+  only a signal, and said to accept no other tie, so the audit still objects to this one. That was once
+  in 500,000 random runs. The kernel is unchanged, and the last test in tests/turns.tests pins it.
 
 ## Rules that must always hold
 1. Nothing that depends on an unconfirmed guess ever reaches the outside. That includes a question to

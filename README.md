@@ -218,11 +218,12 @@ follows each one on a plain kernel that has no masks or checkpoints, and replays
 after each wrong guess. The two have to agree on:
 - every call and reply, who's rolled back, the space in use, and what the outside sees and when;
 - the moment at which each task goes on, and that each wait has one of the reasons in NOTES.md;
-- that tasks which wait only on account of guesses go on in the order of their calls;
+- that tasks which wait only on account of guesses go on in the order of their calls, apart from the
+  one tie of a waiting signal that NOTES.md calls a race;
 - that no read or write passes a task that was in its pipe's queue when it came;
 - when a guess is made, and when a predictor is switched off or on;
 - which listed answer each check uses, when it's scored, and how many go unused;
 - the work that's kept and repeated, and the time gained. The run without guesses is audited too.
 
-One rare tie in the order of waiting calls fails that audit, and is the open question in NOTES.md.
+A waiting kill that's passed in the same way fails that audit, and is the open question in NOTES.md.
 The order of joiners, and panics on guesses that prove right, are tested on worked examples.

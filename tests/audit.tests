@@ -71,6 +71,11 @@ type Audit {
   // Those that are surely in a pipe's queue, and for each the tasks that came after it.
   queued: Map<TaskId, Set<TaskId>> = Map(),
 
+  // Those that may be waiting on account of a guess, and not in a queue. One whose message or room
+  // goes is `just_blocked`, with the turn that it had, until time passes or another answer comes.
+  stalled: List<TaskId> = [],
+  just_blocked: Map<TaskId, Int> = Map(),
+
   // A panic leaves nothing in the trace, so these are all that may have happened.
   failed_steps: Set<TaskId> = Set(),
   failed_signals: List<FailedSignal> = [],
@@ -96,6 +101,7 @@ fn Audit.new(setup: Setup) -> Audit {
 
 fn Audit.follow(edit self, entry: TraceEntry) {
   expect @now <= entry.at <= (@settings.time_limit else entry.at)
+  if entry.at > @now or entry.activity is :confirmed(_) | :refuted(_) { @just_blocked.clear() }
   if entry.at > @now { @pass_time(entry.at) }
   id = entry.task
   expect @to_roll_back.is_empty() or entry.activity is :rolled_back
@@ -135,6 +141,7 @@ fn Audit.follow(edit self, entry: TraceEntry) {
   if entry.activity is :replied(_) | :rolled_back { @turns[id] = @next_turn() }
   if entry.activity is :called(_) | :retried { @note_arrival(id) }
   @note_queues()
+  @note_stalls()
   @note_panics(@now)
 }
 
@@ -187,6 +194,20 @@ fn Audit.note_queues(edit self) {
       _ = @queued.swap_remove(id)
     }
   }
+}
+
+// A stalled task that's now blocked goes to the back of a queue, with a new turn.
+fn Audit.note_stalls(edit self) {
+  plain = @journal.present
+  for id in @stalled {
+    if not plain.tasks.has(id) or @recovering.has(id) { continue }
+    if plain.call_of(id) is not none and not plain.can_finish(id) {
+      @just_blocked[id] = @call_turns.get(id) else @turn
+      @call_turns[id] = @turn
+    }
+  }
+
+  @stalled = plain.tasks.keys().filter(id => @is_held_up(id) and not @queued.has(id))
 }
 
 // Notes the panics that may happen from now until `time`, if nothing else does.
@@ -515,8 +536,19 @@ fn Audit.expect_its_turn(self, id: TaskId) {
   own_turn = @call_turns.get(id) else return
   for other, turn in @call_turns {
     if turn >= own_turn or not @journal.present.tasks.has(other) { continue }
-    if @is_held_up(other) and not @were_blocked.has(other) { expect @has_reason_to_wait(other) }
+    if @is_held_up(other) and not @were_blocked.has(other) {
+      expect @has_reason_to_wait(other) or @is_signal_in_a_tie(other, own_turn)
+    }
   }
+}
+
+// The one tie that NOTES.md calls a race. The signal would give a new guess to a target that was
+// stalled until just now, and whose own turn is after `passing_turn`.
+fn Audit.is_signal_in_a_tie(self, sender: TaskId, passing_turn: Int) -> Bool {
+  @journal.present.call_of(sender) is some(:signal(target, _))
+    and @just_blocked.get(target) is some(turn)
+    and turn > passing_turn
+    and not @guesses_of(target).has_all(@guesses_of(sender))
 }
 
 // No read or write passes a task that was in the queue at its end of the pipe when it came.
@@ -660,6 +692,11 @@ test "a random run is one that the plain kernel could have made" (seed: Int) {
 test "so is each of many more" {
   set_time_limit(120s)
   for seed in 0..3000 { audit(:mixed, seed) }
+}
+
+test "so is one in which a later call passes a waiting signal, in the tie that's a race" {
+  audit(:mixed, 23_186, asks_ahead: true)
+  audit(:mixed, each(115_538, 219_539))
 }
 
 test "so is each of many that make only a few kinds of call" {

@@ -104,7 +104,7 @@ test "nor is a queued writer" {
   expect seen_outside(machine).last() == "200 show queued newcomer"
 }
 
-// This is the open question in NOTES.md. The audit finds it in `audit(:mixed, 23_186, true)`.
+// This is the tie that NOTES.md calls a race.
 test "a signal that waits for its target's turn is passed by a later kill of its sender" {
   var machine = new_machine(Settings { checkpoint_space: 3 })
   pipe = machine.add_pipe(1)
@@ -112,5 +112,16 @@ test "a signal that waits for its target's turn is passed by a later kill of its
   target = machine.spawn(script([work(30), read_from(pipe), :print_replies]))
   sender = machine.spawn(script([check("slow"), work(10), signal(target, 1)]))
   machine.spawn(script([check("old"), write(pipe, "message"), work(20), kill(sender)]))
+  expect seen_outside(machine)[2..] == ["100 show closed"]
+}
+
+// This is the open question in NOTES.md. The audit finds it in `audit(:mixed, 113_281)`.
+test "so is a kill that waits for its target's turn" {
+  var machine = new_machine(Settings { checkpoint_space: 3 })
+  pipe = machine.add_pipe(1)
+  machine.spawn(script([work(1), read_from(pipe), close(pipe)]))
+  target = machine.spawn(script([work(30), read_from(pipe), :print_replies]))
+  killer = machine.spawn(script([check("slow"), work(10), kill(target)]))
+  machine.spawn(script([check("old"), write(pipe, "message"), work(20), kill(killer)]))
   expect seen_outside(machine)[2..] == ["100 show closed"]
 }
