@@ -69,6 +69,7 @@ program, with forks, signals and a pipe: `stet build demo/main.stet -o tmp/demo 
 | `:submit(order)` | `:receipt(number)` | It can't be undone, so the task waits |
 | `:write(pipe, text)`, `:close(pipe)` | `:done`, or `:closed` for a write | Whoever finds it depends on the guess |
 | `:read(pipe)` | `:message(text)` or `:closed` | So do later readers, and writers that need the room |
+| `:try_read(pipe)` | `:message(text)`, `:closed` or `:empty` | As for a read. So does a try that it leaves `:empty` |
 | `:fork` | `:parent_of(child)` or `:child_of(parent)` | So does the child |
 | `:signal(task, number)`, `:kill(task)` | `:done`, or `:ended(how)` | Sender and target take on each other's guesses |
 | `:pause`, `:join(task)` | `:done` for each signal, even an earlier one; `:ended(how)` | It goes ahead |

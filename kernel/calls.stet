@@ -34,6 +34,7 @@ pub type Call =
   | submit(Text)  // Places an order, which can't be undone. The reply is `:receipt`.
   | write(PipeId, Text)  // Waits for room. The reply is `:done`, or `:closed`.
   | read(PipeId)  // Waits for a `:message`. The reply is `:closed` once there can be no more.
+  | try_read(PipeId)  // The same, except that it's `:empty` if there's no message yet.
   | close(PipeId)
   | fork  // Copies the task. The caller's reply is `:parent_of`, and the copy's is `:child_of`.
   | join(TaskId)  // Waits for a task to end. The reply is `:ended`.
@@ -52,6 +53,7 @@ pub type Reply =
   | receipt(Int)
   | message(Text)
   | closed
+  | empty  // Only a `:try_read` gets this.
   | parent_of(TaskId)
   | child_of(TaskId)
   | ended(Ending)

@@ -26,7 +26,7 @@ fn Kernel.footprint(self, id: TaskId) -> Footprint {
 
   own = @mask_of(id)
   match @tasks[id.index].state.call() {
-    :read(pipe) => {
+    :read(pipe) | :try_read(pipe) => {
       guesses = own.union(@pipes[pipe.index].guesses_behind_read())
       if @pipes[pipe.index].size() == 0 { return Footprint { guesses } }
       takes_space = @pipes[pipe.index].read_needs_checkpoint(guesses)

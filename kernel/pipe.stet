@@ -73,7 +73,8 @@ pub fn Pipe.next_unblocked(edit self, only_if_certain: Bool) -> TaskId? {
   if can_write { @writers.pop() } else { none }
 }
 
-// A read depends on the reads before it, and on the message or the closing that it finds.
+// A read depends on the reads before it, and on the message or the closing that it finds. So does a
+// try that finds neither, since undoing one of those reads could put a message back.
 pub fn Pipe.guesses_behind_read(self) -> Mask {
   @reads.mask.union(
     @kept.messages.get(@next_read - @first_kept)?.guesses else @guesses_behind_close()

@@ -178,7 +178,7 @@ fn Kernel.start_stall(edit self, id: TaskId, stall: Stall, footprint: Footprint)
 
 fn change_that_forestalls(call: Call) -> Change {
   match call {
-    :read(pipe) => :emptied(pipe)
+    :read(pipe) | :try_read(pipe) => :emptied(pipe)
     :write(pipe, _) => :filled_or_closed(pipe)
     :close(pipe) => :closed(pipe)
     :signal(target, _) | :kill(target) => :ended(target)

@@ -138,6 +138,7 @@ fn fingerprint(reply: Reply) -> Int {
     :parent_of(_) => 4
     :child_of(_) => 5
     :ended(:killed) => 6
+    :empty => 7
     :ended(:exited(number)) | :changed(number) | :receipt(number) => 10 + number
     :message(text) => 10 + (text.to_int() else panic("a Wanderer writes numbers"))
   }

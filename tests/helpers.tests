@@ -14,9 +14,10 @@ pub type Line =
   | join_relative     // A relative is the other task in the latest fork.
   | signal_relative(Int)
   | kill_relative
-  | if_unchanged(Call)  // This call is skipped unless the task's latest check said so.
+  | if_unchanged(Call)      // This call is skipped unless the task's latest check said so.
   | if_changed(List<Line>)  // If that said "changed", these lines take the place of the rest.
-  | write_reply(PipeId)  // Writes the latest reply, apart from `:done`.
+  | write_reply(PipeId)     // Writes the latest reply, apart from `:done`.
+  | print_latest_reply
   | print_replies  // Prints the replies and signals that the task has had, apart from `:done`.
 
 // Follows its lines, and then exits with 0.
@@ -48,7 +49,8 @@ pub Script is Program {
         if not @was_unchanged { (@lines, @next) = (copy lines, 0) }
         @step(:done)
       }
-      :write_reply(pipe) => :write(pipe, @replies.last() else panic("the script has had a reply"))
+      :write_reply(pipe) => :write(pipe, @latest_reply())
+      :print_latest_reply => :print(@latest_reply())
       :fork(_) => :fork
       :join_relative => :join(@latest_relative())
       :signal_relative(number) => :signal(@latest_relative(), number)
@@ -67,6 +69,7 @@ fn Script.hear(edit self, take news: Text) {
   }
 }
 
+fn Script.latest_reply(self) -> Text { @replies.last() else panic("the script has had a reply") }
 fn Script.latest_relative(self) -> TaskId { @relative else panic("the script has forked") }
 
 fn describe(reply: Reply) -> Text {
@@ -78,6 +81,7 @@ fn describe(reply: Reply) -> Text {
     :receipt(number) => "receipt:{number}"
     :message(text) => text
     :closed => "closed"
+    :empty => "empty"
     :parent_of(_) => "parent"
     :child_of(_) => "child"
     :ended(:exited(code)) => "exited:{code}"
@@ -93,6 +97,7 @@ pub fn print(line: Str) -> Line { :call(:print(line)) }
 pub fn submit(order: Str) -> Line { :call(:submit(order)) }
 pub fn write(pipe: PipeId, text: Str) -> Line { :call(:write(pipe, text)) }
 pub fn read_from(pipe: PipeId) -> Line { :call(:read(pipe)) }
+pub fn try_read(pipe: PipeId) -> Line { :call(:try_read(pipe)) }
 pub fn close(pipe: PipeId) -> Line { :call(:close(pipe)) }
 pub fn join(task: TaskId) -> Line { :call(:join(task)) }
 pub fn signal(task: TaskId, number: Int) -> Line { :call(:signal(task, number)) }

@@ -85,7 +85,9 @@ pub fn Plain.finish(edit self, id: TaskId, reply: Reply) {
       if reply == :done { @pipe(pipe).messages.push(text) }
     }
     :read(pipe) if @pipe(pipe).messages.is_empty() => expect reply == :closed
-    :read(pipe) => expect reply == :message(@pipe(pipe).messages.remove(0))
+    :try_read(pipe) if @pipe(pipe).messages.is_empty() => expect reply
+      == if @pipe(pipe).is_closed { :closed } else { :empty }
+    :read(pipe) | :try_read(pipe) => expect reply == :message(@pipe(pipe).messages.remove(0))
     :close(pipe) => @pipe(pipe).is_closed = true
     :fork => {
       :parent_of(child) = reply else panic("a fork names its child")
