@@ -80,8 +80,9 @@ fn Kernel.attempt(edit self, id: TaskId, is_first_in_queue: Bool = false) {
 fn Kernel.blocker(self, id: TaskId, is_first_in_queue: Bool) -> Wait? {
   match @tasks[id.index].state.call() {
     :read(pipe) if @pipes[pipe.index].blocks_readers() => :for_message(pipe)
-    :read(pipe) if not is_first_in_queue and not @pipes[pipe.index].readers.is_empty() =>
-      :for_message(pipe)
+    :try_read(pipe) if @pipes[pipe.index].size() == 0 => none
+    :read(pipe) | :try_read(pipe)
+      if not is_first_in_queue and not @pipes[pipe.index].readers.is_empty() => :for_message(pipe)
     :write(pipe, _) if @pipes[pipe.index].blocks_writers() => :for_room(pipe)
     :write(pipe, _) if not is_first_in_queue and not @pipes[pipe.index].writers.is_empty() =>
       :for_room(pipe)
@@ -148,7 +149,10 @@ fn Kernel.start_waiting(edit self, id: TaskId, wait: Wait) {
   @tasks[id.index].wait = wait
   turn = @tasks[id.index].turn
   match wait {
-    :for_message(pipe) => @pipes[pipe.index].readers.join(turn, id)
+    :for_message(pipe) => {
+      @pipes[pipe.index].readers.join(turn, id)
+      if @tasks[id.index].state.call() is :try_read(_) { @pipes[pipe.index].tries.join(turn, id) }
+    }
     :for_room(pipe) => @pipes[pipe.index].writers.join(turn, id)
     :for_exit(other) => @tasks[other.index].joiners.join(turn, id)
     :for_signal => {}
@@ -198,7 +202,10 @@ fn Kernel.unschedule(edit self, id: TaskId) {
   wait = @tasks[id.index].wait.take() else return
   turn = @tasks[id.index].turn
   match wait {
-    :for_message(pipe) => @pipes[pipe.index].readers.leave(turn)
+    :for_message(pipe) => {
+      @pipes[pipe.index].readers.leave(turn)
+      @pipes[pipe.index].tries.leave(turn)
+    }
     :for_room(pipe) => @pipes[pipe.index].writers.leave(turn)
     :for_exit(other) => @tasks[other.index].joiners.leave(turn)
     :for_signal => {}

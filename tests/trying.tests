@@ -2,8 +2,8 @@
 
 import runahead { Call, Machine, PipeId, Program, Reply, Settings }
 import ./helpers {
-  Recorder, check, close, new_machine, print, read_from, run_of, script, seen_outside, try_read,
-  work, write,
+  Line, Recorder, Script, check, close, kill, new_machine, print, read_from, run_of, script,
+  seen_outside, try_read, work, write,
 }
 
 test "tries take a pipe's messages in order, and then find it empty" {
@@ -161,4 +161,49 @@ test "a try that waits for its held question goes on when another task takes the
     :print_latest_reply,
   ]))
   expect seen_outside(machine).last() == "450 show empty"
+}
+
+// Until 100 ms, space is short and these messages depend on a guess. So a reader that came first is
+// left in the queue, though the pipe has a message for it.
+fn with_queued_reader(
+  capacity: Size,
+  writes: fn(PipeId) -> List<Line>,
+) -> (Machine<Script>, PipeId) {
+  var machine = new_machine(Settings { checkpoint_space: 3 })
+  pipe = machine.add_pipe(capacity)
+  machine.spawn(script([read_from(pipe), :print_latest_reply]))
+  machine.spawn(script([check("old")].list() + writes(pipe)))
+  (machine, pipe)
+}
+
+test "a try waits behind a queued reader, and isn't passed by a later one" {
+  var (machine, pipe) = with_queued_reader(2, pipe => [write(pipe, "a"), write(pipe, "b")])
+  machine.spawn(script([work(10), try_read(pipe), work(5), :print_replies]))
+  late_reader = machine.spawn(script([work(20), read_from(pipe)]))
+  expect seen_outside(machine) == ["0 ask old", "100 show a", "105 show b"]
+  expect run_of(machine).outcome == :stuck([late_reader])
+}
+
+test "it leaves the queue once the pipe is empty, and has no claim on a waiting writer's message" {
+  var (machine, pipe) = with_queued_reader(1, pipe => [write(pipe, "a"), write(pipe, "b")])
+  machine.spawn(script([work(5), read_from(pipe), :print_replies]))
+  machine.spawn(script([work(10), try_read(pipe), work(5), :print_replies]))
+  expect seen_outside(machine) == ["0 ask old", "100 show a", "100 show b", "105 show empty"]
+}
+
+test "or once the message is taken back" {
+  var machine = new_machine(Settings { checkpoint_space: 3 })
+  pipe = machine.add_pipe(1)
+  reader = machine.spawn(script([read_from(pipe)]))
+  machine.spawn(script([check("new"), :if_unchanged(:write(pipe, "stale"))]))
+  machine.spawn(script([work(10), try_read(pipe), :print_replies]))
+  expect seen_outside(machine) == ["0 ask new", "100 show empty"]
+  expect run_of(machine).outcome == :stuck([reader])
+}
+
+test "a try that's killed in the queue takes nothing" {
+  var (machine, pipe) = with_queued_reader(2, pipe => [write(pipe, "a"), write(pipe, "b")])
+  trier = machine.spawn(script([work(10), try_read(pipe), :print_replies]))
+  machine.spawn(script([work(20), kill(trier), read_from(pipe), work(5), :print_replies]))
+  expect seen_outside(machine) == ["0 ask old", "100 show a", "105 show b"]
 }
