@@ -168,9 +168,7 @@ fn Audit.note_arrival(edit self, id: TaskId) {
 }
 
 fn Audit.note_queued(edit self, id: TaskId) {
-  if @journal.present.call_of(id) is some(:read(_) | :write(_, _)) and not @queued.has(id) {
-    @queued[id] = Set()
-  }
+  if @journal.present.may_queue(id) and not @queued.has(id) { @queued[id] = Set() }
 }
 
 fn Audit.note_queues(edit self) {
@@ -179,7 +177,7 @@ fn Audit.note_queues(edit self) {
     if not plain.can_finish(id) { @were_blocked.add(id) }
   }
 
-  at_pipes = plain.tasks.keys().filter(id => plain.call_of(id) is some(:read(_) | :write(_, _)))
+  at_pipes = plain.tasks.keys().filter(id => plain.may_queue(id))
   for id in at_pipes {
     if at_pipes.any(other => @were_blocked.has(other) and plain.are_at_same_end(id, other)) {
       @were_blocked.add(id)
@@ -551,8 +549,10 @@ fn Audit.is_signal_in_a_tie(self, sender: TaskId, passing_turn: Int) -> Bool {
     and not @guesses_of(target).has_all(@guesses_of(sender))
 }
 
-// No read or write passes a task that was in the queue at its end of the pipe when it came.
+// No read or write passes a task that was in the queue at its end of the pipe when it came, and nor
+// does a try that takes a message.
 fn Audit.expect_no_queue_jumped(self, id: TaskId) {
+  if not @journal.present.may_queue(id) { return }
   for other, followers in @queued {
     expect not (followers.has(id) and @journal.present.are_at_same_end(id, other))
   }
@@ -569,7 +569,7 @@ fn Audit.has_reason_to_wait(self, id: TaskId) -> Bool {
 // Whether a task would have to stay in its pipe's queue, though it could finish its call.
 fn Audit.is_left_in_queue(self, id: TaskId) -> Bool {
   (changed, seen) = @journal.touched_by(id)
-  @journal.present.call_of(id) is some(:read(_) | :write(_, _))
+  @journal.present.may_queue(id)
     and not @journal.guesses_behind((changed + seen).filter(thing => thing != :task(id))).is_empty()
     and @free_space() < 2
 }
@@ -667,8 +667,8 @@ pub fn audited_report(take setup: Setup) -> Report {
   report
 }
 
-fn audit(kind: Kind, seed: Int, asks_ahead: Bool = false) {
-  var setup = random_setup(kind, seed, asks_ahead)
+fn audit(kind: Kind, seed: Int, asks_ahead: Bool = false, tries: Bool = false) {
+  var setup = random_setup(kind, seed, asks_ahead, tries)
   report = audited_report(setup)
 
   // A report's second run is in a world that's thrown away, so it's made again in one that isn't.
@@ -685,7 +685,7 @@ fn audit(kind: Kind, seed: Int, asks_ahead: Bool = false) {
 }
 
 test "a random run is one that the plain kernel could have made" (seed: Int) {
-  audit(each(Kind.mixed, :narrow), seed, each(false, true))
+  audit(each(Kind.mixed, :narrow), seed, each(false, true), each(false, true))
 }
 
 // Some states come up in only one run in thousands.
@@ -737,5 +737,28 @@ test "so is each of many whose programs ask ahead, and panic on wrong guesses" {
   for seed in 0..1000 {
     sim.allow_panics(1000)
     audit(:fragile, seed, asks_ahead: true)
+  }
+}
+
+test "so is each of many that try pipes" {
+  set_time_limit(120s)
+  for seed in 0..2000 { audit(:mixed, seed, asks_ahead: seed % 2 == 0, tries: true) }
+}
+
+test "so is each of many that try pipes, and mostly use those" {
+  set_time_limit(120s)
+  for seed in 0..3000 { audit(:narrow, seed, tries: true) }
+}
+
+test "so is each of many with a crowd of tasks that try pipes" {
+  set_time_limit(120s)
+  for seed in 0..60 { audit(:crowded, seed, tries: true) }
+}
+
+test "so is each of many whose programs try pipes, and panic on wrong guesses" {
+  set_time_limit(120s)
+  for seed in 0..1000 {
+    sim.allow_panics(1000)
+    audit(:fragile, seed, tries: true)
   }
 }

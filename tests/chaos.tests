@@ -20,6 +20,7 @@ pub table Habit | usual_share: Size {
   pause         | 1
   kill          | 2
   ask_ahead     | 15
+  try_read      | 11
 }
 
 pub data Wanderer {
@@ -73,6 +74,7 @@ pub Wanderer is Program {
       :submit => :submit("{@memory}")
       :write => :write(pipe, "{@pick_news()}")
       :read => :read(pipe)
+      :try_read => :try_read(pipe)
       :close => :close(pipe)
       :fork => :fork
       :join => :join(task)
@@ -191,7 +193,7 @@ pub type Kind =
   | crowded  // Enough tasks and checks to use all 64 bits, and to switch predictors back on.
   | fragile  // Programs that may panic on a wrong guess, and often signal each other.
 
-pub fn random_setup(kind: Kind, seed: Int, asks_ahead: Bool = false) -> Setup {
+pub fn random_setup(kind: Kind, seed: Int, asks_ahead: Bool = false, tries: Bool = false) -> Setup {
   var rng = random.new(seed)
   var machine = Machine<Wanderer>.new(random_settings(edit rng))
   var capacities = Map<PipeId, Size>(), tasks = List<TaskId>()
@@ -201,7 +203,7 @@ pub fn random_setup(kind: Kind, seed: Int, asks_ahead: Bool = false) -> Setup {
   }
 
   predictors = [machine.add_predictor("one"), machine.add_predictor("other")]
-  habits = Frozen.of(random_habits(kind, asks_ahead, edit rng))
+  habits = Frozen.of(random_habits(kind, asks_ahead, tries, edit rng))
   is_crowded = kind == :crowded
   for _ in 0..if is_crowded { 40 + rng.below(40) } else { 1 + rng.below(6) } {
     program = Wanderer {
@@ -222,12 +224,14 @@ pub fn random_setup(kind: Kind, seed: Int, asks_ahead: Bool = false) -> Setup {
   Setup { machine, world: FickleWorld { rng, change_rate }, tasks, capacities, predictors }
 }
 
-fn random_habits(kind: Kind, asks_ahead: Bool, edit rng: random.Rng) -> List<Habit> {
+fn random_habits(kind: Kind, asks_ahead: Bool, tries: Bool, edit rng: random.Rng) -> List<Habit> {
   var habits = List<Habit>()
   for habit in Habit.all {
     share = match kind {
       _ if habit == :ask_ahead and not asks_ahead => 0
+      _ if habit == :try_read and not tries => 0
       :mixed => habit.usual_share
+      :narrow if tries and habit is :write | :read | :try_read => 2 * habit.usual_share
       :narrow if habit is :check | :ask_ahead => habit.usual_share
       :narrow if rng.chance(0.6) => 0
       :narrow => habit.usual_share * (1 + rng.below(3))

@@ -51,7 +51,7 @@ pub fn Journal.guesses_behind(self, things: [Thing]) -> Set<Int> {
 pub fn Journal.touched_by(self, id: TaskId) -> (List<Thing>, List<Thing>) {
   caller = Thing.task(id)
   match @present.call_of(id) else panic("the task is in a call") {
-    :read(pipe) => if @next_message(pipe) is some(message) {
+    :read(pipe) | :try_read(pipe) => if @next_message(pipe) is some(message) {
       ([caller, :reading(pipe)], [message])
     } else {
       ([caller], [:reading(pipe), :closing(pipe)])

@@ -45,7 +45,17 @@ pub fn Plain.can_finish(self, id: TaskId) -> Bool {
 
 pub fn Plain.are_at_same_end(self, one: TaskId, other: TaskId) -> Bool {
   match (@call_of(one), @call_of(other)) {
-    (some(:read(a)), some(:read(b))) | (some(:write(a, _)), some(:write(b, _))) => a == b
+    (some(:read(a) | :try_read(a)), some(:read(b) | :try_read(b))) => a == b
+    (some(:write(a, _)), some(:write(b, _))) => a == b
+    else => false
+  }
+}
+
+// A try has nothing to do with a pipe's queue, unless there's a message for it to take.
+pub fn Plain.may_queue(self, id: TaskId) -> Bool {
+  match @call_of(id) {
+    some(:read(_) | :write(_, _)) => true
+    some(:try_read(pipe)) => not @pipe(pipe).messages.is_empty()
     else => false
   }
 }

@@ -207,3 +207,27 @@ test "a try that's killed in the queue takes nothing" {
   machine.spawn(script([work(20), kill(trier), read_from(pipe), work(5), :print_replies]))
   expect seen_outside(machine) == ["0 ask old", "100 show a", "105 show b"]
 }
+
+test "a try that was served or rolled back in the queue isn't woken again when the pipe empties" {
+  var machine = new_machine(Settings { checkpoint_space: 4 })
+  (pipe, other) = (machine.add_pipe(3), machine.add_pipe(1))
+  machine.spawn(script([read_from(pipe)]))
+  machine.spawn(script([work(1), check("old slow"), write(pipe, "a")]))
+  machine.spawn(script([work(2), write(pipe, "b"), write(pipe, "c")]))
+  machine.spawn(script([
+    check(each("old", "new")),
+    work(10),
+    :if_unchanged(:try_read(pipe)),
+    read_from(other),
+    read_from(other),
+  ]))
+  machine.spawn(script([
+    work(400),
+    try_read(pipe),
+    try_read(pipe),
+    read_from(other),
+    :print_latest_reply,
+  ]))
+  machine.spawn(script([work(500), write(other, "first"), work(10), write(other, "second")]))
+  expect seen_outside(machine).last() == "510 show second"
+}
