@@ -53,17 +53,19 @@ fn check(predictor: PredictorId, file: Str) -> Call {
   :check(Check { predictor, file, version: 1 })
 }
 
-// What waits, or why. The three that are `held` have a question that hasn't been sent.
+// What waits, or why. The four that are `held` have a question that hasn't been sent.
 type Crowd =
   | lines
   | messages
   | orders
   | poor_checks
   | held_writes
+  | held_tries
   | held_closes
   | held_signals
   | signals_to_a_stalled_task
   | readers
+  | queued_tries  // They're behind a reader that has no space for its message's guess.
   | joiners
   | short_of_space
   | used_pipes  // Nobody waits for these, but they were used while space was short.
@@ -71,6 +73,7 @@ type Crowd =
 fn Crowd.checkpoint_space(self) -> Size {
   match self {
     :short_of_space => 1024
+    :queued_tries => 3
     :used_pipes => 1
     else => 10 * size
   }
@@ -96,6 +99,11 @@ fn Scene.add_crowd(edit self, crowd: Crowd) {
       )
     }
     :held_writes => @add_family(held, :write(@log, "message"))
+    :held_tries => {
+      pipe = @machine.add_pipe(1)
+      @machine.spawn(caller([:write(pipe, "message")]))
+      @add_family(held, :try_read(pipe))
+    }
     :held_closes => @add_family(held, :close(@log))
     :held_signals => @add_family(held, :signal(@machine.spawn(caller([:work(9h)])), 1))
     :signals_to_a_stalled_task => {
@@ -106,6 +114,12 @@ fn Scene.add_crowd(edit self, crowd: Crowd) {
       pipe = @machine.add_pipe(1)
       @machine.spawn(caller([:work(9h), :close(pipe)]))
       @add_family([slow], :read(pipe))
+    }
+    :queued_tries => {
+      pipe = @machine.add_pipe(1)
+      @machine.spawn(caller([:read(pipe)]))
+      @machine.spawn(caller([slow, :write(pipe, "message")]))
+      @add_family([:work(1s)], :try_read(pipe))
     }
     :used_pipes =>
       @machine.spawn(caller(List.filled_by(size, _ => Call.close(@machine.add_pipe(1)))))

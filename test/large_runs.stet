@@ -9,6 +9,7 @@ type Role =
   | job     // Checks a file, works, and writes the file's version to the pipe.
   | forker  // Does each file's work in a child.
   | adder   // Reads numbers from the pipe, and prints their total.
+  | poller  // Does the same with tries, and works for a while whenever the pipe is empty.
 
 type Worker {
   role: Role,
@@ -21,7 +22,7 @@ type Worker {
 
 Worker is Program {
   fn step(edit self, reply: Reply) -> Call {
-    if @role == :adder { return @add(reply) }
+    if @role is :adder | :poller { return @add(reply) }
     if reply is :unchanged | :changed(_) {
       @number = if reply is :changed(version) { version } else { 1 }
       @stage = 2
@@ -44,13 +45,15 @@ Worker is Program {
 }
 
 fn Worker.add(edit self, reply: Reply) -> Call {
-  if reply is :done { return :exit(0) }
+  if reply is :done and @left == 0 { return :exit(0) }
+  if reply is :empty { return :work(10ms) }
   if reply is :message(text) {
     @number += text.to_int() else panic("jobs write numbers")
     @left -= 1
   }
 
-  if @left == 0 { :print("{@number}") } else { :read(@pipe) }
+  if @left == 0 { return :print("{@number}") }
+  if @role == :poller { :try_read(@pipe) } else { :read(@pipe) }
 }
 
 // One file in 25 has changed.
@@ -79,6 +82,7 @@ data Load {
   jobs: Int,
   files: Int,
   adders: Int = 1,
+  pollers: Int = 0,
   settings: Settings = Settings {},
 }
 
@@ -91,12 +95,13 @@ fn run(load: Load) {
     machine.spawn(Worker { role: load.role, pipe, predictor, left: load.files })
   }
 
-  for _ in 0..load.adders {
+  readers = load.adders + load.pollers
+  for number in 0..readers {
     machine.spawn(Worker {
-      role: :adder,
+      role: if number < load.adders { :adder } else { :poller },
       pipe,
       predictor,
-      left: load.jobs * load.files / load.adders,
+      left: load.jobs * load.files / readers,
     })
   }
 
@@ -128,6 +133,16 @@ fn main() {
     jobs: 8,
     files: 12_500,
     adders: 10_000,
+    settings: Settings { checkpoint_space: 16 },
+  })
+
+  run(Load { name: "1 poller", jobs: 8, files: 125_000, adders: 0, pollers: 1 })
+  run(Load {
+    name: "50 readers and 50 pollers, little space",
+    jobs: 8,
+    files: 12_500,
+    adders: 50,
+    pollers: 50,
     settings: Settings { checkpoint_space: 16 },
   })
 
