@@ -264,10 +264,13 @@ pub spec fn Pipe.is_after_write(self, text: Text, guesses: Mask, was: Pipe) -> B
 }
 
 // A read depends on the message or the close that it finds. It's undone by any of its own guesses,
-// and by no other.
+// and by no other. If it finds no message, it depends on each guess that could put one back.
 pub spec fn Pipe.is_after_read(self, guesses: Mask, was: Pipe) -> Bool {
   message = was.unread().first()
-    else return guesses.covers(was.closed_under else no_guesses) and identical(self, was)
+    else return guesses.covers(was.closed_under else no_guesses)
+      and identical(self, was)
+      and every slot in 0..slot_count { guesses.has(slot) or was.unread_since(slot).is_empty() }
+
   guesses.covers(message.guesses)
     and @unread() == was.unread()[1..]
     and @closed_under == was.closed_under

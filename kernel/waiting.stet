@@ -32,6 +32,8 @@ fn Kernel.attempt(edit self, id: TaskId, is_first_in_queue: Bool = false) {
     @tasks[id.index].state.phase is :calling(_)
   }
 
+  claim if @call_of(id) is some(:try_read(_)) { @has_excuse_for_try(id, old self) }
+
   if @blocker(id, is_first_in_queue) is some(wait) { return @start_waiting(id, wait) }
   footprint = @footprint(id)
   if @stall_for(id, footprint) is some(stall) { return @start_stall(id, stall, footprint) }
@@ -72,6 +74,7 @@ fn Kernel.attempt(edit self, id: TaskId, is_first_in_queue: Bool = false) {
   prove @has_checkpointed_tasks(id, old self)
   prove @has_changed_only_involved(id, old self)
   prove @has_marked_pipes(id, old self)
+  prove @has_answered_reader(id, old self)
   prove @has_counted_signals(id, old self)
   prove @has_tracked_answers(id, old self)
 }
@@ -127,6 +130,7 @@ type Panicked {}
 // For a signal on a guess, returns the target's program as its handler leaves it. That's worked out
 // before anything changes, so that a panic leaves no mark.
 fn Kernel.try_handler(self, id: TaskId, footprint: Footprint) -> P? {
+  claim if fails { @call_of(id) is some(:signal(_, _)) }
   claim if succeeds and result is none and @call_of(id) is some(:signal(_, _)) {
     footprint.guesses.is_empty() or @target_of_call(id) is none
   }

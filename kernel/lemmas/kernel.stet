@@ -24,6 +24,11 @@ spec fn Kernel.may_run_handler(self, id: TaskId) -> Bool {
   }
 }
 
+// Whether this is an ordinary read, of an open pipe that has no message.
+spec fn Kernel.would_read_nothing(self, id: TaskId) -> Bool {
+  @call_of(id) is some(:read(pipe)) and @pipes.get(pipe.index)?.blocks_readers() == true
+}
+
 // Once guesses have spread to a call's tasks, only a new guess or a new child adds to them.
 spec fn Kernel.has_kept_guesses(self, id: TaskId, was: Kernel<P, W>) -> Bool {
   caller = was.tasks.get(id.index) else return false
