@@ -69,7 +69,7 @@ program, with forks, signals and a pipe: `stet build demo/main.stet -o tmp/demo 
 | `:submit(order)` | `:receipt(number)` | It can't be undone, so the task waits |
 | `:write(pipe, text)`, `:close(pipe)` | `:done`, or `:closed` for a write | Whoever finds it depends on the guess |
 | `:read(pipe)` | `:message(text)` or `:closed` | So do later readers, and writers that need the room |
-| `:try_read(pipe)` | `:message(text)`, `:closed` or `:empty` | As for a read. So does a try that it leaves `:empty` |
+| `:try_read(pipe)` | `:message(text)`, `:closed`, or else `:empty` | As for a read, unless it takes no message |
 | `:fork` | `:parent_of(child)` or `:child_of(parent)` | So does the child |
 | `:signal(task, number)`, `:kill(task)` | `:done`, or `:ended(how)` | Sender and target take on each other's guesses |
 | `:pause`, `:join(task)` | `:done` for each signal, even an earlier one; `:ended(how)` | It goes ahead |
@@ -85,6 +85,28 @@ no harm to ask the server something needlessly, `questions_are_harmless: true` o
 trips too, and lets a question pass a held line. The demo's night takes 9.1 s without guesses, 6.2 s
 with them, and 3.3 s that way. Guessing can also lose time, and then `report.time_gained()` is
 negative.
+
+### Trying a pipe
+A task that serves several pipes can look at each and move on. `:try_read(pipe)` takes the oldest
+message as a read does, but if the pipe is open and has none, the reply is `:empty`. The task then has
+no claim on the next message. An ordinary read never gets that reply.
+
+```stet
+match reply {
+  :message(figure) => :print(figure)
+  :empty => :work(10ms)
+  :started | :done => :try_read(@next_desk())
+  …
+}
+```
+
+**Put some work between tries.** A task that keeps trying is busy, and is never reported as stuck. With
+no work it makes a call every microsecond, which is slow to simulate. If the message never comes, only
+a `time_limit` ends the run.
+
+A try never waits for a message to be written, but guesses affect it as they do a read. If the pipe was
+emptied on a guess, `:empty` depends on that guess, since the message may come back. And a try can
+wait for a guess to be settled, when space is short or its own question is held (see NOTES.md).
 
 ### Asking ahead
 A job that's mostly asking gains little from guesses, since held questions go out one round trip
@@ -173,7 +195,7 @@ kernel's part.
 
 **Queues (rule 10)**
 - A read or a write that finds a task in the queue at its end of the pipe waits, unless the event loop
-  says that it has just been taken from the front of that queue.
+  says that it has just been taken from the front of that queue. So does a try that finds a message.
 
 **Asking ahead (rules 11 and 12)**
 - When a list is sent, the server hears each of its files once, in order. A check of a file that has
@@ -184,16 +206,24 @@ kernel's part.
 - A wrong guess gives each file the answer that it had at the checkpoint, if any. The check that was
   guessed at has still used its own.
 
+**Reads and tries (rules 13 and 14)**
+- Each takes the pipe's oldest message, and that's its reply. If there's none, the reply is `:closed`
+  or, if the pipe is open, `:empty`. An ordinary read never gets `:empty`.
+- One that finds no message changes nothing in the pipe, and depends on every guess whose rollback
+  could put a message back.
+- A try is carried out at once, unless it depends on a guess, or finds both a message and a queue.
+
 **Where the proofs stop.** They say nothing of a panic that ends the run, or of time, work, or who's in
 which queue. These are only tested:
 - That a step or a handler on a guess runs on a copy, that its panic is caught, and when it's tried
   again.
 - That a task which waits for a pipe joins the back of its queue, and that only the one at the front is
-  taken from it.
+  taken from it, apart from a try, which leaves when the pipe is empty.
+- That a pipe with a message has a queue of readers only while space is short.
 - That the event loop changes a task only by running its program, or by freeing its answers once it has
   ended for good, and that the steps add up to a run that could have happened without the wrong guesses.
-- That a task gets the right reply, that a child starts as a copy of its parent, and that a guess is
-  settled by the answer to its own question.
+- That calls other than reads and tries get the right reply, that a child starts as a copy of its
+  parent, and that a guess is settled by the answer to its own question.
 - That what the server says about a listed file is kept as that listing's answer, and that a child
   starts with no answers.
 - That a task waits only when it has to. A kernel that never let one go on would meet every claim.
@@ -214,17 +244,19 @@ the claim that a wrong guess restores the answers rests on that.
 
 ## What's tested
 All of the rules in NOTES.md are tested on thousands of random runs, some of which have a time
-limit, a crowd of tasks, or programs that ask ahead or panic on wrong guesses. tests/audit.tests
-follows each one on a plain kernel that has no masks or checkpoints, and replays it from the start
-after each wrong guess. The two have to agree on:
+limit, a crowd of tasks, or programs that ask ahead, try pipes or panic on wrong guesses.
+tests/audit.tests follows each one on a plain kernel that has no masks or checkpoints, and replays it
+from the start after each wrong guess. The two have to agree on:
 - every call and reply, who's rolled back, the space in use, and what the outside sees and when;
 - the moment at which each task goes on, and that each wait has one of the reasons in NOTES.md;
 - that tasks which wait only on account of guesses go on in the order of their calls, apart from the
   one tie of a waiting signal that NOTES.md calls a race;
-- that no read or write passes a task that was in its pipe's queue when it came;
+- that no read or write passes a task that was in its pipe's queue when it came, and nor does a try
+  that takes a message;
 - when a guess is made, and when a predictor is switched off or on;
 - which listed answer each check uses, when it's scored, and how many go unused;
 - the work that's kept and repeated, and the time gained. The run without guesses is audited too.
 
 A waiting kill that's passed in the same way fails that audit, and is the open question in NOTES.md.
-The order of joiners, and panics on guesses that prove right, are tested on worked examples.
+The order of joiners, panics on guesses that prove right, and that a queued try leaves before a writer
+refills its pipe are tested on worked examples.
