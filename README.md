@@ -152,29 +152,30 @@ everything is, it makes about 3.5 million with 8 busy tasks, and 2 million with 
 guess is settled. If there are thousands of those, give them more space.
 
 ## What's proved
-These hold of each call and each answer, for any `Program` and `World`. kernel/rules.stet states the
-kernel's part.
+These are proved of one call or one answer at a time, for any `Program` and `World`. What's only tested
+is listed after them. Most of the claims are in kernel/rules.stet.
 
 **Output (rule 1 in NOTES.md)**
-- The world hears a line, an order, a question or a list at once only if its task depends on no guess,
-  or if it's a question or a list and `questions_are_harmless` is set. An order is never placed
-  otherwise.
-- Any other line, question or list that's accepted is held once, and awaits all of its task's guesses.
-  The world hears it when the last of them proves right, oldest first. If one is wrong or undone, it's
-  dropped.
-- The event loop has no other way to the world.
+- An order is placed only by a task that depends on no guess.
+- A line, a question or a list goes out at once only if its task depends on no guess. With
+  `questions_are_harmless`, questions and lists needn't wait for that.
+- Any other that the kernel accepts is held until all of its task's guesses have proved right, and then
+  goes out once, oldest first. If one of those guesses is wrong or undone, it's dropped.
+- While tasks are running, the kernel has no other way to the `World`.
 
 **Dependence and rollback (rules 2 and 3)**
-- A caller comes to depend on the guess that it's given, and on those of the message, the close or
-  the task that it finds. Whatever it changes comes to depend on all of the caller's: a message, a
-  pipe's reading or closing, a child, or the target of a signal or a kill. It changes nothing else.
-- A write to an open pipe takes on a guess just if it needs the room from a read that was made on it.
-- A task has one checkpoint for each of its guesses, with its memory from just before it gained that
-  guess, whichever others were added, confirmed or rolled back since.
+- A caller comes to depend on the guess that it's given, and on the guesses behind the message, the
+  close or the task that it finds.
+- It passes all of its guesses to whatever it changes: a message, a pipe's reading or closing, a child,
+  or the target of a signal or a kill. It changes no other task or pipe.
+- A write to an open pipe takes on a reader's guess exactly when there would be no room without the
+  reads that were made on that guess.
+- For each guess that a task depends on, it has a checkpoint of its memory from just before. That stays
+  the same as other guesses come and go.
 - A wrong guess puts every task that depends on it back to that checkpoint, with just the guesses that
   came before, and gives the task that made it the real answer. It changes no other task.
-- In each pipe, a wrong guess takes out just the messages that were written on it, puts back those
-  that were read since the reading came to depend on it, and undoes a close that was made on it.
+- In each pipe, a wrong guess undoes the first read that depended on it and every later read. It takes
+  out just the messages that depended on it, and undoes a close that did.
 - A right guess changes no task or pipe, apart from their dependence on it.
 - A pipe gives out its messages in order, once each unless the read is undone. It never holds more
   than its capacity, even after a rollback.
@@ -194,8 +195,8 @@ kernel's part.
   nothing.
 
 **Queues (rule 10)**
-- A read or a write that finds a task in the queue at its end of the pipe waits, unless the event loop
-  says that it has just been taken from the front of that queue. So does a try that finds a message.
+- A new read or write waits if there's a queue at its end of the pipe. So does a try that finds a
+  message.
 
 **Asking ahead (rules 11 and 12)**
 - When a list is sent, the server hears each of its files once, in order. A check of a file that has
@@ -211,25 +212,30 @@ kernel's part.
   or, if the pipe is open, `:empty`. An ordinary read never gets `:empty`.
 - One that finds no message changes nothing in the pipe, and depends on every guess whose rollback
   could put a message back.
-- A try is carried out at once, unless it depends on a guess, or finds both a message and a queue.
+- A try has to wait only if its task or the pipe depends on a guess, or if it finds both a message and
+  a queue of readers.
 
 **Where the proofs stop.** They say nothing of a panic that ends the run, or of time, work, or who's in
 which queue. These are only tested:
 - That a step or a handler on a guess runs on a copy, that its panic is caught, and when it's tried
   again.
-- That a task which waits for a pipe joins the back of its queue, and that only the one at the front is
-  taken from it, apart from a try, which leaves when the pipe is empty.
+- That a task which waits for a pipe joins the back of its queue, that only the one at the front is let
+  out, and that a new call is never mistaken for that one. A try also leaves when the pipe is empty.
 - That a pipe with a message has a queue of readers only while space is short.
-- That the event loop changes a task only by running its program, or by freeing its answers once it has
-  ended for good, and that the steps add up to a run that could have happened without the wrong guesses.
+- That between calls and answers, the kernel only runs a task's program, or frees its listed answers
+  once it has ended for good.
+- That a whole run is one that could have happened without the wrong guesses.
+- That a guess is judged right or wrong by the answer to its own question, and by the version that its
+  own check gave.
 - That calls other than reads and tries get the right reply, that a child starts as a copy of its
-  parent, and that a guess is settled by the answer to its own question.
+  parent, that a signal runs its target's handler once, and that a kill ends its target.
 - That what the server says about a listed file is kept as that listing's answer, and that a child
   starts with no answers.
-- That a task waits only when it has to. A kernel that never let one go on would meet every claim.
-- That a read takes on no more of a pipe's guesses than it needs, nor a child or a target
-  more than its caller's.
-- That the world hears nothing of the run without guesses, or before or after the event loop.
+- That a call other than a try waits only when it has to, and that a waiting task ever goes on. So rule
+  14 isn't proved of a try once it has begun to wait.
+- That a read or a try takes on no more of a pipe's guesses than it needs, and that a child or a target
+  gains no guesses but its caller's.
+- That the world hears nothing of the run without guesses, or anything before or after a run.
 - That each answer is scored when it should be, and that a predictor that's off isn't used.
 - The counts in a report.
 
