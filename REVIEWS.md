@@ -63,3 +63,76 @@ they could hurt a user.
    machine's first pipe, and its reader got the message.
 
 The open question in NOTES.md, about a waiting kill, still stands.
+
+## 2027-01-09, at 47a0861
+
+One new bug was found: a wrong reply that reaches the outside. The bug above is still there.
+
+### What was tried
+The audit takes its rules from NOTES.md, so this review asked something that it doesn't: could these
+replies have come from any run without guesses, whatever the timing?
+- Ran 2 million random programs of two or three tasks, with and without guesses, in a world where an
+  order changes the files. They used every call but `:fork`. Each result was looked for among all the
+  orders in which those calls could be made. Every run without guesses was found, and so was every one
+  with `questions_are_harmless`. The other runs had 109 that weren't. Of those, 89 have a try, like the
+  bug below, and 20 have a list, like item 1 for the owner.
+- Timed about 18,000 random crowds of 1,500 tasks with ample space, beside traffic that signals, lists
+  and uses pipes. Calls were slow only in cases like the bug above.
+- Timed pools of 10,000 workers or signalers, 20,000 tasks waiting for a free bit, 100,000 pipes short
+  of space, and 100,000 caught panics. None took 2 s. Measured memory over a million forks.
+
+### Bug: a try misses a message that the task's own check shows was already written
+**Input.** The settings are the defaults, and one pipe holds two messages. Each answer about a file
+takes 100 ms, and an order takes 5 ms. "rates" and "day" start at version 1. The order "lock" puts
+"day" at version 2, and "unlock" puts it back at 1.
+- A desk, spawned first, submits "lock", works 50 ms, writes "figure" to the pipe, and submits "unlock".
+- A ledger checks "rates" at version 1, checks "day" at version 1, and tries the pipe. It then submits
+  its three replies as an order.
+
+**Right answer.** The order is "unchanged unchanged figure", as it is with `guesses_per_task: 0`. It
+would also be right to tell the ledger `:changed(2)`. But "day" is locked before the ledger starts, so
+`:unchanged` means that the desk has unlocked it, and by then the figure is in the pipe. Nobody else
+reads it, so the later try has to find it. README.md says that it's tested "that a whole run is one
+that could have happened without the wrong guesses", and this run has no wrong guess.
+
+**What it did.** It placed the order "unchanged unchanged empty", and left the figure unread. The run
+finished, with 2 right guesses and none wrong. The world saw this:
+
+    0 ms    submit lock
+    0 ms    ask rates, which is at 1
+    55 ms   submit unlock
+    100 ms  ask day, which is at 1
+    200 ms  submit unchanged unchanged empty
+
+NOTES.md lets tasks race, and says that a held question doesn't make `:empty` wait. But this isn't a
+race that could go either way. With the desk's work at each of 0 to 300 ms, and the answer about
+"rates" at each of 0 to 200 ms, that order came in 19,110 of 60,501 runs with guesses, and in none
+without.
+
+Two more inputs do the same, each in 19,900 of those runs with guesses and none without. In them no
+version ever goes back:
+- **Waiting for a version.** The desk works 50 ms, writes, and submits "sign off", which puts "day" at
+  2. The ledger checks "day" at version 2. It's told `:unchanged`, and then `:empty`.
+- **A line that changes a file,** which is ruled out only with `questions_are_harmless`. The ledger
+  checks "rates", prints "closed", which puts "day" at 2, and tries the pipe. The desk works 50 ms,
+  writes, and checks "day" at version 1. The desk is told `:unchanged`, so its figure was in time, yet
+  the ledger is told `:empty`.
+
+### For the owner to decide
+Each of these was seen. README.md and NOTES.md allow them, but they could hurt a user.
+1. **A held list's answer can be newer than the task's later calls.** The ledger checks "rates", lists
+   "day", tries the pipe, and checks "day" at version 1, beside the desk that signs off. It's told
+   `:empty` and `:changed(2)`, though a list that saw the sign-off comes after the figure. No timing
+   gives that without guesses. It needs no try: a write after the list can succeed, though the list saw
+   an order that was placed after the pipe was closed.
+2. **The outside can see a log that contradicts itself.** The ledger checks "rates", prints "closing
+   the books", tries the pipe, and prints the reply, beside the desk that signs off. The world sees
+   "sign off" at 50 ms, and then "closing the books" and "empty" at 100 ms.
+3. **Tasks that have ended keep their memory, and more of it if they were ever checkpointed.** A job
+   checks a file, forks a child and joins it, 200,000 times. With a 2 KB array in the program that took
+   2.5 GB, against 0.5 GB without the checks, though only two tasks are ever alive and `peak_space` is
+   2. With a small program, a million children took 0.9 GB.
+4. **A task that only signals another can redo its work over and over.** With `questions_are_harmless`
+   and `tolerated_misses: 16`, one task checks a changed file 1,500 times, and another makes 3,000
+   signals, half of them to the first. With some bystanders, the run made 2.3 million calls, against
+   9,000 without guesses. The report's work repeated counts only `:work`, so it leaves those calls out.
