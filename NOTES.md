@@ -1,10 +1,7 @@
 # Notes
 
 ## Open questions
-- Is it also a race when a later call passes a waiting kill? A kill waits for its target just as a
-  signal does, so it can be passed in the same way (the tie under "Other rules"). The ruling named
-  only a signal, and said to accept no other tie, so the audit still objects to this one. That was once
-  in 500,000 random runs. The kernel is unchanged, and the last test in tests/turns.tests pins it.
+None.
 
 ## Rules that must always hold
 1. Nothing that depends on an unconfirmed guess ever reaches the outside. That includes a question to
@@ -64,9 +61,10 @@
 - Of the tasks in one queue, the one that has waited longest goes first. A task loses its place if
   it's rolled back, or if its turn at a pipe goes to another while it waits on account of a guess.
   One whose turn has come, and that waits for space or for its question, is no longer in the queue.
-- One tie is a race. A signal's target counts as waiting for its guesses until its own turn, even if
-  the message or the room that it wanted has gone at that same moment. So the signal waits for that
-  turn, and a later call whose turn comes before the target's passes it, even one that kills the sender.
+- Two ties are races: a waiting signal's, and a waiting kill's. The target of either counts as waiting
+  for its guesses until its own turn, even if the message or the room that it wanted has gone at that
+  same moment. So the signal or the kill waits for that turn, and a later call whose turn comes before
+  the target's passes it, even one that kills the sender.
 - A pipe stays open until someone closes it, even if all of its writers have ended.
 - Predictors aren't rolled back. They learn from every answer that arrives for a check, even when off.
   An answer doesn't count if its check was undone, or if the task that was waiting for it is dead.

@@ -75,6 +75,10 @@ program, with forks, signals and a pipe: `stet build demo/main.stet -o tmp/demo 
 | `:pause`, `:join(task)` | `:done` for each signal, even an earlier one; `:ended(how)` | It goes ahead |
 | `:exit(code)` | | Whoever joins it depends on the guess |
 
+**A watchdog can't time out a slow check.** A kill takes on its target's guesses. So whatever a watchdog
+prints or orders after the kill waits for the very answer that it gave up on, and never appears if that
+answer never comes.
+
 A handle for a task, a pipe or a predictor belongs to the machine that made it. Using it with another
 is the caller's mistake, and isn't detected: it's taken for whatever has the same number there, and
 panics if there's none.
@@ -256,13 +260,12 @@ from the start after each wrong guess. The two have to agree on:
 - every call and reply, who's rolled back, the space in use, and what the outside sees and when;
 - the moment at which each task goes on, and that each wait has one of the reasons in NOTES.md;
 - that tasks which wait only on account of guesses go on in the order of their calls, apart from the
-  one tie of a waiting signal that NOTES.md calls a race;
+  ties of a waiting signal and a waiting kill, which NOTES.md calls races;
 - that no read or write passes a task that was in its pipe's queue when it came, and nor does a try
   that takes a message;
 - when a guess is made, and when a predictor is switched off or on;
 - which listed answer each check uses, when it's scored, and how many go unused;
 - the work that's kept and repeated, and the time gained. The run without guesses is audited too.
 
-A waiting kill that's passed in the same way fails that audit, and is the open question in NOTES.md.
 The order of joiners, panics on guesses that prove right, and that a queued try leaves before a writer
 refills its pipe are tested on worked examples.

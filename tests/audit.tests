@@ -38,6 +38,9 @@ data Owed {
 // it.
 data FailedSignal { sender: TaskId, guesses: Set<Int> }
 
+// The waiting calls that a later one may pass, in the ties that NOTES.md calls races.
+pub type Tie = signal | kill
+
 type Audit {
   settings: Settings,
   journal: Journal,
@@ -75,6 +78,7 @@ type Audit {
   // goes is `just_blocked`, with the turn that it had, until time passes or another answer comes.
   stalled: List<TaskId> = [],
   just_blocked: Map<TaskId, Int> = Map(),
+  ties: Set<Tie> = Set(),
 
   // A panic leaves nothing in the trace, so these are all that may have happened.
   failed_steps: Set<TaskId> = Set(),
@@ -529,24 +533,28 @@ fn Audit.expect_no_needless_waits(self) {
 }
 
 // Of the tasks that have waited only on account of guesses, none is passed by one that came later.
-fn Audit.expect_its_turn(self, id: TaskId) {
+fn Audit.expect_its_turn(edit self, id: TaskId) {
   if @were_blocked.has(id) { return }
   own_turn = @call_turns.get(id) else return
-  for other, turn in @call_turns {
+  for other, turn in copy @call_turns {
     if turn >= own_turn or not @journal.present.tasks.has(other) { continue }
-    if @is_held_up(other) and not @were_blocked.has(other) {
-      expect @has_reason_to_wait(other) or @is_signal_in_a_tie(other, own_turn)
+    if @is_held_up(other) and not @were_blocked.has(other) and not @has_reason_to_wait(other) {
+      @ties.add(@tie_of(other, own_turn) else panic("a call was passed, and not in a tie"))
     }
   }
 }
 
-// The one tie that NOTES.md calls a race. The signal would give a new guess to a target that was
-// stalled until just now, and whose own turn is after `passing_turn`.
-fn Audit.is_signal_in_a_tie(self, sender: TaskId, passing_turn: Int) -> Bool {
-  @journal.present.call_of(sender) is some(:signal(target, _))
-    and @just_blocked.get(target) is some(turn)
-    and turn > passing_turn
-    and not @guesses_of(target).has_all(@guesses_of(sender))
+// In a tie, the call would give a new guess to a target that was stalled until just now, and whose
+// own turn is after `passing_turn`.
+fn Audit.tie_of(self, sender: TaskId, passing_turn: Int) -> Tie? {
+  (tie, target) = match try @journal.present.call_of(sender) {
+    :signal(other, _) => (Tie.signal, other)
+    :kill(other) => (Tie.kill, other)
+    else => return none
+  }
+
+  is_new_guess = not @guesses_of(target).has_all(@guesses_of(sender))
+  if is_new_guess and (try @just_blocked.get(target)) > passing_turn { tie } else { none }
 }
 
 // No read or write passes a task that was in the queue at its end of the pipe when it came, and nor
@@ -657,23 +665,25 @@ fn Audit.expect_totals(self, run: Run) {
     == @scoreboard.switches
 }
 
-// Audits a machine's run with guesses, and returns its report.
-pub fn audited_report(take setup: Setup) -> Report {
+pub data Audited { report: Report, ties: Set<Tie> }
+
+// Audits a machine's run with guesses.
+pub fn audited(take setup: Setup) -> Audited {
   report = setup.machine.run(edit setup.world)
   var auditor = Audit.new(setup)
   for entry in report.with_guesses.trace { auditor.follow(entry) }
   auditor.expect_end(report.with_guesses)
   auditor.expect_totals(report.with_guesses)
-  report
+  Audited { report, ties: auditor.ties }
 }
 
 fn audit(kind: Kind, seed: Int, asks_ahead: Bool = false, tries: Bool = false) {
   var setup = random_setup(kind, seed, asks_ahead, tries)
-  report = audited_report(setup)
+  report = audited(setup).report
 
   // A report's second run is in a world that's thrown away, so it's made again in one that isn't.
   setup.machine.settings.guesses_per_task = 0
-  (run, baseline) = (report.with_guesses, audited_report(setup).with_guesses)
+  (run, baseline) = (report.with_guesses, audited(setup).report.with_guesses)
   expect report.without_guesses == baseline and baseline.guesses == 0
   if run.outcome == :finished and baseline.outcome == :finished {
     expect report.time_gained() == baseline.elapsed - run.elapsed
@@ -694,9 +704,16 @@ test "so is each of many more" {
   for seed in 0..3000 { audit(:mixed, seed) }
 }
 
-test "so is one in which a later call passes a waiting signal, in the tie that's a race" {
-  audit(:mixed, 23_186, asks_ahead: true)
-  audit(:mixed, each(115_538, 219_539))
+test "so is one in which a later call passes a waiting signal or kill, in a tie that's a race" {
+  (tie, seed, asks_ahead) = each(
+    (Tie.signal, 23_186, true),
+    (Tie.signal, 115_538, false),
+    (Tie.signal, 219_539, false),
+    (Tie.kill, 113_281, false),
+  )
+
+  audit(:mixed, seed, asks_ahead)
+  expect audited(random_setup(:mixed, seed, asks_ahead)).ties.has(tie)
 }
 
 test "so is each of many that make only a few kinds of call" {

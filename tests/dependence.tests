@@ -200,3 +200,10 @@ test "a queue of readers is left in order while space is short, and served once 
   machine.spawn(script([check("old"), write(pipe, "a"), write(pipe, "b"), write(pipe, "c")]))
   expect seen_outside(machine) == ["0 ask old", "100 show a", "100 show b", "100 show c"]
 }
+
+test "a watchdog's line waits for the answer that it gave up on" {
+  var machine = new_machine()
+  job = machine.spawn(script([check("old slow"), submit("buy")]))
+  machine.spawn(script([work(10), kill(job), print("timed out")]))
+  expect seen_outside(machine) == ["0 ask old slow", "300 show timed out"]
+}

@@ -1,7 +1,7 @@
 // Work or an answer that would never end is treated like any other that outlasts the run.
 
 import runahead { Run, Span }
-import ./audit { audited_report }
+import ./audit { audited }
 import ./chaos { Kind, Setup, random_setup }
 import ./helpers { endless }
 
@@ -27,7 +27,7 @@ fn seen_in(take setup: Setup) -> Seen {
 
 test "until the time limit, an endless span can't be told from an hour" {
   for seed in 0..800 {
-    _ = audited_report(stretched_setup(seed, 1h, 1s))
+    _ = audited(stretched_setup(seed, 1h, 1s))
     expect seen_in(stretched_setup(seed, endless, 1s)) == seen_in(stretched_setup(seed, 1h, 1s))
   }
 }

@@ -104,7 +104,7 @@ test "nor is a queued writer" {
   expect seen_outside(machine).last() == "200 show queued newcomer"
 }
 
-// This is the tie that NOTES.md calls a race.
+// These are the two ties that NOTES.md calls races.
 test "a signal that waits for its target's turn is passed by a later kill of its sender" {
   var machine = new_machine(Settings { checkpoint_space: 3 })
   pipe = machine.add_pipe(1)
@@ -115,7 +115,6 @@ test "a signal that waits for its target's turn is passed by a later kill of its
   expect seen_outside(machine)[2..] == ["100 show closed"]
 }
 
-// This is the open question in NOTES.md. The audit finds it in `audit(:mixed, 113_281)`.
 test "so is a kill that waits for its target's turn" {
   var machine = new_machine(Settings { checkpoint_space: 3 })
   pipe = machine.add_pipe(1)
