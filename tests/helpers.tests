@@ -19,6 +19,7 @@ pub type Line =
   | write_reply(PipeId)     // Writes the latest reply, apart from `:done`.
   | print_latest_reply
   | print_replies  // Prints the replies and signals that the task has had, apart from `:done`.
+  | submit_replies
 
 // Follows its lines, and then exits with 0.
 pub data Script {
@@ -56,6 +57,7 @@ pub Script is Program {
       :signal_relative(number) => :signal(@latest_relative(), number)
       :kill_relative => :kill(@latest_relative())
       :print_replies => :print(@replies.join(" "))
+      :submit_replies => :submit(@replies.join(" "))
     }
   }
 

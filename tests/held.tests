@@ -1,0 +1,59 @@
+// A held question is asked later than its task asked it. The calls that follow it mustn't find an
+// earlier world than its answer shows.
+
+import runahead { Answer, Machine, World }
+import ./helpers { Line, Script, check, new_machine, print, script, submit, try_read, work, write }
+
+// Each order but "unlock" puts "day" at version 2, and that one puts it back at 1. An answer takes
+// 100 ms, and an order 5 ms. Everything is logged with its time in whole milliseconds.
+data Books { day: Int = 1, log: List<Text> = [] }
+
+Books is World {
+  fn version_of(edit self, file: Str, now: Duration) -> Answer {
+    @log.push("{now.ms()} ask {file}")
+    Answer { value: if file == "day" { @day } else { 1 }, delay: 100ms }
+  }
+
+  fn show(edit self, line: Str, now: Duration) { @log.push("{now.ms()} show {line}") }
+
+  fn submit(edit self, order: Str, now: Duration) -> Answer {
+    @log.push("{now.ms()} submit {order}")
+    @day = if order == "unlock" { 1 } else { 2 }
+    Answer { value: 1, delay: 5ms }
+  }
+}
+
+fn log_of(machine: Machine<Script>) -> List<Text> {
+  var books = Books {}
+  expect machine.run(edit books).with_guesses.outcome == :finished
+  books.log
+}
+
+fn lines_of(machine: Machine<Script>) -> List<Text> {
+  log_of(machine).filter(entry => entry.contains("show"))
+}
+
+test "a ledger that's told that the day is unlocked finds the figure that was written first" {
+  var machine = new_machine()
+  pipe = machine.add_pipe(2)
+  machine.spawn(script([submit("lock"), work(50), write(pipe, "figure"), submit("unlock")]))
+  machine.spawn(script([check("rates"), check("day"), try_read(pipe), :submit_replies]))
+  expect log_of(machine) == [
+    "0 submit lock",
+    "0 ask rates",
+    "55 submit unlock",
+    "100 ask day",
+    "200 submit unchanged unchanged figure",
+  ]
+}
+
+test "a try that finds nothing waits for a held question, and not for one that has been sent" {
+  (files, line) =
+    each((["rates", "day"].list(), "500 show empty"), (["rates"].list(), "400 show empty"))
+  var machine = new_machine()
+  pipe = machine.add_pipe(2)
+  rest: List<Line> = [try_read(pipe), work(400), :print_latest_reply]
+  machine.spawn(script(files.map(file => check(file)) + rest))
+  machine.spawn(script([work(10), try_read(pipe), :print_replies]))
+  expect lines_of(machine) == ["10 show empty", line]
+}
