@@ -665,7 +665,8 @@ fn Audit.expect_totals(self, run: Run) {
     == @scoreboard.switches
 }
 
-pub data Audited { report: Report, ties: Set<Tie> }
+// `moves` are those that the run kept.
+pub data Audited { report: Report, moves: List<Move>, ties: Set<Tie> }
 
 // Audits a machine's run with guesses.
 pub fn audited(take setup: Setup) -> Audited {
@@ -674,7 +675,7 @@ pub fn audited(take setup: Setup) -> Audited {
   for entry in report.with_guesses.trace { auditor.follow(entry) }
   auditor.expect_end(report.with_guesses)
   auditor.expect_totals(report.with_guesses)
-  Audited { report, ties: auditor.ties }
+  Audited { report, moves: auditor.journal.moves, ties: auditor.ties }
 }
 
 fn audit(kind: Kind, seed: Int, asks_ahead: Bool = false, tries: Bool = false) {

@@ -155,10 +155,21 @@ pub data FickleWorld {
   change_rate: F64,
   longest_delay: Span? = none,  // If it's given, one answer in ten takes this long.
   contacts: List<Contact> = [],
+  orders: Int? = none,  // If they're counted, they decide the files' versions, and chance doesn't.
+}
+
+// The file "f2" is at version 1 from the second order on. Until then its version counts the orders.
+pub fn version_after(orders: Int, file: Str) -> Int {
+  number = file[1..].to_int() else panic("a Wanderer's files are numbered")
+  if orders >= number { 1 } else { 2 + orders }
 }
 
 pub FickleWorld is World {
   fn version_of(edit self, file: Str, now: Duration) -> Answer {
+    if @orders is some(orders) {
+      return @answer("ask {file}", version_after(orders, file), now)
+    }
+
     version = if file == "new" or @rng.chance(@change_rate) { 2 + @rng.below(9) } else { 1 }
     @answer("ask {file}", version, now)
   }
@@ -168,7 +179,8 @@ pub FickleWorld is World {
   }
 
   fn submit(edit self, order: Str, now: Duration) -> Answer {
-    @answer("submit {order}", @contacts.size, now)
+    @orders = @orders.map(count => count + 1)
+    @answer("submit {order}", @orders else @contacts.size, now)
   }
 }
 
@@ -245,7 +257,7 @@ fn random_habits(kind: Kind, asks_ahead: Bool, tries: Bool, edit rng: random.Rng
   habits
 }
 
-fn random_settings(edit rng: random.Rng) -> Settings {
+pub fn random_settings(edit rng: random.Rng) -> Settings {
   Settings {
     checkpoint_space: if rng.chance(0.5) { rng.below(8) } else { 1024 },
     guesses_per_task: if rng.chance(0.5) { rng.below(4) } else { 64 },
