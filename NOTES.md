@@ -26,6 +26,8 @@ None.
 13. However reads and tries are mixed, a pipe's messages come out in order, and none is lost or given
     out twice.
 14. A try never waits for a message to be written. It only ever waits on account of a guess.
+15. The replies that a run keeps could all have come from one run without guesses, with some timing,
+    even where orders change files.
 
 ## Other rules
 - Each task has a processor to itself, so work on a guess never slows another task down.
@@ -52,8 +54,9 @@ None.
   there. One that's taken back isn't in the trace or the count of calls. A panic in the `World` is
   never taken back, even at a harmless question. Nor is a step that never returns.
 - A task whose own question, or one that it depends on, is still held waits before it changes a pipe
-  or another task. A signal or a kill waits if it would give a new guess to a task that's already
-  waiting for its guesses. So two tasks that signal each other can both wait until one is certain.
+  or another task, or finds a pipe `:empty`. It doesn't wait to find a pipe closed or a task ended.
+- A signal or a kill waits if it would give a new guess to a task that's already waiting for its
+  guesses. So two tasks that signal each other can both wait until one is certain.
 - While fewer than two places are free, a task stays in a pipe's queue if the pipe would pass it a
   guess, even if it needs less.
 - A read that finds readers in the pipe's queue joins the back of it, and so does a write that finds
@@ -99,7 +102,7 @@ None.
   or for a held question as a read would.
 - `:empty` depends on the guesses behind the pipe's earlier reads, since a wrong one could put a
   message back. So it may cost a checkpoint, and waits if there's no space for one (rules 1 and 4). It
-  passes none of the caller's guesses to the pipe, and a held question doesn't make it wait.
+  passes none of the caller's guesses to the pipe.
 - While space is short, a pipe can have both a message and a queue of readers. A try then waits behind
   them (rule 10). It leaves the queue as soon as the pipe is empty, before a waiting writer refills it.
 - A try that has waited, or that a rollback makes again, finds the pipe as it is by then.

@@ -110,7 +110,8 @@ a `time_limit` ends the run.
 
 A try never waits for a message to be written, but guesses affect it as they do a read. If the pipe was
 emptied on a guess, `:empty` depends on that guess, since the message may come back. And a try can
-wait for a guess to be settled, when space is short or its own question is held (see NOTES.md).
+wait for a guess to be settled: when space is short, or while a question that its task depends on is
+held, even if it would find nothing. It then finds the pipe as it is by then.
 
 ### Asking ahead
 A job that's mostly asking gains little from guesses, since held questions go out one round trip

@@ -105,7 +105,8 @@ fn Kernel.stall_for(self, id: TaskId, footprint: Footprint) -> Stall? {
       :until(:switched_on(check.predictor))
     :check(_) if @has_its_share_of_guesses(id) => :for_own_guesses
     :check(_) => :for_space
-    _ if @would_spread_a_held_question(id, footprint) => :for_own_guesses
+    :try_read(pipe) if @pipes[pipe.index].blocks_readers() and @is_held(id) => :until(:closed(pipe))
+    _ if footprint.changes is not none and @is_held(id) => :for_own_guesses
     :signal(target, _) | :kill(target) if @would_prolong_a_stall(target, footprint) =>
       :until(:went_on(target))
     _ if not @has_space(@space_needed(id, footprint)) => :for_space
@@ -113,12 +114,10 @@ fn Kernel.stall_for(self, id: TaskId, footprint: Footprint) -> Stall? {
   }
 }
 
-// Held questions go out one round trip after another. If their guesses spread, other tasks'
-// questions would join the same line, and tasks that share a pipe would be far slower than without
-// guessing.
-fn Kernel.would_spread_a_held_question(self, id: TaskId, footprint: Footprint) -> Bool {
-  footprint.changes is not none and not @asked_guesses.covers(@mask_of(id))
-}
+// Whether a task comes after a question that the server hasn't heard yet. The answer will show the
+// world as it is then, so until then the task may only find what will still be true, such as that a
+// pipe is closed or a task has ended, and may not change a pipe or another task.
+fn Kernel.is_held(self, id: TaskId) -> Bool { not @asked_guesses.covers(@mask_of(id)) }
 
 // A stalled task is given no new guesses, or a stream of signals could keep it waiting forever.
 fn Kernel.would_prolong_a_stall(self, target: TaskId, footprint: Footprint) -> Bool {

@@ -311,7 +311,7 @@ fn Audit.finish(edit self, id: TaskId, reply: Reply) {
   guesses = @journal.guesses_behind(changed + seen)
   if @true_version is none { @expect_its_turn(id) }
   @expect_no_queue_jumped(id)
-  expect changed.size == 1 or not @awaits_a_held_question(id)
+  expect (changed.size == 1 and reply != :empty) or not @awaits_a_held_question(id)
   var move = Move { task: id, action: :finish(reply), changed, guesses }
   @expect_no_stall_prolonged(move)
   if reply is :parent_of(child) { move.changed.push(:task(child)) }
@@ -599,6 +599,9 @@ fn Audit.has_reason_to_stall(self, id: TaskId) -> Bool {
   gainers = changed.filter(thing => @journal.guesses_behind([thing]) != guesses)
   gainers.size + Int(call is :print(_) | :fork) > @free_space()
     or (changed.size > 1 and @awaits_a_held_question(id))
+    or (call is :try_read(pipe)
+      and not @journal.present.pipe(pipe).is_closed
+      and @awaits_a_held_question(id))
     or gainers.any(thing => {
       thing is :task(target) and target != id and (@is_held_up(target) or @is_step_held(target))
     })

@@ -2,7 +2,9 @@
 // earlier world than its answer shows.
 
 import runahead { Answer, Machine, World }
-import ./helpers { Line, Script, check, new_machine, print, script, submit, try_read, work, write }
+import ./helpers {
+  Line, Script, check, close, new_machine, read_from, script, submit, try_read, work, write,
+}
 
 // Each order but "unlock" puts "day" at version 2, and that one puts it back at 1. An answer takes
 // 100 ms, and an order 5 ms. Everything is logged with its time in whole milliseconds.
@@ -56,4 +58,25 @@ test "a try that finds nothing waits for a held question, and not for one that h
   machine.spawn(script(files.map(file => check(file)) + rest))
   machine.spawn(script([work(10), try_read(pipe), :print_replies]))
   expect lines_of(machine) == ["10 show empty", line]
+}
+
+test "a try that waits for a held question goes on as soon as it would find the pipe closed" {
+  var machine = new_machine()
+  pipe = machine.add_pipe(2)
+  machine.spawn(script([
+    check("rates"),
+    check("day"),
+    try_read(pipe),
+    work(400),
+    :print_latest_reply,
+  ]))
+  machine.spawn(
+    script(
+      each(
+        [work(50), close(pipe)].list(),
+        [work(10), write(pipe, "figure"), close(pipe), work(40), read_from(pipe)].list(),
+      )
+    )
+  )
+  expect lines_of(machine) == ["450 show closed"]
 }

@@ -126,18 +126,12 @@ test "so it waits if there's no space for its checkpoint, but not for a message"
   expect seen_outside(machine) == ["0 ask old", "150 show empty"]
 }
 
-test "finding a pipe empty passes no guess to it, and doesn't wait for a held question" {
+test "finding a pipe empty passes no guess to it" {
   var machine = new_machine()
   pipe = machine.add_pipe(2)
-  machine.spawn(script([
-    check("old"),
-    check("old"),
-    try_read(pipe),
-    work(400),
-    :print_latest_reply,
-  ]))
+  machine.spawn(script([check("old"), try_read(pipe), work(400), :print_latest_reply]))
   machine.spawn(script([work(10), try_read(pipe), :print_replies]))
-  expect seen_outside(machine) == ["0 ask old", "10 show empty", "100 ask old", "400 show empty"]
+  expect seen_outside(machine) == ["0 ask old", "10 show empty", "400 show empty"]
 }
 
 test "a try whose message was written on a wrong guess is made again, and finds none" {
@@ -149,7 +143,7 @@ test "a try whose message was written on a wrong guess is made again, and finds 
   expect run_of(machine).outcome == :finished
 }
 
-test "a try that waits for its held question goes on when another task takes the message" {
+test "a try that waits for its held question still waits when another task takes the message" {
   var machine = new_machine()
   pipe = machine.add_pipe(2)
   machine.spawn(script([write(pipe, "a"), work(50), read_from(pipe)]))
@@ -160,7 +154,7 @@ test "a try that waits for its held question goes on when another task takes the
     work(400),
     :print_latest_reply,
   ]))
-  expect seen_outside(machine).last() == "450 show empty"
+  expect seen_outside(machine).last() == "700 show empty"
 }
 
 // Until 100 ms, space is short and these messages depend on a guess. So a reader that came first is
