@@ -1,9 +1,10 @@
-// A held question is asked later than its task asked it. The calls that follow it mustn't find an
-// earlier world than its answer shows.
+// The server hears a held question or list later than its task asked it. The calls that follow it
+// mustn't find an earlier world than its answer shows.
 
-import runahead { Answer, Machine, World }
+import runahead { Answer, Machine, PipeId, Settings, World }
 import ./helpers {
-  Line, Script, check, close, new_machine, read_from, script, submit, try_read, work, write,
+  Line, Script, ask_ahead, check, close, new_machine, read_from, script, submit, try_read, work,
+  write,
 }
 
 // Each order but "unlock" puts "day" at version 2, and that one puts it back at 1. An answer takes
@@ -79,4 +80,47 @@ test "a try that waits for a held question goes on as soon as it would find the 
     )
   )
   expect lines_of(machine) == ["450 show closed"]
+}
+
+// The desk makes this call at 50 ms, and then signs off.
+fn with_desk(
+  call: fn(PipeId) -> Line,
+  settings: Settings = Settings {},
+) -> (Machine<Script>, PipeId) {
+  var machine = new_machine(settings)
+  pipe = machine.add_pipe(2)
+  machine.spawn(script([work(50), call(pipe), submit("sign off")]))
+  (machine, pipe)
+}
+
+// Leaves a task with a list that's held until 100 ms.
+fn after_list(lines: [Line]) -> Script {
+  script([check("rates"), ask_ahead(["day"])].list() + lines)
+}
+
+test "a ledger whose list shows the sign-off finds the figure that was written first" {
+  (questions_are_harmless, line) = each(
+    (false, "200 show unchanged figure changed:2"),
+    (true, "100 show unchanged empty unchanged"),
+  )
+  var (machine, pipe) =
+    with_desk(pipe => write(pipe, "figure"), Settings { questions_are_harmless })
+  machine.spawn(after_list([try_read(pipe), check("day"), :print_replies]))
+  expect lines_of(machine) == [line] and log_of(machine).has("50 submit sign off")
+}
+
+test "and can't write to a pipe that was closed first" {
+  var (machine, pipe) = with_desk(pipe => close(pipe))
+  machine.spawn(after_list([write(pipe, "late"), check("day"), :print_replies]))
+  expect lines_of(machine) == ["200 show unchanged closed changed:2"]
+}
+
+test "a held list holds up a child" {
+  var (machine, pipe) = with_desk(pipe => write(pipe, "figure"))
+  machine.spawn(after_list([
+    :fork([try_read(pipe), :print_latest_reply]),
+    check("day"),
+    :print_latest_reply,
+  ]))
+  expect lines_of(machine) == ["100 show figure", "200 show changed:2"]
 }
