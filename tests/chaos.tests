@@ -27,6 +27,7 @@ pub data Wanderer {
   memory: u64,
   calls_left: Int,
   habits: Frozen<List<Habit>>,  // Each call is drawn from these.
+  opening: List<Habit> = [],    // Apart from the first few, if they're given here.
   predictors: List<PredictorId>,
   pipes: List<PipeId>,
   tasks: List<TaskId> = [],
@@ -54,7 +55,8 @@ pub Wanderer is Program {
     predictor = @predictors[@pick(@predictors.size)]
     pipe = @pipes[@pick(@pipes.size)]
     task = @tasks[@pick(@tasks.size)]
-    match @habits[@pick(@habits.size)] {
+    habit = if @opening.is_empty() { @habits[@pick(@habits.size)] } else { @opening.remove(0) }
+    match habit {
       :check => {
         @expects_change = @is_fragile and @pick(4) == 0
         file = if @expects_change { "new" } else { @pick_file() }
@@ -158,10 +160,10 @@ pub data FickleWorld {
   orders: Int? = none,  // If they're counted, they decide the files' versions, and chance doesn't.
 }
 
-// The file "f2" is at version 1 from the second order on. Until then its version counts the orders.
+// The file "f3" is at version 1 from the second order on. Until then its version counts the orders.
 pub fn version_after(orders: Int, file: Str) -> Int {
   number = file[1..].to_int() else panic("a Wanderer's files are numbered")
-  if orders >= number { 1 } else { 2 + orders }
+  if orders + 1 >= number { 1 } else { 2 + orders }
 }
 
 pub FickleWorld is World {

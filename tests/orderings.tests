@@ -101,7 +101,7 @@ fn Replay.can_finish(self, calls: [KeptCall], edit tried: Set<Position>) -> Bool
   false
 }
 
-// An onlooker seldom asks anything itself, but may follow the ledger's questions.
+// An onlooker seldom asks anything itself, but may follow the ledger's questions and lists.
 type Role = desk | ledger | onlooker
 
 fn Role.random_habits(self, edit rng: random.Rng) -> List<Habit> {
@@ -113,13 +113,15 @@ fn Role.random_habits(self, edit rng: random.Rng) -> List<Habit> {
 
   var habits = usual + usual
   for habit in Habit.all {
-    if habit != :ask_ahead and rng.chance(0.15) { habits.grow_by(2, habit) }
+    if rng.chance(0.15) { habits.grow_by(2, habit) }
   }
 
   habits
 }
 
-fn racing_setup(seed: Int) -> Setup {
+// The ledger starts with a check, and then asks something that's likely to be held. It goes on with
+// any call at all.
+fn racing_setup(seed: Int, asking: Habit) -> Setup {
   var rng = random.new(seed)
   settings = if rng.chance(0.25) {
     Settings { ..random_settings(edit rng), time_limit: none }
@@ -133,8 +135,13 @@ fn racing_setup(seed: Int) -> Setup {
   for role in Role.all {
     program = Wanderer {
       memory: rng.next(),
-      calls_left: 3 + rng.below(8),
+      calls_left: 5 + rng.below(6),
       habits: Frozen.of(role.random_habits(edit rng)),
+      opening: match role {
+        :desk => [:work]
+        :ledger => [:check, asking, Habit.all[rng.below(Habit.all.size)]]
+        :onlooker => []
+      },
       predictors: [predictor],
       pipes: [pipe],
       asks_ahead: true,
@@ -164,7 +171,8 @@ fn could_happen_without_guesses(setup: Setup) -> Bool {
 
 test "a run's replies could all have come without guesses, though orders change files" {
   set_time_limit(120s)
+  asking = each(Habit.ask_ahead, :check)
   seeds = List.filled_by(20_000, seed => seed)
-  impossible = seeds.filter(seed => not could_happen_without_guesses(racing_setup(seed)))
+  impossible = seeds.filter(seed => not could_happen_without_guesses(racing_setup(seed, asking)))
   expect (impossible.size, impossible.first()) == (0, none)
 }
