@@ -53,8 +53,10 @@ None.
 - A panic that depends on no guess ends the run, even if it took a race that guessing won to get
   there. One that's taken back isn't in the trace or the count of calls. A panic in the `World` is
   never taken back, even at a harmless question. Nor is a step that never returns.
-- A task whose own question, or one that it depends on, is still held waits before it changes a pipe
-  or another task, or finds a pipe `:empty`. It doesn't wait to find a pipe closed or a task ended.
+- A task that comes after a held question or list waits until that's sent before it changes a pipe or
+  another task, or finds a pipe `:empty`. It doesn't wait to find a pipe closed or a task ended. A task
+  comes after its own, and after those that its parent, or a task that it joins, signals or kills, came
+  after at that moment.
 - A signal or a kill waits if it would give a new guess to a task that's already waiting for its
   guesses. So two tasks that signal each other can both wait until one is certain.
 - While fewer than two places are free, a task stays in a pipe's queue if the pipe would pass it a
@@ -88,8 +90,7 @@ None.
 - A held list keeps its order among held lines. It takes one place, and the task waits if there's
   none. It's sent when its guesses are confirmed, even if its task has ended.
 - A guess about a file in a held list counts as a held question until the list is sent: it takes a
-  place besides its checkpoint, and its task waits before it changes a pipe or another task. A held
-  list alone doesn't make it wait for that, and nor does a guess about a file in a sent list.
+  place besides its checkpoint. A sent list holds up nothing, and nor does a guess about a file in it.
 - A wrong guess takes back the listing, the replacing and the using that depended on it. Answers from
   an earlier list are there to use again, and the server isn't asked again.
 - A listed answer is scored once at most, by the predictor of the first check that it answers or whose
@@ -99,7 +100,7 @@ None.
 
 ### Trying a pipe
 - A try that finds a message is a read in every way. It takes on the same guesses, and waits for space
-  or for a held question as a read would.
+  or for a held question or list as a read would.
 - `:empty` depends on the guesses behind the pipe's earlier reads, since a wrong one could put a
   message back. So it may cost a checkpoint, and waits if there's no space for one (rules 1 and 4). It
   passes none of the caller's guesses to the pipe.

@@ -75,6 +75,13 @@ program, with forks, signals and a pipe: `stet build demo/main.stet -o tmp/demo 
 | `:pause`, `:join(task)` | `:done` for each signal, even an earlier one; `:ended(how)` | It goes ahead |
 | `:exit(code)` | | Whoever joins it depends on the guess |
 
+A held question or list holds up the calls that follow it, including a child's. Until it's sent, none
+of them changes a pipe or another task, or finds a pipe `:empty`. So the replies that a run keeps could
+all have come from a run without guesses, with some timing. **A held line holds up no call,** which has
+two consequences:
+- A line can appear after another task's later order.
+- A line mustn't affect the server's answers, whatever the settings.
+
 **A watchdog can't time out a slow check.** A kill takes on its target's guesses. So whatever a watchdog
 prints or orders after the kill waits for the very answer that it gave up on, and never appears if that
 answer never comes.
@@ -110,7 +117,7 @@ a `time_limit` ends the run.
 
 A try never waits for a message to be written, but guesses affect it as they do a read. If the pipe was
 emptied on a guess, `:empty` depends on that guess, since the message may come back. And a try can
-wait for a guess to be settled: when space is short, or while a question that its task depends on is
+wait for a guess to be settled: when space is short, or while a question or a list before it is
 held, even if it would find nothing. It then finds the pipe as it is by then.
 
 ### Asking ahead

@@ -13,10 +13,33 @@ fn Kernel.ask_ahead(edit self, id: TaskId, files: [Text]) {
   if not files.is_empty() {
     distinct = without_repeats(files)
     first = @tasks[id.index].list(distinct)
-    @emit(:list(id, first, distinct), @question_awaits(id))
+    awaits = @question_awaits(id)
+    @emit(:list(id, first, distinct), awaits)
+    @follow_lists(id, awaits)
   }
 
   @reply(id, :done)
+}
+
+// Has a task come after lists that await these guesses, all of which it depends on.
+fn Kernel.follow_lists(edit self, id: TaskId, awaits: Mask) {
+  guesses = awaits.union(@awaited_by_lists(id))
+  @tasks[id.index].state.held_lists = Awaited { guesses, made: @totals.guesses }
+}
+
+// The guesses that have to be confirmed before each list that this task comes after has been sent.
+fn Kernel.awaited_by_lists(self, id: TaskId) -> Mask {
+  lists = @tasks[id.index].state.held_lists
+  var awaits = no_guesses, left = lists.guesses
+  while left.first() is some(slot) {
+    if @guesses[slot] is some(guess) and guess.number < lists.made {
+      awaits = awaits.union(Mask.only(slot))
+    }
+
+    left = left.without(slot)
+  }
+
+  awaits
 }
 
 fn without_repeats(files: [Text]) -> List<Text> {

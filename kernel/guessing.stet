@@ -3,6 +3,7 @@
 part of kernel
 
 type Guess {
+  number: Int,  // How many guesses were made before it.
   owner: TaskId,
   predictor: PredictorId,
   version: Int,
@@ -46,7 +47,13 @@ fn Kernel.guess(edit self, id: TaskId, take check: Check) {
 
   slot = @open_guesses.first_free() else panic("can_guess found a free slot")
   @open_guesses = @open_guesses.union(Mask.only(slot))
-  @guesses[slot] = Guess { owner: id, predictor: check.predictor, version: check.version }
+  @guesses[slot] = Guess {
+    number: @totals.guesses,
+    owner: id,
+    predictor: check.predictor,
+    version: check.version,
+  }
+
   @tasks[id.index].own_guesses += 1
   @totals.guesses += 1
   @record(id, :guessed(slot))

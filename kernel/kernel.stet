@@ -15,7 +15,7 @@ import ./predictor { Predictor }
 import ./queue { Queue, Turn }
 import ./report { Activity, Run, TraceEntry }
 import ./settings { Settings }
-import ./task { Phase, State, Task, Wait }
+import ./task { Awaited, Phase, State, Task, Wait }
 import ./trial
 import ./world { Answer, World }
 

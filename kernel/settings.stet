@@ -11,7 +11,7 @@ pub data Settings {
 
   // Set this only if it does no harm to ask the server something that a task wouldn't really have
   // asked. Questions and lists then go out at once, even if they depend on a guess, so their round
-  // trips overlap. They also pass any held lines, so a line mustn't affect the server's answers.
+  // trips overlap. They also pass any held lines.
   questions_are_harmless: Bool = false,
 
   // A predictor is switched off when more than this many of its last 16 answers were "changed", and

@@ -31,7 +31,14 @@ pub data State<P: Program> {
 
   // How far the task's listings had got. It's brought up to date just before each checkpoint.
   listings_mark: Mark = 0,
+
+  // What's awaited by the held lists that the task comes after, whether or not they're its own.
+  held_lists: Awaited = Awaited {},
 }
+
+// Those of these guesses that are still open. Slots are reused, and a checkpoint never changes, so
+// `made` has how many guesses had been made by then, to tell them from later ones.
+pub data Awaited { guesses: Mask = no_guesses, made: Int = 0 }
 
 // Why a call can't be carried out yet.
 pub type Wait = for_message(PipeId) | for_room(PipeId) | for_exit(TaskId) | for_signal | for_guesses

@@ -114,10 +114,12 @@ fn Kernel.stall_for(self, id: TaskId, footprint: Footprint) -> Stall? {
   }
 }
 
-// Whether a task comes after a question that the server hasn't heard yet. The answer will show the
-// world as it is then, so until then the task may only find what will still be true, such as that a
-// pipe is closed or a task has ended, and may not change a pipe or another task.
-fn Kernel.is_held(self, id: TaskId) -> Bool { not @asked_guesses.covers(@mask_of(id)) }
+// Whether a task comes after a question or a list that the server hasn't heard yet. The answer will
+// show the world as it is then. So until then the task may only find what will still be true, such
+// as that a pipe is closed or a task has ended, and may not change a pipe or another task.
+fn Kernel.is_held(self, id: TaskId) -> Bool {
+  not @asked_guesses.covers(@mask_of(id)) or not @awaited_by_lists(id).is_empty()
+}
 
 // A stalled task is given no new guesses, or a stream of signals could keep it waiting forever.
 fn Kernel.would_prolong_a_stall(self, target: TaskId, footprint: Footprint) -> Bool {

@@ -10,6 +10,7 @@ pub data Answer { value: Int, delay: Span }
 pub trait World: Copy + Owned {
   version_of(edit self, file: Str, now: Duration) -> Answer uses nothing
 
+  // A held line holds up no call, so a line mustn't affect the server's answers.
   show(edit self, line: Str, now: Duration) uses nothing
 
   // Carries out an order, and answers with the number of its receipt.

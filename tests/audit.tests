@@ -311,8 +311,9 @@ fn Audit.finish(edit self, id: TaskId, reply: Reply) {
   guesses = @journal.guesses_behind(changed + seen)
   if @true_version is none { @expect_its_turn(id) }
   @expect_no_queue_jumped(id)
-  expect (changed.size == 1 and reply != :empty) or not @awaits_a_held_question(id)
-  var move = Move { task: id, action: :finish(reply), changed, guesses }
+  expect (changed.size == 1 and reply != :empty) or not @follows_held_asking(id)
+  listed = @held_listings_before(changed + seen)
+  var move = Move { task: id, action: :finish(reply), changed, guesses, listed }
   @expect_no_stall_prolonged(move)
   if reply is :parent_of(child) { move.changed.push(:task(child)) }
   is_correction = @true_version is not none
@@ -328,7 +329,7 @@ fn Audit.finish(edit self, id: TaskId, reply: Reply) {
       expect guesses.is_empty() and reply == :receipt(receipt.value)
       delay = receipt.due - @now
     }
-    :ask_ahead(files) => @finish_list(move, files)
+    :ask_ahead(files) => @finish_list(edit move, files)
     :check(check) => delay = @finish_check(edit move, check, reply)
     else => {}
   }
@@ -357,11 +358,12 @@ fn Audit.charge_for_rollback(edit self, id: TaskId) {
   @timetable.book(id, Booking { guesses: @guesses_of(id), busy_until })
 }
 
-fn Audit.finish_list(edit self, move: Move, files: [Text]) {
+fn Audit.finish_list(edit self, edit move: Move, files: [Text]) {
   guesses = if @settings.questions_are_harmless { Set<Int>() } else { move.guesses }
   for at, file in files {
     if files[..at].has(file) { continue }
     listed = @register.list(move.task, file, move.guesses)
+    move.listed.add(listed)
     @owed.push(Owed { what: "ask {file}", guesses, listed, takes_place: at == 0 })
   }
 }
@@ -598,10 +600,10 @@ fn Audit.has_reason_to_stall(self, id: TaskId) -> Bool {
 
   gainers = changed.filter(thing => @journal.guesses_behind([thing]) != guesses)
   gainers.size + Int(call is :print(_) | :fork) > @free_space()
-    or (changed.size > 1 and @awaits_a_held_question(id))
+    or (changed.size > 1 and @follows_held_asking(id))
     or (call is :try_read(pipe)
       and not @journal.present.pipe(pipe).is_closed
-      and @awaits_a_held_question(id))
+      and @follows_held_asking(id))
     or gainers.any(thing => {
       thing is :task(target) and target != id and (@is_held_up(target) or @is_step_held(target))
     })
@@ -628,9 +630,16 @@ fn Audit.expect_no_stall_prolonged(self, move: Move) {
   }
 }
 
-fn Audit.awaits_a_held_question(self, id: TaskId) -> Bool {
+fn Audit.follows_held_asking(self, id: TaskId) -> Bool {
   guesses = @guesses_of(id)
   @open.any((number, guess) => guesses.has(number) and guess.question is none)
+    or not @held_listings_before([:task(id)]).is_empty()
+}
+
+fn Audit.held_listings_before(self, things: [Thing]) -> Set<Int> {
+  var listed = @journal.listed_before(things)
+  listed.retain(number => @register.answers[number].question is none)
+  listed
 }
 
 fn Audit.expect_end(edit self, run: Run) {

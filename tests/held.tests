@@ -3,8 +3,8 @@
 
 import runahead { Answer, Machine, PipeId, Settings, World }
 import ./helpers {
-  Line, Script, ask_ahead, check, close, new_machine, read_from, script, submit, try_read, work,
-  write,
+  Line, Script, ask_ahead, check, close, join, kill, new_machine, print, read_from, script, signal,
+  submit, try_read, work, write,
 }
 
 // Each order but "unlock" puts "day" at version 2, and that one puts it back at 1. An answer takes
@@ -123,4 +123,32 @@ test "a held list holds up a child" {
     :print_latest_reply,
   ]))
   expect lines_of(machine) == ["100 show figure", "200 show changed:2"]
+}
+
+test "so it does a task that joins, signals or kills the one that made it" {
+  var (machine, pipe) = with_desk(pipe => write(pipe, "figure"))
+  ledger = machine.spawn(after_list([work(each(0, 20))]))
+  call = each(join(ledger), signal(ledger, 1), kill(ledger))
+  machine.spawn(script([work(10), call, try_read(pipe), :print_latest_reply]))
+  expect lines_of(machine) == ["100 show figure"]
+}
+
+test "a list that has been sent holds up nothing, though a new guess has the bit that it awaited" {
+  var machine = new_machine()
+  pipe = machine.add_pipe(2)
+  machine.spawn(after_list([
+    work(110),
+    check("rates"),
+    try_read(pipe),
+    work(400),
+    :print_latest_reply,
+  ]))
+  expect lines_of(machine) == ["510 show empty"]
+}
+
+test "a held line holds up nothing, and so can come after another task's later order" {
+  var (machine, pipe) = with_desk(pipe => write(pipe, "figure"))
+  machine.spawn(script([check("rates"), print("closing"), try_read(pipe), :print_latest_reply]))
+  expect log_of(machine)
+    == ["0 ask rates", "50 submit sign off", "100 show closing", "100 show empty"]
 }

@@ -14,7 +14,13 @@ pub type Thing =
 
 pub type Action = step(Call) | finish(Reply)
 
-pub data Move { task: TaskId, action: Action, changed: List<Thing>, guesses: Set<Int> }
+pub data Move {
+  task: TaskId,
+  action: Action,
+  changed: List<Thing>,
+  guesses: Set<Int>,
+  listed: Set<Int> = Set(),  // The answers in the register whose listing it makes or comes after.
+}
 
 pub data Journal { start: Plain, present: Plain, moves: List<Move> = [], moves_ever_made: Int = 0 }
 
@@ -45,6 +51,17 @@ pub fn Journal.guesses_behind(self, things: [Thing]) -> Set<Int> {
   }
 
   guesses
+}
+
+pub fn Journal.listed_before(self, things: [Thing]) -> Set<Int> {
+  var listed = Set<Int>()
+  for move in @moves {
+    if not move.listed.is_empty() and move.changed.any(thing => things.has(thing)) {
+      listed.add_all(move.listed)
+    }
+  }
+
+  listed
 }
 
 // The things that a task's call would change, and those that it would only look at.

@@ -70,7 +70,7 @@ test "a guess about a file takes a place for its question only while its list is
   expect run_of(machine).peak_space == 6
 }
 
-test "a guess about a file in a held list doesn't spread until the list is sent" {
+test "no write after a held list goes ahead until it's sent, even before a check of its file" {
   var machine = new_machine()
   pipe = machine.add_pipe(2)
   machine.spawn(script([
@@ -82,7 +82,7 @@ test "a guess about a file in a held list doesn't spread until the list is sent"
   ]))
   machine.spawn(script([read_from(pipe), work(110), print("1"), read_from(pipe), print("2")]))
   machine.spawn(script([work(50), read_from(pipe), work(150), print("other")]))
-  expect seen_outside(machine)[..4] == ["0 ask old", "100 ask a", "110 show 1", "250 show other"]
+  expect seen_outside(machine)[..4] == ["0 ask old", "100 ask a", "210 show 1", "250 show other"]
 }
 
 test "answers that are due together settle guesses in the order asked, and not the order checked" {
