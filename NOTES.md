@@ -58,14 +58,18 @@ None.
   comes after its own, and after those that its parent, or a task that it joins, signals or kills, came
   after at that moment.
 - A signal or a kill waits if it would give a new guess to a task that's already waiting for its
-  guesses. So two tasks that signal each other can both wait until one is certain.
+  guesses. So two tasks that signal each other can both wait until one is certain. A held reader of an
+  empty pipe, or a held writer to a full one, doesn't count as waiting for its guesses.
 - While fewer than two places are free, a task stays in a pipe's queue if the pipe would pass it a
   guess, even if it needs less.
 - A read that finds readers in the pipe's queue joins the back of it, and so does a write that finds
   writers. That's a reason to wait under rule 4, even for a newcomer that has the space it needs.
 - Of the tasks in one queue, the one that has waited longest goes first. A task loses its place if
   it's rolled back, or if its turn at a pipe goes to another while it waits on account of a guess.
-  One whose turn has come, and that waits for space or for its question, is no longer in the queue.
+  One whose turn has come, and that waits for space, is no longer in the queue.
+- A read, try or write that waits for a held question or list has no place in the pipe's queue, so
+  later calls pass it. It comes to the pipe as a newcomer once that's sent, or once it would find the
+  pipe `:closed`. Several that come at one moment do so in the order of their calls.
 - Two ties are races: a waiting signal's, and a waiting kill's. The target of either counts as waiting
   for its guesses until its own turn, even if the message or the room that it wanted has gone at that
   same moment. So the signal or the kill waits for that turn, and a later call whose turn comes before

@@ -160,7 +160,7 @@ has these costs, besides the grant:
 On one core the simulator makes about 13 million calls a second if nothing is guessed at. If nearly
 everything is, it makes about 3.5 million with 8 busy tasks, and 2 million with 10,000
 (test/large_runs.stet). Tasks and output that wait for a slow answer don't slow the rest
-(test/crowds.stet). The exception is tasks that wait for space, which are all tried again whenever a
+(test/crowds.stet), even at a pipe that the rest are using (tests/held_crowds.tests). The exception is tasks that wait for space, which are all tried again whenever a
 guess is settled. If there are thousands of those, give them more space.
 
 ## What's proved

@@ -57,6 +57,7 @@ pub fn Pipe.new(capacity: Size) -> Pipe { Pipe { capacity } }
 
 pub fn Pipe.size(self) -> Int { @first_kept + @kept.messages.size - @next_read }
 pub fn Pipe.is_closed(self) -> Bool { @closed_under is not none }
+pub fn Pipe.is_drained(self) -> Bool { @size() == 0 and @is_closed() }
 pub fn Pipe.blocks_readers(self) -> Bool { @size() == 0 and not @is_closed() }
 pub fn Pipe.blocks_writers(self) -> Bool { @size() == @capacity and not @is_closed() }
 

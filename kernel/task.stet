@@ -41,7 +41,15 @@ pub data State<P: Program> {
 pub data Awaited { guesses: Mask = no_guesses, made: Int = 0 }
 
 // Why a call can't be carried out yet.
-pub type Wait = for_message(PipeId) | for_room(PipeId) | for_exit(TaskId) | for_signal | for_guesses
+pub type Wait =
+  | for_message(PipeId)
+  | for_room(PipeId)
+  | for_exit(TaskId)
+  | for_signal
+  | for_guesses
+  | for_sending  // A held question or list keeps it from a pipe, and out of that pipe's queue.
+
+pub fn Wait.is_stall(self) -> Bool { self is :for_guesses | :for_sending }
 
 pub data Task<P: Program> {
   state: State<P>,

@@ -9,6 +9,9 @@ type Change =
   | emptied(PipeId)
   | filled_or_closed(PipeId)
   | closed(PipeId)
+  | drained(PipeId)
+  | left_empty(PipeId)  // It's empty even after its queues have been served.
+  | left_full(PipeId)
   | ended(TaskId)
   | went_on(TaskId)  // The task is no longer stalled.
   | settled(Slot)
@@ -18,7 +21,8 @@ type Stall =
   | for_own_guesses
   | for_space  // Or for a bit. Any guess may free some when it's settled, and nothing else does.
   | until(Change)
-  | after_panic  // Until one of the call's guesses proves wrong, or all of them prove right.
+  | for_target(TaskId)  // Until that task is no longer waiting for its guesses.
+  | after_panic         // Until one of the call's guesses proves wrong, or all of them prove right.
 
 // Carries out a task's call, or else has the task wait for what's in the way.
 fn Kernel.attempt(edit self, id: TaskId, is_first_in_queue: Bool = false) {
@@ -34,6 +38,7 @@ fn Kernel.attempt(edit self, id: TaskId, is_first_in_queue: Bool = false) {
 
   claim if @call_of(id) is some(:try_read(_)) { @has_excuse_for_try(id, old self) }
 
+  if @held_from_pipe_until(id) is some(change) { return @stand_aside(id, change) }
   if @blocker(id, is_first_in_queue) is some(wait) { return @start_waiting(id, wait) }
   footprint = @footprint(id)
   if @stall_for(id, footprint) is some(stall) { return @start_stall(id, stall, footprint) }
@@ -79,6 +84,18 @@ fn Kernel.attempt(edit self, id: TaskId, is_first_in_queue: Bool = false) {
   prove @has_tracked_answers(id, old self)
 }
 
+// A held task can't use a pipe, or find it empty, so its messages come and go without waking it.
+// Returns the change that would let it find the pipe closed instead.
+fn Kernel.held_from_pipe_until(self, id: TaskId) -> Change? {
+  change: Change = match @tasks[id.index].state.call() {
+    :read(pipe) | :try_read(pipe) if not @pipes[pipe.index].is_drained() => :drained(pipe)
+    :write(pipe, _) if not @pipes[pipe.index].is_closed() => :closed(pipe)
+    else => return none
+  }
+
+  if @is_held(id) { change } else { none }
+}
+
 // While space is short, a pipe may have a queue though it has a message, or room for one.
 fn Kernel.blocker(self, id: TaskId, is_first_in_queue: Bool) -> Wait? {
   match @tasks[id.index].state.call() {
@@ -105,10 +122,9 @@ fn Kernel.stall_for(self, id: TaskId, footprint: Footprint) -> Stall? {
       :until(:switched_on(check.predictor))
     :check(_) if @has_its_share_of_guesses(id) => :for_own_guesses
     :check(_) => :for_space
-    :try_read(pipe) if @pipes[pipe.index].blocks_readers() and @is_held(id) => :until(:closed(pipe))
     _ if footprint.changes is not none and @is_held(id) => :for_own_guesses
     :signal(target, _) | :kill(target) if @would_prolong_a_stall(target, footprint) =>
-      :until(:went_on(target))
+      :for_target(target)
     _ if not @has_space(@space_needed(id, footprint)) => :for_space
     else => none
   }
@@ -118,12 +134,19 @@ fn Kernel.stall_for(self, id: TaskId, footprint: Footprint) -> Stall? {
 // show the world as it is then. So until then the task may only find what will still be true, such
 // as that a pipe is closed or a task has ended, and may not change a pipe or another task.
 fn Kernel.is_held(self, id: TaskId) -> Bool {
+  if @mask_of(id).is_empty() { return false }
   not @asked_guesses.covers(@mask_of(id)) or not @awaited_by_lists(id).is_empty()
 }
 
 // A stalled task is given no new guesses, or a stream of signals could keep it waiting forever.
 fn Kernel.would_prolong_a_stall(self, target: TaskId, footprint: Footprint) -> Bool {
-  @tasks[target.index].wait == :for_guesses and not @mask_of(target).covers(footprint.guesses)
+  @waits_for_guesses(target) and not @mask_of(target).covers(footprint.guesses)
+}
+
+// One that stands aside doesn't count while it would be waiting for a message or for room anyway.
+fn Kernel.waits_for_guesses(self, id: TaskId) -> Bool {
+  wait = @tasks[id.index].wait
+  wait == :for_guesses or (wait == :for_sending and @blocker(id, is_first_in_queue: true) is none)
 }
 
 type Panicked {}
@@ -161,8 +184,13 @@ fn Kernel.start_waiting(edit self, id: TaskId, wait: Wait) {
     :for_room(pipe) => @pipes[pipe.index].writers.join(turn, id)
     :for_exit(other) => @tasks[other.index].joiners.join(turn, id)
     :for_signal => {}
-    :for_guesses => panic("a stall has its own way to start, and keeps its turn")
+    :for_guesses | :for_sending => panic("a stall has its own way to start, and keeps its turn")
   }
+}
+
+fn Kernel.stand_aside(edit self, id: TaskId, change: Change) {
+  @tasks[id.index].wait = :for_sending
+  @watch(change, id)
 }
 
 fn Kernel.start_stall(edit self, id: TaskId, stall: Stall, footprint: Footprint) {
@@ -171,6 +199,7 @@ fn Kernel.start_stall(edit self, id: TaskId, stall: Stall, footprint: Footprint)
     :for_own_guesses => {}
     :for_space => @short_of_space.push(id)
     :until(change) => @watch(change, id)
+    :for_target(target) => @watch_target(target, id)
     :after_panic => {
       @tasks[id.index].panicked_on = footprint.guesses
       for slot in 0..slot_count {
@@ -199,6 +228,16 @@ fn Kernel.watch(edit self, change: Change, id: TaskId) {
   @watchers.get_or_insert_by(change, () => Set()).add(id)
 }
 
+fn Kernel.watch_target(edit self, target: TaskId, id: TaskId) {
+  @watch(:went_on(target), id)
+  if @tasks[target.index].wait != :for_sending { return }
+  match @tasks[target.index].state.call() {
+    :read(pipe) => @watch(:left_empty(pipe), id)
+    :write(pipe, _) => @watch(:left_full(pipe), id)
+    else => {}
+  }
+}
+
 // Takes a task out of its queue, or calls off its alarm, so that nothing will wake it.
 fn Kernel.unschedule(edit self, id: TaskId) {
   claim @is_untouched_since(old self)
@@ -214,14 +253,14 @@ fn Kernel.unschedule(edit self, id: TaskId) {
     :for_room(pipe) => @pipes[pipe.index].writers.leave(turn)
     :for_exit(other) => @tasks[other.index].joiners.leave(turn)
     :for_signal => {}
-    :for_guesses => @announce(:went_on(id))
+    :for_guesses | :for_sending => @announce(:went_on(id))
   }
 }
 
 fn Kernel.retry(edit self, id: TaskId) { @retries.join(@tasks[id.index].turn, id) }
 
 fn Kernel.retry_if_stalled(edit self, id: TaskId) {
-  if @tasks[id.index].wait == :for_guesses { @retry(id) }
+  if @tasks[id.index].wait is some(wait) and wait.is_stall() { @retry(id) }
 }
 
 fn Kernel.announce(edit self, change: Change) {
@@ -233,6 +272,7 @@ fn Kernel.announce_pipe(edit self, id: PipeId) {
   @changed_pipes.push(id)
   if @pipes[id.index].size() == 0 { @announce(:emptied(id)) }
   if @pipes[id.index].is_closed() { @announce(:closed(id)) }
+  if @pipes[id.index].is_drained() { @announce(:drained(id)) }
   if @pipes[id.index].is_closed() or @pipes[id.index].blocks_writers() {
     @announce(:filled_or_closed(id))
   }
@@ -263,7 +303,7 @@ fn Kernel.retry_waiters(edit self) {
     wait = @tasks[id.index].wait.take() else continue
     is_first_in_queue = wait is :for_message(_) | :for_room(_)
     if is_step_due { @step(id) } else { @attempt(id, is_first_in_queue) }
-    if wait == :for_guesses and @tasks[id.index].wait != :for_guesses { @announce(:went_on(id)) }
+    if wait.is_stall() and @tasks[id.index].wait != wait { @announce(:went_on(id)) }
   }
 }
 
@@ -274,6 +314,8 @@ fn Kernel.next_retry(edit self) -> TaskId? {
     is_space_short = not @has_space(2)
     if @pipes[pipe.index].next_unblocked(is_space_short) is some(id) { return id }
     if @pipes[pipe.index].has_unblocked_waiter() { @stalled_pipes.add(pipe) }
+    if @pipes[pipe.index].blocks_readers() { @announce(:left_empty(pipe)) }
+    if @pipes[pipe.index].blocks_writers() { @announce(:left_full(pipe)) }
     @changed_pipes.pop()
   }
 

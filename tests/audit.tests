@@ -74,7 +74,10 @@ type Audit {
   // Those that are surely in a pipe's queue, and for each the tasks that came after it.
   queued: Map<TaskId, Set<TaskId>> = Map(),
 
-  // Those that may be waiting on account of a guess, and not in a queue. One whose message or room
+  // Those that a held question or list keeps from a pipe. They come to its queue when that's sent.
+  aside: List<TaskId> = [],
+
+  // Others that may be waiting on account of a guess, and not in a queue. One whose message or room
   // goes is `just_blocked`, with the turn that it had, until time passes or another answer comes.
   stalled: List<TaskId> = [],
   just_blocked: Map<TaskId, Int> = Map(),
@@ -143,6 +146,7 @@ fn Audit.follow(edit self, entry: TraceEntry) {
 
   @expect_owed_output()
   if entry.activity is :replied(_) | :rolled_back { @turns[id] = @next_turn() }
+  @note_aside()
   if entry.activity is :called(_) | :retried { @note_arrival(id) }
   @note_queues()
   @note_stalls()
@@ -158,32 +162,48 @@ fn Audit.reach(edit self, time: Duration, turn: Int) {
   if (time, turn) > @reached { @reached = (time, turn) }
 }
 
-// A new call comes after all of those that are in the queue at its end of the pipe.
+fn Audit.note_aside(edit self) {
+  plain = @journal.present
+  aside = plain.tasks.keys().filter(id => plain.needs_open_pipe(id) and @follows_held_asking(id))
+  for id in take replace(edit @aside, aside) {
+    if plain.tasks.has(id) and not @aside.has(id) and not @queued.has(id) { _ = @follow_queue(id) }
+  }
+}
+
 fn Audit.note_arrival(edit self, id: TaskId) {
-  var is_queued = not @journal.present.can_finish(id)
+  if @follow_queue(id) or not @journal.present.can_finish(id) { @note_queued(id) }
+}
+
+// A call comes after all of those that are in the queue at its end of the pipe. Returns whether
+// there are any.
+fn Audit.follow_queue(edit self, id: TaskId) -> Bool {
+  var has_queue = false
   for other, edit followers in @queued {
-    if @journal.present.are_at_same_end(id, other) {
+    if @journal.present.tasks.has(other) and @journal.present.are_at_same_end(id, other) {
       followers.add(id)
-      is_queued = true
+      has_queue = true
     }
   }
 
-  if is_queued { @note_queued(id) }
+  has_queue
 }
 
 fn Audit.note_queued(edit self, id: TaskId) {
-  if @journal.present.may_queue(id) and not @queued.has(id) { @queued[id] = Set() }
+  if @journal.present.may_queue(id) and not @aside.has(id) and not @queued.has(id) {
+    @queued[id] = Set()
+  }
 }
 
 fn Audit.note_queues(edit self) {
   plain = @journal.present
   for id, _ in plain.tasks {
-    if not plain.can_finish(id) { @were_blocked.add(id) }
+    if not plain.can_finish(id) and not @aside.has(id) { @were_blocked.add(id) }
   }
 
   at_pipes = plain.tasks.keys().filter(id => plain.may_queue(id))
   for id in at_pipes {
-    if at_pipes.any(other => @were_blocked.has(other) and plain.are_at_same_end(id, other)) {
+    if not @aside.has(id)
+        and at_pipes.any(other => @were_blocked.has(other) and plain.are_at_same_end(id, other)) {
       @were_blocked.add(id)
     }
   }
@@ -205,11 +225,12 @@ fn Audit.note_stalls(edit self) {
     if not plain.tasks.has(id) or @recovering.has(id) { continue }
     if plain.call_of(id) is not none and not plain.can_finish(id) {
       @just_blocked[id] = @call_turns.get(id) else @turn
-      @call_turns[id] = @turn
+      if not @aside.has(id) { @call_turns[id] = @turn }
     }
   }
 
-  @stalled = plain.tasks.keys().filter(id => @is_held_up(id) and not @queued.has(id))
+  @stalled =
+    plain.tasks.keys().filter(id => @is_held_up(id) and not @queued.has(id) and not @aside.has(id))
 }
 
 // Notes the panics that may happen from now until `time`, if nothing else does.
@@ -601,9 +622,7 @@ fn Audit.has_reason_to_stall(self, id: TaskId) -> Bool {
   gainers = changed.filter(thing => @journal.guesses_behind([thing]) != guesses)
   gainers.size + Int(call is :print(_) | :fork) > @free_space()
     or (changed.size > 1 and @follows_held_asking(id))
-    or (call is :try_read(pipe)
-      and not @journal.present.pipe(pipe).is_closed
-      and @follows_held_asking(id))
+    or @aside.has(id)
     or gainers.any(thing => {
       thing is :task(target) and target != id and (@is_held_up(target) or @is_step_held(target))
     })
@@ -722,7 +741,7 @@ test "so is one in which a later call passes a waiting signal or kill, in a tie 
     (Tie.signal, 23_186, true),
     (Tie.signal, 115_538, false),
     (Tie.signal, 219_539, false),
-    (Tie.kill, 113_281, false),
+    (Tie.kill, 1_010_635, true),
   )
 
   audit(:mixed, seed, asks_ahead)

@@ -60,6 +60,16 @@ pub fn Plain.may_queue(self, id: TaskId) -> Bool {
   }
 }
 
+// Whether a read, a try or a write has any other reply to come than `:closed`.
+pub fn Plain.needs_open_pipe(self, id: TaskId) -> Bool {
+  match @call_of(id) {
+    some(:read(pipe) | :try_read(pipe)) =>
+      not @pipe(pipe).is_closed or not @pipe(pipe).messages.is_empty()
+    some(:write(pipe, _)) => not @pipe(pipe).is_closed
+    else => false
+  }
+}
+
 pub fn Plain.step_would_panic(self, id: TaskId) -> Bool {
   @task(id).status is :ready(reply) and @task(id).program.panics_at_reply(reply)
 }

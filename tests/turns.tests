@@ -81,6 +81,18 @@ test "a reader that can't take its turn, since its question is held, goes to the
     == ["10 show 2", "410 show 3", "420 show 1"]
 }
 
+test "it does so even if no message came while its question was held" {
+  var machine = new_machine()
+  pipe = machine.add_pipe(1)
+  machine.spawn(script([check("old"), check("old"), read_from(pipe), print("held")]))
+  for time in [50, 150] {
+    machine.spawn(script([work(time), read_from(pipe), print("{time}")]))
+  }
+
+  machine.spawn(script(List.filled(3, 0).flat_map(_ => [work(300), write(pipe, "a")].list())))
+  expect seen_outside(machine)[2..] == ["300 show 50", "600 show held", "900 show 150"]
+}
+
 test "a queued reader isn't passed by newcomers that need less space" {
   var machine = new_machine(Settings { checkpoint_space: each(3, 4, 5) })
   pipe = machine.add_pipe(1)
