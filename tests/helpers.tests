@@ -29,6 +29,7 @@ pub data Script {
   relative: TaskId? = none,
   was_unchanged: Bool = false,
   fatal: List<Text> = [],  // It panics on hearing these replies and signals in a row.
+  loops: Bool = false,     // Or else it loops forever then.
 }
 
 pub Script is Program {
@@ -67,6 +68,7 @@ pub Script is Program {
 fn Script.hear(edit self, take news: Text) {
   @replies.push(news)
   if not @fatal.is_empty() and @replies.last_items(@fatal.size) == @fatal {
+    while @loops {}
     panic("the script heard something fatal")
   }
 }
