@@ -148,7 +148,7 @@ Checks, checkpoints and rollbacks don't get slower with a list's length, and 100
 and checked in about 0.2 s (test/long_lists.stet). Taking a list back costs about what making it did.
 If your program keeps a long list of its own, put that in a `Frozen`, or each checkpoint will copy it.
 
-### Panics and speed
+### Panics, long steps and speed
 A step or a signal's handler that panics on a guess is taken back, and waits to be tried again. That
 has these costs, besides the grant:
 - Each step or signal on a guess runs in `tasks.isolated`, and copies its task twice. That's about
@@ -156,6 +156,11 @@ has these costs, besides the grant:
   `Frozen`. Steps and signals that depend on no guess pay nothing.
 - The runtime's own note of a caught panic may still reach standard error. A test in which one is
   caught has to call `sim.allow_panics`.
+
+A step or a handler on a guess that uses more than **about a second of real processor time** is taken
+back in the same way, so an endless loop that a wrong guess caused doesn't hang the run. One that
+depends on no guess has no limit. **Reaching the limit makes the simulated timing depend on the
+computer's speed,** since a step that's stopped on a slow computer may run ahead on a fast one.
 
 On one core the simulator makes about 13 million calls a second if nothing is guessed at. If nearly
 everything is, it makes about 3.5 million with 8 busy tasks, and 2 million with 10,000

@@ -4,7 +4,8 @@
 //
 // Its members can't use ports, so a task has no way to the outside except through its calls. A
 // guess may give a reply that reality wouldn't, so a panic on one is taken back, and tried again
-// later. Any other panic ends the run.
+// later. So is a member that uses more than about a second of real processor time on one. Any other
+// panic ends the run.
 pub trait Program: Copy + Owned {
   // Takes the reply to the last call, or `:started`, and returns the next call.
   step(edit self, reply: Reply) -> Call uses nothing

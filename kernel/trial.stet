@@ -1,14 +1,17 @@
 // Runs a program on a guess, which may have told it something that reality never would. It works on
 // a copy, so a panic changes nothing, and then the result is none.
 //
-// Running out of memory counts as a panic here, since a wrong guess can cause that too.
+// Running out of memory or of processor time counts as a panic here, since a wrong guess can cause
+// those too.
 
-import tasks { StopReport }
+import tasks { Limits, StopReport }
 import ./calls { Call, Program, Reply }
+
+const limits = Limits { cpu: :total(1s) }
 
 // Returns the program as it is after a step, and the call that it makes.
 pub fn step<P: Program>(program: P, reply: Reply) -> (P, Call)? {
-  tasks.isolated(() => {
+  tasks.isolated(limits, () => {
     var draft = copy program
     call = draft.step(reply)
     (draft, call)
@@ -19,7 +22,7 @@ pub fn step<P: Program>(program: P, reply: Reply) -> (P, Call)? {
 
 // Returns the program as it is after it has handled a signal.
 pub fn on_signal<P: Program>(program: P, number: Int) -> P? {
-  tasks.isolated(() => {
+  tasks.isolated(limits, () => {
     var draft = copy program
     draft.on_signal(number)
     draft
