@@ -85,6 +85,14 @@ pub fn run<P: Program, W: World>(settings: Settings, layout: Layout<P>, edit wor
   claim never uses Outbox.confirm except [Kernel.settle]
   claim never uses Outbox.discard except [Kernel.settle]
 
+  var kernel = Kernel.new(settings, layout, world)
+  kernel.handle_events()
+  kernel.close_totals()
+  world = (take kernel.outside).into_world()
+  take kernel.totals
+}
+
+fn Kernel.new(settings: Settings, layout: Layout<P>, take world: W) -> Kernel<P, W> {
   var kernel = Kernel {
     settings,
     outside: Outside.new(world),
@@ -95,10 +103,7 @@ pub fn run<P: Program, W: World>(settings: Settings, layout: Layout<P>, edit wor
 
   for index in 0..layout.programs.size { kernel.schedule(TaskId { index }) }
 
-  kernel.handle_events()
-  kernel.close_totals()
-  world = (take kernel.outside).into_world()
-  take kernel.totals
+  kernel
 }
 
 fn Kernel.handle_events(edit self) {
