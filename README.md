@@ -168,6 +168,12 @@ everything is, it makes about 3.5 million with 8 busy tasks, and 2 million with 
 (test/crowds.stet), even at a pipe that the rest are using (tests/held_crowds.tests). The exception is tasks that wait for space, which are all tried again whenever a
 guess is settled. If there are thousands of those, give them more space.
 
+### Memory
+A task that has ended for good gives up its checkpoints and its listed answers. **It still keeps its
+place in the table of tasks until the run is over,** so that it can be joined. That's about 260 bytes,
+plus the size of your `Program` type itself, such as its arrays, but not what its lists and texts own.
+A million small children take about 270 MB, whether or not they ran on guesses (test/ended_tasks.stet).
+
 ## What's proved
 These are proved of one call or one answer at a time, for any `Program` and `World`. What's only tested
 is listed after them. Most of the claims are in kernel/rules.stet.
@@ -239,8 +245,8 @@ which queue. These are only tested:
 - That a task which waits for a pipe joins the back of its queue, that only the one at the front is let
   out, and that a new call is never mistaken for that one. A try also leaves when the pipe is empty.
 - That a pipe with a message has a queue of readers only while space is short.
-- That between calls and answers, the kernel only runs a task's program, or frees its listed answers
-  once it has ended for good.
+- That between calls and answers, the kernel only runs a task's program, or frees what it kept once it
+  has ended for good.
 - That a whole run is one that could have happened without the wrong guesses.
 - That a guess is judged right or wrong by the answer to its own question, and by the version that its
   own check gave.

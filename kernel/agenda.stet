@@ -15,6 +15,7 @@ pub type Agenda<E: Owned> {
 }
 
 pub fn Agenda.new() -> Agenda<E> { Agenda {} }
+pub fn Agenda.size(self) -> Size { @entries.size }
 
 pub fn Agenda.add(edit self, at: Duration, take event: E) -> Ticket {
   due = @reserve(at)
@@ -43,6 +44,8 @@ pub fn Agenda.pop(edit self) -> Entry<E>? {
   @latest = Due { at: entry.at, ticket: entry.ticket }
   entry
 }
+
+pub fn Agenda.retain(edit self, keeps: fn(Entry<E>) -> Bool) { @entries.retain(keeps, comes_first) }
 
 fn comes_first<E: Owned>(a: Entry<E>, b: Entry<E>) -> Bool {
   a.at < b.at or (a.at == b.at and a.ticket < b.ticket)

@@ -156,15 +156,6 @@ fn Kernel.note_scored(edit self, asker: TaskId, answer: AnswerId) {
   @tasks[asker.index].made_listings().note_scored(answer)
 }
 
-// A task that can't be brought back needs its listings no longer than the current event, which may
-// still send a list that it made.
-fn Kernel.note_if_finished(edit self, id: TaskId) {
-  task = @tasks[id.index]
-  if task.listings is not none and not task.state.is_alive() and task.history.mask.is_empty() {
-    @finished_askers.push(id)
-  }
-}
-
 // Frees a task's listings, and counts the answers that it used.
 fn Kernel.close_listings(edit self, id: TaskId) {
   @totals.unused_answers -= @tasks[id.index].listings.take()?.uses else 0

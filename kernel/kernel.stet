@@ -5,6 +5,7 @@ part ahead, dependence, guessing, rules, syscalls, waiting, lemmas/kernel
 import ./agenda { Agenda, Entry, Ticket }
 import ./calls { Call, Check, Ending, PipeId, PredictorId, Program, Reply, TaskId }
 import ./dependents { Dependents, Object }
+import ./history { History }
 import ./layout { Layout }
 import ./listings { AnswerId, Arrival, ListedScore }
 import ./mask { Mask, Slot, no_guesses, slot_count }
@@ -60,8 +61,9 @@ type Kernel<P: Program, W: World> {
   retries: Queue = Queue.new(),
   changed_pipes: List<PipeId> = [],
 
-  // Tasks that asked ahead, and that the current event has ended for good.
-  finished_askers: List<TaskId> = [],
+  // The tasks that the current event has ended for good.
+  finished: List<TaskId> = [],
+  ends_until_sweep: Int = 0,
 }
   // Whatever depends on a guess will be found when it's settled.
   claim every index in 0..@tasks.size {
@@ -125,11 +127,39 @@ fn Kernel.handle_events(edit self) {
     }
 
     @retry_waiters()
-    while @finished_askers.pop() is some(id) { @close_listings(id) }
+    while @finished.pop() is some(id) { @retire(id) }
   }
 
   stuck = @live_tasks()
   if not stuck.is_empty() { @totals.outcome = :stuck(stuck) }
+}
+
+// A finished task is retired only after the current event, which may still send a list that it
+// made.
+fn Kernel.note_if_finished(edit self, id: TaskId) {
+  if @tasks[id.index].is_finished() { @finished.push(id) }
+}
+
+// Frees all that a finished task has, apart from its place in `tasks`, which says how it ended.
+fn Kernel.retire(edit self, id: TaskId) {
+  @close_listings(id)
+  @tasks[id.index].history = History.new()
+  @tasks[id.index].joiners = Queue.new()
+  @ends_until_sweep -= 1
+  if @ends_until_sweep <= 0 { @sweep() }
+}
+
+// Drops the alarms that were called off, and the watchers that have finished. The next sweep is put
+// off for as many ends as this one leaves entries, so sweeping adds only a constant to each end.
+fn Kernel.sweep(edit self) {
+  @agenda.retain(entry => not (entry.event is :wake(id) and @tasks[id.index].alarm != entry.ticket))
+  @ends_until_sweep = @agenda.size()
+  for _, edit watchers in @watchers {
+    watchers.retain(id => not @tasks[id.index].is_finished())
+    @ends_until_sweep += watchers.size
+  }
+
+  @watchers.retain((_, watchers) => not watchers.is_empty())
 }
 
 fn Kernel.is_called_off(self, entry: Entry<Event>) -> Bool {

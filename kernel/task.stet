@@ -140,6 +140,9 @@ fn Task.forget_certain_listings(edit self) {
   @made_listings().forget_before(mark)
 }
 
+// Whether the task has ended, and no rollback can bring it back.
+pub fn Task.is_finished(self) -> Bool { @state.phase is :ended(_) and @history.mask.is_empty() }
+
 pub fn State.is_alive(self) -> Bool { @program is not none }
 
 pub fn State.ready_at(self) -> Duration { @busy_until + @work_left }
