@@ -95,7 +95,12 @@ fn Replay.can_finish(self, calls: [KeptCall], edit tried: Set<Position>) -> Bool
     if @is_made[at] or kept.after.any(earlier => not @is_made[earlier]) { continue }
     var next = copy self
     next.is_made[at] = true
-    if next.make(kept) == kept.reply and next.can_finish(calls, edit tried) { return true }
+    if next.make(kept) != kept.reply { continue }
+    if next.can_finish(calls, edit tried) { return true }
+
+    // A call that leaves the pipes and the world alone would do no better later, unless it's a
+    // list.
+    if next.pipes == @pipes and next.orders == @orders and kept.call is not :ask_ahead(_) { break }
   }
 
   false
