@@ -2,9 +2,10 @@
 
 ## Open questions
 - Should a handler that really needs more than a second get to run, if its target is never free of
-  guesses? It waits just as one that panicked does, as the ticket asks, so it's stopped again at each
-  try until the target is certain or has ended. A target that keeps checking files until it's signaled
-  may never be. Having the target stop guessing would mend that, but would change its timing.
+  guesses? It waits just as one that panicked does, as the ticket asks, so it's stopped again and
+  again until the target is certain or has ended. A target that keeps checking files until it's
+  signaled may never be, and then only a time limit ends the run.
+  Having the target stop guessing would mend that, but would change its timing.
 
 ## Rules that must always hold
 1. Nothing that depends on an unconfirmed guess ever reaches the outside. That includes a question to
@@ -20,7 +21,8 @@
 7. A report tells the truth about the time gained and the work repeated, even when guessing lost time.
 8. No signal is lost or used twice, however guesses and rollbacks move it.
 9. A panic that a wrong guess caused never ends the run, and leaves no mark on any task, any pipe or
-   the world. Nor does an endless step or handler that a wrong guess caused, which never hangs the run.
+   the world. An endless step or handler that a wrong guess caused never hangs the run, and leaves no
+   mark either.
 10. No new read or write passes a task in the queue at its end of the pipe, and no try takes a message
     ahead of one.
 11. The server hears each file of a list that's kept exactly once for that list, and its answer serves
@@ -57,7 +59,7 @@
   there. One that's taken back isn't in the trace or the count of calls. A panic in the `World` is
   never taken back, even at a harmless question.
 - A step or a handler on a guess that uses more than about a second of real processor time counts as
-  one that panicked. Each try has a second of its own. One that depends on no guess has no limit.
+  one that panicked. The second starts again each time it's run. One on no guess has no limit.
 - A task that comes after a held question or list waits until that's sent before it changes a pipe or
   another task, or finds a pipe `:empty`. It doesn't wait to find a pipe closed or a task ended. A task
   comes after its own, and after those that its parent, or a task that it joins, signals or kills, came

@@ -160,13 +160,16 @@ has these costs, besides the grant:
 A step or a handler on a guess that uses more than **about a second of real processor time** is taken
 back in the same way, so an endless loop that a wrong guess caused doesn't hang the run. One that
 depends on no guess has no limit. **Reaching the limit makes the simulated timing depend on the
-computer's speed,** since a step that's stopped on a slow computer may run ahead on a fast one.
+computer's speed,** since a step that's stopped on a slow computer may run ahead on a fast one. Keep
+handlers short: one that always reaches the limit waits until its sender and its target are both
+certain, and a target that keeps checking files may never be.
 
 On one core the simulator makes about 13 million calls a second if nothing is guessed at. If nearly
 everything is, it makes about 3.5 million with 8 busy tasks, and 2 million with 10,000
 (test/large_runs.stet). Tasks and output that wait for a slow answer don't slow the rest
-(test/crowds.stet), even at a pipe that the rest are using (tests/held_crowds.tests). The exception is tasks that wait for space, which are all tried again whenever a
-guess is settled. If there are thousands of those, give them more space.
+(test/crowds.stet), even at a pipe that the rest are using (tests/held_crowds.tests). The exception is
+tasks that wait for space, which are all tried again whenever a guess is settled. If there are
+thousands of those, give them more space.
 
 ### Memory
 A task that has ended for good gives up its checkpoints and its listed answers. **It still keeps its
@@ -240,14 +243,15 @@ is listed after them. Most of the claims are in kernel/rules.stet.
 
 **Where the proofs stop.** They say nothing of a panic that ends the run, or of time, work, or who's in
 which queue. These are only tested:
-- That a step or a handler on a guess runs on a copy, that its panic is caught, and when it's tried
-  again.
+- That a step or a handler on a guess runs on a copy, that its panic is caught, that it's stopped if it
+  takes too long, and when it's tried again.
 - That a task which waits for a pipe joins the back of its queue, that only the one at the front is let
   out, and that a new call is never mistaken for that one. A try also leaves when the pipe is empty.
 - That a pipe with a message has a queue of readers only while space is short.
 - That between calls and answers, the kernel only runs a task's program, or frees what it kept once it
   has ended for good.
-- That a whole run is one that could have happened without the wrong guesses.
+- That a whole run is one that could have happened without guesses (rule 15), and that a held question
+  or list holds up the calls that follow it.
 - That a guess is judged right or wrong by the answer to its own question, and by the version that its
   own check gave.
 - That calls other than reads and tries get the right reply, that a child starts as a copy of its
@@ -272,8 +276,8 @@ rests on that second check. It also panics if a rollback needs a listed answer t
 the claim that a wrong guess restores the answers rests on that.
 
 ## What's tested
-All of the rules in NOTES.md are tested on thousands of random runs, some of which have a time
-limit, a crowd of tasks, or programs that ask ahead, try pipes or panic on wrong guesses.
+Nearly all of the rules in NOTES.md are tested on thousands of random runs, some of which have a
+time limit, a crowd of tasks, or programs that ask ahead, try pipes or panic on wrong guesses.
 tests/audit.tests follows each one on a plain kernel that has no masks or checkpoints, and replays it
 from the start after each wrong guess. The two have to agree on:
 - every call and reply, who's rolled back, the space in use, and what the outside sees and when;
@@ -286,5 +290,10 @@ from the start after each wrong guess. The two have to agree on:
 - which listed answer each check uses, when it's scored, and how many go unused;
 - the work that's kept and repeated, and the time gained. The run without guesses is audited too.
 
-The order of joiners, panics on guesses that prove right, and that a queued try leaves before a writer
-refills its pipe are tested on worked examples.
+The audit takes its rules from NOTES.md, so rule 15 has a test that doesn't. tests/orderings.tests makes
+small runs in a world where orders change files, and searches for an order of each one's calls that
+gives the same replies without guesses.
+
+The order of joiners, panics on guesses that prove right, endless and long steps, and that a queued try
+leaves before a writer refills its pipe are tested on worked examples. What a message costs beside a held
+crowd, and what an ended task keeps, are measured on random scenes.

@@ -63,7 +63,7 @@ type Kernel<P: Program, W: World> {
 
   // The tasks that the current event has ended for good.
   finished: List<TaskId> = [],
-  ends_until_sweep: Int = 0,
+  ends_until_sweep: Int = 0,  // It counts down as they're retired.
 }
   // Whatever depends on a guess will be found when it's settled.
   claim every index in 0..@tasks.size {
