@@ -4,8 +4,8 @@
 - Should a handler that really needs more than a second get to run, if its target is never free of
   guesses? It waits just as one that panicked does, as the ticket asks, so it's stopped again and
   again until the target is certain or has ended. A target that keeps checking files until it's
-  signaled may never be, and then only a time limit ends the run.
-  Having the target stop guessing would mend that, but would change its timing.
+  signaled may never be, and then only a time limit ends the run. Having the target stop guessing would
+  mend that, but would change its timing.
 
 ## Rules that must always hold
 1. Nothing that depends on an unconfirmed guess ever reaches the outside. That includes a question to

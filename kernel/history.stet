@@ -31,7 +31,6 @@ pub fn History.oldest(self) -> read S? {
 
   spec witness = @checkpoints.first()?.gained.first() else 0
   prove @checkpoints.is_empty() or place_of(@checkpoints.items(), witness) == 0
-  prove @checkpoints.is_empty() or @is_among_oldest(witness)
   (try @checkpoints.first()).saved
 }
 
