@@ -1,4 +1,4 @@
-// Runs a step and a handler that each compute for about 2 s of real time, on a guess that's right.
+// Runs steps and handlers that each compute for about 2 s of real time, on guesses that are right.
 // Each has to be taken back, and then run to its end once it depends on no guess.
 
 import runahead { Answer, Call, Check, Machine, Program, Reply, World }
@@ -38,37 +38,61 @@ fn rounds_in_two_seconds() -> Int {
   4 * rounds
 }
 
-type Server { shown_at: List<Int> = [] }
+type Server { log: List<Text> = [] }
 
 Server is World {
   fn version_of(edit self, _file: Str, _now: Duration) -> Answer {
     Answer { value: 1, delay: 100ms }
   }
 
-  fn show(edit self, _line: Str, now: Duration) { @shown_at.push(now.ms()) }
-  fn submit(edit self, _order: Str, _now: Duration) -> Answer { panic("nobody places an order") }
+  fn show(edit self, line: Str, now: Duration) { @log.push("{now.ms()} {line}") }
+
+  fn submit(edit self, order: Str, now: Duration) -> Answer {
+    @log.push("{now.ms()} {order}")
+    Answer { value: 1, delay: 1ms }
+  }
+}
+
+data WrongRun { log: List<Text>, expected: List<Text> }
+
+fn expect_log(machine: Machine<Job>, expected: [Text]) {
+  var server = Server {}
+  is_finished = machine.run(edit server).time_gained() is not none
+  if not is_finished or server.log != expected { fail WrongRun { log: server.log, expected } }
+}
+
+fn add_check(edit machine: Machine<Job>) -> Call {
+  :check(Check { predictor: machine.add_predictor("files"), file: "a", version: 1 })
 }
 
 type Part = step | handler
-data WrongRun { part: Part, shown_at: List<Int> }
+
+fn wait_for_one_guess(part: Part, rounds: Int) {
+  var machine = Machine<Job>.new()
+  var calls: List<Call> = [add_check(edit machine)]
+  if part == :handler {
+    calls.push(:signal(machine.spawn(Job { calls: [:work(1s)] }), rounds))
+  }
+
+  calls.extend([:print("first"), :work(50ms), :print("second")])
+  machine.spawn(Job { calls, step_rounds: if part == :step { rounds } else { 0 } })
+
+  // Without the wait, the second line would come at 100 ms too.
+  expect_log(machine, ["100 first", "150 second"])
+}
+
+// The target isn't free of guesses until it places its order.
+fn signal_to_a_guessing_target(rounds: Int) -> Machine<Job> {
+  var machine = Machine<Job>.new()
+  round: List<Call> = [add_check(edit machine), :work(60ms)]
+  target = machine.spawn(Job { calls: round + round + round + [:submit("order"), :work(100ms)] })
+  machine.spawn(Job { calls: [:work(10ms), :signal(target, rounds), :print("sent")] })
+  machine
+}
 
 fn main() {
   rounds = rounds_in_two_seconds()
-  for part in Part.all {
-    var machine = Machine<Job>.new(), server = Server {}
-    var calls: List<Call> = [
-      :check(Check { predictor: machine.add_predictor("files"), file: "a", version: 1 }),
-    ]
-    if part == :handler {
-      calls.push(:signal(machine.spawn(Job { calls: [:work(1s)] }), rounds))
-    }
-
-    // Without the wait, the second line would come at 100 ms too.
-    calls.extend([:print("first"), :work(50ms), :print("second")])
-    machine.spawn(Job { calls, step_rounds: if part == :step { rounds } else { 0 } })
-    run = machine.run(edit server).with_guesses
-    if run.outcome != :finished or server.shown_at != [100, 150] {
-      fail WrongRun { part, shown_at: server.shown_at }
-    }
-  }
+  for part in Part.all { wait_for_one_guess(part, rounds) }
+  expect_log(signal_to_a_guessing_target(rounds: 1), ["100 sent", "300 order"])
+  expect_log(signal_to_a_guessing_target(rounds), ["300 order", "300 sent"])
 }

@@ -1,7 +1,7 @@
 import runahead { Settings, TraceEntry }
 import ./helpers {
-  check, close, exit, join, kill, new_machine, pause, print, read_from, report_of, run_of, script,
-  seen_outside, signal, submit, work, write,
+  Recorder, check, close, exit, join, kill, new_machine, pause, print, read_from, report_of, run_of,
+  script, seen_outside, signal, submit, work, write,
 }
 
 test "dependence passes down a pipeline, whose output waits for the guess" {
@@ -206,4 +206,26 @@ test "a watchdog's line waits for the answer that it gave up on" {
   job = machine.spawn(script([check("old slow"), submit("buy")]))
   machine.spawn(script([work(10), kill(job), print("timed out")]))
   expect seen_outside(machine) == ["0 ask old slow", "300 show timed out"]
+}
+
+test "a watchdog's line never appears if that answer comes after the time limit" {
+  var machine = new_machine(Settings { time_limit: 10s })
+  var world = Recorder { delays: Map.of_pairs([("prices", 1h)]) }
+  job = machine.spawn(script([check("prices"), submit("buy")]))
+  machine.spawn(script([work(1000), kill(job), print("timed out")]))
+  report = machine.run(edit world)
+  expect world.log == ["0 ask prices"] and report.time_gained() is none
+  expect report.with_guesses.outcome == :out_of_time and report.with_guesses.elapsed == 10s
+  expect report.without_guesses.outcome == :finished and report.without_guesses.elapsed.ms() == 1000
+}
+
+test "a job that kills itself on a guess stays dead only if the guess is right" {
+  (file, lines, restored): (Str, List<Text>, Int) =
+    each(("old", ["100 show killed"], 0), ("new", ["100 show alive", "100 show exited:0"], 2))
+
+  var machine = new_machine()
+  job = machine.spawn(script([]))
+  machine.program(job) = script([check(file), :if_unchanged(:kill(job)), print("alive")])
+  machine.spawn(script([join(job), :print_replies]))
+  expect seen_outside(machine)[1..] == lines and run_of(machine).tasks_restored == restored
 }

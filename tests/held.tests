@@ -152,3 +152,24 @@ test "a held line holds up nothing, and so can come after another task's later o
   expect log_of(machine)
     == ["0 ask rates", "50 submit sign off", "100 show closing", "100 show empty"]
 }
+
+test "a held close leaves the pipe open until its question is sent" {
+  var machine = new_machine()
+  pipe = machine.add_pipe(2)
+  machine.spawn(script([check("rates"), check("day"), close(pipe)]))
+  look: List<Line> = [try_read(pipe), :print_latest_reply]
+  machine.spawn(script([work(50)].list() + look + [work(100)] + look))
+  expect lines_of(machine) == ["50 show empty", "200 show closed"]
+}
+
+test "held writers let a later one pass, and then write in the order of their calls" {
+  var machine = new_machine()
+  pipe = machine.add_pipe(4)
+  machine.spawn(after_list([
+    :fork([work(20), write(pipe, "a")]),
+    :fork([work(10), write(pipe, "b")]),
+  ]))
+  machine.spawn(script([work(50), write(pipe, "c")]))
+  machine.spawn(script([work(150)].list() + List.filled(3, read_from(pipe)) + [:print_replies]))
+  expect lines_of(machine) == ["150 show c b a"]
+}

@@ -1,8 +1,8 @@
 // A scripted program and a recording world, for the tests to share.
 
 import runahead {
-  Answer, Call, Check, Machine, PipeId, PredictorId, Program, Reply, Report, Run, Settings, TaskId,
-  World,
+  Answer, Call, Check, Machine, PipeId, PredictorId, Program, Reply, Report, Run, Settings, Span,
+  TaskId, World,
 }
 
 // The longest Duration, which is how a caller says "forever".
@@ -120,17 +120,22 @@ pub fn check(file: Str) -> Line {
   check_with(machine.add_predictor("files"), file)
 }
 
-// Files whose names start with "new" are at version 2, "blank" is at 0, and the rest are at 1. An
-// answer takes 100 ms, or 300 ms if the name ends with "slow". Everything is logged with its time
-// in whole milliseconds.
-pub data Recorder { log: List<Text> = [], orders: Int = 0 }
+// Files whose names start with "new" are at version 2, "blank" is at 0, and the rest are at 1. It
+// panics if it's asked about "missing". An answer takes 100 ms, or 300 ms if the name ends with
+// "slow". Everything is logged with its time in whole milliseconds.
+pub data Recorder {
+  delays: Map<Text, Span> = Map(),  // For the files whose answers take some other time.
+  log: List<Text> = [],
+  orders: Int = 0,
+}
 
 pub Recorder is World {
   fn version_of(edit self, file: Str, now: Duration) -> Answer {
+    if file == "missing" { panic("the server has no such file") }
     @log.push("{now.ms()} ask {file}")
     Answer {
       value: if file.starts_with("new") { 2 } else if file == "blank" { 0 } else { 1 },
-      delay: if file.ends_with("slow") { 300ms } else { 100ms },
+      delay: @delays.get(file) else if file.ends_with("slow") { 300ms } else { 100ms },
     }
   }
 

@@ -18,9 +18,9 @@ fn first_night(file: Str) -> Machine<Script> {
   machine
 }
 
-fn expect_fatal_panic(machine: Machine<Script>) {
+fn expect_fatal_panic(machine: Machine<Script>, message: Str = "the script heard something fatal") {
   expect tasks.isolated(() => seen_outside(machine)) fails tasks.StopReport { reason: :panic, .. }
-  expect runtime.last_stop()?.message == "the script heard something fatal"
+  expect runtime.last_stop()?.message == message
 }
 
 test "a job that panics on a wrong guess gets the real answer, and others go on meanwhile" {
@@ -146,4 +146,27 @@ test "so does a handler" {
   expect_fatal_panic(machine)
   machine.settings.guesses_per_task = 0
   expect report_of(machine).with_guesses.outcome == :finished
+}
+
+// Only a wrong guess leads this job to ask about the file at which the world panics.
+fn misled_asker(settings: Settings) -> Machine<Script> {
+  var machine = new_machine(settings)
+  machine.spawn(script([
+    check("new"),
+    :if_changed([check("day"), print("done")]),
+    check("missing"),
+  ]))
+  machine
+}
+
+test "the world can't panic at a question that's held and then dropped" {
+  machine = misled_asker(Settings {})
+  expect seen_outside(machine) == ["0 ask new", "100 ask day", "200 show done"]
+  expect report_of(machine).with_guesses.outcome == :finished
+}
+
+test "a panic in the world at a harmless question ends the run, though a wrong guess caused it" {
+  sim.allow_panics(1)
+  machine = misled_asker(Settings { questions_are_harmless: true })
+  expect_fatal_panic(machine, "the server has no such file")
 }

@@ -2,7 +2,7 @@
 
 import runahead { Settings }
 import ./helpers {
-  Line, check, new_machine, pause, print, report_of, script, seen_outside, signal, work,
+  Line, check, join, new_machine, pause, print, report_of, script, seen_outside, signal, work,
 }
 
 test "a signal that a guess brings forward still ends the pause" {
@@ -61,4 +61,15 @@ test "a child starts with no saved signal, and a pause doesn't run the handler a
   machine.spawn(script([work(5), signal(parent, 1)]))
   expect seen_outside(machine) == ["10 show signal:1 parent"]
   expect report_of(machine).with_guesses.outcome is :stuck([stuck]) and stuck != parent
+}
+
+test "a task's signal to itself ends its own pause, and joining itself leaves it stuck" {
+  var machine = new_machine()
+  task = machine.spawn(script([]))
+  machine.program(task) = script([signal(task, 1), pause(), print("woke"), join(task)])
+  expect seen_outside(machine) == ["0 show woke"]
+
+  report = report_of(machine)
+  expect report.with_guesses.outcome == :stuck([task])
+  expect report.without_guesses.outcome == :stuck([task])
 }
