@@ -11,6 +11,7 @@ import ./calls { TaskId }
 import ./history { History, guesses_gained_by }
 import ./mask { Mask, Slot, no_guesses, slot_count }
 import ./queue { Queue }
+import ./readers { Readers }
 
 pub type Pipe {
   capacity: Size,
@@ -24,9 +25,8 @@ pub type Pipe {
   closed_under: Mask? = none,
 
   // The tasks that are blocked on this pipe.
-  pub readers: Queue = Queue.new(),
+  pub readers: Readers = Readers.new(),
   pub writers: Queue = Queue.new(),
-  pub tries: Queue = Queue.new(),  // Those of the readers that stay only while there's a message.
 }
   claim @first_kept <= @next_read <= @first_kept + @kept.messages.size
   // A message that's been read is kept for just as long as a rollback could go back to it.
@@ -70,15 +70,8 @@ pub fn Pipe.has_unblocked_waiter(self) -> Bool {
 // whom the pipe would pass a guess, unless they're tries and there's no message left to wait for.
 pub fn Pipe.next_unblocked(edit self, only_if_certain: Bool) -> TaskId? {
   can_read = not @blocks_readers() and (not only_if_certain or @guesses_behind_read().is_empty())
-  if can_read and @readers.pop() is some(reader) {
-    if @tries.first() == reader { _ = @tries.pop() }
-    return reader
-  }
-
-  if @size() == 0 and @tries.first_turn() is some(turn) {
-    @readers.leave(turn)
-    return @tries.pop()
-  }
+  if can_read and @readers.pop() is some(reader) { return reader }
+  if @size() == 0 and @readers.pop_try() is some(reader) { return reader }
 
   can_write = not @blocks_writers() and (not only_if_certain or @guesses_behind_write().is_empty())
   if can_write { @writers.pop() } else { none }
@@ -286,7 +279,7 @@ pub spec fn Pipe.is_after_close(self, guesses: Mask, was: Pipe) -> Bool {
 
 // Whether this is the pipe `was`, apart from who's waiting for it.
 pub spec fn Pipe.is_untouched_since(self, was: Pipe) -> Bool {
-  identical(self, Pipe { ..was, readers: @readers, writers: @writers, tries: @tries })
+  identical(self, Pipe { ..was, readers: @readers, writers: @writers })
 }
 
 // Whether this is the pipe `was`, which has lost nothing but its dependence on a guess.

@@ -15,6 +15,5 @@ pub fn Queue.is_empty(self) -> Bool { @tasks.is_empty() }
 pub fn Queue.join(edit self, turn: Turn, task: TaskId) { _ = @tasks.put(turn, task) }
 pub fn Queue.leave(edit self, turn: Turn) { _ = @tasks.remove(turn) }
 
-pub fn Queue.first(self) -> TaskId? { @tasks.first()?.value }
 pub fn Queue.first_turn(self) -> Turn? { @tasks.first()?.key }
 pub fn Queue.pop(edit self) -> TaskId? { @tasks.pop_first()?.value }

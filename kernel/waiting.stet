@@ -178,8 +178,8 @@ fn Kernel.start_waiting(edit self, id: TaskId, wait: Wait) {
   turn = @tasks[id.index].turn
   match wait {
     :for_message(pipe) => {
-      @pipes[pipe.index].readers.join(turn, id)
-      if @tasks[id.index].state.call() is :try_read(_) { @pipes[pipe.index].tries.join(turn, id) }
+      is_try = @tasks[id.index].state.call() is :try_read(_)
+      @pipes[pipe.index].readers.join(turn, id, is_try)
     }
     :for_room(pipe) => @pipes[pipe.index].writers.join(turn, id)
     :for_exit(other) => @tasks[other.index].joiners.join(turn, id)
@@ -246,10 +246,7 @@ fn Kernel.unschedule(edit self, id: TaskId) {
   wait = @tasks[id.index].wait.take() else return
   turn = @tasks[id.index].turn
   match wait {
-    :for_message(pipe) => {
-      @pipes[pipe.index].readers.leave(turn)
-      @pipes[pipe.index].tries.leave(turn)
-    }
+    :for_message(pipe) => @pipes[pipe.index].readers.leave(turn)
     :for_room(pipe) => @pipes[pipe.index].writers.leave(turn)
     :for_exit(other) => @tasks[other.index].joiners.leave(turn)
     :for_signal => {}
