@@ -1,6 +1,6 @@
 // The kernel's state and its event loop. Each task has a processor to itself.
 
-part ahead, dependence, guessing, rules, syscalls, waiting, lemmas/kernel
+part ahead, dependence, guessing, retries, rules, syscalls, waiting, lemmas/kernel
 
 import ./agenda { Agenda, Entry, Ticket }
 import ./calls { Call, Check, Ending, PipeId, PredictorId, Program, Reply, TaskId }
@@ -11,7 +11,7 @@ import ./listings { AnswerId, Arrival, ListedScore }
 import ./mask { Mask, Slot, no_guesses, slot_count }
 import ./outbox { Held, Outbox, Output }
 import ./outside { Contact, Outside }
-import ./pipe { Pipe }
+import ./pipe { End, Pipe }
 import ./predictor { Predictor }
 import ./queue { Queue, Turn }
 import ./report { Activity, Run, TraceEntry }
@@ -52,8 +52,8 @@ type Kernel<P: Program, W: World> {
   space_in_objects: Size = 0,
   outbox: Outbox = Outbox.new(),
 
-  // The tasks to try again after each change. Some may have gone on since, for another reason.
-  watchers: Map<Change, Set<TaskId>> = Map(),
+  // The tasks to try again at each trigger. Some may have gone on since, for another reason.
+  watchers: Map<Trigger, Set<TaskId>> = Map(),
   short_of_space: List<TaskId> = [],   // Likewise, after any guess is settled.
   stalled_pipes: Set<PipeId> = Set(),  // Their queues weren't served in full, for lack of space.
 

@@ -13,6 +13,8 @@ import ./mask { Mask, Slot, no_guesses, slot_count }
 import ./queue { Queue }
 import ./readers { Readers }
 
+pub type End = reading | writing
+
 pub type Pipe {
   capacity: Size,
 
@@ -57,9 +59,17 @@ pub fn Pipe.new(capacity: Size) -> Pipe { Pipe { capacity } }
 
 pub fn Pipe.size(self) -> Int { @first_kept + @kept.messages.size - @next_read }
 pub fn Pipe.is_closed(self) -> Bool { @closed_under is not none }
-pub fn Pipe.is_drained(self) -> Bool { @size() == 0 and @is_closed() }
 pub fn Pipe.blocks_readers(self) -> Bool { @size() == 0 and not @is_closed() }
 pub fn Pipe.blocks_writers(self) -> Bool { @size() == @capacity and not @is_closed() }
+
+pub fn Pipe.blocks(self, end: End) -> Bool {
+  if end == :reading { @blocks_readers() } else { @blocks_writers() }
+}
+
+// Whether a call at this end would find the pipe closed. A reader takes its messages first.
+pub fn Pipe.is_closed_at(self, end: End) -> Bool {
+  @is_closed() and (end == :writing or @size() == 0)
+}
 
 pub fn Pipe.has_unblocked_waiter(self) -> Bool {
   (not @readers.is_empty() and not @blocks_readers())

@@ -1,26 +1,12 @@
-// When a call has to wait, and when it's tried again.
+// When a call has to wait, and what it waits for. retries.stet has it tried again.
 
 part of kernel
-
-// Something that may end a stall. A stalled task is also tried again whenever one of its own
-// guesses is confirmed.
-type Change =
-  | switched_on(PredictorId)
-  | emptied(PipeId)
-  | filled_or_closed(PipeId)
-  | closed(PipeId)
-  | drained(PipeId)
-  | left_empty(PipeId)  // It's empty even after its queues have been served.
-  | left_full(PipeId)
-  | ended(TaskId)
-  | went_on(TaskId)  // The task is no longer stalled.
-  | settled(Slot)
 
 // How long a call has to wait on account of guesses.
 type Stall =
   | for_own_guesses
   | for_space  // Or for a bit. Any guess may free some when it's settled, and nothing else does.
-  | until(Change)
+  | until(Trigger)
   | for_target(TaskId)  // Until that task is no longer waiting for its guesses.
   | after_panic         // Until one of the call's guesses proves wrong, or all of them prove right.
 
@@ -38,7 +24,7 @@ fn Kernel.attempt(edit self, id: TaskId, is_first_in_queue: Bool = false) {
 
   claim if @call_of(id) is some(:try_read(_)) { @has_excuse_for_try(id, old self) }
 
-  if @held_from_pipe_until(id) is some(change) { return @stand_aside(id, change) }
+  if @held_from_pipe_until(id) is some(trigger) { return @stand_aside(id, trigger) }
   if @blocker(id, is_first_in_queue) is some(wait) { return @start_waiting(id, wait) }
   footprint = @footprint(id)
   if @stall_for(id, footprint) is some(stall) { return @start_stall(id, stall, footprint) }
@@ -85,15 +71,16 @@ fn Kernel.attempt(edit self, id: TaskId, is_first_in_queue: Bool = false) {
 }
 
 // A held task can't use a pipe, or find it empty, so its messages come and go without waking it.
-// Returns the change that would let it find the pipe closed instead.
-fn Kernel.held_from_pipe_until(self, id: TaskId) -> Change? {
-  change: Change = match @tasks[id.index].state.call() {
-    :read(pipe) | :try_read(pipe) if not @pipes[pipe.index].is_drained() => :drained(pipe)
-    :write(pipe, _) if not @pipes[pipe.index].is_closed() => :closed(pipe)
+// Returns the trigger that would let it find the pipe closed instead.
+fn Kernel.held_from_pipe_until(self, id: TaskId) -> Trigger? {
+  trigger: Trigger = match @tasks[id.index].state.call() {
+    :read(pipe) | :try_read(pipe) if not @pipes[pipe.index].is_closed_at(:reading) =>
+      :closed(pipe, :reading)
+    :write(pipe, _) if not @pipes[pipe.index].is_closed() => :closed(pipe, :writing)
     else => return none
   }
 
-  if @is_held(id) { change } else { none }
+  if @is_held(id) { trigger } else { none }
 }
 
 // While space is short, a pipe may have a queue though it has a message, or room for one.
@@ -188,9 +175,9 @@ fn Kernel.start_waiting(edit self, id: TaskId, wait: Wait) {
   }
 }
 
-fn Kernel.stand_aside(edit self, id: TaskId, change: Change) {
+fn Kernel.stand_aside(edit self, id: TaskId, trigger: Trigger) {
   @tasks[id.index].wait = :for_sending
-  @watch(change, id)
+  @watch(trigger, id)
 }
 
 fn Kernel.start_stall(edit self, id: TaskId, stall: Stall, footprint: Footprint) {
@@ -198,7 +185,7 @@ fn Kernel.start_stall(edit self, id: TaskId, stall: Stall, footprint: Footprint)
   match stall {
     :for_own_guesses => {}
     :for_space => @short_of_space.push(id)
-    :until(change) => @watch(change, id)
+    :until(trigger) => @watch(trigger, id)
     :for_target(target) => @watch_target(target, id)
     :after_panic => {
       @tasks[id.index].panicked_on = footprint.guesses
@@ -210,30 +197,26 @@ fn Kernel.start_stall(edit self, id: TaskId, stall: Stall, footprint: Footprint)
 
   // Whatever its reason, a stall is over once the call is blocked or has nothing left to change.
   if footprint.changes is not none {
-    @watch(change_that_forestalls(@tasks[id.index].state.call()), id)
+    @watch(trigger_that_forestalls(@tasks[id.index].state.call()), id)
   }
 }
 
-fn change_that_forestalls(call: Call) -> Change {
+fn trigger_that_forestalls(call: Call) -> Trigger {
   match call {
-    :read(pipe) | :try_read(pipe) => :emptied(pipe)
-    :write(pipe, _) => :filled_or_closed(pipe)
-    :close(pipe) => :closed(pipe)
+    :read(pipe) | :try_read(pipe) => :unusable(pipe, :reading)
+    :write(pipe, _) => :unusable(pipe, :writing)
+    :close(pipe) => :closed(pipe, :writing)
     :signal(target, _) | :kill(target) => :ended(target)
     else => panic("no other call changes a pipe or a task that's already there")
   }
-}
-
-fn Kernel.watch(edit self, change: Change, id: TaskId) {
-  @watchers.get_or_insert_by(change, () => Set()).add(id)
 }
 
 fn Kernel.watch_target(edit self, target: TaskId, id: TaskId) {
   @watch(:went_on(target), id)
   if @tasks[target.index].wait != :for_sending { return }
   match @tasks[target.index].state.call() {
-    :read(pipe) => @watch(:left_empty(pipe), id)
-    :write(pipe, _) => @watch(:left_full(pipe), id)
+    :read(pipe) => @watch(:left_blocked(pipe, :reading), id)
+    :write(pipe, _) => @watch(:left_blocked(pipe, :writing), id)
     else => {}
   }
 }
@@ -252,69 +235,4 @@ fn Kernel.unschedule(edit self, id: TaskId) {
     :for_signal => {}
     :for_guesses | :for_sending => @announce(:went_on(id))
   }
-}
-
-fn Kernel.retry(edit self, id: TaskId) { @retries.join(@tasks[id.index].turn, id) }
-
-fn Kernel.retry_if_stalled(edit self, id: TaskId) {
-  if @tasks[id.index].wait is some(wait) and wait.is_stall() { @retry(id) }
-}
-
-fn Kernel.announce(edit self, change: Change) {
-  for id in take (@watchers.swap_remove(change) else return) { @retry_if_stalled(id) }
-}
-
-// Has a pipe's queues served, and tells the tasks that are stalled on it what's become of it.
-fn Kernel.announce_pipe(edit self, id: PipeId) {
-  @changed_pipes.push(id)
-  if @pipes[id.index].size() == 0 { @announce(:emptied(id)) }
-  if @pipes[id.index].is_closed() { @announce(:closed(id)) }
-  if @pipes[id.index].is_drained() { @announce(:drained(id)) }
-  if @pipes[id.index].is_closed() or @pipes[id.index].blocks_writers() {
-    @announce(:filled_or_closed(id))
-  }
-}
-
-fn Kernel.announce_settled(edit self, slot: Slot, was_right: Bool) {
-  claim @is_untouched_since(old self)
-
-  for id in take @short_of_space.take() { @retry_if_stalled(id) }
-  for pipe in @stalled_pipes { @changed_pipes.push(pipe) }
-  @stalled_pipes.clear()
-  for id in take (@watchers.swap_remove(:settled(slot)) else return) {
-    edit guesses = @tasks[id.index].panicked_on
-    guesses = if was_right { guesses.without(slot) } else { no_guesses }
-    if guesses.is_empty() { @retry_if_stalled(id) }
-  }
-}
-
-// Finishes the calls that the current event has unblocked. A pipe's waiters are served one at a
-// time, so a message costs the same however many tasks are waiting for it.
-fn Kernel.retry_waiters(edit self) {
-  while @next_retry() is some(id) {
-    // A step that panicked isn't tried again on a guess.
-    is_step_due = @tasks[id.index].state.phase is :resuming(_)
-    if is_step_due and not @mask_of(id).is_empty() { continue }
-
-    // One that has been killed or rolled back in the meantime is no longer waiting.
-    wait = @tasks[id.index].wait.take() else continue
-    is_first_in_queue = wait is :for_message(_) | :for_room(_)
-    if is_step_due { @step(id) } else { @attempt(id, is_first_in_queue) }
-    if wait.is_stall() and @tasks[id.index].wait != wait { @announce(:went_on(id)) }
-  }
-}
-
-fn Kernel.next_retry(edit self) -> TaskId? {
-  while @changed_pipes.last() is some(pipe) {
-    // A call needs up to two places. Without them, a long queue would only stall task by task, and
-    // then be tried all over again for each guess that's settled.
-    is_space_short = not @has_space(2)
-    if @pipes[pipe.index].next_unblocked(is_space_short) is some(id) { return id }
-    if @pipes[pipe.index].has_unblocked_waiter() { @stalled_pipes.add(pipe) }
-    if @pipes[pipe.index].blocks_readers() { @announce(:left_empty(pipe)) }
-    if @pipes[pipe.index].blocks_writers() { @announce(:left_full(pipe)) }
-    @changed_pipes.pop()
-  }
-
-  @retries.pop()
 }
