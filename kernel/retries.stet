@@ -8,7 +8,7 @@ type Trigger =
   | switched_on(PredictorId)
   | settled(Slot)
   | ended(TaskId)
-  | went_on(TaskId)        // The task is no longer stalled.
+  | went_on(TaskId)        // The task has left its stall.
   | closed(PipeId, End)    // A call at that end would find the pipe closed.
   | unusable(PipeId, End)  // It would find it closed or be blocked, if only for an instant.
   // It would be blocked, even after the pipe's queues have been served.
@@ -63,8 +63,16 @@ fn Kernel.retry_waiters(edit self) {
     wait = @tasks[id.index].wait.take() else continue
     is_first_in_queue = wait is :for_message(_) | :for_room(_)
     if is_step_due { @step(id) } else { @attempt(id, is_first_in_queue) }
-    if wait.is_stall() and @tasks[id.index].wait != wait { @announce(:went_on(id)) }
+    if wait.is_stall() and @has_left_stall(id, wait) { @announce(:went_on(id)) }
   }
+}
+
+// A call at the end of a pipe also counts as going on if it's no longer held, or is held again,
+// since a signal that waits for its task then has something else to watch.
+fn Kernel.has_left_stall(self, id: TaskId, before: Wait) -> Bool {
+  wait = @tasks[id.index].wait else return true
+  if wait == before { return false }
+  not wait.is_stall() or @tasks[id.index].state.call() is :read(_) | :try_read(_) | :write(_, _)
 }
 
 fn Kernel.next_retry(edit self) -> TaskId? {

@@ -47,7 +47,7 @@ pub type Wait =
   | for_exit(TaskId)
   | for_signal
   | for_guesses
-  | for_sending  // A held question or list keeps it from a pipe, and out of that pipe's queue.
+  | for_sending  // It comes after a held question or list.
 
 pub fn Wait.is_stall(self) -> Bool { self is :for_guesses | :for_sending }
 

@@ -7,8 +7,8 @@ type Stall =
   | for_own_guesses
   | for_space  // Or for a bit. Any guess may free some when it's settled, and nothing else does.
   | until(Trigger)
-  | for_target(TaskId)  // Until that task is no longer waiting for its guesses.
-  | after_panic         // Until one of the call's guesses proves wrong, or all of them prove right.
+  | until_either(Trigger, Trigger)
+  | after_panic  // Until one of the call's guesses proves wrong, or all of them prove right.
 
 // Carries out a task's call, or else has the task wait for what's in the way.
 fn Kernel.attempt(edit self, id: TaskId, is_first_in_queue: Bool = false) {
@@ -24,7 +24,7 @@ fn Kernel.attempt(edit self, id: TaskId, is_first_in_queue: Bool = false) {
 
   claim if @call_of(id) is some(:try_read(_)) { @has_excuse_for_try(id, old self) }
 
-  if @held_from_pipe_until(id) is some(trigger) { return @stand_aside(id, trigger) }
+  if @held_until(id) is some(trigger) { return @start_hold(id, trigger) }
   if @blocker(id, is_first_in_queue) is some(wait) { return @start_waiting(id, wait) }
   footprint = @footprint(id)
   if @stall_for(id, footprint) is some(stall) { return @start_stall(id, stall, footprint) }
@@ -70,13 +70,16 @@ fn Kernel.attempt(edit self, id: TaskId, is_first_in_queue: Bool = false) {
   prove @has_tracked_answers(id, old self)
 }
 
-// A held task can't use a pipe, or find it empty, so its messages come and go without waking it.
-// Returns the trigger that would let it find the pipe closed instead.
-fn Kernel.held_from_pipe_until(self, id: TaskId) -> Trigger? {
+// The server's answer to a held question or list will show the world as it is when that's sent.
+// Until then, a task that comes after it may only find what will still be true: that a pipe is
+// closed, or a task has ended. If its call would do more, this returns what else would free it.
+fn Kernel.held_until(self, id: TaskId) -> Trigger? {
   trigger: Trigger = match @tasks[id.index].state.call() {
     :read(pipe) | :try_read(pipe) if not @pipes[pipe.index].is_closed_at(:reading) =>
       :closed(pipe, :reading)
-    :write(pipe, _) if not @pipes[pipe.index].is_closed() => :closed(pipe, :writing)
+    :write(pipe, _) | :close(pipe) if not @pipes[pipe.index].is_closed_at(:writing) =>
+      :closed(pipe, :writing)
+    :signal(target, _) | :kill(target) if @tasks[target.index].state.is_alive() => :ended(target)
     else => return none
   }
 
@@ -109,31 +112,32 @@ fn Kernel.stall_for(self, id: TaskId, footprint: Footprint) -> Stall? {
       :until(:switched_on(check.predictor))
     :check(_) if @has_its_share_of_guesses(id) => :for_own_guesses
     :check(_) => :for_space
-    _ if footprint.changes is not none and @is_held(id) => :for_own_guesses
-    :signal(target, _) | :kill(target) if @would_prolong_a_stall(target, footprint) =>
-      :for_target(target)
+    :signal(target, _) | :kill(target) if @stall_for_target(target, footprint) is some(stall) =>
+      stall
     _ if not @has_space(@space_needed(id, footprint)) => :for_space
     else => none
   }
 }
 
-// Whether a task comes after a question or a list that the server hasn't heard yet. The answer will
-// show the world as it is then. So until then the task may only find what will still be true, such
-// as that a pipe is closed or a task has ended, and may not change a pipe or another task.
+// Whether a task comes after a question or a list that the server hasn't heard yet.
 fn Kernel.is_held(self, id: TaskId) -> Bool {
   if @mask_of(id).is_empty() { return false }
   not @asked_guesses.covers(@mask_of(id)) or not @awaited_by_lists(id).is_empty()
 }
 
-// A stalled task is given no new guesses, or a stream of signals could keep it waiting forever.
-fn Kernel.would_prolong_a_stall(self, target: TaskId, footprint: Footprint) -> Bool {
-  @waits_for_guesses(target) and not @mask_of(target).covers(footprint.guesses)
-}
+// A stalled task is given no new guesses, or a stream of signals could keep it waiting forever. A
+// held read or write doesn't count while its pipe would block it anyway.
+fn Kernel.stall_for_target(self, target: TaskId, footprint: Footprint) -> Stall? {
+  wait = try @tasks[target.index].wait
+  if not wait.is_stall() or @mask_of(target).covers(footprint.guesses) { return none }
+  (pipe, end) = match @tasks[target.index].state.phase {
+    :calling(:read(pipe)) if wait == :for_sending => (pipe, End.reading)
+    :calling(:write(pipe, _)) if wait == :for_sending => (pipe, End.writing)
+    else => return :until(:went_on(target))
+  }
 
-// One that stands aside doesn't count while it would be waiting for a message or for room anyway.
-fn Kernel.waits_for_guesses(self, id: TaskId) -> Bool {
-  wait = @tasks[id.index].wait
-  wait == :for_guesses or (wait == :for_sending and @blocker(id, is_first_in_queue: true) is none)
+  if @pipes[pipe.index].blocks(end) { return none }
+  :until_either(:went_on(target), :left_blocked(pipe, end))
 }
 
 type Panicked {}
@@ -175,7 +179,8 @@ fn Kernel.start_waiting(edit self, id: TaskId, wait: Wait) {
   }
 }
 
-fn Kernel.stand_aside(edit self, id: TaskId, trigger: Trigger) {
+// A held task stays out of its pipe's queue, so messages come and go without waking it.
+fn Kernel.start_hold(edit self, id: TaskId, trigger: Trigger) {
   @tasks[id.index].wait = :for_sending
   @watch(trigger, id)
 }
@@ -186,7 +191,10 @@ fn Kernel.start_stall(edit self, id: TaskId, stall: Stall, footprint: Footprint)
     :for_own_guesses => {}
     :for_space => @short_of_space.push(id)
     :until(trigger) => @watch(trigger, id)
-    :for_target(target) => @watch_target(target, id)
+    :until_either(first, second) => {
+      @watch(first, id)
+      @watch(second, id)
+    }
     :after_panic => {
       @tasks[id.index].panicked_on = footprint.guesses
       for slot in 0..slot_count {
@@ -208,16 +216,6 @@ fn trigger_that_forestalls(call: Call) -> Trigger {
     :close(pipe) => :closed(pipe, :writing)
     :signal(target, _) | :kill(target) => :ended(target)
     else => panic("no other call changes a pipe or a task that's already there")
-  }
-}
-
-fn Kernel.watch_target(edit self, target: TaskId, id: TaskId) {
-  @watch(:went_on(target), id)
-  if @tasks[target.index].wait != :for_sending { return }
-  match @tasks[target.index].state.call() {
-    :read(pipe) => @watch(:left_blocked(pipe, :reading), id)
-    :write(pipe, _) => @watch(:left_blocked(pipe, :writing), id)
-    else => {}
   }
 }
 
