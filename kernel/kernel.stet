@@ -208,8 +208,8 @@ fn Kernel.wake(edit self, id: TaskId) {
   @attempt(id)
 }
 
-// Runs a task's program up to its next call, and attempts that. If it panics on a guess, the task
-// is stalled with its reply still due.
+// Runs a task's program up to its next call, and attempts that. If it's stopped on a guess, the
+// task is stalled with its reply still due.
 fn Kernel.step(edit self, id: TaskId) {
   if not @tasks[id.index].step() {
     @tasks[id.index].wait = :for_guesses

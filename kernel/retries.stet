@@ -45,7 +45,7 @@ fn Kernel.announce_settled(edit self, slot: Slot, was_right: Bool) {
   for pipe in @stalled_pipes { @changed_pipes.push(pipe) }
   @stalled_pipes.clear()
   for id in take (@watchers.swap_remove(:settled(slot)) else return) {
-    edit guesses = @tasks[id.index].panicked_on
+    edit guesses = @tasks[id.index].handler_stopped_on
     guesses = if was_right { guesses.without(slot) } else { no_guesses }
     if guesses.is_empty() { @retry_if_stalled(id) }
   }
@@ -55,7 +55,7 @@ fn Kernel.announce_settled(edit self, slot: Slot, was_right: Bool) {
 // time, so a message costs the same however many tasks are waiting for it.
 fn Kernel.retry_waiters(edit self) {
   while @next_retry() is some(id) {
-    // A step that panicked isn't tried again on a guess.
+    // A step that was stopped isn't tried again on a guess.
     is_step_due = @tasks[id.index].state.phase is :resuming(_)
     if is_step_due and not @mask_of(id).is_empty() { continue }
 

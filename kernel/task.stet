@@ -61,8 +61,8 @@ pub data Task<P: Program> {
   alarm: Ticket? = none,  // The event that will wake the task. Any earlier one has been called off.
   joiners: Queue = Queue.new(),
 
-  // If a handler panicked at this task's signal, the guesses behind that which are still open.
-  panicked_on: Mask = no_guesses,
+  // If a handler was stopped at this task's signal, the guesses behind that which are still open.
+  handler_stopped_on: Mask = no_guesses,
 }
 
 pub fn Task.new(take program: P) -> Task<P> {
@@ -71,8 +71,8 @@ pub fn Task.new(take program: P) -> Task<P> {
 
 pub fn Task.unborn() -> Task<P> { Task { state: State { program: none, phase: :unborn } } }
 
-// Gives the program its reply, and keeps the call that it makes next. Returns false if it panics on
-// a guess.
+// Gives the program its reply, and keeps the call that it makes next. Returns false if it's on a
+// guess and is stopped.
 pub fn Task.step(edit self) -> Bool {
   claim result or (identical(self, old self) and not @history.mask.is_empty())
   claim @state.saved_signals == old @state.saved_signals

@@ -1,8 +1,7 @@
-// Runs a program on a guess, which may have told it something that reality never would. It works on
-// a copy, so a panic changes nothing, and then the result is none.
+// Runs a program on a guess, which may have told it something that reality never would.
 //
-// Running out of memory or of processor time counts as a panic here, since a wrong guess can cause
-// those too.
+// It's stopped if it panics, runs out of memory or takes too long, since a wrong guess can cause
+// any of those. The result is then none, and nothing has changed, because it works on a copy.
 
 import tasks { Limits, StopReport }
 import ./calls { Call, Program, Reply }

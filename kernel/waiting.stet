@@ -8,7 +8,8 @@ type Stall =
   | for_space  // Or for a bit. Any guess may free some when it's settled, and nothing else does.
   | until(Trigger)
   | until_either(Trigger, Trigger)
-  | after_panic  // Until one of the call's guesses proves wrong, or all of them prove right.
+  // Until one of the call's guesses proves wrong, or all of them prove right.
+  | after_stopped_handler
 
 // Carries out a task's call, or else has the task wait for what's in the way.
 fn Kernel.attempt(edit self, id: TaskId, is_first_in_queue: Bool = false) {
@@ -28,8 +29,8 @@ fn Kernel.attempt(edit self, id: TaskId, is_first_in_queue: Bool = false) {
   if @blocker(id, is_first_in_queue) is some(wait) { return @start_waiting(id, wait) }
   footprint = @footprint(id)
   if @stall_for(id, footprint) is some(stall) { return @start_stall(id, stall, footprint) }
-  handled = @try_handler(id, footprint) catch Panicked(_) {
-    return @start_stall(id, :after_panic, footprint)
+  handled = @try_handler(id, footprint) catch HandlerStopped(_) {
+    return @start_stall(id, :after_stopped_handler, footprint)
   }
 
   prove if footprint.changes is some(:task(other)) { @target_of_call(id) == other.index }
@@ -140,10 +141,11 @@ fn Kernel.stall_for_target(self, target: TaskId, footprint: Footprint) -> Stall?
   :until_either(:went_on(target), :left_blocked(pipe, end))
 }
 
-type Panicked {}
+// It panicked or took too long, on a guess.
+type HandlerStopped {}
 
 // For a signal on a guess, returns the target's program as its handler leaves it. That's worked out
-// before anything changes, so that a panic leaves no mark.
+// before anything changes, so that one that's stopped leaves no mark.
 fn Kernel.try_handler(self, id: TaskId, footprint: Footprint) -> P? {
   claim if fails { @call_of(id) is some(:signal(_, _)) }
   claim if succeeds and result is none and @call_of(id) is some(:signal(_, _)) {
@@ -153,7 +155,7 @@ fn Kernel.try_handler(self, id: TaskId, footprint: Footprint) -> P? {
   :signal(target, number) = @tasks[id.index].state.call() else return none
   if footprint.guesses.is_empty() { return none }
   program = try @tasks[target.index].state.program
-  handled = trial.on_signal(program, number) else fail Panicked {}
+  handled = trial.on_signal(program, number) else fail HandlerStopped {}
   handled
 }
 
@@ -195,8 +197,8 @@ fn Kernel.start_stall(edit self, id: TaskId, stall: Stall, footprint: Footprint)
       @watch(first, id)
       @watch(second, id)
     }
-    :after_panic => {
-      @tasks[id.index].panicked_on = footprint.guesses
+    :after_stopped_handler => {
+      @tasks[id.index].handler_stopped_on = footprint.guesses
       for slot in 0..slot_count {
         if footprint.guesses.has(slot) { @watch(:settled(slot), id) }
       }
