@@ -24,15 +24,15 @@ fn Kernel.ask_ahead(edit self, id: TaskId, files: [Text]) {
 // Has a task come after lists that await these guesses, all of which it depends on.
 fn Kernel.follow_lists(edit self, id: TaskId, awaits: Mask) {
   guesses = awaits.union(@awaited_by_lists(id))
-  @tasks[id.index].state.held_lists = Awaited { guesses, made: @totals.guesses }
+  @tasks[id.index].state.lists_await = Awaited { guesses, made: @totals.guesses }
 }
 
 // The guesses that have to be confirmed before each list that this task comes after has been sent.
 fn Kernel.awaited_by_lists(self, id: TaskId) -> Mask {
-  lists = @tasks[id.index].state.held_lists
+  lists = @tasks[id.index].state.lists_await
   var awaits = no_guesses, left = lists.guesses
   while left.first() is some(slot) {
-    if @guesses[slot] is some(guess) and guess.number < lists.made {
+    if @guesses.get(slot) is some(guess) and guess.number < lists.made {
       awaits = awaits.union(Mask.only(slot))
     }
 
@@ -67,7 +67,7 @@ fn Kernel.send_list(edit self, asker: TaskId, first: AnswerId, files: [Text]) {
     @tasks[asker.index].made_listings().note_sent(first + at, arrival)
   }
 
-  var left = @guesses_on_held_lists
+  var left = @guesses.on_held_lists
   while left.first() is some(slot) {
     @await_listed(slot)
     left = left.without(slot)
@@ -85,15 +85,6 @@ fn Kernel.has_answer_arrived(self, id: TaskId, check: Check) -> Bool {
     and @agenda.has_reached(arrival.due)
 }
 
-// Whether the server can't be asked yet about the file that this task is checking.
-fn Kernel.is_question_held(self, id: TaskId, check: Check) -> Bool {
-  if @tasks[id.index].unused_answer(check.file) is some(listed) {
-    listed.arrival is none
-  } else {
-    not @question_awaits(id).is_empty()
-  }
-}
-
 fn Kernel.guess_at_listed(edit self, id: TaskId, slot: Slot, file: Str) {
   claim identical(@tasks, (old @tasks).with_item_at(id.index, @tasks[id.index]))
   claim identical(@tasks[id.index].state, (old @tasks)[id.index].state)
@@ -101,17 +92,13 @@ fn Kernel.guess_at_listed(edit self, id: TaskId, slot: Slot, file: Str) {
   claim @tasks[id.index].log().is_after_use(file, (old @tasks)[id.index].log())
 
   (answer, listed) = @tasks[id.index].use_answer(file)
-  @guess_in(slot).listed = answer
-  if listed.arrival is some(arrival) {
-    @await_answer(slot, arrival)
-  } else {
-    @guesses_on_held_lists = @guesses_on_held_lists.union(Mask.only(slot))
-  }
+  @guesses.note_listed(slot, answer)
+  if listed.arrival is some(arrival) { @await_answer(slot, arrival) }
 }
 
 // Has a guess on a held list await its answer, if that list has just been sent.
 fn Kernel.await_listed(edit self, slot: Slot) {
-  guess = @guess_in(slot)
+  guess = @guesses.at(slot)
   answer = guess.listed else panic("a guess on a list has used one of its answers")
   if @tasks[guess.owner.index].made_listings().arrival_of(answer) is some(arrival) {
     @await_answer(slot, arrival)

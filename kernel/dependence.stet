@@ -55,8 +55,9 @@ fn Kernel.adding_to(self, pipe: PipeId, guesses: Mask) -> Footprint {
 
 fn Kernel.mask_of(self, id: TaskId) -> Mask { @tasks[id.index].history.mask }
 
+// A guess on a held list takes a place, as a held question does.
 fn Kernel.space_in_use(self) -> Int {
-  @space_in_objects + @outbox.held.size + @guesses_on_held_lists.size()
+  @space_in_objects + @outbox.held.size + @guesses.on_held_lists.size()
 }
 
 fn Kernel.has_space(self, needed: Int) -> Bool {

@@ -2,20 +2,11 @@
 
 part of kernel
 
-type Guess {
-  number: Int,  // How many guesses were made before it.
-  owner: TaskId,
-  predictor: PredictorId,
-  version: Int,
-  listed: AnswerId? = none,  // The listed answer that its check used up, in place of asking.
-  answer: Ticket? = none,    // The event that will settle it. It's none while the question is held.
-}
-
 fn Kernel.can_guess(self, id: TaskId, check: Check) -> Bool {
-  held_questions = if @is_question_held(id, check) { 1 } else { 0 }
+  held_questions = if @can_reach_server(id, check) { 0 } else { 1 }
   @predictors[check.predictor.index].is_on
     and not @has_its_share_of_guesses(id)
-    and @open_guesses.size() < slot_count
+    and @guesses.open.size() < slot_count
     and @has_space(1 + held_questions)
     and not @has_answer_arrived(id, check)
 }
@@ -29,9 +20,25 @@ fn Kernel.question_awaits(self, id: TaskId) -> Mask {
   if @settings.questions_are_harmless { no_guesses } else { @mask_of(id) }
 }
 
+// Whether the server may be asked about this check's file now, or has been already, in a list.
+fn Kernel.can_reach_server(self, id: TaskId, check: Check) -> Bool {
+  if @tasks[id.index].unused_answer(check.file) is some(listed) {
+    listed.arrival is not none
+  } else {
+    @question_awaits(id).is_empty()
+  }
+}
+
+// Whether a task comes after a question or a list that the server hasn't heard yet. A question has
+// a guess to show for it, but a list has none until it's used, so the task has a record of those.
+fn Kernel.follows_held_asking(self, id: TaskId) -> Bool {
+  if @mask_of(id).is_empty() { return false }
+  not @guesses.asked.covers(@mask_of(id)) or not @awaited_by_lists(id).is_empty()
+}
+
 // Tells a task that its file is unchanged, without waiting to find out.
 fn Kernel.guess(edit self, id: TaskId, take check: Check) {
-  claim (old @open_guesses).first_free() is some(slot) and @tasks[id.index].history.mask.has(slot)
+  claim (old @guesses.open).first_free() is some(slot) and @tasks[id.index].history.mask.has(slot)
   claim @tasks.size == old @tasks.size and @tasks[id.index].state.phase is not :calling(_)
   claim @tasks[id.index].history.mask
     == (old @tasks)[id.index].history.mask.union(@guesses_made_since(old self))
@@ -45,14 +52,13 @@ fn Kernel.guess(edit self, id: TaskId, take check: Check) {
     @tasks[id.index].has_log_of((old @tasks)[id.index])
   }
 
-  slot = @open_guesses.first_free() else panic("can_guess found a free slot")
-  @open_guesses = @open_guesses.union(Mask.only(slot))
-  @guesses[slot] = Guess {
+  slot = @guesses.open.first_free() else panic("can_guess found a free slot")
+  @guesses.add(slot, Guess {
     number: @totals.guesses,
     owner: id,
     predictor: check.predictor,
     version: check.version,
-  }
+  })
 
   @tasks[id.index].own_guesses += 1
   @totals.guesses += 1
@@ -69,10 +75,6 @@ fn Kernel.guess(edit self, id: TaskId, take check: Check) {
   prove identical(@tasks[id.index].history, (old @tasks)[id.index].history)
   cost = @depend(id, Mask.only(slot))
   @reply(id, :unchanged, cost)
-}
-
-fn Kernel.guess_in(self, slot: Slot) -> edit Guess {
-  @guesses[slot] else panic("the slot's guess is open")
 }
 
 // Sends output to the outside, now if it awaits no guess, or else once they're all confirmed.
@@ -107,9 +109,7 @@ fn Kernel.arrival_of(edit self, answer: Answer) -> Arrival {
 // Has a guess settled when the answer to its question, which has been sent, arrives.
 fn Kernel.await_answer(edit self, slot: Slot, arrival: Arrival) {
   @agenda.add_reserved(arrival.due, :answer(slot, arrival.version))
-  @guess_in(slot).answer = arrival.due.ticket
-  @asked_guesses = @asked_guesses.union(Mask.only(slot))
-  @guesses_on_held_lists = @guesses_on_held_lists.without(slot)
+  @guesses.note_asked(slot, arrival.due.ticket)
 }
 
 fn Kernel.send_all(edit self, outputs: [Output]) {
@@ -120,14 +120,14 @@ fn Kernel.send_all(edit self, outputs: [Output]) {
 }
 
 fn Kernel.settle(edit self, slot: Slot, version: Int) {
-  claim (old @guesses)[slot] is some(guess)
+  claim (old @guesses).get(slot) is some(guess)
     and if version == guess.version {
       @has_confirmed(slot, old self)
     } else {
       @has_refuted(slot, guess.owner, version, old self)
     }
 
-  guess = @guess_in(slot)
+  guess = @guesses.at(slot)
   was_right = version == guess.version
   (owner, predictor, listed) = (guess.owner, guess.predictor, guess.listed)
   if listed is some(answer) { @note_scored(owner, answer) }
@@ -157,7 +157,7 @@ fn Kernel.confirm(edit self, slot: Slot) {
   claim @has_confirmed(slot, old self)
 
   @totals.right_guesses += 1
-  @record(@guess_in(slot).owner, :confirmed(slot))
+  @record(@guesses.at(slot).owner, :confirmed(slot))
   while @next_dependent(slot) is some(dependent) {
     invariant every i, was in old @tasks {
       @tasks[i].is_untouched_since(was)
@@ -177,26 +177,27 @@ fn Kernel.confirm(edit self, slot: Slot) {
 }
 
 fn Kernel.refute(edit self, slot: Slot, version: Int) {
-  claim (old @guesses)[slot] is some(guess) and @has_refuted(slot, guess.owner, version, old self)
+  claim (old @guesses).get(slot) is some(guess)
+    and @has_refuted(slot, guess.owner, version, old self)
 
-  owner = @guess_in(slot).owner
+  owner = @guesses.at(slot).owner
   @totals.wrong_guesses += 1
   @record(owner, :refuted(slot))
   @restore_dependents(slot)
 
   spec restored = self
-  was_open = @open_guesses
+  was_open = @guesses.open
 
   // A guess whose owner has gone back to before it was never made. That includes this one.
   for other in 0..slot_count {
     invariant @is_untouched_since(restored) and @has_forgotten_ended_guesses(old self)
 
-    if @guesses[other] is some(guess) and not @mask_of(guess.owner).has(other) {
+    if @guesses.get(other) is some(guess) and not @mask_of(guess.owner).has(other) {
       @close_guess(other)
     }
   }
 
-  @outbox.discard(was_open.minus(@open_guesses).union(Mask.only(slot)))
+  @outbox.discard(was_open.minus(@guesses.open).union(Mask.only(slot)))
   @reply(owner, :changed(version))
 }
 
@@ -235,14 +236,10 @@ fn Kernel.next_dependent(edit self, slot: Slot) -> Object? {
 }
 
 fn Kernel.close_guess(edit self, slot: Slot) {
-  owner = @guess_in(slot).owner
+  owner = @guesses.at(slot).owner
   @tasks[owner.index].own_guesses -= 1
-  @guesses[slot] = none
+  @guesses.remove(slot)
   if @next_dependent(slot) is not none {
     panic("a guess is undone along with all that depends on it")
   }
-
-  @open_guesses = @open_guesses.without(slot)
-  @asked_guesses = @asked_guesses.without(slot)
-  @guesses_on_held_lists = @guesses_on_held_lists.without(slot)
 }

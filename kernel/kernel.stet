@@ -5,6 +5,7 @@ part ahead, dependence, guessing, retries, rules, syscalls, waiting, lemmas/kern
 import ./agenda { Agenda, Entry, Ticket }
 import ./calls { Call, Check, Ending, PipeId, PredictorId, Program, Reply, TaskId }
 import ./dependents { Dependents, Object }
+import ./guesses { Guess, Guesses }
 import ./history { History }
 import ./layout { Layout }
 import ./listings { AnswerId, Arrival, ListedScore }
@@ -42,12 +43,7 @@ type Kernel<P: Program, W: World> {
   last_turn: Turn = 0,
   totals: Run = Run {},
 
-  // A slot has a Guess exactly when it's in `open_guesses`.
-  open_guesses: Mask = no_guesses,
-  guesses: List<Guess?> = List.filled(slot_count, none),
-  asked_guesses: Mask = no_guesses,          // The open guesses whose questions have been sent.
-  guesses_on_held_lists: Mask = no_guesses,  // Each takes a place, as a held question does.
-
+  guesses: Guesses = Guesses.new(),
   dependents: Dependents = Dependents.new(),
   space_in_objects: Size = 0,
   outbox: Outbox = Outbox.new(),
@@ -165,7 +161,7 @@ fn Kernel.sweep(edit self) {
 fn Kernel.is_called_off(self, entry: Entry<Event>) -> Bool {
   match entry.event {
     :wake(id) => @tasks[id.index].alarm != entry.ticket
-    :answer(slot, _) => not (@guesses[slot] is some(guess) and guess.answer == entry.ticket)
+    :answer(slot, _) => @guesses.get(slot)?.answer != entry.ticket
 
     // An answer that nobody's waiting for any more isn't scored, and doesn't prolong the run.
     :score(asker, _, _) | :listed_score(asker) => not @tasks[asker.index].state.awaits(entry.ticket)
@@ -186,7 +182,7 @@ fn Kernel.close_totals(edit self) {
   @totals.predictors = @predictors
 
   // A guess on a list that's still held has used an answer that the server was never asked for.
-  @totals.unused_answers += @totals.asked_ahead + @guesses_on_held_lists.size()
+  @totals.unused_answers += @totals.asked_ahead + @guesses.on_held_lists.size()
   for index in 0..@tasks.size { @close_listings(TaskId { index }) }
   for edit task in @tasks {
     task.state.count_work(@now)

@@ -32,8 +32,9 @@ pub data State<P: Program> {
   // How far the task's listings had got. It's brought up to date just before each checkpoint.
   listings_mark: Mark = 0,
 
-  // What's awaited by the held lists that the task comes after, whether or not they're its own.
-  held_lists: Awaited = Awaited {},
+  // The guesses that have to be confirmed before the lists that the task comes after are sent. It's
+  // the only record of which lists those are, and they needn't be its own.
+  lists_await: Awaited = Awaited {},
 }
 
 // Those of these guesses that are still open. Slots are reused, and a checkpoint never changes, so

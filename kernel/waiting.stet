@@ -49,7 +49,7 @@ fn Kernel.attempt(edit self, id: TaskId, is_first_in_queue: Bool = false) {
   }
 
   prove handled is not none or @may_run_handler(id)
-  prove @open_guesses == old @open_guesses
+  prove @guesses.open == old @guesses.open
   prove if @call_of(id) is some(:check(_)) {
     identical(@tasks[id.index].history, (old @tasks)[id.index].history)
   }
@@ -84,7 +84,7 @@ fn Kernel.held_until(self, id: TaskId) -> Trigger? {
     else => return none
   }
 
-  if @is_held(id) { trigger } else { none }
+  if @follows_held_asking(id) { trigger } else { none }
 }
 
 // While space is short, a pipe may have a queue though it has a message, or room for one.
@@ -108,7 +108,7 @@ fn Kernel.stall_for(self, id: TaskId, footprint: Footprint) -> Stall? {
   if footprint.guesses.is_empty() { return none }
   match @tasks[id.index].state.call() {
     :submit(_) => :for_own_guesses
-    :check(check) if @can_guess(id, check) or not @is_question_held(id, check) => none
+    :check(check) if @can_guess(id, check) or @can_reach_server(id, check) => none
     :check(check) if not @predictors[check.predictor.index].is_on =>
       :until(:switched_on(check.predictor))
     :check(_) if @has_its_share_of_guesses(id) => :for_own_guesses
@@ -118,12 +118,6 @@ fn Kernel.stall_for(self, id: TaskId, footprint: Footprint) -> Stall? {
     _ if not @has_space(@space_needed(id, footprint)) => :for_space
     else => none
   }
-}
-
-// Whether a task comes after a question or a list that the server hasn't heard yet.
-fn Kernel.is_held(self, id: TaskId) -> Bool {
-  if @mask_of(id).is_empty() { return false }
-  not @asked_guesses.covers(@mask_of(id)) or not @awaited_by_lists(id).is_empty()
 }
 
 // A stalled task is given no new guesses, or a stream of signals could keep it waiting forever. A

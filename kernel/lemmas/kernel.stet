@@ -35,7 +35,7 @@ spec fn Kernel.has_kept_guesses(self, id: TaskId, was: Kernel<P, W>) -> Bool {
   every i, task in @tasks {
     if i == id.index {
       task.history.mask
-        == if @open_guesses == was.open_guesses {
+        == if @guesses.open == was.guesses.open {
           caller.history.mask
         } else {
           caller.history.mask.union(@guesses_made_since(was))
@@ -45,7 +45,7 @@ spec fn Kernel.has_kept_guesses(self, id: TaskId, was: Kernel<P, W>) -> Bool {
     } else {
       i < was.tasks.size and identical(task.history, was.tasks[i].history)
     }
-  } and (was.call_of(id) is some(:check(_)) or @open_guesses == was.open_guesses)
+  } and (was.call_of(id) is some(:check(_)) or @guesses.open == was.guesses.open)
 }
 
 // Whether this task has been given a reply or has ended, and no other task has changed.
