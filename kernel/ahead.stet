@@ -145,5 +145,5 @@ fn Kernel.note_scored(edit self, asker: TaskId, answer: AnswerId) {
 
 // Frees a task's listings, and counts the answers that it used.
 fn Kernel.close_listings(edit self, id: TaskId) {
-  @totals.unused_answers -= @tasks[id.index].listings.take()?.uses else 0
+  @used_answers += @tasks[id.index].listings.take()?.uses else 0
 }

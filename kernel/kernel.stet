@@ -42,6 +42,8 @@ type Kernel<P: Program, W: World> {
   now: Duration = 0s,
   last_turn: Turn = 0,
   totals: Run = Run {},
+  // How many listed answers were used by the tasks whose listings are closed.
+  used_answers: Int = 0,
 
   guesses: Guesses = Guesses.new(),
   dependents: Dependents = Dependents.new(),
@@ -148,7 +150,10 @@ fn Kernel.retire(edit self, id: TaskId) {
 // Drops the alarms that were called off, and the watchers that have finished. The next sweep is put
 // off for as many ends as this one leaves entries, so sweeping adds only a constant to each end.
 fn Kernel.sweep(edit self) {
-  @agenda.retain(entry => not (entry.event is :wake(id) and @tasks[id.index].alarm != entry.ticket))
+  // Other events stay, since a rollback may bring back the task that was waiting for an answer.
+  @agenda.retain(
+    entry => entry.event is not :wake(id) or @tasks[id.index].is_woken_by(entry.ticket)
+  )
   @ends_until_sweep = @agenda.size()
   for _, edit watchers in @watchers {
     watchers.retain(id => not @tasks[id.index].is_finished())
@@ -160,7 +165,7 @@ fn Kernel.sweep(edit self) {
 
 fn Kernel.is_called_off(self, entry: Entry<Event>) -> Bool {
   match entry.event {
-    :wake(id) => @tasks[id.index].alarm != entry.ticket
+    :wake(id) => not @tasks[id.index].is_woken_by(entry.ticket)
     :answer(slot, _) => @guesses.get(slot)?.answer != entry.ticket
 
     // An answer that nobody's waiting for any more isn't scored, and doesn't prolong the run.
@@ -180,10 +185,10 @@ fn Kernel.live_tasks(self) -> List<TaskId> {
 fn Kernel.close_totals(edit self) {
   @totals.elapsed = @now
   @totals.predictors = @predictors
+  for index in 0..@tasks.size { @close_listings(TaskId { index }) }
 
   // A guess on a list that's still held has used an answer that the server was never asked for.
-  @totals.unused_answers += @totals.asked_ahead + @guesses.on_held_lists.size()
-  for index in 0..@tasks.size { @close_listings(TaskId { index }) }
+  @totals.unused_answers = @totals.asked_ahead - (@used_answers - @guesses.on_held_lists.size())
   for edit task in @tasks {
     task.state.count_work(@now)
     @totals.work_done += task.state.work_done

@@ -141,6 +141,8 @@ fn Task.forget_certain_listings(edit self) {
   @made_listings().forget_before(mark)
 }
 
+pub fn Task.is_woken_by(self, alarm: Ticket) -> Bool { @alarm == alarm }
+
 // Whether the task has ended, and no rollback can bring it back.
 pub fn Task.is_finished(self) -> Bool { @state.phase is :ended(_) and @history.mask.is_empty() }
 
