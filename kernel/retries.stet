@@ -31,6 +31,7 @@ fn Kernel.announce(edit self, trigger: Trigger) {
 // Has a pipe's queues served, and tells the tasks that are stalled on it what's become of it.
 fn Kernel.announce_pipe(edit self, id: PipeId) {
   @changed_pipes.push(id)
+  if @watchers.is_empty() { return }
   for end in End.all {
     is_closed = @pipes[id.index].is_closed_at(end)
     if is_closed { @announce(:closed(id, end)) }
@@ -82,10 +83,8 @@ fn Kernel.next_retry(edit self) -> TaskId? {
     is_space_short = not @has_space(2)
     if @pipes[pipe.index].next_unblocked(is_space_short) is some(id) { return id }
     if @pipes[pipe.index].has_unblocked_waiter() { @stalled_pipes.add(pipe) }
-    for end in End.all {
-      if @pipes[pipe.index].blocks(end) { @announce(:left_blocked(pipe, end)) }
-    }
-
+    if @pipes[pipe.index].blocks_readers() { @announce(:left_blocked(pipe, :reading)) }
+    if @pipes[pipe.index].blocks_writers() { @announce(:left_blocked(pipe, :writing)) }
     @changed_pipes.pop()
   }
 
