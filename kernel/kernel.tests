@@ -3,6 +3,7 @@
 import random
 import runtime
 import tasks
+import /test/props { Server, check }
 
 // In each round it makes the `before` calls, forks a child, and then joins or kills it.
 data Parent {
@@ -28,25 +29,14 @@ Parent is Program {
   }
 }
 
-data Server {}
-
-Server is World {
-  fn version_of(edit self, file: Str, _now: Duration) -> Answer {
-    Answer { value: 1 + Int(file == "new"), delay: 1ms }
-  }
-
-  fn show(edit self, _line: Str, _now: Duration) {}
-  fn submit(edit self, _order: Str, _now: Duration) -> Answer { Answer { value: 1, delay: 1ms } }
-}
-
 // The children may also wait for a pipe and a task that outlive them all.
 fn random_family(seed: Int, rounds: Int) -> Layout<Parent> {
   var layout = Layout<Parent> {}, rng = random.new(seed)
   (pipe, predictor) = (layout.add_pipe(1), layout.add_predictor("files"))
   elder =
     layout.add_task(Parent { before: [], for_child: [:work(9h)], rounds_left: 0, is_child: true })
-  checks = ["old", "old", "new"].map(file => Call.check(Check { predictor, file, version: 1 }))
-  calls: List<List<Call>> = checks.map(check => [copy check].list()) + [
+  checks = ["old", "old", "new"].map(file => check(predictor, file))
+  calls: List<List<Call>> = checks.map(call => [copy call].list()) + [
     [:ask_ahead(["old"])],
     [:print("line")],
     [:submit("order")],
@@ -73,7 +63,7 @@ fn memory_left() -> Int {
 fn bytes_held(layout: Layout<Parent>) -> Int {
   tasks.isolated(tasks.Limits { memory: 1 << 30 }, () => {
     before = memory_left()
-    var kernel = Kernel.new(Settings { tolerated_misses: 16 }, layout, Server {})
+    var kernel = Kernel.new(Settings { tolerated_misses: 16 }, layout, Server { delay: 1ms })
     kernel.handle_events()
     held = before - memory_left()
     expect kernel.totals.outcome == :finished

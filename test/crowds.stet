@@ -3,43 +3,13 @@
 // traffic.
 
 import random
-import runahead {
-  Answer, Call, Check, Machine, PipeId, PredictorId, Program, Reply, Settings, World,
-}
+import runahead { Call, Machine, PipeId, PredictorId, Settings }
+import ./props { Caller, Server, check }
 
 const size = 20_000
 
 // Work that grows with the square of `size` takes many times longer than this.
 const allowed_slowdown = 15
-
-// Makes its calls in order. A child makes those in `for_child` instead.
-type Caller { calls: Frozen<List<Call>>, for_child: Frozen<List<Call>>, next: Size = 0 }
-
-fn caller(take calls: List<Call>, take for_child: List<Call> = []) -> Caller {
-  Caller { calls: Frozen.of(calls), for_child: Frozen.of(for_child) }
-}
-
-Caller is Program {
-  fn step(edit self, reply: Reply) -> Call {
-    if reply is :child_of(_) { self = Caller { ..self, calls: @for_child, next: 0 } }
-    @next += 1
-    @calls.get(@next - 1) else :exit(0)
-  }
-}
-
-type Server {}
-
-Server is World {
-  fn version_of(edit self, file: Str, _now: Duration) -> Answer {
-    Answer {
-      value: if file.starts_with("new") { 2 } else { 1 },
-      delay: if file.ends_with("slow") { 9h } else { 20ms },
-    }
-  }
-
-  fn show(edit self, _line: Str, _now: Duration) {}
-  fn submit(edit self, _order: Str, _now: Duration) -> Answer { Answer { value: 1, delay: 1ms } }
-}
 
 type Scene { machine: Machine<Caller>, log: PipeId, predictor: PredictorId }
 
@@ -47,10 +17,6 @@ fn Scene.new(checkpoint_space: Size) -> Scene {
   var machine = Machine<Caller>.new(Settings { checkpoint_space })
   (log, predictor) = (machine.add_pipe(10 * size), machine.add_predictor("files"))
   Scene { machine, log, predictor }
-}
-
-fn check(predictor: PredictorId, file: Str) -> Call {
-  :check(Check { predictor, file, version: 1 })
 }
 
 // What waits, or why. The four that are `held` have a question that hasn't been sent.
@@ -81,7 +47,7 @@ fn Crowd.checkpoint_space(self) -> Size {
 
 // Adds a task that makes the `first` calls, and then forks a crowd of children.
 fn Scene.add_family(edit self, first: [Call], for_child: Call) {
-  @machine.spawn(caller(first + List.filled(size, Call.fork), [for_child]))
+  @machine.spawn(Caller(first + List.filled(size, Call.fork), for_child: [for_child]))
 }
 
 fn Scene.add_crowd(edit self, crowd: Crowd) {
@@ -101,29 +67,29 @@ fn Scene.add_crowd(edit self, crowd: Crowd) {
     :held_writes => @add_family(held, :write(@log, "message"))
     :held_tries => {
       pipe = @machine.add_pipe(1)
-      @machine.spawn(caller([:write(pipe, "message")]))
+      @machine.spawn(Caller([:write(pipe, "message")]))
       @add_family(held, :try_read(pipe))
     }
     :held_closes => @add_family(held, :close(@log))
-    :held_signals => @add_family(held, :signal(@machine.spawn(caller([:work(9h)])), 1))
+    :held_signals => @add_family(held, :signal(@machine.spawn(Caller([:work(9h)])), 1))
     :signals_to_a_stalled_task => {
-      trader = @machine.spawn(caller([slow, :submit("order")]))
+      trader = @machine.spawn(Caller([slow, :submit("order")]))
       @add_family([slow], :signal(trader, 1))
     }
     :readers => {
       pipe = @machine.add_pipe(1)
-      @machine.spawn(caller([:work(9h), :close(pipe)]))
+      @machine.spawn(Caller([:work(9h), :close(pipe)]))
       @add_family([slow], :read(pipe))
     }
     :queued_tries => {
       pipe = @machine.add_pipe(1)
-      @machine.spawn(caller([:read(pipe)]))
-      @machine.spawn(caller([slow, :write(pipe, "message")]))
+      @machine.spawn(Caller([:read(pipe)]))
+      @machine.spawn(Caller([slow, :write(pipe, "message")]))
       @add_family([:work(1s)], :try_read(pipe))
     }
     :used_pipes =>
-      @machine.spawn(caller(List.filled_by(size, _ => Call.close(@machine.add_pipe(1)))))
-    :joiners | :short_of_space => @add_family([], :join(@machine.spawn(caller([slow]))))
+      @machine.spawn(Caller(List.filled_by(size, _ => Call.close(@machine.add_pipe(1)))))
+    :joiners | :short_of_space => @add_family([], :join(@machine.spawn(Caller([slow]))))
   }
 }
 
@@ -155,7 +121,7 @@ fn Scene.add_traffic(edit self, traffic: Traffic) {
     }
   }
 
-  @machine.spawn(caller(calls))
+  @machine.spawn(Caller(calls))
 }
 
 type Awaited = message | room | exit
@@ -165,21 +131,21 @@ type Order = oldest_first | newest_first | shuffled
 // first by signaling them on a wrong guess, and then by killing them.
 fn Scene.add_purge(edit self, awaited: Awaited, order: Order) {
   (empty, full) = (@machine.add_pipe(1), @machine.add_pipe(1))
-  filler = @machine.spawn(caller([:write(full, "message"), :work(99h)]))
+  filler = @machine.spawn(Caller([:write(full, "message"), :work(99h)]))
   call: Call = match awaited {
     :message => :read(empty)
     :room => :write(full, "message")
     :exit => :join(filler)
   }
 
-  var pool = List.filled_by(3 * size, _ => @machine.spawn(caller([call]))), rng = random.new(1)
+  var pool = List.filled_by(3 * size, _ => @machine.spawn(Caller([call]))), rng = random.new(1)
   if order == :newest_first { pool.reverse() }
   if order == :shuffled { rng.shuffle(edit pool) }
   var calls: List<Call> = [check(@predictor, "new slow")]
   calls.append(pool.map(task => Call.signal(task, 1)))
   calls.push(:work(10h))
   calls.append(pool.map(task => Call.kill(task)))
-  @machine.spawn(caller(calls))
+  @machine.spawn(Caller(calls))
 }
 
 type Failure = unfinished | too_slow(Int)

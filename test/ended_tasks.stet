@@ -2,7 +2,8 @@
 // process's peak memory after a million children that did, with that after a million that didn't.
 
 import io
-import runahead { Answer, Call, Check, Machine, Program, Reply, World }
+import runahead { Call, Machine, Program, Reply }
+import ./props { Server, check }
 
 const children = 1_000_000
 const status_file = "/proc/self/status"
@@ -25,17 +26,6 @@ Job is Program {
   }
 }
 
-type Server {}
-
-Server is World {
-  fn version_of(edit self, _file: Str, _now: Duration) -> Answer {
-    Answer { value: 1, delay: 100us }
-  }
-
-  fn show(edit self, _line: Str, _now: Duration) {}
-  fn submit(edit self, _order: Str, _now: Duration) -> Answer { panic("nobody places an order") }
-}
-
 type Failure = unfinished | too_large
 
 fn peak_kilobytes() -> Int {
@@ -46,11 +36,8 @@ fn peak_kilobytes() -> Int {
 }
 
 fn peak_after_run(checks: Bool) -> Int {
-  var machine = Machine<Job>.new(), server = Server {}, before = List<Call>()
-  if checks {
-    before.push(:check(Check { predictor: machine.add_predictor("files"), file: "a", version: 1 }))
-  }
-
+  var machine = Machine<Job>.new(), server = Server { delay: 100us }, before = List<Call>()
+  if checks { before.push(check(machine.add_predictor("files"), "a")) }
   machine.spawn(Job { before: Frozen.of(before), rounds_left: children })
   if machine.run(edit server).time_gained() is none { fail Failure.unfinished }
   peak_kilobytes()

@@ -1,37 +1,8 @@
-// Case 7 of the ticket about bogged runs: 100,000 messages pass 1,000 workers that are waiting for
-// a slow answer.
+// Messages don't wake the workers that are held up at their pipe. Here 100,000 have to pass 1,000
+// workers within a second.
 
-import runahead { Answer, Call, Check, Machine, PipeId, Program, Reply, World }
-
-// Makes its `first` calls, and then goes round the `repeated` ones. A child makes its one call.
-type Caller {
-  first: List<Call> = [],
-  repeated: List<Call>,
-  rounds: Int,
-  for_child: Call = :exit(0),
-  next: Size = 0,
-}
-
-Caller is Program {
-  fn step(edit self, reply: Reply) -> Call {
-    if reply is :child_of(_) { self = Caller { repeated: [copy @for_child], rounds: 1 } }
-    if not @first.is_empty() { return @first.remove(0) }
-    if @next == @rounds * @repeated.size { return :exit(0) }
-    @next += 1
-    @repeated[(@next - 1) % @repeated.size]
-  }
-}
-
-type Server {}
-
-Server is World {
-  fn version_of(edit self, file: Str, _now: Duration) -> Answer {
-    Answer { value: 1, delay: if file == "slow" { 9h } else { 20ms } }
-  }
-
-  fn show(edit self, _line: Str, _now: Duration) {}
-  fn submit(edit self, _order: Str, _now: Duration) -> Answer { panic("nobody places an order") }
-}
+import runahead { Call, Machine }
+import ./props { Caller, Server, check }
 
 type Held = question | list
 type Use = read | try_read | write
@@ -41,7 +12,7 @@ fn time_run(held: Held, use: Use) -> Duration {
   var machine = Machine<Caller>.new(), server = Server {}
   (pipe, predictor) = (machine.add_pipe(1), machine.add_predictor("files"))
   second: Call = match held {
-    :question => :check(Check { predictor, file: "old", version: 1 })
+    :question => check(predictor, "old")
     :list => :ask_ahead(["old"])
   }
 
@@ -51,10 +22,10 @@ fn time_run(held: Held, use: Use) -> Duration {
     :write => :write(pipe, "late")
   }
 
-  first: List<Call> = [:check(Check { predictor, file: "slow", version: 1 }), second]
-  machine.spawn(Caller { first, repeated: [:fork], rounds: 1000, for_child })
-  machine.spawn(Caller { repeated: [:work(1ms), :write(pipe, "figure")], rounds: 101_000 })
-  machine.spawn(Caller { repeated: [:read(pipe)], rounds: 100_000 })
+  first: List<Call> = [check(predictor, "slow"), second]
+  machine.spawn(Caller(first, repeated: [:fork], rounds: 1000, for_child: [for_child]))
+  machine.spawn(Caller(repeated: [:work(1ms), :write(pipe, "figure")], rounds: 101_000))
+  machine.spawn(Caller(repeated: [:read(pipe)], rounds: 100_000))
 
   start = Clock.monotonic()
   run = machine.run(edit server).with_guesses

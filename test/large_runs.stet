@@ -61,9 +61,10 @@ fn version_of_file(number: Int) -> Int {
   if number % 25 == 0 { 2 } else { 1 }
 }
 
-type Server { total: Int = 0 }
+// It adds up the lines that it's shown.
+type NumberedFiles { total: Int = 0 }
 
-Server is World {
+NumberedFiles is World {
   fn version_of(edit self, file: Str, now: Duration) -> Answer {
     number = file.to_int() else panic("files are numbered")
     Answer { value: version_of_file(number), delay: 20ms + now % 7ms }
@@ -89,7 +90,7 @@ data Load {
 data WrongTotal { load: Text, total: Int, expected: Int }
 
 fn run(load: Load) {
-  var machine = Machine<Worker>.new(load.settings), server = Server {}
+  var machine = Machine<Worker>.new(load.settings), world = NumberedFiles {}
   (pipe, predictor) = (machine.add_pipe(256), machine.add_predictor("files"))
   for _ in 0..load.jobs {
     machine.spawn(Worker { role: load.role, pipe, predictor, left: load.files })
@@ -106,12 +107,12 @@ fn run(load: Load) {
   }
 
   start = Clock.monotonic()
-  report = machine.run(edit server)
+  report = machine.run(edit world)
   took = Clock.monotonic() - start
 
   expected = load.jobs * List.filled_by(load.files, number => version_of_file(number)).sum()
-  if server.total != expected {
-    fail WrongTotal { load: load.name, total: server.total, expected }
+  if world.total != expected {
+    fail WrongTotal { load: load.name, total: world.total, expected }
   }
 
   calls = report.with_guesses.calls + report.without_guesses.calls

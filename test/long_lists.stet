@@ -1,39 +1,13 @@
 // Runs lists of 100,000 files, and checks that nothing but the listing gets slower with their
 // length.
 
-import runahead {
-  Answer, Call, Check, Machine, PipeId, PredictorId, Program, Reply, Run, Settings, World,
-}
+import runahead { Call, Machine, PredictorId, Run, Settings }
+import ./props { Caller, Server }
 
 const most_files = 100_000
 
 // Work that grows with a list's length takes hundreds of times longer than this.
 const allowed_slowdown = 15
-
-// Makes its calls in order.
-type Caller { calls: Frozen<List<Call>>, next: Size = 0 }
-
-Caller is Program {
-  fn step(edit self, _reply: Reply) -> Call {
-    @next += 1
-    @calls.get(@next - 1) else :exit(0)
-  }
-}
-
-// The answer about a file whose name is a number takes that many milliseconds.
-type Server { asked: Int = 0, last_asked_at: Duration = 0s, shown_at: Duration? = none }
-
-Server is World {
-  fn version_of(edit self, file: Str, now: Duration) -> Answer {
-    @asked += 1
-    @last_asked_at = now
-    delay = if file == "slow" { 9h } else { max(file.to_int() else 20, 0) * 1ms }
-    Answer { value: if file.starts_with("new") { 2 } else { 1 }, delay }
-  }
-
-  fn show(edit self, _line: Str, now: Duration) { @shown_at = now }
-  fn submit(edit self, _order: Str, _now: Duration) -> Answer { panic("nobody places an order") }
-}
 
 type Scene { machine: Machine<Caller>, predictor: PredictorId }
 
@@ -43,13 +17,8 @@ fn Scene.new(settings: Settings = Settings {}) -> Scene {
   Scene { machine, predictor }
 }
 
-fn Scene.spawn(edit self, take calls: List<Call>) {
-  @machine.spawn(Caller { calls: Frozen.of(calls) })
-}
-
-fn Scene.check(self, file: Str) -> Call {
-  :check(Check { predictor: @predictor, file, version: 1 })
-}
+fn Scene.spawn(edit self, take calls: List<Call>) { @machine.spawn(Caller(calls)) }
+fn Scene.check(self, file: Str) -> Call { props.check(@predictor, file) }
 
 fn numbered_files(count: Size) -> List<Text> { List.filled_by(count, at => "{at + 1}") }
 
@@ -57,8 +26,7 @@ type Failure = wrong_result(Text) | too_slow(Text)
 
 data Timed { run: Run, server: Server, took: Duration }
 
-fn Scene.run(self) -> Timed {
-  var server = Server {}
+fn Scene.run(self, take server: Server = Server {}) -> Timed {
   start = Clock.monotonic()
   report = @machine.run(edit server)
   took = Clock.monotonic() - start
@@ -66,18 +34,18 @@ fn Scene.run(self) -> Timed {
   Timed { run: report.with_guesses, server, took }
 }
 
-// Case 8 of the ticket that added `:ask_ahead`.
+// The answers come a millisecond apart, so nearly every check is guessed at.
 fn check_each_in_turn() {
   var scene = Scene.new()
   files = numbered_files(most_files)
   scene.spawn(
     [Call.ask_ahead(files)].list() + files.map(file => scene.check(file)) + [:print("end")]
   )
-  Timed { run, server, took } = scene.run()
+  Timed { run, server, took } = scene.run(Server { log: [] })
   Console.print("each in turn: {run.guesses.with_commas()} guesses in {took.ms()} ms")
   is_right = server.asked == most_files
     and server.last_asked_at == 0s
-    and server.shown_at?.ms() == most_files
+    and server.log?.last() == "{most_files} end"
     and run.guesses > 90_000
     and run.right_guesses == run.guesses
     and run.unused_answers == 0

@@ -1,8 +1,9 @@
 // Runs steps and handlers that each compute for about 2 s of real time, on guesses that are right.
 // Each has to be taken back, and then run to its end once it depends on no guess.
 
-import runahead { Answer, Call, Check, Machine, Program, Reply, World }
+import runahead { Call, Machine, Program, Reply }
 import runtime
+import ./props { Server, check }
 
 // It computes at the reply `:unchanged`, or at a signal, for as many rounds as it's given for each.
 type Job { calls: List<Call>, step_rounds: Int = 0, result: u64 = 1 }
@@ -38,38 +39,20 @@ fn rounds_in_two_seconds() -> Int {
   4 * rounds
 }
 
-type Server { log: List<Text> = [] }
-
-Server is World {
-  fn version_of(edit self, _file: Str, _now: Duration) -> Answer {
-    Answer { value: 1, delay: 100ms }
-  }
-
-  fn show(edit self, line: Str, now: Duration) { @log.push("{now.ms()} {line}") }
-
-  fn submit(edit self, order: Str, now: Duration) -> Answer {
-    @log.push("{now.ms()} {order}")
-    Answer { value: 1, delay: 1ms }
-  }
-}
-
 data WrongRun { log: List<Text>, expected: List<Text> }
 
 fn expect_log(machine: Machine<Job>, expected: [Text]) {
-  var server = Server {}
+  var server = Server { delay: 100ms, log: [] }
   is_finished = machine.run(edit server).time_gained() is not none
-  if not is_finished or server.log != expected { fail WrongRun { log: server.log, expected } }
-}
-
-fn add_check(edit machine: Machine<Job>) -> Call {
-  :check(Check { predictor: machine.add_predictor("files"), file: "a", version: 1 })
+  log = server.log else panic("the server was given a log")
+  if not is_finished or log != expected { fail WrongRun { log, expected } }
 }
 
 type Part = step | handler
 
 fn wait_for_one_guess(part: Part, rounds: Int) {
   var machine = Machine<Job>.new()
-  var calls: List<Call> = [add_check(edit machine)]
+  var calls: List<Call> = [check(machine.add_predictor("files"), "a")]
   if part == :handler {
     calls.push(:signal(machine.spawn(Job { calls: [:work(1s)] }), rounds))
   }
@@ -84,7 +67,7 @@ fn wait_for_one_guess(part: Part, rounds: Int) {
 // The target isn't free of guesses until it places its order.
 fn signal_to_a_guessing_target(rounds: Int) -> Machine<Job> {
   var machine = Machine<Job>.new()
-  round: List<Call> = [add_check(edit machine), :work(60ms)]
+  round: List<Call> = [check(machine.add_predictor("files"), "a"), :work(60ms)]
   target = machine.spawn(Job { calls: round + round + round + [:submit("order"), :work(100ms)] })
   machine.spawn(Job { calls: [:work(10ms), :signal(target, rounds), :print("sent")] })
   machine

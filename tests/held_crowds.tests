@@ -2,31 +2,9 @@
 // counted in the test's steps, so it doesn't depend on how busy the computer is.
 
 import random
-import runahead { Answer, Call, Check, Machine, Program, Reply, Settings, Span, World }
+import runahead { Call, Machine, Settings, Span }
 import runtime
-
-// Makes its `first` calls, and then goes round the `repeated` ones for ever, if there are any.
-data Caller { first: List<Call>, repeated: List<Call> = [], next: Size = 0 }
-
-Caller is Program {
-  fn step(edit self, _reply: Reply) -> Call {
-    if not @first.is_empty() { return @first.remove(0) }
-    if @repeated.is_empty() { return :exit(0) }
-    @next += 1
-    @repeated[@next % @repeated.size]
-  }
-}
-
-data Server {}
-
-Server is World {
-  fn version_of(edit self, file: Str, _now: Duration) -> Answer {
-    Answer { value: 1 + Int(file == "new"), delay: if file == "slow" { 9h } else { 2ms } }
-  }
-
-  fn show(edit self, _line: Str, _now: Duration) {}
-  fn submit(edit self, _order: Str, _now: Duration) -> Answer { panic("nobody places an order") }
-}
+import /test/props { Caller, Server, check }
 
 // Each of a crowd joins a task that has a held question or list, and then makes one call on the
 // pipe. Others may be waiting to signal them. Meanwhile a few busy tasks keep using that pipe.
@@ -34,35 +12,32 @@ fn random_scene(seed: Int, crowd: Size) -> Machine<Caller> {
   var machine = Machine<Caller>.new(Settings { checkpoint_space: 10_000, tolerated_misses: 16 })
   var rng = random.new(seed)
   (pipe, predictor) = (machine.add_pipe(1 + rng.below(3)), machine.add_predictor("files"))
-  [slow, unchanged, changed] = ["slow", "old", "new"].map(file => Call.check(Check {
-    predictor,
-    file,
-    version: 1,
-  })) else panic("there are three")
-
+  [slow, unchanged, changed] =
+    ["slow", "old", "new"].map(file => check(predictor, file)) else panic("there are three")
   held: Call = if rng.chance(0.5) { unchanged } else { :ask_ahead(["old"]) }
-  asker = machine.spawn(Caller { first: [slow, held] })
-  guesser = machine.spawn(Caller { first: [slow] })
+  asker = machine.spawn(Caller([slow, held]))
+  guesser = machine.spawn(Caller([slow]))
 
   for call in [
     Call.write(pipe, "a"),
     :read(pipe),
     [Call.write(pipe, "b"), :try_read(pipe)][rng.below(2)],
   ] {
-    var repeated: List<Call> = [:work((1 + rng.below(3)) * 1ms), call]
+    work = Call.work((1 + rng.below(3)) * 1ms)
+    var repeated: List<Call> = [call]
     if rng.chance(0.3) {
       repeated.push(if rng.chance(0.5) { unchanged } else { changed })
     }
 
-    machine.spawn(Caller { first: [], repeated })
+    machine.spawn(Caller(repeated: repeated + [work]))
   }
 
   uses: List<Call> = [:read(pipe), :try_read(pipe), :write(pipe, "c"), :close(pipe)]
   (calls, is_signaled) = ([uses[rng.below(4)], uses[rng.below(4)]], rng.chance(0.5))
   for at in 0..crowd {
-    worker = machine.spawn(Caller { first: [:join(asker), calls[at % 2]] })
+    worker = machine.spawn(Caller([:join(asker), calls[at % 2]]))
     if is_signaled {
-      machine.spawn(Caller { first: [:join(guesser), :work(10ms), :signal(worker, 1)] })
+      machine.spawn(Caller([:join(guesser), :work(10ms), :signal(worker, 1)]))
     }
   }
 
@@ -74,7 +49,7 @@ fn steps_so_far() -> Int {
 }
 
 fn steps_until(time_limit: Span, take machine: Machine<Caller>) -> Int {
-  var server = Server {}
+  var server = Server { delay: 2ms }
   machine.settings.time_limit = time_limit
   before = steps_so_far()
   _ = machine.run(edit server)
