@@ -3,7 +3,9 @@
 part of kernel
 
 fn Kernel.ask_ahead(edit self, id: TaskId, files: [Text]) {
-  claim @has_replied_only(id, old self) and @has_guarded_list(id, files, old self)
+  claim @has_left_call(id, old self)
+    and @has_changed_only_state_and_listings_of(id, old self)
+    and @has_guarded_list(id, files, old self)
   claim if files.is_empty() {
     @tasks[id.index].has_log_of((old @tasks)[id.index])
   } else {
@@ -107,7 +109,7 @@ fn Kernel.await_listed(edit self, slot: Slot) {
 
 // Gives the true reply to a check of a listed file, once the answer has arrived.
 fn Kernel.check_listed(edit self, id: TaskId, check: Check) {
-  claim @has_replied_only(id, old self)
+  claim @has_left_call(id, old self) and @has_changed_only_state_and_listings_of(id, old self)
   claim @tasks[id.index].log().is_after_use(check.file, (old @tasks)[id.index].log())
 
   (answer, listed) = @tasks[id.index].use_answer(check.file)

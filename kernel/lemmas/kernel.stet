@@ -48,29 +48,23 @@ spec fn Kernel.has_kept_guesses(self, id: TaskId, was: Kernel<P, W>) -> Bool {
   } and (was.call_of(id) is some(:check(_)) or @guesses.open == was.guesses.open)
 }
 
-// Whether this task has been given a reply or has ended, and no other task has changed.
-spec fn Kernel.has_moved_only(self, id: TaskId, was: Kernel<P, W>) -> Bool {
+// Whether this task has been given a reply or has ended, with the saved signals that it had.
+spec fn Kernel.has_left_call(self, id: TaskId, was: Kernel<P, W>) -> Bool {
   id.index < @tasks.size == was.tasks.size
     and @tasks[id.index].state.phase is not :calling(_)
     and @tasks[id.index].state.saved_signals == was.tasks[id.index].state.saved_signals
-    and @has_changed_only_state_of(id, was)
 }
 
-// The same, except that this task's listed answers may have changed.
-spec fn Kernel.has_replied_only(self, id: TaskId, was: Kernel<P, W>) -> Bool {
+// Each of these two names all that may have changed among the tasks.
+spec fn Kernel.has_changed_only_state_of(self, id: TaskId, was: Kernel<P, W>) -> Bool {
+  @has_changed_only_state_and_listings_of(id, was)
+    and @tasks[id.index].has_log_of(was.tasks[id.index])
+}
+
+spec fn Kernel.has_changed_only_state_and_listings_of(self, id: TaskId, was: Kernel<P, W>) -> Bool {
   id.index < @tasks.size == was.tasks.size
-    and @tasks[id.index].state.phase is not :calling(_)
-    and @tasks[id.index].state.saved_signals == was.tasks[id.index].state.saved_signals
     and identical(@tasks[id.index].history, was.tasks[id.index].history)
     and every i, task in was.tasks { i == id.index or @tasks[i].is_untouched_since(task) }
-}
-
-spec fn Kernel.has_changed_only_state_of(self, id: TaskId, was: Kernel<P, W>) -> Bool {
-  @tasks.size == was.tasks.size and every i, task in was.tasks {
-    identical(@tasks[i].history, task.history)
-      and @tasks[i].has_log_of(task)
-      and (i == id.index or identical(@tasks[i].state, task.state))
-  }
 }
 
 spec fn Kernel.has_pipes_of(self, was: Kernel<P, W>) -> Bool {
