@@ -60,6 +60,8 @@ fn Kernel.carry_out(edit self, id: TaskId, take handled: P?) {
   }
 }
 
+// This and `submit` go to the world directly, and that can't be taken back. So the `proved require`
+// stops a release that could do it on a guess, and the `require` stops a build that skipped proofs.
 fn Kernel.ask_and_wait(edit self, id: TaskId, check: Check) {
   require @question_awaits(id).is_empty()
   proved require @question_awaits(id).is_empty()
@@ -72,6 +74,7 @@ fn Kernel.ask_and_wait(edit self, id: TaskId, check: Check) {
   @reply(id, if is_unchanged { :unchanged } else { :changed(answer.value) }, answer.delay)
 }
 
+// Its requirement is both proved and checked, for the reason that `ask_and_wait` gives.
 fn Kernel.submit(edit self, id: TaskId, order: Str) {
   require @mask_of(id).is_empty()
   proved require @mask_of(id).is_empty()

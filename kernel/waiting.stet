@@ -33,42 +33,21 @@ fn Kernel.attempt(edit self, id: TaskId, is_first_in_queue: Bool = false) {
     return @start_stall(id, :after_stopped_handler, footprint)
   }
 
-  prove if footprint.changes is some(:task(other)) { @target_of_call(id) == other.index }
+  @begin_call(id, footprint)
+  spec ready = self
+  @carry_out(id, handled)
+
+  // The claims of `carry_out` start from after the guesses have spread. This extends them back.
+  proof joins_halves_of_call(id, old self, ready, self)
+}
+
+// Charges a task for its call, and spreads that call's guesses.
+fn Kernel.begin_call(edit self, id: TaskId, footprint: Footprint) {
+  proved require @has_footprint(id, footprint)
+  claim @has_spread_guesses(id, old self)
+
   @tasks[id.index].state.busy_until = @now + @settings.call_time
   @spread(id, footprint)
-  prove @call_of(id) == (old self).call_of(id)
-  prove @target_of_call(id) == (old self).target_of_call(id)
-  prove @child_of_call(id) == (old self).child_of_call(id)
-  prove @tasks[id.index].history.mask == footprint.guesses
-  prove every i, was in old @tasks {
-    i == id.index or @target_of_call(id) == i or identical(@tasks[i], was)
-  }
-
-  prove if @target_of_call(id) is some(index) {
-    footprint.guesses.covers(@tasks[index].history.mask)
-  }
-
-  prove handled is not none or @may_run_handler(id)
-  prove @guesses.open == old @guesses.open
-  prove if @call_of(id) is some(:check(_)) {
-    identical(@tasks[id.index].history, (old @tasks)[id.index].history)
-  }
-
-  prove @is_silent_since(old self) and @tasks[id.index].has_log_of((old @tasks)[id.index])
-  prove if @call_of(id) is some(:check(_) | :ask_ahead(_) | :print(_) | :submit(_)) {
-    @tasks[id.index].history.mask == (old @tasks)[id.index].history.mask
-  }
-
-  @carry_out(id, handled)
-  prove @tasks[id.index].history.mask == footprint.guesses.union(@guesses_made_since(old self))
-  prove @has_guarded_output(id, old self)
-  prove @has_passed_on_guesses(id, old self)
-  prove @has_checkpointed_tasks(id, old self)
-  prove @has_changed_only_involved(id, old self)
-  prove @has_marked_pipes(id, old self)
-  prove @has_answered_reader(id, old self)
-  prove @has_counted_signals(id, old self)
-  prove @has_tracked_answers(id, old self)
 }
 
 // The server's answer to a held question or list will show the world as it is when that's sent.

@@ -1,4 +1,5 @@
-// Terms for the claims of the kernel's helpers, which are steps on the way to those in rules.stet.
+// Terms and a lemma for the claims of the kernel's helpers, which are steps on the way to those in
+// rules.stet.
 
 part of kernel
 
@@ -27,6 +28,87 @@ spec fn Kernel.may_run_handler(self, id: TaskId) -> Bool {
 // Whether this is an ordinary read, of an open pipe that has no message.
 spec fn Kernel.would_read_nothing(self, id: TaskId) -> Bool {
   @call_of(id) is some(:read(pipe)) and @pipes.get(pipe.index)?.blocks_readers() == true
+}
+
+// A call has two halves. First its guesses spread, and then it's carried out. Between them, they
+// keep the rules for a whole call.
+proof fn joins_halves_of_call<P: Program, W: World>(
+  id: TaskId,
+  was: Kernel<P, W>,
+  ready: Kernel<P, W>,
+  done: Kernel<P, W>,
+) {
+  require id.index < was.tasks.size,
+    ready.has_spread_guesses(id, was),
+    done.has_carried_out(id, ready)
+  claim done.has_made_call(id, was)
+
+  prove ready.call_of(id) == was.call_of(id)
+  prove ready.target_of_call(id) == was.target_of_call(id)
+  prove ready.child_of_call(id) == was.child_of_call(id)
+  prove if was.target_of_call(id) is some(index) {
+    ready.tasks[id.index].history.mask.covers(ready.tasks[index].history.mask)
+  }
+
+  prove if was.call_of(id) is some(:check(_) | :ask_ahead(_) | :print(_) | :submit(_)) {
+    ready.tasks[id.index].history.mask == was.tasks[id.index].history.mask
+  }
+
+  prove done.has_guarded_output(id, was)
+  prove done.has_passed_on_guesses(id, was)
+  prove done.has_checkpointed_tasks(id, was)
+  prove done.has_changed_only_involved(id, was)
+  prove done.has_marked_pipes(id, was)
+  prove done.has_answered_reader(id, was)
+  prove done.has_counted_signals(id, was)
+  prove done.has_tracked_answers(id, was)
+}
+
+// Whether this footprint has the guesses behind a task's call, and changes no task but its target.
+spec fn Kernel.has_footprint(self, id: TaskId, footprint: Footprint) -> Bool {
+  caller = @tasks.get(id.index) else return false
+  target: Int? = if footprint.changes is some(:task(other)) { other.index } else { none }
+  footprint.guesses == caller.history.mask.union(@guesses_found_by(id))
+    and target == @target_of_call(id)
+}
+
+// The first half gives the call's guesses to its caller and its target, and does nothing else.
+spec fn Kernel.has_spread_guesses(self, id: TaskId, was: Kernel<P, W>) -> Bool {
+  caller = was.tasks.get(id.index) else return false
+  guesses = caller.history.mask.union(was.guesses_found_by(id))
+  @tasks.size == was.tasks.size
+    and @is_silent_since(was)
+    and identical(@pipes, was.pipes)
+    and @unborn == was.unborn
+    and @guesses.open == was.guesses.open
+    and @settings.questions_are_harmless == was.settings.questions_are_harmless
+    and (was.call_of(id) is not some(:check(_))
+      or identical(@tasks[id.index].history, caller.history))
+    and every i, task in was.tasks {
+      if i == id.index or was.target_of_call(id) == i {
+        @tasks[i].history.mask == task.history.mask.union(guesses)
+          and @tasks[i].has_memory_of(task)
+          and @tasks[i].is_checkpointed_since(task, false)
+      } else {
+        identical(@tasks[i], task)
+      }
+    }
+}
+
+// The second half keeps each rule in `has_made_call`, except that it has few guesses left to pass
+// on.
+spec fn Kernel.has_carried_out(self, id: TaskId, was: Kernel<P, W>) -> Bool {
+  id.index < was.tasks.size <= @tasks.size
+    and @has_guarded_output(id, was)
+    and @has_kept_guesses(id, was)
+    and @tasks[id.index].history.mask
+      == was.tasks[id.index].history.mask.union(@guesses_made_since(was))
+    and @has_checkpointed_tasks(id, was)
+    and @has_changed_only_involved(id, was)
+    and @has_marked_pipes(id, was)
+    and @has_answered_reader(id, was)
+    and @has_counted_signals(id, was)
+    and @has_tracked_answers(id, was)
 }
 
 // Once guesses have spread to a call's tasks, only a new guess or a new child adds to them.
