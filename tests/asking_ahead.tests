@@ -1,7 +1,9 @@
 // The cases of the ticket that added `:ask_ahead`, in its order.
 
 import runahead { Answer, Machine, Report, Run, Settings, World }
-import ./helpers { Line, Script, ask_ahead, check, new_machine, print, read_from, script, work }
+import ./helpers {
+  Line, ScriptMachine, ask_ahead, check, new_machine, print, read_from, script, submit, work,
+}
 
 // A file is at version 1 until the time that it changes, and an answer takes 100 ms unless it's
 // given another delay. Everything is logged with its time in whole milliseconds.
@@ -30,12 +32,12 @@ fn with_changed(file: Str, time: Duration = 0s) -> Server {
 
 data Night { log: List<Text>, report: Report, run: Run }
 
-fn night_of(machine: Machine<Script>, take server: Server = Server {}) -> Night {
+fn night_of(machine: ScriptMachine, take server: Server = Server {}) -> Night {
   report = machine.run(edit server)
   Night { log: server.log, run: report.with_guesses, report }
 }
 
-fn job(lines: [Line], settings: Settings = Settings {}) -> Machine<Script> {
+fn job(lines: [Line], settings: Settings = Settings {}) -> ScriptMachine {
   var machine = new_machine(settings)
   machine.spawn(script(lines))
   machine
@@ -47,7 +49,7 @@ fn Night.hits_and_misses(self) -> (Int, Int) {
 
 fn Night.asked_and_unused(self) -> (Int, Int) { (@run.asked_ahead, @run.unused_answers) }
 
-fn three_files(settings: Settings = Settings {}) -> Machine<Script> {
+fn three_files(settings: Settings = Settings {}) -> ScriptMachine {
   job(
     [
       ask_ahead(["a", "b", "c"]),
@@ -84,7 +86,7 @@ test "2: a wrong guess about a listed file asks nothing again" {
   expect night.run.guesses == 3 and night.run.wrong_guesses == 1
 }
 
-fn indexed_job(settings: Settings = Settings {}) -> Machine<Script> {
+fn indexed_job(settings: Settings = Settings {}) -> ScriptMachine {
   job(
     [
       check("index"),
@@ -151,7 +153,7 @@ test "6: a child has none of its parent's answers, and an unused one doesn't pro
   expect night.hits_and_misses() == (2, 0) and night.asked_and_unused() == (2, 1)
 }
 
-fn job_and_ledger() -> Machine<Script> {
+fn job_and_ledger() -> ScriptMachine {
   var machine = new_machine()
   pipe = machine.add_pipe(2)
   machine.spawn(script([

@@ -225,7 +225,7 @@ test "a job that kills itself on a guess stays dead only if the guess is right" 
 
   var machine = new_machine()
   job = machine.spawn(script([]))
-  machine.program(job) = script([check(file), :if_unchanged(:kill(job)), print("alive")])
+  machine.set_program(job, script([check(file), :if_unchanged(:kill(job)), print("alive")]))
   machine.spawn(script([join(job), :print_replies]))
   expect seen_outside(machine)[1..] == lines and run_of(machine).tasks_restored == restored
 }

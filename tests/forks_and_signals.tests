@@ -8,7 +8,7 @@ test "a child starts with a copy of its parent's memory, and the parent can wait
   machine.spawn(script([
     check("new"),
     :fork([work(10), :print_replies, exit(7)]),
-    :join_relative,
+    :join_child,
     :print_replies,
   ]))
   expect seen_outside(machine)

@@ -1,5 +1,7 @@
 import runahead { Call, Settings }
-import ./helpers { check, new_machine, print, run_of, script, seen_outside, submit, work }
+import ./helpers {
+  check, check_call, new_machine, print, run_of, script, seen_outside, submit, work,
+}
 
 const harmless = Settings { questions_are_harmless: true }
 
@@ -32,7 +34,7 @@ test "the answer to a question that was undone is ignored, though its slot is in
   var machine = new_machine(harmless)
   machine.spawn(script([
     check("new"),
-    :if_unchanged(ask("new slow")),
+    :if_unchanged(check_call(machine.predictor, "new slow")),
     check("a slow"),
     check("b slow"),
   ]))
@@ -49,14 +51,18 @@ test "a task keeps no more than its share of guesses open" {
 
 test "a run doesn't wait for the answer to a question that was undone" {
   var machine = new_machine(Settings { ..harmless, guesses_per_task: 1 })
-  machine.spawn(script([check("new"), :if_unchanged(ask("old slow"))]))
+  machine.spawn(script([check("new"), :if_unchanged(check_call(machine.predictor, "old slow"))]))
   expect seen_outside(machine) == ["0 ask new", "0 ask old slow"]
   expect run_of(machine).elapsed.ms() == 100
 }
 
 test "a predictor doesn't learn from a question that was undone, however busy its asker is" {
   var machine = new_machine(Settings { ..harmless, guesses_per_task: 1 })
-  machine.spawn(script([check("new"), :if_unchanged(ask("old slow")), work(each(0, 500))]))
+  machine.spawn(script([
+    check("new"),
+    :if_unchanged(check_call(machine.predictor, "old slow")),
+    work(each(0, 500)),
+  ]))
   predictor = run_of(machine).predictors[0]
   expect predictor.misses == 1 and predictor.hits == 0
 }
@@ -66,9 +72,4 @@ test "one task can have all 64 guesses open, and go back through them" {
   machine.spawn(script([check("new slow")].list() + List.filled(70, check("old slow"))))
   run = run_of(machine)
   expect run.peak_space == 64 and run.guesses == 64 + 69 and run.right_guesses == 69
-}
-
-fn ask(file: Str) -> Call {
-  :call(call) = check(file) else panic("a check is a plain call")
-  call
 }

@@ -3,8 +3,8 @@
 
 import runahead { Answer, Machine, PipeId, Settings, World }
 import ./helpers {
-  Line, Script, ask_ahead, check, close, join, kill, new_machine, print, read_from, script, signal,
-  submit, try_read, work, write,
+  Line, Script, ScriptMachine, ask_ahead, check, close, join, kill, new_machine, print, read_from,
+  script, signal, submit, try_read, work, write,
 }
 
 // Each order but "unlock" puts "day" at version 2, and that one puts it back at 1. An answer takes
@@ -26,13 +26,13 @@ Books is World {
   }
 }
 
-fn log_of(machine: Machine<Script>) -> List<Text> {
+fn log_of(machine: ScriptMachine) -> List<Text> {
   var books = Books {}
   expect machine.run(edit books).with_guesses.outcome == :finished
   books.log
 }
 
-fn lines_of(machine: Machine<Script>) -> List<Text> {
+fn lines_of(machine: ScriptMachine) -> List<Text> {
   log_of(machine).filter(entry => entry.contains("show"))
 }
 
@@ -86,7 +86,7 @@ test "a try that waits for a held question goes on as soon as it would find the 
 fn with_desk(
   call: fn(PipeId) -> Line,
   settings: Settings = Settings {},
-) -> (Machine<Script>, PipeId) {
+) -> (ScriptMachine, PipeId) {
   var machine = new_machine(settings)
   pipe = machine.add_pipe(2)
   machine.spawn(script([work(50), call(pipe), submit("sign off")]))

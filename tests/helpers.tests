@@ -10,10 +10,9 @@ pub const endless = Duration.from_seconds(Int.max_value())
 
 pub type Line =
   | call(Call)
-  | fork(List<Line>)  // The child follows these lines, and the parent goes on with its own.
-  | join_relative     // A relative is the other task in the latest fork.
-  | signal_relative(Int)
-  | kill_relative
+  | check(Text)             // Checks a file, with the predictor that its machine gave the script.
+  | fork(List<Line>)        // The child follows these lines, and the parent goes on with its own.
+  | join_child              // Joins the child of the latest fork.
   | if_unchanged(Call)      // This call is skipped unless the task's latest check said so.
   | if_changed(List<Line>)  // If that said "changed", these lines take the place of the rest.
   | write_reply(PipeId)     // Writes the latest reply, apart from `:done`.
@@ -26,7 +25,8 @@ pub data Script {
   lines: List<Line>,
   next: Size = 0,
   replies: List<Text> = [],
-  relative: TaskId? = none,
+  predictor: PredictorId? = none,
+  child: TaskId? = none,
   was_unchanged: Bool = false,
   fatal: List<Text> = [],  // It panics on hearing these replies and signals in a row.
   loops: Bool = false,     // Or else it loops forever then.
@@ -35,7 +35,7 @@ pub data Script {
 pub Script is Program {
   fn step(edit self, reply: Reply) -> Call {
     if reply is not :started | :done { @hear(describe(reply)) }
-    if reply is :parent_of(other) | :child_of(other) { @relative = other }
+    if reply is :parent_of(child) { @child = child }
     if reply is :child_of(_) and @lines[@next - 1] is :fork(lines) {
       @lines = copy lines
       @next = 0
@@ -47,6 +47,7 @@ pub Script is Program {
     @next += 1
     match line {
       :call(call) | :if_unchanged(call) => call
+      :check(file) => check_call(@predictor else panic("a ScriptMachine sets it"), file)
       :if_changed(lines) => {
         if not @was_unchanged { (@lines, @next) = (copy lines, 0) }
         @step(:done)
@@ -54,9 +55,7 @@ pub Script is Program {
       :write_reply(pipe) => :write(pipe, @latest_reply())
       :print_latest_reply => :print(@latest_reply())
       :fork(_) => :fork
-      :join_relative => :join(@latest_relative())
-      :signal_relative(number) => :signal(@latest_relative(), number)
-      :kill_relative => :kill(@latest_relative())
+      :join_child => :join(@child else panic("the script has forked"))
       :print_replies => :print(@replies.join(" "))
       :submit_replies => :submit(@replies.join(" "))
     }
@@ -74,7 +73,6 @@ fn Script.hear(edit self, take news: Text) {
 }
 
 fn Script.latest_reply(self) -> Text { @replies.last() else panic("the script has had a reply") }
-fn Script.latest_relative(self) -> TaskId { @relative else panic("the script has forked") }
 
 fn describe(reply: Reply) -> Text {
   match reply {
@@ -108,16 +106,12 @@ pub fn signal(task: TaskId, number: Int) -> Line { :call(:signal(task, number)) 
 pub fn pause() -> Line { :call(:pause) }
 pub fn kill(task: TaskId) -> Line { :call(:kill(task)) }
 pub fn exit(code: Int) -> Line { :call(:exit(code)) }
+pub fn check(file: Str) -> Line { :check(file) }
+pub fn check_with(predictor: PredictorId, file: Str) -> Line { :call(check_call(predictor, file)) }
 
 // The caller has version 1 of every file.
-pub fn check_with(predictor: PredictorId, file: Str) -> Line {
-  :call(:check(Check { predictor, file, version: 1 }))
-}
-
-// Uses the predictor that `new_machine` adds, which is the first on its machine.
-pub fn check(file: Str) -> Line {
-  var machine = Machine<Script>.new()
-  check_with(machine.add_predictor("files"), file)
+pub fn check_call(predictor: PredictorId, file: Str) -> Call {
+  :check(Check { predictor, file, version: 1 })
 }
 
 // Files whose names start with "new" are at version 2, "blank" is at 0, and the rest are at 1. It
@@ -148,21 +142,42 @@ pub Recorder is World {
   }
 }
 
-pub fn new_machine(settings: Settings = Settings {}) -> Machine<Script> {
+// A machine with one predictor to begin with, which it gives to each script for its checks.
+pub type ScriptMachine { machine: Machine<Script>, pub readonly predictor: PredictorId }
+
+pub fn new_machine(settings: Settings = Settings {}) -> ScriptMachine {
   var machine = Machine<Script>.new(settings)
-  _ = machine.add_predictor("files")
-  machine
+  predictor = machine.add_predictor("files")
+  ScriptMachine { machine, predictor }
 }
 
-pub fn report_of(machine: Machine<Script>) -> Report {
+pub fn ScriptMachine.spawn(edit self, program: Script) -> ignorable TaskId {
+  @machine.spawn(Script { ..program, predictor: @predictor })
+}
+
+// For a script that names its own task, or one that's spawned later.
+pub fn ScriptMachine.set_program(edit self, task: TaskId, program: Script) {
+  @machine.program(task) = Script { ..program, predictor: @predictor }
+}
+
+pub fn ScriptMachine.add_pipe(edit self, capacity: Size) -> PipeId { @machine.add_pipe(capacity) }
+
+pub fn ScriptMachine.add_predictor(edit self, name: Str) -> PredictorId {
+  @machine.add_predictor(name)
+}
+
+pub fn ScriptMachine.stop_guessing(edit self) { @machine.settings.guesses_per_task = 0 }
+pub fn ScriptMachine.run<W: World>(self, edit world: W) -> Report { @machine.run(edit world) }
+
+pub fn report_of(machine: ScriptMachine) -> Report {
   var world = Recorder {}
   machine.run(edit world)
 }
 
-pub fn run_of(machine: Machine<Script>) -> Run { report_of(machine).with_guesses }
+pub fn run_of(machine: ScriptMachine) -> Run { report_of(machine).with_guesses }
 
 // Runs a machine, and returns what the outside saw.
-pub fn seen_outside(machine: Machine<Script>) -> List<Text> {
+pub fn seen_outside(machine: ScriptMachine) -> List<Text> {
   var world = Recorder {}
   _ = machine.run(edit world)
   world.log

@@ -5,8 +5,8 @@ import runahead { Machine, Report, Settings }
 import runtime
 import sim
 import ./helpers {
-  Line, Recorder, Script, check, close, exit, join, new_machine, print, read_from, script, signal,
-  try_read, work, write,
+  Line, Recorder, Script, ScriptMachine, check, close, exit, join, new_machine, print, read_from,
+  script, signal, try_read, work, write,
 }
 
 test "a job that loops forever on a wrong guess gets the real answer, and others go on meanwhile" {
@@ -32,7 +32,7 @@ type Route =
   | handler_of_guessing_target
 
 // A guesser misleads a victim, which then loops forever or panics.
-fn misled(route: Route, loops: Bool) -> Machine<Script> {
+fn misled(route: Route, loops: Bool) -> ScriptMachine {
   var machine = new_machine(Settings { keeps_trace: true })
   pipe = machine.add_pipe(1)
   (guesser, victim) = (machine.spawn(script([])), machine.spawn(script([])))
@@ -53,12 +53,12 @@ fn misled(route: Route, loops: Bool) -> Machine<Script> {
     :if_changed([write(pipe, "fresh"), :print_replies]),
     deed,
   ]
-  machine.program(guesser) = Script { lines: guesser_lines, fatal, loops }
-  machine.program(victim) = Script { lines: lines + [:print_replies], fatal, loops }
+  machine.set_program(guesser, Script { lines: guesser_lines, fatal, loops })
+  machine.set_program(victim, Script { lines: lines + [:print_replies], fatal, loops })
   machine
 }
 
-fn outcome_of(machine: Machine<Script>) -> (Report, Recorder) {
+fn outcome_of(machine: ScriptMachine) -> (Report, Recorder) {
   var world = Recorder {}
   report = machine.run(edit world)
   (report, world)

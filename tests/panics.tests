@@ -5,20 +5,20 @@ import runtime
 import sim
 import tasks
 import ./helpers {
-  Recorder, Script, check, fragile, new_machine, pause, print, read_from, report_of, script,
+  Recorder, ScriptMachine, check, fragile, new_machine, pause, print, read_from, report_of, script,
   seen_outside, signal, work, write,
 }
 
 // The job has no copy of the file, so it can't be told that the file is unchanged.
-fn first_night(file: Str) -> Machine<Script> {
-  var machine = Machine<Script>.new()
-  question = Check { predictor: machine.add_predictor("files"), file, version: 0 }
+fn first_night(file: Str) -> ScriptMachine {
+  var machine = new_machine()
+  question = Check { predictor: machine.predictor, file, version: 0 }
   machine.spawn(fragile(["unchanged"], [:call(:check(question)), :print_replies]))
   machine.spawn(script([work(50), print("unrelated")]))
   machine
 }
 
-fn expect_fatal_panic(machine: Machine<Script>, message: Str = "the script heard something fatal") {
+fn expect_fatal_panic(machine: ScriptMachine, message: Str = "the script heard something fatal") {
   expect tasks.isolated(() => seen_outside(machine)) fails tasks.StopReport { reason: :panic, .. }
   expect runtime.last_stop()?.message == message
 }
@@ -134,7 +134,7 @@ test "a step that still panics once its guess is right ends the run" {
   machine.spawn(script([work(50), write(pipe, "7")]))
   machine.spawn(fragile(["none"], [read_from(pipe)]))
   expect_fatal_panic(machine)
-  machine.settings.guesses_per_task = 0
+  machine.stop_guessing()
   expect report_of(machine).with_guesses.outcome == :finished
 }
 
@@ -144,12 +144,12 @@ test "so does a handler" {
   target = machine.spawn(fragile(["signal:1"], [work(120)]))
   machine.spawn(script([check("old"), work(50), signal(target, 1)]))
   expect_fatal_panic(machine)
-  machine.settings.guesses_per_task = 0
+  machine.stop_guessing()
   expect report_of(machine).with_guesses.outcome == :finished
 }
 
 // Only a wrong guess leads this job to ask about the file at which the world panics.
-fn misled_asker(settings: Settings) -> Machine<Script> {
+fn misled_asker(settings: Settings) -> ScriptMachine {
   var machine = new_machine(settings)
   machine.spawn(script([
     check("new"),

@@ -66,7 +66,7 @@ test "a child starts with no saved signal, and a pause doesn't run the handler a
 test "a task's signal to itself ends its own pause, and joining itself leaves it stuck" {
   var machine = new_machine()
   task = machine.spawn(script([]))
-  machine.program(task) = script([signal(task, 1), pause(), print("woke"), join(task)])
+  machine.set_program(task, script([signal(task, 1), pause(), print("woke"), join(task)]))
   expect seen_outside(machine) == ["0 show woke"]
 
   report = report_of(machine)

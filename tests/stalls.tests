@@ -112,8 +112,14 @@ test "two tasks that signal each other both wait until one of them is certain" {
   var machine = new_machine()
   first = machine.spawn(script([]))
   second = machine.spawn(script([work(10), check("old slow"), signal(first, 1)]))
-  machine.program(first) =
-    script([check("old"), check("old"), work(5), signal(second, 2), work(400), print("done")])
+  machine.set_program(first, script([
+    check("old"),
+    check("old"),
+    work(5),
+    signal(second, 2),
+    work(400),
+    print("done"),
+  ]))
   expect seen_outside(machine).last() == "600 show done"
 }
 

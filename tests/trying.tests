@@ -2,7 +2,7 @@
 
 import runahead { Call, Machine, PipeId, Program, Reply, Settings }
 import ./helpers {
-  Line, Recorder, Script, check, close, kill, new_machine, print, read_from, run_of, script,
+  Line, Recorder, ScriptMachine, check, close, kill, new_machine, print, read_from, run_of, script,
   seen_outside, try_read, work, write,
 }
 
@@ -159,10 +159,7 @@ test "a try that waits for its held question still waits when another task takes
 
 // Until 100 ms, space is short and these messages depend on a guess. So a reader that came first is
 // left in the queue, though the pipe has a message for it.
-fn with_queued_reader(
-  capacity: Size,
-  writes: fn(PipeId) -> List<Line>,
-) -> (Machine<Script>, PipeId) {
+fn with_queued_reader(capacity: Size, writes: fn(PipeId) -> List<Line>) -> (ScriptMachine, PipeId) {
   var machine = new_machine(Settings { checkpoint_space: 3 })
   pipe = machine.add_pipe(capacity)
   machine.spawn(script([read_from(pipe), :print_latest_reply]))
