@@ -1,40 +1,21 @@
 // The cases of the ticket that added `:ask_ahead`, in its order.
 
-import runahead { Answer, Machine, Report, Run, Settings, World }
+import runahead { Report, Run, Settings }
 import ./helpers {
-  Line, ScriptMachine, ask_ahead, check, new_machine, print, read_from, script, submit, work,
+  Line, Recorder, ScriptMachine, ask_ahead, check, new_machine, print, read_from, script, work,
 }
 
-// A file is at version 1 until the time that it changes, and an answer takes 100 ms unless it's
-// given another delay. Everything is logged with its time in whole milliseconds.
-data Server {
-  changes: Map<Text, Duration> = Map(),
-  delays: Map<Text, Duration> = Map(),
-  log: List<Text> = [],
-}
-
-Server is World {
-  fn version_of(edit self, file: Str, now: Duration) -> Answer {
-    @log.push("{now.ms()} ask {file}")
-    has_changed = @changes.get(file) is some(time) and time <= now
-    Answer { value: 1 + Int(has_changed), delay: max(@delays.get(file) else 100ms, 0s) }
-  }
-
-  fn show(edit self, line: Str, now: Duration) { @log.push("{now.ms()} show {line}") }
-  fn submit(edit self, _order: Str, _now: Duration) -> Answer { panic("nobody places an order") }
-}
-
-fn with_changed(file: Str, time: Duration = 0s) -> Server {
-  var server = Server {}
-  server.changes[file] = time
-  server
+fn with_changed(file: Str, time: Duration = 0s) -> Recorder {
+  var world = Recorder {}
+  world.changes[file] = time
+  world
 }
 
 data Night { log: List<Text>, report: Report, run: Run }
 
-fn night_of(machine: ScriptMachine, take server: Server = Server {}) -> Night {
-  report = machine.run(edit server)
-  Night { log: server.log, run: report.with_guesses, report }
+fn night_of(machine: ScriptMachine, take world: Recorder = Recorder {}) -> Night {
+  report = machine.run(edit world)
+  Night { log: world.log, run: report.with_guesses, report }
 }
 
 fn job(lines: [Line], settings: Settings = Settings {}) -> ScriptMachine {
@@ -115,9 +96,9 @@ test "3: if questions are harmless, it's sent at once" {
 }
 
 test "4: an answer that was used on a wrong guess is there again, and isn't scored again" {
-  var server = with_changed("x")
-  server.delays["a"] = 10ms
-  night = night_of(job([ask_ahead(["a"]), check("x"), work(20), check("a"), print("end")]), server)
+  var world = with_changed("x")
+  world.delays["a"] = 10ms
+  night = night_of(job([ask_ahead(["a"]), check("x"), work(20), check("a"), print("end")]), world)
   expect night.log == ["0 ask a", "0 ask x", "120 show end"]
   expect night.run.guesses == 1 and night.hits_and_misses() == (1, 1)
   expect night.asked_and_unused() == (1, 0)
@@ -141,11 +122,11 @@ test "5: a later list replaces an unused answer" {
 }
 
 test "6: a child has none of its parent's answers, and an unused one doesn't prolong the run" {
-  var server = Server {}
-  server.delays["b"] = 500ms
+  var world = Recorder {}
+  world.delays["b"] = 500ms
   night = night_of(
     job([ask_ahead(["a", "b"]), :fork([check("a"), print("end")]), check("a"), print("end")]),
-    server,
+    world,
   )
 
   expect night.log == ["0 ask a", "0 ask b", "0 ask a", "100 show end", "100 show end"]

@@ -1,33 +1,15 @@
 // The server hears a held question or list later than its task asked it. The calls that follow it
 // mustn't find an earlier world than its answer shows.
 
-import runahead { Answer, Machine, PipeId, Settings, World }
+import runahead { PipeId, Settings }
 import ./helpers {
-  Line, Script, ScriptMachine, ask_ahead, check, close, join, kill, new_machine, print, read_from,
-  script, signal, submit, try_read, work, write,
+  Line, Recorder, Script, ScriptMachine, ask_ahead, check, close, join, kill, new_machine, print,
+  read_from, script, signal, submit, try_read, work, write,
 }
 
-// Each order but "unlock" puts "day" at version 2, and that one puts it back at 1. An answer takes
-// 100 ms, and an order 5 ms. Everything is logged with its time in whole milliseconds.
-data Books { day: Int = 1, log: List<Text> = [] }
-
-Books is World {
-  fn version_of(edit self, file: Str, now: Duration) -> Answer {
-    @log.push("{now.ms()} ask {file}")
-    Answer { value: if file == "day" { @day } else { 1 }, delay: 100ms }
-  }
-
-  fn show(edit self, line: Str, now: Duration) { @log.push("{now.ms()} show {line}") }
-
-  fn submit(edit self, order: Str, now: Duration) -> Answer {
-    @log.push("{now.ms()} submit {order}")
-    @day = if order == "unlock" { 1 } else { 2 }
-    Answer { value: 1, delay: 5ms }
-  }
-}
-
+// Each order but "unlock" puts "day" at version 2, and that one puts it back at 1.
 fn log_of(machine: ScriptMachine) -> List<Text> {
-  var books = Books {}
+  var books = Recorder { changed_by_orders: "day", order_delay: 5ms }
   expect machine.run(edit books).with_guesses.outcome == :finished
   books.log
 }

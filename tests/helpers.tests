@@ -114,11 +114,14 @@ pub fn check_call(predictor: PredictorId, file: Str) -> Call {
   :check(Check { predictor, file, version: 1 })
 }
 
-// Files whose names start with "new" are at version 2, "blank" is at 0, and the rest are at 1. It
-// panics if it's asked about "missing". An answer takes 100 ms, or 300 ms if the name ends with
-// "slow". Everything is logged with its time in whole milliseconds.
+// Files whose names start with "new" are at version 2, "blank" is at 0, and the rest are at 1 until
+// they're changed. It panics if it's asked about "missing". An answer takes 100 ms, or 300 ms if
+// the name ends with "slow". Everything is logged with its time in whole milliseconds.
 pub data Recorder {
-  delays: Map<Text, Span> = Map(),  // For the files whose answers take some other time.
+  changes: Map<Text, Duration> = Map(),  // When each of these files goes to version 2.
+  delays: Map<Text, Span> = Map(),       // For the files whose answers take some other time.
+  order_delay: Span = 10ms,
+  changed_by_orders: Text? = none,  // Each order changes this file, but "unlock" changes it back.
   log: List<Text> = [],
   orders: Int = 0,
 }
@@ -127,8 +130,9 @@ pub Recorder is World {
   fn version_of(edit self, file: Str, now: Duration) -> Answer {
     if file == "missing" { panic("the server has no such file") }
     @log.push("{now.ms()} ask {file}")
+    has_changed = file.starts_with("new") or (@changes.get(file) is some(time) and time <= now)
     Answer {
-      value: if file.starts_with("new") { 2 } else if file == "blank" { 0 } else { 1 },
+      value: if has_changed { 2 } else if file == "blank" { 0 } else { 1 },
       delay: @delays.get(file) else if file.ends_with("slow") { 300ms } else { 100ms },
     }
   }
@@ -137,8 +141,12 @@ pub Recorder is World {
 
   fn submit(edit self, order: Str, now: Duration) -> Answer {
     @log.push("{now.ms()} submit {order}")
+    if @changed_by_orders is some(file) {
+      if order == "unlock" { _ = @changes.swap_remove(file) } else { @changes[file] = now }
+    }
+
     @orders += 1
-    Answer { value: @orders, delay: 10ms }
+    Answer { value: @orders, delay: @order_delay }
   }
 }
 
