@@ -20,7 +20,7 @@ test "output is released by the last of its guesses, in order" {
   expect outbox.held.is_empty()
 }
 
-test "one wrong guess is enough to drop it" {
+test "one wrong guess is enough to drop held output" {
   var outbox = three_lines()
   outbox.discard(Mask.only(1))
   expect outbox.confirm(2) == [:line("c")]

@@ -4,7 +4,7 @@
 import runahead { PipeId, Settings }
 import ./helpers {
   Line, Recorder, Script, ScriptMachine, ask_ahead, check, close, join, kill, new_machine, print,
-  read_from, script, signal, submit, try_read, work, write,
+  read_from, script, seen_outside, signal, submit, try_read, work, write,
 }
 
 // Each order but "unlock" puts "day" at version 2, and that one puts it back at 1.
@@ -91,10 +91,25 @@ test "a ledger whose list shows the sign-off finds the figure that was written f
   expect lines_of(machine) == [line] and log_of(machine).has("50 submit sign off")
 }
 
-test "and can't write to a pipe that was closed first" {
+test "a ledger whose list shows the sign-off can't write to a pipe that was closed first" {
   var (machine, pipe) = with_desk(pipe => close(pipe))
   machine.spawn(after_list([write(pipe, "late"), check("day"), :print_replies]))
   expect lines_of(machine) == ["200 show unchanged closed changed:2"]
+}
+
+test "no write after a held list goes ahead until it's sent, even before a check of its file" {
+  var machine = new_machine()
+  pipe = machine.add_pipe(2)
+  machine.spawn(script([
+    check("old"),
+    ask_ahead(["a"]),
+    write(pipe, "1"),
+    check("a"),
+    write(pipe, "2"),
+  ]))
+  machine.spawn(script([read_from(pipe), work(110), print("1"), read_from(pipe), print("2")]))
+  machine.spawn(script([work(50), read_from(pipe), work(150), print("other")]))
+  expect seen_outside(machine)[..4] == ["0 ask old", "100 ask a", "210 show 1", "250 show other"]
 }
 
 test "a held list holds up a child" {
@@ -107,7 +122,7 @@ test "a held list holds up a child" {
   expect lines_of(machine) == ["100 show figure", "200 show changed:2"]
 }
 
-test "so it does a task that joins, signals or kills the one that made it" {
+test "a held list holds up a task that joins, signals or kills the one that made it" {
   var (machine, pipe) = with_desk(pipe => write(pipe, "figure"))
   ledger = machine.spawn(after_list([work(each(0, 20))]))
   call = each(join(ledger), signal(ledger, 1), kill(ledger))

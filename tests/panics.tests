@@ -138,7 +138,7 @@ test "a step that still panics once its guess is right ends the run" {
   expect report_of(machine).with_guesses.outcome == :finished
 }
 
-test "so does a handler" {
+test "a handler that still panics once its guess is right ends the run" {
   sim.allow_panics(2)
   var machine = new_machine()
   target = machine.spawn(fragile(["signal:1"], [work(120)]))

@@ -1,4 +1,4 @@
-// The cases of the ticket that added `:try_read`, in its order, and then its other rules.
+// A try takes a message as a read does, but never waits for one to be written.
 
 import runahead { Call, Machine, PipeId, Program, Reply, Settings }
 import ./helpers {
@@ -112,7 +112,7 @@ test "finding a pipe empty depends on the guess that emptied it" {
   expect seen_outside(machine) == ["0 ask {file}", "100 show {reply}"]
 }
 
-test "so it waits if there's no space for its checkpoint, but not for a message" {
+test "a try at a pipe that a guess emptied waits for space, but not for a message" {
   var machine = new_machine(Settings { checkpoint_space: 2 })
   pipe = machine.add_pipe(2)
   machine.spawn(script([
@@ -175,14 +175,14 @@ test "a try waits behind a queued reader, and isn't passed by a later one" {
   expect run_of(machine).outcome == :stuck([late_reader])
 }
 
-test "it leaves the queue once the pipe is empty, and has no claim on a waiting writer's message" {
+test "a try leaves the queue once the pipe is empty, before a waiting writer refills it" {
   var (machine, pipe) = with_queued_reader(1, pipe => [write(pipe, "a"), write(pipe, "b")])
   machine.spawn(script([work(5), read_from(pipe), :print_replies]))
   machine.spawn(script([work(10), try_read(pipe), work(5), :print_replies]))
   expect seen_outside(machine) == ["0 ask old", "100 show a", "100 show b", "105 show empty"]
 }
 
-test "or once the message is taken back" {
+test "a try leaves the queue when the pipe's only message is taken back" {
   var machine = new_machine(Settings { checkpoint_space: 3 })
   pipe = machine.add_pipe(1)
   reader = machine.spawn(script([read_from(pipe)]))

@@ -61,7 +61,7 @@ test "orders keep their turns when another waiting task closes a pipe" {
   expect seen_outside(machine).last_items(2) == ["300 submit 1", "300 submit 3"]
 }
 
-test "a reader that can't take its turn, since its question is held, goes to the back" {
+test "a held reader has no place in the queue, and joins it when its question is sent" {
   var machine = new_machine()
   pipe = machine.add_pipe(1)
   machine.spawn(script([check("old"), check("old"), read_from(pipe), print("1")]))
@@ -81,7 +81,7 @@ test "a reader that can't take its turn, since its question is held, goes to the
     == ["10 show 2", "410 show 3", "420 show 1"]
 }
 
-test "it does so even if no message came while its question was held" {
+test "a held reader comes after the readers that came before its question was sent" {
   var machine = new_machine()
   pipe = machine.add_pipe(1)
   machine.spawn(script([check("old"), check("old"), read_from(pipe), print("held")]))
@@ -107,7 +107,7 @@ test "a queued reader isn't passed by newcomers that need less space" {
   expect report.without_guesses.outcome == :stuck([newcomer])
 }
 
-test "nor is a queued writer" {
+test "a queued writer isn't passed by a newcomer that needs less space" {
   var machine = new_machine(Settings { checkpoint_space: each(2, 3, 4) })
   pipe = machine.add_pipe(1)
   machine.spawn(script([write(pipe, "first"), write(pipe, "queued")]))
@@ -116,7 +116,7 @@ test "nor is a queued writer" {
   expect seen_outside(machine).last() == "200 show queued newcomer"
 }
 
-// These are the two ties that NOTES.md calls races.
+// These two are the tie that NOTES.md calls a race.
 test "a signal that waits for its target's turn is passed by a later kill of its sender" {
   var machine = new_machine(Settings { checkpoint_space: 3 })
   pipe = machine.add_pipe(1)
@@ -127,7 +127,7 @@ test "a signal that waits for its target's turn is passed by a later kill of its
   expect seen_outside(machine)[2..] == ["100 show closed"]
 }
 
-test "so is a kill that waits for its target's turn" {
+test "a kill that waits for its target's turn is passed by a later kill of its sender" {
   var machine = new_machine(Settings { checkpoint_space: 3 })
   pipe = machine.add_pipe(1)
   machine.spawn(script([work(1), read_from(pipe), close(pipe)]))
