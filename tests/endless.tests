@@ -1,7 +1,7 @@
 // Work or an answer that would never end is treated like any other that outlasts the run.
 
 import runahead { Run, Span }
-import ./audit { audited }
+import ./audit/audit { audited }
 import ./chaos { Kind, Setup, random_setup }
 import ./helpers { endless }
 

@@ -4,10 +4,10 @@
 
 import random
 import runahead { Call, Machine, PipeId, Reply, Settings, TaskId }
-import ./audit { audited }
+import ./audit/audit { audited }
 import ./chaos { FickleWorld, Habit, Setup, Wanderer, random_settings, version_after }
-import ./journal { Move }
-import ./plain { PlainPipe }
+import ./audit/journal { Move }
+import ./audit/plain { PlainPipe }
 
 // `after` has the positions of the calls that have to come before this one.
 data KeptCall { task: TaskId, call: Call, reply: Reply, after: List<Int> }

@@ -2,7 +2,7 @@
 // says what has to happen. It uses none of the real kernel's code.
 
 import runahead { Call, Ending, PipeId, Program, Reply, TaskId }
-import ./chaos { Wanderer }
+import ../chaos { Wanderer }
 
 pub type Status = ready(Reply) | in_call(Call) | over(Ending)
 

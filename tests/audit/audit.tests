@@ -3,8 +3,7 @@
 import runahead {
   Call, Check, PipeId, PredictorId, Reply, Report, Run, Settings, TaskId, TraceEntry,
 }
-import sim
-import ./chaos { Contact, Kind, Setup, random_setup }
+import ../chaos { Contact, Setup }
 import ./journal { Journal, Move, Thing }
 import ./plain { Plain, PlainPipe, PlainTask }
 import ./register { ListedAnswer, Register }
@@ -707,107 +706,4 @@ pub fn audited(take setup: Setup) -> Audited {
   auditor.expect_end(report.with_guesses)
   auditor.expect_totals(report.with_guesses)
   Audited { report, moves: auditor.journal.moves, ties: auditor.ties }
-}
-
-fn audit(kind: Kind, seed: Int, asks_ahead: Bool = false, tries: Bool = false) {
-  var setup = random_setup(kind, seed, asks_ahead, tries)
-  report = audited(setup).report
-
-  // A report's second run is in a world that's thrown away, so it's made again in one that isn't.
-  setup.machine.settings.guesses_per_task = 0
-  (run, baseline) = (report.with_guesses, audited(setup).report.with_guesses)
-  expect report.without_guesses == baseline and baseline.guesses == 0
-  if run.outcome == :finished and baseline.outcome == :finished {
-    expect report.time_gained() == baseline.elapsed - run.elapsed
-  } else {
-    expect report.time_gained() is none
-  }
-
-  expect report.work_repeated() == run.work_repeated
-}
-
-test "a random run is one that the plain kernel could have made" (seed: Int) {
-  audit(each(Kind.mixed, :narrow), seed, each(false, true), each(false, true))
-}
-
-// Some states come up in only one run in thousands.
-test "so is each of many more" {
-  set_time_limit(120s)
-  for seed in 0..3000 { audit(:mixed, seed) }
-}
-
-test "so is one in which a later call passes a waiting signal or kill, in a tie that's a race" {
-  (tie, seed, asks_ahead) = each(
-    (Tie.signal, 23_186, true),
-    (Tie.signal, 115_538, false),
-    (Tie.signal, 219_539, false),
-    (Tie.kill, 1_010_635, true),
-  )
-
-  audit(:mixed, seed, asks_ahead)
-  expect audited(random_setup(:mixed, seed, asks_ahead)).ties.has(tie)
-}
-
-test "so is each of many that make only a few kinds of call" {
-  set_time_limit(120s)
-  for seed in 0..3000 { audit(:narrow, seed) }
-}
-
-test "so is each of many with a crowd of tasks" {
-  set_time_limit(120s)
-  for seed in 0..100 { audit(:crowded, seed) }
-}
-
-test "so is each of many whose programs panic on wrong guesses" {
-  set_time_limit(120s)
-  for seed in 0..2000 {
-    sim.allow_panics(1000)
-    audit(:fragile, seed)
-  }
-}
-
-test "so is each of many that ask ahead" {
-  set_time_limit(120s)
-  for seed in 0..2000 { audit(:mixed, seed, asks_ahead: true) }
-}
-
-test "so is each of many that ask ahead, and make only a few other kinds of call" {
-  set_time_limit(120s)
-  for seed in 0..2000 { audit(:narrow, seed, asks_ahead: true) }
-}
-
-test "so is each of many with a crowd of tasks that ask ahead" {
-  set_time_limit(120s)
-  for seed in 0..60 { audit(:crowded, seed, asks_ahead: true) }
-}
-
-test "so is each of many whose programs ask ahead, and panic on wrong guesses" {
-  set_time_limit(120s)
-  for seed in 0..1000 {
-    sim.allow_panics(1000)
-    audit(:fragile, seed, asks_ahead: true)
-  }
-}
-
-test "so is each of many that try pipes" {
-  set_time_limit(120s)
-  for seed in 0..2000 { audit(:mixed, seed, asks_ahead: seed % 2 == 0, tries: true) }
-}
-
-test "so is each of many that try pipes, and mostly use those" {
-  set_time_limit(120s)
-  for seed in 0..3000 { audit(:narrow, seed, tries: true) }
-}
-
-test "so is each of many with a crowd of tasks that try pipes" {
-  set_time_limit(120s)
-  for seed in 0..60 { audit(:crowded, seed, tries: true) }
-}
-
-test "so is each of many whose programs try pipes, and panic on wrong guesses" {
-  set_time_limit(120s)
-  for seed in 0..1000 {
-    sim.allow_panics(1000)
-    audit(:fragile, seed, tries: true)
-  }
 }

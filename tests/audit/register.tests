@@ -2,7 +2,7 @@
 // kept with the open guesses that it rests on, and a wrong guess strikes out those that rest on it.
 
 import runahead { TaskId }
-import ./chaos { Contact }
+import ../chaos { Contact }
 
 // Its question is none while its list is held.
 pub data ListedAnswer { question: Contact? = none, turn: Int = 0, is_scored: Bool = false }
