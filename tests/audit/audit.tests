@@ -5,6 +5,8 @@ import runahead {
 }
 import ../chaos { Contact, Setup }
 import ./journal { Journal, Move, Thing }
+import ./output { Output, Owed }
+import ./panics { Panics }
 import ./plain { Plain, PlainPipe, PlainTask }
 import ./register { ListedAnswer, Register }
 import ./scoreboard { Record, Score, Scoreboard }
@@ -24,19 +26,6 @@ data OpenGuess {
 // The answer to a question that wasn't guessed at, which the trace doesn't mention when it arrives.
 data ComingAnswer { score: Score, turn: Int, guesses: Set<Int>, listed: Int? = none }
 
-// Something that the outside has to see when the last of its guesses is confirmed, and not before.
-data Owed {
-  what: Text,
-  guesses: Set<Int>,
-  settles: Int? = none,
-  listed: Int? = none,
-  takes_place: Bool = true,  // Of the files in a list, only the first does.
-}
-
-// A signal that may have been tried and taken back, and the guesses that are left of those behind
-// it.
-data FailedSignal { sender: TaskId, guesses: Set<Int> }
-
 // The waiting calls that a later one may pass, in the ties that NOTES.md calls races.
 pub type Tie = signal | kill
 
@@ -44,10 +33,10 @@ type Audit {
   settings: Settings,
   journal: Journal,
   timetable: Timetable = Timetable {},
-  contacts: Deque<Contact>,  // What the outside saw, and the audit hasn't yet accounted for.
+  output: Output,
+  panics: Panics = Panics.new(),
   now: Duration = 0s,
   open: Map<Int, OpenGuess> = Map(),
-  owed: List<Owed> = [],
   scoreboard: Scoreboard,
   register: Register = Register.new(),
   coming_answers: List<ComingAnswer> = [],
@@ -81,10 +70,6 @@ type Audit {
   stalled: List<TaskId> = [],
   just_blocked: Map<TaskId, Int> = Map(),
   ties: Set<Tie> = Set(),
-
-  // A panic leaves nothing in the trace, so these are all that may have happened.
-  failed_steps: Set<TaskId> = Set(),
-  failed_signals: List<FailedSignal> = [],
 }
 
 fn Audit.new(setup: Setup) -> Audit {
@@ -97,7 +82,7 @@ fn Audit.new(setup: Setup) -> Audit {
   Audit {
     settings: setup.machine.settings,
     journal: Journal { start: plain, present: plain },
-    contacts: Deque.of(setup.world.contacts),
+    output: Output.new(setup.world.contacts),
     scoreboard: Scoreboard {
       tolerated_misses: setup.machine.settings.tolerated_misses,
       records: Map.of(setup.predictors, id => (id, Record {})),
@@ -117,7 +102,7 @@ fn Audit.follow(edit self, entry: TraceEntry) {
     @reach(@timetable.ready_at(id), @turns.get(id) else 0)
     @call_turns[id] = @turn
     _ = @were_blocked.swap_remove(id)
-    @failed_signals.retain(signal => signal.sender != id)
+    @panics.forget_signal(id)
   }
 
   match entry.activity {
@@ -138,7 +123,7 @@ fn Audit.follow(edit self, entry: TraceEntry) {
     :rolled_back => {
       expect @to_roll_back.has(id)
       _ = @to_roll_back.swap_remove(id)
-      _ = @failed_steps.swap_remove(id)
+      @panics.forget_step(id)
       if @recovering.has(id) { @charge_for_rollback(id) }
     }
   }
@@ -232,23 +217,11 @@ fn Audit.note_stalls(edit self) {
     plain.tasks.keys().filter(id => @is_held_up(id) and not @queued.has(id) and not @aside.has(id))
 }
 
-// Notes the panics that may happen from now until `time`, if nothing else does.
-fn Audit.note_panics(edit self, time: Duration) {
-  for id, _ in @journal.present.tasks {
-    if @journal.present.step_would_panic(id) and @now <= @timetable.ready_at(id) <= time {
-      @failed_steps.add(id)
-    }
-
-    if @journal.present.handler_would_panic(id) {
-      guesses = @journal.guesses_behind(@journal.touched_by(id).0)
-      @failed_signals.push_unique(FailedSignal { sender: id, guesses })
-    }
-  }
-}
+fn Audit.note_panics(edit self, time: Duration) { @panics.note(@journal, @timetable, @now, time) }
 
 // A step that has panicked waits for just as long as its task depends on a guess.
 fn Audit.is_step_held(self, id: TaskId) -> Bool {
-  @failed_steps.has(id) and not @guesses_of(id).is_empty()
+  @panics.has_step(id) and not @guesses_of(id).is_empty()
 }
 
 // Nothing happens from now until `time`, apart from work and the answers that tasks are waiting
@@ -311,11 +284,12 @@ fn Audit.times_due(self) -> List<Duration> {
 fn Audit.guesses_of(self, id: TaskId) -> Set<Int> { @journal.guesses_behind([:task(id)]) }
 
 fn Audit.step(edit self, id: TaskId, call: Call) {
-  expect @timetable.ready_at(id) == @now or (@failed_steps.has(id) and not @is_step_held(id))
+  expect @timetable.ready_at(id) == @now or (@panics.has_step(id) and not @is_step_held(id))
   expect @timetable.work_left(id) == 0s
 
   // A step that's tried again has its turn from when it panicked, which the trace doesn't show.
-  if @failed_steps.swap_remove(id) { _ = @call_turns.swap_remove(id) }
+  if @panics.has_step(id) { _ = @call_turns.swap_remove(id) }
+  @panics.forget_step(id)
   _ = @recovering.swap_remove(id)
   @totals.calls += 1
   @journal.add(Move {
@@ -343,9 +317,9 @@ fn Audit.finish(edit self, id: TaskId, reply: Reply) {
       @timetable.book(id, Booking { guesses, work_ordered: span })
       delay = span
     }
-    :print(line) => @owed.push(Owed { what: "show {line}", guesses })
+    :print(line) => @output.owe(Owed { what: "show {line}", guesses })
     :submit(order) => {
-      receipt = @contact("submit {order}")
+      receipt = @output.expect_contact("submit {order}", @now)
       expect guesses.is_empty() and reply == :receipt(receipt.value)
       delay = receipt.due - @now
     }
@@ -384,7 +358,7 @@ fn Audit.finish_list(edit self, edit move: Move, files: [Text]) {
     if files[..at].has(file) { continue }
     listed = @register.list(move.task, file, move.guesses)
     move.listed.add(listed)
-    @owed.push(Owed { what: "ask {file}", guesses, listed, takes_place: at == 0 })
+    @output.owe(Owed { what: "ask {file}", guesses, listed, takes_place: at == 0 })
   }
 }
 
@@ -402,7 +376,7 @@ fn Audit.finish_check(edit self, edit move: Move, check: Check, reply: Reply) ->
     @open[number] = OpenGuess { owner: move.task, bit, check, listed }
     if listed is none {
       guesses = if @settings.questions_are_harmless { Set<Int>() } else { move.guesses }
-      @owed.push(Owed { what: "ask {check.file}", guesses, settles: number })
+      @output.owe(Owed { what: "ask {check.file}", guesses, settles: number })
     }
 
     move.guesses.add(number)
@@ -426,7 +400,7 @@ fn Audit.finish_unguessed(
     from_list = @register.answers[number]
     (from_list.question else panic("its list isn't held"), from_list.turn)
   } else {
-    (@contact("ask {check.file}"), @turn)
+    (@output.expect_contact("ask {check.file}", @now), @turn)
   }
 
   expect answer.what == "ask {check.file}"
@@ -479,9 +453,9 @@ fn Audit.confirm(edit self, verdict: Verdict) {
   @journal.confirm(verdict.guess)
   @timetable.confirm(verdict.guess)
   @register.confirm(verdict.guess)
-  for edit owed in @owed { _ = owed.guesses.swap_remove(verdict.guess) }
+  @output.confirm(verdict.guess)
   for edit answer in @coming_answers { _ = answer.guesses.swap_remove(verdict.guess) }
-  for edit signal in @failed_signals { _ = signal.guesses.swap_remove(verdict.guess) }
+  @panics.confirm(verdict.guess)
 }
 
 fn Audit.refute(edit self, verdict: Verdict) {
@@ -502,16 +476,15 @@ fn Audit.refute(edit self, verdict: Verdict) {
   @totals.tasks_restored += @to_roll_back.size
   @recovering.add_all(@to_roll_back)
   @recovering.retain(id => @journal.present.tasks.has(id))
-  @owed.retain(owed => not owed.guesses.has(verdict.guess))
+  @output.refute(verdict.guess)
   @coming_answers.retain(answer => not answer.guesses.has(verdict.guess))
-  @failed_signals.retain(signal => not signal.guesses.has(verdict.guess))
+  @panics.refute(verdict.guess)
   @open.retain((number, _) => @journal.moves.any(move => move.guesses.has(number)))
 }
 
 fn Audit.expect_owed_output(edit self) {
-  while @owed.find_where(owed => owed.guesses.is_empty()) is some(at) {
-    owed = @owed.remove(at)
-    (contact, turn) = (@contact(owed.what), @next_turn())
+  while @output.take_due() is some(owed) {
+    (contact, turn) = (@output.expect_contact(owed.what, @now), @next_turn())
     if owed.settles is some(number) and edit @open.get(number) is some(guess) {
       guess.question = contact
       guess.turn = turn
@@ -530,16 +503,9 @@ fn Audit.expect_owed_output(edit self) {
   }
 }
 
-// The next thing that the outside saw has to be this, and at this moment.
-fn Audit.contact(edit self, what: Str) -> Contact {
-  contact = @contacts.pop_front() else panic("the outside never saw {what}")
-  expect contact.what == what and contact.at == @now
-  contact
-}
-
 fn Audit.space_in_use(self) -> Int {
   @journal.checkpoints_needed()
-    + @owed.count(owed => owed.takes_place and not owed.guesses.is_empty())
+    + @output.places_needed()
     + @open.count(
       (_, guess) => guess.listed is some(number) and @register.answers[number].question is none
     )
@@ -625,8 +591,7 @@ fn Audit.has_reason_to_stall(self, id: TaskId) -> Bool {
     or gainers.any(thing => {
       thing is :task(target) and target != id and (@is_held_up(target) or @is_step_held(target))
     })
-    or (changed.size > 1
-      and @failed_signals.any(signal => signal.sender == id and not signal.guesses.is_empty()))
+    or (changed.size > 1 and @panics.may_hold_signal(id))
 }
 
 fn Audit.may_guess(self, id: TaskId, check: Check) -> Bool {
@@ -643,7 +608,7 @@ fn Audit.expect_no_stall_prolonged(self, move: Move) {
   for thing in move.changed {
     if thing is :task(target) and target != move.task and @guesses_of(target) != move.guesses {
       expect not @is_held_up(target) or @were_blocked.has(target)
-      expect not @failed_steps.has(target) or @timetable.ready_at(target) == @now
+      expect not @panics.has_step(target) or @timetable.ready_at(target) == @now
     }
   }
 }
@@ -661,10 +626,10 @@ fn Audit.held_listings_before(self, things: [Thing]) -> Set<Int> {
 }
 
 fn Audit.expect_end(edit self, run: Run) {
-  expect @contacts.is_empty() and @to_roll_back.is_empty() and @true_version is none
+  expect @output.is_accounted_for() and @to_roll_back.is_empty() and @true_version is none
   if run.outcome == :out_of_time { return @expect_end_at_limit() }
   plain = @journal.present
-  expect @owed.is_empty() and @open.is_empty() and @times_due().is_empty()
+  expect @output.owed.is_empty() and @open.is_empty() and @times_due().is_empty()
   live = plain.live_tasks()
   expect live.all(id => not plain.can_finish(id))
   if run.outcome is :stuck(stuck) {
