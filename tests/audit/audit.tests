@@ -4,27 +4,14 @@ import runahead {
   Call, Check, PipeId, PredictorId, Reply, Report, Run, Settings, TaskId, TraceEntry,
 }
 import ../chaos { Contact, Setup }
+import ./answers { Answers, ComingAnswer, OpenGuess, Verdict }
 import ./journal { Journal, Move, Thing }
 import ./output { Output, Owed }
 import ./panics { Panics }
 import ./plain { Plain, PlainPipe, PlainTask }
-import ./register { ListedAnswer, Register }
+import ./register { Stamp }
 import ./scoreboard { Record, Score, Scoreboard }
 import ./timetable { Booking, Timetable }
-
-// Of two things that are due at the same moment, the one that was arranged first comes first. A
-// `turn` counts up as they're arranged. `listed` is the answer in the register that a check used.
-data OpenGuess {
-  owner: TaskId,
-  bit: Int,
-  check: Check,
-  listed: Int?,
-  question: Contact? = none,
-  turn: Int = 0,
-}
-
-// The answer to a question that wasn't guessed at, which the trace doesn't mention when it arrives.
-data ComingAnswer { score: Score, turn: Int, guesses: Set<Int>, listed: Int? = none }
 
 // The waiting calls that a later one may pass, in the ties that NOTES.md calls races.
 pub type Tie = signal | kill
@@ -36,14 +23,9 @@ type Audit {
   output: Output,
   panics: Panics = Panics.new(),
   now: Duration = 0s,
-  open: Map<Int, OpenGuess> = Map(),
-  scoreboard: Scoreboard,
-  register: Register = Register.new(),
-  coming_answers: List<ComingAnswer> = [],
-  turn: Int = 0,
-  reached: (Duration, Int) = (0s, 0),  // The time and the turn of the latest thing that was due.
-  switches_traced: Int = 0,
-  turns: Map<TaskId, Int> = Map(),
+  answers: Answers,
+  stamp: Stamp = 0,  // The latest that has been given out.
+  wake_stamps: Map<TaskId, Stamp> = Map(),  // When it was arranged that each task will go on.
   call_turns: Map<TaskId, Int> = Map(),  // When each task made its latest call, or made it again.
   totals: Run = Run {},
 
@@ -83,10 +65,10 @@ fn Audit.new(setup: Setup) -> Audit {
     settings: setup.machine.settings,
     journal: Journal { start: plain, present: plain },
     output: Output.new(setup.world.contacts),
-    scoreboard: Scoreboard {
+    answers: Answers.new(Scoreboard {
       tolerated_misses: setup.machine.settings.tolerated_misses,
       records: Map.of(setup.predictors, id => (id, Record {})),
-    },
+    }),
   }
 }
 
@@ -96,11 +78,11 @@ fn Audit.follow(edit self, entry: TraceEntry) {
   if entry.at > @now { @pass_time(entry.at) }
   id = entry.task
   expect @to_roll_back.is_empty() or entry.activity is :rolled_back
-  @turn += 1
+  @stamp += 1
   if entry.activity is :called(_) | :retried {
-    @hear_answers(@now, @turns.get(id) else 0)
-    @reach(@timetable.ready_at(id), @turns.get(id) else 0)
-    @call_turns[id] = @turn
+    @answers.hear_until(@now, @wake_stamps.get(id) else 0, @journal.present)
+    @answers.reach(@timetable.ready_at(id), @wake_stamps.get(id) else 0)
+    @call_turns[id] = @stamp
     _ = @were_blocked.swap_remove(id)
     @panics.forget_signal(id)
   }
@@ -112,9 +94,9 @@ fn Audit.follow(edit self, entry: TraceEntry) {
     :replied(reply) => @finish(id, reply)
     :exited => @finish(id, :done)
     :guessed(bit) => @new_guess_bit = bit
-    :confirmed(bit) => @confirm(@answered_guess(id, bit))
-    :refuted(bit) => @refute(@answered_guess(id, bit))
-    :switched_off(_) | :switched_on(_) => @hear_answers_until_switch()
+    :confirmed(bit) => @confirm(@answers.settle(id, bit, @now, @journal.present))
+    :refuted(bit) => @refute(@answers.settle(id, bit, @now, @journal.present))
+    :switched_off(_) | :switched_on(_) => @answers.hear_until_switch(@now, @stamp, @journal.present)
     :retried => {
       expect @recovering.has(id) and @journal.present.call_of(id) is not none
       expect @timetable.ready_at(id) == @now
@@ -129,7 +111,7 @@ fn Audit.follow(edit self, entry: TraceEntry) {
   }
 
   @expect_owed_output()
-  if entry.activity is :replied(_) | :rolled_back { @turns[id] = @next_turn() }
+  if entry.activity is :replied(_) | :rolled_back { @wake_stamps[id] = @next_stamp() }
   @note_aside()
   if entry.activity is :called(_) | :retried { @note_arrival(id) }
   @note_queues()
@@ -137,13 +119,9 @@ fn Audit.follow(edit self, entry: TraceEntry) {
   @note_panics(@now)
 }
 
-fn Audit.next_turn(edit self) -> Int {
-  @turn += 1
-  @turn
-}
-
-fn Audit.reach(edit self, time: Duration, turn: Int) {
-  if (time, turn) > @reached { @reached = (time, turn) }
+fn Audit.next_stamp(edit self) -> Stamp {
+  @stamp += 1
+  @stamp
 }
 
 fn Audit.note_aside(edit self) {
@@ -208,8 +186,8 @@ fn Audit.note_stalls(edit self) {
   for id in @stalled {
     if not plain.tasks.has(id) or @recovering.has(id) { continue }
     if plain.call_of(id) is not none and not plain.can_finish(id) {
-      @just_blocked[id] = @call_turns.get(id) else @turn
-      if not @aside.has(id) { @call_turns[id] = @turn }
+      @just_blocked[id] = @call_turns.get(id) else @stamp
+      if not @aside.has(id) { @call_turns[id] = @stamp }
     }
   }
 
@@ -227,7 +205,7 @@ fn Audit.is_step_held(self, id: TaskId) -> Bool {
 // Nothing happens from now until `time`, apart from work and the answers that tasks are waiting
 // for.
 fn Audit.pass_time(edit self, time: Duration) {
-  @hear_answers(time, 0)
+  @answers.hear_until(time, 0, @journal.present)
   @expect_no_needless_waits()
   @note_panics(time)
   for id in @journal.present.live_tasks() {
@@ -245,40 +223,12 @@ fn Audit.pass_time(edit self, time: Duration) {
   @now = time
 }
 
-fn Audit.hear_answers(edit self, time: Duration, turn: Int) {
-  while @hear_next_answer(time, turn) {}
-}
-
-// A stalled check may be guessed at right after a switch, before the next answer arrives. The trace
-// only says when to look, and its switches are compared with the scoreboard's at the end.
-fn Audit.hear_answers_until_switch(edit self) {
-  turns = @open.filter((_, guess) => guess.question?.due == @now).map((_, guess) => guess.turn)
-  @switches_traced += 1
-  while @scoreboard.switches.size < @switches_traced
-    and @hear_next_answer(@now, turns.min() else @turn) {}
-}
-
-// Returns false unless an answer arrives before this turn. It counts if its asker is there for it.
-fn Audit.hear_next_answer(edit self, time: Duration, turn: Int) -> Bool {
-  first = @coming_answers.find_min_by(answer => (answer.score.at, answer.turn)) else return false
-  if (@coming_answers[first].score.at, @coming_answers[first].turn) >= (time, turn) { return false }
-  answer = @coming_answers.remove(first)
-  @reach(answer.score.at, answer.turn)
-  if @journal.present.ending_of(answer.score.asker) is none { @score(answer.score, answer.listed) }
-  true
-}
-
-fn Audit.score(edit self, score: Score, listed: Int?) {
-  if listed is some(number) and replace(edit @register.answers[number].is_scored, true) { return }
-  @scoreboard.add(score)
-}
-
 // When each busy task will be ready, and when each answer to a guess will arrive.
 fn Audit.times_due(self) -> List<Duration> {
   plain = @journal.present
   busy = plain.live_tasks().filter(id => plain.call_of(id) is none or @recovering.has(id))
   busy.filter(id => not @is_step_held(id)).map(id => @timetable.ready_at(id))
-    + @open.filter_map((_, guess) => guess.question?.due)
+    + @answers.open.filter_map((_, guess) => guess.question?.due)
 }
 
 fn Audit.guesses_of(self, id: TaskId) -> Set<Int> { @journal.guesses_behind([:task(id)]) }
@@ -356,7 +306,7 @@ fn Audit.finish_list(edit self, edit move: Move, files: [Text]) {
   guesses = if @settings.questions_are_harmless { Set<Int>() } else { move.guesses }
   for at, file in files {
     if files[..at].has(file) { continue }
-    listed = @register.list(move.task, file, move.guesses)
+    listed = @answers.register.list(move.task, file, move.guesses)
     move.listed.add(listed)
     @output.owe(Owed { what: "ask {file}", guesses, listed, takes_place: at == 0 })
   }
@@ -364,16 +314,16 @@ fn Audit.finish_list(edit self, edit move: Move, files: [Text]) {
 
 // Returns how long the caller waits for the server.
 fn Audit.finish_check(edit self, edit move: Move, check: Check, reply: Reply) -> Duration {
-  listed = @register.unused_for(move.task, check.file)
+  listed = @answers.register.unused_for(move.task, check.file)
   var delay = 0s
   if @true_version.take() is some(version) {
     expect reply == :changed(version)
   } else if @new_guess_bit.take() is some(bit) {
-    expect reply == :unchanged and @open.all((_, guess) => guess.bit != bit)
+    expect reply == :unchanged and @answers.open.all((_, guess) => guess.bit != bit)
     expect @may_guess(move.task, check)
     number = @totals.guesses
     @totals.guesses += 1
-    @open[number] = OpenGuess { owner: move.task, bit, check, listed }
+    @answers.open[number] = OpenGuess { owner: move.task, bit, check, listed }
     if listed is none {
       guesses = if @settings.questions_are_harmless { Set<Int>() } else { move.guesses }
       @output.owe(Owed { what: "ask {check.file}", guesses, settles: number })
@@ -384,7 +334,10 @@ fn Audit.finish_check(edit self, edit move: Move, check: Check, reply: Reply) ->
     delay = @finish_unguessed(move, check, reply, listed)
   }
 
-  if listed is not none { @register.use_up(move.task, check.file, move.guesses) }
+  if listed is not none {
+    @answers.register.use_up(move.task, check.file, move.guesses)
+  }
+
   delay
 }
 
@@ -396,55 +349,32 @@ fn Audit.finish_unguessed(
   listed: Int?,
 ) -> Duration {
   expect not @may_guess(move.task, check) and not @is_question_held(move.task, check)
-  (answer, turn) = if listed is some(number) {
-    from_list = @register.answers[number]
-    (from_list.question else panic("its list isn't held"), from_list.turn)
+  (answer, stamp) = if listed is some(number) {
+    from_list = @answers.register.answers[number]
+    (from_list.question else panic("its list isn't held"), from_list.stamp)
   } else {
-    (@output.expect_contact("ask {check.file}", @now), @turn)
+    (@output.expect_contact("ask {check.file}", @now), @stamp)
   }
 
   expect answer.what == "ask {check.file}"
   expect reply == if answer.value == check.version { :unchanged } else { :changed(answer.value) }
   at = max(answer.due, @now)
   score = Score { at, asker: move.task, predictor: check.predictor, was_hit: reply == :unchanged }
-  if @has_answer_arrived(move.task, check) {
-    @score(score, listed)
+  if @answers.has_arrived(move.task, check) {
+    @answers.score(score, listed)
   } else {
-    @coming_answers.push(ComingAnswer { score, turn, guesses: move.guesses, listed })
+    @answers.coming.push(ComingAnswer { score, stamp, guesses: move.guesses, listed })
   }
 
   at - @now
 }
 
-fn Audit.has_answer_arrived(self, id: TaskId, check: Check) -> Bool {
-  answer = @register.answers[@register.unused_for(id, check.file) else return false]
-  answer.question is some(question) and (question.due, answer.turn) <= @reached
-}
-
 fn Audit.is_question_held(self, id: TaskId, check: Check) -> Bool {
-  if @register.unused_for(id, check.file) is some(number) {
-    @register.answers[number].question is none
+  if @answers.register.unused_for(id, check.file) is some(number) {
+    @answers.register.answers[number].question is none
   } else {
     not @settings.questions_are_harmless and not @guesses_of(id).is_empty()
   }
-}
-
-data Verdict { guess: Int, expected: Int, actual: Int }
-
-// Closes a guess whose answer has to be arriving just now.
-fn Audit.answered_guess(edit self, owner: TaskId, bit: Int) -> Verdict {
-  number =
-    @open.keys().first_where(number => @open.get(number)?.bit == bit) else panic("no such guess")
-  guess = @open.swap_remove(number) else panic("it was just found")
-  answer = guess.question else panic("a guess was settled before its question was asked")
-  expect guess.owner == owner and answer.due == @now
-  expect answer.what == "ask {guess.check.file}"
-  expect not @open.any((_, other) => other.question?.due == @now and other.turn < guess.turn)
-  @hear_answers(@now, guess.turn)
-  @reach(@now, guess.turn)
-  was_hit = answer.value == guess.check.version
-  @score(Score { at: @now, asker: owner, predictor: guess.check.predictor, was_hit }, guess.listed)
-  Verdict { guess: number, expected: guess.check.version, actual: answer.value }
 }
 
 fn Audit.confirm(edit self, verdict: Verdict) {
@@ -452,9 +382,8 @@ fn Audit.confirm(edit self, verdict: Verdict) {
   @totals.right_guesses += 1
   @journal.confirm(verdict.guess)
   @timetable.confirm(verdict.guess)
-  @register.confirm(verdict.guess)
+  @answers.confirm(verdict.guess)
   @output.confirm(verdict.guess)
-  for edit answer in @coming_answers { _ = answer.guesses.swap_remove(verdict.guess) }
   @panics.confirm(verdict.guess)
 }
 
@@ -463,7 +392,6 @@ fn Audit.refute(edit self, verdict: Verdict) {
   @totals.wrong_guesses += 1
   @true_version = verdict.actual
   @timetable.refute(verdict.guess)
-  @register.refute(verdict.guess)
   var pipes = Set<PipeId>()
   for thing in @journal.refute(verdict.guess) {
     match thing {
@@ -477,38 +405,21 @@ fn Audit.refute(edit self, verdict: Verdict) {
   @recovering.add_all(@to_roll_back)
   @recovering.retain(id => @journal.present.tasks.has(id))
   @output.refute(verdict.guess)
-  @coming_answers.retain(answer => not answer.guesses.has(verdict.guess))
   @panics.refute(verdict.guess)
-  @open.retain((number, _) => @journal.moves.any(move => move.guesses.has(number)))
+  @answers.refute(verdict.guess, @journal)
 }
 
 fn Audit.expect_owed_output(edit self) {
   while @output.take_due() is some(owed) {
-    (contact, turn) = (@output.expect_contact(owed.what, @now), @next_turn())
-    if owed.settles is some(number) and edit @open.get(number) is some(guess) {
-      guess.question = contact
-      guess.turn = turn
-    }
-
-    if owed.listed is some(number) {
-      @register.answers[number] = ListedAnswer { question: contact, turn }
-    }
+    (contact, stamp) = (@output.expect_contact(owed.what, @now), @next_stamp())
+    @answers.note_asked(owed, contact, stamp)
   }
 
-  for _, edit guess in @open {
-    if guess.listed is some(number) {
-      guess.question = @register.answers[number].question
-      guess.turn = @register.answers[number].turn
-    }
-  }
+  @answers.link_listed_guesses()
 }
 
 fn Audit.space_in_use(self) -> Int {
-  @journal.checkpoints_needed()
-    + @output.places_needed()
-    + @open.count(
-      (_, guess) => guess.listed is some(number) and @register.answers[number].question is none
-    )
+  @journal.checkpoints_needed() + @output.places_needed() + @answers.places_needed()
 }
 
 fn Audit.free_space(self) -> Int { @settings.checkpoint_space - @space_in_use() }
@@ -595,11 +506,11 @@ fn Audit.has_reason_to_stall(self, id: TaskId) -> Bool {
 }
 
 fn Audit.may_guess(self, id: TaskId, check: Check) -> Bool {
-  @scoreboard.record(check.predictor).is_on
-    and @open.count((_, guess) => guess.owner == id) < @settings.guesses_per_task
-    and @open.size < 64
+  @answers.scoreboard.record(check.predictor).is_on
+    and @answers.open.count((_, guess) => guess.owner == id) < @settings.guesses_per_task
+    and @answers.open.size < 64
     and @free_space() >= 1 + Int(@is_question_held(id, check))
-    and not @has_answer_arrived(id, check)
+    and not @answers.has_arrived(id, check)
 }
 
 // A task that's waiting for its guesses is given no new ones. One that has been blocked may be
@@ -615,13 +526,13 @@ fn Audit.expect_no_stall_prolonged(self, move: Move) {
 
 fn Audit.follows_held_asking(self, id: TaskId) -> Bool {
   guesses = @guesses_of(id)
-  @open.any((number, guess) => guesses.has(number) and guess.question is none)
+  @answers.open.any((number, guess) => guesses.has(number) and guess.question is none)
     or not @held_listings_before([:task(id)]).is_empty()
 }
 
 fn Audit.held_listings_before(self, things: [Thing]) -> Set<Int> {
   var listed = @journal.listed_before(things)
-  listed.retain(number => @register.answers[number].question is none)
+  listed.retain(number => @answers.register.answers[number].question is none)
   listed
 }
 
@@ -629,7 +540,7 @@ fn Audit.expect_end(edit self, run: Run) {
   expect @output.is_accounted_for() and @to_roll_back.is_empty() and @true_version is none
   if run.outcome == :out_of_time { return @expect_end_at_limit() }
   plain = @journal.present
-  expect @output.owed.is_empty() and @open.is_empty() and @times_due().is_empty()
+  expect @output.owed.is_empty() and @answers.open.is_empty() and @times_due().is_empty()
   live = plain.live_tasks()
   expect live.all(id => not plain.can_finish(id))
   if run.outcome is :stuck(stuck) {
@@ -645,7 +556,7 @@ fn Audit.expect_end_at_limit(edit self) {
   @note_panics(limit)
   expect not @times_due().is_empty() and @times_due().all(due => due > limit)
   @pass_time(limit)
-  @hear_answers(limit, @turn + 1)
+  @answers.hear_until(limit, @stamp + 1, @journal.present)
 }
 
 fn Audit.expect_totals(self, run: Run) {
@@ -654,10 +565,10 @@ fn Audit.expect_totals(self, run: Run) {
   expect run.tasks_restored == @totals.tasks_restored and run.peak_space == @totals.peak_space
   expect run.pipes_restored == @totals.pipes_restored and run.elapsed == @now
   expect run.work_done == @timetable.work_kept() and run.work_repeated == @timetable.work_lost
-  @register.expect_reported(run.asked_ahead, run.unused_answers)
-  @scoreboard.expect_reported(run.predictors)
+  @answers.register.expect_reported(run.asked_ahead, run.unused_answers)
+  @answers.scoreboard.expect_reported(run.predictors)
   expect run.trace.filter(entry => entry.activity is :switched_off(_) | :switched_on(_))
-    == @scoreboard.switches
+    == @answers.scoreboard.switches
 }
 
 // `moves` are those that the run kept.

@@ -4,8 +4,11 @@
 import runahead { TaskId }
 import ../chaos { Contact }
 
+// Counts up as things are arranged. Of two that are due at the same moment, the lower comes first.
+pub type Stamp = Int
+
 // Its question is none while its list is held.
-pub data ListedAnswer { question: Contact? = none, turn: Int = 0, is_scored: Bool = false }
+pub data ListedAnswer { question: Contact? = none, stamp: Stamp = 0, is_scored: Bool = false }
 
 data Entry { task: TaskId, file: Text, guesses: Set<Int>, answer: Int, is_use: Bool }
 
