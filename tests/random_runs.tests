@@ -1,7 +1,8 @@
 // Audits random runs, with guesses and without.
 
 import sim
-import ./audit/audit { Tie, audited }
+import ./audit/audit { audited }
+import ./audit/waiters { Tie }
 import ./chaos { Kind, random_setup }
 
 fn audit(kind: Kind, seed: Int, asks_ahead: Bool = false, tries: Bool = false) {
