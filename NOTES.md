@@ -30,10 +30,6 @@
 ## Other rules
 ### Time and reports
 - Each task has a processor to itself, so work on a guess never slows another task down.
-- The time gained is against a second run with no guesses, in a copy of the world. If tasks race, or
-  the world's answers depend on the time, the two runs may do different things.
-- Work repeated is the `:work` time that rollbacks threw away, whether or not the task does the same
-  work again.
 - A run isn't over until its last guess is settled, but an unused listed answer never prolongs it.
   With no time limit, tasks that never end make a run that never ends. Output that's still held at
   the limit is never shown.
@@ -58,50 +54,50 @@
   even if that check is undone later.
 
 ### Held calls
-- A task comes after its own held questions and lists, and after those that its parent, or a task that
-  it joins, signals or kills, came after at that moment. Until they're sent, it waits to change a pipe
-  or another task, or to find a pipe `:empty`, but not to find a pipe closed or a task ended. Meanwhile
-  it has no place in a pipe's queue, so later calls pass it, and it then comes as a newcomer. Several
-  that come at one moment do so in the order of their calls.
+- A task comes after its own held questions and lists, and after those that its parent, or a task
+  that it joins, signals or kills, came after at that moment. Until they're sent, it waits to change
+  a pipe or another task, or to find a pipe `:empty`, but not to find a pipe closed or a task ended.
+  Meanwhile it has no place in a pipe's queue, so later calls pass it, and it then comes as a
+  newcomer. Several that come at one moment do so in the order of their calls.
 
 ### Pipes and queues
 - A pipe stays open until someone closes it, even if all of its writers have ended.
 - A read, a write, or a try that finds a message joins the back of any queue at its end of the pipe,
-  even if it has the space that it needs. That's a reason to wait under rule 4. In every queue, the task
-  that has waited longest goes first. A task loses its place if it's rolled back, or if its turn has
-  come and it has to wait on account of a guess. A try leaves as soon as the pipe is empty, before a
-  waiting writer refills it.
+  even if it has the space that it needs. That's a reason to wait under rule 4. In every queue, the
+  task that has waited longest goes first. A task loses its place if it's rolled back, or if its
+  turn has come and it has to wait on account of a guess. A try leaves as soon as the pipe is empty,
+  before a waiting writer refills it.
 - While fewer than two places are free, a task stays in a pipe's queue if the pipe would pass it a
   guess, even if it needs less. So a pipe can then have both a message and a queue of readers.
-- `:empty` depends on the guesses behind the pipe's earlier reads, so it may cost a checkpoint. It
-  passes none of the caller's guesses to the pipe. A try that a rollback makes again finds the pipe as
-  it is by then.
+- `:empty` depends on the guesses behind all of the pipe's earlier reads, so it may cost a
+  checkpoint. It passes none of the caller's guesses to the pipe. A try that a rollback makes again
+  finds the pipe as it is by then.
 
 ### Signals and kills
 - A signal's handler runs when the signal is sent, and only then. Each signal ends one `:pause`, and
   no other call: the one under way, or else a later one, which gets `:done` at once.
 - A signal or a kill waits if it would give a new guess to a task that's already waiting for its
-  guesses. So two tasks that signal each other can both wait until one is certain. A held reader of an
-  empty pipe, or a held writer to a full one, doesn't count as waiting for its guesses. Any other target
-  counts until its own turn, even if the message or the room that it wanted has gone at that same
-  moment. That tie is a race: a later call whose turn comes before the target's passes the signal or
-  the kill, even one that kills the sender.
+  guesses. So two tasks that signal each other can both wait until one is certain. A held reader of
+  an empty pipe, or a held writer to a full one, doesn't count as waiting for its guesses. Any other
+  target counts until its own turn, even if the message or the room that it wanted has gone at that
+  same moment. That tie is a race: a later call whose turn comes before the target's passes the
+  signal or the kill, even one that kills the sender.
 
 ### Panics and long steps
-- A step or a handler on a guess is stopped and taken back if it panics, or uses more than about a
-  second of real processor time in one run. It then isn't in the trace or the count of calls.
+- A step or a handler that's stopped on a guess isn't in the trace or the count of calls. It gets a
+  new second of processor time each time that it's tried.
   - A stopped step's task waits as for an order: until it's rolled back, or depends on no guess.
-  - A handler is on a guess if its sender or its target is. When it's stopped, the sender waits, without
-    taking on the target's guesses. It's tried again when the target ends, and at the latest when one
-    of those guesses has proved wrong or all have proved right.
-- A panic that depends on no guess ends the run, even if it took a race that guessing won to get
-  there. A panic in the `World` is never taken back, even at a harmless question.
+  - A handler is on a guess if its sender or its target is. When it's stopped, the sender waits,
+    without taking on the target's guesses. It's tried again when the target ends, and at the latest
+    when one of those guesses has proved wrong or all have proved right.
+  - One that still panics once it depends on no guess ends the run, even if it took a race that
+    guessing won to get there.
 
 ### Asking ahead
 - A list's files are asked about in order, at one moment, and a repeated name only where it first
   comes. Answers that are due together arrive in the order asked. An empty list does nothing, and
   never waits.
-- A held list keeps its order among held lines, and is sent when its guesses are confirmed, even if its
-  task has ended. It replaces its files' unused answers at once, without waiting to be sent.
+- A held list keeps its order among held lines, and is sent when its guesses are confirmed, even if
+  its task has ended. It replaces its files' unused answers at once, without waiting to be sent.
 - When a wrong guess gives a task back an answer that it had used or replaced, the server isn't asked
   again.
