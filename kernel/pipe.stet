@@ -79,10 +79,13 @@ pub fn Pipe.has_unblocked_waiter(self) -> Bool {
 // Takes a task that could now go on out of its queue. With `only_if_certain`, it leaves those to
 // whom the pipe would pass a guess, unless they're tries and there's no message left to wait for.
 pub fn Pipe.next_unblocked(edit self, only_if_certain: Bool) -> TaskId? {
-  can_read = not @blocks_readers() and (not only_if_certain or @guesses_behind_read().is_empty())
-  if can_read and @readers.pop() is some(reader) { return reader }
-  if @size() == 0 and @readers.pop_try() is some(reader) { return reader }
+  if not @readers.is_empty() {
+    can_read = not @blocks_readers() and (not only_if_certain or @guesses_behind_read().is_empty())
+    if can_read { return @readers.pop() }
+    if @size() == 0 and @readers.pop_try() is some(reader) { return reader }
+  }
 
+  if @writers.is_empty() { return none }
   can_write = not @blocks_writers() and (not only_if_certain or @guesses_behind_write().is_empty())
   if can_write { @writers.pop() } else { none }
 }
